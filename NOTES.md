@@ -1,0 +1,39 @@
+# Notes
+
+## Open questions
+- **Do three weeks of flowing together make a hint by themselves?** The brief says that a hint needs them, and also that the other source "has historically dried up sooner". We ask for both, so there also has to be a past week when the other source was dry and this one flowed. Otherwise a river that never dries would vouch for every seep beside it.
+- **How old is "old"?** The brief doesn't say. A report is recent until it's 7 days old, and old from the 8th day.
+- **Should a source that was last seen dry get a hint?** The brief offers one wherever the report is old, so it does. The dry report stays beside it, and the hint repeats the warning.
+- **May a steward do anything about a false report?** Nobody but its author can change or delete it. A steward can set it aside, with a reason that everyone sees, and it then stops counting.
+
+## Rules that always hold
+Who may do what:
+
+| | Visitor | Hiker | Steward | Admin |
+|-|-|-|-|-|
+| Read the guide, and plan a stretch | yes | yes | yes | yes |
+| Add reports and directions, and change or delete their own | | yes | yes | yes |
+| Describe the trail, and add, change or retire its sources | | | yes | yes |
+| Set a report aside, or delete someone's directions | | | yes | yes |
+| Invite and disable hikers, and see email addresses | | | yes | yes |
+| Make someone a steward or an admin | | | | yes |
+
+- Nobody can change or delete my report, or make one in my name. That includes stewards.
+- Nobody can rewrite my directions.
+- No report is dated after today, as the calendar has it on the trail.
+- The sources are listed in walking order, each with its latest report.
+- A hint is only offered for a source whose latest report is old, and only from a source whose latest report is recent and says flowing.
+- A hint needs at least three past weeks when the other source flowed and both were reported, with this one flowing every time. It also needs a past week when the other was dry and this one flowed.
+- The dry distance is the longest walk in my stretch without a source that was recently seen flowing. A hint never shortens it.
+- Nobody can follow me along the trail by my name. Other hikers see it on a report or on directions only once those are over 7 days old, and visitors never do. Stewards always see it.
+
+## Other rules
+- A week runs from Monday to Sunday, and a past week is one that has ended.
+- If reports from the same day disagree, the latest report is the dry one.
+- If a week's reports on a source disagree, it didn't flow "every time", so that week can rule out a hint for it. As the other source, it did flow that week, and wasn't dry.
+- If several sources could give a hint, the nearest does, even if it's outside the stretch.
+- The walks from the start of a stretch to its first water, and from its last water to its end, count toward the dry distance.
+- A hiker makes at most one report on a source for each day. It can be for any past day since 1950.
+- A source is never deleted, since its reports would go with it. A retired one is left out of the guide, gives no hints and takes no new reports or directions, until it's brought back.
+- A source lies between the start of the trail and its end. Changing the trail's unit relabels its markers, and doesn't convert them.
+- A report that's set aside stays that way if its author edits it.
