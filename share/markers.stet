@@ -1,0 +1,7 @@
+// Places along the trail.
+
+// A length of trail, in the trail's own unit.
+pub type Distance = Decimal(1)
+
+// How far a place is from the start of the trail.
+pub type Marker = Distance where 0 <= it <= 99_999, "Enter a number from 0 to 99,999, such as 12.5."
