@@ -6,6 +6,8 @@
 :root { --font-heading: "Iowan Old Style", "Palatino Linotype", Palatino, Charter, Georgia, serif }
 
 .short-form { max-width: 28rem }
+.field-pair { display: grid; grid-template-columns: 1fr 1fr; gap: 1rem; align-items: start }
+.row-buttons { --gap: 0.25rem; justify-content: end; flex-wrap: nowrap }
 .account-link { display: flex; align-items: center; gap: 0.5rem; color: inherit; text-decoration: none }
 
 .sign-in { width: 100%; max-width: 24rem; margin-inline: auto }

@@ -1,27 +1,70 @@
 // The steward's list of water sources.
+import calls { Edit, Seen }
 import server/backend { Staff, Tx }
 import ../share/markers { Marker }
 import ../share/water { SourceKind }
 import ./state { Note, PlaceName, State }
 
-pub data SourceDetails { name: PlaceName, marker: Marker, kind: SourceKind, description: Note }
-pub data ListedSource { key id: Text, details: SourceDetails }
-
-fn SourceDetails.new(saved: state.Source) -> SourceDetails {
-  state.Source { name, marker, kind, description } = saved
-  SourceDetails { name, marker, kind, description }
+pub data SourceDetails {
+  name: PlaceName,
+  marker: Marker,
+  kind: SourceKind = :spring,
+  description: Note,
 }
 
-// Gives the sources in walking order. Those at the same marker stay in the order they were added.
-export query list(db: State) -> List<ListedSource> by anyone {
+pub data ListedSource { key id: Text, details: SourceDetails, is_retired: Bool }
+
+pub fn ListedSource.new(id: Str, saved: state.Source) -> ListedSource {
+  state.Source { name, marker, kind, description, is_retired } = saved
+  ListedSource { id, details: SourceDetails { name, marker, kind, description }, is_retired }
+}
+
+pub fn find(db: State, id: Str) -> ListedSource {
+  ListedSource(id, db.sources.get(id) else fail calls.not_found("There's no such source."))
+}
+
+// Sources at the same marker stay in the order that they were added.
+fn in_walking_order(db: State) -> List<ListedSource> {
   db.sources.all()
-    .map(row => ListedSource { id: row.key(), details: SourceDetails(row.value()) })
-    .sorted_by(source => source.details.marker)
+    .map(row => ListedSource(row.key(), row.value()))
+    .sorted_by(it => it.details.marker)
 }
+
+export query list(db: State) -> List<ListedSource> by anyone { in_walking_order(db) }
 
 export mutation add(_: Staff, edit db: State, edit tx: Tx, details: SourceDetails) -> Text {
-  SourceDetails { name, marker, kind, description } = details
   id = tx.new_id()
-  db.sources.insert(id, state.Source { name, marker, kind, description })
+  save(edit db, id, details, is_retired: false)
   id
+}
+
+export mutation update(
+  _: Staff,
+  edit db: State,
+  id: Text,
+  change: Edit<SourceDetails>,
+) -> SourceDetails {
+  source = find(db, id)
+  details = change.over(source.details)
+  save(edit db, id, details, is_retired: source.is_retired)
+  details
+}
+
+export mutation set_retired(_: Staff, edit db: State, seen: Seen<ListedSource>, is_retired: Bool) {
+  source = find(db, seen.value.id)
+  seen.check_unchanged(source)
+  save(edit db, source.id, source.details, is_retired: is_retired)
+}
+
+fn save(edit db: State, id: Str, details: SourceDetails, is_retired: Bool) {
+  SourceDetails { name, marker, kind, description } = details
+  check_on_trail(db, marker)
+  db.sources.put(id, state.Source { name, marker, kind, description, is_retired })
+}
+
+fn check_on_trail(db: State, marker: Marker) {
+  length = db.trail?.length else fail calls.invalid("Describe the trail first.")
+  if marker > length {
+    fail calls.invalid("The trail ends at {length}.", field: "marker")
+  }
 }

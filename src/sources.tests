@@ -1,7 +1,8 @@
-import test_tabs { css, open_tab }
+import test_tabs { BrowserTab, css, open_tab }
 import server/scenarios { TestClient }
-import ./account { joined, signed_in }
+import ./account { joined }
 import ./main { play }
+import ./trail { trail_steward }
 
 pub fn spring(name: PlaceName, marker: Marker) -> SourceDetails {
   SourceDetails { name, marker, kind: :spring, description: "" }
@@ -15,15 +16,73 @@ pub fn add_spring(steward: TestClient, name: PlaceName, marker: Marker) -> Text 
 test "a visitor sees the sources in walking order, whichever was added first"
     with scenarios, test_tabs {
   play(() => {
-    steward = signed_in("admin")
+    steward = trail_steward()
     _ = add_spring(steward, "Oak Spring", 10.0)
     _ = add_spring(steward, "Elk Seep", 2.5)
     expect open_tab("/").texts(css("main li")) == ["2.5 Elk Seep", "10.0 Oak Spring"]
   })
 }
 
-test "a hiker can't add a source" with scenarios {
+pub fn listed(steward: TestClient, id: Str) -> ListedSource {
+  copy (steward.send(Server.sources.list()).first_where(it => it.id == id) else panic("not listed"))
+}
+
+pub fn retire(steward: TestClient, id: Str) {
+  steward.send(Server.sources.set_retired(Seen.of(listed(steward, id)), true))
+}
+
+test "a steward adds a source, moves it, retires it and brings it back" with scenarios, test_tabs {
   play(() => {
-    expect add_spring(joined("ann"), "Oak Spring", 10.0) fails e and e.kind is :forbidden
+    steward = trail_steward()
+    _ = add_spring(steward, "Oak Spring", 10.0)
+    tab = steward.open_tab("/steward")
+    tab.click("Add a source")
+    tab.type("Name", "Elk Creek")
+    tab.type(css("dialog [inputmode=decimal]"), "120")
+    tab.type(css("dialog select"), "creek")
+    tab.click("Add to the guide")
+    expect tab.is_visible("The trail ends at 100.0.")
+    tab.type(css("dialog [inputmode=decimal]"), "12")
+    tab.click("Add to the guide")
+    expect cells(tab, 1) == ["Oak Spring", "Elk Creek"] and cells(tab, 3) == ["Spring", "Creek"]
+
+    tab.click("Edit Elk Creek")
+    tab.type(css("dialog [inputmode=decimal]"), "1.2")
+    tab.click("Save")
+    expect cells(tab, 1) == ["Elk Creek", "Oak Spring"] and cells(tab, 2) == ["1.2", "10.0"]
+
+    tab.click("Retire Oak Spring")
+    tab.click("Retire it")
+    expect cells(tab, 4) == ["In the guide", "Retired"]
+    tab.click("Bring back Oak Spring")
+    expect cells(tab, 4) == ["In the guide", "In the guide"]
+  })
+}
+
+// The texts in a table's column, counting from 1.
+pub fn cells(tab: BrowserTab, column: Int) -> List<Text> {
+  tab.texts(css("tbody tr > :nth-child({column})"))
+}
+
+test "a steward whose screen is out of date can't undo another's edit" with scenarios {
+  play(() => {
+    steward = trail_steward()
+    oak = listed(steward, add_spring(steward, "Oak", 10.0))
+    _ = steward.send(Server.sources.update(oak.id, Edit.of(oak.details, spring("Oak", 11.0))))
+    renaming = Server.sources.update(oak.id, Edit.of(oak.details, spring("Elm", 10.0)))
+    expect steward.send(renaming) fails e and e.code == "changed_elsewhere"
+    expect steward.send(Server.sources.set_retired(Seen.of(oak), true)) fails e
+      and e.code == "changed_elsewhere"
+  })
+}
+
+test "a hiker can't add, edit or retire a source" with scenarios {
+  play(() => {
+    (steward, ann) = (trail_steward(), joined("ann"))
+    oak = listed(steward, add_spring(steward, "Oak", 10.0))
+    moving = Server.sources.update(oak.id, Edit.of(oak.details, spring("Oak", 11.0)))
+    expect add_spring(ann, "Elm", 10.0) fails e and e.kind is :forbidden
+    expect ann.send(moving) fails e and e.kind is :forbidden
+    expect ann.send(Server.sources.set_retired(Seen.of(oak), true)) fails e and e.kind is :forbidden
   })
 }

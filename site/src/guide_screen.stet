@@ -7,6 +7,8 @@ view GuideScreen() at "/" in Layout {
 
   <h1>"Water guide"</h1>
   <ol class="list">
-    for source in @listed { <li>"{source.details.marker} {source.details.name}"</li> }
+    for source in @listed if not source.is_retired {
+      <li>"{source.details.marker} {source.details.name}"</li>
+    }
   </ol>
 }

@@ -43,7 +43,10 @@ view TopBar(me: Profile?) {
     <a class="brand" href="/"><Icon name={icons.droplets}/>"Springs That Run Together"</a>
     <nav>
       <NavLink to="/" icon={icons.route} label="Guide"/>
-      if me?.is_steward == true { <NavLink to="/people" icon={icons.users} label="People"/> }
+      if me?.is_steward == true {
+        <NavLink to="/steward" icon={icons.signpost} label="Sources"/>
+        <NavLink to="/people" icon={icons.users} label="People"/>
+      }
     </nav>
     <div class="row">
       if me is some(profile) {

@@ -1,0 +1,67 @@
+import test_tabs { css }
+import server/scenarios { TestClient }
+import ./account { joined, signed_in }
+import ./main { play }
+import ./sources { add_spring }
+
+pub fn ridge_trail() -> TrailDetails {
+  TrailDetails { name: "Ridge Trail", length: 100.0, zone: "UTC" }
+}
+
+pub fn describe_trail(steward: TestClient, trail: TrailDetails) {
+  saved = steward.send(Server.trail.details())
+  _ = steward.send(Server.trail.describe(Edit.of(saved, some(trail))))
+}
+
+// Returns a steward, who has described a trail of 100 miles.
+pub fn trail_steward() -> TestClient {
+  steward = signed_in("admin")
+  describe_trail(steward, ridge_trail())
+  steward
+}
+
+test "a steward describes a new trail, and then renames it" with scenarios, test_tabs {
+  play(() => {
+    steward = signed_in("admin")
+    tab = steward.open_tab("/steward")
+    tab.type("Trail's name", "Ridge Trail")
+    tab.type("Length", "84.5")
+    tab.type("Unit", "kilometers")
+    tab.type("Time zone", "los ang")
+    tab.click(css("[role=option]", text: "America/Los_Angeles"))
+    tab.click("Save the trail")
+    expect steward.send(Server.trail.details()) == TrailDetails {
+      name: "Ridge Trail",
+      length: 84.5,
+      unit: :kilometers,
+      zone: "America/Los_Angeles",
+    }
+
+    tab.click("Edit the trail")
+    tab.type("Trail's name", "Rim Trail")
+    tab.click("Save the trail")
+    expect tab.is_visible("Rim Trail · 84.5 km · America/Los_Angeles")
+  })
+}
+
+test "a trail needs a real time zone, and only a steward describes it" with scenarios {
+  play(() => {
+    expect describe_trail(joined("ann"), ridge_trail()) fails e and e.kind is :forbidden
+    for zone in [none, some("Mars/Olympus")] {
+      expect describe_trail(signed_in("admin"), TrailDetails { ..ridge_trail(), zone }) fails e
+        and e.message == "Choose the trail's time zone from the list."
+    }
+  })
+}
+
+test "every source is on the trail" with scenarios {
+  play(() => {
+    expect add_spring(signed_in("admin"), "Oak", 1.0) fails e
+      and e.message == "Describe the trail first."
+    steward = trail_steward()
+    expect add_spring(steward, "Oak", 100.1) fails e and e.message == "The trail ends at 100.0."
+    _ = add_spring(steward, "Oak", 100.0)
+    expect describe_trail(steward, TrailDetails { ..ridge_trail(), length: 99.9 }) fails e
+      and e.message == "The trail has to reach Oak, at 100.0."
+  })
+}
