@@ -1,4 +1,5 @@
 // The words that the server and the page both use for water.
+import time
 
 pub table SourceKind | label: Str {
   spring             | "Spring"
@@ -6,4 +7,28 @@ pub table SourceKind | label: Str {
   lake               | "Lake or pond"
   tank               | "Tank or trough"
   tap                | "Tap"
+}
+
+pub table Flow | label: Str {
+  flowing      | "Flowing"
+  dry          | "Dry"
+}
+
+pub type Note = Text where it.char_count() <= 500, "Keep this to 500 characters."
+
+// The limit catches a year that's typed with two digits.
+pub type ReportDay = time.Date where it.year >= 1950, "Check the year."
+
+// What a report says, apart from who made it.
+pub data Sighting { flow: Flow, day: ReportDay, note: Note }
+
+// Later sightings rank higher. If two from one day disagree, it's safer to believe the dry one.
+pub fn Sighting.rank(self) -> (Int, Bool) { (@day.day_number(), @flow is :dry) }
+
+pub const recent_days = 7
+
+pub fn is_recent(day: time.Date, today: time.Date) -> Bool {
+  claim result == (today.day_number() - day.day_number() <= 7)
+
+  today.day_number() - day.day_number() <= recent_days
 }

@@ -1,9 +1,13 @@
+import calls { Edit, Seen }
 import server/access_test { Customer }
-import server/scenarios { anonymous }
+import server/scenarios { TestClient, anonymous }
 import server/two_worlds
+import ../share/water { seen }
 import ./account { joined, signed_in }
 import ./main { play }
 import ./people { invited }
+import ./reports { report }
+import ./sources { add_spring }
 import ./trail { trail_steward }
 
 // This fails if a user can see or change what's another's, or use what's only for staff. It finds
@@ -15,6 +19,8 @@ test "each route keeps users apart" with scenarios {
     :shared("/_calls/account/join"),
     :shared("/_calls/reset/*"),
     :shared("/_calls/sources/list"),
+    :shared("/_calls/reports/on_source"),
+    :shared_input("/_calls/reports/add", "source_id"),
     :shared("/_calls/trail/details"),
   ])
 }
@@ -48,7 +54,7 @@ fn set_up_users(name: Str) -> Customer {
   expect signed_out.post("/_calls/sign_out", "").status() == 204
   ((clerk, _), (leaver, leaver_id)) =
     (invited("clerk-{name}", :steward), invited("left-{name}", :steward))
-  _ = trail_steward()
+  use_the_guide(user, add_spring(trail_steward(), "Oak", 1.0))
   Customer {
     people: [user],
     staff: [copy admin, copy clerk],  // They may see every user's data.
@@ -59,4 +65,13 @@ fn set_up_users(name: Str) -> Customer {
     refused: [(signed_out, "/_calls/account/my_name"), (clerk, only_for_admins)],
     leavers: [(leaver, admin.new_call(Server.people.set_disabled(leaver_id, true)))],
   }
+}
+
+// Shows the test a working request for each export whose arguments it couldn't guess.
+fn use_the_guide(hiker: TestClient, source_id: Str) {
+  (first, second) = (seen(:dry, "2027-02-01"), seen(:flowing, "2027-02-01"))
+  id = report(hiker, source_id, :dry, "2027-02-01")
+  _ = hiker.send(Server.reports.update(id, Edit.of(first, second)))
+  hiker.send(Server.reports.delete(id, Seen.of(second)))
+  _ = report(hiker, source_id, :dry, "2027-02-01")
 }

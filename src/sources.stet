@@ -2,8 +2,8 @@
 import calls { Edit, Seen }
 import server/backend { Staff, Tx }
 import ../share/markers { Marker }
-import ../share/water { SourceKind }
-import ./state { Note, PlaceName, State }
+import ../share/water { Note, SourceKind }
+import ./state { PlaceName, State }
 
 pub data SourceDetails {
   name: PlaceName,

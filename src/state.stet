@@ -1,10 +1,16 @@
 // What the server saves, and the rules that it follows. Rows are held in memory, and each change is
-// synced to a log on disk before the reply is sent.
+// synced to a log on disk before the reply is sent. access.stet says who may see and do what.
+part access
+
+import calls
+import time
+import tzdata
+import server/backend { Tx, User }
 import server/members
 import server/saved_state
 import server/store
 import ../share/markers { Marker, Unit }
-import ../share/water { SourceKind }
+import ../share/water { Flow, Note, ReportDay, Sighting, SourceKind }
 import ./roles { Role }
 
 // A form shows the message that follows each `where`.
@@ -13,8 +19,6 @@ pub type UserName = Text
 
 pub type PlaceName = Text
   where not it.is_blank() and it.char_count() <= 80, "Enter a name of up to 80 characters."
-
-pub type Note = Text where it.char_count() <= 500, "Keep this to 500 characters."
 
 pub type TrailLength = Marker where it > 0, "Enter the trail's length, such as 84.5."
 
@@ -29,11 +33,23 @@ pub data Source {
   is_retired: Bool = false,
 }
 
+pub data Report { source_id: Text, author_id: Text, flow: Flow, day: ReportDay, note: Note }
+
+pub data ReportIndexes { source: store.Index<Text>, visit: store.Index<(Text, Text, time.Date)> }
+
+pub ReportIndexes is store.Indexes<Text, Report> {
+  fn add_keys(edit self, _id: Text, report: Report) {
+    @source.add(report.source_id)
+    @visit.add_unique((report.source_id, report.author_id, report.day))
+  }
+}
+
 pub type State {
   // By user id. Show these to others, and not email addresses.
   pub names: store.Table<Text, UserName> = store.Table(),
   pub trail: Trail? = none,
   pub sources: store.Table<Text, Source> = store.Table(),  // by id
+  reports: store.Table<Text, Report, store.InMemory, ReportIndexes> = store.Table(),
 }
 
 pub State is store.Tables
@@ -57,8 +73,8 @@ pub State is saved_state.Stored {
 
   // This runs after every change, whichever mutation, job or sign-up made it. If a rule is broken,
   // nothing is saved. state.tests breaks each one on purpose.
-  fn rules(before: State, after: State, edit tx: saved_state.Tx) {
-    State { names, trail, sources } = after
+  fn rules(before: State, after: State, edit tx: Tx) {
+    State { names, trail, sources, reports } = after
     is_steward = tx.role >= Role.steward.rank()
 
     only_own_name = names.all_changes(before.names, (member_id, _, _) => member_id == tx.user_id)
@@ -69,18 +85,35 @@ pub State is saved_state.Stored {
     stewards_keep_sources =
       sources.all_changes(before.sources, (_, _, source) => { is_steward and source is not none })
     tx.guard_rule("only a steward changes a source, and none is deleted", stewards_keep_sources)
+
+    only_own_reports = reports.all_old_rows(before.reports, it => it.author_id == tx.user_id)
+      and reports.all_new_values(before.reports, it => it.author_id, id => id == tx.user_id)
+    tx.guard_rule("only its author makes, changes or deletes a report", only_own_reports)
+
+    none_postdated =
+      reports.all_new_values(before.reports, it => it.day, day => day <= after.today(tx.now))
+    tx.guard_rule("no report is dated after today", none_postdated)
   }
 
   // These hold of all the rows, so they're also tested when a new release starts.
   fn invariants(before: State, after: State, edit checks: saved_state.Checks) {
-    State { trail, sources, .. } = after
+    State { trail, sources, reports, .. } = after
 
     placed_on_trail =
       sources.all_new_values(before.sources, it => it.marker, it => after.reaches(it))
     still_on_trail =
       trail == before.trail or sources.all().values().all(it => after.reaches(it.marker))
     checks.guard_rule("every source is on the trail", placed_on_trail and still_on_trail)
+
+    has_source = reports.all_new_values(before.reports, it => it.source_id, id => sources.has(id))
+    checks.guard_rule("a report's source exists", has_source)
   }
 }
 
 fn State.reaches(self, marker: Marker) -> Bool { @trail is some(trail) and marker <= trail.length }
+
+// The date on the trail, which may not be the server's or the reader's.
+pub fn State.today(self, now: Moment) -> time.Date {
+  zone = tzdata.load(@trail?.zone else "UTC") else panic("a trail's zone is checked as it's saved")
+  zone.to_local(now).date
+}

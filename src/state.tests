@@ -1,6 +1,8 @@
 // These tests break each rule on purpose. The mutations never do, so nothing else would notice if a
 // rule were weakened or removed.
 
+import ../share/water { day }
+
 fn ridge() -> Trail {
   Trail { name: "Ridge", length: 10.0, unit: :miles, zone: "UTC" }
 }
@@ -9,16 +11,22 @@ fn oak_spring() -> Source {
   Source { name: "Oak", marker: 5.0, kind: :spring, description: "" }
 }
 
+fn report_by(author_id: Str) -> Report {
+  Report { source_id: "oak", author_id, flow: :dry, day: day("2027-02-20"), note: "" }
+}
+
 fn sample_state() -> State {
   var sample = State { trail: ridge() }
   sample.sources.insert("oak", oak_spring())
+  sample.reports.insert("anns", report_by("ann"))
   sample
 }
 
 // Returns whether the rules let this user make this edit to the sample.
 fn is_allowed(user_id: Str, role: Role, make_edit: fn(edit State)) -> Bool {
   before = sample_state()
-  var after = copy before, tx = saved_state.fake_tx(user_id, Moment.epoch(), role.rank())
+  var after = copy before
+  var tx = saved_state.fake_tx(user_id, day("2027-03-01").start_of_day(), role.rank())
   make_edit(edit after)
   saved_state.run_rules(before, after, edit tx)
   tx.broken_rule is none
@@ -48,4 +56,30 @@ test "every source is on the trail" {
   expect not is_allowed("sam", :steward, db => db.sources.put("new", beyond))
   expect not is_allowed("sam", :steward, db => db.trail = Trail { ..ridge(), length: 4.9 })
   expect not is_allowed("sam", :steward, db => db.trail = none)
+}
+
+test "only its author makes, changes or deletes a report" {
+  changed = Report { ..report_by("ann"), flow: :flowing, day: day("2027-02-21") }
+  expect is_allowed("ann", :hiker, db => db.reports.put("anns", changed))
+  expect is_allowed("ann", :hiker, db => db.reports.remove("anns"))
+
+  role = each(Role.hiker, Role.admin)
+  expect is_allowed("bo", role, db => db.reports.put("new", report_by("bo")))
+  expect not is_allowed("bo", role, db => db.reports.put(each("anns", "new"), changed))
+  expect not is_allowed("bo", role, db => db.reports.put("anns", report_by("bo")))
+  expect not is_allowed("bo", role, db => db.reports.remove("anns"))
+}
+
+test "no report is dated after today" {
+  (todays, tomorrows) = (
+    Report { ..report_by("ann"), day: day("2027-03-01") },
+    Report { ..report_by("ann"), day: day("2027-03-02") },
+  )
+  expect is_allowed("ann", :hiker, db => db.reports.put("anns", todays))
+  expect not is_allowed("ann", :hiker, db => db.reports.put(each("anns", "new"), tomorrows))
+}
+
+test "a report's source exists" {
+  stray = Report { ..report_by("ann"), source_id: "elm" }
+  expect not is_allowed("ann", :hiker, db => db.reports.put("new", stray))
 }

@@ -1,0 +1,89 @@
+// Who may see and do what. A recent report says where its author is, and many hikers walk alone. So
+// the table of reports is private, and other modules get its rows only from these functions.
+part of state
+
+// Whoever is reading the guide. Only this module can make one, so a query can't read as someone
+// else. A visitor has no id.
+pub check Viewer { id: Text?, is_steward: Bool, today: time.Date }
+
+pub fn State.viewer(self, user: User?, now: Moment) -> Viewer {
+  is_steward = user is some(known) and known.role >= Role.steward.rank()
+  Viewer { id: user?.id, is_steward, today: @today(now) }
+}
+
+// `name` is none if the viewer may not know it.
+pub data Byline { name: Text?, is_mine: Bool }
+
+fn State.byline(self, viewer: Viewer, author_id: Str, day: time.Date) -> Byline {
+  is_mine = viewer.id == author_id
+  has_moved_on = not water.is_recent(day, viewer.today)
+  may_know = is_mine or viewer.is_steward or (viewer.id is not none and has_moved_on)
+  Byline { name: if may_know { @names.get(author_id) } else { none }, is_mine }
+}
+
+// ## Reports
+
+pub data ShownReport { key id: Text, source_id: Text, sighting: Sighting, byline: Byline }
+
+pub fn Report.sighting(self) -> Sighting { Sighting { flow: @flow, day: @day, note: @note } }
+
+fn State.shown_report(self, viewer: Viewer, id: Str, report: Report) -> ShownReport {
+  byline = @byline(viewer, report.author_id, report.day)
+  ShownReport { id, source_id: report.source_id, sighting: report.sighting(), byline }
+}
+
+pub fn State.reports_on(self, viewer: Viewer, source_id: Str) -> List<ShownReport> {
+  @reports
+    .all_with_key(it => it.source, source_id)
+    .map(row => @shown_report(viewer, row.key(), row.value()))
+}
+
+// Anyone can call an export with any id, whatever the page shows them.
+pub fn State.own_report(self, tx: Tx, id: Str) -> Report {
+  report = @reports.get(id) else fail calls.not_found("That report has been deleted.")
+  if report.author_id != tx.user_id {
+    fail calls.forbidden("You can only change your own reports.")
+  }
+
+  report
+}
+
+pub fn State.add_report(edit self, edit tx: Tx, source_id: Str, sighting: Sighting) -> Text {
+  @check_is_open(source_id)
+  id = tx.new_id()
+  @save_report(tx, id, source_id, sighting)
+  id
+}
+
+pub fn State.change_report(edit self, tx: Tx, id: Str, sighting: Sighting) {
+  @save_report(tx, id, @own_report(tx, id).source_id, sighting)
+}
+
+pub fn State.delete_report(edit self, tx: Tx, id: Str) {
+  _ = @own_report(tx, id)
+  @reports.remove(id)
+}
+
+fn State.save_report(edit self, tx: Tx, id: Str, source_id: Str, sighting: Sighting) {
+  Sighting { flow, day, note } = sighting
+  if day > @today(tx.now) {
+    fail calls.invalid("That day hasn't come yet on the trail.", field: "day")
+  }
+
+  if @reports.find(it => it.visit, (source_id, tx.user_id, day)) is some((other_id, _))
+      and other_id != id {
+    fail calls.invalid(
+      "You've already reported on this source for that day. Edit that report instead.",
+      field: "day",
+    )
+  }
+
+  @reports.put(id, Report { source_id, author_id: tx.user_id, flow, day, note })
+}
+
+fn State.check_is_open(self, source_id: Str) {
+  source = @sources.get(source_id) else fail calls.not_found("There's no such source.")
+  if source.is_retired {
+    fail calls.invalid("A steward has retired {source.name} from the guide.")
+  }
+}

@@ -1,0 +1,108 @@
+import tasks
+import server/scenarios { TestClient, anonymous, kill, start, wait }
+import ../share/water { Flow, seen }
+import ./account { joined, signed_in }
+import ./main { play }
+import ./sources { add_spring, retire }
+import ./trail { describe_trail, ridge_trail, trail_steward }
+
+with scenarios
+
+// A scene starts on Monday 2027-03-01, just after 09:00 UTC. This returns the new report's id.
+pub fn report(hiker: TestClient, source_id: Str, flow: Flow, day: Str, note: Str = "") -> Text {
+  hiker.send(Server.reports.add(source_id, seen(flow, day, note: note)))
+}
+
+pub fn reports_on(reader: TestClient, source_id: Str) -> List<ShownReport> {
+  reader.send(Server.reports.on_source(source_id))
+}
+
+fn oak_spring() -> Text { add_spring(trail_steward(), "Oak", 10.0) }
+
+test "only its author can change or delete a report, and not even an admin" {
+  play(() => {
+    (oak, ann) = (oak_spring(), joined("ann"))
+    (id, as_made) = (report(ann, oak, :dry, "2027-02-27"), seen(:dry, "2027-02-27"))
+    corrected = seen(:flowing, "2027-02-26", note: "I had the wrong spring.")
+    for other in [joined("bo"), signed_in("admin")] {
+      expect other.send(Server.reports.update(id, Edit.of(as_made, corrected))) fails e
+        and e.message == "You can only change your own reports."
+      expect other.send(Server.reports.delete(id, Seen.of(as_made))) fails e
+        and e.kind is :forbidden
+    }
+
+    expect report(anonymous(), oak, :dry, "2027-02-27") fails e and e.kind is :signed_out
+    _ = ann.send(Server.reports.update(id, Edit.of(as_made, corrected)))
+    expect reports_on(ann, oak).map(it => it.sighting) == [corrected]
+
+    // Her other device still shows the report as she first made it.
+    expect ann.send(Server.reports.delete(id, Seen.of(as_made))) fails e
+      and e.code == "changed_elsewhere"
+    ann.send(Server.reports.delete(id, Seen.of(corrected)))
+    expect reports_on(ann, oak).is_empty()
+  })
+}
+
+test "a report can't be dated after today, by the trail's own calendar" {
+  play(() => {
+    (oak, ann) = (oak_spring(), joined("ann"))
+    expect report(ann, oak, :dry, each("2027-03-02", "9999-12-31")) fails e
+      and e.message == "That day hasn't come yet on the trail."
+    id = report(ann, oak, :dry, "2027-03-01")
+    postdating = Edit.of(seen(:dry, "2027-03-01"), seen(:dry, "2027-03-02"))
+    expect ann.send(Server.reports.update(id, postdating)) fails e and e.kind is :invalid
+
+    // It's still Sunday night in Hawaii.
+    var hawaiian = ridge_trail()
+    hawaiian.zone = "Pacific/Honolulu"
+    describe_trail(signed_in("admin"), hawaiian)
+    expect report(joined("bo"), oak, :dry, "2027-03-01") fails e and e.kind is :invalid
+  })
+}
+
+test "a retired source, or one that never existed, takes no reports" {
+  play(() => {
+    (oak, ann) = (oak_spring(), joined("ann"))
+    retire(signed_in("admin"), oak)
+    expect report(ann, oak, :dry, "2027-03-01") fails e
+      and e.message == "A steward has retired Oak from the guide."
+    expect report(ann, "elm", :dry, "2027-03-01") fails e and e.kind is :not_found
+  })
+}
+
+test "when three hikers each send two reports at once, one of each is saved" {
+  play(() => {
+    simulate(only: [], () => {
+      (oak, hikers) = (oak_spring(), ["ann", "bo", "cy"].map(name => joined(name)))
+      adding = Server.reports.add(oak, seen(:flowing, "2027-03-01"))
+      replies = tasks.map_index(6, i => hikers[i % 3].post_call(adding))
+      expect replies.count(reply => reply.contains("You've already reported")) == 3
+      names = reports_on(signed_in("admin"), oak).filter_map(it => it.byline.name)
+      expect names.sorted() == ["ann", "bo", "cy"]
+    })
+  })
+}
+
+test "a report is saved once, even if it's sent again after a crash" {
+  play(() => {
+    (oak, ann) = (oak_spring(), joined("ann").with_header("idempotency-key", "first-report"))
+    id = report(ann, oak, :dry, "2027-03-01")
+    kill()
+    start([])
+    expect report(ann, oak, :dry, "2027-03-01") == id and reports_on(anonymous(), oak).size == 1
+  })
+}
+
+test "other hikers see who made a report only once it's old, and visitors never do" {
+  play(() => {
+    (oak, ann, bo) = (oak_spring(), joined("ann"), joined("bo"))
+    _ = report(ann, oak, :dry, "2027-02-22")
+    readers = [ann, signed_in("admin"), bo, anonymous()]
+    expect readers.map(it => reports_on(it, oak)[0].byline.name else "?")
+      == ["ann", "ann", "?", "?"]
+    expect readers.map(it => reports_on(it, oak)[0].byline.is_mine) == [true, false, false, false]
+    wait(24h)
+    expect readers.map(it => reports_on(it, oak)[0].byline.name else "?")
+      == ["ann", "ann", "ann", "?"]
+  })
+}
