@@ -25,6 +25,16 @@ pub data Sighting { flow: Flow, day: ReportDay, note: Note }
 // Later sightings rank higher. If two from one day disagree, it's safer to believe the dry one.
 pub fn Sighting.rank(self) -> (Int, Bool) { (@day.day_number(), @flow is :dry) }
 
+// Of two that rank the same, this gives the one that comes later in the list.
+pub fn latest(sightings: [Sighting]) -> Sighting? {
+  var found: Sighting? = none
+  for sighting in sightings {
+    if not (found is some(best) and sighting.rank() < best.rank()) { found = sighting }
+  }
+
+  found
+}
+
 pub const recent_days = 7
 
 pub fn is_recent(day: time.Date, today: time.Date) -> Bool {

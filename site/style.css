@@ -17,3 +17,22 @@
 .sign-in-again > .row { order: -1 }
 .sign-in-again::backdrop { background: var(--background) }
 fieldset[name=code] { display: contents }
+
+/* Water is blue and a dry source is rust. Each also has its own shape, for print and color blindness. */
+:root {
+  --flowing: light-dark(#0f6fa8, #62b8ee);
+  --dry: light-dark(#b0451c, #f29a70);
+  --unsure: light-dark(#8a8279, #9a938b);
+}
+.is-flowing { --tone: var(--flowing) }
+.is-dry { --tone: var(--dry) }
+.is-unsure { --tone: var(--unsure) }
+.badge:is(.is-flowing, .is-dry) { color: var(--tone); background: color-mix(in srgb, var(--tone) 11%, transparent) }
+
+.dot { display: inline-block; flex: none; width: 0.9rem; height: 0.9rem; border: 2px solid var(--tone); border-radius: 50%; background: var(--tone); print-color-adjust: exact }
+.dot.is-dry { border-radius: 2px; transform: rotate(45deg) scale(0.85) }
+.dot.is-unsure { background: var(--background) }
+
+.latest { display: flex; flex-wrap: wrap; align-items: center; gap: 0.25rem 0.5rem; margin: 0 }
+.age { color: var(--muted-foreground); font-size: 0.9em }
+.note { margin: 0; max-width: 65ch; white-space: pre-line; overflow-wrap: anywhere }

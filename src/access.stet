@@ -32,6 +32,13 @@ fn State.shown_report(self, viewer: Viewer, id: Str, report: Report) -> ShownRep
   ShownReport { id, source_id: report.source_id, sighting: report.sighting(), byline }
 }
 
+// What's been seen at a source, in the order it was sent. Anyone may know this.
+pub fn State.sightings(self, source_id: Str) -> List<Sighting> {
+  @reports
+    .all_with_key(it => it.source, source_id)
+    .map(row => row.read(report => report.sighting()))
+}
+
 pub fn State.reports_on(self, viewer: Viewer, source_id: Str) -> List<ShownReport> {
   @reports
     .all_with_key(it => it.source, source_id)

@@ -18,7 +18,7 @@ test "each route keeps users apart" with scenarios {
   access_test.run(play, set_up_users, [
     :shared("/_calls/account/join"),
     :shared("/_calls/reset/*"),
-    :shared("/_calls/sources/list"),
+    :shared("/_calls/guide/whole"),
     :shared("/_calls/reports/on_source"),
     :shared_input("/_calls/reports/add", "source_id"),
     :shared("/_calls/trail/details"),
@@ -59,8 +59,7 @@ fn set_up_users(name: Str) -> Customer {
     people: [user],
     staff: [copy admin, copy clerk],  // They may see every user's data.
     staff_only: [
-      "/_calls/people/*", "/_calls/sources/add", "/_calls/sources/update",
-      "/_calls/sources/set_retired", "/_calls/trail/describe", "/_calls/trail/find_zones",
+      "/_calls/people/*", "/_calls/sources/*", "/_calls/trail/describe", "/_calls/trail/find_zones",
     ],
     refused: [(signed_out, "/_calls/account/my_name"), (clerk, only_for_admins)],
     leavers: [(leaver, admin.new_call(Server.people.set_disabled(leaver_id, true)))],
@@ -69,7 +68,7 @@ fn set_up_users(name: Str) -> Customer {
 
 // Shows the test a working request for each export whose arguments it couldn't guess.
 fn use_the_guide(hiker: TestClient, source_id: Str) {
-  (first, second) = (seen(:dry, "2027-02-01"), seen(:flowing, "2027-02-01"))
+  (first, second) = (seen(:dry, "2027-02-01"), seen(:dry, "2027-02-02"))
   id = report(hiker, source_id, :dry, "2027-02-01")
   _ = hiker.send(Server.reports.update(id, Edit.of(first, second)))
   hiker.send(Server.reports.delete(id, Seen.of(second)))

@@ -30,7 +30,11 @@ fn in_walking_order(db: State) -> List<ListedSource> {
     .sorted_by(it => it.details.marker)
 }
 
-export query list(db: State) -> List<ListedSource> by anyone { in_walking_order(db) }
+pub fn in_guide(db: State) -> List<ListedSource> {
+  in_walking_order(db).filter(it => not it.is_retired)
+}
+
+export query list(_: Staff, db: State) -> List<ListedSource> { in_walking_order(db) }
 
 export mutation add(_: Staff, edit db: State, edit tx: Tx, details: SourceDetails) -> Text {
   id = tx.new_id()

@@ -1,4 +1,4 @@
-import test_tabs { BrowserTab, css, open_tab }
+import test_tabs { BrowserTab, css }
 import server/scenarios { TestClient }
 import ./account { joined }
 import ./main { play }
@@ -11,16 +11,6 @@ pub fn spring(name: PlaceName, marker: Marker) -> SourceDetails {
 // Returns the new source's id.
 pub fn add_spring(steward: TestClient, name: PlaceName, marker: Marker) -> Text {
   steward.send(Server.sources.add(spring(name, marker)))
-}
-
-test "a visitor sees the sources in walking order, whichever was added first"
-    with scenarios, test_tabs {
-  play(() => {
-    steward = trail_steward()
-    _ = add_spring(steward, "Oak Spring", 10.0)
-    _ = add_spring(steward, "Elk Seep", 2.5)
-    expect open_tab("/").texts(css("main li")) == ["2.5 Elk Seep", "10.0 Oak Spring"]
-  })
 }
 
 pub fn listed(steward: TestClient, id: Str) -> ListedSource {

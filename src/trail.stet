@@ -12,7 +12,7 @@ pub data TrailDetails { name: PlaceName, length: TrailLength, unit: Unit = :mile
 // Gives none until a steward has described the trail.
 export query details(db: State) -> TrailDetails? by anyone { details_of(db) }
 
-fn details_of(db: State) -> TrailDetails? {
+pub fn details_of(db: State) -> TrailDetails? {
   state.Trail { name, length, unit, zone } = try db.trail
   TrailDetails { name, length, unit, zone }
 }

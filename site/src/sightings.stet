@@ -1,0 +1,40 @@
+// How a report is put into words, wherever it's shown.
+import icons { Icon }
+import locale
+import time
+import ../../share/water { Flow, Sighting }
+
+pub view LatestReport(latest: Sighting?, today: time.Date) {
+  <p class="latest">
+    if latest is some(sighting) {
+      if water.is_recent(sighting.day, today) {
+        <FlowBadge flow={sighting.flow}/>
+      } else {
+        <span class="badge">"Was {sighting.flow.name}"</span>
+      }
+      <span class="age">"{age(sighting.day, today)} · {short_date(sighting.day, today)}"</span>
+    } else {
+      <span class="badge">"No reports"</span>
+    }
+  </p>
+  if latest is some(sighting) and not sighting.note.is_blank() {
+    <p class="note">{sighting.note}</p>
+  }
+}
+
+pub view FlowBadge(flow: Flow) {
+  <span class="badge is-{flow.name}">
+    <Icon name={if flow is :flowing { icons.droplet } else { icons.droplet_off }}/>
+    {flow.label}
+  </span>
+}
+
+// This counts in days for a month, since "last week" could be recent or old.
+fn age(day: time.Date, today: time.Date) -> Text {
+  days = time.days_between(day, today)
+  if 2 <= days <= 31 { "{days} days ago" } else { locale.relative_date(day, today) }
+}
+
+pub fn short_date(day: time.Date, today: time.Date) -> Text {
+  locale.date(day, if day.year == today.year { :month_and_day } else { :medium })
+}

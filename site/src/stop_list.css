@@ -1,0 +1,16 @@
+.stops { list-style: none; margin: 0; padding: 0 }
+.stops > li { display: grid; grid-template-columns: 3.5rem 2.25rem minmax(0, 1fr) auto; margin: 0; break-inside: avoid }
+
+.marker { padding-top: 0.85rem; text-align: end; font-weight: 600 }
+.about { display: grid; gap: 0.35rem; padding-block: 0.75rem }
+.title { display: flex; flex-wrap: wrap; align-items: baseline; gap: 0 0.5rem }
+.title h3 { margin: 0; font-size: 1.15rem; overflow-wrap: anywhere }
+.title small { color: var(--muted-foreground) }
+
+.rail { position: relative; display: grid; justify-content: center; align-content: start }
+.rail::before { content: ""; position: absolute; inset: 0 calc(50% - 1px); background: var(--border) }
+.rail .dot { position: relative; margin-top: 1.05rem; outline: 3px solid var(--background) }
+
+@media (max-width: 40rem) {
+  .stops > li { grid-template-columns: 2.75rem 1.75rem minmax(0, 1fr) auto }
+}
