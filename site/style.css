@@ -36,3 +36,4 @@ fieldset[name=code] { display: contents }
 .latest { display: flex; flex-wrap: wrap; align-items: center; gap: 0.25rem 0.5rem; margin: 0 }
 .age { color: var(--muted-foreground); font-size: 0.9em }
 .note { margin: 0; max-width: 65ch; white-space: pre-line; overflow-wrap: anywhere }
+.entry { display: grid; gap: 0.4rem; min-width: 0 }

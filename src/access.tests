@@ -18,7 +18,7 @@ test "each route keeps users apart" with scenarios {
   access_test.run(play, set_up_users, [
     :shared("/_calls/account/join"),
     :shared("/_calls/reset/*"),
-    :shared("/_calls/guide/whole"),
+    :shared("/_calls/guide/*"),
     :shared("/_calls/reports/on_source"),
     :shared_input("/_calls/reports/add", "source_id"),
     :shared("/_calls/trail/details"),

@@ -1,7 +1,8 @@
 import tasks
+import test_tabs { css, open_tab }
 import server/scenarios { TestClient, anonymous, kill, start, wait }
 import ../share/water { Flow, seen }
-import ./account { joined, signed_in }
+import ./account { join_by_form, joined, signed_in }
 import ./main { play }
 import ./sources { add_spring, retire }
 import ./trail { describe_trail, ridge_trail, trail_steward }
@@ -104,5 +105,66 @@ test "other hikers see who made a report only once it's old, and visitors never 
     wait(24h)
     expect readers.map(it => reports_on(it, oak)[0].byline.name else "?")
       == ["ann", "ann", "ann", "?"]
+  })
+}
+
+// ## Through the page
+
+test "a visitor who wants to report is asked to join, and then reports from the guide"
+    with test_tabs {
+  play(() => {
+    (oak, tab) = (oak_spring(), open_tab("/"))
+    tab.click("Report on Oak")
+    join_by_form(tab, "ann")
+    tab.click("Report on Oak")
+    expect tab.value("Day you were there") == "2027-03-01"
+    tab.click("Send report")
+    expect reports_on(anonymous(), oak).is_empty()
+
+    tab.click(css("[value=flowing]"))
+    tab.type("Note (optional)", "Cold and clear.")
+    tab.click("Send report")
+    expect tab.texts(css(".stop .latest")) == ["Flowing today · Mar 1"]
+    expect tab.texts(css(".stop .note")) == ["Cold and clear."]
+  })
+}
+
+test "a hiker edits and deletes their own report, and is offered nobody else's" with test_tabs {
+  play(() => {
+    (oak, ann, bo) = (oak_spring(), joined("ann"), joined("bo"))
+    _ = report(ann, oak, :dry, "2027-02-26")
+    _ = report(bo, oak, :flowing, "2027-02-27")
+    _ = report(bo, oak, :dry, "2026-09-01")
+    tab = ann.open_tab("/sources/{oak}")
+    expect tab.texts(css(".reports .latest"))
+      == ["Flowing Feb 27, 2027 · a hiker", "Dry Feb 26, 2027 · you", "Dry Sep 1, 2026 · bo"]
+    expect tab.count(css(".reports button")) == 2
+
+    tab.click("Edit your report of Feb 26, 2027")
+    tab.type("Day you were there", "2027-02-28")
+    tab.click("Save")
+    expect tab.texts(css(".summary .latest")) == ["Dry yesterday · Feb 28"]
+    tab.click("Delete your report of Feb 28, 2027")
+    tab.click("Delete it")
+    expect tab.texts(css(".summary .latest")) == ["Flowing 2 days ago · Feb 27"]
+  })
+}
+
+test "a report is made once on a bad signal, and a second for that day is explained"
+    with test_tabs {
+  play(() => {
+    oak = oak_spring()
+    tab = joined("ann").open_tab("/sources/{oak}")
+    tab.click("Add a report")
+    tab.click(css("[value=dry]"))
+    tab.set_network(each(:lost_request(1), :lost_reply(1), :repeat(5s)))
+    tab.click("Send report")
+    wait(45s)
+    expect reports_on(anonymous(), oak).size == 1 and tab.count(css("dialog")) == 0
+
+    tab.click("Add a report")
+    tab.click(css("[value=flowing]"))
+    tab.click("Send report")
+    expect tab.has_text(css("dialog"), "You've already reported on this source for that day.")
   })
 }

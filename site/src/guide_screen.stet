@@ -12,7 +12,7 @@ view GuideScreen() at "/" in Layout {
   if @whole is some(guide) {
     <title>"{guide.trail.name} water guide"</title>
     <hgroup><h1>{guide.trail.name}</h1></hgroup>
-    <StopList guide={guide}/>
+    <StopList guide={guide} is_signed_in={@me is not none}/>
   } else {
     <EmptyGuide is_steward={@me?.is_steward == true}/>
   }

@@ -24,9 +24,13 @@ pub view LatestReport(latest: Sighting?, today: time.Date) {
 
 pub view FlowBadge(flow: Flow) {
   <span class="badge is-{flow.name}">
-    <Icon name={if flow is :flowing { icons.droplet } else { icons.droplet_off }}/>
+    <Icon name={flow_icon(flow)}/>
     {flow.label}
   </span>
+}
+
+pub fn flow_icon(flow: Flow) -> icons.Drawing {
+  if flow is :flowing { icons.droplet } else { icons.droplet_off }
 }
 
 // This counts in days for a month, since "last week" could be recent or old.

@@ -5,6 +5,8 @@
 .about { display: grid; gap: 0.35rem; padding-block: 0.75rem }
 .title { display: flex; flex-wrap: wrap; align-items: baseline; gap: 0 0.5rem }
 .title h3 { margin: 0; font-size: 1.15rem; overflow-wrap: anywhere }
+.title a { color: inherit; text-decoration-color: var(--border) }
+.stop > button { align-self: start; margin: 0.7rem 0 0 0.5rem }
 .title small { color: var(--muted-foreground) }
 
 .rail { position: relative; display: grid; justify-content: center; align-content: start }

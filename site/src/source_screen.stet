@@ -1,0 +1,59 @@
+// All that's known of one source.
+import icons { Icon }
+import ../../src/account
+import ../../src/guide { SourcePage }
+import ../../src/reports
+import ./layout { Layout, ask_to_sign_in }
+import ./report_form { NewReportDialog }
+import ./report_list { ReportList }
+import ./sightings { LatestReport }
+
+view SourceScreen(id: Text) at "/sources/{id}" in Layout {
+  live page = await Server.guide.source(id)
+  live all_reports = await Server.reports.on_source(id)
+  live me = await Server.account.me()
+
+  <title>{@page.stop.name}</title>
+  <SourceHeader page={@page} is_signed_in={@me is not none}/>
+  if @page.is_retired {
+    <p class="alert warning">"A steward has retired this source, so it isn't in the guide."</p>
+  }
+  <div class="card entry summary">
+    <h2>"Latest report"</h2>
+    <LatestReport latest={@page.stop.latest} today={@page.today}/>
+  </div>
+  <section>
+    <h2>"Reports"</h2>
+    <ReportList reports={@all_reports} today={@page.today}/>
+  </section>
+}
+
+view SourceHeader(page: SourcePage, is_signed_in: Bool) {
+  var is_reporting = false
+  live stop = page.stop
+
+  <header>
+    <hgroup>
+      <h1>{@stop.name}</h1>
+      <p>"{page.unit.place(@stop.marker)} · {@stop.kind.label}"</p>
+    </hgroup>
+    if not page.is_retired {
+      <button
+        class="primary"
+        on.click={if is_signed_in { @is_reporting = true } else { ask_to_sign_in() }}
+      >
+        <Icon name={icons.plus}/>
+        "Add a report"
+      </button>
+    }
+  </header>
+  if not page.description.is_blank() { <p class="note">{page.description}</p> }
+  if @is_reporting {
+    <NewReportDialog
+      source_id={@stop.id}
+      name={@stop.name}
+      today={page.today}
+      on.close={@is_reporting = false}
+    />
+  }
+}
