@@ -1,9 +1,9 @@
 // A source as the guide shows it.
 import time
-import ./markers { Distance }
+import ./markers { Marker }
 import ./water { Sighting, SourceKind }
 
-pub data Stop { key id: Text, name: Text, marker: Distance, kind: SourceKind, latest: Sighting? }
+pub data Stop { key id: Text, name: Text, marker: Marker, kind: SourceKind, latest: Sighting? }
 
 // What's known of a source today. It's `unsure` if the latest report is old, or there's none.
 pub type Status = flowing | dry | unsure

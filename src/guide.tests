@@ -54,3 +54,51 @@ test "an open guide follows new reports, and shows when they've grown old" {
     expect becomes_true(5s, () => tab.texts(css(".latest .badge")) == ["Was flowing"])
   })
 }
+
+// Elk, Fir and Yew are flowing, Oak is dry, and Ash's report is old.
+fn add_five_springs() {
+  (steward, ann) = (trail_steward(), joined("ann"))
+  _ = report(ann, add_spring(steward, "Elk", 8.0), :flowing, "2027-02-28")
+  _ = report(ann, add_spring(steward, "Oak", 20.0), :dry, "2027-02-28")
+  _ = report(ann, add_spring(steward, "Ash", 35.0), :flowing, "2027-02-21")
+  _ = report(ann, add_spring(steward, "Fir", 52.5), :flowing, "2027-02-22")
+  _ = report(ann, add_spring(steward, "Yew", 70.0), :flowing, "2027-03-01")
+}
+
+test "the guide shows the longest dry distance, and each carry" {
+  play(() => {
+    add_five_springs()
+    tab = open_tab("/")
+    expect tab.texts(css(".figure")) == ["44.5 mi", "3", "1", "1"]
+    expect tab.is_visible("From Elk (mile 8.0) to Fir (mile 52.5)")
+    expect tab.texts(css(".stop.driest h3")) == ["Elk", "Oak", "Ash"]
+    expect tab.texts(css(".carry")) == [
+      "Carry 44.5 mi to Fir",
+      "Carry 17.5 mi to Yew",
+      "Carry 30.0 mi to the end of your stretch",
+    ]
+  })
+}
+
+test "a hiker picks a stretch, turns it round, and keeps it in the address" {
+  play(() => {
+    add_five_springs()
+    tab = open_tab("/")
+    tab.type("From mile", "30")
+    tab.type("To mile", "75")
+    expect tab.texts(css(".figure")) == ["22.5 mi", "2", "0", "1"]
+    expect tab.is_visible("From mile 30.0 to Fir (mile 52.5)")
+
+    tab.click("Walk it the other way")
+    tab.reload()
+    expect tab.is_visible("Mile 75.0 to 30.0 · 45.0 mi · water as of Mar 1, 2027")
+    expect tab.texts(css(".stop h3")) == ["Yew", "Fir", "Ash"]
+    expect tab.texts(css(".stop.driest h3")) == ["Fir", "Ash"]
+    expect tab.texts(css(".carry"))
+      == ["Carry 17.5 mi to Fir", "Carry 22.5 mi to the end of your stretch"]
+
+    tab.type("Minimum", "710")
+    expect tab.value("To mile") == "71.0" and tab.texts(css(".figure"))[0] == "4.0 mi"
+    expect tab.is_visible("No source is listed in this stretch.")
+  })
+}

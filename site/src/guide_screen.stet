@@ -1,21 +1,46 @@
 // The first screen: the trail's water, in walking order.
 import icons { Icon }
+import locale
+import ../../share/markers { Marker }
 import ../../src/account
-import ../../src/guide { Guide }
+import ../../src/guide
 import ./layout { Layout }
+import ./plan { Plan }
+import ./plan_summary { PlanSummary }
 import ./stop_list { StopList }
+import ./stretch_picker { StretchPicker }
 
-view GuideScreen() at "/" in Layout {
+// The stretch is kept in the address, so that it can be bookmarked or sent to someone at home.
+view GuideScreen(edit from: Marker? = none, edit to: Marker? = none) at "/" in Layout {
   live whole = await Server.guide.whole()
   live me = await Server.account.me()
 
   if @whole is some(guide) {
+    plan = Plan(guide, @from, @to)
     <title>"{guide.trail.name} water guide"</title>
-    <hgroup><h1>{guide.trail.name}</h1></hgroup>
-    <StopList guide={guide} is_signed_in={@me is not none}/>
+    <GuideHeader name={guide.trail.name} plan={plan}/>
+    <div class="card stack">
+      <StretchPicker from={edit @from} to={edit @to} trail={guide.trail}/>
+      <PlanSummary plan={plan}/>
+    </div>
+    <StopList plan={plan} is_signed_in={@me is not none}/>
   } else {
     <EmptyGuide is_steward={@me?.is_steward == true}/>
   }
+}
+
+view GuideHeader(name: Text, plan: Plan) {
+  live stretch = plan.stretch
+
+  <header>
+    <hgroup>
+      <h1>{name}</h1>
+      <p>
+        "{plan.unit.place(@stretch.start)} to {@stretch.end} · "
+        "{plan.unit.length(@stretch.span().length())} · water as of {locale.date(plan.today)}"
+      </p>
+    </hgroup>
+  </header>
 }
 
 view EmptyGuide(is_steward: Bool) {

@@ -8,9 +8,13 @@
 .title a { color: inherit; text-decoration-color: var(--border) }
 .stop > button { align-self: start; margin: 0.7rem 0 0 0.5rem }
 .title small { color: var(--muted-foreground) }
+.carry { display: flex; align-items: center; gap: 0.25rem; margin: 0; color: var(--muted-foreground); font-size: 0.9em }
+.driest .carry { color: var(--dry); font-weight: 600 }
 
 .rail { position: relative; display: grid; justify-content: center; align-content: start }
-.rail::before { content: ""; position: absolute; inset: 0 calc(50% - 1px); background: var(--border) }
+.rail::before { content: ""; position: absolute; inset: 1.5rem calc(50% - 1px) -1.5rem; border-left: 2px solid var(--border) }
+.driest .rail::before { border-left: 2px dashed var(--dry) }
+.stop:last-child .rail::before { bottom: 0.75rem }
 .rail .dot { position: relative; margin-top: 1.05rem; outline: 3px solid var(--background) }
 
 @media (max-width: 40rem) {

@@ -1,45 +1,71 @@
 // The guide's list of sources, drawn along a line that stands for the trail.
+import icons { Icon }
 import ../../share/stops { Stop }
-import ../../src/guide { Guide }
 import ./layout { ask_to_sign_in }
+import ./plan { Plan }
 import ./report_form { NewReportDialog }
 import ./sightings { LatestReport }
 
-pub view StopList(guide: Guide, is_signed_in: Bool) {
+pub view StopList(plan: Plan, is_signed_in: Bool) {
   var reporting_on: Stop? = none
 
   fn start_report(stop: Stop) {
     if is_signed_in { @reporting_on = stop } else { ask_to_sign_in() }
   }
 
+  if plan.stops.is_empty() { <p class="empty">"No source is listed in this stretch."</p> }
   <ol class="stops" aria-label="Water sources">
-    for stop in guide.stops {
-      <StopRow stop={stop} guide={guide} on.report={start_report(stop)}/>
+    for i, stop in plan.stops {
+      <StopRow
+        stop={stop}
+        next_water={plan.next_water(i)}
+        plan={plan}
+        on.report={start_report(stop)}
+      />
     }
   </ol>
   if @reporting_on is some(stop) {
     <NewReportDialog
       source_id={stop.id}
       name={stop.name}
-      today={guide.today}
+      today={plan.today}
       on.close={@reporting_on = none}
     />
   }
 }
 
-view StopRow(stop: Stop, guide: Guide, on.report) {
-  <li class="stop">
+view StopRow(stop: Stop, next_water: Stop?, plan: Plan, on.report) {
+  live status = stop.status(plan.today)
+
+  // The line below a stop is the trail after it.
+  live ends = plan.driest_ends()
+  live leads_into_driest = plan.driest.has(stop.marker) and stop.marker != @ends.1
+
+  <li class="stop" class.driest={@leads_into_driest}>
     <span class="marker number">{stop.marker}</span>
-    <span class="rail"><span class="dot is-{stop.status(guide.today).name}"></span></span>
+    <span class="rail"><span class="dot is-{@status.name}"></span></span>
     <div class="about">
       <div class="title">
         <h3><a href="/sources/{stop.id}">{stop.name}</a></h3>
         <small>{stop.kind.label}</small>
       </div>
-      <LatestReport latest={stop.latest} today={guide.today}/>
+      <LatestReport latest={stop.latest} today={plan.today}/>
+      if @status is :flowing { <Carry from={stop} to={next_water} plan={plan}/> }
     </div>
     <button class="small" aria-label="Report on {stop.name}" on.click={on.report()}>
       "Report"
     </button>
   </li>
+}
+
+// How far the water from this stop has to last.
+view Carry(from: Stop, to: Stop?, plan: Plan) {
+  live distance = ((to?.marker else plan.stretch.end) - from.marker).abs()
+  live goal = to?.name else "the end of your stretch"
+
+  if @distance > 0 {
+    <p class="carry">
+      <Icon name={icons.arrow_down}/>"Carry {plan.unit.length(@distance)} to {@goal}"
+    </p>
+  }
 }

@@ -1,0 +1,41 @@
+// A stretch of the guide, with all that the screen works out about it.
+import time
+import ../../share/markers { Marker, Unit }
+import ../../share/stops { Status, Stop }
+import ../../share/stretches { Span, Stretch }
+import ../../src/guide { Guide }
+
+// `stops` is in the order that the hiker will pass them.
+pub data Plan { stretch: Stretch, stops: List<Stop>, driest: Span, unit: Unit, today: time.Date }
+
+pub fn Plan.new(guide: Guide, from: Marker?, to: Marker?) -> Plan {
+  stretch = Stretch(from, to, guide.trail.length)
+  Plan {
+    stretch,
+    stops: stretch.stops_passed(guide.stops),
+    driest: stretches.longest_dry(guide.stops, guide.today, stretch.span()),
+    unit: guide.trail.unit,
+    today: guide.today,
+  }
+}
+
+pub fn Plan.count(self, status: Status) -> Int {
+  @stops.count(stop => stop.status(@today) == status)
+}
+
+// The first stop after this position that was recently seen flowing.
+pub fn Plan.next_water(self, position: Int) -> Stop? {
+  @stops[position + 1..].first_where(stop => stop.status(@today) is :flowing)
+}
+
+// The ends of the longest dry distance, in the order that they're reached.
+pub fn Plan.driest_ends(self) -> (Marker, Marker) {
+  if @stretch.is_backward() { (@driest.high, @driest.low) } else { (@driest.low, @driest.high) }
+}
+
+// As in "Oak Spring (mile 12.5)", or just "mile 12.5" for an end of the stretch that has no water.
+pub fn Plan.water_at(self, marker: Marker) -> Text {
+  place = @unit.place(marker).lower_ascii()
+  found = @stops.first_where(stop => stop.marker == marker and stop.status(@today) is :flowing)
+  if found is some(stop) { "{stop.name} ({place})" } else { place }
+}
