@@ -43,23 +43,49 @@ pub fn longest_dry(stops: [Stop], today: time.Date, span: Span) -> Span {
     }
   }
 
-  var water = stops
+  water = stops
     .filter(stop => stop.status(today) is :flowing and span.has(stop.marker))
     .map(stop => stop.marker)
-  water.push(span.high)
-  longest_gap(span.low, water.sorted())
+  longest_gap(span, water.sorted())
 }
 
-// The longest step from `start` through `markers`, which are in order. The first wins a tie.
-fn longest_gap(start: Marker, markers: [Marker]) -> Span {
-  var longest = Span { low: start, high: start }, previous = start
-  for marker in markers {
-    gap = Span { low: previous, high: marker }
-    if gap.length() > longest.length() { longest = gap }
+// The longest part of `span` that has none of `markers` inside it. The first wins a tie.
+fn longest_gap(span: Span, markers: [Marker]) -> Span {
+  proved require markers.is_sorted() and every marker in markers { span.has(marker) }
+  claim span.low <= result.low and result.high <= span.high
+  claim is_gap(markers, result.low, result.high)
+  claim no_gap_beats(result, markers, span.low, span.high)
+
+  var longest = Span { low: span.low, high: span.low }, previous = span.low
+  for at, marker in markers {
+    invariant previous == if at == 0 { span.low } else { markers[at - 1] }
+    invariant span.low <= longest.low and longest.high <= span.high
+    invariant is_gap(markers, longest.low, longest.high)
+    invariant no_gap_beats(longest, markers, span.low, previous)
+
+    longest = longer(longest, Span { low: previous, high: marker })
     previous = marker
   }
 
-  longest
+  longer(longest, Span { low: previous, high: span.high })
+}
+
+fn longer(first: Span, second: Span) -> Span {
+  if second.length() > first.length() { second } else { first }
+}
+
+spec fn is_gap(markers: [Marker], from: Marker, to: Marker) -> Bool {
+  every marker in markers { not (from < marker < to) }
+}
+
+spec fn no_gap_beats(longest: Span, markers: [Marker], low: Marker, high: Marker) -> Bool {
+  every from: Marker {
+    every to: Marker {
+      if low <= from <= to <= high and is_gap(markers, from, to) {
+        to - from <= longest.high - longest.low
+      }
+    }
+  }
 }
 
 // This goes by reports alone, so nothing else about a stop can count as water.

@@ -27,6 +27,19 @@ pub fn Sighting.rank(self) -> (Int, Bool) { (@day.day_number(), @flow is :dry) }
 
 // Of two that rank the same, this gives the one that comes later in the list.
 pub fn latest(sightings: [Sighting]) -> Sighting? {
+  claim (result is none) == sightings.is_empty()
+  claim if result is some(chosen) { sightings.has(chosen) }
+
+  // No dry report is hidden behind a flowing one, unless that's from a later day.
+  claim if result is some(chosen) {
+    every other in sightings {
+      other.day.day_number() <= chosen.day.day_number()
+        and (other.day.day_number() < chosen.day.day_number()
+          or other.flow == :flowing
+          or chosen.flow == :dry)
+    }
+  }
+
   var found: Sighting? = none
   for sighting in sightings {
     if not (found is some(best) and sighting.rank() < best.rank()) { found = sighting }
