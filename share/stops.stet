@@ -1,17 +1,33 @@
 // A source as the guide shows it.
 import time
-import ./markers { Marker }
+import ./evidence { Evidence }
+import ./markers { Distance, Marker }
 import ./water { Sighting, SourceKind }
 
-pub data Stop { key id: Text, name: Text, marker: Marker, kind: SourceKind, latest: Sighting? }
+pub data Stop {
+  key id: Text,
+  name: Text,
+  marker: Marker,
+  kind: SourceKind,
+  latest: Sighting?,
+  hint: Hint? = none,
+}
 
-// What's known of a source today. It's `unsure` if the latest report is old, or there's none.
+// Says that another source, which has dried up sooner in the past, was recently seen flowing.
+pub data Hint {
+  source_id: Text,
+  name: Text,
+  distance: Distance,
+  flowing_on: time.Date,
+  evidence: Evidence,
+}
+
+// What's known of a source today. It's `unsure` if the latest report is old, or there's none,
+// even if there's a hint.
 pub type Status = flowing | dry | unsure
 
-pub fn status_of(latest: Sighting?, today: time.Date) -> Status {
-  sighting = latest else return :unsure
+pub fn Stop.status(self, today: time.Date) -> Status {
+  sighting = @latest else return :unsure
   if not water.is_recent(sighting.day, today) { return :unsure }
   if sighting.flow is :flowing { :flowing } else { :dry }
 }
-
-pub fn Stop.status(self, today: time.Date) -> Status { status_of(@latest, today) }

@@ -96,3 +96,13 @@ spec fn has_no_water(stops: [Stop], today: time.Date, from: Marker, to: Marker) 
     }
   }
 }
+
+// A hiker is shown the same dry distance whatever hints there are.
+pub proof fn hints_change_nothing(stops: [Stop], hinted: [Stop], today: time.Date, span: Span) {
+  require hinted.size == stops.size
+  require every i in 0..stops.size {
+    hinted[i].marker == stops[i].marker and hinted[i].latest == stops[i].latest
+  }
+
+  claim longest_dry(hinted, today, span).length() == longest_dry(stops, today, span).length()
+}

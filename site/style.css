@@ -22,16 +22,19 @@ fieldset[name=code] { display: contents }
 :root {
   --flowing: light-dark(#0f6fa8, #62b8ee);
   --dry: light-dark(#b0451c, #f29a70);
+  --hinted: light-dark(#25755b, #6fcfa9);
   --unsure: light-dark(#8a8279, #9a938b);
 }
 .is-flowing { --tone: var(--flowing) }
 .is-dry { --tone: var(--dry) }
 .is-unsure { --tone: var(--unsure) }
+.is-hinted { --tone: var(--hinted) }
 .badge:is(.is-flowing, .is-dry) { color: var(--tone); background: color-mix(in srgb, var(--tone) 11%, transparent) }
 
 .dot { display: inline-block; flex: none; width: 0.9rem; height: 0.9rem; border: 2px solid var(--tone); border-radius: 50%; background: var(--tone); print-color-adjust: exact }
 .dot.is-dry { border-radius: 2px; transform: rotate(45deg) scale(0.85) }
 .dot.is-unsure { background: var(--background) }
+.dot.is-hinted { background: radial-gradient(var(--tone) 30%, var(--background) 38%) }
 
 .latest { display: flex; flex-wrap: wrap; align-items: center; gap: 0.25rem 0.5rem; margin: 0 }
 .age { color: var(--muted-foreground); font-size: 0.9em }

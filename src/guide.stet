@@ -4,6 +4,8 @@ import server/backend { Now }
 import ../share/markers { Unit }
 import ../share/stops { Stop }
 import ../share/water
+import ../share/weeks
+import ./hints { Watched }
 import ./sources { ListedSource }
 import ./state { State }
 import ./trail { TrailDetails }
@@ -13,9 +15,10 @@ pub data Guide { trail: TrailDetails, today: time.Date, stops: List<Stop> }
 // Gives none until the trail has a source. It's the same for everyone, so the server works it out
 // once for all the pages that are open.
 export query whole(now: Now, db: State) -> Guide? by anyone {
-  stops = sources.in_guide(db).map(source => stop_at(db, source))
-  if stops.is_empty() { return none }
-  Guide { trail: try trail.details_of(db), today: db.today(now), stops }
+  (today, everyone) = (db.today(now), watch_all(db))
+  if everyone.is_empty() { return none }
+  stops = everyone.map(it => with_hint(it, everyone, today))
+  Guide { trail: try trail.details_of(db), today, stops }
 }
 
 pub data SourcePage {
@@ -28,16 +31,25 @@ pub data SourcePage {
 
 export query source(now: Now, db: State, id: Text) -> SourcePage by anyone {
   found = sources.find(db, id)
+  (today, this) = (db.today(now), watch(db, found))
   SourcePage {
-    stop: stop_at(db, found),
+    stop: if found.is_retired { this.stop } else { with_hint(this, watch_all(db), today) },
     description: found.details.description,
     is_retired: found.is_retired,
     unit: db.trail?.unit else panic("every source is on the trail"),
-    today: db.today(now),
+    today,
   }
 }
 
-fn stop_at(db: State, listed: ListedSource) -> Stop {
+pub fn watch_all(db: State) -> List<Watched> { sources.in_guide(db).map(it => watch(db, it)) }
+
+fn watch(db: State, listed: ListedSource) -> Watched {
   sources.SourceDetails { name, marker, kind, .. } = listed.details
-  Stop { id: listed.id, name, marker, kind, latest: water.latest(db.sightings(listed.id)) }
+  sightings = db.sightings(listed.id)
+  stop = Stop { id: listed.id, name, marker, kind, latest: water.latest(sightings) }
+  Watched { stop, weeks: weeks.by_week(sightings) }
+}
+
+fn with_hint(this: Watched, everyone: [Watched], today: time.Date) -> Stop {
+  Stop { ..this.stop, hint: hints.hint_for(this, everyone, today) }
 }

@@ -1,8 +1,8 @@
 import test_tabs { css, open_tab }
 import server/scenarios { becomes_true, wait }
-import ./account { joined }
+import ./account { joined, signed_in }
 import ./main { play }
-import ./reports { report }
+import ./reports { report, report_weeks }
 import ./sources { add_spring, retire }
 import ./trail { trail_steward }
 
@@ -100,5 +100,65 @@ test "a hiker picks a stretch, turns it round, and keeps it in the address" {
     tab.type("Minimum", "710")
     expect tab.value("To mile") == "71.0" and tab.texts(css(".figure"))[0] == "4.0 mi"
     expect tab.is_visible("No source is listed in this stretch.")
+  })
+}
+
+// Nobody has seen Oak for weeks, and Elk, which dries up first, was flowing a week ago. This
+// returns their ids.
+pub fn add_oak_and_elk() -> (Text, Text) {
+  (steward, ann) = (trail_steward(), joined("ann"))
+  (oak, elk) = (add_spring(steward, "Oak", 60.0), add_spring(steward, "Elk", 12.5))
+  report_weeks(ann, oak, "FFFFF..")
+  report_weeks(ann, elk, "FFFDF.F")
+  (oak, elk)
+}
+
+test "an old report gets a hint, which doesn't shorten the dry distance" {
+  play(() => {
+    (oak, _) = add_oak_and_elk()
+    tab = open_tab("/")
+    expect tab.texts(css(".stop:last-child .hint")) == [
+      "Hint: may be flowing. Elk, 47.5 mi away, has dried up sooner in the past, and was flowing 7 days ago. This one flowed in all 4 past weeks when that one did and both were reported.",
+    ]
+    expect tab.texts(css(".figure")) == ["87.5 mi", "1", "0", "1"]
+    expect tab.texts(css(".carry")) == ["Carry 87.5 mi to the end of your stretch"]
+    expect tab.is_visible("not seen lately, 1 with a hint")
+
+    // The hint is still offered when its source is outside the stretch.
+    tab.type("From mile", "50")
+    expect tab.count(css(".hint")) == 1 and tab.texts(css(".figure"))[0] == "50.0 mi"
+
+    // Only someone who has been there can shorten it.
+    _ = report(signed_in("ann"), oak, :flowing, "2027-03-01")
+    expect becomes_true(5s, () => tab.texts(css(".figure"))[0] == "40.0 mi")
+    expect tab.count(css(".hint")) == 0
+  })
+}
+
+type Setback = elk_dries | elk_grows_old | elk_is_retired | oak_was_once_dry
+
+test "a hint is withdrawn as soon as it has lost its grounds" {
+  play(() => {
+    ((oak, elk), bo) = (add_oak_and_elk(), joined("bo"))
+    expect bo.send(Server.guide.source(oak)).stop.hint?.name == "Elk"
+    match each(Setback.all) {
+      :elk_dries => _ = report(bo, elk, :dry, "2027-02-22")
+      :elk_grows_old => wait(24h)
+      :elk_is_retired => retire(signed_in("admin"), elk)
+      :oak_was_once_dry => _ = report(bo, oak, :dry, "2027-01-17")
+    }
+
+    expect bo.send(Server.guide.source(oak)).stop.hint is none
+    expect bo.send(Server.guide.whole())?.stops.all(it => it.hint is none) == true
+  })
+}
+
+test "a hint for a source that was last seen dry says so" {
+  play(() => {
+    (oak, _) = add_oak_and_elk()
+    _ = report(joined("bo"), oak, :dry, "2027-02-16")
+    tab = open_tab("/sources/{oak}")
+    expect tab.texts(css(".summary .badge")) == ["Was dry"]
+    expect tab.has_text(css(".hint"), "But this one was dry when it was last seen.")
   })
 }

@@ -1,6 +1,7 @@
 import tasks
 import test_tabs { css, open_tab }
 import server/scenarios { TestClient, anonymous, kill, start, wait }
+import ../share/evidence { history }
 import ../share/water { Flow, seen }
 import ./account { join_by_form, joined, signed_in }
 import ./main { play }
@@ -12,6 +13,18 @@ with scenarios
 // A scene starts on Monday 2027-03-01, just after 09:00 UTC. This returns the new report's id.
 pub fn report(hiker: TestClient, source_id: Str, flow: Flow, day: Str, note: Str = "") -> Text {
   hiker.send(Server.reports.add(source_id, seen(flow, day, note: note)))
+}
+
+// Sends a source's reports, with a letter for each week as in `history`.
+pub fn report_weeks(
+  hiker: TestClient,
+  source_id: Str,
+  letters: Str,
+  last_monday: Str = "2027-02-22",
+) {
+  for sighting in history(letters, last_monday: last_monday) {
+    _ = hiker.send(Server.reports.add(source_id, sighting))
+  }
 }
 
 pub fn reports_on(reader: TestClient, source_id: Str) -> List<ShownReport> {

@@ -4,12 +4,14 @@ import ./plan { Plan }
 
 pub view PlanSummary(plan: Plan) {
   live ends = plan.driest_ends()
+  live hinted = plan.stops.count(stop => stop.hint is not none)
 
   <dl class="figures">
     <div class="driest">
       <dt>"Longest dry distance"</dt>
       <dd class="figure">{plan.unit.length(plan.driest.length())}</dd>
       <dd>"From {plan.water_at(@ends.0)} to {plan.water_at(@ends.1)}"</dd>
+      if @hinted > 0 { <dd>"Hints never shorten this."</dd> }
     </div>
     <div>
       <dt><span class="dot is-flowing"></span>"Flowing"</dt>
@@ -24,7 +26,9 @@ pub view PlanSummary(plan: Plan) {
     <div>
       <dt><span class="dot is-unsure"></span>"Unsure"</dt>
       <dd class="figure">{plan.count(:unsure)}</dd>
-      <dd>"not seen lately"</dd>
+      <dd>
+        "not seen lately" if @hinted > 0 { ", {@hinted} with a hint" }
+      </dd>
     </div>
   </dl>
 }

@@ -34,7 +34,7 @@ pub fn flow_icon(flow: Flow) -> icons.Drawing {
 }
 
 // This counts in days for a month, since "last week" could be recent or old.
-fn age(day: time.Date, today: time.Date) -> Text {
+pub fn age(day: time.Date, today: time.Date) -> Text {
   days = time.days_between(day, today)
   if 2 <= days <= 31 { "{days} days ago" } else { locale.relative_date(day, today) }
 }

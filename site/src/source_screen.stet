@@ -3,6 +3,7 @@ import icons { Icon }
 import ../../src/account
 import ../../src/guide { SourcePage }
 import ../../src/reports
+import ./hint_box { HintBox }
 import ./layout { Layout, ask_to_sign_in }
 import ./report_form { NewReportDialog }
 import ./report_list { ReportList }
@@ -21,6 +22,7 @@ view SourceScreen(id: Text) at "/sources/{id}" in Layout {
   <div class="card entry summary">
     <h2>"Latest report"</h2>
     <LatestReport latest={@page.stop.latest} today={@page.today}/>
+    <HintBox stop={@page.stop} unit={@page.unit} today={@page.today}/>
   </div>
   <section>
     <h2>"Reports"</h2>

@@ -1,6 +1,7 @@
 // The guide's list of sources, drawn along a line that stands for the trail.
 import icons { Icon }
 import ../../share/stops { Stop }
+import ./hint_box { HintBox }
 import ./layout { ask_to_sign_in }
 import ./plan { Plan }
 import ./report_form { NewReportDialog }
@@ -43,13 +44,16 @@ view StopRow(stop: Stop, next_water: Stop?, plan: Plan, on.report) {
 
   <li class="stop" class.driest={@leads_into_driest}>
     <span class="marker number">{stop.marker}</span>
-    <span class="rail"><span class="dot is-{@status.name}"></span></span>
+    <span class="rail">
+      <span class="dot is-{@status.name}" class.is-hinted={stop.hint is not none}></span>
+    </span>
     <div class="about">
       <div class="title">
         <h3><a href="/sources/{stop.id}">{stop.name}</a></h3>
         <small>{stop.kind.label}</small>
       </div>
       <LatestReport latest={stop.latest} today={plan.today}/>
+      <HintBox stop={stop} unit={plan.unit} today={plan.today}/>
       if @status is :flowing { <Carry from={stop} to={next_water} plan={plan}/> }
     </div>
     <button class="small" aria-label="Report on {stop.name}" on.click={on.report()}>
