@@ -5,6 +5,8 @@
 
 :root { --font-heading: "Iowan Old Style", "Palatino Linotype", Palatino, Charter, Georgia, serif }
 
+@media print { .screen-only { display: none !important } }
+
 .short-form { max-width: 28rem }
 .field-pair { display: grid; grid-template-columns: 1fr 1fr; gap: 1rem; align-items: start }
 .row-buttons { --gap: 0.25rem; justify-content: end; flex-wrap: nowrap }

@@ -1,4 +1,4 @@
-import test_tabs { css, open_tab }
+import test_tabs { BrowserTab, css, open_tab }
 import server/scenarios { becomes_true, wait }
 import ./account { joined, signed_in }
 import ./main { play }
@@ -100,6 +100,33 @@ test "a hiker picks a stretch, turns it round, and keeps it in the address" {
     tab.type("Minimum", "710")
     expect tab.value("To mile") == "71.0" and tab.texts(css(".figure"))[0] == "4.0 mi"
     expect tab.is_visible("No source is listed in this stretch.")
+  })
+}
+
+fn styles(tab: BrowserTab, class: Str) -> List<Text> {
+  List.filled_by(
+    tab.count(css(class)),
+    i => tab.attribute(css("{class}:nth-child({i + 1})"), "style") else "",
+  )
+}
+
+test "the drawing is to scale, and runs the way the stretch is walked" {
+  play(() => {
+    add_five_springs()
+    tab = open_tab("/?from=80&to=30")
+    expect styles(tab, ".pin") == ["left: 20%;", "left: 55%;", "left: 90%;"]
+    expect styles(tab, ".arch") == [
+      "left: 0%; width: 20%; height: 44.4%;",
+      "left: 20%; width: 35%; height: 77.8%;",
+      "left: 55%; width: 45%; height: 100%;",
+    ]
+    expect tab.count(css(".arch.driest:last-child")) == 1 and tab.count(css(".arch.driest")) == 1
+    expect tab.count(css(".pin .is-flowing")) == 2
+      and tab.count(css(".pin:last-child .is-unsure")) == 1
+
+    // A stretch with no length has nothing to draw.
+    tab.type("To mile", "80")
+    expect tab.count(css(".drawing")) == 0 and tab.texts(css(".figure"))[0] == "0.0 mi"
   })
 }
 

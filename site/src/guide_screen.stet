@@ -1,4 +1,5 @@
 // The first screen: the trail's water, in walking order.
+import browser { window }
 import icons { Icon }
 import locale
 import ../../share/markers { Marker }
@@ -8,6 +9,7 @@ import ./layout { Layout }
 import ./plan { Plan }
 import ./plan_summary { PlanSummary }
 import ./stop_list { StopList }
+import ./stretch_drawing { StretchDrawing }
 import ./stretch_picker { StretchPicker }
 
 // The stretch is kept in the address, so that it can be bookmarked or sent to someone at home.
@@ -20,8 +22,9 @@ view GuideScreen(edit from: Marker? = none, edit to: Marker? = none) at "/" in L
     <title>"{guide.trail.name} water guide"</title>
     <GuideHeader name={guide.trail.name} plan={plan}/>
     <div class="card stack">
-      <StretchPicker from={edit @from} to={edit @to} trail={guide.trail}/>
       <PlanSummary plan={plan}/>
+      <StretchDrawing plan={plan}/>
+      <StretchPicker from={edit @from} to={edit @to} trail={guide.trail}/>
     </div>
     <StopList plan={plan} is_signed_in={@me is not none}/>
   } else {
@@ -40,6 +43,9 @@ view GuideHeader(name: Text, plan: Plan) {
         "{plan.unit.length(@stretch.span().length())} · water as of {locale.date(plan.today)}"
       </p>
     </hgroup>
+    <button class="screen-only" on.click={window.print()}>
+      <Icon name={icons.printer}/>"Print"
+    </button>
   </header>
 }
 

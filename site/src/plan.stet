@@ -28,6 +28,18 @@ pub fn Plan.next_water(self, position: Int) -> Stop? {
   @stops[position + 1..].first_where(stop => stop.status(@today) is :flowing)
 }
 
+// The walks between the stretch's ends and the stops that were recently seen flowing.
+pub fn Plan.carries(self) -> List<Span> {
+  water = @stops.filter(stop => stop.status(@today) is :flowing).map(stop => stop.marker)
+  var carries = List<Span>(), start = @stretch.start
+  for end in water + [@stretch.end] {
+    if end != start { carries.push(Stretch { start, end }.span()) }
+    start = end
+  }
+
+  carries
+}
+
 // The ends of the longest dry distance, in the order that they're reached.
 pub fn Plan.driest_ends(self) -> (Marker, Marker) {
   if @stretch.is_backward() { (@driest.high, @driest.low) } else { (@driest.low, @driest.high) }

@@ -15,7 +15,7 @@
 .rail::before { content: ""; position: absolute; inset: 1.5rem calc(50% - 1px) -1.5rem; border-left: 2px solid var(--border) }
 .driest .rail::before { border-left: 2px dashed var(--dry) }
 .stop:last-child .rail::before { bottom: 0.75rem }
-.rail .dot { position: relative; margin-top: 1.05rem; outline: 3px solid var(--background) }
+.rail :global(.dot) { position: relative; margin-top: 1.05rem; outline: 3px solid var(--background) }
 
 @media (max-width: 40rem) {
   .stops > li { grid-template-columns: 2.75rem 1.75rem minmax(0, 1fr) auto }

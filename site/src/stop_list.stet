@@ -6,6 +6,7 @@ import ./layout { ask_to_sign_in }
 import ./plan { Plan }
 import ./report_form { NewReportDialog }
 import ./sightings { LatestReport }
+import ./stretch_drawing { Dot }
 
 pub view StopList(plan: Plan, is_signed_in: Bool) {
   var reporting_on: Stop? = none
@@ -44,9 +45,7 @@ view StopRow(stop: Stop, next_water: Stop?, plan: Plan, on.report) {
 
   <li class="stop" class.driest={@leads_into_driest}>
     <span class="marker number">{stop.marker}</span>
-    <span class="rail">
-      <span class="dot is-{@status.name}" class.is-hinted={stop.hint is not none}></span>
-    </span>
+    <span class="rail"><Dot stop={stop} plan={plan}/></span>
     <div class="about">
       <div class="title">
         <h3><a href="/sources/{stop.id}">{stop.name}</a></h3>
@@ -56,7 +55,7 @@ view StopRow(stop: Stop, next_water: Stop?, plan: Plan, on.report) {
       <HintBox stop={stop} unit={plan.unit} today={plan.today}/>
       if @status is :flowing { <Carry from={stop} to={next_water} plan={plan}/> }
     </div>
-    <button class="small" aria-label="Report on {stop.name}" on.click={on.report()}>
+    <button class="small screen-only" aria-label="Report on {stop.name}" on.click={on.report()}>
       "Report"
     </button>
   </li>

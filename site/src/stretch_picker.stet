@@ -11,7 +11,7 @@ pub view StretchPicker(edit from: Marker?, edit to: Marker?, trail: TrailDetails
 
   fn choose(chosen: Stretch) { (@from, @to) = (chosen.start, chosen.end) }
 
-  <div class="picker">
+  <div class="picker screen-only">
     <label>"From {@word}" <input inputmode="decimal" placeholder="0.0" value={edit @from}/></label>
     <button
       class="ghost icon"
