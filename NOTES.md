@@ -34,6 +34,7 @@ Who may do what:
 - If several sources could give a hint, the nearest does, even if it's outside the stretch.
 - The walks from the start of a stretch to its first water, and from its last water to its end, count toward the dry distance.
 - A hiker makes at most one report on a source for each day. It can be for any past day since 1950.
+- A hiker gives one set of directions to a source. The guide shows the two most recently written, and the source's own page has them all.
 - A source is never deleted, since its reports would go with it. A retired one is left out of the guide, gives no hints and takes no new reports or directions, until it's brought back.
 - A source lies between the start of the trail and its end. Changing the trail's unit relabels its markers, and doesn't convert them.
 - A report that's set aside stays that way if its author edits it.

@@ -11,6 +11,8 @@ pub data Stop {
   kind: SourceKind,
   latest: Sighting?,
   hint: Hint? = none,
+  description: Text = "",       // The steward's own.
+  directions: List<Text> = [],  // The hikers', with the newest first.
 }
 
 // Says that another source, which has dried up sooner in the past, was recently seen flowing.

@@ -4,6 +4,7 @@ import server/scenarios { TestClient, anonymous }
 import server/two_worlds
 import ../share/water { seen }
 import ./account { joined, signed_in }
+import ./directions
 import ./main { play }
 import ./people { invited }
 import ./reports { report }
@@ -21,6 +22,8 @@ test "each route keeps users apart" with scenarios {
     :shared("/_calls/guide/*"),
     :shared("/_calls/reports/on_source"),
     :shared_input("/_calls/reports/add", "source_id"),
+    :shared("/_calls/directions/to_source"),
+    :shared_input("/_calls/directions/add", "source_id"),
     :shared("/_calls/trail/details"),
   ])
 }
@@ -73,4 +76,9 @@ fn use_the_guide(hiker: TestClient, source_id: Str) {
   _ = hiker.send(Server.reports.update(id, Edit.of(first, second)))
   hiker.send(Server.reports.delete(id, Seen.of(second)))
   _ = report(hiker, source_id, :dry, "2027-02-01")
+
+  directions_id = hiker.send(Server.directions.add(source_id, "North."))
+  _ = hiker.send(Server.directions.update(directions_id, Edit.of("North.", "South.")))
+  hiker.send(Server.directions.delete(directions_id, Seen.of("South.")))
+  _ = hiker.send(Server.directions.add(source_id, "North."))
 }

@@ -21,20 +21,13 @@ export query whole(now: Now, db: State) -> Guide? by anyone {
   Guide { trail: try trail.details_of(db), today, stops }
 }
 
-pub data SourcePage {
-  stop: Stop,
-  description: Text,
-  is_retired: Bool,
-  unit: Unit,
-  today: time.Date,
-}
+pub data SourcePage { stop: Stop, is_retired: Bool, unit: Unit, today: time.Date }
 
 export query source(now: Now, db: State, id: Text) -> SourcePage by anyone {
   found = sources.find(db, id)
   (today, this) = (db.today(now), watch(db, found))
   SourcePage {
     stop: if found.is_retired { this.stop } else { with_hint(this, watch_all(db), today) },
-    description: found.details.description,
     is_retired: found.is_retired,
     unit: db.trail?.unit else panic("every source is on the trail"),
     today,
@@ -44,9 +37,18 @@ export query source(now: Now, db: State, id: Text) -> SourcePage by anyone {
 pub fn watch_all(db: State) -> List<Watched> { sources.in_guide(db).map(it => watch(db, it)) }
 
 fn watch(db: State, listed: ListedSource) -> Watched {
-  sources.SourceDetails { name, marker, kind, .. } = listed.details
+  sources.SourceDetails { name, marker, kind, description } = listed.details
   sightings = db.sightings(listed.id)
-  stop = Stop { id: listed.id, name, marker, kind, latest: water.latest(sightings) }
+  stop = Stop {
+    id: listed.id,
+    name,
+    marker,
+    kind,
+    latest: water.latest(sightings),
+    description,
+    directions: db.directions_texts(listed.id),
+  }
+
   Watched { stop, weeks: weeks.by_week(sightings) }
 }
 

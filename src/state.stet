@@ -1,8 +1,9 @@
 // What the server saves, and the rules that it follows. Rows are held in memory, and each change is
 // synced to a log on disk before the reply is sent. access.stet says who may see and do what.
 part access
+part access_directions
 
-import calls
+import calls { Edit, Seen }
 import time
 import tzdata
 import server/backend { Tx, User }
@@ -44,12 +45,29 @@ pub ReportIndexes is store.Indexes<Text, Report> {
   }
 }
 
+pub type DirectionsText = Text
+  where not it.is_blank() and it.char_count() <= 1_000,
+    "Write directions of up to 1,000 characters."
+
+// `day` is when they were last written.
+pub data Directions { source_id: Text, author_id: Text, text: DirectionsText, day: time.Date }
+
+pub data DirectionsIndexes { source: store.Index<Text>, writer: store.Index<(Text, Text)> }
+
+pub DirectionsIndexes is store.Indexes<Text, Directions> {
+  fn add_keys(edit self, _id: Text, directions: Directions) {
+    @source.add(directions.source_id)
+    @writer.add_unique((directions.source_id, directions.author_id))
+  }
+}
+
 pub type State {
   // By user id. Show these to others, and not email addresses.
   pub names: store.Table<Text, UserName> = store.Table(),
   pub trail: Trail? = none,
   pub sources: store.Table<Text, Source> = store.Table(),  // by id
   reports: store.Table<Text, Report, store.InMemory, ReportIndexes> = store.Table(),
+  directions: store.Table<Text, Directions, store.InMemory, DirectionsIndexes> = store.Table(),
 }
 
 pub State is store.Tables
@@ -74,7 +92,7 @@ pub State is saved_state.Stored {
   // This runs after every change, whichever mutation, job or sign-up made it. If a rule is broken,
   // nothing is saved. state.tests breaks each one on purpose.
   fn rules(before: State, after: State, edit tx: Tx) {
-    State { names, trail, sources, reports } = after
+    State { names, trail, sources, reports, directions } = after
     is_steward = tx.role >= Role.steward.rank()
 
     only_own_name = names.all_changes(before.names, (member_id, _, _) => member_id == tx.user_id)
@@ -93,11 +111,23 @@ pub State is saved_state.Stored {
     none_postdated =
       reports.all_new_values(before.reports, it => it.day, day => day <= after.today(tx.now))
     tx.guard_rule("no report is dated after today", none_postdated)
+
+    only_own_directions = directions.all_changes(before.directions, (_, earlier, later) => {
+      is_removed_by_steward = is_steward and later is none
+      is_removed_by_steward
+        or ((earlier is none or earlier?.author_id == tx.user_id)
+          and (later is none or later?.author_id == tx.user_id))
+    })
+
+    tx.guard_rule(
+      "only their author writes directions, though a steward may delete them",
+      only_own_directions,
+    )
   }
 
   // These hold of all the rows, so they're also tested when a new release starts.
   fn invariants(before: State, after: State, edit checks: saved_state.Checks) {
-    State { trail, sources, reports, .. } = after
+    State { trail, sources, reports, directions, .. } = after
 
     placed_on_trail =
       sources.all_new_values(before.sources, it => it.marker, it => after.reaches(it))
@@ -106,7 +136,8 @@ pub State is saved_state.Stored {
     checks.guard_rule("every source is on the trail", placed_on_trail and still_on_trail)
 
     has_source = reports.all_new_values(before.reports, it => it.source_id, id => sources.has(id))
-    checks.guard_rule("a report's source exists", has_source)
+      and directions.all_new_values(before.directions, it => it.source_id, id => sources.has(id))
+    checks.guard_rule("reports and directions are about sources that exist", has_source)
   }
 }
 

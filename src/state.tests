@@ -15,10 +15,15 @@ fn report_by(author_id: Str) -> Report {
   Report { source_id: "oak", author_id, flow: :dry, day: day("2027-02-20"), note: "" }
 }
 
+fn directions_by(author_id: Str) -> Directions {
+  Directions { source_id: "oak", author_id, text: "North.", day: day("2027-02-20") }
+}
+
 fn sample_state() -> State {
   var sample = State { trail: ridge() }
   sample.sources.insert("oak", oak_spring())
   sample.reports.insert("anns", report_by("ann"))
+  sample.directions.insert("anns", directions_by("ann"))
   sample
 }
 
@@ -79,7 +84,19 @@ test "no report is dated after today" {
   expect not is_allowed("ann", :hiker, db => db.reports.put(each("anns", "new"), tomorrows))
 }
 
-test "a report's source exists" {
+test "reports and directions are about sources that exist" {
   stray = Report { ..report_by("ann"), source_id: "elm" }
   expect not is_allowed("ann", :hiker, db => db.reports.put("new", stray))
+  lost = Directions { ..directions_by("ann"), source_id: "elm" }
+  expect not is_allowed("ann", :hiker, db => db.directions.put("new", lost))
+}
+
+test "only their author writes directions, though a steward may delete them" {
+  rewritten = Directions { ..directions_by("ann"), text: "South." }
+  expect is_allowed("ann", :hiker, db => db.directions.put("anns", rewritten))
+  expect not is_allowed("sam", :steward, db => db.directions.put("anns", rewritten))
+  expect not is_allowed("sam", :steward, db => db.directions.put("anns", directions_by("sam")))
+  expect not is_allowed("sam", :steward, db => db.directions.put("new", directions_by("bo")))
+  expect is_allowed("sam", :steward, db => db.directions.remove("anns"))
+  expect not is_allowed("bo", :hiker, db => db.directions.remove("anns"))
 }

@@ -1,8 +1,10 @@
 // All that's known of one source.
 import icons { Icon }
 import ../../src/account
+import ../../src/directions
 import ../../src/guide { SourcePage }
 import ../../src/reports
+import ./directions_list { DirectionsList }
 import ./hint_box { HintBox }
 import ./layout { Layout, ask_to_sign_in }
 import ./report_form { NewReportDialog }
@@ -12,6 +14,7 @@ import ./sightings { LatestReport }
 view SourceScreen(id: Text) at "/sources/{id}" in Layout {
   live page = await Server.guide.source(id)
   live all_reports = await Server.reports.on_source(id)
+  live written = await Server.directions.to_source(id)
   live me = await Server.account.me()
 
   <title>{@page.stop.name}</title>
@@ -24,10 +27,21 @@ view SourceScreen(id: Text) at "/sources/{id}" in Layout {
     <LatestReport latest={@page.stop.latest} today={@page.today}/>
     <HintBox stop={@page.stop} unit={@page.unit} today={@page.today}/>
   </div>
-  <section>
-    <h2>"Reports"</h2>
-    <ReportList reports={@all_reports} today={@page.today}/>
-  </section>
+  <div class="columns">
+    <section>
+      <h2>"Directions"</h2>
+      <DirectionsList
+        source_id={id}
+        written={@written}
+        is_open={not @page.is_retired}
+        is_signed_in={@me is not none}
+      />
+    </section>
+    <section>
+      <h2>"Reports"</h2>
+      <ReportList reports={@all_reports} today={@page.today}/>
+    </section>
+  </div>
 }
 
 view SourceHeader(page: SourcePage, is_signed_in: Bool) {
@@ -49,7 +63,7 @@ view SourceHeader(page: SourcePage, is_signed_in: Bool) {
       </button>
     }
   </header>
-  if not page.description.is_blank() { <p class="note">{page.description}</p> }
+  if not @stop.description.is_blank() { <p class="note">{@stop.description}</p> }
   if @is_reporting {
     <NewReportDialog
       source_id={@stop.id}

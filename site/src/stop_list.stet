@@ -55,10 +55,26 @@ view StopRow(stop: Stop, next_water: Stop?, plan: Plan, on.report) {
       <HintBox stop={stop} unit={plan.unit} today={plan.today}/>
       if @status is :flowing { <Carry from={stop} to={next_water} plan={plan}/> }
     </div>
+    <Finding stop={stop}/>
     <button class="small screen-only" aria-label="Report on {stop.name}" on.click={on.report()}>
       "Report"
     </button>
   </li>
+}
+
+const directions_shown = 2
+
+// How to find the source. It's here, and not only on the source's own page, so that it's printed.
+view Finding(stop: Stop) {
+  <div class="finding">
+    if not stop.description.is_blank() { <p>{stop.description}</p> }
+    for i, text in stop.directions if i < directions_shown key i {
+      <p><Icon name={icons.signpost}/>{text}</p>
+    }
+    if stop.directions.size > directions_shown {
+      <a href="/sources/{stop.id}">"All {stop.directions.size} directions"</a>
+    }
+  </div>
 }
 
 // How far the water from this stop has to last.

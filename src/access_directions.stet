@@ -1,0 +1,72 @@
+// Who may see and change directions. Their table is private for the same reason as the reports'.
+part of state
+
+pub data ShownDirections {
+  key id: Text,
+  text: DirectionsText,
+  day: time.Date,
+  byline: Byline,
+  may_delete: Bool,
+}
+
+// The most recently written come first, with their ids.
+fn State.newest_directions(self, source_id: Str) -> List<(Text, Directions)> {
+  written = @directions.all_with_key(it => it.source, source_id).to_list()
+  written.sorted_by(((_, it)) => it.day).reversed()
+}
+
+// Anyone may read these.
+pub fn State.directions_texts(self, source_id: Str) -> List<Text> {
+  @newest_directions(source_id).map(((_, it)) => Text(it.text))
+}
+
+pub fn State.directions_to(self, viewer: Viewer, source_id: Str) -> List<ShownDirections> {
+  @newest_directions(source_id).map(((id, it)) => ShownDirections {
+    id,
+    text: it.text,
+    day: it.day,
+    byline: @byline(viewer, it.author_id, it.day),
+    may_delete: viewer.id == it.author_id or viewer.is_steward,
+  })
+}
+
+pub fn State.add_directions(edit self, edit tx: Tx, source_id: Str, text: DirectionsText) -> Text {
+  @check_is_open(source_id)
+  if @directions.find(it => it.writer, (source_id, tx.user_id)) is not none {
+    fail calls.invalid("You've already given directions to this source. Edit those instead.")
+  }
+
+  id = tx.new_id()
+  @directions.insert(id, Directions { source_id, author_id: tx.user_id, text, day: @today(tx.now) })
+  id
+}
+
+pub fn State.change_directions(
+  edit self,
+  tx: Tx,
+  id: Str,
+  change: Edit<DirectionsText>,
+) -> DirectionsText {
+  saved = @find_directions(id)
+  if saved.author_id != tx.user_id {
+    fail calls.forbidden("You can only edit your own directions.")
+  }
+
+  text = change.over(saved.text)
+  @directions.put(id, Directions { ..saved, text, day: @today(tx.now) })
+  text
+}
+
+pub fn State.delete_directions(edit self, tx: Tx, id: Str, seen: Seen<DirectionsText>) {
+  saved = @find_directions(id)
+  if saved.author_id != tx.user_id and tx.role < Role.steward.rank() {
+    fail calls.forbidden("You can only delete your own directions.")
+  }
+
+  seen.check_unchanged(saved.text)
+  @directions.remove(id)
+}
+
+fn State.find_directions(self, id: Str) -> Directions {
+  @directions.get(id) else fail calls.not_found("Those directions have been deleted.")
+}
