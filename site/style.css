@@ -31,7 +31,7 @@ fieldset[name=code] { display: contents }
 .is-dry { --tone: var(--dry) }
 .is-unsure { --tone: var(--unsure) }
 .is-hinted { --tone: var(--hinted) }
-.badge:is(.is-flowing, .is-dry) { color: var(--tone); background: color-mix(in srgb, var(--tone) 11%, transparent) }
+.badge:is(.is-flowing, .is-dry, .is-hinted) { color: var(--tone); background: color-mix(in srgb, var(--tone) 11%, transparent) }
 
 .dot { display: inline-block; flex: none; width: 0.9rem; height: 0.9rem; border: 2px solid var(--tone); border-radius: 50%; background: var(--tone); print-color-adjust: exact }
 .dot.is-dry { border-radius: 2px; transform: rotate(45deg) scale(0.85) }
@@ -42,3 +42,8 @@ fieldset[name=code] { display: contents }
 .age { color: var(--muted-foreground); font-size: 0.9em }
 .note { margin: 0; max-width: 65ch; white-space: pre-line; overflow-wrap: anywhere }
 .entry { display: grid; gap: 0.4rem; min-width: 0 }
+
+/* One source in one week. A dry week is much paler than a wet one, so the two differ without color. */
+.cell { --sand: light-dark(#f0c3a2, #7a4427); border-radius: 2px; background: var(--flowing); print-color-adjust: exact }
+.cell.is-dry { background: var(--sand) }
+.cell.is-mixed { background: linear-gradient(135deg, var(--flowing) 50%, var(--sand) 50%) }

@@ -5,6 +5,7 @@ import ../share/markers { Unit }
 import ../share/stops { Stop }
 import ../share/water
 import ../share/weeks
+import ./comparisons { Comparison }
 import ./hints { Watched }
 import ./sources { ListedSource }
 import ./state { State }
@@ -21,14 +22,23 @@ export query whole(now: Now, db: State) -> Guide? by anyone {
   Guide { trail: try trail.details_of(db), today, stops }
 }
 
-pub data SourcePage { stop: Stop, is_retired: Bool, unit: Unit, today: time.Date }
+pub data SourcePage {
+  stop: Stop,
+  is_retired: Bool,
+  comparisons: List<Comparison>,
+  unit: Unit,
+  today: time.Date,
+}
 
 export query source(now: Now, db: State, id: Text) -> SourcePage by anyone {
-  found = sources.find(db, id)
-  (today, this) = (db.today(now), watch(db, found))
+  (found, today) = (sources.find(db, id), db.today(now))
+  this = watch(db, found)
+  others = if found.is_retired { List<Watched>() } else { watch_all(db) }
+  stop = with_hint(this, others, today)
   SourcePage {
-    stop: if found.is_retired { this.stop } else { with_hint(this, watch_all(db), today) },
+    stop,
     is_retired: found.is_retired,
+    comparisons: comparisons.nearest(this, others, stop.hint?.source_id, today),
     unit: db.trail?.unit else panic("every source is on the trail"),
     today,
   }

@@ -4,6 +4,7 @@ import ../../src/account
 import ../../src/directions
 import ../../src/guide { SourcePage }
 import ../../src/reports
+import ./comparison_list { ComparisonList }
 import ./directions_list { DirectionsList }
 import ./hint_box { HintBox }
 import ./layout { Layout, ask_to_sign_in }
@@ -42,6 +43,15 @@ view SourceScreen(id: Text) at "/sources/{id}" in Layout {
       <ReportList reports={@all_reports} today={@page.today}/>
     </section>
   </div>
+  if not @page.is_retired {
+    <section>
+      <hgroup>
+        <h2>"Springs that run with it"</h2>
+        <p>"Its nearest neighbors, in the past weeks when both were reported."</p>
+      </hgroup>
+      <ComparisonList name={@page.stop.name} comparisons={@page.comparisons} unit={@page.unit}/>
+    </section>
+  }
 }
 
 view SourceHeader(page: SourcePage, is_signed_in: Bool) {

@@ -1,0 +1,58 @@
+import test_tabs { css, open_tab }
+import server/scenarios
+import ../share/markers { Marker }
+import ./account { joined, signed_in }
+import ./guide { add_oak_and_elk }
+import ./main { play }
+import ./reports { report_weeks }
+import ./sources { add_spring }
+
+with scenarios
+
+test "a source's page says why each neighbor can or can't give it a hint" with test_tabs {
+  play(() => {
+    ((oak, _), steward, bo) = (add_oak_and_elk(), signed_in("admin"), joined("bo"))
+    report_weeks(bo, oak, "D.......")
+    report_weeks(bo, add_spring(steward, "River", 61.0), "FFFFF.F")
+    report_weeks(bo, add_spring(steward, "Lake", 57.0), "FFFFD...")
+    report_weeks(bo, add_spring(steward, "Seep", 62.0), "FMD...F")
+    report_weeks(bo, add_spring(steward, "New", 60.5), "F")
+
+    tab = open_tab("/sources/{oak}")
+    expect tab.texts(css(".comparison h3")) == ["Elk", "River", "Seep", "Lake"]
+    expect tab.texts(css(".comparison .distance"))
+      == ["47.5 mi away", "1.0 mi away", "2.0 mi away", "3.0 mi away"]
+    expect tab.texts(css(".comparison .reason")) == [
+      "Oak flowed in all 4 weeks when Elk did, and in 1 week when Elk was dry.",
+      "They flowed together in 5 weeks, but River has never been seen dry while Oak flowed.",
+      "They flowed together in 2 weeks, and a hint needs 3.",
+      "Oak was seen dry in 1 week when Lake flowed, so Lake says nothing about it.",
+    ]
+    expect tab.texts(css(".comparison .badge")) == ["Dries up sooner"]
+
+    seep = ".comparison:nth-child(3)"
+    expect List.filled_by(
+      3,
+      i => tab.attribute(css("{seep} .week:nth-child({i + 1})"), "data-tip") else "",
+    )
+      == [
+        "Week of Jan 11, 2027: Oak flowing, Seep flowing",
+        "Week of Jan 18, 2027: Oak flowing, Seep both flowing and dry",
+        "Week of Jan 25, 2027: Oak flowing, Seep dry",
+      ]
+    expect tab.count(css("{seep} .cell:first-child.is-flowing")) == 3
+    expect tab.count(css("{seep} .week:last-child .cell:last-child.is-dry")) == 1
+  })
+}
+
+test "only six are compared, and the one that gives the hint is always among them" {
+  play(() => {
+    ((oak, _), steward, bo) = (add_oak_and_elk(), signed_in("admin"), joined("bo"))
+    for step in 1..=7 {
+      report_weeks(bo, add_spring(steward, "{step}", Marker(60 + step)), "F..")
+    }
+
+    names = bo.send(Server.guide.source(oak)).comparisons.map(it => it.name)
+    expect names == ["Elk", "1", "2", "3", "4", "5"]
+  })
+}
