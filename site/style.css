@@ -41,6 +41,7 @@ fieldset[name=code] { display: contents }
 .latest { display: flex; flex-wrap: wrap; align-items: center; gap: 0.25rem 0.5rem; margin: 0 }
 .age { color: var(--muted-foreground); font-size: 0.9em }
 .note { margin: 0; max-width: 65ch; white-space: pre-line; overflow-wrap: anywhere }
+.set-aside .badge { --tone: var(--muted-foreground); text-decoration: line-through }
 .entry { display: grid; gap: 0.4rem; min-width: 0 }
 
 /* One source in one week. A dry week is much paler than a wet one, so the two differ without color. */

@@ -23,20 +23,35 @@ fn State.byline(self, viewer: Viewer, author_id: Str, day: time.Date) -> Byline 
 
 // ## Reports
 
-pub data ShownReport { key id: Text, source_id: Text, sighting: Sighting, byline: Byline }
+pub data ShownReport {
+  key id: Text,
+  source_id: Text,
+  sighting: Sighting,
+  byline: Byline,
+  set_aside: Text?,
+}
 
 pub fn Report.sighting(self) -> Sighting { Sighting { flow: @flow, day: @day, note: @note } }
 
 fn State.shown_report(self, viewer: Viewer, id: Str, report: Report) -> ShownReport {
   byline = @byline(viewer, report.author_id, report.day)
-  ShownReport { id, source_id: report.source_id, sighting: report.sighting(), byline }
+  ShownReport {
+    id,
+    source_id: report.source_id,
+    sighting: report.sighting(),
+    byline,
+    set_aside: @set_aside.get(id),
+  }
 }
 
-// What's been seen at a source, in the order it was sent. Anyone may know this.
+// What's been seen at a source, apart from the reports that are set aside. Anyone may know this.
 pub fn State.sightings(self, source_id: Str) -> List<Sighting> {
-  @reports
-    .all_with_key(it => it.source, source_id)
-    .map(row => row.read(report => report.sighting()))
+  var sightings = List<Sighting>()
+  for row in @reports.all_with_key(it => it.source, source_id) {
+    if not @set_aside.has(row.key()) { sightings.push(row.read(report => report.sighting())) }
+  }
+
+  sightings
 }
 
 pub fn State.reports_on(self, viewer: Viewer, source_id: Str) -> List<ShownReport> {
@@ -47,7 +62,7 @@ pub fn State.reports_on(self, viewer: Viewer, source_id: Str) -> List<ShownRepor
 
 // Anyone can call an export with any id, whatever the page shows them.
 pub fn State.own_report(self, tx: Tx, id: Str) -> Report {
-  report = @reports.get(id) else fail calls.not_found("That report has been deleted.")
+  report = @find_report(id)
   if report.author_id != tx.user_id {
     fail calls.forbidden("You can only change your own reports.")
   }
@@ -69,6 +84,18 @@ pub fn State.change_report(edit self, tx: Tx, id: Str, sighting: Sighting) {
 pub fn State.delete_report(edit self, tx: Tx, id: Str) {
   _ = @own_report(tx, id)
   @reports.remove(id)
+  @set_aside.remove(id)
+}
+
+// With no reason, the report counts again. `seen` is what it said when the steward read it.
+pub fn State.judge_report(edit self, tx: Tx, id: Str, seen: Seen<Sighting>, reason: Reason?) {
+  if tx.role < Role.steward.rank() { fail calls.forbidden("Only a steward can do that.") }
+  seen.check_unchanged(@find_report(id).sighting())
+  if reason is some(given) { @set_aside.put(id, given) } else { @set_aside.remove(id) }
+}
+
+fn State.find_report(self, id: Str) -> Report {
+  @reports.get(id) else fail calls.not_found("That report has been deleted.")
 }
 
 fn State.save_report(edit self, tx: Tx, id: Str, source_id: Str, sighting: Sighting) {

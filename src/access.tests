@@ -62,7 +62,8 @@ fn set_up_users(name: Str) -> Customer {
     people: [user],
     staff: [copy admin, copy clerk],  // They may see every user's data.
     staff_only: [
-      "/_calls/people/*", "/_calls/sources/*", "/_calls/trail/describe", "/_calls/trail/find_zones",
+      "/_calls/people/*", "/_calls/sources/*", "/_calls/reports/set_aside",
+      "/_calls/reports/count_again", "/_calls/trail/describe", "/_calls/trail/find_zones",
     ],
     refused: [(signed_out, "/_calls/account/my_name"), (clerk, only_for_admins)],
     leavers: [(leaver, admin.new_call(Server.people.set_disabled(leaver_id, true)))],

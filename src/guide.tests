@@ -1,8 +1,9 @@
+import calls { Seen }
 import test_tabs { BrowserTab, css, open_tab }
 import server/scenarios { becomes_true, wait }
 import ./account { joined, signed_in }
 import ./main { play }
-import ./reports { report, report_weeks }
+import ./reports { report, report_weeks, reports_on }
 import ./sources { add_spring, retire }
 import ./trail { trail_steward }
 
@@ -162,7 +163,7 @@ test "an old report gets a hint, which doesn't shorten the dry distance" {
   })
 }
 
-type Setback = elk_dries | elk_grows_old | elk_is_retired | oak_was_once_dry
+type Setback = elk_dries | elk_grows_old | elk_is_retired | oak_was_once_dry | report_is_set_aside
 
 test "a hint is withdrawn as soon as it has lost its grounds" {
   play(() => {
@@ -173,6 +174,11 @@ test "a hint is withdrawn as soon as it has lost its grounds" {
       :elk_grows_old => wait(24h)
       :elk_is_retired => retire(signed_in("admin"), elk)
       :oak_was_once_dry => _ = report(bo, oak, :dry, "2027-01-17")
+      :report_is_set_aside => {
+        only_dry = copy (reports_on(bo, elk).first_where(it => it.sighting.flow is :dry) else never)
+        doubting = Server.reports.set_aside(only_dry.id, Seen.of(only_dry.sighting), "Mistaken.")
+        signed_in("admin").send(doubting)
+      }
     }
 
     expect bo.send(Server.guide.source(oak)).stop.hint is none

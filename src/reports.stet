@@ -1,8 +1,8 @@
 // Hikers' reports of flowing or dry.
 import calls { Edit, Seen }
-import server/backend { Now, Tx, User }
+import server/backend { Now, Staff, Tx, User }
 import ../share/water { Sighting }
-import ./state { ShownReport, State }
+import ./state { Reason, ShownReport, State }
 
 export mutation add(
   _: User,
@@ -29,6 +29,21 @@ export mutation update(
 export mutation delete(_: User, edit db: State, edit tx: Tx, id: Text, seen: Seen<Sighting>) {
   seen.check_unchanged(db.own_report(tx, id).sighting())
   db.delete_report(tx, id)
+}
+
+export mutation set_aside(
+  _: Staff,
+  edit db: State,
+  edit tx: Tx,
+  id: Text,
+  seen: Seen<Sighting>,
+  reason: Reason,
+) {
+  db.judge_report(tx, id, seen, reason)
+}
+
+export mutation count_again(_: Staff, edit db: State, edit tx: Tx, id: Text, seen: Seen<Sighting>) {
+  db.judge_report(tx, id, seen, none)
 }
 
 // Gives the latest first.

@@ -121,7 +121,46 @@ test "other hikers see who made a report only once it's old, and visitors never 
   })
 }
 
+test "a hiker can't set a report aside, or get their own counted again by editing it" {
+  play(() => {
+    (oak, ann, steward) = (oak_spring(), joined("ann"), signed_in("admin"))
+    id = report(ann, oak, :flowing, "2027-03-01")
+    (first, second) = (seen(:flowing, "2027-03-01"), seen(:flowing, "2027-02-28"))
+    expect joined("bo").send(Server.reports.set_aside(id, Seen.of(first), "No.")) fails e
+      and e.kind is :forbidden
+    steward.send(Server.reports.set_aside(id, Seen.of(first), "No."))
+    expect ann.send(Server.reports.count_again(id, Seen.of(first))) fails e and e.kind is :forbidden
+
+    _ = ann.send(Server.reports.update(id, Edit.of(first, second)))
+    expect reports_on(ann, oak)[0].set_aside == "No."
+    expect steward.send(Server.reports.count_again(id, Seen.of(first))) fails e
+      and e.code == "changed_elsewhere"
+    ann.send(Server.reports.delete(id, Seen.of(second)))
+  })
+}
+
 // ## Through the page
+
+test "a report that's set aside stays in sight, but doesn't count" with test_tabs {
+  play(() => {
+    (oak, ann) = (oak_spring(), joined("ann"))
+    _ = report(ann, oak, :dry, "2027-02-26")
+    _ = report(joined("bo"), oak, :flowing, "2027-02-27")
+    tab = signed_in("admin").open_tab("/sources/{oak}")
+    tab.click("Set aside the report of Feb 27, 2027 from bo")
+    tab.type("Reason", "That was the tank.")
+    tab.click("Set it aside")
+
+    visitor = open_tab("/sources/{oak}", browser: "phone")
+    expect visitor.texts(css(".summary .badge")) == ["Dry"]
+    expect visitor.texts(css(".set-aside .note")) == ["Set aside by a steward: That was the tank."]
+    visitor.click("Guide")
+    expect visitor.texts(css(".figure"))[0] == "100.0 mi"
+
+    tab.click("Count the report of Feb 27, 2027 from bo again")
+    expect tab.texts(css(".summary .badge")) == ["Flowing"]
+  })
+}
 
 test "a visitor who wants to report is asked to join, and then reports from the guide"
     with test_tabs {

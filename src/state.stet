@@ -45,6 +45,9 @@ pub ReportIndexes is store.Indexes<Text, Report> {
   }
 }
 
+pub type Reason = Text
+  where not it.is_blank() and it.char_count() <= 200, "Give a reason of up to 200 characters."
+
 pub type DirectionsText = Text
   where not it.is_blank() and it.char_count() <= 1_000,
     "Write directions of up to 1,000 characters."
@@ -67,6 +70,7 @@ pub type State {
   pub trail: Trail? = none,
   pub sources: store.Table<Text, Source> = store.Table(),  // by id
   reports: store.Table<Text, Report, store.InMemory, ReportIndexes> = store.Table(),
+  set_aside: store.Table<Text, Reason> = store.Table(),  // by the id of a report that doesn't count
   directions: store.Table<Text, Directions, store.InMemory, DirectionsIndexes> = store.Table(),
 }
 
@@ -92,7 +96,7 @@ pub State is saved_state.Stored {
   // This runs after every change, whichever mutation, job or sign-up made it. If a rule is broken,
   // nothing is saved. state.tests breaks each one on purpose.
   fn rules(before: State, after: State, edit tx: Tx) {
-    State { names, trail, sources, reports, directions } = after
+    State { names, trail, sources, reports, set_aside, directions } = after
     is_steward = tx.role >= Role.steward.rank()
 
     only_own_name = names.all_changes(before.names, (member_id, _, _) => member_id == tx.user_id)
@@ -111,6 +115,13 @@ pub State is saved_state.Stored {
     none_postdated =
       reports.all_new_values(before.reports, it => it.day, day => day <= after.today(tx.now))
     tx.guard_rule("no report is dated after today", none_postdated)
+
+    // A reason is deleted along with its report.
+    stewards_set_aside = set_aside.all_changes(before.set_aside, (id, _, reason) => {
+      is_steward or (reason is none and not reports.has(id))
+    })
+
+    tx.guard_rule("only a steward sets a report aside, or counts it again", stewards_set_aside)
 
     only_own_directions = directions.all_changes(before.directions, (_, earlier, later) => {
       is_removed_by_steward = is_steward and later is none

@@ -24,6 +24,7 @@ fn sample_state() -> State {
   sample.sources.insert("oak", oak_spring())
   sample.reports.insert("anns", report_by("ann"))
   sample.directions.insert("anns", directions_by("ann"))
+  sample.set_aside.insert("anns", "It's about another spring.")
   sample
 }
 
@@ -99,4 +100,14 @@ test "only their author writes directions, though a steward may delete them" {
   expect not is_allowed("sam", :steward, db => db.directions.put("new", directions_by("bo")))
   expect is_allowed("sam", :steward, db => db.directions.remove("anns"))
   expect not is_allowed("bo", :hiker, db => db.directions.remove("anns"))
+}
+
+test "only a steward sets a report aside, or counts it again" {
+  expect is_allowed("sam", :steward, db => db.set_aside.put("anns", "Mistaken."))
+  expect not is_allowed("bo", :hiker, db => db.set_aside.put("anns", "Mistaken."))
+  expect not is_allowed("ann", :hiker, db => db.set_aside.remove("anns"))
+  expect is_allowed("ann", :hiker, db => {
+    db.reports.remove("anns")
+    db.set_aside.remove("anns")
+  })
 }

@@ -40,7 +40,7 @@ view SourceScreen(id: Text) at "/sources/{id}" in Layout {
     </section>
     <section>
       <h2>"Reports"</h2>
-      <ReportList reports={@all_reports} today={@page.today}/>
+      <ReportList reports={@all_reports} today={@page.today} is_steward={@me?.is_steward == true}/>
     </section>
   </div>
   if not @page.is_retired {
