@@ -1,4 +1,5 @@
 // The words that the server and the page both use for water.
+import fields
 import time
 
 pub table SourceKind | label: Str {
@@ -21,6 +22,8 @@ pub type ReportDay = time.Date where it.year >= 1950, "Check the year."
 
 // What a report says, apart from who made it.
 pub data Sighting { flow: Flow, day: ReportDay, note: Note }
+
+pub Sighting is fields.Fields
 
 // Later sightings rank higher. If two from one day disagree, it's safer to believe the dry one.
 pub fn Sighting.rank(self) -> (Int, Bool) { (@day.day_number(), @flow is :dry) }

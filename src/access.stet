@@ -60,6 +60,13 @@ pub fn State.reports_on(self, viewer: Viewer, source_id: Str) -> List<ShownRepor
     .map(row => @shown_report(viewer, row.key(), row.value()))
 }
 
+pub fn State.own_reports(self, viewer: Viewer) -> List<ShownReport> {
+  author_id = viewer.id else return []
+  @reports
+    .all_with_key(it => it.author, author_id)
+    .map(row => @shown_report(viewer, row.key(), row.value()))
+}
+
 // Anyone can call an export with any id, whatever the page shows them.
 pub fn State.own_report(self, tx: Tx, id: Str) -> Report {
   report = @find_report(id)

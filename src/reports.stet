@@ -1,6 +1,9 @@
 // Hikers' reports of flowing or dry.
 import calls { Edit, Seen }
+import fields
+import time
 import server/backend { Now, Staff, Tx, User }
+import ../share/markers { Distance, Unit }
 import ../share/water { Sighting }
 import ./state { Reason, ShownReport, State }
 
@@ -54,4 +57,34 @@ export query on_source(
   source_id: Text,
 ) -> List<ShownReport> by anyone {
   db.reports_on(db.viewer(user, now), source_id).sorted_by(it => it.sighting.rank()).reversed()
+}
+
+pub data OwnReport {
+  id: Text,
+  source_id: Text,
+  source_name: Text,
+  marker: Distance,
+  sighting: Sighting,
+  is_set_aside: Bool,
+}
+
+pub OwnReport is fields.Fields
+
+pub data OwnReports { reports: List<OwnReport>, unit: Unit, today: time.Date }
+
+export query mine(user: User, now: Now, db: State) -> OwnReports {
+  reports = db.own_reports(db.viewer(user, now)).map(report => with_source(db, report))
+  OwnReports { reports, unit: db.trail?.unit else :miles, today: db.today(now) }
+}
+
+fn with_source(db: State, report: ShownReport) -> OwnReport {
+  source = db.sources.get(report.source_id) else panic("a source is never deleted")
+  OwnReport {
+    id: report.id,
+    source_id: report.source_id,
+    source_name: source.name,
+    marker: source.marker,
+    sighting: report.sighting,
+    is_set_aside: report.set_aside is not none,
+  }
 }

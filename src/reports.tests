@@ -5,7 +5,7 @@ import ../share/evidence { history }
 import ../share/water { Flow, seen }
 import ./account { join_by_form, joined, signed_in }
 import ./main { play }
-import ./sources { add_spring, retire }
+import ./sources { add_spring, cells, retire }
 import ./trail { describe_trail, ridge_trail, trail_steward }
 
 with scenarios
@@ -218,5 +218,31 @@ test "a report is made once on a bad signal, and a second for that day is explai
     tab.click(css("[value=flowing]"))
     tab.click("Send report")
     expect tab.has_text(css("dialog"), "You've already reported on this source for that day.")
+  })
+}
+
+test "a hiker's own page lists just their reports, with the latest first" with test_tabs {
+  play(() => {
+    (oak, ann, steward) = (oak_spring(), joined("ann"), signed_in("admin"))
+    elk = add_spring(steward, "Elk", 2.5)
+    tab = ann.open_tab("/")
+    tab.click("My reports")
+    expect tab.is_visible("The reports that you make will be listed here.")
+
+    _ = report(ann, elk, :flowing, "2027-02-27", note: "Cold.")
+    doubted = report(ann, oak, :dry, "2026-12-01")
+    _ = report(joined("bo"), oak, :flowing, "2027-02-28")
+    steward.send(Server.reports.set_aside(doubted, Seen.of(seen(:dry, "2026-12-01")), "No."))
+    tab.reload()
+    expect cells(tab, 1) == ["Elk", "Oak"] and cells(tab, 2) == ["2.5", "10.0"]
+    expect cells(tab, 3) == ["Feb 27, 2027", "Dec 1, 2026"]
+    expect cells(tab, 4) == ["Flowing", "Dry Set aside"] and cells(tab, 5)[0] == "Cold."
+
+    tab.click("Edit your report on Elk of Feb 27, 2027")
+    tab.click(css("dialog [value=dry]"))
+    tab.click("Save")
+    tab.click("Delete your report on Oak of Dec 1, 2026")
+    tab.click("Delete it")
+    expect cells(tab, 4) == ["Dry"]
   })
 }

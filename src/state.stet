@@ -36,11 +36,16 @@ pub data Source {
 
 pub data Report { source_id: Text, author_id: Text, flow: Flow, day: ReportDay, note: Note }
 
-pub data ReportIndexes { source: store.Index<Text>, visit: store.Index<(Text, Text, time.Date)> }
+pub data ReportIndexes {
+  source: store.Index<Text>,
+  author: store.Index<Text>,
+  visit: store.Index<(Text, Text, time.Date)>,
+}
 
 pub ReportIndexes is store.Indexes<Text, Report> {
   fn add_keys(edit self, _id: Text, report: Report) {
     @source.add(report.source_id)
+    @author.add(report.author_id)
     @visit.add_unique((report.source_id, report.author_id, report.day))
   }
 }

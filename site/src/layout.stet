@@ -45,6 +45,9 @@ view TopBar(me: Profile?) {
     <a class="brand" href="/"><Icon name={icons.droplets}/>"Springs That Run Together"</a>
     <nav>
       <NavLink to="/" icon={icons.route} label="Guide"/>
+      if me is not none {
+        <NavLink to="/my-reports" icon={icons.notebook_pen} label="My reports"/>
+      }
       if me?.is_steward == true {
         <NavLink to="/steward" icon={icons.signpost} label="Sources"/>
         <NavLink to="/people" icon={icons.users} label="People"/>
