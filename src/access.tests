@@ -20,6 +20,7 @@ test "each route keeps users apart" with scenarios {
     :shared("/_calls/account/join"),
     :shared("/_calls/reset/*"),
     :shared("/_calls/guide/*"),
+    :shared("/_calls/seasons/chart"),
     :shared("/_calls/reports/on_source"),
     :shared_input("/_calls/reports/add", "source_id"),
     :shared("/_calls/directions/to_source"),

@@ -8,6 +8,7 @@ import ./guide
 import ./people
 import ./reports
 import ./reset
+import ./seasons
 import ./sources
 import ./state { database }
 import ./trail
@@ -27,6 +28,7 @@ pub fn add(edit router: backend.Router) {
   people.add_routes(edit router)
   reports.add_routes(edit router)
   reset.add_routes(edit router)
+  seasons.add_routes(edit router)
   sources.add_routes(edit router)
   trail.add_routes(edit router)
   backend.add_sign_out(edit router, database)

@@ -9,6 +9,7 @@ import ./reset_screens
 import ./steward_screen
 import ./source_screen
 import ./my_reports_screen
+import ./seasons_screen
 import ./sign_in { SignInForm }
 
 // This takes a screen's place if there's no such address, or if a query that the screen awaits is

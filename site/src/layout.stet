@@ -45,6 +45,7 @@ view TopBar(me: Profile?) {
     <a class="brand" href="/"><Icon name={icons.droplets}/>"Springs That Run Together"</a>
     <nav>
       <NavLink to="/" icon={icons.route} label="Guide"/>
+      <NavLink to="/seasons" icon={icons.calendar_range} label="Seasons"/>
       if me is not none {
         <NavLink to="/my-reports" icon={icons.notebook_pen} label="My reports"/>
       }
