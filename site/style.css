@@ -7,6 +7,9 @@
 
 @media print { .screen-only { display: none !important } }
 
+h2 { font-family: var(--font-heading); font-size: 1.25rem }
+main section { border-top: 1px solid var(--border) }
+
 .short-form { max-width: 28rem }
 .field-pair { display: grid; grid-template-columns: 1fr 1fr; gap: 1rem; align-items: start }
 .row-buttons { --gap: 0.25rem; justify-content: end; flex-wrap: nowrap }
@@ -42,7 +45,7 @@ fieldset[name=code] { display: contents }
 .age { color: var(--muted-foreground); font-size: 0.9em }
 .note { margin: 0; max-width: 65ch; white-space: pre-line; overflow-wrap: anywhere }
 .set-aside .badge { --tone: var(--muted-foreground); text-decoration: line-through }
-.entry { display: grid; gap: 0.4rem; min-width: 0 }
+.entry { display: grid; align-content: start; gap: 0.4rem; min-width: 0 }
 
 /* One source in one week. A dry week is much paler than a wet one, so the two differ without color. */
 .cell { --sand: light-dark(#f0c3a2, #7a4427); border-radius: 2px; background: var(--flowing); print-color-adjust: exact }

@@ -68,6 +68,6 @@ pub view WeekLegend() {
   <p class="legend">
     <span><span class="cell is-flowing"></span>"Flowing"</span>
     <span><span class="cell is-dry"></span>"Dry"</span>
-    <span><span class="cell is-mixed"></span>"Reports disagree"</span>
+    <span><span class="cell is-mixed"></span>"Both in one week"</span>
   </p>
 }

@@ -5,6 +5,7 @@ import locale
 import ../../share/markers { Marker }
 import ../../src/account
 import ../../src/guide
+import ./how_it_works { HowItWorks }
 import ./layout { Layout }
 import ./plan { Plan }
 import ./plan_summary { PlanSummary }
@@ -27,6 +28,7 @@ view GuideScreen(edit from: Marker? = none, edit to: Marker? = none) at "/" in L
       <StretchPicker from={edit @from} to={edit @to} trail={guide.trail}/>
     </div>
     <StopList plan={plan} is_signed_in={@me is not none}/>
+    <HowItWorks/>
   } else {
     <EmptyGuide is_steward={@me?.is_steward == true}/>
   }
@@ -43,7 +45,7 @@ view GuideHeader(name: Text, plan: Plan) {
         "{plan.unit.length(@stretch.span().length())} · water as of {locale.date(plan.today)}"
       </p>
     </hgroup>
-    <button class="screen-only" on.click={window.print()}>
+    <button class="screen-only wide-only" on.click={window.print()}>
       <Icon name={icons.printer}/>"Print"
     </button>
   </header>

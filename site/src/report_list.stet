@@ -6,7 +6,7 @@ import ./report_form { OwnReportButtons }
 import ./set_aside { SetAsideButton }
 import ./sightings { FlowBadge }
 
-const first_few = 8
+const first_few = 6
 
 pub view ReportList(reports: List<ShownReport>, today: time.Date, is_steward: Bool) {
   var shows_all = false

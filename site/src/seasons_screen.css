@@ -8,7 +8,8 @@
 .name small { flex: none; width: 2.75rem; color: var(--muted-foreground); text-align: end }
 .name a { overflow: hidden; color: inherit; text-decoration-color: var(--border); text-overflow: ellipsis; white-space: nowrap }
 
-.weeks { display: grid; grid-template-columns: repeat(53, minmax(0, 1fr)); column-gap: 2px; height: 1.4rem }
+.weeks { display: grid; grid-template-columns: repeat(var(--weeks), minmax(0, 1fr)); column-gap: 2px; height: 1.4rem }
+.months { align-items: center }
 .source .weeks { border-radius: 2px; background: color-mix(in srgb, var(--unsure) 9%, transparent) }
 
 @media screen and (max-width: 48rem) {

@@ -44,7 +44,7 @@ view Chart(season: Season, order: Order) {
     season.rows.sorted_by(row => (first_dry(row) is none, first_dry(row)?.day_number() else 0))
   }
 
-  <div class="chart">
+  <div class="chart" style.--weeks={season.mondays.size}>
     <div class="heading">
       <span>"Source"</span>
       <Months mondays={season.mondays}/>
@@ -54,10 +54,10 @@ view Chart(season: Season, order: Order) {
   </div>
 }
 
-// A month's name stands over its first Monday.
+// A month's name stands over its first Monday, unless that's too near the end to leave it room.
 view Months(mondays: List<time.Date>) {
   <div class="weeks months" aria-hidden="true">
-    for i, monday in mondays if monday.day <= 7 key i {
+    for i, monday in mondays if monday.day <= 7 and i < mondays.size - 2 key i {
       <span style.grid-column={i + 1}>{locale.month_name(monday.month, short: true)}</span>
     }
   </div>

@@ -23,25 +23,27 @@ view SourceScreen(id: Text) at "/sources/{id}" in Layout {
   if @page.is_retired {
     <p class="alert warning">"A steward has retired this source, so it isn't in the guide."</p>
   }
-  <div class="card entry summary">
-    <h2>"Latest report"</h2>
-    <LatestReport latest={@page.stop.latest} today={@page.today}/>
-    <HintBox stop={@page.stop} unit={@page.unit} today={@page.today}/>
-  </div>
   <div class="columns">
-    <section>
-      <h2>"Directions"</h2>
-      <DirectionsList
-        source_id={id}
-        written={@written}
-        is_open={not @page.is_retired}
-        is_signed_in={@me is not none}
-      />
-    </section>
-    <section>
+    <div class="stack">
+      <div class="card entry summary">
+        <h2>"Latest report"</h2>
+        <LatestReport latest={@page.stop.latest} today={@page.today}/>
+        <HintBox stop={@page.stop} unit={@page.unit} today={@page.today}/>
+      </div>
+      <div class="card entry">
+        <h2>"Directions"</h2>
+        <DirectionsList
+          source_id={id}
+          written={@written}
+          is_open={not @page.is_retired}
+          is_signed_in={@me is not none}
+        />
+      </div>
+    </div>
+    <div class="card entry">
       <h2>"Reports"</h2>
       <ReportList reports={@all_reports} today={@page.today} is_steward={@me?.is_steward == true}/>
-    </section>
+    </div>
   </div>
   if not @page.is_retired {
     <section>
@@ -62,6 +64,7 @@ view SourceHeader(page: SourcePage, is_signed_in: Bool) {
     <hgroup>
       <h1>{@stop.name}</h1>
       <p>"{page.unit.place(@stop.marker)} · {@stop.kind.label}"</p>
+      if not @stop.description.is_blank() { <p class="note">{@stop.description}</p> }
     </hgroup>
     if not page.is_retired {
       <button
@@ -73,7 +76,6 @@ view SourceHeader(page: SourcePage, is_signed_in: Bool) {
       </button>
     }
   </header>
-  if not @stop.description.is_blank() { <p class="note">{@stop.description}</p> }
   if @is_reporting {
     <NewReportDialog
       source_id={@stop.id}

@@ -1,0 +1,2 @@
+p { margin: 0; color: var(--muted-foreground) }
+strong { color: var(--foreground) }

@@ -1,0 +1,26 @@
+// The guide's rules, for someone who is about to rely on it.
+import ../../share/evidence { weeks_needed }
+import ../../share/water { recent_days }
+
+pub view HowItWorks() {
+  <section>
+    <h2>"How to read this guide"</h2>
+    <div class="columns">
+      <p>
+        <strong>"Reports "</strong>
+        "are what a hiker saw on one day. They're recent for {recent_days} days, and a source can "
+        "fail sooner than that, so carry a margin."
+      </p>
+      <p>
+        <strong>"The dry distance "</strong>
+        "is the longest walk between sources that were recently seen flowing, or to an end of your "
+        "stretch. It assumes that you set off with full bottles."
+      </p>
+      <p>
+        <strong>"A hint "</strong>
+        "is only evidence. Another source is flowing that has dried up sooner before, and this one "
+        "flowed in every past week that it did, of at least {weeks_needed} with reports on both."
+      </p>
+    </div>
+  </section>
+}
