@@ -3,6 +3,7 @@ import calls { Edit, Seen }
 import server/backend { Staff, Tx }
 import ../share/markers { Marker }
 import ../share/water { Note, SourceKind }
+import ./pasted_sources
 import ./state { PlaceName, State }
 
 pub data SourceDetails {
@@ -42,6 +43,20 @@ export mutation add(_: Staff, edit db: State, edit tx: Tx, details: SourceDetail
   id
 }
 
+// Returns how many were new. The rest are left alone, so a longer list can be pasted over a
+// shorter.
+export mutation add_pasted(_: Staff, edit db: State, edit tx: Tx, text: Text) -> Int {
+  var listed = Set.of(db.sources.all().values().map(it => (it.marker, Text(it.name))))
+  var added = 0
+  for details in pasted_sources.parse(text, trail_length(db)) {
+    if not listed.add((details.marker, details.name)) { continue }
+    save(edit db, tx.new_id(), details, is_retired: false)
+    added += 1
+  }
+
+  added
+}
+
 export mutation update(
   _: Staff,
   edit db: State,
@@ -67,8 +82,12 @@ fn save(edit db: State, id: Str, details: SourceDetails, is_retired: Bool) {
 }
 
 fn check_on_trail(db: State, marker: Marker) {
-  length = db.trail?.length else fail calls.invalid("Describe the trail first.")
+  length = trail_length(db)
   if marker > length {
     fail calls.invalid("The trail ends at {length}.", field: "marker")
   }
+}
+
+fn trail_length(db: State) -> Marker {
+  db.trail?.length else fail calls.invalid("Describe the trail first.")
 }

@@ -49,6 +49,23 @@ test "a steward adds a source, moves it, retires it and brings it back" with sce
   })
 }
 
+test "a pasted list is added whole or not at all, and adds no source twice"
+    with scenarios, test_tabs {
+  play(() => {
+    steward = trail_steward()
+    _ = add_spring(steward, "Oak", 10.0)
+    tab = steward.open_tab("/steward")
+    tab.click("Paste a list")
+    tab.type("Sources to add", "30, Fir, creek\n400, Elk, tank")
+    tab.click("Add them all")
+    expect tab.is_visible("Line 2: the trail ends at 100.0.") and cells(tab, 1) == ["Oak"]
+
+    tab.type("Sources to add", "30, Fir, creek\n4, Elk, tank\n10, Oak, spring\n4, Elk, tank")
+    tab.click("Add them all")
+    expect tab.is_visible("Added 2 new sources.") and cells(tab, 1) == ["Elk", "Oak", "Fir"]
+  })
+}
+
 // The texts in a table's column, counting from 1.
 pub fn cells(tab: BrowserTab, column: Int) -> List<Text> {
   tab.texts(css("tbody tr > :nth-child({column})"))
@@ -72,6 +89,7 @@ test "a hiker can't add, edit or retire a source" with scenarios {
     oak = listed(steward, add_spring(steward, "Oak", 10.0))
     moving = Server.sources.update(oak.id, Edit.of(oak.details, spring("Oak", 11.0)))
     expect add_spring(ann, "Elm", 10.0) fails e and e.kind is :forbidden
+    expect ann.send(Server.sources.add_pasted("1, Elm, tap")) fails e and e.kind is :forbidden
     expect ann.send(moving) fails e and e.kind is :forbidden
     expect ann.send(Server.sources.set_retired(Seen.of(oak), true)) fails e and e.kind is :forbidden
   })

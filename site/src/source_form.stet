@@ -1,4 +1,4 @@
-// The dialogs in which a steward adds a source or edits one.
+// The dialogs in which a steward adds sources or edits one.
 import editing { Draft }
 import widgets/dialog
 import widgets/toasts
@@ -26,6 +26,39 @@ pub view NewSourceDialog(unit: Unit, on.close) {
       <footer>
         <button type="button" on.click={on.close()}>"Cancel"</button>
         <button class="primary">"Add to the guide"</button>
+      </footer>
+    </form>
+  </dialog.Dialog>
+}
+
+pub view PasteDialog(unit: Unit, on.close) {
+  <dialog.Dialog aria-label="Paste a list" on.close={on.close()}>
+    <h2>"Paste a list"</h2>
+    <form
+      on.submit={
+        added = await Server.sources.add_pasted(form)
+        form.reset()
+        toasts.show("Added {added.with_noun("new source", "new sources")}.", kind: :success)
+        on.close()
+      }
+    >
+      <p class="muted">
+        "Put each source on a line: its {unit.marker_word.lower_ascii()}, its name, its kind (spring, creek, "
+        "lake, tank or tap), and a description if you like. Use commas, or copy from a spreadsheet."
+      </p>
+      <label>
+        "Sources to add"
+        <textarea
+          name="text"
+          rows="8"
+          placeholder="8.3, Bathtub Spring, spring, A pipe below the trail"
+          required
+          autofocus
+        ></textarea>
+      </label>
+      <footer>
+        <button type="button" on.click={on.close()}>"Cancel"</button>
+        <button class="primary">"Add them all"</button>
       </footer>
     </form>
   </dialog.Dialog>

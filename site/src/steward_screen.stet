@@ -3,7 +3,7 @@ import widgets/dialog
 import ../../src/sources
 import ../../src/trail { TrailDetails }
 import ./layout { Layout }
-import ./source_form { NewSourceDialog }
+import ./source_form { NewSourceDialog, PasteDialog }
 import ./source_table { SourceTable }
 import ./trail_form { TrailForm }
 
@@ -24,7 +24,7 @@ view StewardScreen() at "/steward" in Layout {
   }
 }
 
-type Task = edit_trail | add_source
+type Task = edit_trail | paste_list | add_source
 
 view TrailHeader(details: TrailDetails) {
   var open_task: Task? = none
@@ -35,6 +35,7 @@ view TrailHeader(details: TrailDetails) {
       <p>"{details.name} · {details.unit.length(details.length)} · {details.zone else ""}"</p>
     </hgroup>
     <button on.click={@open_task = :edit_trail}>"Edit the trail"</button>
+    <button on.click={@open_task = :paste_list}>"Paste a list"</button>
     <button class="primary" on.click={@open_task = :add_source}>"Add a source"</button>
   </header>
   match @open_task {
@@ -44,6 +45,7 @@ view TrailHeader(details: TrailDetails) {
         <TrailForm saved={details} on.close={@open_task = none}/>
       </dialog.Dialog>
     }
+    some(:paste_list) => <PasteDialog unit={details.unit} on.close={@open_task = none}/>
     some(:add_source) => <NewSourceDialog unit={details.unit} on.close={@open_task = none}/>
     none => {}
   }

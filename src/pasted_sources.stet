@@ -1,0 +1,50 @@
+// Reads a list of sources that a steward has typed, or copied from a spreadsheet. Each line has a
+// marker, a name and a kind, and may have a description.
+import calls
+import csv
+import ../share/markers { Distance, Marker }
+import ../share/water { Note, SourceKind }
+import ./sources { SourceDetails }
+import ./state { PlaceName }
+
+// Refuses the whole list at its first mistake, and says which line that's on.
+pub fn parse(text: Str, trail_length: Distance) -> List<SourceDetails> {
+  var reader = csv.reader(text, if text.has('\t') { '\t' } else { ',' })
+  var parsed = List<SourceDetails>()
+  while (reader.next() catch e { fail mistake(e.line, "check its quotation marks.") }) {
+    cells = reader.row.map(cell => Text(cell.trim()))
+    if cells.all(cell => cell.is_empty()) { continue }
+    parsed.push(parse_row(cells, reader.line, trail_length))
+  }
+
+  if parsed.is_empty() {
+    fail calls.invalid("Enter at least one source.", field: "text")
+  }
+
+  parsed
+}
+
+fn parse_row(cells: [Text], line: Int, trail_length: Distance) -> SourceDetails {
+  if cells.size < 3 { fail mistake(line, "it needs a marker, a name and a kind.") }
+  marker = parse_marker(cells[0]) else fail mistake(line, "begin it with a marker, such as 12.5.")
+  if marker > trail_length { fail mistake(line, "the trail ends at {trail_length}.") }
+
+  // A description that's typed may have commas of its own.
+  description = cells[3..].filter(cell => not cell.is_empty()).join(", ")
+  SourceDetails {
+    marker,
+    name: PlaceName.of(cells[1]) else fail mistake(line, "give it a name of up to 80 characters."),
+    kind: SourceKind.from_name(cells[2].lower_ascii())
+      else fail mistake(line, "its kind has to be one of {kind_names()}."),
+    description: Note.of(description)
+      else fail mistake(line, "keep its description to 500 characters."),
+  }
+}
+
+fn parse_marker(text: Str) -> Marker? { Marker.of(try Distance.read(text)) }
+
+fn kind_names() -> Text { SourceKind.all.map(kind => Text(kind.name)).join(", ") }
+
+fn mistake(line: Int, advice: Str) -> calls.CallError {
+  calls.invalid("Line {line}: {advice}", field: "text")
+}

@@ -1,0 +1,30 @@
+fn summary(text: Str) -> List<Text> {
+  parse(text, 100.0).map(it => "{it.marker}|{it.name}|{it.kind.name}|{it.description}")
+}
+
+test "a list can be typed with commas, or copied from a spreadsheet" {
+  expect summary("2.5, Elk Seep, Spring\n\n10,Oak Tank,tank,Left, then up\n")
+    == ["2.5|Elk Seep|spring|", "10.0|Oak Tank|tank|Left, then up"]
+  expect summary("100\tMill Creek, east fork\tcreek\t\r\n\t\t\t\r\n")
+    == ["100.0|Mill Creek, east fork|creek|"]
+}
+
+fn refusal(text: Str) -> Text {
+  _ = parse(text, 100.0) catch e { return e.message }
+  "accepted"
+}
+
+test "a mistake is explained, with its line" {
+  expect refusal("1,Elk,tap\n\nOak") == "Line 3: it needs a marker, a name and a kind."
+  expect refusal(each("mile,name,kind", "-1,Elk,tap", "1.25,Elk,tap"))
+    == "Line 1: begin it with a marker, such as 12.5."
+  expect refusal("100.1,Elk,tap") == "Line 1: the trail ends at 100.0."
+  expect refusal("1, ,tap") == "Line 1: give it a name of up to 80 characters."
+  expect refusal("1,Elk,well")
+    == "Line 1: its kind has to be one of spring, creek, lake, tank, tap."
+  expect refusal("1,Elk,tap,{"a".repeat(501)}") == "Line 1: keep its description to 500 characters."
+  expect refusal("1,\"Elk,tap") == "Line 1: check its quotation marks."
+  expect refusal(" \n") == "Enter at least one source."
+}
+
+test "any text is either read or explained" (text: Text) { _ = refusal(text) }
