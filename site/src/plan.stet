@@ -48,6 +48,9 @@ pub fn Plan.driest_ends(self) -> (Marker, Marker) {
 // As in "Oak Spring (mile 12.5)", or just "mile 12.5" for an end of the stretch that has no water.
 pub fn Plan.water_at(self, marker: Marker) -> Text {
   place = @unit.place(marker).lower_ascii()
-  found = @stops.first_where(stop => stop.marker == marker and stop.status(@today) is :flowing)
-  if found is some(stop) { "{stop.name} ({place})" } else { place }
+  for stop in @stops {
+    if stop.marker == marker and stop.status(@today) is :flowing { return "{stop.name} ({place})" }
+  }
+
+  place
 }

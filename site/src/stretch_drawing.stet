@@ -20,6 +20,7 @@ pub view StretchDrawing(plan: Plan) {
             class="pin"
             href="/sources/{stop.id}"
             tabindex="-1"
+            aria-label={stop.name}
             data-tip="{stop.name}, {plan.unit.place(stop.marker).lower_ascii()}"
             style.left="{percent_along(plan, stop.marker).round_to(1)}%"
           >
