@@ -15,6 +15,11 @@ pub fn State.viewer(self, user: User?, now: Moment) -> Viewer {
 pub data Byline { name: Text?, is_mine: Bool }
 
 fn State.byline(self, viewer: Viewer, author_id: Str, day: time.Date) -> Byline {
+  // Only a steward learns who else was at a source in the last week.
+  claim if result.name is not none and not viewer.is_steward and viewer.id != author_id {
+    viewer.id is not none and viewer.today.day_number() - day.day_number() > 7
+  }
+
   is_mine = viewer.id == author_id
   has_moved_on = not water.is_recent(day, viewer.today)
   may_know = is_mine or viewer.is_steward or (viewer.id is not none and has_moved_on)
@@ -80,12 +85,12 @@ pub fn State.own_report(self, tx: Tx, id: Str) -> Report {
 pub fn State.add_report(edit self, edit tx: Tx, source_id: Str, sighting: Sighting) -> Text {
   @check_is_open(source_id)
   id = tx.new_id()
-  @save_report(tx, id, source_id, sighting)
+  @reports.insert(id, @checked_report(tx, id, source_id, sighting))
   id
 }
 
 pub fn State.change_report(edit self, tx: Tx, id: Str, sighting: Sighting) {
-  @save_report(tx, id, @own_report(tx, id).source_id, sighting)
+  @reports.put(id, @checked_report(tx, id, @own_report(tx, id).source_id, sighting))
 }
 
 pub fn State.delete_report(edit self, tx: Tx, id: Str) {
@@ -105,7 +110,8 @@ fn State.find_report(self, id: Str) -> Report {
   @reports.get(id) else fail calls.not_found("That report has been deleted.")
 }
 
-fn State.save_report(edit self, tx: Tx, id: Str, source_id: Str, sighting: Sighting) {
+// The row to save under `id`, in the name of whoever is making the change.
+fn State.checked_report(self, tx: Tx, id: Str, source_id: Str, sighting: Sighting) -> Report {
   Sighting { flow, day, note } = sighting
   if day > @today(tx.now) {
     fail calls.invalid("That day hasn't come yet on the trail.", field: "day")
@@ -119,7 +125,7 @@ fn State.save_report(edit self, tx: Tx, id: Str, source_id: Str, sighting: Sight
     )
   }
 
-  @reports.put(id, Report { source_id, author_id: tx.user_id, flow, day, note })
+  Report { source_id, author_id: tx.user_id, flow, day, note }
 }
 
 fn State.check_is_open(self, source_id: Str) {

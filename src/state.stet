@@ -99,46 +99,56 @@ pub State is saved_state.Stored {
   staff_role = Role.steward.rank()  // The lowest rank for an export that takes `Staff`.
 
   // This runs after every change, whichever mutation, job or sign-up made it. If a rule is broken,
-  // nothing is saved. state.tests breaks each one on purpose.
+  // nothing is saved. It's proved that no mutation breaks one, and state.tests breaks each on
+  // purpose.
   fn rules(before: State, after: State, edit tx: Tx) {
     State { names, trail, sources, reports, set_aside, directions } = after
     is_steward = tx.role >= Role.steward.rank()
 
-    only_own_name = names.all_changes(before.names, (member_id, _, _) => member_id == tx.user_id)
-    tx.guard_rule("only a steward can set someone else's name", only_own_name or is_steward)
+    own_name = names.all_changes(before.names, (member_id, _, _) => member_id == tx.user_id)
+    kept_names = tx.keeps_rule("only a steward can set someone else's name", own_name or is_steward)
+    proved require kept_names
 
-    tx.guard_rule("only a steward describes the trail", trail == before.trail or is_steward)
+    same_trail = trail == before.trail
+    kept_trail = tx.keeps_rule("only a steward describes the trail", same_trail or is_steward)
+    proved require kept_trail
 
-    stewards_keep_sources =
-      sources.all_changes(before.sources, (_, _, source) => { is_steward and source is not none })
-    tx.guard_rule("only a steward changes a source, and none is deleted", stewards_keep_sources)
+    by_steward =
+      sources.all_changes(before.sources, (_, _, later) => is_steward and later is not none)
+    kept_sources = tx.keeps_rule("only a steward changes a source, and none is deleted", by_steward)
+    proved require kept_sources
 
-    only_own_reports = reports.all_old_rows(before.reports, it => it.author_id == tx.user_id)
-      and reports.all_new_values(before.reports, it => it.author_id, id => id == tx.user_id)
-    tx.guard_rule("only its author makes, changes or deletes a report", only_own_reports)
+    own_reports = reports.all_changes(before.reports, (_, earlier, later) => {
+      is_own_change(tx.user_id, earlier?.author_id, later?.author_id)
+    })
 
-    none_postdated =
+    kept_reports = tx.keeps_rule("only its author makes, changes or deletes a report", own_reports)
+    proved require kept_reports
+
+    in_past =
       reports.all_new_values(before.reports, it => it.day, day => day <= after.today(tx.now))
-    tx.guard_rule("no report is dated after today", none_postdated)
+    kept_days = tx.keeps_rule("no report is dated after today", in_past)
+    proved require kept_days
 
     // A reason is deleted along with its report.
-    stewards_set_aside = set_aside.all_changes(before.set_aside, (id, _, reason) => {
+    may_judge = set_aside.all_changes(before.set_aside, (id, _, reason) => {
       is_steward or (reason is none and not reports.has(id))
     })
 
-    tx.guard_rule("only a steward sets a report aside, or counts it again", stewards_set_aside)
+    kept_reasons =
+      tx.keeps_rule("only a steward sets a report aside, or counts it again", may_judge)
+    proved require kept_reasons
 
-    only_own_directions = directions.all_changes(before.directions, (_, earlier, later) => {
-      is_removed_by_steward = is_steward and later is none
-      is_removed_by_steward
-        or ((earlier is none or earlier?.author_id == tx.user_id)
-          and (later is none or later?.author_id == tx.user_id))
+    own_directions = directions.all_changes(before.directions, (_, earlier, later) => {
+      is_own_change(tx.user_id, earlier?.author_id, later?.author_id)
+        or (is_steward and later is none)
     })
 
-    tx.guard_rule(
+    kept_directions = tx.keeps_rule(
       "only their author writes directions, though a steward may delete them",
-      only_own_directions,
+      own_directions,
     )
+    proved require kept_directions
   }
 
   // These hold of all the rows, so they're also tested when a new release starts.
@@ -155,6 +165,12 @@ pub State is saved_state.Stored {
       and directions.all_new_values(before.directions, it => it.source_id, id => sources.has(id))
     checks.guard_rule("reports and directions are about sources that exist", has_source)
   }
+}
+
+// A row has no author before it's added, or after it's removed.
+fn is_own_change(user_id: Str, author_before: Text?, author_after: Text?) -> Bool {
+  (author_before is none or author_before == user_id)
+    and (author_after is none or author_after == user_id)
 }
 
 fn State.reaches(self, marker: Marker) -> Bool { @trail is some(trail) and marker <= trail.length }
