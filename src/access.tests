@@ -1,6 +1,6 @@
 import calls { Edit, Seen }
 import server/access_test { Customer }
-import server/scenarios { TestClient, anonymous }
+import server/scenarios { Reply, TestClient, anonymous }
 import server/two_worlds
 import ../share/water { seen }
 import ./account { joined, signed_in }
@@ -8,12 +8,13 @@ import ./directions
 import ./main { play }
 import ./people { invited }
 import ./reports { report }
-import ./sources { add_spring }
-import ./trail { trail_steward }
+import ./reset
+import ./sources { add_spring, spring }
+import ./trail { ridge_trail, trail_steward }
 
-// This fails if a user can see or change what's another's, or use what's only for staff. It finds
-// each export by itself, so keep it when you replace the example. If the app is meant to share
-// something, list that here.
+// This fails if a user can see or change what's another's, or use what's only for stewards. It
+// finds each export by itself. The guide is meant for everyone, so its queries are listed as
+// shared.
 test "each route keeps users apart" with scenarios {
   set_time_limit(5m)
   access_test.run(play, set_up_users, [
@@ -29,10 +30,37 @@ test "each route keeps users apart" with scenarios {
   ])
 }
 
-// The test above lets a `:shared` route send anything. This one plays a scene twice, changing only
-// a secret, and fails if any route then sends an outsider something different. Copy it for each
-// thing that your app hides, such as a private title or a bid.
-test "only staff can tell what a member's email address is" with scenarios {
+// The test above lets a `:shared` route send anything. These play a scene twice, changing only a
+// secret, and fail if any route then sends an outsider something different.
+test "nobody but a steward can tell which hiker was just at a source" with scenarios {
+  set_time_limit(5m)
+  two_worlds.run(play, worlds => {
+    (steward, ann, bo, cy) = (trail_steward(), joined("ann"), joined("bo"), joined("cy"))
+    oak = add_spring(steward, "Oak", 1.0)
+    _ = worlds.secretly_either(
+      owner: steward,
+      outsiders: [cy, anonymous()],
+      () => pass_by(ann, oak),
+      () => pass_by(bo, oak),
+    )
+    make_remaining_calls(cy)
+  })
+}
+
+fn pass_by(hiker: TestClient, source_id: Str) -> Reply {
+  _ = hiker.send(Server.directions.add(source_id, "North."))
+  hiker.post_call(Server.reports.add(source_id, seen(:flowing, "2027-03-01")))
+}
+
+// two_worlds can't make up arguments for these by itself.
+fn make_remaining_calls(outsider: TestClient) {
+  _ = outsider.post_call(Server.sources.add(spring("Elm", 2.0)))
+  _ = outsider.post_call(Server.sources.add_pasted("2, Elm, spring"))
+  _ = outsider.post_call(Server.trail.describe(Edit.of(none, some(ridge_trail()))))
+  _ = outsider.post_call(Server.reset.set_password("a-wrong-code", "another-password"))
+}
+
+test "only a steward can tell what a hiker's email address is" with scenarios {
   set_time_limit(5m)
   two_worlds.run(play, worlds => {
     (admin, (bo, _)) = (signed_in("admin"), invited("bo"))
@@ -42,6 +70,7 @@ test "only staff can tell what a member's email address is" with scenarios {
       () => admin.post_call(Server.people.invite("Ann", "ann@example.com", :hiker)),
       () => admin.post_call(Server.people.invite("Ann", "amy@example.com", :hiker)),
     )
+    make_remaining_calls(bo)
   })
 }
 
