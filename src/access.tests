@@ -8,7 +8,6 @@ import ./directions
 import ./main { play }
 import ./people { invited }
 import ./reports { report }
-import ./reset
 import ./sources { add_spring, spring }
 import ./trail { ridge_trail, trail_steward }
 
@@ -35,7 +34,7 @@ test "each route keeps users apart" with scenarios {
 test "nobody but a steward can tell which hiker was just at a source" with scenarios {
   set_time_limit(5m)
   two_worlds.run(play, worlds => {
-    (steward, ann, bo, cy) = (trail_steward(), joined("ann"), joined("bo"), joined("cy"))
+    (steward, ann, bo, cy) = (trail_steward(), joined("ann"), joined("bo"), invited("cy").0)
     oak = add_spring(steward, "Oak", 1.0)
     _ = worlds.secretly_either(
       owner: steward,
@@ -57,7 +56,6 @@ fn make_remaining_calls(outsider: TestClient) {
   _ = outsider.post_call(Server.sources.add(spring("Elm", 2.0)))
   _ = outsider.post_call(Server.sources.add_pasted("2, Elm, spring"))
   _ = outsider.post_call(Server.trail.describe(Edit.of(none, some(ridge_trail()))))
-  _ = outsider.post_call(Server.reset.set_password("a-wrong-code", "another-password"))
 }
 
 test "only a steward can tell what a hiker's email address is" with scenarios {

@@ -1,11 +1,11 @@
-import calls { Seen }
+import calls { Edit, Seen }
 import test_tabs { BrowserTab, css, open_tab }
 import server/scenarios { becomes_true, wait }
 import ./account { joined, signed_in }
 import ./main { play }
 import ./reports { report, report_weeks, reports_on }
-import ./sources { add_spring, retire }
-import ./trail { trail_steward }
+import ./sources { add_spring, retire, spring }
+import ./trail { describe_trail, ridge_trail, trail_steward }
 
 with scenarios, test_tabs
 
@@ -125,6 +125,8 @@ test "the drawing is to scale, and runs the way the stretch is walked" {
     expect tab.count(css(".pin .is-flowing")) == 2
       and tab.count(css(".pin:last-child .is-unsure")) == 1
 
+    expect tab.texts(css(".arch span")) == ["10.0", "17.5", "22.5"]
+
     // A stretch with no length has nothing to draw.
     tab.type("To mile", "80")
     expect tab.count(css(".drawing")) == 0 and tab.texts(css(".figure"))[0] == "0.0 mi"
@@ -151,6 +153,8 @@ test "an old report gets a hint, which doesn't shorten the dry distance" {
     expect tab.texts(css(".figure")) == ["87.5 mi", "1", "0", "1"]
     expect tab.texts(css(".carry")) == ["Carry 87.5 mi to the end of your stretch"]
     expect tab.is_visible("not seen lately, 1 with a hint")
+    expect tab.count(css(".pin .is-hinted")) == 1
+      and tab.count(css(".pin:last-child .is-hinted")) == 1
 
     // The hint is still offered when its source is outside the stretch.
     tab.type("From mile", "50")
@@ -193,5 +197,30 @@ test "a hint for a source that was last seen dry says so" {
     tab = open_tab("/sources/{oak}")
     expect tab.texts(css(".summary .badge")) == ["Was dry"]
     expect tab.has_text(css(".hint"), "But this one was dry when it was last seen.")
+  })
+}
+
+test "a retired source keeps its page and its reports, but gets no hint, even once it's edited" {
+  play(() => {
+    ((oak, _), steward) = (add_oak_and_elk(), signed_in("admin"))
+    retire(steward, oak)
+    _ = steward.send(
+      Server.sources.update(oak, Edit.of(spring("Oak", 60.0), spring("Old Oak", 60.0)))
+    )
+    tab = signed_in("ann").open_tab("/sources/{oak}")
+    expect tab.is_visible("A steward has retired this source, so it isn't in the guide.")
+    expect tab.count(css(".reports li")) == 5 and tab.count(css(".hint")) == 0
+    expect not tab.is_visible("Add a report") and not tab.is_visible("Add directions")
+  })
+}
+
+test "a trail that's measured in kilometers says so" {
+  play(() => {
+    add_five_springs()
+    describe_trail(signed_in("admin"), TrailDetails { ..ridge_trail(), unit: :kilometers })
+    tab = open_tab("/")
+    tab.type("To km", "60")
+    expect tab.texts(css(".figure"))[0] == "44.5 km"
+      and tab.is_visible("From Elk (km 8.0) to Fir (km 52.5)")
   })
 }

@@ -246,3 +246,14 @@ test "a hiker's own page lists just their reports, with the latest first" with t
     expect cells(tab, 4) == ["Dry"]
   })
 }
+
+test "a long list of reports begins with the latest six" with test_tabs {
+  play(() => {
+    oak = oak_spring()
+    report_weeks(joined("ann"), oak, "DFFFFFF")
+    tab = open_tab("/sources/{oak}")
+    expect tab.texts(css(".reports .badge")) == List.filled(6, Text("Flowing"))
+    tab.click("Show all 7 reports")
+    expect tab.texts(css(".reports .latest"))[6] == "Dry Jan 12, 2027 · a hiker"
+  })
+}

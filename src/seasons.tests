@@ -41,6 +41,7 @@ test "the chart puts each week in its place, and can be ordered by which dried f
 
     expect tab.texts(css("option")) == ["Past 52 weeks", "2027", "2025"]
     tab.type("Period", "2025")
+    expect tab.attribute(css(".months span", text: "Mar"), "style") == "grid-column: 10;"
     expect drawn_weeks(tab, fir) == ["dry grid-column: 1;"] and drawn_weeks(tab, oak).is_empty()
   })
 }
