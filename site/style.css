@@ -11,11 +11,12 @@ h2 { font-family: var(--font-heading); font-size: 1.25rem }
 main section { border-top: 1px solid var(--border) }
 
 .short-form { max-width: 28rem }
+label input[role=combobox] { width: 100% }
 .field-pair { display: grid; grid-template-columns: 1fr 1fr; gap: 1rem; align-items: start }
 .row-buttons { --gap: 0.25rem; justify-content: end; flex-wrap: nowrap }
 .account-link { display: flex; align-items: center; gap: 0.5rem; color: inherit; text-decoration: none }
 
-.sign-in { width: 100%; max-width: 24rem; margin-inline: auto }
+.sign-in { width: min(100%, 100vw - 2rem); max-width: 24rem; margin-inline: auto }
 .signed-out { visibility: hidden }
 .sign-in-again { width: 26rem; border: 0; background: none; box-shadow: none }
 .sign-in-again[open] { display: grid; gap: 1rem }

@@ -20,7 +20,8 @@ pub fn details_of(db: State) -> TrailDetails? {
 export mutation describe(_: Staff, edit db: State, change: Edit<TrailDetails?>) -> TrailDetails? {
   TrailDetails { name, length, unit, zone } =
     change.over(details_of(db)) else fail calls.invalid("Describe the trail first.")
-  if not (zone is some(zone_name) and tzdata.load(zone_name) is not none) {
+  zone_name = zone else ""
+  if tzdata.load(zone_name) is none {
     fail calls.invalid("Choose the trail's time zone from the list.", field: "zone")
   }
 
@@ -28,7 +29,7 @@ export mutation describe(_: Staff, edit db: State, change: Edit<TrailDetails?>) 
     fail calls.invalid("The trail has to reach {beyond.name}, at {beyond.marker}.", field: "length")
   }
 
-  db.trail = state.Trail { name, length, unit, zone: zone else "" }
+  db.trail = state.Trail { name, length, unit, zone: zone_name }
   details_of(db)
 }
 

@@ -55,7 +55,10 @@ view EmptyGuide(is_steward: Bool) {
   <div class="empty">
     <Icon name={icons.droplets}/>
     <h1>"No water is listed yet"</h1>
-    <p>"The guide opens once a trail steward has listed its first source."</p>
+    <p>
+      "This will be a trail's water guide, which learns from hikers' reports which springs dry up first."
+    </p>
+    <p>"It opens once a trail steward has listed its first source."</p>
     if is_steward {
       <a class="button primary" href="/steward">"Start the guide"</a>
     }

@@ -18,8 +18,8 @@ pub view HowItWorks() {
       </p>
       <p>
         <strong>"A hint "</strong>
-        "is only evidence. Another source is flowing that has dried up sooner before, and this one "
-        "flowed in every past week that it did, of at least {weeks_needed} with reports on both."
+        "is only evidence. It comes from a flowing source that has dried up sooner before. That one "
+        "flowed in at least {weeks_needed} past weeks when both were reported, and so did this, every time."
       </p>
     </div>
   </section>

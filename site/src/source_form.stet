@@ -50,7 +50,7 @@ pub view PasteDialog(unit: Unit, on.close) {
         "Sources to add"
         <textarea
           name="text"
-          rows="8"
+          style.min-height="10rem"
           placeholder="8.3, Bathtub Spring, spring, A pipe below the trail"
           required
           autofocus

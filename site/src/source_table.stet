@@ -35,7 +35,9 @@ pub view SourceTable(listed: List<ListedSource>, unit: Unit) {
 
   <DataTable table={@table} label="Sources" empty="Add the first source, and the guide opens.">
     view cell(row, field) {
-      if field != "actions" {
+      if field == "name" {
+        <a href="/sources/{row.id}">{row.name}</a>
+      } else if field != "actions" {
         {@table.cell_text(row, field)}
       } else if listed.first_where(it => it.id == row.id) is some(source) {
         <SourceButtons source={source} on.edit={@editing_id = row.id}/>

@@ -38,7 +38,7 @@ pub view TrailForm(saved: TrailDetails?, on.close) {
         value={edit @draft.zone}
         options={@zones.map(names => names.map(zone_option))}
         saved={saved?.zone.map(zone_option)}
-        placeholder="Type a nearby city, such as Denver"
+        placeholder="Type a big city, such as Denver"
         required
         on.search={@typed_zone = value}
       />
