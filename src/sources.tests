@@ -2,6 +2,8 @@ import test_tabs { BrowserTab, css }
 import server/scenarios { TestClient }
 import ./account { joined }
 import ./main { play }
+import ./people { invited }
+import ./reports { report, reports_on }
 import ./trail { trail_steward }
 
 pub fn spring(name: PlaceName, marker: Marker) -> SourceDetails {
@@ -80,6 +82,19 @@ test "a steward whose screen is out of date can't undo another's edit" with scen
     expect steward.send(renaming) fails e and e.code == "changed_elsewhere"
     expect steward.send(Server.sources.set_retired(Seen.of(oak), true)) fails e
       and e.code == "changed_elsewhere"
+  })
+}
+
+test "a steward needn't be an admin to look after sources and reports" with scenarios {
+  play(() => {
+    (_, (sam, _)) = (trail_steward(), invited("sam", :steward))
+    oak = add_spring(sam, "Oak", 10.0)
+    _ = report(joined("ann"), oak, :dry, "2027-03-01")
+    shown = copy reports_on(sam, oak)[0]
+    expect shown.byline.name == "ann"
+    sam.send(Server.reports.set_aside(shown.id, Seen.of(shown.sighting), "Mistaken."))
+    retire(sam, oak)
+    expect listed(sam, oak).is_retired and reports_on(sam, oak)[0].set_aside == "Mistaken."
   })
 }
 
