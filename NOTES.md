@@ -31,7 +31,7 @@ Who may do what:
 - A week runs from Monday to Sunday, and a past week is one that has ended.
 - If reports from the same day disagree, the latest report is the dry one.
 - If a week's reports on a source disagree, it didn't flow "every time", so that week can rule out a hint for it. As the other source, it did flow that week, and wasn't dry.
-- If several sources could give a hint, the nearest does, even if it's outside the stretch.
+- If several sources could give a hint, the nearest does, even if it's outside the stretch. There's no limit on how far away it is, so the hint gives the distance.
 - The walks from the start of a stretch to its first water, and from its last water to its end, count toward the dry distance.
 - A hiker makes at most one report on a source for each day. It can be for any past day since 1950.
 - A hiker gives one set of directions to a source. The guide shows the two most recently written, and the source's own page has them all.
@@ -39,3 +39,5 @@ Who may do what:
 - A source lies between the start of the trail and its end. Changing the trail's unit relabels its markers, and doesn't convert them.
 - A pasted list of sources is added whole or not at all. A line with the same marker and name as a listed source is skipped.
 - A report that's set aside stays that way if its author edits it.
+- A disabled hiker's reports still count, until a steward sets them aside.
+- On the Seasons chart, a week belongs to the year that most of its days are in, and "First dry" is the Monday of the period's first week with a dry report.
