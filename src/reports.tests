@@ -86,13 +86,35 @@ test "a retired source, or one that never existed, takes no reports" {
 
 test "when three hikers each send two reports at once, one of each is saved" {
   play(() => {
+    (oak, hikers) = (oak_spring(), ["ann", "bo", "cy"].map(name => joined(name)))
+    steward = signed_in("admin")
     simulate(only: [], () => {
-      (oak, hikers) = (oak_spring(), ["ann", "bo", "cy"].map(name => joined(name)))
       adding = Server.reports.add(oak, seen(:flowing, "2027-03-01"))
       replies = tasks.map_index(6, i => hikers[i % 3].post_call(adding))
       expect replies.count(reply => reply.contains("You've already reported")) == 3
-      names = reports_on(signed_in("admin"), oak).filter_map(it => it.byline.name)
+      names = reports_on(steward, oak).filter_map(it => it.byline.name)
       expect names.sorted() == ["ann", "bo", "cy"]
+    })
+  })
+}
+
+test "an edit that races a steward is kept, and the steward is told if it came first" {
+  play(() => {
+    (oak, ann, steward) = (oak_spring(), joined("ann"), signed_in("admin"))
+    id = report(ann, oak, :flowing, "2027-03-01")
+    (first, second) = (seen(:flowing, "2027-03-01"), seen(:dry, "2027-03-01"))
+    simulate(only: [], () => {
+      replies = tasks.map_index(2, i => {
+        if i == 0 {
+          return ann.post_call(Server.reports.update(id, Edit.of(first, second)))
+        }
+
+        steward.post_call(Server.reports.set_aside(id, Seen.of(first), "It's dry."))
+      })
+
+      saved = copy reports_on(ann, oak)[0]
+      expect saved.sighting == second
+      expect (saved.set_aside is none) == replies[1].contains("changed_elsewhere")
     })
   })
 }
