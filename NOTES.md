@@ -1,10 +1,7 @@
 # Notes
 
 ## Open questions
-- **Do three weeks of flowing together make a hint by themselves?** The brief says that a hint needs them, and also that the other source "has historically dried up sooner". We ask for both, so there also has to be a past week when the other source was dry and this one flowed. Otherwise a river that never dries would vouch for every seep beside it.
-- **How old is "old"?** The brief doesn't say. A report is recent until it's 7 days old, and old from the 8th day.
-- **Should a source that was last seen dry get a hint?** The brief offers one wherever the report is old, so it does. The dry report stays beside it, and the hint repeats the warning.
-- **May a steward do anything about a false report?** Nobody but its author can change or delete it. A steward can set it aside, with a reason that everyone sees, and it then stops counting.
+There are none.
 
 ## Rules that always hold
 Who may do what:
@@ -19,11 +16,14 @@ Who may do what:
 | Make someone a steward or an admin | | | | yes |
 
 - Nobody can change or delete my report, or make one in my name. That includes stewards.
+- A steward can set a report aside, with a reason that everyone sees, and it then stops counting.
 - Nobody can rewrite my directions.
 - No report is dated after today, as the calendar has it on the trail.
 - The sources are listed in walking order, each with its latest report.
+- A report is recent through its seventh day, when it's 7 days old, and is old from the next day.
 - A hint is only offered for a source whose latest report is old, and only from a source whose latest report is recent and says flowing.
 - A hint needs at least three past weeks when the other source flowed and both were reported, with this one flowing every time. It also needs a past week when the other was dry and this one flowed.
+- A source that was last seen dry can get a hint once that report is old. The dry report stays beside it, and the hint repeats the warning.
 - The dry distance is the longest walk in my stretch without a source that was recently seen flowing. A hint never shortens it.
 - Nobody can follow me along the trail by my name. Other hikers see it on a report or on directions only once those are over 7 days old, and visitors never do. Stewards always see it.
 
