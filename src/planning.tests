@@ -1,5 +1,5 @@
 // Scenes in which a hiker says which stretch they'll walk, by typing it or by a link.
-import test_tabs { BrowserTab, css, open_tab }
+import test_tabs { BrowserTab, css, open_blank_tab, open_tab }
 import server/scenarios
 import ./account { joined }
 import ./main { play }
@@ -111,5 +111,134 @@ test "an end may be empty, beyond the trail or half typed" {
     tab.type("From mile", "80.")
     expect_plan(tab, "Mile 80.0 to 30.0", "40.0 mi")
     expect tab.value("From mile") == "80."
+  })
+}
+
+test "a marker is read as the hiker's own language writes it, and shared as everyone's does" {
+  play(() => {
+    add_three_springs()
+    (language, typed, shared) = each(
+      ("de", "80,5", "80.5"),
+      ("de", "80.5", "80.5"),
+      ("fr", "80,", "80.0"),
+      ("en-US", "1,000.5", "1000.5"),
+      ("ar", "٨٠٫٥", "80.5"),
+      ("ja", "３０", "30.0"),
+    )
+    tab = open_blank_tab()
+    tab.set_language(language)
+    tab.visit("/")
+    tab.type("To mile", typed)
+    expect tab.address() == "/?to={shared}" and tab.value("To mile") == typed
+  })
+}
+
+test "a comma or a point that could mean two things isn't guessed at, even after a reload" {
+  play(() => {
+    add_three_springs()
+    (language, typed) =
+      each(("de", "1.000"), ("de", "80,250"), ("en-US", "80,5"), ("en-US", "0,500"))
+    tab = open_blank_tab()
+    tab.set_language(language)
+    tab.visit("/")
+    tab.type("To mile", typed)
+    expect_refused(tab, "To mile", typed)
+    tab.reload()
+    expect_refused(tab, "To mile", typed)
+  })
+}
+
+// The rest is a plain model, in tenths of a mile. Each entry's text is built from what it means, so
+// the model never has to read one.
+type Tenths = Int where 0 <= it <= 1_200
+type Spelling = exact | whole | half_typed | padded
+type Flaw = hundredths | negative | too_far | with_unit | two_points | spaced | word | lone_point
+type Entry = empty | good(Tenths, Spelling) | bad(Tenths, Flaw)
+type Move = type_from(Entry) | type_to(Entry) | follow_link(Entry, Entry) | click_away | reload
+
+fn miles(tenths: Int) -> Text { "{tenths / 10}.{tenths % 10}" }
+
+fn Entry.written(self) -> Text {
+  match self {
+    :empty => ""
+    :good(tenths, :exact) => miles(tenths)
+    :good(tenths, :whole) => "{tenths / 10}"
+    :good(tenths, :half_typed) => "{tenths / 10}."
+    :good(tenths, :padded) => " {miles(tenths)} "
+    :bad(tenths, :hundredths) => "{miles(tenths)}{tenths % 7}"
+    :bad(tenths, :negative) => "-{miles(tenths + 1)}"
+    :bad(tenths, :too_far) => miles(999_991 + tenths)
+    :bad(tenths, :with_unit) => "{miles(tenths)}mi"
+    :bad(tenths, :two_points) => "{miles(tenths)}."
+    :bad(tenths, :spaced) => "{tenths / 10} {tenths % 10}"
+    :bad(_, :word) => "NaN"
+    :bad(_, :lone_point) => "."
+  }
+}
+
+fn Entry.meaning(self, if_empty: Int) -> Int? {
+  match self {
+    :empty => if_empty
+    :good(tenths, :exact | :padded) => min(tenths, 1_000)
+    :good(tenths, :whole | :half_typed) => min(tenths - tenths % 10, 1_000)
+    :bad(_, _) => none
+  }
+}
+
+fn dry_tenths(start: Int, end: Int) -> Int {
+  var longest = 0, walked = 0
+  for place in min(start, end) + 1..=max(start, end) {
+    walked += 1
+    longest = max(longest, walked)
+    if place is 80 | 200 | 700 { walked = 0 }
+  }
+
+  longest
+}
+
+fn expect_as_asked(tab: BrowserTab, from: Entry, to: Entry) {
+  if from.meaning(0) is some(start) and to.meaning(1_000) is some(end) {
+    expect_plan(tab, "Mile {miles(start)} to {miles(end)}", "{miles(dry_tenths(start, end))} mi")
+  } else {
+    expect_no_stretch(tab)
+  }
+
+  for (box, entry) in [("From mile", from), ("To mile", to)] {
+    if entry is :bad(_, _) {
+      expect tab.value(box) == entry.written() and message_for(tab, box) == wanted
+    } else {
+      expect message_for(tab, box) is none
+    }
+  }
+}
+
+test "the guide shows the stretch that was asked for or none, however its ends were given" (
+  moves: [Move; 6],
+) {
+  set_time_limit(120s)
+  play(() => {
+    add_three_springs()
+    tab = open_tab("/")
+    var from = Entry.empty, to = Entry.empty
+    for move in moves {
+      match move {
+        :type_from(entry) => {
+          from = entry
+          tab.type("From mile", from.written())
+        }
+        :type_to(entry) => {
+          to = entry
+          tab.type("To mile", to.written())
+        }
+        :follow_link(start, end) => {
+          (from, to) = (start, end)
+          tab.visit("/?from={from.written()}&to={to.written()}".replace(" ", "%20"))
+        }
+        :click_away => tab.click(css("h1"))
+        :reload => tab.reload()
+      }
+
+      expect_as_asked(tab, from, to)
+    }
   })
 }
