@@ -25,6 +25,7 @@ Who may do what:
 - A hint needs at least three past weeks when the other source flowed and both were reported, with this one flowing every time. It also needs a past week when the other was dry and this one flowed.
 - A source that was last seen dry can get a hint once that report is old. The dry report stays beside it, and the hint repeats the warning.
 - The dry distance is the longest walk in my stretch without a source that was recently seen flowing. A hint never shortens it.
+- A dry distance is only ever shown for the stretch that I asked for. While either end, typed or from a link, can't be read as a marker, no stretch is shown, on screen or in print. What I gave stays in its box, with what's wanted beside it.
 - Nobody can follow me along the trail by my name. Other hikers see it on a report or on directions only once those are over 7 days old, and visitors never do. Stewards always see it.
 
 ## Other rules
@@ -32,6 +33,9 @@ Who may do what:
 - If reports from the same day disagree, the latest report is the dry one.
 - If a week's reports on a source disagree, it didn't flow "every time", so that week can rule out a hint for it. As the other source, it did flow that week, and wasn't dry.
 - If several sources could give a hint, the nearest does, even if it's outside the stretch. There's no limit on how far away it is, so the hint gives the distance.
+- An empty box means that end of the trail, and a marker beyond the trail means its last mile. A half-typed "80." reads as 80, and "80.20" is refused.
+- A typed marker may have any script's digits, and a comma as the device's language uses it: "80,5" in German, or "1,000" in English. A link has a decimal point and no commas.
+- While an end can't be read, the slider is hidden and the stretch can't be turned round.
 - The walks from the start of a stretch to its first water, and from its last water to its end, count toward the dry distance.
 - A hiker makes at most one report on a source for each day. It can be for any past day since 1950.
 - A hiker gives one set of directions to a source. The guide shows the two most recently written, and the source's own page has them all.

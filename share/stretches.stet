@@ -1,5 +1,6 @@
 // The part of the trail that someone plans to walk, and how far they'd have to carry water in it.
 import time
+import ./ends { End }
 import ./markers { Distance, Marker }
 import ./stops { Stop }
 
@@ -12,12 +13,25 @@ pub fn Span.has(self, marker: Marker) -> Bool { @low <= marker <= @high }
 // It's walked backward if `end` is before `start`.
 pub data Stretch { start: Marker, end: Marker }
 
-// An end that's left out, or is beyond the trail, is taken to be the trail's own.
-pub fn Stretch.new(start: Marker?, end: Marker?, trail_length: Marker) -> Stretch {
-  Stretch {
-    start: min(start else 0.0, trail_length),
-    end: min(end else trail_length, trail_length),
+// An end that's left out, or is beyond the trail, is taken to be the trail's own. If either can't
+// be read, there's no stretch.
+pub fn Stretch.between(from: End, to: End, trail_length: Marker) -> Stretch? {
+  claim (result is none) == (from is :unreadable(_) or to is :unreadable(_))
+  claim if result is some(stretch) {
+    is_as_asked(stretch.start, from, 0.0, trail_length)
+      and is_as_asked(stretch.end, to, trail_length, trail_length)
   }
+
+  Stretch {
+    start: min(try from.marker_or(0.0), trail_length),
+    end: min(try to.marker_or(trail_length), trail_length),
+  }
+}
+
+spec fn is_as_asked(place: Marker, given: End, own_end: Marker, trail_length: Marker) -> Bool {
+  given == :at(place)
+    or (given == :empty and place == own_end)
+    or (given is :at(marker) and marker > trail_length and place == trail_length)
 }
 
 pub fn Stretch.is_backward(self) -> Bool { @end < @start }

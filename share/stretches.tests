@@ -31,8 +31,8 @@ test "odd lists of stops" {
 }
 
 test "a stretch is kept within the trail, and may be walked backward" {
-  expect Stretch(none, none, 50.0) == Stretch { start: 0.0, end: 50.0 }
-  backward = Stretch(70.0, 2.0, 50.0)
+  expect Stretch.between(:empty, :empty, 50.0) == Stretch { start: 0.0, end: 50.0 }
+  backward = Stretch.between(:at(70.0), :at(2.0), 50.0) else never
   expect backward == Stretch { start: 50.0, end: 2.0 }
   stops = [flowing_at(1.9), flowing_at(2.0), flowing_at(50.0)]
   expect backward.stops_passed(stops).map(it => it.id) == ["50.0", "2.0"]

@@ -114,6 +114,40 @@ test "an end may be empty, beyond the trail or half typed" {
   })
 }
 
+test "each box has its own message, just under it" {
+  play(() => {
+    add_three_springs()
+    tab = open_tab("/?from=80.25&to=abc")
+    tab.resize(each(320, 1280), 800)
+    expect tab.is_disabled("Walk it the other way")
+    messages = tab.bounding_boxes(css(".field-error"))
+    expect messages.size == 2 and not messages[0].overlaps(messages[1])
+    for i, box in [tab.bounding_box("From mile"), tab.bounding_box("To mile")] {
+      expect messages[i].x == box.x and 0.0 <= messages[i].y - (box.y + box.height) <= 16.0
+    }
+  })
+}
+
+test "what was typed before doesn't come back over the stretch that the address has" {
+  play(() => {
+    add_three_springs()
+    tab = open_tab("/?to=30")
+    tab.type("From mile", "80.25")
+    tab.click("Guide")
+    expect_plan(tab, "Mile 0.0 to 100.0", "50.0 mi")
+    expect tab.value("From mile") == ""
+
+    tab.back()
+    expect_refused(tab, "From mile", "80.25")
+
+    tab.type("From mile", "80.")
+    tab.click("Walk it the other way")
+    tab.reload()
+    expect_plan(tab, "Mile 30.0 to 80.0", "40.0 mi")
+    expect tab.value("From mile") == "30.0" and tab.value("To mile") == "80.0"
+  })
+}
+
 test "a marker is read as the hiker's own language writes it, and shared as everyone's does" {
   play(() => {
     add_three_springs()

@@ -2,7 +2,8 @@
 import browser { window }
 import icons { Icon }
 import locale
-import ../../share/markers { Marker }
+import ../../share/ends { End }
+import ../../share/stretches { Stretch }
 import ../../src/account
 import ../../src/guide
 import ./how_it_works { HowItWorks }
@@ -14,36 +15,41 @@ import ./stretch_drawing { StretchDrawing }
 import ./stretch_picker { StretchPicker }
 
 // The stretch is kept in the address, so that it can be bookmarked or sent to someone at home.
-view GuideScreen(edit from: Marker? = none, edit to: Marker? = none) at "/" in Layout {
+view GuideScreen(edit from: End = :empty, edit to: End = :empty) at "/" in Layout {
   live whole = await Server.guide.whole()
   live me = await Server.account.me()
 
   if @whole is some(guide) {
-    plan = Plan(guide, @from, @to)
+    planned = Stretch.between(@from, @to, guide.trail.length).map(stretch => Plan(guide, stretch))
     <title>"{guide.trail.name} water guide"</title>
-    <GuideHeader name={guide.trail.name} plan={plan}/>
+    <GuideHeader name={guide.trail.name} planned={planned}/>
     <div class="card stack">
-      <PlanSummary plan={plan}/>
-      <StretchDrawing plan={plan}/>
+      if planned is some(plan) {
+        <PlanSummary plan={plan}/>
+        <StretchDrawing plan={plan}/>
+      } else {
+        <p class="muted" role="status">"No stretch is shown until both of its ends can be read."</p>
+      }
       <StretchPicker from={edit @from} to={edit @to} trail={guide.trail}/>
     </div>
-    <StopList plan={plan} is_signed_in={@me is not none}/>
+    if planned is some(plan) { <StopList plan={plan} is_signed_in={@me is not none}/> }
     <HowItWorks/>
   } else {
     <EmptyGuide is_steward={@me?.is_steward == true}/>
   }
 }
 
-view GuideHeader(name: Text, plan: Plan) {
-  live stretch = plan.stretch
-
+view GuideHeader(name: Text, planned: Plan?) {
   <header>
     <hgroup>
       <h1>{name}</h1>
-      <p>
-        "{plan.unit.place(@stretch.start)} to {@stretch.end} · "
-        "{plan.unit.length(@stretch.span().length())} · water as of {locale.date(plan.today)}"
-      </p>
+      if planned is some(plan) {
+        stretch = plan.stretch
+        <p>
+          "{plan.unit.place(stretch.start)} to {stretch.end} · "
+          "{plan.unit.length(stretch.span().length())} · water as of {locale.date(plan.today)}"
+        </p>
+      }
     </hgroup>
     <button class="screen-only wide-only" on.click={window.print()}>
       <Icon name={icons.printer}/>"Print"

@@ -8,8 +8,7 @@ import ../../src/guide { Guide }
 // `stops` is in the order that the hiker will pass them.
 pub data Plan { stretch: Stretch, stops: List<Stop>, driest: Span, unit: Unit, today: time.Date }
 
-pub fn Plan.new(guide: Guide, from: Marker?, to: Marker?) -> Plan {
-  stretch = Stretch(from, to, guide.trail.length)
+pub fn Plan.new(guide: Guide, stretch: Stretch) -> Plan {
   Plan {
     stretch,
     stops: stretch.stops_passed(guide.stops),

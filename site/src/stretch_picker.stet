@@ -1,34 +1,78 @@
 // Where a hiker says which part of the trail they'll walk.
+import browser
 import icons { Icon }
+import page
 import widgets/range_slider { Range }
+import ../../share/ends { End }
 import ../../share/markers { Distance, Marker }
 import ../../share/stretches { Stretch }
 import ../../src/trail { TrailDetails }
 
-pub view StretchPicker(edit from: Marker?, edit to: Marker?, trail: TrailDetails) {
-  live stretch = Stretch(@from, @to, trail.length)
+pub view StretchPicker(edit from: End, edit to: End, trail: TrailDetails) {
+  live stretch = Stretch.between(@from, @to, trail.length)
   live word = trail.unit.marker_word.lower_ascii()
 
-  fn choose(chosen: Stretch) { (@from, @to) = (chosen.start, chosen.end) }
+  fn choose(chosen: Stretch) { (@from, @to) = (:at(chosen.start), :at(chosen.end)) }
+
+  fn turn_round() {
+    Stretch { start, end } = @stretch else return
+    choose(Stretch { start: end, end: start })
+  }
 
   <div class="picker screen-only">
-    <label>"From {@word}" <input inputmode="decimal" placeholder="0.0" value={edit @from}/></label>
+    <EndBox label="From {@word}" end={edit @from} if_empty={0.0}/>
     <button
       class="ghost icon"
       aria-label="Walk it the other way"
       title="Walk it the other way"
-      on.click={choose(Stretch { start: @stretch.end, end: @stretch.start })}
+      disabled={@stretch is none}
+      on.click={turn_round()}
     >
       <Icon name={icons.arrow_left_right}/>
     </button>
-    <label>
-      "To {@word}" <input inputmode="decimal" placeholder="{trail.length}" value={edit @to}/>
-    </label>
-    <div class="slider">
-      <StretchSlider stretch={@stretch} length={trail.length} on.change={choose(value)}/>
-    </div>
+    <EndBox label="To {@word}" end={edit @to} if_empty={trail.length}/>
+    if @stretch is some(stretch) {
+      <div class="slider">
+        <StretchSlider stretch={stretch} length={trail.length} on.change={choose(value)}/>
+      </div>
+    }
   </div>
 }
+
+view EndBox(label: Text, edit end: End, if_empty: Marker) {
+  var id = page.uuid()
+
+  // What was typed, such as "80.", stays until a link or another control changes the end.
+  var typed = ""
+  var read_as = End.empty
+  live shown = if @end == @read_as { @typed } else { "{@end}" }
+  live is_refused = @end is :unreadable(_)
+
+  fn enter(text: Text) {
+    @end = End.typed(text, has_decimal_comma())
+    (@typed, @read_as) = (text, @end)
+  }
+
+  <label>
+    {label}
+    <input
+      inputmode="decimal"
+      placeholder="{if_empty}"
+      value={@shown}
+      aria-invalid={@is_refused}
+      aria-describedby={if @is_refused { "wanted-{@id}" }}
+      on.input={enter(value)}
+    />
+  </label>
+  if @is_refused {
+    <small id="wanted-{@id}" class="field-error" role="alert">
+      "Enter a number from 0 to 99,999 with at most one decimal place."
+    </small>
+  }
+}
+
+// This goes by the device, whose keypad may have no point. `locale.decimal_mark` is the page's.
+fn has_decimal_comma() -> Bool { NumberFormat(navigator.language).format(0.5).has(',') }
 
 // The slider counts in tenths, and keeps the direction that the stretch has.
 view StretchSlider(stretch: Stretch, length: Distance, on.change: Stretch) {
