@@ -1,50 +1,14 @@
 #!/usr/bin/env python3
 """Fills the built server with a very long trail, and checks that its guide is right and prompt."""
 import datetime
-import http.client
-import json
-import os
-import subprocess
-import tempfile
 import time
 from concurrent.futures import ThreadPoolExecutor
+
+from served import TODAY, Client, server
 
 SOURCES = 600
 WEEKS = 50
 SECONDS_ALLOWED = 5
-PORT = int(os.environ["PORT"])
-LOGIN = {"email": "admin@example.com", "password": "a-long-password"}
-TODAY = datetime.datetime.now(datetime.timezone.utc).date()
-
-
-class Client:
-    def __init__(self, cookie=""):
-        self.connection = http.client.HTTPConnection("127.0.0.1", PORT, timeout=60)
-        self.cookie = cookie
-
-    def call(self, export, **arguments):
-        headers = {
-            "content-type": "application/json",
-            "cookie": self.cookie,
-            "origin": f"http://127.0.0.1:{PORT}",
-        }
-        self.connection.request("POST", f"/_calls/{export}", json.dumps(arguments), headers)
-        reply = self.connection.getresponse()
-        body = reply.read()
-        assert reply.status < 300, (export, reply.status, body)
-        self.cookie = (reply.getheader("set-cookie") or self.cookie).split(";")[0]
-        return json.loads(body or "null")
-
-
-def sign_in():
-    for _ in range(300):
-        try:
-            admin = Client()
-            admin.call("account/sign_in", **LOGIN)
-            return admin
-        except ConnectionError:
-            time.sleep(0.1)
-    raise SystemExit("the server didn't start")
 
 
 def send_reports(cookie, position, source_id):
@@ -87,16 +51,5 @@ def check(ids):
     assert len(timed("seasons/chart", year=None)["rows"]) == SOURCES
 
 
-with tempfile.TemporaryDirectory() as folder:
-    settings = {"ADMIN_EMAIL": LOGIN["email"], "ADMIN_PASSWORD": LOGIN["password"], "DATA": folder}
-    server = subprocess.Popen(
-        [os.environ["PROGRAM"]],
-        env={**os.environ, **settings},
-        stdout=subprocess.DEVNULL,
-        stderr=subprocess.DEVNULL,
-    )
-    try:
-        check(fill(sign_in()))
-    finally:
-        server.terminate()
-        server.wait()
+with server() as admin:
+    check(fill(admin))
