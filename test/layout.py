@@ -1,0 +1,166 @@
+#!/usr/bin/env python3
+"""Opens the screens and dialogs in Chromium, from 320 pixels up, and checks that they can be read."""
+import datetime
+import json
+import os
+import re
+import sys
+import tempfile
+import time
+from pathlib import Path
+
+import chromium
+from served import LOGIN, PORT, TODAY, Client, server
+
+# Phones, tablets, and each side of the widths at which a style sheet changes the layout.
+WIDTHS = [320, 360, 390, 430, 540, 640, 641, 700, 768, 769, 860, 1024, 1280]
+FIND_FAULTS = (Path(__file__).parent / "layout_faults.js").read_text() + "layoutFaults()"
+PHOTO = "https://photos.example.com/" + "a1b2c3d4" * 12
+
+# The longest markers there can be, long names, and carries that are short beside the longest.
+SOURCES = f"""\
+8, Elk, spring
+9100, Fir, creek
+18200, {"Longest" * 11}Yew, tap
+27300, Cottonwood Campground Spigot, tap, Behind the northernmost outbuilding.
+99990.5, Mooselookmeguntic Headwaters, spring, A pipe 1200 feet below the switchbacks.
+99999, Oak, tank
+"""
+
+
+def join(name, email, log):
+    hiker, details = Client(), {"name": name, "email": email, "password": LOGIN["password"]}
+    hiker.call("account/join", code=None, **details)
+    for _ in range(300):
+        if mailed := re.search(r"Your code to join.*\n.* (\S+)\n", Path(log.name).read_text()):
+            hiker.call("account/join", code=mailed[1], **details)
+            return hiker
+        time.sleep(0.1)
+    raise SystemExit("no code was mailed")
+
+
+def report(hiker, source_id, weeks_ago, flow="flowing", note=""):
+    sighting = {"flow": flow, "day": str(TODAY - datetime.timedelta(weeks=weeks_ago)), "note": note}
+    hiker.call("reports/add", source_id=source_id, sighting=sighting)
+
+
+def fill(steward, hiker):
+    """Returns the address of a source that has a hint, directions, and reports by both of them."""
+    trail = {"name": "Transcontinental Trail", "length": 99_999, "unit": "miles", "zone": "UTC"}
+    steward.call("trail/describe", change={"was": None, "now": trail})
+    steward.call("sources/add_pasted", text=SOURCES)
+    *flowing, hinted, dry = [source["id"] for source in steward.call("sources/list")]
+    for source_id in flowing:
+        report(hiker, source_id, 0)
+    report(hiker, dry, 0, "dry", PHOTO)
+    for weeks_ago in range(2, 9):
+        report(hiker, flowing[-1], weeks_ago, "dry" if weeks_ago == 5 else "flowing")
+        report(hiker, hinted, weeks_ago, note="Approximately 0.5 liters." * (weeks_ago % 2))
+        report(hiker, flowing[2], weeks_ago)
+    report(steward, hinted, 2, note=PHOTO)
+    hiker.call("directions/add", source_id=hinted, text="Follow the cairns 200 yards downhill.")
+    long_email = "bo.hetherington@trailconservancy.example.org"
+    steward.call("people/invite", name="Bo", email=long_email, role="hiker")
+    return f"/sources/{hinted}"
+
+
+def press(tab, label):
+    """Presses the first button whose name begins with `label`."""
+    is_it = f"it => (it.ariaLabel ?? it.textContent).trim().startsWith({json.dumps(label)})"
+    button = f"[...document.querySelectorAll('button')].find({is_it})"
+    tab.wait_for(button)
+    tab.run(f"{button}.click()")
+
+
+def visit(tab, person, address):
+    url = f"http://127.0.0.1:{PORT}{address}"
+    tab.send("Network.clearBrowserCookies")
+    if person.cookie:
+        name, value = person.cookie.split("=", 1)
+        cookie = {"name": name, "value": value, "path": "/", "secure": name.startswith("__")}
+        tab.send("Network.setCookie", url=url, **cookie)
+    tab.run("window.isOld = true")
+    tab.send("Page.navigate", url=url)
+    tab.wait_for("!window.isOld && document.readyState == 'complete'")
+
+
+def set_aside(tab, steward, source):
+    visit(tab, steward, source)
+    press(tab, "Show all")
+    tab.wait_for("document.querySelectorAll('.reports li').length == 8")
+    tab.run("document.querySelector('.reports li:nth-child(3) button').click()")
+    tab.wait_for("document.activeElement.name == 'reason'")
+    tab.send("Input.insertText", text="This describes the neighboring spring, at mile 99990.5.")
+    press(tab, "Set it aside")
+    tab.wait_for("document.querySelector('.set-aside')")
+
+
+def scenes(source):
+    """Each is who looks, an address, the buttons that they press, and what then has to be there."""
+    for who in ["visitor", "hiker", "steward"]:
+        yield who, "/", [], ".hint"
+        yield who, source, [], ".hint"
+        yield who, "/seasons", [], ".cell"
+    yield "visitor", "/?from=80.25&to=abc", [], ".field-error"
+    yield "visitor", "/?from=27300&to=99999", [], ".arch"
+    yield "visitor", "/?from=27299&to=0", [], ".arch"
+    yield "visitor", "/", ["Sign in or join"], "dialog form"
+    yield "visitor", "/", ["Sign in or join", "Create an account"], "dialog [name=name]"
+    yield "visitor", "/my-reports", [], ".sign-in"
+    yield "visitor", "/forgot-password", [], "form"
+    yield "visitor", "/reset", [], "form"
+    yield "hiker", "/my-reports", [], ".row-buttons"
+    yield "hiker", "/", ["Report on Longest"], "dialog form"
+    yield "hiker", "/account", [], "form"
+    yield "hiker", source, ["Add a report"], "dialog form"
+    yield "hiker", source, ["Edit your report"], "dialog form"
+    yield "hiker", source, ["Delete your report"], "dialog.confirm"
+    yield "hiker", source, ["Edit your directions"], "textarea"
+    yield "steward", source, ["Add directions"], "textarea"
+    yield "steward", source, ["Set aside"], "dialog form"
+    yield "steward", "/people", [], ".list button"
+    yield "steward", "/steward", [], ".row-buttons"
+    for button in ["Edit the trail", "Paste a list", "Add a source"]:
+        yield "steward", "/steward", [button], "dialog form"
+    yield "steward", "/steward", ["Retire Moose"], "dialog.confirm"
+
+
+def faults_in(tab):
+    """Gives each fault with the widths that have it."""
+    found = {}
+    for width in WIDTHS:
+        tab.resize(width)
+        tab.run("new Promise(done => requestAnimationFrame(() => requestAnimationFrame(done)))")
+        for fault in tab.run(FIND_FAULTS):
+            found.setdefault(fault, []).append(width)
+    return found
+
+
+def main():
+    program = chromium.find()
+    if not program:
+        Path(os.environ["SKIP_FILE"]).write_text("Chromium isn't installed")
+        return 0
+
+    count = 0
+    log = tempfile.NamedTemporaryFile()
+    with log, server(log) as steward, chromium.open_tab(program) as tab:
+        hiker = join("Maximiliana Featherstonehaugh", "maximiliana@example.com", log)
+        people = {"visitor": Client(), "hiker": hiker, "steward": steward}
+        source = fill(steward, hiker)
+        set_aside(tab, steward, source)
+        for who, address, buttons, awaited in scenes(source):
+            visit(tab, people[who], address)
+            for label in buttons:
+                press(tab, label)
+            tab.wait_for(f"document.querySelector({json.dumps(awaited)})")
+            for fault, widths in faults_in(tab).items():
+                print(f"{who} at {address[:24]} {' > '.join(buttons)}: {fault}, at {widths}")
+                count += 1
+
+    print(f"{count} faults")
+    return 1 if count else 0
+
+
+if __name__ == "__main__":
+    sys.exit(main())
