@@ -26,6 +26,7 @@ Who may do what:
 - A source that was last seen dry can get a hint once that report is old. The dry report stays beside it, and the hint repeats the warning.
 - The dry distance is the longest walk in my stretch without a source that was recently seen flowing. A hint never shortens it.
 - A dry distance is only ever shown for the stretch that I asked for. While either end, typed or from a link, can't be read as a marker, no stretch is shown, on screen or in print. What I gave stays in its box, with what's wanted beside it.
+- On a phone, I can read every report and every direction, and reach every button. From 320 pixels up, on every screen and for everyone, no text or button covers another, and no ordinary word or number is split.
 - Nobody can follow me along the trail by my name. Other hikers see it on a report or on directions only once those are over 7 days old, and visitors never do. Stewards always see it.
 
 ## Other rules
@@ -37,6 +38,7 @@ Who may do what:
 - A typed marker may have any script's digits, and a comma as the device's language uses it: "80,5" in German, or "1,000" in English. A link has a decimal point and no commas.
 - While an end can't be read, the slider is hidden and the stretch can't be turned round.
 - The walks from the start of a stretch to its first water, and from its last water to its end, count toward the dry distance.
+- On a phone, a source's latest report, directions and reports each take the page's full width, in that order, and a row's buttons are under its text. The drawing leaves out the lengths of carries that are too short to hold them.
 - A hiker makes at most one report on a source for each day. It can be for any past day since 1950.
 - A hiker gives one set of directions to a source. The guide shows the two most recently written, and the source's own page has them all.
 - A source is never deleted, since its reports would go with it. A retired one is left out of the guide, gives no hints and takes no new reports or directions, until it's brought back.

@@ -10,6 +10,10 @@
 h2 { font-family: var(--font-heading); font-size: 1.25rem }
 main section { border-top: 1px solid var(--border) }
 
+/* A dialog that's opened from a table's cell would otherwise lay out its text as the cell does. */
+dialog { white-space: normal; text-align: start }
+dialog h2 { overflow-wrap: anywhere }
+
 .short-form { max-width: 28rem }
 label input[role=combobox] { width: 100% }
 .field-pair { display: grid; grid-template-columns: 1fr 1fr; gap: 1rem; align-items: start }
@@ -46,7 +50,15 @@ fieldset[name=code] { display: contents }
 .age { color: var(--muted-foreground); font-size: 0.9em }
 .note { margin: 0; max-width: 65ch; white-space: pre-line; overflow-wrap: anywhere }
 .set-aside .badge { --tone: var(--muted-foreground); text-decoration: line-through }
-.entry { display: grid; align-content: start; gap: 0.4rem; min-width: 0 }
+.entry { display: grid; align-content: start; gap: 0.4rem }
+
+/* A row's buttons go under its text before either is squeezed, and always do on a phone. */
+.list > li > .entry { min-width: 10rem }
+.list > li > .row-buttons { min-width: max-content }
+@media screen and (max-width: 40rem) {
+  .list > li > :first-child { flex-basis: 100% }
+  .list > li > .row-buttons { flex: none }
+}
 
 /* One source in one week. A dry week is much paler than a wet one, so the two differ without color. */
 .cell { --sand: light-dark(#f0c3a2, #7a4427); border-radius: 2px; background: var(--flowing); print-color-adjust: exact }

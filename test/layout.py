@@ -13,7 +13,7 @@ import chromium
 from served import LOGIN, PORT, TODAY, Client, server
 
 # Phones, tablets, and each side of the widths at which a style sheet changes the layout.
-WIDTHS = [320, 360, 390, 430, 540, 640, 641, 700, 768, 769, 860, 1024, 1280]
+WIDTHS = [320, 368, 369, 390, 430, 540, 640, 641, 710, 768, 769, 860, 1024, 1280]
 FIND_FAULTS = (Path(__file__).parent / "layout_faults.js").read_text() + "layoutFaults()"
 PHOTO = "https://photos.example.com/" + "a1b2c3d4" * 12
 
@@ -110,6 +110,7 @@ def scenes(source):
     yield "visitor", "/forgot-password", [], "form"
     yield "visitor", "/reset", [], "form"
     yield "hiker", "/my-reports", [], ".row-buttons"
+    yield "hiker", "/my-reports", ["Edit your report"], "dialog form"
     yield "hiker", "/", ["Report on Longest"], "dialog form"
     yield "hiker", "/account", [], "form"
     yield "hiker", source, ["Add a report"], "dialog form"
@@ -128,6 +129,7 @@ def scenes(source):
 def faults_in(tab):
     """Gives each fault with the widths that have it."""
     found = {}
+    tab.wait_for("!document.querySelector(':modal')?.getAnimations().length")  # It fades in.
     for width in WIDTHS:
         tab.resize(width)
         tab.run("new Promise(done => requestAnimationFrame(() => requestAnimationFrame(done)))")

@@ -85,6 +85,7 @@ function layoutFaults() {
   }
 
   for (const scrolled of [page, document.documentElement]) scrolled.scrollLeft = 0;
+  if (pieces.length === 0) faults.add("nothing is shown");
   if (document.documentElement.scrollWidth > innerWidth) faults.add("the page scrolls sideways");
   return [...faults];
 }

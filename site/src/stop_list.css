@@ -8,7 +8,7 @@
 .title a { color: inherit; text-decoration-color: var(--border) }
 .stop > button { align-self: start; margin: 0.7rem 0 0 0.5rem }
 .title small { color: var(--muted-foreground) }
-.carry { display: flex; align-items: center; gap: 0.25rem; margin: 0; color: var(--muted-foreground); font-size: 0.9em }
+.carry { display: flex; align-items: center; gap: 0.25rem; margin: 0; color: var(--muted-foreground); font-size: 0.9em; overflow-wrap: anywhere }
 .driest .carry { color: var(--dry); font-weight: 600 }
 
 .finding { display: grid; align-content: start; gap: 0.35rem; padding: 0.95rem 0.5rem 0.75rem 1.5rem; color: var(--muted-foreground); font-size: 0.92em }
@@ -29,4 +29,11 @@
   .title { padding-inline-end: 4.5rem; min-height: 1.9rem }
   .finding { grid-column: 3; padding: 0 0 0.75rem }
   .finding:not(:has(p)) { display: none }
+}
+
+/* On the narrowest phones, a long name needs the button's room. */
+@media screen and (max-width: 23rem) {
+  .rail { grid-row: 1 / span 3 }
+  .title { padding-inline-end: 0 }
+  .stop > button { grid-row: 3; justify-self: start; margin: 0 0 0.75rem }
 }

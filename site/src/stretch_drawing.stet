@@ -7,6 +7,9 @@ import ./plan { Plan }
 // An arch that's narrower than this share of the drawing has no room for its label.
 const least_labeled_percent = 9.0
 
+// On the narrowest phone, each character of a label takes this share of the drawing.
+const phone_character_percent = 3.2
+
 pub view StretchDrawing(plan: Plan) {
   if plan.driest.length() > 0 {
     // The list below says all of this in words.
@@ -40,6 +43,8 @@ view Arch(carry: Span, plan: Plan) {
   live left = min(percent_along(plan, carry.low), percent_along(plan, carry.high))
   live width = percent(carry.length(), plan.stretch.span().length())
   live is_driest = carry == plan.driest
+  live label = "{carry.length()}"
+  live is_labeled_on_phone = @is_driest or @width >= phone_character_percent * F64(@label.size)
 
   <div
     class="arch"
@@ -48,7 +53,9 @@ view Arch(carry: Span, plan: Plan) {
     style.width="{@width.round_to(1)}%"
     style.height="{percent(carry.length(), plan.driest.length()).round_to(1)}%"
   >
-    if @is_driest or @width >= least_labeled_percent { <span>{carry.length()}</span> }
+    if @is_driest or @width >= least_labeled_percent {
+      <span class.wide-only={not @is_labeled_on_phone}>{@label}</span>
+    }
   </div>
 }
 
