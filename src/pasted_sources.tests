@@ -28,3 +28,8 @@ test "a mistake is explained, with its line" {
 }
 
 test "any text is either read or explained" (text: Text) { _ = refusal(text) }
+
+test "a number in a typed description keeps its comma" {
+  expect summary("8, Elk, spring, A pipe 1,200 feet down, on the left")
+    == ["8.0|Elk|spring|A pipe 1,200 feet down, on the left"]
+}
