@@ -33,3 +33,23 @@ test "a number in a typed description keeps its comma" {
   expect summary("8, Elk, spring, A pipe 1,200 feet down, on the left")
     == ["8.0|Elk|spring|A pipe 1,200 feet down, on the left"]
 }
+
+type Piece = word | count(u16) | decimal(u8)
+
+test "a description of words and numbers is saved as it was typed" (pieces: [(Piece, Bool); 5]) {
+  var typed = "Go"
+  for (piece, follows_comma) in pieces {
+    typed.add(if follows_comma { ", " } else { " " })
+    typed.add(match piece {
+      :word => "left"
+      :count(n) => Int(n).with_commas()
+      :decimal(n) => "{n / 10},{n % 10}"
+    })
+  }
+
+  expect summary(each("8, Elk, tap, {typed}", "8\tElk\ttap\t{typed}")) == ["8.0|Elk|tap|{typed}"]
+}
+
+test "numbers in two of a spreadsheet's columns aren't run together" {
+  expect summary("8\tElk\ttap\tSite 1\t200 feet down") == ["8.0|Elk|tap|Site 1, 200 feet down"]
+}
