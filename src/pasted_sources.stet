@@ -9,12 +9,14 @@ import ./state { PlaceName }
 
 // Refuses the whole list at its first mistake, and says which line that's on.
 pub fn parse(text: Str, trail_length: Distance) -> List<SourceDetails> {
-  var reader = csv.reader(text, if text.has('\t') { '\t' } else { ',' })
+  is_typed = not text.has('\t')
+  var reader = csv.reader(text, if is_typed { ',' } else { '\t' })
   var parsed = List<SourceDetails>()
   while (reader.next() catch e { fail mistake(e.line, "check its quotation marks.") }) {
     cells = reader.row.map(cell => Text(cell.trim()))
     if cells.all(cell => cell.is_empty()) { continue }
-    parsed.push(parse_row(cells, reader.line, trail_length))
+    description = description_in(reader.row, is_typed)
+    parsed.push(parse_row(cells, description, reader.line, trail_length))
   }
 
   if parsed.is_empty() {
@@ -24,13 +26,27 @@ pub fn parse(text: Str, trail_length: Distance) -> List<SourceDetails> {
   parsed
 }
 
-fn parse_row(cells: [Text], line: Int, trail_length: Distance) -> SourceDetails {
+// A description that's typed may have commas of its own, and one between digits is in a number.
+fn description_in(row: [Str], is_typed: Bool) -> Text {
+  var description = ""
+  for i, cell in row {
+    if i < 3 or cell.is_blank() { continue }
+    if description.bytes.last() is some(previous) {
+      is_in_number = is_typed and previous.is_digit() and cell[0].is_digit()
+      description.add(if is_in_number { "," } else { ", " })
+    }
+
+    description.add(cell.trim())
+  }
+
+  description
+}
+
+fn parse_row(cells: [Text], description: Str, line: Int, trail_length: Distance) -> SourceDetails {
   if cells.size < 3 { fail mistake(line, "it needs a marker, a name and a kind.") }
   marker = parse_marker(cells[0]) else fail mistake(line, "begin it with a marker, such as 12.5.")
   if marker > trail_length { fail mistake(line, "the trail ends at {trail_length}.") }
 
-  // A description that's typed may have commas of its own.
-  description = cells[3..].filter(cell => not cell.is_empty()).join(", ")
   SourceDetails {
     marker,
     name: PlaceName.of(cells[1]) else fail mistake(line, "give it a name of up to 80 characters."),
