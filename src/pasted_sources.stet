@@ -15,7 +15,7 @@ pub fn parse(text: Str, trail_length: Distance) -> List<SourceDetails> {
   while (reader.next() catch e { fail mistake(e.line, "check its quotation marks.") }) {
     cells = reader.row.map(cell => Text(cell.trim()))
     if cells.all(cell => cell.is_empty()) { continue }
-    description = description_in(reader.row, is_typed)
+    description = description_in(reader.row.map(cell => Text(cell)), is_typed)
     parsed.push(parse_row(cells, description, reader.line, trail_length))
   }
 
@@ -27,7 +27,7 @@ pub fn parse(text: Str, trail_length: Distance) -> List<SourceDetails> {
 }
 
 // A description that's typed may have commas of its own, and one between digits is in a number.
-fn description_in(row: [Str], is_typed: Bool) -> Text {
+fn description_in(row: [Text], is_typed: Bool) -> Text {
   var description = ""
   for i, cell in row {
     if i < 3 or cell.is_blank() { continue }
