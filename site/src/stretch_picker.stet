@@ -72,7 +72,11 @@ view EndBox(label: Text, edit end: End, if_empty: Marker) {
 }
 
 // This goes by the device, whose keypad may have no point. `locale.decimal_mark` is the page's.
-fn has_decimal_comma() -> Bool { NumberFormat(navigator.language).format(0.5).has(',') }
+fn has_decimal_comma() -> Bool {
+  // The browser throws if its own language isn't a valid tag.
+  numbers = NumberFormat(navigator.language) catch _ { return false }
+  numbers.format(0.5).has(',')
+}
 
 // The slider counts in tenths, and keeps the direction that the stretch has.
 view StretchSlider(stretch: Stretch, length: Distance, on.change: Stretch) {
