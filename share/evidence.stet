@@ -43,7 +43,16 @@ pub fn Evidence.verdict(self) -> Verdict {
 // The brief's rule for a hint, in terms of the reports themselves.
 pub proof fn verdict_follows_the_reports(this: [Sighting], other: [Sighting], today: time.Date) {
   spec (these, those) = (weeks.by_week(this), weeks.by_week(other))
-  spec allows_hint = compare(these, those, today).verdict() == :dries_sooner
+  spec found = compare(these, those, today)
+  spec allows_hint = found.verdict() == :dries_sooner
+
+  // Each number that a hiker is shown counts just the weeks that it says it does.
+  claim found.together == these.count((week, _) => flowed_when(this, other, :flowing, week, today))
+  claim found.outlasted == these.count(
+    (week, _) => flowed_when(this, other, :dry, week, today) and not was_seen(other, :flowing, week)
+  )
+  claim found.against
+    == these.count((week, _) => failed_when_other_flowed(this, other, week, today))
 
   // No source vouches for one that was ever seen dry in a past week when it flowed itself.
   claim if allows_hint {
@@ -75,6 +84,20 @@ pub proof fn verdict_follows_the_reports(this: [Sighting], other: [Sighting], to
     it => it.value is :flowing and it.key < today.monday() and those.get(it.key) is some(:dry),
     it => flowed_when(this, other, :dry, it.key, today) and not was_seen(other, :flowing, it.key),
   )
+  proof count_same(
+    these.entry_list(),
+    it => it.value is not :flowing and it.key < today.monday() and has_flowed(those.get(it.key)),
+    it => failed_when_other_flowed(this, other, it.key, today),
+  )
+}
+
+spec fn failed_when_other_flowed(
+  this: [Sighting],
+  other: [Sighting],
+  week: time.Date,
+  today: time.Date,
+) -> Bool {
+  week < today.monday() and was_seen(other, :flowing, week) and was_seen(this, :dry, week)
 }
 
 // Whether `week` is a past one in which this source only flowed, and the other was seen with

@@ -13,7 +13,15 @@ pub fn hint_for(this: Watched, everyone: [Watched], today: time.Date) -> Hint? {
   claim (result is none) == every other in everyone { not may_vouch(other, this, today) }
   claim if result is some(hint) {
     any other in everyone {
-      other.stop.id == hint.source_id and may_vouch(other, this, today)
+      tells_of(hint, other, this, today) and may_vouch(other, this, today)
+    }
+  }
+
+  claim if result is some(hint) {
+    every other in everyone {
+      if may_vouch(other, this, today) {
+        hint.distance <= (other.stop.marker - this.stop.marker).abs()
+      }
     }
   }
 
@@ -45,4 +53,13 @@ spec fn may_vouch(other: Watched, this: Watched, today: time.Date) -> Bool {
     and theirs.flow == :flowing
     and today.day_number() - theirs.day.day_number() <= 7
     and evidence.compare(this.weeks, other.weeks, today).verdict() == :dries_sooner
+}
+
+// All that the hint shows is true of this other source.
+spec fn tells_of(hint: Hint, other: Watched, this: Watched, today: time.Date) -> Bool {
+  hint.source_id == other.stop.id
+    and hint.name == other.stop.name
+    and hint.distance == (other.stop.marker - this.stop.marker).abs()
+    and hint.flowing_on == other.stop.latest?.day
+    and hint.evidence == evidence.compare(this.weeks, other.weeks, today)
 }
