@@ -49,10 +49,37 @@ fn State.shown_report(self, viewer: Viewer, id: Str, report: Report) -> ShownRep
   }
 }
 
+// Whether a saved report on this source says just this, and hasn't been set aside.
+pub spec fn State.counts(self, source_id: Str, sighting: Sighting) -> Bool {
+  any id: Text {
+    @reports.row(id) is some(report)
+      and report.source_id == source_id
+      and says(report, sighting)
+      and @set_aside.row(id) is none
+  }
+}
+
+spec fn says(report: Report, sighting: Sighting) -> Bool {
+  report.flow == sighting.flow and report.day == sighting.day and report.note == sighting.note
+}
+
 // What's been seen at a source, apart from the reports that are set aside. Anyone may know this.
 pub fn State.sightings(self, source_id: Str) -> List<Sighting> {
+  claim every sighting in result { @counts(source_id, sighting) }
+  claim every sighting: Sighting {
+    if @counts(source_id, sighting) { result.has(sighting) }
+  }
+
   var sightings = List<Sighting>()
   for row in @reports.all_with_key(it => it.source, source_id) {
+    invariant every id: Text {
+      if @reports.row(id) is some(report)
+          and report.source_id == source_id
+          and @set_aside.row(id) is none {
+        _rest.rows_left().has(id) or sightings.has(report.sighting())
+      }
+    }
+
     if not @set_aside.has(row.key()) { sightings.push(row.read(report => report.sighting())) }
   }
 

@@ -20,18 +20,44 @@ pub fn ListedSource.new(id: Str, saved: state.Source) -> ListedSource {
   ListedSource { id, details: SourceDetails { name, marker, kind, description }, is_retired }
 }
 
+pub spec fn ListedSource.is_as_saved(self, db: State) -> Bool {
+  db.sources.row(@id) is some(saved)
+    and saved.name == @details.name
+    and saved.marker == @details.marker
+    and saved.kind == @details.kind
+    and saved.description == @details.description
+    and saved.is_retired == @is_retired
+}
+
 pub fn find(db: State, id: Str) -> ListedSource {
+  claim succeeds == (db.sources.row(id) is not none)
+  claim if succeeds { result.id == id and result.is_as_saved(db) }
+
   ListedSource(id, db.sources.get(id) else fail calls.not_found("There's no such source."))
 }
 
 // Sources at the same marker stay in the order that they were added.
 fn in_walking_order(db: State) -> List<ListedSource> {
   db.sources.all()
-    .map(row => ListedSource(row.key(), row.value()))
+    .to_list()
+    .map(((id, saved)) => ListedSource(id, saved))
     .sorted_by(it => it.details.marker)
 }
 
 pub fn in_guide(db: State) -> List<ListedSource> {
+  claim every listed in result { listed.is_as_saved(db) and not listed.is_retired }
+  claim every id: Text {
+    if db.sources.row(id) is some(saved) and not saved.is_retired {
+      any listed in result { listed.id == id }
+    }
+  }
+
+  claim every i in 0..result.size {
+    every j in i + 1..result.size {
+      result[i].details.marker <= result[j].details.marker and result[i].id != result[j].id
+    }
+  }
+
   in_walking_order(db).filter(it => not it.is_retired)
 }
 

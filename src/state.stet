@@ -177,6 +177,8 @@ fn State.reaches(self, marker: Marker) -> Bool { @trail is some(trail) and marke
 
 // The date on the trail, which may not be the server's or the reader's.
 pub fn State.today(self, now: Moment) -> time.Date {
+  claim if @trail is some(trail) { result == tzdata.load(trail.zone)?.to_local(now).date }
+
   zone = tzdata.load(@trail?.zone else "UTC") else panic("a trail's zone is checked as it's saved")
   zone.to_local(now).date
 }
