@@ -1,10 +1,13 @@
 // The guide: every source in walking order, with what's known of it today.
+part saved_hints
+
 import time
 import server/backend { Now }
-import ../share/markers { Unit }
-import ../share/stops { Stop }
+import ../share/evidence { Evidence }
+import ../share/markers { Distance, Marker, Unit }
+import ../share/stops { Hint, Stop }
 import ../share/water { Flow, Sighting }
-import ../share/weeks
+import ../share/weeks { Weeks }
 import ./comparisons { Comparison }
 import ./hints { Watched }
 import ./sources { ListedSource }
@@ -24,12 +27,18 @@ export query whole(now: Now, db: State) -> Guide? by anyone {
 
   claim if succeeds and result is some(guide) { lists_open_sources(guide.stops, db) }
   claim if succeeds and result is some(guide) {
-    every stop in guide.stops { is_as_saved(stop, db) }
+    every stop in guide.stops {
+      is_as_saved(stop, db) and has_due_hint(stop, db, guide.today)
+    }
   }
 
   (today, everyone) = (db.today(now), watch_all(db))
   if everyone.is_empty() { return none }
   stops = everyone.map(it => with_hint(it, everyone, today))
+  prove every i, stop in stops { has_due_hint(stop, db, today) } by {
+    hint_is_due(stop, everyone[i], everyone, db, today)
+  }
+
   Guide { trail: try trail.details_of(db), today, stops }
 }
 
@@ -49,11 +58,16 @@ export query source(now: Now, db: State, id: Text) -> SourcePage by anyone {
 
   claim if succeeds { result.stop.id == id and is_as_saved(result.stop, db) }
   claim if succeeds and result.is_retired { result.stop.hint is none }
+  claim if succeeds and not result.is_retired { has_due_hint(result.stop, db, result.today) }
 
   (found, today) = (sources.find(db, id), db.today(now))
   this = watch(db, found)
   others = if found.is_retired { List<Watched>() } else { watch_all(db) }
   stop = with_hint(this, others, today)
+  prove if not found.is_retired { has_due_hint(stop, db, today) } by {
+    hint_is_due(stop, this, others, db, today)
+  }
+
   SourcePage {
     stop,
     is_retired: found.is_retired,

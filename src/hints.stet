@@ -10,20 +10,7 @@ pub data Watched { stop: Stop, weeks: Weeks }
 
 // Gives the hint from the nearest source that can give one.
 pub fn hint_for(this: Watched, everyone: [Watched], today: time.Date) -> Hint? {
-  claim (result is none) == every other in everyone { not may_vouch(other, this, today) }
-  claim if result is some(hint) {
-    any other in everyone {
-      tells_of(hint, other, this, today) and may_vouch(other, this, today)
-    }
-  }
-
-  claim if result is some(hint) {
-    every other in everyone {
-      if may_vouch(other, this, today) {
-        hint.distance <= (other.stop.marker - this.stop.marker).abs()
-      }
-    }
-  }
+  claim is_best(result, this, everyone, today)
 
   if this.stop.status(today) is not :unsure { return none }
   everyone.filter_map(other => hint_from(other, this, today)).min_by(hint => hint.distance)
@@ -46,8 +33,24 @@ pub fn distance_between(first: Stop, second: Stop) -> Distance {
   (first.marker - second.marker).abs()
 }
 
+// There's a hint just if some source may vouch for this one, and it tells of the nearest that may.
+pub spec fn is_best(offered: Hint?, this: Watched, everyone: [Watched], today: time.Date) -> Bool {
+  if offered is some(hint) {
+    (any other in everyone {
+      may_vouch(other, this, today) and tells_of(hint, other, this, today)
+    })
+      and every other in everyone {
+        if may_vouch(other, this, today) {
+          hint.distance <= (other.stop.marker - this.stop.marker).abs()
+        }
+      }
+  } else {
+    every other in everyone { not may_vouch(other, this, today) }
+  }
+}
+
 // This source has no recent report, and the other, which dries up sooner, was just seen flowing.
-spec fn may_vouch(other: Watched, this: Watched, today: time.Date) -> Bool {
+pub spec fn may_vouch(other: Watched, this: Watched, today: time.Date) -> Bool {
   not (this.stop.latest is some(own) and today.day_number() - own.day.day_number() <= 7)
     and other.stop.latest is some(theirs)
     and theirs.flow == :flowing
