@@ -37,25 +37,39 @@ spec fn is_as_asked(place: Marker, given: End, own_end: Marker, trail_length: Ma
 pub fn Stretch.is_backward(self) -> Bool { @end < @start }
 pub fn Stretch.span(self) -> Span { Span { low: min(@start, @end), high: max(@start, @end) } }
 
-// The stops that a hiker passes, in that order. `stops` is in the trail's own order.
+// The stops that a hiker passes, in that order.
 pub fn Stretch.stops_passed(self, stops: [Stop]) -> List<Stop> {
-  passed = stops.filter(stop => @span().has(stop.marker))
+  claim every stop in result { stops.has(stop) }
+  claim every stop in stops {
+    if @passes(stop.marker) { result.has(stop) }
+  }
+
+  claim @passes_in_order(result) and result.size == stops.count(stop => @passes(stop.marker))
+
+  passed = stops.filter(stop => @span().has(stop.marker)).sorted_by(stop => stop.marker)
   if @is_backward() { passed.reversed() } else { passed }
+}
+
+pub spec fn Stretch.passes(self, marker: Marker) -> Bool {
+  @start <= marker <= @end or @end <= marker <= @start
+}
+
+pub spec fn Stretch.passes_in_order(self, stops: [Stop]) -> Bool {
+  (every stop in stops { @passes(stop.marker) }) and every i in 0..stops.size {
+    every j in i + 1..stops.size {
+      if @end < @start {
+        stops[j].marker <= stops[i].marker
+      } else {
+        stops[i].marker <= stops[j].marker
+      }
+    }
+  }
 }
 
 // The longest part of `span` in which no source was recently seen flowing.
 pub fn longest_dry(stops: [Stop], today: time.Date, span: Span) -> Span {
-  claim span.low <= result.low and result.high <= span.high
-  claim has_no_water(stops, today, result.low, result.high)
-
-  // Nobody meets a longer dry walk than the one that they were shown.
-  claim every from: Marker {
-    every to: Marker {
-      if span.low <= from <= to <= span.high and has_no_water(stops, today, from, to) {
-        to - from <= result.high - result.low
-      }
-    }
-  }
+  claim is_carry(result, stops, today, span)
+  claim no_dry_walk_beats(result, stops, today, span)
 
   water = stops
     .filter(stop => stop.status(today) is :flowing and span.has(stop.marker))
@@ -69,12 +83,16 @@ fn longest_gap(span: Span, markers: [Marker]) -> Span {
   claim span.low <= result.low and result.high <= span.high
   claim is_gap(markers, result.low, result.high)
   claim no_gap_beats(result, markers, span.low, span.high)
+  claim result.low == span.low or markers.has(result.low)
+  claim result.high == span.low or result.high == span.high or markers.has(result.high)
 
   var longest = Span { low: span.low, high: span.low }, previous = span.low
   for at, marker in markers {
     invariant previous == if at == 0 { span.low } else { markers[at - 1] }
     invariant span.low <= longest.low and longest.high <= span.high
     invariant is_gap(markers, longest.low, longest.high)
+    invariant longest.low == span.low or markers.has(longest.low)
+    invariant longest.high == span.low or markers.has(longest.high)
     invariant no_gap_beats(longest, markers, span.low, previous)
 
     longest = longer(longest, Span { low: previous, high: marker })
@@ -102,13 +120,41 @@ spec fn no_gap_beats(longest: Span, markers: [Marker], low: Marker, high: Marker
   }
 }
 
-// This goes by reports alone, so nothing else about a stop can count as water.
-spec fn has_no_water(stops: [Stop], today: time.Date, from: Marker, to: Marker) -> Bool {
-  every stop in stops {
-    if from < stop.marker < to and stop.latest is some(report) {
-      report.flow == :dry or today.day_number() - report.day.day_number() > 7
+// This goes by the report alone, so nothing else about a stop, such as a hint, can count as water.
+pub spec fn is_water(stop: Stop, today: time.Date) -> Bool {
+  stop.latest is some(report)
+    and report.flow == :flowing
+    and today.day_number() - report.day.day_number() <= 7
+}
+
+pub spec fn has_no_water(stops: [Stop], today: time.Date, from: Marker, to: Marker) -> Bool {
+  every stop in stops { not (from < stop.marker < to and is_water(stop, today)) }
+}
+
+// Nobody meets a longer dry walk in `span` than the one that they were shown.
+pub spec fn no_dry_walk_beats(shown: Span, stops: [Stop], today: time.Date, span: Span) -> Bool {
+  every from: Marker {
+    every to: Marker {
+      if span.low <= from <= to <= span.high and has_no_water(stops, today, from, to) {
+        to - from <= shown.high - shown.low
+      }
     }
   }
+}
+
+// A carry has no water on the way, and at each end it has water or an end of `span`.
+pub spec fn is_carry(walk: Span, stops: [Stop], today: time.Date, span: Span) -> Bool {
+  span.low <= walk.low
+    and walk.high <= span.high
+    and has_no_water(stops, today, walk.low, walk.high)
+    and ends_a_carry(walk.low, stops, today, span)
+    and ends_a_carry(walk.high, stops, today, span)
+}
+
+pub spec fn ends_a_carry(place: Marker, stops: [Stop], today: time.Date, span: Span) -> Bool {
+  place == span.low
+    or place == span.high
+    or any stop in stops { stop.marker == place and is_water(stop, today) }
 }
 
 // A hiker is shown the same dry distance whatever hints there are.

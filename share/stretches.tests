@@ -30,6 +30,12 @@ test "odd lists of stops" {
   expect driest([flowing_at(8.0), flowing_at(1.0), flowing_at(8.0)], 0.0, 9.0) == (1.0, 8.0)
 }
 
+test "stops are passed in walking order, however they were listed" {
+  stops = [flowing_at(8.0), flowing_at(1.0), flowing_at(9.1), flowing_at(4.0)]
+  expect Stretch { start: 1.0, end: 9.0 }.stops_passed(stops).map(it => it.id)
+    == ["1.0", "4.0", "8.0"]
+}
+
 test "a stretch is kept within the trail, and may be walked backward" {
   expect Stretch.between(:empty, :empty, 50.0) == Stretch { start: 0.0, end: 50.0 }
   backward = Stretch.between(:at(70.0), :at(2.0), 50.0) else never

@@ -81,6 +81,28 @@ test "the guide shows the longest dry distance, and each carry" {
   })
 }
 
+test "sources at one marker, or at an end of the stretch, add no carry of their own" {
+  play(() => {
+    add_five_springs()
+    _ = report(
+      signed_in("ann"),
+      add_spring(signed_in("admin"), "Pipe", 52.5),
+      :flowing,
+      "2027-03-01",
+    )
+    tab = open_tab("/?from=8&to=70")
+    expect tab.texts(css(".stop:has(.carry) h3")) == ["Elk", "Pipe"]
+    expect tab.texts(css(".carry")) == ["Carry 44.5 mi to Fir", "Carry 17.5 mi to Yew"]
+    expect tab.texts(css(".arch span")) == ["44.5", "17.5"]
+
+    tab.click("Walk it the other way")
+    expect tab.texts(css(".stop:has(.carry) h3")) == ["Yew", "Fir"]
+    expect tab.texts(css(".carry")) == ["Carry 17.5 mi to Pipe", "Carry 44.5 mi to Elk"]
+    expect tab.texts(css(".arch span")) == ["17.5", "44.5"]
+    expect tab.is_visible("From Pipe (mile 52.5) to Elk (mile 8.0)")
+  })
+}
+
 test "a hiker picks a stretch, turns it round, and keeps it in the address" {
   play(() => {
     add_five_springs()
@@ -152,6 +174,7 @@ test "an old report gets a hint, which doesn't shorten the dry distance" {
     ]
     expect tab.texts(css(".figure")) == ["87.5 mi", "1", "0", "1"]
     expect tab.texts(css(".carry")) == ["Carry 87.5 mi to the end of your stretch"]
+    expect tab.texts(css(".arch span")) == ["12.5", "87.5"]
     expect tab.is_visible("not seen lately, 1 with a hint")
     expect tab.count(css(".pin .is-hinted")) == 1
       and tab.count(css(".pin:last-child .is-hinted")) == 1

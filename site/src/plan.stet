@@ -2,47 +2,132 @@
 import time
 import ../../share/markers { Marker, Unit }
 import ../../share/stops { Status, Stop }
-import ../../share/stretches { Span, Stretch }
+import ../../share/stretches { Span, Stretch, ends_a_carry, is_carry, is_water, no_dry_walk_beats }
 import ../../src/guide { Guide }
 
 // `stops` is in the order that the hiker will pass them.
-pub data Plan { stretch: Stretch, stops: List<Stop>, driest: Span, unit: Unit, today: time.Date }
+pub type Plan {
+  pub readonly stretch: Stretch,
+  pub readonly stops: List<Stop>,
+  pub readonly driest: Span,
+  pub readonly unit: Unit,
+  pub readonly today: time.Date,
+}
+  claim @stretch.passes_in_order(@stops)
+  claim is_carry(@driest, @stops, @today, @stretch.span())
+  claim no_dry_walk_beats(@driest, @stops, @today, @stretch.span())
 
 pub fn Plan.new(guide: Guide, stretch: Stretch) -> Plan {
-  Plan {
-    stretch,
-    stops: stretch.stops_passed(guide.stops),
-    driest: stretches.longest_dry(guide.stops, guide.today, stretch.span()),
-    unit: guide.trail.unit,
-    today: guide.today,
+  claim result.stretch == stretch
+    and result.today == guide.today
+    and result.unit == guide.trail.unit
+  claim every stop in result.stops { guide.stops.has(stop) }
+  claim every stop in guide.stops {
+    if stretch.passes(stop.marker) { result.stops.has(stop) }
   }
+
+  stops = stretch.stops_passed(guide.stops)
+  driest = stretches.longest_dry(stops, guide.today, stretch.span())
+  Plan { stretch, stops, driest, unit: guide.trail.unit, today: guide.today }
 }
 
 pub fn Plan.count(self, status: Status) -> Int {
   @stops.count(stop => stop.status(@today) == status)
 }
 
-// The first stop after this position that was recently seen flowing.
-pub fn Plan.next_water(self, position: Int) -> Stop? {
-  @stops[position + 1..].first_where(stop => stop.status(@today) is :flowing)
-}
+// How far the water from a stop has to last. `goal` names the next water, if the stretch has any.
+pub data Carry { span: Span, goal: Text? }
 
-// The walks between the stretch's ends and the stops that were recently seen flowing.
-pub fn Plan.carries(self) -> List<Span> {
-  water = @stops.filter(stop => stop.status(@today) is :flowing).map(stop => stop.marker)
-  var carries = List<Span>(), start = @stretch.start
-  for end in water + [@stretch.end] {
-    if end != start { carries.push(Stretch { start, end }.span()) }
-    start = end
+// The carry that the list shows at this position.
+pub fn Plan.carry_from(self, position: Int) -> Carry? {
+  require 0 <= position < @stops.size
+  spec here = @stops[position]
+  claim if result is some(carry) {
+    is_water(here, @today) and @has_carry(carry.span) and carry.span.length() <= @driest.length()
   }
 
+  claim if result is some(carry) { @ends_of(carry.span).0 == here.marker }
+  claim if result is some(carry) {
+    if carry.goal is some(name) {
+      any stop in @stops {
+        stop.name == name and stop.marker == @ends_of(carry.span).1 and is_water(stop, @today)
+      }
+    } else {
+      @ends_of(carry.span).1 == @stretch.end
+    }
+  }
+
+  // Of several that are flowing at one marker, the last shows the carry.
+  claim if result is none and is_water(here, @today) {
+    here.marker == @stretch.end or any i in position + 1..@stops.size {
+      @stops[i].marker == here.marker and is_water(@stops[i], @today)
+    }
+  }
+
+  from = @stops[position]
+  if from.status(@today) is not :flowing { return none }
+  next: read Stop? = @stops[position + 1..].first_where(stop => stop.status(@today) is :flowing)
+  span = Stretch { start: from.marker, end: next?.marker else @stretch.end }.span()
+  if span.length() > 0 { Carry { span, goal: next?.name } } else { none }
+}
+
+// The carries that the drawing shows, in the order that they're walked.
+pub fn Plan.carries(self) -> List<Span> {
+  claim every carry in result { @has_carry(carry) and carry.length() <= @driest.length() }
+  claim every carry: Span {
+    if @has_carry(carry) { result.has(carry) }
+  }
+
+  claim @driest.length() == 0 or result.has(@driest)
+  claim every i in 1..result.size { @comes_by(@ends_of(result[i - 1]).1, @ends_of(result[i]).0) }
+
+  var carries = List<Span>(), start = @stretch.start
+  for at, stop in @stops {
+    invariant @stretch.passes(start) and ends_a_carry(start, @stops, @today, @stretch.span())
+    invariant every i in 0..at {
+      if is_water(@stops[i], @today) { @comes_by(@stops[i].marker, start) }
+    }
+
+    invariant every i in at..@stops.size { @comes_by(start, @stops[i].marker) }
+    invariant every carry in carries { @has_carry(carry) }
+    invariant every carry: Span {
+      if @has_carry(carry) and @comes_by(@ends_of(carry).1, start) { carries.has(carry) }
+    }
+
+    invariant every i in 1..carries.size {
+      @comes_by(@ends_of(carries[i - 1]).1, @ends_of(carries[i]).0)
+    }
+
+    invariant every carry in carries { @comes_by(@ends_of(carry).1, start) }
+
+    if stop.status(@today) is not :flowing or stop.marker == start { continue }
+    carries.push(Stretch { start, end: stop.marker }.span())
+    start = stop.marker
+  }
+
+  if start != @stretch.end { carries.push(Stretch { start, end: @stretch.end }.span()) }
   carries
 }
 
-// The ends of the longest dry distance, in the order that they're reached.
-pub fn Plan.driest_ends(self) -> (Marker, Marker) {
-  if @stretch.is_backward() { (@driest.high, @driest.low) } else { (@driest.low, @driest.high) }
+spec fn Plan.has_carry(self, walk: Span) -> Bool {
+  walk.low < walk.high and is_carry(walk, @stops, @today, @stretch.span())
 }
+
+// Whether the hiker reaches `place` no later than `other`.
+spec fn Plan.comes_by(self, place: Marker, other: Marker) -> Bool {
+  if @stretch.end < @stretch.start { other <= place } else { place <= other }
+}
+
+// In the order that they're reached.
+fn Plan.ends_of(self, span: Span) -> (Marker, Marker) {
+  claim result == (span.low, span.high) or result == (span.high, span.low)
+  claim @comes_by(result.0, result.1)
+
+  if @stretch.is_backward() { (span.high, span.low) } else { (span.low, span.high) }
+}
+
+// The ends of the longest dry distance, in the order that they're reached.
+pub fn Plan.driest_ends(self) -> (Marker, Marker) { @ends_of(@driest) }
 
 // As in "Oak Spring (mile 12.5)", or just "mile 12.5" for an end of the stretch that has no water.
 pub fn Plan.water_at(self, marker: Marker) -> Text {

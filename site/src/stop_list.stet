@@ -1,9 +1,10 @@
 // The guide's list of sources, drawn along a line that stands for the trail.
 import icons { Icon }
+import ../../share/markers { Unit }
 import ../../share/stops { Stop }
 import ./hint_box { HintBox }
 import ./layout { ask_to_sign_in }
-import ./plan { Plan }
+import ./plan { Carry, Plan }
 import ./report_form { NewReportDialog }
 import ./sightings { LatestReport }
 import ./stretch_drawing { Dot }
@@ -18,12 +19,7 @@ pub view StopList(plan: Plan, is_signed_in: Bool) {
   if plan.stops.is_empty() { <p class="empty">"No source is listed in this stretch."</p> }
   <ol class="stops" aria-label="Water sources">
     for i, stop in plan.stops {
-      <StopRow
-        stop={stop}
-        next_water={plan.next_water(i)}
-        plan={plan}
-        on.report={start_report(stop)}
-      />
+      <StopRow stop={stop} carry={plan.carry_from(i)} plan={plan} on.report={start_report(stop)}/>
     }
   </ol>
   if @reporting_on is some(stop) {
@@ -36,9 +32,7 @@ pub view StopList(plan: Plan, is_signed_in: Bool) {
   }
 }
 
-view StopRow(stop: Stop, next_water: Stop?, plan: Plan, on.report) {
-  live status = stop.status(plan.today)
-
+view StopRow(stop: Stop, carry: Carry?, plan: Plan, on.report) {
   // The line below a stop is the trail after it.
   live ends = plan.driest_ends()
   live leads_into_driest = plan.driest.has(stop.marker) and stop.marker != @ends.1
@@ -53,7 +47,7 @@ view StopRow(stop: Stop, next_water: Stop?, plan: Plan, on.report) {
       </div>
       <LatestReport latest={stop.latest} today={plan.today}/>
       <HintBox stop={stop} unit={plan.unit} today={plan.today}/>
-      if @status is :flowing { <Carry from={stop} to={next_water} plan={plan}/> }
+      if carry is some(onward) { <CarryLine carry={onward} unit={plan.unit}/> }
     </div>
     <Finding stop={stop}/>
     <button class="small screen-only" aria-label="Report on {stop.name}" on.click={on.report()}>
@@ -77,14 +71,10 @@ view Finding(stop: Stop) {
   </div>
 }
 
-// How far the water from this stop has to last.
-view Carry(from: Stop, to: Stop?, plan: Plan) {
-  live distance = ((to?.marker else plan.stretch.end) - from.marker).abs()
-  live goal = to?.name else "the end of your stretch"
+view CarryLine(carry: Carry, unit: Unit) {
+  live goal = carry.goal else "the end of your stretch"
 
-  if @distance > 0 {
-    <p class="carry">
-      <Icon name={icons.arrow_down}/>"Carry {plan.unit.length(@distance)} to {@goal}"
-    </p>
-  }
+  <p class="carry">
+    <Icon name={icons.arrow_down}/>"Carry {unit.length(carry.span.length())} to {@goal}"
+  </p>
 }
