@@ -38,7 +38,8 @@ pub data ShownReport {
 
 pub fn Report.sighting(self) -> Sighting { Sighting { flow: @flow, day: @day, note: @note } }
 
-fn State.shown_report(self, viewer: Viewer, id: Str, report: Report) -> ShownReport {
+fn State.shown_report(self, viewer: Viewer, id: Str) -> ShownReport {
+  report = @listed_report(id)
   byline = @byline(viewer, report.author_id, report.day)
   ShownReport {
     id,
@@ -70,33 +71,36 @@ pub fn State.sightings(self, source_id: Str) -> List<Sighting> {
     if @counts(source_id, sighting) { result.has(sighting) }
   }
 
-  var sightings = List<Sighting>()
-  for row in @reports.all_with_key(it => it.source, source_id) {
-    invariant every id: Text {
-      if @reports.row(id) is some(report)
-          and report.source_id == source_id
-          and @set_aside.row(id) is none {
-        _rest.rows_left().has(id) or sightings.has(report.sighting())
-      }
-    }
+  @report_ids_on(source_id)
+    .filter(id => not @set_aside.has(id))
+    .map(id => @listed_report(id).sighting())
+}
 
-    if not @set_aside.has(row.key()) { sightings.push(row.read(report => report.sighting())) }
-  }
+fn State.report_ids_on(self, source_id: Str) -> List<Text> {
+  claim every id: Text { result.has(id) == (@reports.row(id)?.source_id == source_id) }
+  claim result.strictly_sorted((a, b) => a < b)
 
-  sightings
+  @reports.all_with_key(it => it.source, source_id).keys()
+}
+
+fn State.listed_report(self, id: Str) -> Report {
+  @reports.get(id) else panic("an index lists only saved rows")
 }
 
 pub fn State.reports_on(self, viewer: Viewer, source_id: Str) -> List<ShownReport> {
-  @reports
-    .all_with_key(it => it.source, source_id)
-    .map(row => @shown_report(viewer, row.key(), row.value()))
+  @report_ids_on(source_id).map(id => @shown_report(viewer, id))
 }
 
 pub fn State.own_reports(self, viewer: Viewer) -> List<ShownReport> {
   author_id = viewer.id else return []
-  @reports
-    .all_with_key(it => it.author, author_id)
-    .map(row => @shown_report(viewer, row.key(), row.value()))
+  @report_ids_by(author_id).map(id => @shown_report(viewer, id))
+}
+
+fn State.report_ids_by(self, author_id: Str) -> List<Text> {
+  claim every id: Text { result.has(id) == (@reports.row(id)?.author_id == author_id) }
+  claim result.strictly_sorted((a, b) => a < b)
+
+  @reports.all_with_key(it => it.author, author_id).keys()
 }
 
 // Anyone can call an export with any id, whatever the page shows them.

@@ -9,25 +9,44 @@ pub data ShownDirections {
   may_delete: Bool,
 }
 
-// The most recently written come first, with their ids.
-fn State.newest_directions(self, source_id: Str) -> List<(Text, Directions)> {
-  written = @directions.all_with_key(it => it.source, source_id).to_list()
-  written.sorted_by(((_, it)) => it.day).reversed()
+fn State.directions_ids(self, source_id: Str) -> List<Text> {
+  claim every id: Text {
+    result.has(id) == (@directions.row(id)?.source_id == source_id)
+  }
+
+  claim result.strictly_sorted((a, b) => a < b)
+
+  @directions.all_with_key(it => it.source, source_id).keys()
+}
+
+fn State.listed_directions(self, id: Str) -> Directions {
+  @directions.get(id) else panic("an index lists only saved rows")
+}
+
+// Their ids, with the most recently written first.
+fn State.newest_directions(self, source_id: Str) -> List<Text> {
+  dated = @directions_ids(source_id).map(id => (@listed_directions(id).day, id))
+  dated.sorted_by(it => it.0).reversed().map(it => it.1)
 }
 
 // Anyone may read these.
 pub fn State.directions_texts(self, source_id: Str) -> List<Text> {
-  @newest_directions(source_id).map(((_, it)) => Text(it.text))
+  @newest_directions(source_id).map(id => Text(@listed_directions(id).text))
 }
 
 pub fn State.directions_to(self, viewer: Viewer, source_id: Str) -> List<ShownDirections> {
-  @newest_directions(source_id).map(((id, it)) => ShownDirections {
+  @newest_directions(source_id).map(id => @shown_directions(viewer, id))
+}
+
+fn State.shown_directions(self, viewer: Viewer, id: Str) -> ShownDirections {
+  Directions { author_id, text, day, .. } = @listed_directions(id)
+  ShownDirections {
     id,
-    text: it.text,
-    day: it.day,
-    byline: @byline(viewer, it.author_id, it.day),
-    may_delete: viewer.id == it.author_id or viewer.is_steward,
-  })
+    text,
+    day,
+    byline: @byline(viewer, author_id, day),
+    may_delete: viewer.id == author_id or viewer.is_steward,
+  }
 }
 
 pub fn State.add_directions(edit self, edit tx: Tx, source_id: Str, text: DirectionsText) -> Text {

@@ -1,5 +1,6 @@
 // The guide: every source in walking order, with what's known of it today.
 part saved_hints
+part proofs/same_guide
 
 import time
 import server/backend { Now }
@@ -80,6 +81,10 @@ export query source(now: Now, db: State, id: Text) -> SourcePage by anyone {
 pub fn watch_all(db: State) -> List<Watched> {
   claim lists_open_sources(result.map(it => it.stop), db)
   claim every it in result { is_as_saved(it.stop, db) and has_saved_weeks(it, db) }
+  spec listed = sources.in_guide(db)
+  claim result.size == listed.size and every i in 0..listed.size {
+    watch(db, listed[i]) returns _ and identical(watch(db, listed[i]), result[i])
+  }
 
   sources.in_guide(db).map(it => watch(db, it))
 }

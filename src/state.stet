@@ -2,6 +2,8 @@
 // synced to a log on disk before the reply is sent. access.stet says who may see and do what.
 part access
 part access_directions
+part hidden_authors
+part proofs/same_rows
 
 import calls { Edit, Seen }
 import time

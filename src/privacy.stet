@@ -1,0 +1,121 @@
+// Proves that no reply tells a visitor who wrote anything, or tells a hiker who was just at a
+// source. Nothing calls this code. Add a lemma for each new export that takes `db` and isn't for
+// stewards.
+import server/backend { Now, User }
+import ./account
+import ./directions
+import ./guide
+import ./reports
+import ./seasons { Year }
+import ./state { State }
+import ./trail
+
+// A refusal could give a name away too, so it's compared like any other reply.
+type Outcome<T, E> = replied(T) | refused(E)
+
+fn outcome<T, E>(call: fn() -> T fails E) -> Outcome<T, E> {
+  :replied(call() catch refusal { return :refused(refusal) })
+}
+
+pub fn guide_hides_authors(db: State, other: State, now: Now) -> ProofOnly<Bool> fails nothing {
+  proved require db.differs_only_in_authors(other)
+  claim result
+
+  (ours, theirs) = (outcome(() => guide.whole(now, db)), outcome(() => guide.whole(now, other)))
+  proof guide.same_sources(db, other)
+  proof_only(identical(ours, theirs))
+}
+
+pub fn source_page_hides_authors(db: State, other: State, now: Now, id: Text) -> ProofOnly<Bool>
+    fails nothing {
+  proved require db.differs_only_in_authors(other)
+  claim result
+
+  (ours, theirs) =
+    (outcome(() => guide.source(now, db, id)), outcome(() => guide.source(now, other, id)))
+  if ours is :replied(_) {
+    proof guide.same_page(db, other, now, id)
+  }
+
+  proof_only(identical(ours, theirs))
+}
+
+pub fn seasons_hide_authors(db: State, other: State, now: Now, year: Year?) -> ProofOnly<Bool>
+    fails nothing {
+  proved require db.differs_only_in_authors(other)
+  claim result
+
+  (ours, theirs) =
+    (outcome(() => seasons.chart(now, db, year)), outcome(() => seasons.chart(now, other, year)))
+  proof guide.same_sources(db, other)
+  proof_only(identical(ours, theirs))
+}
+
+pub fn reports_hide_authors(
+  db: State,
+  other: State,
+  user: User?,
+  now: Now,
+  id: Text,
+) -> ProofOnly<Bool> fails nothing {
+  proved require db.looks_like(other, user, db.today(now))
+  claim result
+
+  (ours, theirs) = (
+    outcome(() => reports.on_source(user, now, db, id)),
+    outcome(() => reports.on_source(user, now, other, id)),
+  )
+  proof state.same_reports(db, other, user, db.viewer(user, now), id)
+  proof_only(identical(ours, theirs))
+}
+
+pub fn own_reports_hide_authors(db: State, other: State, user: User, now: Now) -> ProofOnly<Bool>
+    fails nothing {
+  proved require db.looks_like(other, user, db.today(now))
+  claim result
+
+  (ours, theirs) =
+    (outcome(() => reports.mine(user, now, db)), outcome(() => reports.mine(user, now, other)))
+  proof state.same_own_reports(db, other, user, db.viewer(user, now))
+  proof_only(identical(ours, theirs))
+}
+
+pub fn directions_hide_authors(
+  db: State,
+  other: State,
+  user: User?,
+  now: Now,
+  id: Text,
+) -> ProofOnly<Bool> fails nothing {
+  proved require db.looks_like(other, user, db.today(now))
+  claim result
+
+  (ours, theirs) = (
+    outcome(() => directions.to_source(user, now, db, id)),
+    outcome(() => directions.to_source(user, now, other, id)),
+  )
+  proof state.same_directions(db, other, user, db.viewer(user, now), id)
+  proof_only(identical(ours, theirs))
+}
+
+pub fn other_queries_hide_authors(
+  db: State,
+  other: State,
+  user: User?,
+  hiker: User,
+) -> ProofOnly<Bool> fails nothing {
+  proved require db.differs_only_in_authors(other)
+  claim result
+
+  ours = (
+    outcome(() => trail.details(db)),
+    outcome(() => account.me(user, db)),
+    outcome(() => account.my_name(hiker, db)),
+  )
+  theirs = (
+    outcome(() => trail.details(other)),
+    outcome(() => account.me(user, other)),
+    outcome(() => account.my_name(hiker, other)),
+  )
+  proof_only(identical(ours, theirs))
+}

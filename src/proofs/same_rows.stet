@@ -1,0 +1,103 @@
+// Steps toward privacy.stet: each way of reading the private tables gives the same rows in two
+// States that look alike.
+part of state
+
+spec fn Viewer.is_of(self, user: User?) -> Bool {
+  @id == user?.id and @is_steward == (user is some(known) and known.role >= Role.steward.rank())
+}
+
+proof fn same_report_ids(db: State, other: State, source_id: Str) {
+  require db.differs_only_in_authors(other)
+  claim identical(db.report_ids_on(source_id), other.report_ids_on(source_id))
+
+  same_members_sorted(db.report_ids_on(source_id), other.report_ids_on(source_id), (a, b) => a < b)
+}
+
+pub proof fn same_sightings(db: State, other: State, source_id: Str) {
+  require db.differs_only_in_authors(other)
+  claim identical(db.sightings(source_id), other.sightings(source_id))
+
+  same_report_ids(db, other, source_id)
+}
+
+proof fn same_shown_report(db: State, other: State, user: User?, viewer: Viewer, id: Text) {
+  require db.looks_like(other, user, viewer.today)
+    and viewer.is_of(user)
+    and db.reports.row(id) is not none
+
+  claim identical(db.shown_report(viewer, id), other.shown_report(viewer, id))
+}
+
+pub proof fn same_reports(db: State, other: State, user: User?, viewer: Viewer, source_id: Str) {
+  require db.looks_like(other, user, viewer.today) and viewer.is_of(user)
+
+  require db.reports_on(viewer, source_id) returns _
+    and other.reports_on(viewer, source_id) returns _
+
+  claim identical(db.reports_on(viewer, source_id), other.reports_on(viewer, source_id))
+
+  same_report_ids(db, other, source_id)
+  spec ids = db.report_ids_on(source_id)
+  prove every id in ids {
+    identical(db.shown_report(viewer, id), other.shown_report(viewer, id))
+  } by {
+    same_shown_report(db, other, user, viewer, id)
+  }
+
+  map_same(ids, id => db.shown_report(viewer, id), id => other.shown_report(viewer, id))
+}
+
+pub proof fn same_own_reports(db: State, other: State, user: User, viewer: Viewer) {
+  require db.looks_like(other, user, viewer.today) and viewer.is_of(user)
+
+  require db.own_reports(viewer) returns _ and other.own_reports(viewer) returns _
+
+  claim identical(db.own_reports(viewer), other.own_reports(viewer))
+
+  same_members_sorted(db.report_ids_by(user.id), other.report_ids_by(user.id), (a, b) => a < b)
+  spec ids = db.report_ids_by(user.id)
+  prove every id in ids {
+    identical(db.shown_report(viewer, id), other.shown_report(viewer, id))
+  } by {
+    same_shown_report(db, other, user, viewer, id)
+  }
+
+  map_same(ids, id => db.shown_report(viewer, id), id => other.shown_report(viewer, id))
+}
+
+proof fn same_directions_order(db: State, other: State, source_id: Str) {
+  require db.differs_only_in_authors(other)
+  claim identical(db.newest_directions(source_id), other.newest_directions(source_id))
+  claim every id in db.newest_directions(source_id) { db.directions.row(id) is not none }
+
+  spec ids = db.directions_ids(source_id)
+  same_members_sorted(ids, other.directions_ids(source_id), (a, b) => a < b)
+  map_same(
+    ids,
+    id => (db.listed_directions(id).day, id),
+    id => (other.listed_directions(id).day, id),
+  )
+}
+
+pub proof fn same_directions_texts(db: State, other: State, source_id: Str) {
+  require db.differs_only_in_authors(other)
+  claim identical(db.directions_texts(source_id), other.directions_texts(source_id))
+
+  same_directions_order(db, other, source_id)
+}
+
+pub proof fn same_directions(db: State, other: State, user: User?, viewer: Viewer, source_id: Str) {
+  require db.looks_like(other, user, viewer.today) and viewer.is_of(user)
+
+  require db.directions_to(viewer, source_id) returns _
+    and other.directions_to(viewer, source_id) returns _
+
+  claim identical(db.directions_to(viewer, source_id), other.directions_to(viewer, source_id))
+
+  same_directions_order(db, other, source_id)
+  map_same(
+    db.newest_directions(source_id),
+    id => db.shown_directions(viewer, id),
+    id => other.shown_directions(viewer, id),
+  )
+}
