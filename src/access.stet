@@ -148,8 +148,7 @@ fn State.checked_report(self, tx: Tx, id: Str, source_id: Str, sighting: Sightin
     fail calls.invalid("That day hasn't come yet on the trail.", field: "day")
   }
 
-  if @reports.find(it => it.visit, (source_id, tx.user_id, day)) is some((other_id, _))
-      and other_id != id {
+  if @report_of_visit(source_id, tx.user_id, day) is some(other_id) and other_id != id {
     fail calls.invalid(
       "You've already reported on this source for that day. Edit that report instead.",
       field: "day",
@@ -157,6 +156,19 @@ fn State.checked_report(self, tx: Tx, id: Str, source_id: Str, sighting: Sightin
   }
 
   Report { source_id, author_id: tx.user_id, flow, day, note }
+}
+
+// The id of this hiker's report on this source for this day.
+fn State.report_of_visit(self, source_id: Str, author_id: Str, day: time.Date) -> Text? {
+  claim every id: Text {
+    (result == id)
+      == (@reports.row(id) is some(report)
+        and report.source_id == source_id
+        and report.author_id == author_id
+        and report.day == day)
+  }
+
+  @reports.find(it => it.visit, (source_id, author_id, day))?.0
 }
 
 fn State.check_is_open(self, source_id: Str) {

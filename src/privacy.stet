@@ -1,13 +1,15 @@
 // Proves that no reply tells a visitor who wrote anything, or tells a hiker who was just at a
 // source. Nothing calls this code. Add a lemma for each new export that takes `db` and isn't for
 // stewards.
-import server/backend { Now, User }
+import calls { Edit, Seen }
+import server/backend { Now, Tx, User }
+import ../share/water { Sighting }
 import ./account
 import ./directions
 import ./guide
 import ./reports
 import ./seasons { Year }
-import ./state { State }
+import ./state { DirectionsText, State }
 import ./trail
 
 // A refusal could give a name away too, so it's compared like any other reply.
@@ -117,5 +119,125 @@ pub fn other_queries_hide_authors(
     outcome(() => account.me(user, other)),
     outcome(() => account.my_name(hiker, other)),
   )
+  proof_only(identical(ours, theirs))
+}
+
+// ## Changes
+// Each of the two runs has its own transaction, and those start out identical.
+
+spec fn is_asked_by(tx: Tx, user: User) -> Bool { tx.user_id == user.id and tx.role == user.role }
+
+pub fn adding_a_report_hides_authors(
+  edit db: State,
+  edit other: State,
+  edit tx: Tx,
+  edit other_tx: Tx,
+  user: User,
+  source_id: Text,
+  sighting: Sighting,
+) -> ProofOnly<Bool> fails nothing {
+  proved require db.looks_like(other, user, db.today(tx.now))
+    and identical(tx, other_tx)
+    and is_asked_by(tx, user)
+  claim result
+
+  proof state.same_visit(db, other, user, db.today(tx.now), source_id, sighting.day)
+  ours = outcome(() => reports.add(user, edit db, edit tx, source_id, sighting))
+  theirs = outcome(() => reports.add(user, edit other, edit other_tx, source_id, sighting))
+  proof_only(identical(ours, theirs))
+}
+
+pub fn editing_a_report_hides_authors(
+  edit db: State,
+  edit other: State,
+  edit tx: Tx,
+  edit other_tx: Tx,
+  user: User,
+  id: Text,
+  change: Edit<Sighting>,
+) -> ProofOnly<Bool> fails nothing {
+  proved require db.looks_like(other, user, db.today(tx.now))
+    and identical(tx, other_tx)
+    and is_asked_by(tx, user)
+  claim result
+
+  ours = outcome(() => reports.update(user, edit db, edit tx, id, change))
+  theirs = outcome(() => reports.update(user, edit other, edit other_tx, id, change))
+  proof_only(identical(ours, theirs))
+}
+
+pub fn deleting_a_report_hides_authors(
+  edit db: State,
+  edit other: State,
+  edit tx: Tx,
+  edit other_tx: Tx,
+  user: User,
+  id: Text,
+  seen: Seen<Sighting>,
+) -> ProofOnly<Bool> fails nothing {
+  proved require db.looks_like(other, user, db.today(tx.now))
+    and identical(tx, other_tx)
+    and is_asked_by(tx, user)
+  claim result
+
+  ours = outcome(() => reports.delete(user, edit db, edit tx, id, seen))
+  theirs = outcome(() => reports.delete(user, edit other, edit other_tx, id, seen))
+  proof_only(identical(ours, theirs))
+}
+
+pub fn adding_directions_hides_authors(
+  edit db: State,
+  edit other: State,
+  edit tx: Tx,
+  edit other_tx: Tx,
+  user: User,
+  source_id: Text,
+  text: DirectionsText,
+) -> ProofOnly<Bool> fails nothing {
+  proved require db.looks_like(other, user, db.today(tx.now))
+    and identical(tx, other_tx)
+    and is_asked_by(tx, user)
+  claim result
+
+  ours = outcome(() => directions.add(user, edit db, edit tx, source_id, text))
+  theirs = outcome(() => directions.add(user, edit other, edit other_tx, source_id, text))
+  proof_only(identical(ours, theirs))
+}
+
+pub fn editing_directions_hides_authors(
+  edit db: State,
+  edit other: State,
+  edit tx: Tx,
+  edit other_tx: Tx,
+  user: User,
+  id: Text,
+  change: Edit<DirectionsText>,
+) -> ProofOnly<Bool> fails nothing {
+  proved require db.looks_like(other, user, db.today(tx.now))
+    and identical(tx, other_tx)
+    and is_asked_by(tx, user)
+  claim result
+
+  ours = outcome(() => directions.update(user, edit db, edit tx, id, change))
+  theirs = outcome(() => directions.update(user, edit other, edit other_tx, id, change))
+  proof_only(identical(ours, theirs))
+}
+
+pub fn deleting_directions_hides_authors(
+  edit db: State,
+  edit other: State,
+  edit tx: Tx,
+  edit other_tx: Tx,
+  user: User,
+  id: Text,
+  seen: Seen<DirectionsText>,
+) -> ProofOnly<Bool> fails nothing {
+  proved require db.looks_like(other, user, db.today(tx.now))
+    and identical(tx, other_tx)
+    and is_asked_by(tx, user)
+  claim result
+
+  ours = outcome(() => directions.delete(user, edit db, edit tx, id, seen))
+  theirs = outcome(() => directions.delete(user, edit other, edit other_tx, id, seen))
   proof_only(identical(ours, theirs))
 }

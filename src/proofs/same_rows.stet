@@ -65,6 +65,19 @@ pub proof fn same_own_reports(db: State, other: State, user: User, viewer: Viewe
   map_same(ids, id => db.shown_report(viewer, id), id => other.shown_report(viewer, id))
 }
 
+pub proof fn same_visit(
+  db: State,
+  other: State,
+  user: User,
+  today: time.Date,
+  source_id: Str,
+  day: time.Date,
+) {
+  require db.looks_like(other, user, today)
+  claim db.report_of_visit(source_id, user.id, day)
+    == other.report_of_visit(source_id, user.id, day)
+}
+
 proof fn same_directions_order(db: State, other: State, source_id: Str) {
   require db.differs_only_in_authors(other)
   claim identical(db.newest_directions(source_id), other.newest_directions(source_id))
