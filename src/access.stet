@@ -114,6 +114,14 @@ pub fn State.own_report(self, tx: Tx, id: Str) -> Report {
 }
 
 pub fn State.add_report(edit self, edit tx: Tx, source_id: Str, sighting: Sighting) -> Text {
+  claim succeeds
+    == ((old self).sources.row(source_id)?.is_retired == false
+      and (old self).may_date(old tx, none, source_id, sighting.day))
+  claim if succeeds {
+    @has_report(result, source_id, tx.user_id, sighting)
+      and @reports.differs_only_at(old @reports, result)
+  }
+
   @check_is_open(source_id)
   id = tx.new_id()
   @reports.insert(id, @checked_report(tx, id, source_id, sighting))
@@ -121,13 +129,51 @@ pub fn State.add_report(edit self, edit tx: Tx, source_id: Str, sighting: Sighti
 }
 
 pub fn State.change_report(edit self, tx: Tx, id: Str, sighting: Sighting) {
+  spec earlier = (old self).reports.row(id)
+  claim succeeds
+    == (earlier is some(report)
+      and report.author_id == tx.user_id
+      and (old self).may_date(tx, id, report.source_id, sighting.day))
+  claim if succeeds and earlier is some(report) {
+    @has_report(id, report.source_id, tx.user_id, sighting)
+  }
+
+  claim @reports.differs_only_at(old @reports, id) and identical(@set_aside, old @set_aside)
+
   @reports.put(id, @checked_report(tx, id, @own_report(tx, id).source_id, sighting))
 }
 
 pub fn State.delete_report(edit self, tx: Tx, id: Str) {
+  claim succeeds == ((old self).reports.row(id)?.author_id == tx.user_id)
+  claim if succeeds {
+    @reports.row(id) is none and @reports.differs_only_at(old @reports, id)
+  }
+
   _ = @own_report(tx, id)
   @reports.remove(id)
   @set_aside.remove(id)
+}
+
+// The day has come, and the hiker has no report on this source for it but the one being edited.
+spec fn State.may_date(self, tx: Tx, edited_id: Str?, source_id: Str, day: time.Date) -> Bool {
+  day <= @today(tx.now) and every id: Text {
+    if @reports.row(id) is some(report) and id != edited_id {
+      not (report.source_id == source_id and report.author_id == tx.user_id and report.day == day)
+    }
+  }
+}
+
+spec fn State.has_report(
+  self,
+  id: Str,
+  source_id: Str,
+  author_id: Str,
+  sighting: Sighting,
+) -> Bool {
+  @reports.row(id) is some(report)
+    and report.source_id == source_id
+    and report.author_id == author_id
+    and says(report, sighting)
 }
 
 // With no reason, the report counts again. `seen` is what it said when the steward read it.

@@ -151,6 +151,27 @@ pub State is saved_state.Stored {
       own_directions,
     )
     proved require kept_directions
+
+    // Their day decides when their author's name is shown.
+    freshly_dated = directions.all_changes(before.directions, (_, _, later) => {
+      later is none or later?.day == after.today(tx.now)
+    })
+
+    kept_dates = tx.keeps_rule("directions are dated the day that they're written", freshly_dated)
+    proved require kept_dates
+
+    open_for_reports =
+      reports.all_new_values(before.reports, it => it.source_id, id => not after.is_retired(id))
+    open_for_directions = directions.all_new_values(
+      before.directions,
+      it => it.source_id,
+      id => not after.is_retired(id),
+    )
+    kept_retired = tx.keeps_rule(
+      "a retired source takes no new reports or directions",
+      open_for_reports and open_for_directions,
+    )
+    proved require kept_retired
   }
 
   // These hold of all the rows, so they're also tested when a new release starts.
@@ -161,11 +182,15 @@ pub State is saved_state.Stored {
       sources.all_new_values(before.sources, it => it.marker, it => after.reaches(it))
     still_on_trail =
       trail == before.trail or sources.all().values().all(it => after.reaches(it.marker))
-    checks.guard_rule("every source is on the trail", placed_on_trail and still_on_trail)
+    kept_places =
+      checks.keeps_rule("every source is on the trail", placed_on_trail and still_on_trail)
+    proved require kept_places
 
     has_source = reports.all_new_values(before.reports, it => it.source_id, id => sources.has(id))
       and directions.all_new_values(before.directions, it => it.source_id, id => sources.has(id))
-    checks.guard_rule("reports and directions are about sources that exist", has_source)
+    kept_has_source =
+      checks.keeps_rule("reports and directions are about sources that exist", has_source)
+    proved require kept_has_source
   }
 }
 
@@ -174,6 +199,8 @@ fn is_own_change(user_id: Str, author_before: Text?, author_after: Text?) -> Boo
   (author_before is none or author_before == user_id)
     and (author_after is none or author_after == user_id)
 }
+
+fn State.is_retired(self, source_id: Str) -> Bool { @sources.get(source_id)?.is_retired == true }
 
 fn State.reaches(self, marker: Marker) -> Bool { @trail is some(trail) and marker <= trail.length }
 

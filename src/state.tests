@@ -16,12 +16,13 @@ fn report_by(author_id: Str) -> Report {
 }
 
 fn directions_by(author_id: Str) -> Directions {
-  Directions { source_id: "oak", author_id, text: "North.", day: day("2027-02-20") }
+  Directions { source_id: "oak", author_id, text: "North.", day: day("2027-03-01") }
 }
 
 fn sample_state() -> State {
   var sample = State { trail: ridge() }
   sample.sources.insert("oak", oak_spring())
+  sample.sources.insert("buried", Source { ..oak_spring(), is_retired: true })
   sample.reports.insert("anns", report_by("ann"))
   sample.directions.insert("anns", directions_by("ann"))
   sample.set_aside.insert("anns", "It's about another spring.")
@@ -100,6 +101,29 @@ test "only their author writes directions, though a steward may delete them" {
   expect not is_allowed("sam", :steward, db => db.directions.put("new", directions_by("bo")))
   expect is_allowed("sam", :steward, db => db.directions.remove("anns"))
   expect not is_allowed("bo", :hiker, db => db.directions.remove("anns"))
+}
+
+test "directions are dated the day that they're written" {
+  misdated = Directions { ..directions_by("ann"), day: day(each("2027-02-28", "2027-03-02")) }
+  expect not is_allowed("ann", :hiker, db => db.directions.put(each("anns", "new"), misdated))
+}
+
+test "a retired source takes no new reports or directions" {
+  id = each("anns", "new")
+  expect not is_allowed("ann", :hiker, db => db.reports.put(id, Report {
+    ..report_by("ann"),
+    source_id: "buried",
+  }))
+
+  expect not is_allowed("ann", :hiker, db => db.directions.put(id, Directions {
+    ..directions_by("ann"),
+    source_id: "buried",
+  }))
+
+  expect is_allowed("sam", :steward, db => db.sources.put("oak", Source {
+    ..oak_spring(),
+    is_retired: true,
+  }))
 }
 
 test "only a steward sets a report aside, or counts it again" {
