@@ -4,13 +4,44 @@ import ./account { joined }  // so that stet eval has it
 
 // Starts the server and runs a scene.
 pub fn play(scene: fn()) {
-  settings: [Str] = [
-    "ADMIN_EMAIL=admin@example.com",
-    "ADMIN_PASSWORD=a-password",
-    "SMTP={scenarios.mail_relay_address("smtp")}",
-    "MAIL_FROM=app@example.com",
-    "SITE_URL=https://app.example",
-  ]
+  relay = relay_setting()
+  scenarios.run(main, settings: fixed_settings + [relay[..]], scene)
+}
 
-  scenarios.run(main, settings: settings, scene)
+// The same routes, store and cores, but no page. Loading that is most of a short scene's work, so
+// this lets `simulate` try several times as many orders.
+pub fn play_without_page(scene: fn()) {
+  relay = relay_setting()
+  scenarios.run(main_without_page, settings: fixed_settings + [relay[..]], scene)
+}
+
+const fixed_settings: [Str] = [
+  "ADMIN_EMAIL=admin@example.com",
+  "ADMIN_PASSWORD=a-password",
+  "MAIL_FROM=app@example.com",
+  "SITE_URL=https://app.example",
+]
+
+fn relay_setting() -> Text { "SMTP={scenarios.mail_relay_address("smtp")}" }
+
+fn main_without_page() -> u8 {
+  serve_calls() catch _ { return 1 }
+  0
+}
+
+fn serve_calls() {
+  with saved_state.Store = database.open(state.store_options) {
+    people.add_first_admin()
+    cores.each(config.core_count(scenarios.port), _ => {
+      http.serve(
+        "127.0.0.1",
+        scenarios.port,
+        routes.config(),
+        routes.identify,
+        backend.error_response,
+        store: database.upkeep(),
+        router => routes.add(edit router),
+      )
+    })
+  }
 }

@@ -4,8 +4,8 @@ import server/scenarios { TestClient, anonymous, kill, start, wait }
 import ../share/evidence { history }
 import ../share/water { Flow, seen }
 import ./account { join_by_form, joined, signed_in }
-import ./main { play }
-import ./sources { add_spring, cells, retire }
+import ./main { play, play_without_page }
+import ./sources { add_spring, cells, listed, retire }
 import ./trail { describe_trail, ridge_trail, trail_steward }
 
 with scenarios
@@ -85,22 +85,24 @@ test "a retired source, or one that never existed, takes no reports" {
 }
 
 test "when three hikers each send two reports at once, one of each is saved" {
-  play(() => {
-    (oak, hikers) = (oak_spring(), ["ann", "bo", "cy"].map(name => joined(name)))
-    steward = signed_in("admin")
-    simulate(only: [], () => {
-      adding = Server.reports.add(oak, seen(:flowing, "2027-03-01"))
-      replies = tasks.map_index(6, i => hikers[i % 3].post_call(adding))
-      expect replies.count(reply => reply.contains("You've already reported")) == 3
-      names = reports_on(steward, oak).filter_map(it => it.byline.name)
-      expect names.sorted() == ["ann", "bo", "cy"]
-    })
+  play_without_page(() => {
+    // The steward is one of the three, since joining is slow and would leave time for fewer orders.
+    steward = trail_steward()
+    (oak, hikers) = (add_spring(steward, "Oak", 10.0), [copy steward, joined("ann"), joined("bo")])
+    adding = Server.reports.add(oak, seen(:flowing, "2027-03-01"))
+    senders = each([0, 1, 2, 0, 1, 2], [0, 0, 1, 1, 2, 2])
+    replies =
+      simulate(only: [], () => tasks.map_index(6, i => hikers[senders[i]].post_call(adding)))
+    expect replies.count(reply => reply.contains("You've already reported")) == 3
+    names = reports_on(steward, oak).filter_map(it => it.byline.name)
+    expect names.sorted() == ["Admin", "ann", "bo"]
   })
 }
 
 test "an edit that races a steward is kept, and the steward is told if it came first" {
-  play(() => {
-    (oak, ann, steward) = (oak_spring(), joined("ann"), signed_in("admin"))
+  play_without_page(() => {
+    steward = trail_steward()
+    (oak, ann) = (add_spring(steward, "Oak", 10.0), joined("ann"))
     id = report(ann, oak, :flowing, "2027-03-01")
     (first, second) = (seen(:flowing, "2027-03-01"), seen(:dry, "2027-03-01"))
     simulate(only: [], () => {
@@ -115,6 +117,42 @@ test "an edit that races a steward is kept, and the steward is told if it came f
       saved = copy reports_on(ann, oak)[0]
       expect saved.sighting == second
       expect (saved.set_aside is none) == replies[1].contains("changed_elsewhere")
+    })
+  })
+}
+
+test "a report that races its source's retirement is saved just if its author is told so" {
+  play_without_page(() => {
+    steward = trail_steward()
+    (oak, ann) = (add_spring(steward, "Oak", 10.0), joined("ann"))
+    retiring = Server.sources.set_retired(Seen.of(listed(steward, oak)), true)
+    adding = Server.reports.add(oak, seen(:flowing, "2027-03-01"))
+    simulate(only: [], () => {
+      (added, retired) = tasks.all(() => ann.post_call(adding), () => steward.post_call(retiring))
+      expect retired.status() < 300 and (added.status() == 200) != added.contains("has retired Oak")
+      expect reports_on(ann, oak).size == if added.status() == 200 { 1 } else { 0 }
+    })
+  })
+}
+
+test "when a hiker moves a report to a day and reports on that day at once, just one is saved" {
+  play_without_page(() => {
+    (oak, ann) = (oak_spring(), joined("ann"))
+    id = report(ann, oak, :dry, "2027-02-27")
+    (first, moved, fresh) =
+      (seen(:dry, "2027-02-27"), seen(:dry, "2027-02-28"), seen(:flowing, "2027-02-28"))
+    simulate(only: [], () => {
+      (edited, added) = tasks.all(
+        () => ann.post_call(Server.reports.update(id, Edit.of(first, moved))),
+        () => ann.post_call(Server.reports.add(oak, fresh)),
+      )
+
+      saved = reports_on(ann, oak).map(it => it.sighting)
+      if edited.status() == 200 {
+        expect saved == [moved] and added.contains("You've already reported")
+      } else {
+        expect saved == [fresh, first] and edited.contains("You've already reported")
+      }
     })
   })
 }
