@@ -1,0 +1,202 @@
+# Mistakes for plant_mistakes.py. Each has the command that has to catch it, its file and its title,
+# and then the right code and the wrong. Use `prove` for whatever README.md calls proved.
+
+prove src/hints.stet A hint is from the farthest source
+- .min_by(hint => hint.distance)
++ .max_by(hint => hint.distance)
+
+prove src/hints.stet A hint says that its source flowed today
+- flowing_on: (try other.stop.latest).day,
++ flowing_on: today,
+
+prove src/hints.stet A hint's distance can be negative
+- (first.marker - second.marker).abs()
++ first.marker - second.marker
+
+prove src/hints.stet A hint overstates its weeks
+- evidence: found,
++ evidence: evidence.Evidence { ..found, together: found.together + found.outlasted },
+
+prove share/evidence.stet The present week counts against a hint
+- flow is not :flowing and week < this_week
++ flow is not :flowing and week <= this_week
+
+prove src/access.stet A report that's set aside still counts
+- .filter(id => not @set_aside.has(id))
++ .filter(id => not @set_aside.has(source_id))
+
+prove src/sources.stet A retired source stays in the guide
+- .filter(it => not it.is_retired)
++ .filter(it => not it.is_retired or it.details.kind is :tap)
+
+prove src/guide.stet A retired source gets a hint
+- if found.is_retired { List<Watched>() } else { watch_all(db) }
++ watch_all(db)
+
+prove src/guide.stet The guide goes by the date in UTC
+- (db.today(now), watch_all(db))
++ (time.date(now), watch_all(db))
+
+prove src/state.stet The trail's date is that in UTC
+- zone.to_local(now).date
++ zone.to_local(now).date.plus_days(0).map(_ => time.date(now)) else time.date(now)
+
+prove site/src/plan.stet The list ends a carry at a hint
+- .first_where(stop => stop.status(@today) is :flowing)
++ .first_where(stop => stop.status(@today) is :flowing or stop.hint is not none)
+
+prove site/src/plan.stet The drawing ends a carry at a hint
+- if stop.status(@today) is not :flowing or stop.marker == start
++ if (stop.status(@today) is not :flowing and stop.hint is none) or stop.marker == start
+
+prove site/src/plan.stet The drawing leaves out a last carry that runs backward
+- if start != @stretch.end {
++ if start < @stretch.end {
+
+prove src/access.stet A report is sent with its author's id
+-     source_id: report.source_id,
++     source_id: "{report.source_id} {report.author_id}",
+
+prove src/access_directions.stet Directions from one day are in the order of their authors
+- dated.sorted_by(it => it.0)
++ dated.sorted_by(it => (it.0, @listed_directions(it.1).author_id))
+
+prove src/access_directions.stet The guide signs directions
+- Text(@listed_directions(id).text)
++ "{@listed_directions(id).text} {@names.get(@listed_directions(id).author_id) else ""}"
+
+prove src/access.stet A refusal names a report's author
+- calls.forbidden("You can only change your own reports.")
++ calls.forbidden("That report is by {@names.get(report.author_id) else "a hiker"}.")
+
+prove src/access.stet Every hiker is shown names as a steward is
+- known.role >= Role.steward.rank()
++ known.role >= Role.hiker.rank()
+
+prove src/access_directions.stet Edited directions keep their old day
+- Directions { ..saved, text, day: @today(tx.now) }
++ Directions { ..saved, text }
+
+prove src/access.stet Today's report is refused
+- if day > @today(tx.now) {
++ if day >= @today(tx.now) {
+
+test site/src/hint_box.stet A hint shows the weeks that it outlasted as those that it shared
+- {hint.evidence.together}
++ {hint.evidence.outlasted}
+
+test site/src/hint_box.stet A hint links to the source that it's for
+- /sources/{hint.source_id}
++ /sources/{stop.id}
+
+test site/src/hint_box.stet Every hint warns of a dry report
+- if stop.latest?.flow == :dry {
++ if stop.latest is not none {
+
+test site/src/stop_list.stet A stop links to nowhere
+- <h3><a href="/sources/{stop.id}">
++ <h3><a href="/sources/{stop.name}">
+
+test site/src/stop_list.stet The list marks the trail after the longest dry distance
+- plan.driest.has(stop.marker) and stop.marker != @ends.1
++ plan.driest.has(stop.marker) and @ends.1 >= 0
+
+test site/src/stop_list.stet A report from the guide goes to the stretch's first source
+- source_id={stop.id}
++ source_id={plan.stops[0].id}
+
+test site/src/stop_list.stet A carry is always in miles
+- <CarryLine carry={onward} unit={plan.unit}/>
++ <CarryLine carry={onward} unit={:miles}/>
+
+test site/src/stop_list.stet The guide leaves out the steward's description
+- if not stop.description.is_blank() {
++ if stop.description.size > 500 {
+
+test site/src/plan.stet The dry distance is said to end at a source that isn't flowing
+- if stop.marker == marker and stop.status(@today) is :flowing {
++ if stop.marker == marker {
+
+test site/src/plan_summary.stet The counts of dry and unsure sources are swapped
+- {plan.count(:dry)}
++ {plan.count(:unsure)}
+
+test site/src/stretch_drawing.stet A hinted source is drawn as flowing
+- is-{stop.status(plan.today).name}"
++ is-{(if stop.hint is none { stop.status(plan.today) } else { :flowing }).name}"
+
+test site/src/sightings.stet An old report looks recent
+- if water.is_recent(sighting.day, today) {
++ if sighting.flow is :dry or water.is_recent(sighting.day, today) {
+
+test site/src/sightings.stet A report from another year doesn't say so
+- if day.year == today.year {
++ if day.year <= today.year {
+
+test site/src/report_form.stet A new report is dated the Monday of this week
+- new.day.set(today)
++ new.day.set(today.monday())
+
+test site/src/report_list.stet A report that's set aside looks like any other
+- class.set-aside={report.set_aside is not none}
++ class.set-aside={report.set_aside is none}
+
+test site/src/report_list.stet A hiker is offered the steward's button
+- if is_steward {
++ if is_steward or report.byline.is_mine {
+
+test site/src/comparison_list.stet Any neighbor that isn't ruled out is said to dry up sooner
+- verdict() is :dries_sooner {
++ verdict() is :dries_sooner | :never_dry_first {
+
+test src/comparisons.stet A neighbor is shown with this source's status
+- status: other.stop.status(today),
++ status: this.stop.status(today),
+
+test src/comparisons.stet The present week is among a hint's weeks
+- if monday >= today.monday() {
++ if monday > today.monday() {
+
+test src/comparisons.stet A hint's weeks are in the order that they were reported
+- shared.sorted_by(it => it.monday)
++ shared
+
+test src/seasons.stet The chart ends with the week in UTC
+- mondays_up_to(db.today(now))
++ mondays_up_to(time.date(now))
+
+test src/seasons.stet A week's year is that of its Monday
+- years.add(monday.iso_week().0)
++ years.add(monday.year)
+
+test src/reports.stet My reports goes by the date in UTC
+- today: db.today(now) }
++ today: time.date(now) }
+
+test src/reports.stet A day's flowing report is listed above its dry one
+- .sorted_by(it => it.sighting.rank())
++ .sorted_by(it => it.sighting.day)
+
+test src/access.stet A report that's counted again stays set aside
+- else { @set_aside.remove(id) }
++ else { @set_aside.remove("") }
+
+test src/access.stet An author is named by the date in UTC
+- is_steward, today: @today(now) }
++ is_steward, today: time.date(now) }
+
+test src/access_directions.stet Nobody else is ever shown who wrote directions
+- byline: @byline(viewer, author_id, day),
++ byline: @byline(viewer, author_id, viewer.today),
+
+test src/sources.stet Pasting a list again adds its retired sources afresh
+- Set.of(db.sources.all().values().map(
++ Set.of(db.sources.all().values().filter(it => not it.is_retired).map(
+
+test src/people.stet A steward can invite another
+- if @role is not :hiker {
++ if @role is :admin {
+
+test share/water.stet A report can be from before 1950
+- it.year >= 1950
++ it.year >= 0
