@@ -20,6 +20,15 @@ fn State.byline(self, viewer: Viewer, author_id: Str, day: time.Date) -> Byline 
     viewer.id is not none and viewer.today.day_number() - day.day_number() > 7
   }
 
+  // Whoever may know is shown the author's own name.
+  claim result.is_mine == (viewer.id == author_id)
+  claim result.name is none or result.name == @names.row(author_id)
+  claim if viewer.is_steward
+      or result.is_mine
+      or (viewer.id is not none and viewer.today.day_number() - day.day_number() > 7) {
+    result.name == @names.row(author_id)
+  }
+
   is_mine = viewer.id == author_id
   has_moved_on = not water.is_recent(day, viewer.today)
   may_know = is_mine or viewer.is_steward or (viewer.id is not none and has_moved_on)

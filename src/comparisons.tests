@@ -4,8 +4,9 @@ import ../share/markers { Marker }
 import ./account { joined, signed_in }
 import ./guide { add_oak_and_elk }
 import ./main { play }
-import ./reports { report_weeks }
+import ./reports { report, report_weeks }
 import ./sources { add_spring }
+import ./trail { trail_steward }
 
 with scenarios
 
@@ -28,6 +29,10 @@ test "a source's page says why each neighbor can or can't give it a hint" with t
       "They flowed together in 2 weeks, and a hint needs 3.",
       "Oak was seen dry in 1 week when Lake flowed, so Lake says nothing about it.",
     ]
+    expect List.filled_by(
+      4,
+      i => tab.attribute(css(".comparison:nth-child({i + 1}) .dot"), "data-tip") else "",
+    ) == ["Now flowing", "Now flowing", "Now flowing", "Now unsure"]
     expect tab.texts(css(".comparison .badge")) == ["Dries up sooner"]
 
     seep = ".comparison:nth-child(3)"
@@ -54,5 +59,19 @@ test "only six are compared, and the one that gives the hint is always among the
 
     names = bo.send(Server.guide.source(oak)).comparisons.map(it => it.name)
     expect names == ["Elk", "1", "2", "3", "4", "5"]
+  })
+}
+
+test "the weeks behind a comparison are past ones, from the earliest, whenever they were reported" {
+  play(() => {
+    steward = trail_steward()
+    (oak, elk) = (add_spring(steward, "Oak", 1.0), add_spring(steward, "Elk", 2.0))
+    for day in ["2027-02-28", "2027-03-01", "2027-01-06"] {
+      _ = report(steward, oak, :flowing, day)
+      _ = report(steward, elk, :flowing, day)
+    }
+
+    shared = copy steward.send(Server.guide.source(oak)).comparisons[0].weeks
+    expect shared.map(it => "{it.monday}") == ["2027-01-04", "2027-02-22"]
   })
 }

@@ -1,5 +1,5 @@
 import test_tabs { css, open_tab }
-import server/scenarios { anonymous, wait }
+import server/scenarios { TestClient, anonymous, wait }
 import ./account { joined, signed_in }
 import ./main { play }
 import ./sources { add_spring, retire }
@@ -43,6 +43,25 @@ test "the guide has the two newest directions to each source" with test_tabs {
       == ["Mar 2, 2027 · a hiker", "Mar 1, 2027 · a hiker", "Mar 1, 2027 · a hiker"]
     expect tab.count(css(".directions button")) == 0
   })
+}
+
+test "other hikers see who wrote directions only while those are over a week old" {
+  play(() => {
+    (steward, ann, bo) = (trail_steward(), joined("ann"), joined("bo"))
+    oak = add_spring(steward, "Oak", 10.0)
+    id = ann.send(Server.directions.add(oak, "North."))
+    readers = [steward, bo, anonymous()]
+    wait(7 * 24h)
+    expect authors_shown(readers, oak) == ["ann", "?", "?"]
+    wait(24h)
+    expect authors_shown(readers, oak) == ["ann", "ann", "?"]
+    _ = ann.send(Server.directions.update(id, Edit.of("North.", "South.")))
+    expect authors_shown(readers, oak) == ["ann", "?", "?"]
+  })
+}
+
+fn authors_shown(readers: [TestClient], source_id: Str) -> List<Text> {
+  readers.map(it => it.send(Server.directions.to_source(source_id))[0].byline.name else "?")
 }
 
 test "a steward can delete someone's directions, but nobody else can rewrite them" {

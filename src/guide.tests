@@ -4,7 +4,7 @@ import server/scenarios { becomes_true, wait }
 import ./account { joined, signed_in }
 import ./main { play }
 import ./reports { report, report_weeks, reports_on }
-import ./sources { add_spring, retire, spring }
+import ./sources { SourceDetails, add_spring, retire, spring }
 import ./trail { describe_trail, ridge_trail, trail_steward }
 
 with scenarios, test_tabs
@@ -44,6 +44,27 @@ test "a visitor sees the sources in walking order, each with its latest report" 
   })
 }
 
+test "the guide gives the steward's description, and the year of a report from another" {
+  play(() => {
+    details = SourceDetails { ..spring("Oak", 10.0), description: "Under the bridge." }
+    _ = report(joined("ann"), trail_steward().send(Server.sources.add(details)), :dry, "2026-02-27")
+    tab = open_tab("/")
+    expect tab.texts(css(".finding p")) == ["Under the bridge."]
+    expect tab.texts(css(".stop .age"))[0].ends_with(" · Feb 27, 2026")
+  })
+}
+
+test "a report that's made from the guide is on the source beside its button" {
+  play(() => {
+    add_five_springs()
+    tab = joined("bo").open_tab("/")
+    tab.click("Report on Ash")
+    tab.click(css("[value=dry]"))
+    tab.click("Send report")
+    expect tab.texts(css(".stop .latest .badge")) == ["Flowing", "Dry", "Dry", "Flowing", "Flowing"]
+  })
+}
+
 test "an open guide follows new reports, and shows when they've grown old" {
   play(() => {
     (oak, tab) = (add_spring(trail_steward(), "Oak", 10.0), open_tab("/"))
@@ -78,6 +99,13 @@ test "the guide shows the longest dry distance, and each carry" {
       "Carry 17.5 mi to Yew",
       "Carry 30.0 mi to the end of your stretch",
     ]
+  })
+}
+
+test "a dry distance isn't said to end at a source that's dry, or that nobody has seen lately" {
+  play(() => {
+    add_five_springs()
+    expect open_tab("/?from=20&to=35").is_visible("From mile 20.0 to mile 35.0")
   })
 }
 
@@ -176,6 +204,7 @@ test "an old report gets a hint, which doesn't shorten the dry distance" {
     expect tab.texts(css(".carry")) == ["Carry 87.5 mi to the end of your stretch"]
     expect tab.texts(css(".arch span")) == ["12.5", "87.5"]
     expect tab.is_visible("not seen lately, 1 with a hint")
+    expect tab.count(css(".dot.is-hinted.is-unsure")) == 2
     expect tab.count(css(".pin .is-hinted")) == 1
       and tab.count(css(".pin:last-child .is-hinted")) == 1
 
@@ -187,6 +216,16 @@ test "an old report gets a hint, which doesn't shorten the dry distance" {
     _ = report(signed_in("ann"), oak, :flowing, "2027-03-01")
     expect becomes_true(5s, () => tab.texts(css(".figure"))[0] == "40.0 mi")
     expect tab.count(css(".hint")) == 0
+  })
+}
+
+test "a stop and its hint each lead to their own source" {
+  play(() => {
+    ((oak, elk), tab) = (add_oak_and_elk(), open_tab("/"))
+    tab.click(css(".stop:last-child h3 a"))
+    expect tab.address() == "/sources/{oak}"
+    tab.click(css(".hint a"))
+    expect tab.address() == "/sources/{elk}"
   })
 }
 
@@ -245,5 +284,6 @@ test "a trail that's measured in kilometers says so" {
     tab.type("To km", "60")
     expect tab.texts(css(".figure"))[0] == "44.5 km"
       and tab.is_visible("From Elk (km 8.0) to Fir (km 52.5)")
+    expect tab.texts(css(".carry"))[0] == "Carry 44.5 km to Fir"
   })
 }

@@ -74,6 +74,17 @@ test "a report can't be dated after today, by the trail's own calendar" {
   })
 }
 
+test "a source's reports begin with the latest, which is the dry one if a day has both" {
+  play(() => {
+    (oak, ann) = (oak_spring(), joined("ann"))
+    _ = report(ann, oak, :dry, "2027-02-27")
+    _ = report(joined("bo"), oak, :flowing, "2027-02-27")
+    _ = report(ann, oak, :dry, "2027-02-26")
+    expect reports_on(ann, oak).map(it => it.sighting)
+      == [seen(:dry, "2027-02-27"), seen(:flowing, "2027-02-27"), seen(:dry, "2027-02-26")]
+  })
+}
+
 test "a retired source, or one that never existed, takes no reports" {
   play(() => {
     (oak, ann) = (oak_spring(), joined("ann"))

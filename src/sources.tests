@@ -5,6 +5,7 @@ import ./main { play }
 import ./people { invited }
 import ./reports { report, reports_on }
 import ./trail { trail_steward }
+import ./guide
 
 pub fn spring(name: PlaceName, marker: Marker) -> SourceDetails {
   SourceDetails { name, marker, kind: :spring, description: "" }
@@ -65,6 +66,15 @@ test "a pasted list is added whole or not at all, and adds no source twice"
     tab.type("Sources to add", "30, Fir, creek\n4, Elk, tank\n10, Oak, spring\n4, Elk, tank")
     tab.click("Add them all")
     expect tab.is_visible("Added 2 new sources.") and cells(tab, 1) == ["Elk", "Oak", "Fir"]
+  })
+}
+
+test "pasting a list again doesn't bring back a source that has been retired" with scenarios {
+  play(() => {
+    steward = trail_steward()
+    retire(steward, add_spring(steward, "Oak", 10.0))
+    expect steward.send(Server.sources.add_pasted("10, Oak, spring")) == 0
+    expect steward.send(Server.guide.whole()) is none
   })
 }
 

@@ -2,7 +2,10 @@ import test_tabs { css }
 import server/scenarios { TestClient }
 import ./account { joined, signed_in }
 import ./main { play }
+import ./reports { report, reports_on }
 import ./sources { add_spring }
+import ./seasons
+import ./guide
 
 pub fn ridge_trail() -> TrailDetails {
   TrailDetails { name: "Ridge Trail", length: 100.0, zone: "UTC" }
@@ -63,5 +66,39 @@ test "every source is on the trail" with scenarios {
     _ = add_spring(steward, "Oak", 100.0)
     expect describe_trail(steward, TrailDetails { ..ridge_trail(), length: 99.9 }) fails e
       and e.message == "The trail has to reach Oak, at 100.0."
+  })
+}
+
+// A scene starts on Monday in UTC, when it's still Sunday, February 28, in Hawaii.
+fn move_to_hawaii(steward: TestClient) {
+  describe_trail(steward, TrailDetails { ..ridge_trail(), zone: "Pacific/Honolulu" })
+}
+
+test "every screen goes by the date on the trail" with scenarios, test_tabs {
+  play(() => {
+    (steward, ann, bo) = (trail_steward(), joined("ann"), joined("bo"))
+    move_to_hawaii(steward)
+    oak = add_spring(steward, "Oak", 10.0)
+    _ = report(ann, oak, :flowing, "2027-02-21")
+    expect reports_on(bo, oak)[0].byline.name is none
+    expect "{ann.send(Server.reports.mine()).today}" == "2027-02-28"
+    expect "{bo.send(Server.seasons.chart(none)).mondays[51]}" == "2027-02-22"
+
+    tab = bo.open_tab(each("/", "/sources/{oak}"))
+    expect tab.texts(css(".latest"))[0] == "Flowing 7 days ago · Feb 21"
+    tab.click(if tab.address() == "/" { "Report on Oak" } else { "Add a report" })
+    expect tab.value("Day you were there") == "2027-02-28"
+  })
+}
+
+test "a report that a new time zone leaves a day ahead still counts, and its author stays hidden"
+    with scenarios {
+  play(() => {
+    (steward, bo) = (trail_steward(), joined("bo"))
+    oak = add_spring(steward, "Oak", 10.0)
+    _ = report(joined("ann"), oak, :dry, "2027-03-01")
+    move_to_hawaii(steward)
+    page = bo.send(Server.guide.source(oak))
+    expect page.stop.status(page.today) is :dry and reports_on(bo, oak)[0].byline.name is none
   })
 }
