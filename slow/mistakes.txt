@@ -200,3 +200,75 @@ test src/people.stet A steward can invite another
 test share/water.stet A report can be from before 1950
 - it.year >= 1950
 + it.year >= 0
+
+prove src/access.stet A steward isn't shown a recent author
+- is_mine or viewer.is_steward or (
++ is_mine or (
+
+prove src/access.stet An edit changes the reason that a report was set aside
+-   @reports.put(id, @checked_report(tx, id, @own_report(tx, id).source_id, sighting))
++   @reports.put(id, @checked_report(tx, id, @own_report(tx, id).source_id, sighting)); @set_aside.put(id, "Edited.")
+
+prove src/access_directions.stet A retired source takes directions
+-   @check_is_open(source_id)
++   if not @sources.has(source_id) { @check_is_open(source_id) }
+
+prove src/sources.stet A source can lie beyond the trail
+- if marker > length {
++ if marker > length + 1 {
+
+test src/reports.stet A hiker's own report is shown without its source's marker
+- marker: source.marker,
++ marker: 0.0,
+
+test src/guide.stet A source's page is always in miles
+- unit: db.trail?.unit else panic("every source is on the trail"),
++ unit: :miles,
+
+test src/seasons.stet The chart runs against walking order
+- rows: everyone.map(source => row_for(source, mondays)),
++ rows: everyone.reversed().map(source => row_for(source, mondays)),
+
+test src/reports.stet My reports is always in miles
+- unit: db.trail?.unit else :miles,
++ unit: :miles,
+
+test site/src/stop_list.stet The guide's hints are always in miles
+- <HintBox stop={stop} unit={plan.unit}
++ <HintBox stop={stop} unit={:miles}
+
+test site/src/stop_list.stet A stop shows the carry of the first
+- plan.carry_from(i)
++ plan.carry_from(i * 0)
+
+test site/src/stretch_drawing.stet A dot on the drawing leads nowhere
+- href="/sources/{stop.id}"
++ href="/sources/{stop.name}"
+
+test site/src/stretch_drawing.stet The drawing's far end is labeled as its start
+- <span>{plan.unit.place(plan.stretch.end)}</span>
++ <span>{plan.unit.place(plan.stretch.start)}</span>
+
+test site/src/comparison_list.stet A neighbor's link leads nowhere
+- /sources/{other.source_id}
++ /sources/{other.name}
+
+test site/src/source_screen.stet A source's page leaves out its description
+- if not @stop.description.is_blank() {
++ if @stop.description.size > 500 {
+
+test site/src/report_list.stet A source's reports leave out their notes
+- if not @sighting.note.is_blank() {
++ if @sighting.note.size > 500 {
+
+test site/src/seasons_screen.stet A week that was both flowing and dry isn't the first dry one
+- first_where(week => week.flow is not :flowing)
++ first_where(week => week.flow is :dry)
+
+test site/src/report_form.stet A new report starts out as flowing
+- => new.day.set(today))
++ => { new.day.set(today); new.flow.set(:flowing) })
+
+test src/account.stet A steward who isn't an admin gets none of a steward's buttons
+- is_steward: known.role >= Role.steward.rank()
++ is_steward: known.role >= Role.admin.rank()

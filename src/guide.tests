@@ -51,6 +51,8 @@ test "the guide gives the steward's description, and the year of a report from a
     tab = open_tab("/")
     expect tab.texts(css(".finding p")) == ["Under the bridge."]
     expect tab.texts(css(".stop .age"))[0].ends_with(" · Feb 27, 2026")
+    tab.click(css(".stop h3 a"))
+    expect tab.texts(css("hgroup .note")) == ["Under the bridge."]
   })
 }
 
@@ -176,6 +178,7 @@ test "the drawing is to scale, and runs the way the stretch is walked" {
       and tab.count(css(".pin:last-child .is-unsure")) == 1
 
     expect tab.texts(css(".arch span")) == ["10.0", "17.5", "22.5"]
+    expect tab.texts(css(".drawing .ends span")) == ["Mile 80.0", "Mile 30.0"]
 
     // A stretch with no length has nothing to draw.
     tab.type("To mile", "80")
@@ -226,6 +229,19 @@ test "a stop and its hint each lead to their own source" {
     expect tab.address() == "/sources/{oak}"
     tab.click(css(".hint a"))
     expect tab.address() == "/sources/{elk}"
+  })
+}
+
+test "every other link to a source leads to the one that it names" {
+  play(() => {
+    (oak, elk) = add_oak_and_elk()
+    (screen, link, id) = each(
+      ("/", ".pin:last-child", oak),
+      ("/sources/{oak}", ".comparison a", elk),
+      ("/seasons", ".source + .source a", oak),
+      ("/my-reports", "tbody tr:first-child a", elk),
+    )
+    expect signed_in("ann").open_tab(screen).attribute(css(link), "href") == "/sources/{id}"
   })
 }
 
@@ -285,5 +301,17 @@ test "a trail that's measured in kilometers says so" {
     expect tab.texts(css(".figure"))[0] == "44.5 km"
       and tab.is_visible("From Elk (km 8.0) to Fir (km 52.5)")
     expect tab.texts(css(".carry"))[0] == "Carry 44.5 km to Fir"
+  })
+}
+
+test "no screen speaks of miles on a trail that's measured in kilometers" {
+  play(() => {
+    (oak, _) = add_oak_and_elk()
+    describe_trail(signed_in("admin"), TrailDetails { ..ridge_trail(), unit: :kilometers })
+    tab = signed_in("ann").open_tab(each("/", "/sources/{oak}", "/my-reports"))
+    shown = tab.screen().lower_ascii()
+    expect shown.contains("km")
+      and not shown.contains("mile")
+      and not shown.words().list().has("mi")
   })
 }

@@ -257,8 +257,9 @@ test "a hiker edits and deletes their own report, and is offered nobody else's" 
     (oak, ann, bo) = (oak_spring(), joined("ann"), joined("bo"))
     _ = report(ann, oak, :dry, "2027-02-26")
     _ = report(bo, oak, :flowing, "2027-02-27")
-    _ = report(bo, oak, :dry, "2026-09-01")
+    _ = report(bo, oak, :dry, "2026-09-01", note: "Only mud.")
     tab = ann.open_tab("/sources/{oak}")
+    expect tab.texts(css(".reports .note")) == ["Only mud."]
     expect tab.texts(css(".reports .latest"))
       == ["Flowing Feb 27, 2027 · a hiker", "Dry Feb 26, 2027 · you", "Dry Sep 1, 2026 · bo"]
     expect tab.count(css(".reports button")) == 2
