@@ -1,7 +1,8 @@
 # Notes
 
 ## Open questions
-There are none.
+- **Should a change of time zone be refused if it leaves a report dated tomorrow?** Moving the trail's zone west can put its date back, which breaks "No report is dated after today" until the date catches up. For now it's allowed, so that a steward can always correct a wrong zone. Such a report counts as recent, and its author stays hidden.
+- **Should an edit be able to tell who was just at a source?** If I edit old directions, or move an old report to a recent day, my name is hidden again. But a hiker who saw it there before can tell that the entry is mine, and so that I may just have passed. For now that's allowed, and adding a new report gives nothing away.
 
 ## Rules that always hold
 Who may do what:
@@ -38,9 +39,10 @@ Who may do what:
 - A typed marker may have any script's digits, and a comma as the device's language uses it: "80,5" in German, or "1,000" in English. A link has a decimal point and no commas.
 - While an end can't be read, the slider is hidden and the stretch can't be turned round.
 - The walks from the start of a stretch to its first water, and from its last water to its end, count toward the dry distance.
+- The list shows a carry under each flowing source. If several share a marker, it's under the last that's passed.
 - On a phone, a source's latest report, directions and reports each take the page's full width, in that order, and a row's buttons are under its text. The drawing leaves out the lengths of carries that are too short to hold them.
 - A hiker makes at most one report on a source for each day. It can be for any past day since 1950.
-- A hiker gives one set of directions to a source. The guide shows the two most recently written, and the source's own page has them all.
+- A hiker gives one set of directions to a source, which are dated the day that they were last saved. The guide shows the two most recently written, and the source's own page has them all.
 - A source is never deleted, since its reports would go with it. A retired one is left out of the guide, gives no hints and takes no new reports or directions, until it's brought back.
 - A source lies between the start of the trail and its end. Changing the trail's unit relabels its markers, and doesn't convert them.
 - A pasted list of sources is added whole or not at all. A line with the same marker and name as a listed source is skipped. In a typed description, a comma between digits stays in its number.

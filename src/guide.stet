@@ -5,7 +5,7 @@ part proofs/same_guide
 import time
 import server/backend { Now }
 import ../share/evidence { Evidence }
-import ../share/markers { Distance, Marker, Unit }
+import ../share/markers { Unit }
 import ../share/stops { Hint, Stop }
 import ../share/water { Flow, Sighting }
 import ../share/weeks { Weeks }
