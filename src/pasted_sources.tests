@@ -53,3 +53,9 @@ test "a description of words and numbers is saved as it was typed" (pieces: [(Pi
 test "numbers in two of a spreadsheet's columns aren't run together" {
   expect summary("8\tElk\ttap\tSite 1\t200 feet down") == ["8.0|Elk|tap|Site 1, 200 feet down"]
 }
+
+test "a marker of 1,200 or 8,3 isn't taken for 1.2, 1 or 8" {
+  expect refusal("1.200\tElk\tspring") == "Line 1: begin it with a marker, such as 12.5."
+  expect refusal(each("1,200, Spring, spring", "1,200.5, Creek, creek", "8,3, Elk, tap"))
+    == "Line 1: write its marker without a comma, such as 1200.5."
+}
