@@ -59,3 +59,21 @@ test "a marker of 1,200 or 8,3 isn't taken for 1.2, 1 or 8" {
   expect refusal(each("1,200, Spring, spring", "1,200.5, Creek, creek", "8,3, Elk, tap"))
     == "Line 1: write its marker without a comma, such as 1200.5."
 }
+
+// How people group a marker's thousands, and what they put before its tenths.
+const number_styles: [(Str, Str)] = [("", "."), (",", "."), ("", ","), (".", ","), (" ", ",")]
+
+test "a source is put at the marker that was meant, or its line is refused" (marker: Marker) {
+  ((grouping, point), gap) = (each(number_styles), each(",", ", ", "\t"))
+  name = each("Elk", "Spring", "3 Mile Creek")
+  for units in [marker.units, marker.units - marker.units % 1_000] {
+    whole = (units / 10).with_commas().replace(",", grouping)
+    written = if units % 10 == 0 { whole } else { "{whole}{point}{units % 10}" }
+    [source] = parse("{written}{gap}{name}{gap}spring", 99_999.0) catch _ {
+      expect (grouping, point) != ("", ".")
+      continue
+    } else panic("one line is one source")
+
+    expect (source.marker.units, Text(source.name)) == (units, Text(name))
+  }
+}
