@@ -1,6 +1,6 @@
 // What a hiker gives as one end of their stretch, in a box or in a link.
 import unicode
-import ./markers { Distance, Marker }
+import ./markers { Marker, read_marker }
 
 // This isn't an optional Marker, so that what can't be read is never taken for an empty box.
 pub type End = empty | at(Marker) | unreadable(Text)
@@ -39,12 +39,6 @@ pub fn End.typed(given: Str, has_decimal_comma: Bool) -> End {
   number = in_ascii(unicode.trim(given))
   plain = if has_decimal_comma { number.replace(",", ".") } else { ungrouped(number) }
   :at(read_marker(plain) else return End.linked(given))
-}
-
-// Distance.read alone would take "1.000", which is a thousand to many people, for 1.
-fn read_marker(number: Str) -> Marker? {
-  if number.cut('.').1 is some(decimals) and decimals.size > 1 { return none }
-  Marker.of(try Distance.read(number))
 }
 
 fn in_ascii(number: Str) -> Text {

@@ -6,6 +6,12 @@ pub type Distance = Decimal(1)
 // How far a place is from the start of the trail.
 pub type Marker = Distance where 0 <= it <= 99_999, "Enter a number from 0 to 99,999, such as 12.5."
 
+// Distance.read alone would take "1.000", which is a thousand to many people, for 1.
+pub fn read_marker(number: Str) -> Marker? {
+  if number.cut('.').1 is some(decimals) and decimals.size > 1 { return none }
+  Marker.of(try Distance.read(number))
+}
+
 pub table Unit | short: Str | marker_word: Str {
   miles        | "mi"       | "Mile"
   kilometers   | "km"       | "Km"

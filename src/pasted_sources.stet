@@ -2,7 +2,7 @@
 // marker, a name and a kind, and may have a description.
 import calls
 import csv
-import ../share/markers { Distance, Marker }
+import ../share/markers { Distance, read_marker }
 import ../share/water { Note, SourceKind }
 import ./sources { SourceDetails }
 import ./state { PlaceName }
@@ -15,8 +15,12 @@ pub fn parse(text: Str, trail_length: Distance) -> List<SourceDetails> {
   while (reader.next() catch e { fail mistake(e.line, "check its quotation marks.") }) {
     cells = reader.row.map(cell => Text(cell.trim()))
     if cells.all(cell => cell.is_empty()) { continue }
-    description = description_in(reader.row.map(cell => Text(cell)), is_typed)
-    parsed.push(parse_row(cells, description, reader.line, trail_length))
+    as_given = reader.row.map(cell => Text(cell))
+    if is_typed and has_split_marker(as_given) {
+      fail mistake(reader.line, "write its marker without a comma, such as 1200.5.")
+    }
+
+    parsed.push(parse_row(cells, description_in(as_given, is_typed), reader.line, trail_length))
   }
 
   if parsed.is_empty() {
@@ -24,6 +28,14 @@ pub fn parse(text: Str, trail_length: Distance) -> List<SourceDetails> {
   }
 
   parsed
+}
+
+// Whether the first comma is inside a number, as in "1,200.5" or "8,3".
+fn has_split_marker(row: [Text]) -> Bool {
+  [first, second, ..] = row else return false
+  first.trim().bytes.all(c => c.is_digit())
+    and second.bytes.first()?.is_digit() == true
+    and second.trim().bytes.all(c => c.is_digit() or c == '.')
 }
 
 // A description that's typed may have commas of its own, and one between digits is in a number.
@@ -44,7 +56,7 @@ fn description_in(row: [Text], is_typed: Bool) -> Text {
 
 fn parse_row(cells: [Text], description: Str, line: Int, trail_length: Distance) -> SourceDetails {
   if cells.size < 3 { fail mistake(line, "it needs a marker, a name and a kind.") }
-  marker = parse_marker(cells[0]) else fail mistake(line, "begin it with a marker, such as 12.5.")
+  marker = read_marker(cells[0]) else fail mistake(line, "begin it with a marker, such as 12.5.")
   if marker > trail_length { fail mistake(line, "the trail ends at {trail_length}.") }
 
   SourceDetails {
@@ -56,8 +68,6 @@ fn parse_row(cells: [Text], description: Str, line: Int, trail_length: Distance)
       else fail mistake(line, "keep its description to 500 characters."),
   }
 }
-
-fn parse_marker(text: Str) -> Marker? { Marker.of(try Distance.read(text)) }
 
 fn kind_names() -> Text { SourceKind.all.map(kind => Text(kind.name)).join(", ") }
 

@@ -63,7 +63,9 @@ test "a marker of 1,200 or 8,3 isn't taken for 1.2, 1 or 8" {
 // How people group a marker's thousands, and what they put before its tenths.
 const number_styles: [(Str, Str)] = [("", "."), (",", "."), ("", ","), (".", ","), (" ", ",")]
 
-test "a source is put at the marker that was meant, or its line is refused" (marker: Marker) {
+test "a source is put at the marker that was meant, or its line is refused" (
+  marker: markers.Marker,
+) {
   ((grouping, point), gap) = (each(number_styles), each(",", ", ", "\t"))
   name = each("Elk", "Spring", "3 Mile Creek")
   for units in [marker.units, marker.units - marker.units % 1_000] {
