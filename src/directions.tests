@@ -45,6 +45,19 @@ test "the guide has the two newest directions to each source" with test_tabs {
   })
 }
 
+test "a correction is in the guide, even if two others gave directions earlier that day"
+    with test_tabs {
+  play(() => {
+    (oak, ann) = (add_spring(trail_steward(), "Oak", 10.0), joined("ann"))
+    anns = ann.send(Server.directions.add(oak, "North."))
+    wait(24h)
+    _ = joined("bo").send(Server.directions.add(oak, "East."))
+    _ = joined("cy").send(Server.directions.add(oak, "South."))
+    _ = ann.send(Server.directions.update(anns, Edit.of("North.", "West.")))
+    expect open_tab("/").texts(css(".stop .finding p")) == ["West.", "South."]
+  })
+}
+
 test "other hikers see who wrote directions only while those are over a week old" {
   play(() => {
     (steward, ann, bo) = (trail_steward(), joined("ann"), joined("bo"))
