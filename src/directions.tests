@@ -1,7 +1,8 @@
+import random
 import test_tabs { css, open_tab }
 import server/scenarios { TestClient, anonymous, wait }
 import ./account { joined, signed_in }
-import ./main { play }
+import ./main { play, play_without_page }
 import ./sources { add_spring, retire }
 import ./trail { trail_steward }
 
@@ -55,6 +56,34 @@ test "a correction is in the guide, even if two others gave directions earlier t
     _ = joined("cy").send(Server.directions.add(oak, "South."))
     _ = ann.send(Server.directions.update(anns, Edit.of("North.", "West.")))
     expect open_tab("/").texts(css(".stop .finding p")) == ["West.", "South."]
+  })
+}
+
+test "directions are listed from the last that was saved, through 100 made-up changes" {
+  play_without_page(() => {
+    steward = trail_steward()
+    (oak, writers) = (add_spring(steward, "Oak", 10.0), [copy steward, joined("ann"), joined("bo")])
+    var rng = random.new(1), newest_first = List<Text>()
+    for turn in 0..100 {
+      if rng.below(20) == 0 { wait(24h) }
+      (writer, text) = (writers[rng.below(3)], "Take turn {turn}.")
+      listed = writer.send(Server.directions.to_source(oak))
+      expect listed.map(it => Text(it.text)) == newest_first
+
+      if listed.first_where(it => it.byline.is_mine) is some(own) {
+        newest_first.retain(it => it != own.text)
+        if rng.below(4) == 0 {
+          writer.send(Server.directions.delete(own.id, Seen.of(own.text)))
+          continue
+        }
+
+        _ = writer.send(Server.directions.update(own.id, Edit.of(own.text, text)))
+      } else {
+        _ = writer.send(Server.directions.add(oak, text))
+      }
+
+      newest_first.insert(0, text)
+    }
   })
 }
 
