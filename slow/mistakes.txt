@@ -58,8 +58,8 @@ prove src/access.stet A report is sent with its author's id
 +     source_id: "{report.source_id} {report.author_id}",
 
 prove src/access_directions.stet Directions from one day are in the order of their authors
-- dated.sorted_by(it => it.0)
-+ dated.sorted_by(it => (it.0, @listed_directions(it.1).author_id))
+-   (revision, day)
++   ("{day} {@listed_directions(id).author_id} {revision}", day)
 
 prove src/access_directions.stet The guide signs directions
 - Text(@listed_directions(id).text)
@@ -74,8 +74,8 @@ prove src/access.stet Every hiker is shown names as a steward is
 + known.role >= Role.hiker.rank()
 
 prove src/access_directions.stet Edited directions keep their old day
-- Directions { ..saved, text, day: @today(tx.now) }
-+ Directions { ..saved, text }
+- ..saved, text, day: @today(tx.now),
++ ..saved, text,
 
 prove src/access.stet Today's report is refused
 - if day > @today(tx.now) {

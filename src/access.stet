@@ -35,6 +35,15 @@ fn State.byline(self, viewer: Viewer, author_id: Str, day: time.Date) -> Byline 
   Byline { name: if may_know { @names.get(author_id) } else { none }, is_mine }
 }
 
+// Gives just the ids, from the highest rank. Of two that rank the same, the later comes first.
+fn from_latest<Rank: Ordered + Copy>(ranked: [(Rank, Text)]) -> List<Text> {
+  claim every id in result {
+    any it in ranked { it.1 == id }
+  }
+
+  ranked.sorted_by(it => it.0).reversed().map(it => it.1)
+}
+
 // ## Reports
 
 pub data ShownReport {

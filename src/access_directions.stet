@@ -25,8 +25,12 @@ fn State.listed_directions(self, id: Str) -> Directions {
 
 // Their ids, with the most recently written first.
 fn State.newest_directions(self, source_id: Str) -> List<Text> {
-  dated = @directions_ids(source_id).map(id => (@listed_directions(id).day, id))
-  dated.sorted_by(it => it.0).reversed().map(it => it.1)
+  from_latest(@directions_ids(source_id).map(id => (@last_written(id), id)))
+}
+
+fn State.last_written(self, id: Str) -> (Text, time.Date) {
+  Directions { revision, day, .. } = @listed_directions(id)
+  (revision, day)
 }
 
 // Anyone may read these.
@@ -55,14 +59,14 @@ pub fn State.add_directions(edit self, edit tx: Tx, source_id: Str, text: Direct
     fail calls.invalid("You've already given directions to this source. Edit those instead.")
   }
 
-  id = tx.new_id()
-  @directions.insert(id, Directions { source_id, author_id: tx.user_id, text, day: @today(tx.now) })
+  (id, day) = (tx.new_id(), @today(tx.now))
+  @directions.insert(id, Directions { source_id, author_id: tx.user_id, text, day, revision: id })
   id
 }
 
 pub fn State.change_directions(
   edit self,
-  tx: Tx,
+  edit tx: Tx,
   id: Str,
   change: Edit<DirectionsText>,
 ) -> DirectionsText {
@@ -72,7 +76,7 @@ pub fn State.change_directions(
   }
 
   text = change.over(saved.text)
-  @directions.put(id, Directions { ..saved, text, day: @today(tx.now) })
+  @directions.put(id, Directions { ..saved, text, day: @today(tx.now), revision: tx.new_id() })
   text
 }
 

@@ -29,7 +29,7 @@ export mutation update(
   id: Text,
   change: Edit<DirectionsText>,
 ) -> DirectionsText {
-  db.change_directions(tx, id, change)
+  db.change_directions(edit tx, id, change)
 }
 
 export mutation delete(_: User, edit db: State, edit tx: Tx, id: Text, seen: Seen<DirectionsText>) {

@@ -59,8 +59,13 @@ pub type DirectionsText = Text
   where not it.is_blank() and it.char_count() <= 1_000,
     "Write directions of up to 1,000 characters."
 
-// `day` is when they were last written.
-pub data Directions { source_id: Text, author_id: Text, text: DirectionsText, day: time.Date }
+pub data Directions {
+  source_id: Text,
+  author_id: Text,
+  text: DirectionsText,
+  day: time.Date,       // When they were last written.
+  revision: Text = "",  // Sorts after that of every earlier save. Early releases saved none.
+}
 
 pub data DirectionsIndexes { source: store.Index<Text>, writer: store.Index<(Text, Text)> }
 

@@ -80,20 +80,18 @@ pub proof fn same_visit(
 
 proof fn same_directions_order(db: State, other: State, source_id: Str) {
   require db.differs_only_in_authors(other)
+  require db.newest_directions(source_id) returns _ and other.newest_directions(source_id) returns _
   claim identical(db.newest_directions(source_id), other.newest_directions(source_id))
   claim every id in db.newest_directions(source_id) { db.directions.row(id) is not none }
 
   spec ids = db.directions_ids(source_id)
   same_members_sorted(ids, other.directions_ids(source_id), (a, b) => a < b)
-  map_same(
-    ids,
-    id => (db.listed_directions(id).day, id),
-    id => (other.listed_directions(id).day, id),
-  )
+  map_same(ids, id => (db.last_written(id), id), id => (other.last_written(id), id))
 }
 
 pub proof fn same_directions_texts(db: State, other: State, source_id: Str) {
   require db.differs_only_in_authors(other)
+  require db.directions_texts(source_id) returns _ and other.directions_texts(source_id) returns _
   claim identical(db.directions_texts(source_id), other.directions_texts(source_id))
 
   same_directions_order(db, other, source_id)
