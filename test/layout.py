@@ -3,14 +3,12 @@
 import datetime
 import json
 import os
-import re
 import sys
 import tempfile
-import time
 from pathlib import Path
 
 import chromium
-from served import LOGIN, PORT, TODAY, Client, server
+from served import PORT, TODAY, Client, join, server
 
 # Phones, tablets, and each side of the widths at which a style sheet changes the layout.
 WIDTHS = [320, 368, 369, 390, 430, 540, 640, 641, 710, 768, 769, 860, 1024, 1280]
@@ -26,17 +24,6 @@ SOURCES = f"""\
 99990.5, Mooselookmeguntic Headwaters, spring, A pipe 1200 feet below the switchbacks.
 99999, Oak, tank
 """
-
-
-def join(name, email, log):
-    hiker, details = Client(), {"name": name, "email": email, "password": LOGIN["password"]}
-    hiker.call("account/join", code=None, **details)
-    for _ in range(300):
-        if mailed := re.search(r"Your code to join.*\n.* (\S+)\n", Path(log.name).read_text()):
-            hiker.call("account/join", code=mailed[1], **details)
-            return hiker
-        time.sleep(0.1)
-    raise SystemExit("no code was mailed")
 
 
 def report(hiker, source_id, weeks_ago, flow="flowing", note=""):

@@ -4,9 +4,11 @@ import datetime
 import http.client
 import json
 import os
+import re
 import subprocess
 import tempfile
 import time
+from pathlib import Path
 
 PORT = int(os.environ["PORT"])
 LOGIN = {"email": "admin@example.com", "password": "a-long-password"}
@@ -24,7 +26,8 @@ class Client:
             "cookie": self.cookie,
             "origin": f"http://127.0.0.1:{PORT}",
         }
-        self.connection.request("POST", f"/_calls/{export}", json.dumps(arguments), headers)
+        request = json.dumps(arguments, ensure_ascii=False).encode()
+        self.connection.request("POST", f"/_calls/{export}", request, headers)
         reply = self.connection.getresponse()
         body = reply.read()
         assert reply.status < 300, (export, reply.status, body)
@@ -41,6 +44,20 @@ def sign_in():
         except ConnectionError:
             time.sleep(0.1)
     raise SystemExit("the server didn't start")
+
+
+def join(name, email, log):
+    """Gives a new hiker, whose code is read from the server's `log`."""
+    hiker, details = Client(), {"name": name, "email": email, "password": LOGIN["password"]}
+    already_logged = Path(log.name).stat().st_size
+    hiker.call("account/join", code=None, **details)
+    for _ in range(300):
+        logged = Path(log.name).read_bytes()[already_logged:].decode()
+        if mailed := re.search(r"Your code to join.*\n.* (\S+)\n", logged):
+            hiker.call("account/join", code=mailed[1], **details)
+            return hiker
+        time.sleep(0.1)
+    raise SystemExit("no code was mailed")
 
 
 @contextlib.contextmanager
