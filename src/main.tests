@@ -10,9 +10,10 @@ pub fn play(scene: fn()) {
 
 // The same routes, store and cores, but no page. Loading that is most of a short scene's work, so
 // this lets `simulate` try several times as many orders.
-pub fn play_without_page(scene: fn()) {
+pub fn play_without_page(request_memory: Int = routes.config().memory, scene: fn()) {
   relay = relay_setting()
-  scenarios.run(main_without_page, settings: fixed_settings + [relay[..]], scene)
+  limits = http.Config { ..routes.config(), memory: request_memory }
+  scenarios.run(() => main_without_page(limits), settings: fixed_settings + [relay[..]], scene)
 }
 
 const fixed_settings: [Str] = [
@@ -24,19 +25,19 @@ const fixed_settings: [Str] = [
 
 fn relay_setting() -> Text { "SMTP={scenarios.mail_relay_address("smtp")}" }
 
-fn main_without_page() -> u8 {
-  serve_calls() catch _ { return 1 }
+fn main_without_page(limits: http.Config) -> u8 {
+  serve_calls(limits) catch _ { return 1 }
   0
 }
 
-fn serve_calls() {
+fn serve_calls(limits: http.Config) {
   with saved_state.Store = database.open(state.store_options) {
     people.add_first_admin()
     cores.each(config.core_count(scenarios.port), _ => {
       http.serve(
         "127.0.0.1",
         scenarios.port,
-        routes.config(),
+        limits,
         routes.identify,
         backend.error_response,
         store: database.upkeep(),
