@@ -42,6 +42,7 @@ Who may do what:
 - The list shows a carry under each flowing source. If several share a marker, it's under the last that's passed.
 - On a phone, a source's latest report, directions and reports each take the page's full width, in that order, and a row's buttons are under its text. The drawing leaves out the lengths of carries that are too short to hold them.
 - A hiker makes at most one report on a source for each day. It can be for any past day since 1950.
+- A source's page shows its six latest reports at first, and then a hundred at a time.
 - A hiker gives one set of directions to a source, which are dated the day that they were last saved. The guide shows the two most recently written, and the source's own page has them all.
 - A source is never deleted, since its reports would go with it. A retired one is left out of the guide, gives no hints and takes no new reports or directions, until it's brought back.
 - A source lies between the start of the trail and its end. Changing the trail's unit relabels its markers, and doesn't convert them.

@@ -173,9 +173,9 @@ test src/reports.stet My reports goes by the date in UTC
 - today: db.today(now) }
 + today: time.date(now) }
 
-test src/reports.stet A day's flowing report is listed above its dry one
-- .sorted_by(it => it.sighting.rank())
-+ .sorted_by(it => it.sighting.day)
+test src/access.stet A day's flowing report is listed above its dry one
+- (@listed_report(id).sighting().rank(), id)
++ (@listed_report(id).day, id)
 
 test src/access.stet A report that's counted again stays set aside
 - else { @set_aside.remove(id) }

@@ -105,8 +105,29 @@ fn State.listed_report(self, id: Str) -> Report {
   @reports.get(id) else panic("an index lists only saved rows")
 }
 
-pub fn State.reports_on(self, viewer: Viewer, source_id: Str) -> List<ShownReport> {
-  @report_ids_on(source_id).map(id => @shown_report(viewer, id))
+const page_size = 100
+
+// `number` counts from 1, and `total` is how many reports are on all of the pages.
+pub data ReportPage { reports: List<ShownReport>, number: Int, is_last: Bool, total: Int }
+
+// The latest reports come first. A number that has no page gives the nearest that does.
+pub fn State.reports_on(self, viewer: Viewer, source_id: Str, wanted_page: Int) -> ReportPage {
+  claim result.reports.size <= 100
+
+  ids = @latest_reports(source_id)
+  last = max(ids.size.ceil_div(page_size), 1)
+  number = wanted_page.clamp(1, last)
+  on_page = ids[(number - 1) * page_size..min(number * page_size, ids.size)]
+  ReportPage {
+    reports: on_page.map(id => @shown_report(viewer, id)),
+    number,
+    is_last: number == last,
+    total: ids.size,
+  }
+}
+
+fn State.latest_reports(self, source_id: Str) -> List<Text> {
+  from_latest(@report_ids_on(source_id).map(id => (@listed_report(id).sighting().rank(), id)))
 }
 
 pub fn State.own_reports(self, viewer: Viewer) -> List<ShownReport> {

@@ -59,15 +59,16 @@ pub fn reports_hide_authors(
   user: User?,
   now: Now,
   id: Text,
+  page: Int,
 ) -> ProofOnly<Bool> fails nothing {
   proved require db.looks_like(other, user, db.today(now))
   claim result
 
   (ours, theirs) = (
-    outcome(() => reports.on_source(user, now, db, id)),
-    outcome(() => reports.on_source(user, now, other, id)),
+    outcome(() => reports.on_source(user, now, db, id, page)),
+    outcome(() => reports.on_source(user, now, other, id, page)),
   )
-  proof state.same_reports(db, other, user, db.viewer(user, now), id)
+  proof state.same_reports(db, other, user, db.viewer(user, now), id, page)
   proof_only(identical(ours, theirs))
 }
 

@@ -5,7 +5,7 @@ import time
 import server/backend { Now, Staff, Tx, User }
 import ../share/markers { Distance, Unit }
 import ../share/water { Sighting }
-import ./state { Reason, ShownReport, State }
+import ./state { Reason, ReportPage, ShownReport, State }
 
 export mutation add(
   _: User,
@@ -49,14 +49,14 @@ export mutation count_again(_: Staff, edit db: State, edit tx: Tx, id: Text, see
   db.judge_report(tx, id, seen, none)
 }
 
-// Gives the latest first.
 export query on_source(
   user: User?,
   now: Now,
   db: State,
   source_id: Text,
-) -> List<ShownReport> by anyone {
-  db.reports_on(db.viewer(user, now), source_id).sorted_by(it => it.sighting.rank()).reversed()
+  page: Int = 1,
+) -> ReportPage by anyone {
+  db.reports_on(db.viewer(user, now), source_id, page)
 }
 
 pub data OwnReport {

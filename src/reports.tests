@@ -28,7 +28,7 @@ pub fn report_weeks(
 }
 
 pub fn reports_on(reader: TestClient, source_id: Str) -> List<ShownReport> {
-  reader.send(Server.reports.on_source(source_id))
+  reader.send(Server.reports.on_source(source_id)).reports
 }
 
 fn oak_spring() -> Text { add_spring(trail_steward(), "Oak", 10.0) }
@@ -327,5 +327,36 @@ test "a long list of reports begins with the latest six" with test_tabs {
     expect tab.texts(css(".reports .badge")) == List.filled(6, Text("Flowing"))
     tab.click("Show all 7 reports")
     expect tab.texts(css(".reports .latest"))[6] == "Dry Jan 12, 2027 · a hiker"
+  })
+}
+
+test "every one of a source's reports can be reached, a hundred at a time" with test_tabs {
+  play(() => {
+    oak = oak_spring()
+    report_weeks(joined("ann"), oak, "D{"F".repeat(99)}D{"F".repeat(100)}")
+    tab = open_tab("/sources/{oak}")
+    expect tab.count(css(".reports li")) == 6 and not tab.is_visible("Older reports")
+    tab.click("Show more of 201 reports")
+    expect tab.texts(css(".reports .badge")) == List.filled(100, Text("Flowing"))
+    expect tab.is_disabled("Newer reports")
+
+    tab.click("Older reports")
+    expect tab.count(css(".reports li")) == 100
+    expect tab.texts(css(".reports .latest"))[0] == "Dry Mar 25, 2025 · a hiker"
+    tab.click("Older reports")
+    expect tab.texts(css(".reports .latest")) == ["Dry Apr 25, 2023 · a hiker"]
+    expect tab.is_disabled("Older reports")
+    tab.click("Newer reports")
+    expect tab.texts(css(".reports .latest"))[0] == "Dry Mar 25, 2025 · a hiker"
+  })
+}
+
+test "a page that doesn't exist gives the nearest that does" {
+  play(() => {
+    (oak, ann) = (oak_spring(), joined("ann"))
+    count = each(0, 100)
+    report_weeks(ann, oak, "F".repeat(count))
+    page = ann.send(Server.reports.on_source(oak, each(Int.min_value(), 0, 2, Int.max_value())))
+    expect page.number == 1 and page.is_last and page.total == count and page.reports.size == count
   })
 }

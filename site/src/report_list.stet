@@ -1,26 +1,40 @@
 // A source's reports, with the latest first.
 import locale
 import time
-import ../../src/state { Byline, ShownReport }
+import ../../src/state { Byline, ReportPage, ShownReport }
 import ./report_form { OwnReportButtons }
 import ./set_aside { SetAsideButton }
 import ./sightings { FlowBadge }
 
 const first_few = 6
 
-pub view ReportList(reports: List<ShownReport>, today: time.Date, is_steward: Bool) {
-  var shows_all = false
+// `on.turn` is given the number of the page to turn to.
+pub view ReportList(listed: ReportPage, today: time.Date, is_steward: Bool, on.turn: Int) {
+  var shows_more = false
+  live is_cut_short = listed.number == 1 and listed.total > first_few and not @shows_more
 
-  if reports.is_empty() {
+  fn turn_to(number: Int) {
+    @shows_more = true
+    on.turn(number)
+  }
+
+  if listed.total == 0 {
     <p class="empty">"Nobody has reported on this source yet."</p>
   }
   <ul class="list reports">
-    for i, report in reports if @shows_all or i < first_few {
+    for i, report in listed.reports if i < first_few or not @is_cut_short {
       <ReportRow report={report} today={today} is_steward={is_steward}/>
     }
   </ul>
-  if reports.size > first_few and not @shows_all {
-    <button on.click={@shows_all = true}>"Show all {reports.size} reports"</button>
+  if @is_cut_short {
+    <button on.click={@shows_more = true}>
+      if listed.is_last { "Show all {listed.total} reports" } else { "Show more of {listed.total.with_commas()} reports" }
+    </button>
+  } else if listed.total > listed.reports.size {
+    <div class="row">
+      <button disabled={listed.number == 1} on.click={turn_to(listed.number - 1)}>"Newer reports"</button>
+      <button disabled={listed.is_last} on.click={turn_to(listed.number + 1)}>"Older reports"</button>
+    </div>
   }
 }
 

@@ -12,9 +12,9 @@ import ./report_form { NewReportDialog }
 import ./report_list { ReportList }
 import ./sightings { LatestReport }
 
-view SourceScreen(id: Text) at "/sources/{id}" in Layout {
+view SourceScreen(id: Text, edit reports_page: Int = 1) at "/sources/{id}" in Layout {
   live page = await Server.guide.source(id)
-  live all_reports = await Server.reports.on_source(id)
+  live listed = await Server.reports.on_source(id, @reports_page)
   live written = await Server.directions.to_source(id)
   live me = await Server.account.me()
 
@@ -42,7 +42,7 @@ view SourceScreen(id: Text) at "/sources/{id}" in Layout {
     </div>
     <div class="card entry">
       <h2>"Reports"</h2>
-      <ReportList reports={@all_reports} today={@page.today} is_steward={@me?.is_steward == true}/>
+      <ReportList listed={@listed} today={@page.today} is_steward={@me?.is_steward == true} on.turn={@reports_page = value}/>
     </div>
   </div>
   if not @page.is_retired {

@@ -28,23 +28,35 @@ proof fn same_shown_report(db: State, other: State, user: User?, viewer: Viewer,
   claim identical(db.shown_report(viewer, id), other.shown_report(viewer, id))
 }
 
-pub proof fn same_reports(db: State, other: State, user: User?, viewer: Viewer, source_id: Str) {
+pub proof fn same_reports(db: State, other: State, user: User?, viewer: Viewer, source_id: Str, page: Int) {
   require db.looks_like(other, user, viewer.today) and viewer.is_of(user)
 
-  require db.reports_on(viewer, source_id) returns _
-    and other.reports_on(viewer, source_id) returns _
+  require db.reports_on(viewer, source_id, page) returns _
+    and other.reports_on(viewer, source_id, page) returns _
 
-  claim identical(db.reports_on(viewer, source_id), other.reports_on(viewer, source_id))
+  claim identical(db.reports_on(viewer, source_id, page), other.reports_on(viewer, source_id, page))
 
-  same_report_ids(db, other, source_id)
-  spec ids = db.report_ids_on(source_id)
+  same_report_order(db, other, source_id)
+  spec ids = db.latest_reports(source_id)
   prove every id in ids {
     identical(db.shown_report(viewer, id), other.shown_report(viewer, id))
   } by {
     same_shown_report(db, other, user, viewer, id)
   }
+}
 
-  map_same(ids, id => db.shown_report(viewer, id), id => other.shown_report(viewer, id))
+proof fn same_report_order(db: State, other: State, source_id: Str) {
+  require db.differs_only_in_authors(other)
+  require db.latest_reports(source_id) returns _ and other.latest_reports(source_id) returns _
+  claim identical(db.latest_reports(source_id), other.latest_reports(source_id))
+  claim every id in db.latest_reports(source_id) { db.reports.row(id) is not none }
+
+  same_report_ids(db, other, source_id)
+  map_same(
+    db.report_ids_on(source_id),
+    id => (db.listed_report(id).sighting().rank(), id),
+    id => (other.listed_report(id).sighting().rank(), id),
+  )
 }
 
 pub proof fn same_own_reports(db: State, other: State, user: User, viewer: Viewer) {
