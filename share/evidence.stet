@@ -1,6 +1,6 @@
 // What past weeks say about whether another source dries up sooner than this one.
 import time
-import ./water { Flow, Sighting }
+import ./water { Flow, Reading }
 import ./weeks { WeekFlow, Weeks, was_seen }
 
 pub const weeks_needed = 3
@@ -41,7 +41,7 @@ pub fn Evidence.verdict(self) -> Verdict {
 }
 
 // The brief's rule for a hint, in terms of the reports themselves.
-pub proof fn verdict_follows_the_reports(this: [Sighting], other: [Sighting], today: time.Date) {
+pub proof fn verdict_follows_the_reports(this: [Reading], other: [Reading], today: time.Date) {
   spec (these, those) = (weeks.by_week(this), weeks.by_week(other))
   spec found = compare(these, those, today)
   spec allows_hint = found.verdict() == :dries_sooner
@@ -92,8 +92,8 @@ pub proof fn verdict_follows_the_reports(this: [Sighting], other: [Sighting], to
 }
 
 spec fn failed_when_other_flowed(
-  this: [Sighting],
-  other: [Sighting],
+  this: [Reading],
+  other: [Reading],
   week: time.Date,
   today: time.Date,
 ) -> Bool {
@@ -103,8 +103,8 @@ spec fn failed_when_other_flowed(
 // Whether `week` is a past one in which this source only flowed, and the other was seen with
 // `flow`.
 spec fn flowed_when(
-  this: [Sighting],
-  other: [Sighting],
+  this: [Reading],
+  other: [Reading],
   flow: Flow,
   week: time.Date,
   today: time.Date,

@@ -1,4 +1,4 @@
-import ./water { day, seen }
+import ./water { Sighting, day, seen }
 
 // Has a letter for each week, and ends with last week: F is flowing, D is dry, M is both, and a dot
 // is no report. `last_monday` moves it back in time.
@@ -16,8 +16,10 @@ pub fn history(letters: Str, last_monday: Str = "2027-02-22") -> List<Sighting> 
 }
 
 fn evidence_of(this: [Sighting], other: [Sighting], today: Str = "2027-03-01") -> Evidence {
-  compare(weeks.by_week(this), weeks.by_week(other), day(today))
+  compare(weeks_of(this), weeks_of(other), day(today))
 }
+
+fn weeks_of(sightings: [Sighting]) -> Weeks { weeks.by_week(sightings.map(it => it.reading())) }
 
 fn verdict_on(this: Str, other: Str) -> Verdict {
   evidence_of(history(this), history(other)).verdict()

@@ -25,27 +25,31 @@ pub data Sighting { flow: Flow, day: ReportDay, note: Note }
 
 pub Sighting is fields.Fields
 
-// Later sightings rank higher. If two from one day disagree, it's safer to believe the dry one.
-pub fn Sighting.rank(self) -> (Int, Bool) { (@day.day_number(), @flow is :dry) }
+// A sighting without its note, for work that needs all of a source's at once.
+pub data Reading { flow: Flow, day: time.Date }
 
-// Of two that rank the same, this gives the one that comes later in the list.
-pub fn latest(sightings: [Sighting]) -> Sighting? {
-  claim (result is none) == sightings.is_empty()
-  claim if result is some(chosen) { sightings.has(chosen) }
+pub fn Sighting.reading(self) -> Reading { Reading { flow: @flow, day: @day } }
+
+// Later readings rank higher. If two from one day disagree, it's safer to believe the dry one.
+pub fn Reading.rank(self) -> (Int, Bool) { (@day.day_number(), @flow is :dry) }
+
+// Gives the position of the latest. Of two that rank the same, that's the later in the list.
+pub fn find_latest(readings: [Reading]) -> Int? {
+  claim (result is none) == readings.is_empty()
 
   // No dry report is hidden behind a flowing one, unless that's from a later day.
-  claim if result is some(chosen) {
-    every other in sightings {
-      other.day.day_number() <= chosen.day.day_number()
-        and (other.day.day_number() < chosen.day.day_number()
+  claim if result is some(at) {
+    0 <= at < readings.size and every other in readings {
+      other.day.day_number() <= readings[at].day.day_number()
+        and (other.day.day_number() < readings[at].day.day_number()
           or other.flow == :flowing
-          or chosen.flow == :dry)
+          or readings[at].flow == :dry)
     }
   }
 
-  var found: Sighting? = none
-  for sighting in sightings {
-    if not (found is some(best) and sighting.rank() < best.rank()) { found = sighting }
+  var found: Int? = none
+  for at, reading in readings {
+    if not (found is some(best) and reading.rank() < readings[best].rank()) { found = at }
   }
 
   found

@@ -1,6 +1,6 @@
 // A source's reports, gathered into weeks. A week is known by its Monday.
 import time
-import ./water { Flow, Sighting }
+import ./water { Flow, Reading }
 
 // It's `mixed` if the week's reports disagree.
 pub table WeekFlow | label: Str {
@@ -12,25 +12,25 @@ pub table WeekFlow | label: Str {
 // A week with no report is left out.
 pub type Weeks = Map<time.Date, WeekFlow>
 
-pub fn by_week(sightings: [Sighting]) -> Weeks {
-  claim every week: time.Date { result.get(week) == flow_in(sightings, week) }
+pub fn by_week(readings: [Reading]) -> Weeks {
+  claim every week: time.Date { result.get(week) == flow_in(readings, week) }
 
   var weeks = Weeks()
-  for sighting in sightings {
-    week = sighting.day.monday()
-    flow: WeekFlow = if sighting.flow is :flowing { :flowing } else { :dry }
+  for reading in readings {
+    week = reading.day.monday()
+    flow: WeekFlow = if reading.flow is :flowing { :flowing } else { :dry }
     weeks[week] = if weeks.get(week) is some(earlier) and earlier != flow { :mixed } else { flow }
   }
 
   weeks
 }
 
-pub spec fn was_seen(sightings: [Sighting], flow: Flow, week: time.Date) -> Bool {
-  sightings.any(it => it.flow == flow and it.day.monday() == week)
+pub spec fn was_seen(readings: [Reading], flow: Flow, week: time.Date) -> Bool {
+  readings.any(it => it.flow == flow and it.day.monday() == week)
 }
 
-spec fn flow_in(sightings: [Sighting], week: time.Date) -> WeekFlow? {
-  match (was_seen(sightings, :flowing, week), was_seen(sightings, :dry, week)) {
+spec fn flow_in(readings: [Reading], week: time.Date) -> WeekFlow? {
+  match (was_seen(readings, :flowing, week), was_seen(readings, :dry, week)) {
     (true, true) => :mixed
     (true, false) => :flowing
     (false, true) => :dry

@@ -174,7 +174,7 @@ test src/reports.stet My reports goes by the date in UTC
 + today: time.date(now) }
 
 test src/access.stet A day's flowing report is listed above its dry one
-- (@listed_report(id).sighting().rank(), id)
+- (@listed_report(id).reading().rank(), id)
 + (@listed_report(id).day, id)
 
 test src/access.stet A report that's counted again stays set aside

@@ -56,6 +56,8 @@ pub data ShownReport {
 
 pub fn Report.sighting(self) -> Sighting { Sighting { flow: @flow, day: @day, note: @note } }
 
+fn Report.reading(self) -> Reading { Reading { flow: @flow, day: @day } }
+
 fn State.shown_report(self, viewer: Viewer, id: Str) -> ShownReport {
   report = @listed_report(id)
   byline = @byline(viewer, report.author_id, report.day)
@@ -82,16 +84,53 @@ spec fn says(report: Report, sighting: Sighting) -> Bool {
   report.flow == sighting.flow and report.day == sighting.day and report.note == sighting.note
 }
 
+// There may be any number of reports, so only the latest comes with its note.
+pub data History { readings: List<Reading>, latest: Sighting? }
+
 // What's been seen at a source, apart from the reports that are set aside. Anyone may know this.
-pub fn State.sightings(self, source_id: Str) -> List<Sighting> {
-  claim every sighting in result { @counts(source_id, sighting) }
-  claim every sighting: Sighting {
-    if @counts(source_id, sighting) { result.has(sighting) }
+pub fn State.history(self, source_id: Str) -> History {
+  claim every reading in result.readings {
+    any sighting: Sighting {
+      @counts(source_id, sighting) and is_read_from(reading, sighting)
+    }
   }
 
-  @report_ids_on(source_id)
-    .filter(id => not @set_aside.has(id))
-    .map(id => @listed_report(id).sighting())
+  claim every sighting: Sighting {
+    if @counts(source_id, sighting) {
+      any reading in result.readings { is_read_from(reading, sighting) }
+    }
+  }
+
+  claim if result.latest is some(shown) {
+    @counts(source_id, shown)
+      and water.find_latest(result.readings) is some(at)
+      and is_read_from(result.readings[at], shown)
+  } else {
+    result.readings.is_empty()
+  }
+
+  ids = @counted_ids(source_id)
+  readings = ids.map(id => @listed_report(id).reading())
+  prove every i, id in ids {
+    @reports.row(id) is some(report)
+      and @counts(source_id, report.sighting())
+      and is_read_from(readings[i], report.sighting())
+  }
+
+  at = water.find_latest(readings) else return History { readings, latest: none }
+  History { readings, latest: @listed_report(ids[at]).sighting() }
+}
+
+fn State.counted_ids(self, source_id: Str) -> List<Text> {
+  claim every id: Text {
+    result.has(id) == (@reports.row(id)?.source_id == source_id and @set_aside.row(id) is none)
+  }
+
+  @report_ids_on(source_id).filter(id => not @set_aside.has(id))
+}
+
+spec fn is_read_from(reading: Reading, sighting: Sighting) -> Bool {
+  reading.flow == sighting.flow and reading.day == sighting.day
 }
 
 fn State.report_ids_on(self, source_id: Str) -> List<Text> {
@@ -127,7 +166,7 @@ pub fn State.reports_on(self, viewer: Viewer, source_id: Str, wanted_page: Int) 
 }
 
 fn State.latest_reports(self, source_id: Str) -> List<Text> {
-  from_latest(@report_ids_on(source_id).map(id => (@listed_report(id).sighting().rank(), id)))
+  from_latest(@report_ids_on(source_id).map(id => (@listed_report(id).reading().rank(), id)))
 }
 
 pub fn State.own_reports(self, viewer: Viewer) -> List<ShownReport> {

@@ -96,18 +96,18 @@ fn watch(db: State, listed: ListedSource) -> Watched {
   claim has_saved_weeks(result, db)
 
   sources.SourceDetails { name, marker, kind, description } = listed.details
-  sightings = db.sightings(listed.id)
+  state.History { readings, latest } = db.history(listed.id)
   stop = Stop {
     id: listed.id,
     name,
     marker,
     kind,
-    latest: water.latest(sightings),
+    latest,
     description,
     directions: db.directions_texts(listed.id),
   }
 
-  Watched { stop, weeks: weeks.by_week(sightings) }
+  Watched { stop, weeks: weeks.by_week(readings) }
 }
 
 fn with_hint(this: Watched, everyone: [Watched], today: time.Date) -> Stop {

@@ -4,8 +4,10 @@ import ../share/markers { Marker }
 import ../share/water { Sighting, day, seen }
 
 fn watched(name: Str, marker: Marker, sightings: [Sighting]) -> Watched {
-  stop = Stop { id: name, name, marker, kind: :spring, latest: water.latest(sightings) }
-  Watched { stop, weeks: weeks.by_week(sightings) }
+  readings = sightings.map(it => it.reading())
+  latest = water.find_latest(readings).map(at => sightings[at])
+  stop = Stop { id: name, name, marker, kind: :spring, latest }
+  Watched { stop, weeks: weeks.by_week(readings) }
 }
 
 fn giver_of_hint(this: Watched, others: [Watched]) -> Text? {

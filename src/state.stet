@@ -13,7 +13,7 @@ import server/members
 import server/saved_state
 import server/store
 import ../share/markers { Marker, Unit }
-import ../share/water { Flow, Note, ReportDay, Sighting, SourceKind }
+import ../share/water { Flow, Note, Reading, ReportDay, Sighting, SourceKind }
 import ./roles { Role }
 
 // A form shows the message that follows each `where`.

@@ -28,12 +28,20 @@ pub view ReportList(listed: ReportPage, today: time.Date, is_steward: Bool, on.t
   </ul>
   if @is_cut_short {
     <button on.click={@shows_more = true}>
-      if listed.is_last { "Show all {listed.total} reports" } else { "Show more of {listed.total.with_commas()} reports" }
+      if listed.is_last {
+        "Show all {listed.total} reports"
+      } else {
+        "Show more of {listed.total.with_commas()} reports"
+      }
     </button>
   } else if listed.total > listed.reports.size {
     <div class="row">
-      <button disabled={listed.number == 1} on.click={turn_to(listed.number - 1)}>"Newer reports"</button>
-      <button disabled={listed.is_last} on.click={turn_to(listed.number + 1)}>"Older reports"</button>
+      <button disabled={listed.number == 1} on.click={turn_to(listed.number - 1)}>
+        "Newer reports"
+      </button>
+      <button disabled={listed.is_last} on.click={turn_to(listed.number + 1)}>
+        "Older reports"
+      </button>
     </div>
   }
 }

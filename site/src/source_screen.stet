@@ -42,7 +42,12 @@ view SourceScreen(id: Text, edit reports_page: Int = 1) at "/sources/{id}" in La
     </div>
     <div class="card entry">
       <h2>"Reports"</h2>
-      <ReportList listed={@listed} today={@page.today} is_steward={@me?.is_steward == true} on.turn={@reports_page = value}/>
+      <ReportList
+        listed={@listed}
+        today={@page.today}
+        is_steward={@me?.is_steward == true}
+        on.turn={@reports_page = value}
+      />
     </div>
   </div>
   if not @page.is_retired {

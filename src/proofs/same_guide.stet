@@ -6,7 +6,7 @@ proof fn same_watched(db: State, other: State, listed: ListedSource) {
   require watch(db, listed) returns _ and watch(other, listed) returns _
   claim identical(watch(db, listed), watch(other, listed))
 
-  state.same_sightings(db, other, listed.id)
+  state.same_history(db, other, listed.id)
   state.same_directions_texts(db, other, listed.id)
 }
 

@@ -13,11 +13,15 @@ proof fn same_report_ids(db: State, other: State, source_id: Str) {
   same_members_sorted(db.report_ids_on(source_id), other.report_ids_on(source_id), (a, b) => a < b)
 }
 
-pub proof fn same_sightings(db: State, other: State, source_id: Str) {
+pub proof fn same_history(db: State, other: State, source_id: Str) {
   require db.differs_only_in_authors(other)
-  claim identical(db.sightings(source_id), other.sightings(source_id))
+  require db.history(source_id) returns _ and other.history(source_id) returns _
+  claim identical(db.history(source_id), other.history(source_id))
 
   same_report_ids(db, other, source_id)
+  spec ids = db.counted_ids(source_id)
+  prove identical(ids, other.counted_ids(source_id))
+  map_same(ids, id => db.listed_report(id).reading(), id => other.listed_report(id).reading())
 }
 
 proof fn same_shown_report(db: State, other: State, user: User?, viewer: Viewer, id: Text) {
@@ -28,7 +32,14 @@ proof fn same_shown_report(db: State, other: State, user: User?, viewer: Viewer,
   claim identical(db.shown_report(viewer, id), other.shown_report(viewer, id))
 }
 
-pub proof fn same_reports(db: State, other: State, user: User?, viewer: Viewer, source_id: Str, page: Int) {
+pub proof fn same_reports(
+  db: State,
+  other: State,
+  user: User?,
+  viewer: Viewer,
+  source_id: Str,
+  page: Int,
+) {
   require db.looks_like(other, user, viewer.today) and viewer.is_of(user)
 
   require db.reports_on(viewer, source_id, page) returns _
@@ -54,8 +65,8 @@ proof fn same_report_order(db: State, other: State, source_id: Str) {
   same_report_ids(db, other, source_id)
   map_same(
     db.report_ids_on(source_id),
-    id => (db.listed_report(id).sighting().rank(), id),
-    id => (other.listed_report(id).sighting().rank(), id),
+    id => (db.listed_report(id).reading().rank(), id),
+    id => (other.listed_report(id).reading().rank(), id),
   )
 }
 
