@@ -11,9 +11,12 @@ pub data Stop {
   kind: SourceKind,
   latest: Sighting?,
   hint: Hint? = none,
-  description: Text = "",       // The steward's own.
-  directions: List<Text> = [],  // The hikers', with the newest first.
+  description: Text = "",  // The steward's own.
+  directions: NewestDirections = NewestDirections {},
 }
+
+// The hikers' two newest, with the newer first, and how many there are in all.
+pub data NewestDirections { texts: List<Text> = [], total: Int = 0 }
 
 // Says that another source, which has dried up sooner in the past, was recently seen flowing.
 pub data Hint {

@@ -33,9 +33,15 @@ fn State.last_written(self, id: Str) -> (Text, time.Date) {
   (revision, day)
 }
 
+const directions_in_guide = 2
+
 // Anyone may read these.
-pub fn State.directions_texts(self, source_id: Str) -> List<Text> {
-  @newest_directions(source_id).map(id => Text(@listed_directions(id).text))
+pub fn State.directions_texts(self, source_id: Str) -> NewestDirections {
+  claim result.texts.size <= 2
+
+  ids = @newest_directions(source_id)
+  shown = ids[..min(ids.size, directions_in_guide)]
+  NewestDirections { texts: shown.map(id => Text(@listed_directions(id).text)), total: ids.size }
 }
 
 pub fn State.directions_to(self, viewer: Viewer, source_id: Str) -> List<ShownDirections> {

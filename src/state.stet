@@ -13,6 +13,7 @@ import server/members
 import server/saved_state
 import server/store
 import ../share/markers { Marker, Unit }
+import ../share/stops { NewestDirections }
 import ../share/water { Flow, Note, Reading, ReportDay, Sighting, SourceKind }
 import ./roles { Role }
 

@@ -4,13 +4,13 @@ import datetime
 import functools
 import json
 import tempfile
-from concurrent.futures import ThreadPoolExecutor
+from concurrent.futures import ProcessPoolExecutor
 
 from served import TODAY, Client, join, server
 
 STRANGERS = 5
 DAYS = 28_000  # Nearly every one since 1950.
-SENDERS = 16
+SENDERS = 32
 LONGEST_NOTE = "💧" * 500
 BYTES_ALLOWED = 500_000
 
@@ -24,7 +24,7 @@ def send_reports(cookie, source_id, days_ago):
 
 
 def flood(stranger, source_id):
-    with ThreadPoolExecutor(SENDERS) as pool:
+    with ProcessPoolExecutor(SENDERS) as pool:
         shares = [range(first, DAYS, SENDERS) for first in range(SENDERS)]
         list(pool.map(functools.partial(send_reports, stranger.cookie, source_id), shares))
 
@@ -50,7 +50,8 @@ def main():
         assert latest == {"flow": "flowing", "day": str(TODAY), "note": LONGEST_NOTE}
         assert read("guide/source", id=elk)["stop"]["name"] == "Elk"
         assert len(read("seasons/chart", year=None)["rows"][0]["weeks"]) == 52
-        read("reports/on_source", source_id=oak)
+        last_page = read("reports/on_source", source_id=oak, page=STRANGERS * DAYS // 100)
+    assert last_page["is_last"] and len(last_page["reports"]) == 100
 
 
 if __name__ == "__main__":

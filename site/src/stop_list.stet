@@ -56,17 +56,15 @@ view StopRow(stop: Stop, carry: Carry?, plan: Plan, on.report) {
   </li>
 }
 
-const directions_shown = 2
-
 // How to find the source. It's here, and not only on the source's own page, so that it's printed.
 view Finding(stop: Stop) {
   <div class="finding">
     if not stop.description.is_blank() { <p>{stop.description}</p> }
-    for i, text in stop.directions if i < directions_shown key i {
+    for i, text in stop.directions.texts key i {
       <p><Icon name={icons.signpost}/>{text}</p>
     }
-    if stop.directions.size > directions_shown {
-      <a href="/sources/{stop.id}">"All {stop.directions.size} directions"</a>
+    if stop.directions.total > stop.directions.texts.size {
+      <a href="/sources/{stop.id}">"All {stop.directions.total} directions"</a>
     }
   </div>
 }
