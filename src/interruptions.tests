@@ -3,6 +3,7 @@
 import test_tabs { css }
 import server/scenarios { wait }
 import ./account { joined }
+import ./directions
 import ./main { play }
 import ./reports { report, report_weeks, reports_on }
 import ./sources { add_spring }
@@ -23,5 +24,43 @@ test "a hiker goes on editing the sixth report when someone adds a newer one" {
     expect tab.count(css("dialog")) == 1
     tab.click("Save")
     expect reports_on(ann, oak)[6].sighting.note == "Only mud."
+  })
+}
+
+// Each is a screen, the button that opens a form there, and a box in that form. The steward's own
+// report is the last that its source's page shows at first.
+fn forms(source_id: Str) -> List<(Text, Text, Text)> {
+  source: Text = "/sources/{source_id}"
+  [
+    ("/", "Report on Oak", "Note (optional)"),
+    (source, "Add a report", "Note (optional)"),
+    (source, "Edit your report of Dec 1, 2026", "Note (optional)"),
+    (source, "Set aside the report of Dec 1, 2026 from you", "Reason"),
+    (source, "Edit your directions", "Your directions"),
+    ("/my-reports", "Edit your report on Oak of Dec 1, 2026", "Note (optional)"),
+    ("/steward", "Edit Oak", "Description"),
+    ("/steward", "Paste a list", "Sources to add"),
+  ]
+}
+
+test "every form stays open with its text while others add reports, directions and sources" {
+  set_time_limit(120s)
+  play(() => {
+    (steward, bo) = (trail_steward(), joined("bo"))
+    oak = add_spring(steward, "Oak", 10.0)
+    report_weeks(bo, oak, "FFFFF")
+    _ = report(steward, oak, :dry, "2026-12-01")
+    _ = steward.send(Server.directions.add(oak, "North."))
+
+    (screen, button, box) = each(forms(oak))
+    tab = steward.open_tab(screen)
+    tab.click(button)
+    tab.type(box, "Half a thou")
+
+    report_weeks(joined("cy"), oak, "DDDDDDD")
+    _ = bo.send(Server.directions.add(oak, "South."))
+    _ = add_spring(steward, "Elk", 1.0)
+    wait(5s)
+    expect tab.is_visible(box) and tab.value(box) == "Half a thou" and tab.is_focused(box)
   })
 }
