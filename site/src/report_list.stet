@@ -13,6 +13,9 @@ pub view ReportList(listed: ReportPage, today: time.Date, is_steward: Bool, on.t
   var shows_more = false
   live is_cut_short = listed.number == 1 and listed.total > first_few and not @shows_more
 
+  // This row stays when newer reports push it down, since it may have a dialog open.
+  var last_used: Text? = none
+
   fn turn_to(number: Int) {
     @shows_more = true
     on.turn(number)
@@ -22,8 +25,14 @@ pub view ReportList(listed: ReportPage, today: time.Date, is_steward: Bool, on.t
     <p class="empty">"Nobody has reported on this source yet."</p>
   }
   <ul class="list reports">
-    for i, report in listed.reports if i < first_few or not @is_cut_short {
-      <ReportRow report={report} today={today} is_steward={is_steward}/>
+    for i, report in listed.reports
+        if i < first_few or not @is_cut_short or report.id == @last_used {
+      <ReportRow
+        report={report}
+        today={today}
+        is_steward={is_steward}
+        on.focusin={@last_used = report.id}
+      />
     }
   </ul>
   if @is_cut_short {
@@ -46,11 +55,11 @@ pub view ReportList(listed: ReportPage, today: time.Date, is_steward: Bool, on.t
   }
 }
 
-view ReportRow(report: ShownReport, today: time.Date, is_steward: Bool) {
+view ReportRow(report: ShownReport, today: time.Date, is_steward: Bool, ...li) {
   live sighting = report.sighting
   live date = locale.date(@sighting.day)
 
-  <li class.set-aside={report.set_aside is not none}>
+  <li class.set-aside={report.set_aside is not none} ...>
     <div class="entry">
       <p class="latest">
         <FlowBadge flow={@sighting.flow}/>
