@@ -5,6 +5,7 @@ import ../share/evidence { history }
 import ../share/water { Flow, seen }
 import ./account { join_by_form, joined, signed_in }
 import ./main { play, play_without_page }
+import ./people { invited }
 import ./sources { add_spring, cells, listed, retire }
 import ./trail { describe_trail, ridge_trail, trail_steward }
 
@@ -230,6 +231,23 @@ test "a report that's set aside stays in sight, but doesn't count" with test_tab
 
     tab.click("Count the report of Feb 27, 2027 from bo again")
     expect tab.texts(css(".summary .badge")) == ["Flowing"]
+  })
+}
+
+test "a steward is stopped before they replace a reason that another has just given"
+    with test_tabs {
+  play(() => {
+    (oak, ann, (sam, _)) = (oak_spring(), joined("ann"), invited("sam", :steward))
+    _ = report(ann, oak, :flowing, "2027-03-01")
+    tabs = [signed_in("admin").open_tab("/sources/{oak}"), sam.open_tab("/sources/{oak}")]
+    for tab in tabs { tab.click("Set aside the report of Mar 1, 2027 from ann") }
+    for i, reason in ["The water is fouled.", "Wrong day."] {
+      tabs[i].type("Reason", reason)
+      wait(2s)
+      tabs[i].click("Set it aside")
+    }
+
+    expect reports_on(ann, oak)[0].set_aside == "The water is fouled."
   })
 }
 
