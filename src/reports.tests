@@ -251,6 +251,55 @@ test "a steward is stopped before they replace a reason that another has just gi
   })
 }
 
+type Decision = set_aside | count_again
+type Meanwhile = nothing | edited | judged_afresh | reversed
+
+test "a steward's decision takes effect just if the report is still as their screen showed it"
+    with test_tabs {
+  set_time_limit(120s)
+  play(() => {
+    (oak, ann, (sam, _)) = (oak_spring(), joined("ann"), invited("sam", :steward))
+    (id, as_made) = (report(ann, oak, :flowing, "2027-03-01"), seen(:flowing, "2027-03-01"))
+    (decision, meanwhile) = (each(Decision.all), each(Meanwhile.all))
+    if decision is :count_again { judge(sam, oak, "At first.") }
+    tab = signed_in("admin").open_tab("/sources/{oak}")
+
+    // The decision is still on its way when the report changes.
+    tab.set_network(:late_request(5s))
+    if decision is :set_aside {
+      tab.click("Set aside the report of Mar 1, 2027 from ann")
+      tab.type("Reason", "Mistaken.")
+      tab.click("Set it aside")
+    } else {
+      tab.click("Count the report of Mar 1, 2027 from ann again")
+    }
+
+    match meanwhile {
+      :nothing => {}
+      :edited => _ = ann.send(Server.reports.update(id, Edit.of(as_made, seen(:dry, "2027-03-01"))))
+      :judged_afresh => judge(sam, oak, "On second thought.")
+      :reversed => judge(sam, oak, if decision is :set_aside { some("At first.") } else { none })
+    }
+
+    before = reports_on(sam, oak)[0].set_aside
+    wait(1m)
+    decided: Text? = if decision is :set_aside { "Mistaken." } else { none }
+    expect reports_on(sam, oak)[0].set_aside == if meanwhile is :nothing { decided } else { before }
+  })
+}
+
+// Sets the source's latest report aside, or counts it again if there's no reason.
+fn judge(steward: TestClient, source_id: Str, reason: Reason?) {
+  shown = copy reports_on(steward, source_id)[0]
+  steward.send(
+    if reason is some(given) {
+      Server.reports.set_aside(shown.id, Seen.of(shown.sighting), given)
+    } else {
+      Server.reports.count_again(shown.id, Seen.of(shown.sighting))
+    }
+  )
+}
+
 test "a visitor who wants to report is asked to join, and then reports from the guide"
     with test_tabs {
   play(() => {
