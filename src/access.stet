@@ -254,10 +254,17 @@ spec fn State.has_report(
     and says(report, sighting)
 }
 
-// With no reason, the report counts again. `seen` is what it said when the steward read it.
-pub fn State.judge_report(edit self, tx: Tx, id: Str, seen: Seen<Sighting>, reason: Reason?) {
+// What a steward's decision on a report depends on.
+pub data Standing { sighting: Sighting, set_aside: Text? }
+
+// With no reason, the report counts again.
+pub fn State.judge_report(edit self, tx: Tx, id: Str, seen: Seen<Standing>, reason: Reason?) {
   if tx.role < Role.steward.rank() { fail calls.forbidden("Only a steward can do that.") }
-  seen.check_unchanged(@find_report(id).sighting())
+  seen.check_unchanged(Standing {
+    sighting: @find_report(id).sighting(),
+    set_aside: @set_aside.get(id),
+  })
+
   if reason is some(given) { @set_aside.put(id, given) } else { @set_aside.remove(id) }
 }
 

@@ -1,9 +1,9 @@
-import calls { Edit, Seen }
+import calls { Edit }
 import test_tabs { BrowserTab, css, open_tab }
 import server/scenarios { becomes_true, wait }
 import ./account { joined, signed_in }
 import ./main { play }
-import ./reports { report, report_weeks, reports_on }
+import ./reports { report, report_weeks, reports_on, standing }
 import ./sources { SourceDetails, add_spring, retire, spring }
 import ./trail { describe_trail, ridge_trail, trail_steward }
 
@@ -258,7 +258,7 @@ test "a hint is withdrawn as soon as it has lost its grounds" {
       :oak_was_once_dry => _ = report(bo, oak, :dry, "2027-01-17")
       :report_is_set_aside => {
         only_dry = copy (reports_on(bo, elk).first_where(it => it.sighting.flow is :dry) else never)
-        doubting = Server.reports.set_aside(only_dry.id, Seen.of(only_dry.sighting), "Mistaken.")
+        doubting = Server.reports.set_aside(only_dry.id, standing(only_dry.sighting), "Mistaken.")
         signed_in("admin").send(doubting)
       }
     }

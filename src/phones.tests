@@ -5,7 +5,7 @@ import server/scenarios { TestClient }
 import ./account { signed_in }
 import ./guide { add_oak_and_elk }
 import ./main { play }
-import ./reports { report, reports_on }
+import ./reports { report, reports_on, standing }
 import ./directions
 
 with scenarios, test_tabs
@@ -23,7 +23,7 @@ fn add_oak_with_directions() -> Text {
 fn add_stewards_work(steward: TestClient, oak: Str) {
   _ = report(steward, oak, :flowing, "2027-02-10")
   doubted = copy (reports_on(steward, oak).last() else never)
-  steward.send(Server.reports.set_aside(doubted.id, Seen.of(doubted.sighting), "Wrong spring."))
+  steward.send(Server.reports.set_aside(doubted.id, standing(doubted.sighting), "Wrong spring."))
 }
 
 fn card(tab: BrowserTab, title: Str) -> BoundingBox {

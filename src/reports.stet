@@ -5,7 +5,7 @@ import time
 import server/backend { Now, Staff, Tx, User }
 import ../share/markers { Distance, Unit }
 import ../share/water { Sighting }
-import ./state { Reason, ReportPage, ShownReport, State }
+import ./state { Reason, ReportPage, ShownReport, Standing, State }
 
 export mutation add(
   _: User,
@@ -39,13 +39,13 @@ export mutation set_aside(
   edit db: State,
   edit tx: Tx,
   id: Text,
-  seen: Seen<Sighting>,
+  seen: Seen<Standing>,
   reason: Reason,
 ) {
   db.judge_report(tx, id, seen, reason)
 }
 
-export mutation count_again(_: Staff, edit db: State, edit tx: Tx, id: Text, seen: Seen<Sighting>) {
+export mutation count_again(_: Staff, edit db: State, edit tx: Tx, id: Text, seen: Seen<Standing>) {
   db.judge_report(tx, id, seen, none)
 }
 

@@ -32,6 +32,11 @@ pub fn reports_on(reader: TestClient, source_id: Str) -> List<ShownReport> {
   reader.send(Server.reports.on_source(source_id)).reports
 }
 
+// What a steward's screen showed of a report.
+pub fn standing(sighting: Sighting, set_aside: Text? = none) -> Seen<Standing> {
+  Seen.of(Standing { sighting, set_aside })
+}
+
 fn oak_spring() -> Text { add_spring(trail_steward(), "Oak", 10.0) }
 
 test "only its author can change or delete a report, and not even an admin" {
@@ -123,7 +128,7 @@ test "an edit that races a steward is kept, and the steward is told if it came f
           return ann.post_call(Server.reports.update(id, Edit.of(first, second)))
         }
 
-        steward.post_call(Server.reports.set_aside(id, Seen.of(first), "It's dry."))
+        steward.post_call(Server.reports.set_aside(id, standing(first), "It's dry."))
       })
 
       saved = copy reports_on(ann, oak)[0]
@@ -198,14 +203,15 @@ test "a hiker can't set a report aside, or get their own counted again by editin
     (oak, ann, steward) = (oak_spring(), joined("ann"), signed_in("admin"))
     id = report(ann, oak, :flowing, "2027-03-01")
     (first, second) = (seen(:flowing, "2027-03-01"), seen(:flowing, "2027-02-28"))
-    expect joined("bo").send(Server.reports.set_aside(id, Seen.of(first), "No.")) fails e
+    expect joined("bo").send(Server.reports.set_aside(id, standing(first), "No.")) fails e
       and e.kind is :forbidden
-    steward.send(Server.reports.set_aside(id, Seen.of(first), "No."))
-    expect ann.send(Server.reports.count_again(id, Seen.of(first))) fails e and e.kind is :forbidden
+    steward.send(Server.reports.set_aside(id, standing(first), "No."))
+    expect ann.send(Server.reports.count_again(id, standing(first, set_aside: "No."))) fails e
+      and e.kind is :forbidden
 
     _ = ann.send(Server.reports.update(id, Edit.of(first, second)))
     expect reports_on(ann, oak)[0].set_aside == "No."
-    expect steward.send(Server.reports.count_again(id, Seen.of(first))) fails e
+    expect steward.send(Server.reports.count_again(id, standing(first, set_aside: "No."))) fails e
       and e.code == "changed_elsewhere"
     ann.send(Server.reports.delete(id, Seen.of(second)))
   })
@@ -291,13 +297,9 @@ test "a steward's decision takes effect just if the report is still as their scr
 // Sets the source's latest report aside, or counts it again if there's no reason.
 fn judge(steward: TestClient, source_id: Str, reason: Reason?) {
   shown = copy reports_on(steward, source_id)[0]
-  steward.send(
-    if reason is some(given) {
-      Server.reports.set_aside(shown.id, Seen.of(shown.sighting), given)
-    } else {
-      Server.reports.count_again(shown.id, Seen.of(shown.sighting))
-    }
-  )
+  as_shown = standing(shown.sighting, set_aside: shown.set_aside)
+  given = reason else return steward.send(Server.reports.count_again(shown.id, as_shown))
+  steward.send(Server.reports.set_aside(shown.id, as_shown, given))
 }
 
 test "a visitor who wants to report is asked to join, and then reports from the guide"
@@ -371,7 +373,7 @@ test "a hiker's own page lists just their reports, with the latest first" with t
     _ = report(ann, elk, :flowing, "2027-02-27", note: "Cold.")
     doubted = report(ann, oak, :dry, "2026-12-01")
     _ = report(joined("bo"), oak, :flowing, "2027-02-28")
-    steward.send(Server.reports.set_aside(doubted, Seen.of(seen(:dry, "2026-12-01")), "No."))
+    steward.send(Server.reports.set_aside(doubted, standing(seen(:dry, "2026-12-01")), "No."))
     tab.reload()
     expect cells(tab, 1) == ["Elk", "Oak"] and cells(tab, 2) == ["2.5", "10.0"]
     expect cells(tab, 3) == ["Feb 27, 2027", "Dec 1, 2026"]

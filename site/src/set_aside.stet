@@ -2,12 +2,13 @@
 import calls
 import widgets/dialog
 import ../../src/reports
-import ../../src/state { ShownReport }
+import ../../src/state { ShownReport, Standing }
 import ./layout { Field }
 
 // `what` tells this report from the others on the screen.
 pub view SetAsideButton(report: ShownReport, what: Text) {
-  live decision = calls.deciding_on(report.sighting)
+  live decision =
+    calls.deciding_on(Standing { sighting: report.sighting, set_aside: report.set_aside })
   var is_asking = false
 
   if report.set_aside is none {
