@@ -198,6 +198,22 @@ test "other hikers see who made a report only once it's old, and visitors never 
   })
 }
 
+test "other hikers can't tell that a recent report was sent just after one that has a name" {
+  play(() => {
+    (oak, ann, bo) = (oak_spring(), joined("ann"), joined("bo"))
+    elk = add_spring(signed_in("admin"), "Elk", 90.0)
+    wait(1h)
+    (older, recent) =
+      (report(ann, oak, :flowing, "2027-02-20"), report(ann, elk, :flowing, "2027-03-01"))
+    expect reports_on(bo, oak)[0].byline.name == "ann"
+
+    // An id begins with the time that it was made.
+    minute = older[..7]
+    expect recent.starts_with(minute)
+    expect not bo.post_call(Server.reports.on_source(elk)).contains(minute)
+  })
+}
+
 test "a hiker can't set a report aside, or get their own counted again by editing it" {
   play(() => {
     (oak, ann, steward) = (oak_spring(), joined("ann"), signed_in("admin"))
