@@ -1,6 +1,6 @@
 import calls { Edit, Seen }
 import server/access_test { Customer }
-import server/scenarios { Reply, TestClient, anonymous }
+import server/scenarios { Reply, TestClient, anonymous, wait }
 import server/two_worlds
 import ../share/water { seen }
 import ./account { joined, signed_in }
@@ -44,6 +44,29 @@ test "nobody but a steward can tell which hiker was just at a source" with scena
     )
     make_remaining_calls(cy)
   })
+}
+
+test "nobody but a steward can look up what time a hiker wrote something" with scenarios {
+  set_time_limit(5m)
+  two_worlds.run(play, worlds => {
+    (steward, ann, bo) = (trail_steward(), joined("ann"), joined("bo"))
+    oak = add_spring(steward, "Oak", 1.0)
+    _ = worlds.secretly_either(
+      owner: steward,
+      outsiders: [bo, anonymous()],
+      () => pass_by_after(1h, ann, oak),
+      () => pass_by_after(2h, ann, oak),
+    )
+    make_remaining_calls(bo)
+  })
+}
+
+// This takes three hours, whatever the delay.
+fn pass_by_after(delay: Duration, hiker: TestClient, source_id: Str) -> Reply {
+  wait(delay)
+  reply = pass_by(hiker, source_id)
+  wait(3h - delay)
+  reply
 }
 
 fn pass_by(hiker: TestClient, source_id: Str) -> Reply {
