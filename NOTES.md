@@ -28,7 +28,7 @@ Who may do what:
 - The dry distance is the longest walk in my stretch without a source that was recently seen flowing. A hint never shortens it.
 - A dry distance is only ever shown for the stretch that I asked for. While either end, typed or from a link, can't be read as a marker, no stretch is shown, on screen or in print. What I gave stays in its box, with what's wanted beside it.
 - On a phone, I can read every report and every direction, and reach every button. From 320 pixels up, on every screen and for everyone, no text or button covers another, and no ordinary word or number is split.
-- Nobody can follow me along the trail by my name. Other hikers see it on a report or on directions only once those are over 7 days old, and visitors never do. Stewards always see it.
+- Nobody can follow me along the trail by my name. Other hikers see it on a report or on directions only once those are over 7 days old, and visitors never do. Stewards always see it. Nor can anyone else look up what time I wrote something.
 
 ## Other rules
 - A week runs from Monday to Sunday, and a past week is one that has ended.

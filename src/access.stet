@@ -35,6 +35,12 @@ fn State.byline(self, viewer: Viewer, author_id: Str, day: time.Date) -> Byline 
   Byline { name: if may_know { @names.get(author_id) } else { none }, is_mine }
 }
 
+// An id says when its row was made, which would tie a hiker's recent reports to any older one that
+// they sent at the same time. So it's only for those who can act on the row.
+fn Viewer.id_to_show(self, id: Str, author_id: Str) -> Text? {
+  if @is_steward or @id == author_id { id } else { none }
+}
+
 // Gives just the ids, from the highest rank. Of two that rank the same, the later comes first.
 fn from_latest<Rank: Ordered + Copy>(ranked: [(Rank, Text)]) -> List<Text> {
   claim every id in result {
@@ -47,7 +53,7 @@ fn from_latest<Rank: Ordered + Copy>(ranked: [(Rank, Text)]) -> List<Text> {
 // ## Reports
 
 pub data ShownReport {
-  key id: Text,
+  id: Text?,  // Only its author and stewards get this.
   source_id: Text,
   sighting: Sighting,
   byline: Byline,
@@ -62,7 +68,7 @@ fn State.shown_report(self, viewer: Viewer, id: Str) -> ShownReport {
   report = @listed_report(id)
   byline = @byline(viewer, report.author_id, report.day)
   ShownReport {
-    id,
+    id: viewer.id_to_show(id, report.author_id),
     source_id: report.source_id,
     sighting: report.sighting(),
     byline,

@@ -48,8 +48,14 @@ test "nobody but a steward can tell which hiker was just at a source" with scena
 
 test "nobody but a steward can look up what time a hiker wrote something" with scenarios {
   set_time_limit(5m)
-  two_worlds.run(play, worlds => {
-    (steward, ann, bo) = (trail_steward(), joined("ann"), joined("bo"))
+
+  // These only say whether an id exists, to someone who already has it, and so has its time.
+  by_id = [
+    "POST /_calls/reports/update", "POST /_calls/reports/delete",
+    "POST /_calls/directions/update", "POST /_calls/directions/delete",
+  ]
+  two_worlds.run(play, except: by_id, worlds => {
+    (steward, ann, bo) = (trail_steward(), joined("ann"), invited("bo").0)
     oak = add_spring(steward, "Oak", 1.0)
     _ = worlds.secretly_either(
       owner: steward,

@@ -1,13 +1,8 @@
 // Who may see and change directions. Their table is private for the same reason as the reports'.
 part of state
 
-pub data ShownDirections {
-  key id: Text,
-  text: DirectionsText,
-  day: time.Date,
-  byline: Byline,
-  may_delete: Bool,
-}
+// Only their author and stewards get the id, and may delete them.
+pub data ShownDirections { id: Text?, text: DirectionsText, day: time.Date, byline: Byline }
 
 fn State.directions_ids(self, source_id: Str) -> List<Text> {
   claim every id: Text {
@@ -50,13 +45,8 @@ pub fn State.directions_to(self, viewer: Viewer, source_id: Str) -> List<ShownDi
 
 fn State.shown_directions(self, viewer: Viewer, id: Str) -> ShownDirections {
   Directions { author_id, text, day, .. } = @listed_directions(id)
-  ShownDirections {
-    id,
-    text,
-    day,
-    byline: @byline(viewer, author_id, day),
-    may_delete: viewer.id == author_id or viewer.is_steward,
-  }
+  byline = @byline(viewer, author_id, day)
+  ShownDirections { id: viewer.id_to_show(id, author_id), text, day, byline }
 }
 
 pub fn State.add_directions(edit self, edit tx: Tx, source_id: Str, text: DirectionsText) -> Text {

@@ -71,13 +71,14 @@ test "directions are listed from the last that was saved, through 100 made-up ch
       expect listed.map(it => Text(it.text)) == newest_first
 
       if listed.first_where(it => it.byline.is_mine) is some(own) {
+        id = own.id else never
         newest_first.retain(it => it != own.text)
         if rng.below(4) == 0 {
-          writer.send(Server.directions.delete(own.id, Seen.of(own.text)))
+          writer.send(Server.directions.delete(id, Seen.of(own.text)))
           continue
         }
 
-        _ = writer.send(Server.directions.update(own.id, Edit.of(own.text, text)))
+        _ = writer.send(Server.directions.update(id, Edit.of(own.text, text)))
       } else {
         _ = writer.send(Server.directions.add(oak, text))
       }
@@ -112,7 +113,7 @@ test "a steward can delete someone's directions, but nobody else can rewrite the
     oak = add_spring(steward, "Oak", 10.0)
     id = ann.send(Server.directions.add(oak, "North."))
     readers = [copy ann, copy steward, copy bo, anonymous()]
-    expect readers.map(it => it.send(Server.directions.to_source(oak))[0].may_delete)
+    expect readers.map(it => it.send(Server.directions.to_source(oak))[0].id is not none)
       == [true, true, false, false]
 
     for other in [copy bo, copy steward] {

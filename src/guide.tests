@@ -257,9 +257,11 @@ test "a hint is withdrawn as soon as it has lost its grounds" {
       :elk_is_retired => retire(signed_in("admin"), elk)
       :oak_was_once_dry => _ = report(bo, oak, :dry, "2027-01-17")
       :report_is_set_aside => {
-        only_dry = copy (reports_on(bo, elk).first_where(it => it.sighting.flow is :dry) else never)
-        doubting = Server.reports.set_aside(only_dry.id, standing(only_dry.sighting), "Mistaken.")
-        signed_in("admin").send(doubting)
+        steward = signed_in("admin")
+        only_dry =
+          copy (reports_on(steward, elk).first_where(it => it.sighting.flow is :dry) else never)
+        id = only_dry.id else never
+        steward.send(Server.reports.set_aside(id, standing(only_dry.sighting), "Mistaken."))
       }
     }
 

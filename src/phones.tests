@@ -23,7 +23,9 @@ fn add_oak_with_directions() -> Text {
 fn add_stewards_work(steward: TestClient, oak: Str) {
   _ = report(steward, oak, :flowing, "2027-02-10")
   doubted = copy (reports_on(steward, oak).last() else never)
-  steward.send(Server.reports.set_aside(doubted.id, standing(doubted.sighting), "Wrong spring."))
+  steward.send(
+    Server.reports.set_aside(doubted.id else never, standing(doubted.sighting), "Wrong spring.")
+  )
 }
 
 fn card(tab: BrowserTab, title: Str) -> BoundingBox {

@@ -80,7 +80,7 @@ export query mine(user: User, now: Now, db: State) -> OwnReports {
 fn with_source(db: State, report: ShownReport) -> OwnReport {
   source = db.sources.get(report.source_id) else panic("a source is never deleted")
   OwnReport {
-    id: report.id,
+    id: report.id else panic("a report's author is given its id"),
     source_id: report.source_id,
     source_name: source.name,
     marker: source.marker,

@@ -313,9 +313,9 @@ test "a steward's decision takes effect just if the report is still as their scr
 // Sets the source's latest report aside, or counts it again if there's no reason.
 fn judge(steward: TestClient, source_id: Str, reason: Reason?) {
   shown = copy reports_on(steward, source_id)[0]
-  as_shown = standing(shown.sighting, set_aside: shown.set_aside)
-  given = reason else return steward.send(Server.reports.count_again(shown.id, as_shown))
-  steward.send(Server.reports.set_aside(shown.id, as_shown, given))
+  (id, as_shown) = (shown.id else never, standing(shown.sighting, set_aside: shown.set_aside))
+  given = reason else return steward.send(Server.reports.count_again(id, as_shown))
+  steward.send(Server.reports.set_aside(id, as_shown, given))
 }
 
 test "a visitor who wants to report is asked to join, and then reports from the guide"

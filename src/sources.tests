@@ -102,7 +102,7 @@ test "a steward needn't be an admin to look after sources and reports" with scen
     _ = report(joined("ann"), oak, :dry, "2027-03-01")
     shown = copy reports_on(sam, oak)[0]
     expect shown.byline.name == "ann" and sam.send(Server.account.me())?.is_steward == true
-    sam.send(Server.reports.set_aside(shown.id, standing(shown.sighting), "Mistaken."))
+    sam.send(Server.reports.set_aside(shown.id else never, standing(shown.sighting), "Mistaken."))
     retire(sam, oak)
     expect listed(sam, oak).is_retired and reports_on(sam, oak)[0].set_aside == "Mistaken."
   })

@@ -4,7 +4,7 @@ import editing { Draft }
 import locale
 import widgets/dialog
 import ../../src/directions
-import ../../src/state { ShownDirections }
+import ../../src/state { DirectionsText, ShownDirections }
 import ./layout { ask_to_sign_in }
 import ./report_list { author }
 
@@ -18,7 +18,7 @@ pub view DirectionsList(
 
   if written.is_empty() { <p class="muted">"Nobody has said how to find it yet."</p> }
   <ul class="list directions">
-    for shown in written { <DirectionsRow shown={shown}/> }
+    for i, shown in written key (shown.id else "{i}") { <DirectionsRow shown={shown}/> }
   </ul>
   if @is_adding {
     <NewDirections source_id={source_id} on.close={@is_adding = false}/>
@@ -36,8 +36,8 @@ view DirectionsRow(shown: ShownDirections) {
   var is_editing = false
 
   <li>
-    if @is_editing {
-      <DirectionsEditor shown={shown} on.close={@is_editing = false}/>
+    if @is_editing and shown.id is some(id) {
+      <DirectionsEditor id={id} saved={shown.text} on.close={@is_editing = false}/>
     } else {
       <div class="entry">
         <p class="note">{shown.text}</p>
@@ -48,7 +48,7 @@ view DirectionsRow(shown: ShownDirections) {
           "Edit"
         </button>
       }
-      if shown.may_delete {
+      if shown.id is some(id) {
         <button
           class="ghost small"
           aria-label="Delete directions from {author(shown.byline)}"
@@ -58,7 +58,7 @@ view DirectionsRow(shown: ShownDirections) {
               accept: "Delete them",
               is_destructive: true,
             ) {
-              await Server.directions.delete(shown.id, @decision.seen)
+              await Server.directions.delete(id, @decision.seen)
             }
           }
         >
@@ -90,14 +90,14 @@ view NewDirections(source_id: Text, on.close) {
   </form>
 }
 
-view DirectionsEditor(shown: ShownDirections, on.close) {
-  var draft = Draft.of(shown.text)
+view DirectionsEditor(id: Text, saved: DirectionsText, on.close) {
+  var draft = Draft.of(saved)
 
   <form
     edits={edit @draft}
-    key={shown.id}
+    key={id}
     on.submit={
-      await Server.directions.update(shown.id, form)
+      await Server.directions.update(id, form)
       on.close()
     }
   >

@@ -25,8 +25,9 @@ pub view ReportList(listed: ReportPage, today: time.Date, is_steward: Bool, on.t
     <p class="empty">"Nobody has reported on this source yet."</p>
   }
   <ul class="list reports">
-    for i, report in listed.reports
-        if i < first_few or not @is_cut_short or report.id == @last_used {
+    for i, report in listed.reports key (report.id else "{i}") {
+      is_in_use = report.id is not none and report.id == @last_used
+      if @is_cut_short and i >= first_few and not is_in_use { continue }
       <ReportRow
         report={report}
         today={today}
@@ -70,16 +71,15 @@ view ReportRow(report: ShownReport, today: time.Date, is_steward: Bool, ...li) {
         <p class="note warning">"Set aside by a steward: {reason}"</p>
       }
     </div>
-    if report.byline.is_mine {
-      <OwnReportButtons
-        id={report.id}
-        sighting={@sighting}
-        what="your report of {@date}"
-        today={today}
-      />
+    if report.byline.is_mine and report.id is some(id) {
+      <OwnReportButtons id={id} sighting={@sighting} what="your report of {@date}" today={today}/>
     }
-    if is_steward {
-      <SetAsideButton report={report} what="the report of {@date} from {author(report.byline)}"/>
+    if is_steward and report.id is some(id) {
+      <SetAsideButton
+        id={id}
+        report={report}
+        what="the report of {@date} from {author(report.byline)}"
+      />
     }
   </li>
 }

@@ -6,7 +6,7 @@ import ../../src/state { ShownReport, Standing }
 import ./layout { Field }
 
 // `what` tells this report from the others on the screen.
-pub view SetAsideButton(report: ShownReport, what: Text) {
+pub view SetAsideButton(id: Text, report: ShownReport, what: Text) {
   live decision =
     calls.deciding_on(Standing { sighting: report.sighting, set_aside: report.set_aside })
   var is_asking = false
@@ -19,7 +19,7 @@ pub view SetAsideButton(report: ShownReport, what: Text) {
     <button
       class="ghost small"
       aria-label="Count {what} again"
-      on.click={await Server.reports.count_again(report.id, @decision.seen)}
+      on.click={await Server.reports.count_again(id, @decision.seen)}
     >
       "Count it again"
     </button>
@@ -30,7 +30,7 @@ pub view SetAsideButton(report: ShownReport, what: Text) {
       <p>"It stays on this page with your reason, but the guide and its hints ignore it."</p>
       <form
         on.submit={
-          await Server.reports.set_aside(report.id, @decision.seen, form)
+          await Server.reports.set_aside(id, @decision.seen, form)
           @is_asking = false
         }
       >
