@@ -50,6 +50,19 @@ test "a source's page says why each neighbor can or can't give it a hint" with t
   })
 }
 
+test "a neighbor that was dry for part of a week isn't said never to have been dry" with test_tabs {
+  play(() => {
+    steward = trail_steward()
+    (oak, elk) = (add_spring(steward, "Oak", 1.0), add_spring(steward, "Elk", 2.0))
+    (ours, theirs) = each(("FFFF", "FFFM"), ("FFFM", "FFFD"))
+    report_weeks(steward, oak, ours)
+    report_weeks(steward, elk, theirs)
+    expect open_tab("/sources/{oak}")
+      .texts(css(".comparison .reason"))[0]
+      .ends_with("but there's no past week when Elk was only seen dry and Oak only flowing.")
+  })
+}
+
 test "only six are compared, and the one that gives the hint is always among them" {
   play(() => {
     ((oak, _), steward, bo) = (add_oak_and_elk(), signed_in("admin"), joined("bo"))
