@@ -25,7 +25,7 @@ test "a source's page says why each neighbor can or can't give it a hint" with t
       == ["47.5 mi away", "1.0 mi away", "2.0 mi away", "3.0 mi away"]
     expect tab.texts(css(".comparison .reason")) == [
       "Oak flowed in all 4 weeks when Elk did, and in 1 week when Elk was dry.",
-      "They flowed together in 5 weeks, but River has never been seen dry while Oak flowed.",
+      "They flowed together in 5 weeks, but there's no past week when River was only seen dry and Oak only flowing.",
       "They flowed together in 2 weeks, and a hint needs 3.",
       "Oak was seen dry in 1 week when Lake flowed, so Lake says nothing about it.",
     ]

@@ -58,7 +58,7 @@ fn reason(this: Str, other: Str, found: Evidence) -> Text {
     :too_few_weeks =>
       "They flowed together in {together}, and a hint needs {evidence.weeks_needed}."
     :never_dry_first =>
-      "They flowed together in {together}, but {other} has never been seen dry while {this} flowed."
+      "They flowed together in {together}, but there's no past week when {other} was only seen dry and {this} only flowing."
   }
 }
 
