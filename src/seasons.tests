@@ -46,6 +46,15 @@ test "the chart puts each week in its place, and can be ordered by which dried f
   })
 }
 
+test "the chart says which year it shows, even if that has no reports" with test_tabs {
+  play(() => {
+    _ = report(joined("ann"), add_spring(trail_steward(), "Oak", 5.0), :dry, "2025-06-01")
+    tab = open_tab("/seasons?year=2026")
+    expect tab.value("Period") == "2026"
+    expect tab.texts(css("option")) == ["Past 52 weeks", "2026", "2025"]
+  })
+}
+
 test "a year has 52 weeks or 53, and a guide with no sources has no rows" {
   play(() => {
     (short, long) =
