@@ -12,7 +12,7 @@ pub data SeasonWeek { key monday: time.Date, flow: WeekFlow }
 // `weeks` has just those with a report, from the earliest.
 pub data SeasonRow { key source_id: Text, name: Text, marker: Distance, weeks: List<SeasonWeek> }
 
-// `years` lists those that have a report, from the latest.
+// `years` lists this one and those that have a report, from the latest.
 pub data Season { mondays: List<time.Date>, rows: List<SeasonRow>, years: List<Int>, unit: Unit }
 
 pub type Year = Int where 1900 <= it <= 9000
@@ -24,7 +24,7 @@ export query chart(now: Now, db: State, year: Year?) -> Season by anyone {
   Season {
     mondays,
     rows: everyone.map(source => row_for(source, mondays)),
-    years: years_reported(everyone),
+    years: years_to_offer(everyone, year),
     unit: db.trail?.unit else :miles,
   }
 }
@@ -47,8 +47,9 @@ fn row_for(source: Watched, mondays: [time.Date]) -> SeasonRow {
   SeasonRow { source_id: source.stop.id, name: source.stop.name, marker: source.stop.marker, weeks }
 }
 
-fn years_reported(everyone: [Watched]) -> List<Int> {
+fn years_to_offer(everyone: [Watched], shown: Year?) -> List<Int> {
   var years = Set<Int>()
+  if shown is some(year) { years.add(year) }
   for source in everyone {
     for monday, _ in source.weeks { years.add(monday.iso_week().0) }
   }
