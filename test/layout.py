@@ -32,7 +32,10 @@ def report(hiker, source_id, weeks_ago, flow="flowing", note=""):
 
 
 def fill(steward, hiker):
-    """Returns the address of a source that has a hint, directions, and reports by both of them."""
+    """Returns the addresses of two sources.
+
+    The first has a hint, directions, and reports by both of them. The second has pages of reports.
+    """
     trail = {"name": "Transcontinental Trail", "length": 99_999, "unit": "miles", "zone": "UTC"}
     steward.call("trail/describe", change={"was": None, "now": trail})
     steward.call("sources/add_pasted", text=SOURCES)
@@ -45,10 +48,12 @@ def fill(steward, hiker):
         report(hiker, hinted, weeks_ago, note="Approximately 0.5 liters." * (weeks_ago % 2))
         report(hiker, flowing[2], weeks_ago)
     report(steward, hinted, 2, note=PHOTO)
+    for weeks_ago in range(1, 102):
+        report(steward, flowing[0], weeks_ago)
     hiker.call("directions/add", source_id=hinted, text="Follow the cairns 200 yards downhill.")
     long_email = "bo.hetherington@trailconservancy.example.org"
     steward.call("people/invite", name="Bo", email=long_email, role="hiker")
-    return f"/sources/{hinted}"
+    return f"/sources/{hinted}", f"/sources/{flowing[0]}"
 
 
 def press(tab, label):
@@ -82,12 +87,14 @@ def set_aside(tab, steward, source):
     tab.wait_for("document.querySelector('.set-aside')")
 
 
-def scenes(source):
+def scenes(source, crowded):
     """Each is who looks, an address, the buttons that they press, and what then has to be there."""
     for who in ["visitor", "hiker", "steward"]:
         yield who, "/", [], ".hint"
         yield who, source, [], ".hint"
         yield who, "/seasons", [], ".cell"
+    yield "visitor", crowded, [], ".reports + button"
+    yield "visitor", f"{crowded}?reports_page=2", [], ".reports + .row"
     yield "visitor", "/?from=80.25&to=abc", [], ".field-error"
     yield "visitor", "/?from=27300&to=99999", [], ".arch"
     yield "visitor", "/?from=27299&to=0", [], ".arch"
@@ -136,9 +143,9 @@ def main():
     with log, server(log) as steward, chromium.open_tab(program) as tab:
         hiker = join("Maximiliana Featherstonehaugh", "maximiliana@example.com", log)
         people = {"visitor": Client(), "hiker": hiker, "steward": steward}
-        source = fill(steward, hiker)
+        source, crowded = fill(steward, hiker)
         set_aside(tab, steward, source)
-        for who, address, buttons, awaited in scenes(source):
+        for who, address, buttons, awaited in scenes(source, crowded):
             visit(tab, people[who], address)
             for label in buttons:
                 press(tab, label)
