@@ -1,8 +1,12 @@
 # Notes
 
 ## Open questions
-- **Should a change of time zone be refused if it leaves a report dated tomorrow?** Moving the trail's zone west can put its date back, which breaks "No report is dated after today" until the date catches up. For now it's allowed, so that a steward can always correct a wrong zone. Such a report counts as recent, and its author stays hidden.
-- **Should an edit be able to tell who was just at a source?** If I edit old directions, or move an old report to a recent day, my name is hidden again. But a hiker who saw it there before can tell that the entry is mine, and so that I may just have passed. For now that's allowed, and adding a new report gives nothing away.
+- **Should there be a limit on how much one account can write, and a way to set all of it aside?** Anyone can join and send 28,000 reports on each source, at about 6,000 a second. About 45 such accounts take that source's page down, and 75 the whole guide, in under four minutes, until a steward retires the source. Long notes could fill a small server's memory sooner. Even one account can mark every source as flowing, and disabling it leaves its reports counting until each is set aside. For now there's no limit. A daily one would slow this down, and joining by invitation (share/joining.stet) would keep strangers out.
+- **Should a page that has no signal go on aging its reports?** Ten days after its last signal, it still says "Flowing today" and counts that as water, under its "water as of" date and a notice that it's out of date. A report that's begun then is dated that old day, and can't be given a later one until the signal is back. For now the page goes by the server's date alone. The alternative is to trust the phone's clock.
+- **Should a change of time zone be refused if it leaves a report dated tomorrow?** Moving the trail's zone west can put its date back, which breaks "No report is dated after today" until the date catches up. Such a report counts as recent, and its author stays hidden. If it says flowing, it hides a dry report that's made after it that day, and so shortens the dry distance. For now it's allowed, so that a steward can always correct a wrong zone, and since waiting would leave the report with the same wrong day. The alternative is to list such reports for the steward to set aside.
+- **Should an edit, or a batch of reports, be able to tell who was just at a source?** If I edit old directions, or move an old report to a recent day, my name is hidden again. But a hiker who saw it there before can tell that the entry is mine, and so that I may just have passed. And if I enter my last ten days at once, my name is on the oldest straight away, so a hiker who is watching sees the rest arrive with them. For now both are allowed. The alternative is to show other hikers no names.
+- **Should two hikers be able to have the same name?** A stranger can join as "ann", and even a steward then can't tell their reports from Ann's, or which account to disable. For now they can, since trail names repeat. The alternative is to refuse a name that's taken, or to show stewards an email address on each report.
+- **Should a hiker be able to get round a steward's decision?** I can delete a report that's been set aside, and send the same one again, which then counts. For now that's allowed, since it's also how I'd replace a mistaken one. The alternative is to keep that source and day set aside for me.
 
 ## Rules that always hold
 Who may do what:
@@ -16,7 +20,7 @@ Who may do what:
 | Invite and disable hikers, and see email addresses | | | yes | yes |
 | Make someone a steward or an admin | | | | yes |
 
-- Nobody can change or delete my report, or make one in my name. That includes stewards.
+- Nobody can change or delete my report, or make one as my account. That includes stewards.
 - A steward can set a report aside, with a reason that everyone sees, and it then stops counting.
 - Nobody can rewrite my directions.
 - No report is dated after today, as the calendar has it on the trail.
@@ -47,6 +51,6 @@ Who may do what:
 - A source is never deleted, since its reports would go with it. A retired one is left out of the guide, gives no hints and takes no new reports or directions, until it's brought back.
 - A source lies between the start of the trail and its end. Changing the trail's unit relabels its markers, and doesn't convert them.
 - A pasted list of sources is added whole or not at all. A line with the same marker and name as a listed source is skipped. Its markers have a decimal point and no commas, so "1.200", "1,200" and "8,3" are refused. In a typed description, a comma between digits stays in its number.
-- A report that's set aside stays that way if its author edits it.
+- A report that's set aside stays that way if its author edits it. A steward's decision is stopped if the report, or another steward's decision on it, has changed since it was shown.
 - A disabled hiker's reports still count, until a steward sets them aside.
 - On the Seasons chart, a week belongs to the year that most of its days are in, and "First dry" is the Monday of the period's first week with a dry report.

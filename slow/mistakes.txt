@@ -272,3 +272,27 @@ test site/src/report_form.stet A new report starts out as flowing
 test src/account.stet A steward who isn't an admin gets none of a steward's buttons
 - is_steward: known.role >= Role.steward.rank()
 + is_steward: known.role >= Role.admin.rank()
+
+test src/pasted_sources.stet A pasted "1.200" is taken for 1.2
+- read_marker(cells[0])
++ read_marker("{Distance.read(cells[0]) else -1.0}")
+
+test src/access_directions.stet Edited directions keep their place in the list
+- revision: tx.new_id()
++ revision: min(tx.new_id(), saved.revision)
+
+test src/access.stet Every hiker is sent the time of each report
+- if @is_steward or @id == author_id {
++ if @is_steward or @id == author_id or @id is not none {
+
+test src/access.stet Each page of reports leaves out its last
+- min(number * page_size, ids.size)
++ min(number * page_size - 1, ids.size)
+
+test src/access.stet A day's first report is taken for its latest
+- .filter(id => not @set_aside.has(id))
++ .filter(id => not @set_aside.has(id)).reversed()
+
+test src/access_directions.stet The guide doesn't say that a source has more directions
+- total: ids.size
++ total: shown.size
