@@ -142,8 +142,8 @@ test site/src/report_list.stet A report that's set aside looks like any other
 + class.set-aside={report.set_aside is none}
 
 test site/src/report_list.stet A hiker is offered the steward's button
-- if is_steward {
-+ if is_steward or report.byline.is_mine {
+- if is_steward and report.id
++ if (is_steward or report.byline.is_mine) and report.id
 
 test site/src/comparison_list.stet Any neighbor that isn't ruled out is said to dry up sooner
 - verdict() is :dries_sooner {
@@ -186,8 +186,8 @@ test src/access.stet An author is named by the date in UTC
 + is_steward, today: time.date(now) }
 
 test src/access_directions.stet Nobody else is ever shown who wrote directions
-- byline: @byline(viewer, author_id, day),
-+ byline: @byline(viewer, author_id, viewer.today),
+- byline = @byline(viewer, author_id, day)
++ byline = @byline(viewer, author_id, viewer.today)
 
 test src/sources.stet Pasting a list again adds its retired sources afresh
 - Set.of(db.sources.all().values().map(

@@ -44,6 +44,15 @@ test "a visitor sees the sources in walking order, each with its latest report" 
   })
 }
 
+test "of two reports from one day that agree, the guide shows the note that was sent last" {
+  play(() => {
+    oak = add_spring(trail_steward(), "Oak", 10.0)
+    _ = report(joined("ann"), oak, :flowing, "2027-03-01", note: "Strong.")
+    _ = report(joined("bo"), oak, :flowing, "2027-03-01", note: "A drip by evening.")
+    expect open_tab("/").texts(css(".stop .note")) == ["A drip by evening."]
+  })
+}
+
 test "the guide gives the steward's description, and the year of a report from another" {
   play(() => {
     details = SourceDetails { ..spring("Oak", 10.0), description: "Under the bridge." }

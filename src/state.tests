@@ -135,3 +135,10 @@ test "only a steward sets a report aside, or counts it again" {
     db.set_aside.remove("anns")
   })
 }
+
+test "directions that were saved with no revision go by their day, behind any that have one" {
+  var db = sample_state()
+  db.directions.put("bos", Directions { ..directions_by("bo"), day: day("2027-02-01") })
+  db.directions.put("abes", Directions { ..directions_by("abe"), revision: "0" })
+  expect db.newest_directions("oak") == ["abes", "anns", "bos"]
+}

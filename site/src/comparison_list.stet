@@ -57,8 +57,7 @@ fn reason(this: Str, other: Str, found: Evidence) -> Text {
     :contradicted => "{this} was seen dry in {count_weeks(found.against)} when {other} flowed, so {other} says nothing about it."
     :too_few_weeks =>
       "They flowed together in {together}, and a hint needs {evidence.weeks_needed}."
-    :never_dry_first =>
-      "They flowed together in {together}, but there's no past week when {other} was only seen dry and {this} only flowing."
+    :never_dry_first => "They flowed together in {together}, but there's no past week when {other} was only seen dry and {this} only flowing."
   }
 }
 
