@@ -1,0 +1,122 @@
+// A page that's left open with no signal. A scene's phone keeps the scene's time, so these give it
+// a wrong clock by moving the server's.
+import test_tabs { BrowserTab, css, open_tab }
+import server/scenarios { anonymous, move_clock, wait }
+import ../share/water { seen }
+import ./account { joined, signed_in }
+import ./main { play }
+import ./reports { report, report_weeks, reports_on }
+import ./sources { add_spring }
+import ./trail { trail_steward }
+
+with scenarios, test_tabs
+
+// Elk was flowing today, and Oak a week ago. Pine has a hint from Oak. This returns the ids of Oak
+// and Pine.
+fn add_three_springs() -> (Text, Text) {
+  (steward, ann) = (trail_steward(), joined("ann"))
+  _ = report(ann, add_spring(steward, "Elk", 30.0), :flowing, "2027-03-01")
+  (oak, pine) = (add_spring(steward, "Oak", 60.0), add_spring(steward, "Pine", 80.0))
+  report_weeks(ann, oak, "FFFDF.")
+  _ = report(ann, oak, :flowing, "2027-02-22")
+  report_weeks(ann, pine, "FFFF..")
+  (oak, pine)
+}
+
+// The phone is put away, and has a few seconds to find that it has no signal when it's taken out.
+fn walk_on(tab: BrowserTab, days: Int) {
+  tab.hide()
+  tab.set_network(:offline)
+  wait(days * 24h)
+  tab.show()
+  wait(5s)
+}
+
+fn dry_distance(tab: BrowserTab) -> Text { copy tab.texts(css(".figure"))[0] }
+
+fn is_as_of(tab: BrowserTab, date: Str) -> Bool {
+  tab.has_text(css("hgroup p"), "water as of {date}, 2027")
+}
+
+test "with no signal, an open guide stops counting each report as it turns old" {
+  play(() => {
+    _ = add_three_springs()
+    wait(14h + 58m)
+    tab = signed_in("ann").open_tab("/")
+    tab.set_network(:offline)
+    wait(1m)
+    expect dry_distance(tab) == "40.0 mi"
+
+    // Midnight passes, and nobody touches the page.
+    wait(70s)
+    expect tab.texts(css(".stop .latest"))[..2]
+      == ["Flowing yesterday · Mar 1", "Was flowing 8 days ago · Feb 22"]
+    expect tab.texts(css(".figure")) == ["70.0 mi", "1", "0", "2"] and is_as_of(tab, "Mar 1")
+    expect tab.is_visible("From Elk (mile 30.0) to mile 100.0")
+
+    walk_on(tab, 6)
+    expect dry_distance(tab) == "70.0 mi" and is_as_of(tab, "Mar 1")
+    walk_on(tab, 1)
+    expect dry_distance(tab) == "100.0 mi" and is_as_of(tab, "Mar 1")
+  })
+}
+
+test "a report that's begun with no signal is for that day, and is sent once the signal is back" {
+  set_time_limit(120s)
+  play(() => {
+    (oak, _) = add_three_springs()
+    (screen, button) = each(("/", "Report on Oak"), ("/sources/{oak}", "Add a report"))
+    tab = signed_in("ann").open_tab(screen)
+    wait(1m)
+    walk_on(tab, 8)
+    tab.click(button)
+    expect tab.value("Day you were there") == "2027-03-09"
+    expect tab.attribute("Day you were there", "max") == "2027-03-09"
+    tab.click(css("[value=dry]"))
+
+    tab.set_network(:ok)
+    wait(each(0s, 1m))
+    tab.click("Send report")
+    expect reports_on(anonymous(), oak)[0].sighting == seen(:dry, "2027-03-09")
+  })
+}
+
+test "with no signal, a hint goes when the report that it rests on turns old" {
+  play(() => {
+    (_, pine) = add_three_springs()
+    tab = open_tab(each("/", "/sources/{pine}"))
+    expect tab.texts(css(".hint a")) == ["Oak"]
+    walk_on(tab, 1)
+    expect tab.count(css(".hint, .dot.is-hinted")) == 0 and not tab.screen().contains("with a hint")
+  })
+}
+
+test "with a signal, a phone's clock that's ahead changes nothing" {
+  play(() => {
+    _ = add_three_springs()
+
+    // To keep the server on March 1, this lets the phone's clock run on to March 9.
+    wait(8 * 24h)
+    move_clock(-8 * 24h)
+    tab = open_tab("/")
+    for _ in 0..30 {
+      expect dry_distance(tab) == "40.0 mi" and is_as_of(tab, "Mar 1")
+      wait(1s)
+    }
+  })
+}
+
+test "with no signal, a phone's clock that's behind changes nothing" {
+  play(() => {
+    // The server is on March 10, which is nine days ahead of the phone.
+    move_clock(9 * 24h)
+    steward = trail_steward()
+    _ = report(steward, add_spring(steward, "Elk", 30.0), :flowing, "2027-03-10")
+    _ = report(steward, add_spring(steward, "Oak", 60.0), :flowing, "2027-03-03")
+    _ = report(steward, add_spring(steward, "Ash", 90.0), :flowing, "2027-03-02")
+    tab = open_tab("/")
+    walk_on(tab, 1)
+    expect tab.texts(css(".figure")) == ["40.0 mi", "2", "0", "1"] and is_as_of(tab, "Mar 10")
+    expect tab.texts(css(".stop .age"))[0] == "today · Mar 10"
+  })
+}
