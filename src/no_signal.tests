@@ -1,13 +1,14 @@
 // A page that's left open with no signal. A scene's phone keeps the scene's time, so these give it
 // a wrong clock by moving the server's.
 import test_tabs { BrowserTab, css, open_tab }
-import server/scenarios { anonymous, move_clock, wait }
+import server/scenarios { anonymous, kill, move_clock, wait }
+import ../share/markers { Marker }
 import ../share/water { seen }
 import ./account { joined, signed_in }
 import ./main { play }
 import ./reports { report, report_weeks, reports_on }
 import ./sources { add_spring }
-import ./trail { trail_steward }
+import ./trail { TrailDetails, describe_trail, ridge_trail, trail_steward }
 
 with scenarios, test_tabs
 
@@ -118,5 +119,81 @@ test "with no signal, a phone's clock that's behind changes nothing" {
     walk_on(tab, 1)
     expect tab.texts(css(".figure")) == ["40.0 mi", "2", "0", "1"] and is_as_of(tab, "Mar 10")
     expect tab.texts(css(".stop .age"))[0] == "today · Mar 10"
+  })
+}
+
+type Outage = no_network | notice_is_dismissed | save_is_waiting
+
+test "reports turn old however the server is lost" {
+  set_time_limit(120s)
+  play(() => {
+    _ = add_three_springs()
+    wait(14h + 58m)
+    tab = signed_in("ann").open_tab("/")
+    match each(Outage.all) {
+      :no_network => tab.set_network(:offline)
+      :notice_is_dismissed => {
+        kill()
+        wait(10s)
+        tab.click("Dismiss")
+      }
+      :save_is_waiting => {
+        kill()
+        tab.click("Report on Elk")
+        tab.click(css("[value=dry]"))
+        tab.click("Send report")
+      }
+    }
+
+    wait(2m + 15s)
+    expect dry_distance(tab) == "70.0 mi"
+  })
+}
+
+// All that a screen shows, but for its hints, the date of its reports, and the notice that it's out
+// of date. It then opens a report form, and adds the latest day that's allowed there.
+fn what_is_shown(tab: BrowserTab, form_button: Str) -> List<Text> {
+  var shown = tab.texts(css(".figure, .latest, .carry, .arch, .driest dd:nth-of-type(2)"))
+  shown.append(tab.texts(css(".stop.driest h3")))
+  for status in ["flowing", "dry", "unsure"] {
+    shown.append(tab.texts(css(":is(.stop, .comparison):has(.dot.is-{status}) h3")))
+    shown.push("{tab.count(css(".pin .is-{status}"))} {status}")
+  }
+
+  tab.click(form_button)
+  shown + [tab.value("Day you were there"), tab.attribute("Day you were there", "max") else never]
+}
+
+test "with no signal, each screen shows what it would with one, but for a new hint" {
+  set_time_limit(5m)
+  play(() => {
+    steward = signed_in("admin")
+
+    // The phone is in UTC. At 10:30 there, one of these is a day ahead, and the other a day behind.
+    zone = each("Pacific/Kiritimati", "Pacific/Pago_Pago")
+    describe_trail(steward, TrailDetails { ..ridge_trail(), zone })
+    oak = add_spring(steward, "Oak", 50.0)
+    report_weeks(steward, oak, "FFFF..")
+    for i, day in ["22", "23", "24", "26", "28"] {
+      id = add_spring(steward, "Spring {day}", Marker(47 - 9 * i))
+      report_weeks(steward, id, "FFFD..")
+      _ = report(steward, id, if day == "24" { :dry } else { :flowing }, "2027-02-{day}")
+    }
+
+    (screen, form_button) = each(
+      ("/", "Report on Oak"),
+      ("/sources/{oak}", "Add a report"),
+      ("/my-reports", "Edit your report on Spring 28 of Feb 28, 2027"),
+    )
+    tab = steward.open_tab(screen, browser: "phone")
+    hinted_by = tab.texts(css(".hint a"))
+    tab.hide()
+    wait(90m)
+    walk_on(tab, each(1, 3, 7))
+
+    fresh = steward.open_tab(screen, browser: "laptop")
+    has_same_hint = fresh.texts(css(".hint a")) == hinted_by
+    expect tab.texts(css(".hint")) == if has_same_hint { fresh.texts(css(".hint")) } else { [] }
+    expect what_is_shown(tab, form_button) == what_is_shown(fresh, form_button)
   })
 }

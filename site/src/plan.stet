@@ -16,6 +16,10 @@ pub type Plan {
   claim @stretch.passes_in_order(@stops)
   claim is_carry(@driest, @stops, @today, @stretch.span())
   claim no_dry_walk_beats(@driest, @stops, @today, @stretch.span())
+  // No hint rests on a report that's over seven days old.
+  claim every stop in @stops {
+    if stop.hint is some(hint) { @today.day_number() - hint.flowing_on.day_number() <= 7 }
+  }
 
 pub fn Plan.new(guide: Guide, stretch: Stretch) -> Plan {
   claim result.stretch == stretch
