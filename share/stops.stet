@@ -2,7 +2,7 @@
 import time
 import ./evidence { Evidence }
 import ./markers { Distance, Marker }
-import ./water { Sighting, SourceKind }
+import ./water { Reading, Sighting, SourceKind }
 
 pub data Stop {
   key id: Text,
@@ -31,8 +31,26 @@ pub data Hint {
 // even if there's a hint.
 pub type Status = flowing | dry | unsure
 
-pub fn Stop.status(self, today: time.Date) -> Status {
-  sighting = @latest else return :unsure
-  if not water.is_recent(sighting.day, today) { return :unsure }
-  if sighting.flow is :flowing { :flowing } else { :dry }
+pub fn status_of(latest: Reading?, today: time.Date) -> Status {
+  reading = latest else return :unsure
+  if not water.is_recent(reading.day, today) { return :unsure }
+  if reading.flow is :flowing { :flowing } else { :dry }
+}
+
+pub fn Stop.status(self, today: time.Date) -> Status { status_of(@latest?.reading(), today) }
+
+// The stop as it's shown on a day that may be later than the one when it was fetched.
+pub fn Stop.aged_to(self, today: time.Date) -> Stop {
+  claim result == Stop { ..self, hint: result.hint }
+  claim if @hint is some(hint) and today.day_number() - hint.flowing_on.day_number() <= 7 {
+    result.hint == hint
+  } else {
+    result.hint is none
+  }
+
+  if @hint is some(hint) and not water.is_recent(hint.flowing_on, today) {
+    return Stop { ..self, hint: none }
+  }
+
+  self
 }

@@ -26,6 +26,7 @@ test "each route keeps users apart" with scenarios {
     :shared("/_calls/directions/to_source"),
     :shared_input("/_calls/directions/add", "source_id"),
     :shared("/_calls/trail/details"),
+    :shared("/_calls/trail/today"),
   ])
 }
 

@@ -2,7 +2,7 @@
 import time
 import ../share/evidence { Evidence }
 import ../share/markers { Distance }
-import ../share/stops { Status }
+import ../share/water { Reading }
 import ../share/weeks { WeekFlow }
 import ./hints { Watched }
 
@@ -13,7 +13,7 @@ pub data Comparison {
   key source_id: Text,
   name: Text,
   distance: Distance,
-  status: Status,
+  latest: Reading?,
   evidence: Evidence,
   weeks: List<SharedWeek>,
 }
@@ -47,7 +47,7 @@ fn compare(this: Watched, other: Watched, today: time.Date) -> Comparison? {
     source_id: other.stop.id,
     name: other.stop.name,
     distance: hints.distance_between(this.stop, other.stop),
-    status: other.stop.status(today),
+    latest: other.stop.latest?.reading(),
     evidence: evidence.compare(this.weeks, other.weeks, today),
     weeks: shared.sorted_by(it => it.monday),
   }

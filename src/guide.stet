@@ -49,6 +49,7 @@ pub data SourcePage {
   comparisons: List<Comparison>,
   unit: Unit,
   today: time.Date,
+  zone: Text,
 }
 
 export query source(now: Now, db: State, id: Text) -> SourcePage by anyone {
@@ -75,6 +76,7 @@ export query source(now: Now, db: State, id: Text) -> SourcePage by anyone {
     comparisons: comparisons.nearest(this, others, stop.hint?.source_id, today),
     unit: db.trail?.unit else panic("every source is on the trail"),
     today,
+    zone: db.zone(),
   }
 }
 

@@ -1,5 +1,5 @@
-// A page that's left open with no signal. A scene's phone keeps the scene's time, so these give it
-// a wrong clock by moving the server's.
+// A page that's left open with no signal. A scene's phone has the server's clock, so
+// test/wrong_clock.py tries one that doesn't.
 import test_tabs { BrowserTab, css, open_tab }
 import server/scenarios { anonymous, kill, move_clock, wait }
 import ../share/markers { Marker }
@@ -24,13 +24,11 @@ fn add_three_springs() -> (Text, Text) {
   (oak, pine)
 }
 
-// The phone is put away, and has a few seconds to find that it has no signal when it's taken out.
+// The page then has a few seconds to find that it has no signal.
 fn walk_on(tab: BrowserTab, days: Int) {
-  tab.hide()
   tab.set_network(:offline)
-  wait(days * 24h)
-  tab.show()
-  wait(5s)
+  move_clock(days * 24h)
+  wait(6s)
 }
 
 fn dry_distance(tab: BrowserTab) -> Text { copy tab.texts(css(".figure"))[0] }
@@ -92,37 +90,7 @@ test "with no signal, a hint goes when the report that it rests on turns old" {
   })
 }
 
-test "with a signal, a phone's clock that's ahead changes nothing" {
-  play(() => {
-    _ = add_three_springs()
-
-    // To keep the server on March 1, this lets the phone's clock run on to March 9.
-    wait(8 * 24h)
-    move_clock(-8 * 24h)
-    tab = open_tab("/")
-    for _ in 0..30 {
-      expect dry_distance(tab) == "40.0 mi" and is_as_of(tab, "Mar 1")
-      wait(1s)
-    }
-  })
-}
-
-test "with no signal, a phone's clock that's behind changes nothing" {
-  play(() => {
-    // The server is on March 10, which is nine days ahead of the phone.
-    move_clock(9 * 24h)
-    steward = trail_steward()
-    _ = report(steward, add_spring(steward, "Elk", 30.0), :flowing, "2027-03-10")
-    _ = report(steward, add_spring(steward, "Oak", 60.0), :flowing, "2027-03-03")
-    _ = report(steward, add_spring(steward, "Ash", 90.0), :flowing, "2027-03-02")
-    tab = open_tab("/")
-    walk_on(tab, 1)
-    expect tab.texts(css(".figure")) == ["40.0 mi", "2", "0", "1"] and is_as_of(tab, "Mar 10")
-    expect tab.texts(css(".stop .age"))[0] == "today · Mar 10"
-  })
-}
-
-type Outage = no_network | notice_is_dismissed | save_is_waiting
+type Outage = no_network | phone_is_put_away | notice_is_dismissed | save_is_waiting
 
 test "reports turn old however the server is lost" {
   set_time_limit(120s)
@@ -132,6 +100,12 @@ test "reports turn old however the server is lost" {
     tab = signed_in("ann").open_tab("/")
     match each(Outage.all) {
       :no_network => tab.set_network(:offline)
+      :phone_is_put_away => {
+        tab.hide()
+        tab.set_network(:offline)
+        wait(3m)
+        tab.show()
+      }
       :notice_is_dismissed => {
         kill()
         wait(10s)
@@ -187,13 +161,22 @@ test "with no signal, each screen shows what it would with one, but for a new hi
     )
     tab = steward.open_tab(screen, browser: "phone")
     hinted_by = tab.texts(css(".hint a"))
-    tab.hide()
-    wait(90m)
+    move_clock(90m)
     walk_on(tab, each(1, 3, 7))
 
     fresh = steward.open_tab(screen, browser: "laptop")
     has_same_hint = fresh.texts(css(".hint a")) == hinted_by
     expect tab.texts(css(".hint")) == if has_same_hint { fresh.texts(css(".hint")) } else { [] }
     expect what_is_shown(tab, form_button) == what_is_shown(fresh, form_button)
+  })
+}
+
+test "a browser that doesn't know the trail's zone goes by its own" {
+  play(() => {
+    _ = add_three_springs()
+    describe_trail(signed_in("admin"), TrailDetails { ..ridge_trail(), zone: "Factory" })
+    tab = open_tab("/")
+    walk_on(tab, 1)
+    expect dry_distance(tab) == "70.0 mi"
   })
 }

@@ -106,17 +106,20 @@ pub fn other_queries_hide_authors(
   other: State,
   user: User?,
   hiker: User,
+  now: Now,
 ) -> ProofOnly<Bool> fails nothing {
   proved require db.differs_only_in_authors(other)
   claim result
 
   ours = (
     outcome(() => trail.details(db)),
+    outcome(() => trail.today(now, db)),
     outcome(() => account.me(user, db)),
     outcome(() => account.my_name(hiker, db)),
   )
   theirs = (
     outcome(() => trail.details(other)),
+    outcome(() => trail.today(now, other)),
     outcome(() => account.me(user, other)),
     outcome(() => account.my_name(hiker, other)),
   )

@@ -70,11 +70,11 @@ pub data OwnReport {
 
 pub OwnReport is fields.Fields
 
-pub data OwnReports { reports: List<OwnReport>, unit: Unit, today: time.Date }
+pub data OwnReports { reports: List<OwnReport>, unit: Unit, today: time.Date, zone: Text }
 
 export query mine(user: User, now: Now, db: State) -> OwnReports {
   reports = db.own_reports(db.viewer(user, now)).map(report => with_source(db, report))
-  OwnReports { reports, unit: db.trail?.unit else :miles, today: db.today(now) }
+  OwnReports { reports, unit: db.trail?.unit else :miles, today: db.today(now), zone: db.zone() }
 }
 
 fn with_source(db: State, report: ShownReport) -> OwnReport {

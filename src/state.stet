@@ -210,10 +210,12 @@ fn State.is_retired(self, source_id: Str) -> Bool { @sources.get(source_id)?.is_
 
 fn State.reaches(self, marker: Marker) -> Bool { @trail is some(trail) and marker <= trail.length }
 
+pub fn State.zone(self) -> Text { @trail?.zone else "UTC" }
+
 // The date on the trail, which may not be the server's or the reader's.
 pub fn State.today(self, now: Moment) -> time.Date {
   claim if @trail is some(trail) { result == tzdata.load(trail.zone)?.to_local(now).date }
 
-  zone = tzdata.load(@trail?.zone else "UTC") else panic("a trail's zone is checked as it's saved")
+  zone = tzdata.load(@zone()) else panic("a trail's zone is checked as it's saved")
   zone.to_local(now).date
 }

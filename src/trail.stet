@@ -1,8 +1,9 @@
 // The trail itself, as its stewards describe it.
 import calls { Edit }
 import text_search
+import time
 import tzdata
-import server/backend { Staff }
+import server/backend { Now, Staff }
 import ../share/markers { Unit }
 import ./state { PlaceName, State, TrailLength }
 
@@ -11,6 +12,8 @@ pub data TrailDetails { name: PlaceName, length: TrailLength, unit: Unit = :mile
 
 // Gives none until a steward has described the trail.
 export query details(db: State) -> TrailDetails? by anyone { details_of(db) }
+
+export query today(now: Now, db: State) -> time.Date by anyone { db.today(now) }
 
 pub fn details_of(db: State) -> TrailDetails? {
   state.Trail { name, length, unit, zone } = try db.trail

@@ -1,30 +1,34 @@
 // The evidence behind hints: a source's weeks, drawn beside those of each of its neighbors.
 import locale
+import time
 import ../../share/evidence { Evidence }
 import ../../share/markers { Unit }
+import ../../share/stops
 import ../../src/comparisons { Comparison }
 
-pub view ComparisonList(name: Text, comparisons: List<Comparison>, unit: Unit) {
+pub view ComparisonList(name: Text, comparisons: List<Comparison>, unit: Unit, today: time.Date) {
   if comparisons.is_empty() {
     <p class="empty">"No other source has been reported in the same past week as this one."</p>
   } else {
     <WeekLegend/>
     <ul class="comparisons">
       for other in comparisons {
-        <ComparisonCard name={name} other={other} unit={unit}/>
+        <ComparisonCard name={name} other={other} unit={unit} today={today}/>
       }
     </ul>
   }
 }
 
-view ComparisonCard(name: Text, other: Comparison, unit: Unit) {
+view ComparisonCard(name: Text, other: Comparison, unit: Unit, today: time.Date) {
+  live status = stops.status_of(other.latest, today)
+
   <li class="comparison card entry">
     <div class="row">
       <span
-        class="dot is-{other.status.name}"
+        class="dot is-{@status.name}"
         role="img"
-        aria-label="Now {other.status.name}"
-        data-tip="Now {other.status.name}"
+        aria-label="Now {@status.name}"
+        data-tip="Now {@status.name}"
       ></span>
       <h3><a href="/sources/{other.source_id}">{other.name}</a></h3>
       <span class="distance age">"{unit.length(other.distance)} away"</span>

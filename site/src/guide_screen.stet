@@ -2,10 +2,11 @@
 import browser { window }
 import icons { Icon }
 import locale
+import time
 import ../../share/ends { End }
 import ../../share/stretches { Stretch }
 import ../../src/account
-import ../../src/guide
+import ../../src/guide { Guide }
 import ./how_it_works { HowItWorks }
 import ./layout { Layout }
 import ./plan { Plan }
@@ -13,6 +14,7 @@ import ./plan_summary { PlanSummary }
 import ./stop_list { StopList }
 import ./stretch_drawing { StretchDrawing }
 import ./stretch_picker { StretchPicker }
+import ./trail_date { trail_date }
 
 // The stretch is kept in the address, so that it can be bookmarked or sent to someone at home.
 view GuideScreen(edit from: End = :empty, edit to: End = :empty) at "/" in Layout {
@@ -20,26 +22,33 @@ view GuideScreen(edit from: End = :empty, edit to: End = :empty) at "/" in Layou
   live me = await Server.account.me()
 
   if @whole is some(guide) {
-    planned = Stretch.between(@from, @to, guide.trail.length).map(stretch => Plan(guide, stretch))
-    <title>"{guide.trail.name} water guide"</title>
-    <GuideHeader name={guide.trail.name} planned={planned}/>
-    <div class="card stack">
-      if planned is some(plan) {
-        <PlanSummary plan={plan}/>
-        <StretchDrawing plan={plan}/>
-      } else {
-        <p class="muted" role="status">"No stretch is shown until both of its ends can be read."</p>
-      }
-      <StretchPicker from={edit @from} to={edit @to} trail={guide.trail}/>
-    </div>
-    if planned is some(plan) { <StopList plan={plan} is_signed_in={@me is not none}/> }
-    <HowItWorks/>
+    <WaterGuide guide={guide} from={edit @from} to={edit @to} is_signed_in={@me is not none}/>
   } else {
     <EmptyGuide is_steward={@me?.is_steward == true}/>
   }
 }
 
-view GuideHeader(name: Text, planned: Plan?) {
+view WaterGuide(guide: Guide, edit from: End, edit to: End, is_signed_in: Bool) {
+  live date = trail_date(guide.today, guide.trail.zone else panic("a saved trail has a zone"))
+  live planned = Stretch.between(@from, @to, guide.trail.length)
+    .map(stretch => Plan(guide, stretch, @date.today))
+
+  <title>"{guide.trail.name} water guide"</title>
+  <GuideHeader name={guide.trail.name} planned={@planned} fetched_on={guide.today}/>
+  <div class="card stack">
+    if @planned is some(plan) {
+      <PlanSummary plan={plan}/>
+      <StretchDrawing plan={plan}/>
+    } else {
+      <p class="muted" role="status">"No stretch is shown until both of its ends can be read."</p>
+    }
+    <StretchPicker from={edit @from} to={edit @to} trail={guide.trail}/>
+  </div>
+  if @planned is some(plan) { <StopList plan={plan} is_signed_in={is_signed_in}/> }
+  <HowItWorks/>
+}
+
+view GuideHeader(name: Text, planned: Plan?, fetched_on: time.Date) {
   <header>
     <hgroup>
       <h1>{name}</h1>
@@ -47,7 +56,7 @@ view GuideHeader(name: Text, planned: Plan?) {
         stretch = plan.stretch
         <p>
           "{plan.unit.place(stretch.start)} to {stretch.end} · "
-          "{plan.unit.length(stretch.span().length())} · water as of {locale.date(plan.today)}"
+          "{plan.unit.length(stretch.span().length())} · water as of {locale.date(fetched_on)}"
         </p>
       }
     </hgroup>

@@ -5,6 +5,7 @@ import ../../src/reports { OwnReports }
 import ./layout { Layout }
 import ./report_form { OwnReportButtons }
 import ./sightings { FlowBadge }
+import ./trail_date { trail_date }
 
 view MyReportsScreen() at "/my-reports" in Layout {
   live mine = await Server.reports.mine()
@@ -20,6 +21,7 @@ view MyReportsScreen() at "/my-reports" in Layout {
 }
 
 view ReportTable(mine: OwnReports) {
+  live date = trail_date(mine.today, mine.zone)
   live columns = [
     data_table.column("source_name", "Source"),
     data_table.column("marker", mine.unit.marker_word),
@@ -49,7 +51,7 @@ view ReportTable(mine: OwnReports) {
             id={report.id}
             sighting={report.sighting}
             what={what}
-            today={mine.today}
+            today={@date.today}
           />
         }
         else => "{@table.cell_text(report, field)}"

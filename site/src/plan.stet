@@ -21,18 +21,20 @@ pub type Plan {
     if stop.hint is some(hint) { @today.day_number() - hint.flowing_on.day_number() <= 7 }
   }
 
-pub fn Plan.new(guide: Guide, stretch: Stretch) -> Plan {
-  claim result.stretch == stretch
-    and result.today == guide.today
-    and result.unit == guide.trail.unit
-  claim every stop in result.stops { guide.stops.has(stop) }
-  claim every stop in guide.stops {
-    if stretch.passes(stop.marker) { result.stops.has(stop) }
+// With no signal, `today` may be later than the guide's own.
+pub fn Plan.new(guide: Guide, stretch: Stretch, today: time.Date) -> Plan {
+  claim result.stretch == stretch and result.today == today and result.unit == guide.trail.unit
+  claim every stop in result.stops {
+    any fetched in guide.stops { stop == fetched.aged_to(today) }
   }
 
-  stops = stretch.stops_passed(guide.stops)
-  driest = stretches.longest_dry(stops, guide.today, stretch.span())
-  Plan { stretch, stops, driest, unit: guide.trail.unit, today: guide.today }
+  claim every stop in guide.stops {
+    if stretch.passes(stop.marker) { result.stops.has(stop.aged_to(today)) }
+  }
+
+  stops = stretch.stops_passed(guide.stops.map(stop => stop.aged_to(today)))
+  driest = stretches.longest_dry(stops, today, stretch.span())
+  Plan { stretch, stops, driest, unit: guide.trail.unit, today }
 }
 
 pub fn Plan.count(self, status: Status) -> Int {

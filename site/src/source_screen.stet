@@ -1,5 +1,6 @@
 // All that's known of one source.
 import icons { Icon }
+import time
 import ../../src/account
 import ../../src/directions
 import ../../src/guide { SourcePage }
@@ -11,15 +12,17 @@ import ./layout { Layout, ask_to_sign_in }
 import ./report_form { NewReportDialog }
 import ./report_list { ReportList }
 import ./sightings { LatestReport }
+import ./trail_date { trail_date }
 
 view SourceScreen(id: Text, edit reports_page: Int = 1) at "/sources/{id}" in Layout {
   live page = await Server.guide.source(id)
   live listed = await Server.reports.on_source(id, @reports_page)
   live written = await Server.directions.to_source(id)
   live me = await Server.account.me()
+  live date = trail_date(@page.today, @page.zone)
 
   <title>{@page.stop.name}</title>
-  <SourceHeader page={@page} is_signed_in={@me is not none}/>
+  <SourceHeader page={@page} today={@date.today} is_signed_in={@me is not none}/>
   if @page.is_retired {
     <p class="alert warning">"A steward has retired this source, so it isn't in the guide."</p>
   }
@@ -27,8 +30,8 @@ view SourceScreen(id: Text, edit reports_page: Int = 1) at "/sources/{id}" in La
     <div class="stack">
       <div class="card entry summary">
         <h2>"Latest report"</h2>
-        <LatestReport latest={@page.stop.latest} today={@page.today}/>
-        <HintBox stop={@page.stop} unit={@page.unit} today={@page.today}/>
+        <LatestReport latest={@page.stop.latest} today={@date.today}/>
+        <HintBox stop={@page.stop.aged_to(@date.today)} unit={@page.unit} today={@date.today}/>
       </div>
       <div class="card entry">
         <h2>"Directions"</h2>
@@ -44,7 +47,7 @@ view SourceScreen(id: Text, edit reports_page: Int = 1) at "/sources/{id}" in La
       <h2>"Reports"</h2>
       <ReportList
         listed={@listed}
-        today={@page.today}
+        today={@date.today}
         is_steward={@me?.is_steward == true}
         on.turn={@reports_page = value}
       />
@@ -56,12 +59,17 @@ view SourceScreen(id: Text, edit reports_page: Int = 1) at "/sources/{id}" in La
         <h2>"Springs that run with it"</h2>
         <p>"Its nearest neighbors, in the past weeks when both were reported."</p>
       </hgroup>
-      <ComparisonList name={@page.stop.name} comparisons={@page.comparisons} unit={@page.unit}/>
+      <ComparisonList
+        name={@page.stop.name}
+        comparisons={@page.comparisons}
+        unit={@page.unit}
+        today={@date.today}
+      />
     </section>
   }
 }
 
-view SourceHeader(page: SourcePage, is_signed_in: Bool) {
+view SourceHeader(page: SourcePage, today: time.Date, is_signed_in: Bool) {
   var is_reporting = false
   live stop = page.stop
 
@@ -85,7 +93,7 @@ view SourceHeader(page: SourcePage, is_signed_in: Bool) {
     <NewReportDialog
       source_id={@stop.id}
       name={@stop.name}
-      today={page.today}
+      today={today}
       on.close={@is_reporting = false}
     />
   }

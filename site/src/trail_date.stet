@@ -1,0 +1,47 @@
+// The day that a screen goes by, which has to move on even if the server can't say so.
+import locale
+import tab
+import time
+import ../../src/trail
+
+const check_every = 2s
+const longest_silence = 8s
+
+// `fetched_on` is the date that came with the screen's data. The server is only asked again once
+// the phone's clock is past that. The notice that a page is out of date can't stand in for asking,
+// since it can be dismissed, and isn't shown while a save is waiting.
+pub helper trail_date(fetched_on: time.Date, zone: Text) {
+  var checked = fetched_on
+  pub live today = max(fetched_on, @checked)
+
+  task keep_up {
+    run while tab.visible
+    restart on fetched_on, zone
+
+    var last_heard = fetched_on
+    loop {
+      by_phone = date_by_phone(zone)
+      answer = if by_phone > last_heard { await ask_server() } else { some(last_heard) }
+      last_heard = answer else last_heard
+      @checked = answer else by_phone
+      await sleep(check_every)
+    }
+  }
+}
+
+// A browser may not know the trail's zone, and a hiker's own is then the nearest thing.
+fn date_by_phone(zone: Str) -> time.Date {
+  now = Clock.now()
+  locale.local_date(now, zone) else locale.local_date(now) else time.date(now)
+}
+
+// Gives none if the server can't be reached.
+fn ask_server() -> time.Date? {
+  await race(
+    () => some(await Server.trail.today() catch _ { return none }),
+    () => {
+      await sleep(longest_silence)
+      none
+    },
+  )
+}
