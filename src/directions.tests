@@ -88,7 +88,7 @@ test "directions are listed from the last that was saved, through 100 made-up ch
   })
 }
 
-test "other hikers see who wrote directions only while those are over a week old" {
+test "other hikers never see who wrote directions, before an edit or after it" {
   play(() => {
     (steward, ann, bo) = (trail_steward(), joined("ann"), joined("bo"))
     oak = add_spring(steward, "Oak", 10.0)
@@ -97,7 +97,7 @@ test "other hikers see who wrote directions only while those are over a week old
     wait(7 * 24h)
     expect authors_shown(readers, oak) == ["ann", "?", "?"]
     wait(24h)
-    expect authors_shown(readers, oak) == ["ann", "ann", "?"]
+    expect authors_shown(readers, oak) == ["ann", "?", "?"]
     _ = ann.send(Server.directions.update(id, Edit.of("North.", "South.")))
     expect authors_shown(readers, oak) == ["ann", "?", "?"]
   })

@@ -1,9 +1,10 @@
 import tasks
 import test_tabs { css, open_tab }
-import server/scenarios { TestClient, anonymous, kill, start, wait }
+import server/scenarios { TestClient, anonymous, kill, move_clock, start, wait }
 import ../share/evidence { history }
 import ../share/water { Flow, seen }
 import ./account { join_by_form, joined, signed_in }
+import ./directions
 import ./main { play, play_without_page }
 import ./people { invited }
 import ./sources { add_spring, cells, listed, retire }
@@ -184,17 +185,14 @@ test "a report is saved once, even if it's sent again after a crash" {
   })
 }
 
-test "other hikers see who made a report only once it's old, and visitors never do" {
+test "only its author and stewards see who made a report, however old it is" {
   play(() => {
     (oak, ann, bo) = (oak_spring(), joined("ann"), joined("bo"))
-    _ = report(ann, oak, :dry, "2027-02-22")
+    _ = report(ann, oak, :dry, each("2027-03-01", "2027-02-21", "1950-01-01"))
     readers = [ann, signed_in("admin"), bo, anonymous()]
     expect readers.map(it => reports_on(it, oak)[0].byline.name else "?")
       == ["ann", "ann", "?", "?"]
     expect readers.map(it => reports_on(it, oak)[0].byline.is_mine) == [true, false, false, false]
-    wait(24h)
-    expect readers.map(it => reports_on(it, oak)[0].byline.name else "?")
-      == ["ann", "ann", "ann", "?"]
   })
 }
 
@@ -234,6 +232,28 @@ test "a hiker can't set a report aside, or get their own counted again by editin
 }
 
 // ## Through the page
+
+test "another hiker is never sent the name on an old report or old directions" with test_tabs {
+  play(() => {
+    // She writes on January 1, under a name that couldn't be in a reply by chance.
+    move_clock(-59 * 24h)
+    (oak, ann) = (oak_spring(), joined("annika"))
+    _ = report(ann, oak, :flowing, "2027-01-01")
+    _ = ann.send(Server.directions.add(oak, "North."))
+    move_clock(59 * 24h)
+
+    for (reader, author) in [
+      (joined("bo"), "a hiker"),
+      (anonymous(), "a hiker"),
+      (signed_in("annika"), "you"),
+      (signed_in("admin"), "annika"),
+    ] {
+      tab = reader.open_tab("/sources/{oak}")
+      expect tab.texts(css(".list .age")) == ["Jan 1, 2027 · {author}", "Jan 1, 2027 · {author}"]
+      expect tab.received_text().contains("annika") == (author != "a hiker")
+    }
+  })
+}
 
 test "a report that's set aside stays in sight, but doesn't count" with test_tabs {
   play(() => {
