@@ -1,6 +1,6 @@
 import calls { Edit, Seen }
 import server/access_test { Customer }
-import server/scenarios { Reply, TestClient, anonymous, wait }
+import server/scenarios { Reply, TestClient, anonymous, move_clock, wait }
 import server/two_worlds
 import ../share/water { seen }
 import ./account { joined, signed_in }
@@ -32,7 +32,7 @@ test "each route keeps users apart" with scenarios {
 
 // The test above lets a `:shared` route send anything. These play a scene twice, changing only a
 // secret, and fail if any route then sends an outsider something different.
-test "nobody but a steward can tell which hiker was just at a source" with scenarios {
+test "nobody but a steward can tell which hiker wrote something, new or old" with scenarios {
   set_time_limit(5m)
   two_worlds.run(play, worlds => {
     (steward, ann, bo, cy) = (trail_steward(), joined("ann"), joined("bo"), invited("cy").0)
@@ -40,8 +40,8 @@ test "nobody but a steward can tell which hiker was just at a source" with scena
     _ = worlds.secretly_either(
       owner: steward,
       outsiders: [cy, anonymous()],
-      () => pass_by(ann, oak),
-      () => pass_by(bo, oak),
+      () => write_up_a_walk(ann, oak),
+      () => write_up_a_walk(bo, oak),
     )
     make_remaining_calls(cy)
   })
@@ -66,6 +66,17 @@ test "nobody but a steward can look up what time a hiker wrote something" with s
     )
     make_remaining_calls(bo)
   })
+}
+
+// This leaves old directions, and reports of every age that were sent at once.
+fn write_up_a_walk(hiker: TestClient, source_id: Str) -> Reply {
+  reply = pass_by(hiker, source_id)
+  move_clock(10 * 24h)
+  for day in 2..=11 {
+    _ = report(hiker, source_id, :dry, "2027-03-{day.zero_pad(2)}")
+  }
+
+  reply
 }
 
 // This takes three hours, whatever the delay.

@@ -4,28 +4,24 @@ part of state
 
 // The two are the same, apart from who wrote any reports and directions whose authors are hidden
 // from this user.
-pub spec fn State.looks_like(self, other: State, user: User?, today: time.Date) -> Bool {
+pub spec fn State.looks_like(self, other: State, user: User?) -> Bool {
   @differs_only_in_authors(other)
     and (every id: Text {
       if @reports.row(id) is some(ours) and other.reports.row(id) is some(theirs) {
-        may_swap(ours.author_id, theirs.author_id, ours.day, user, today)
+        may_swap(ours.author_id, theirs.author_id, user)
       }
     })
     and every id: Text {
       if @directions.row(id) is some(ours) and other.directions.row(id) is some(theirs) {
-        may_swap(ours.author_id, theirs.author_id, ours.day, user, today)
+        may_swap(ours.author_id, theirs.author_id, user)
       }
     }
 }
 
-// Every author is hidden from a visitor. From a hiker, any other is for seven days.
-spec fn may_swap(ours: Str, theirs: Str, day: time.Date, user: User?, today: time.Date) -> Bool {
+// Every author is hidden from a visitor, and every other from a hiker.
+spec fn may_swap(ours: Str, theirs: Str, user: User?) -> Bool {
   known = user else return true
-  ours == theirs
-    or (known.role < Role.steward.rank()
-      and known.id != ours
-      and known.id != theirs
-      and today.day_number() - day.day_number() <= 7)
+  ours == theirs or (known.role < Role.steward.rank() and known.id != ours and known.id != theirs)
 }
 
 pub spec fn State.differs_only_in_authors(self, other: State) -> Bool {

@@ -1,6 +1,5 @@
-// Proves that no reply tells a visitor who wrote anything, or tells a hiker who was just at a
-// source. Nothing calls this code. Add a lemma for each new export that takes `db` and isn't for
-// stewards.
+// Proves that no reply tells a visitor who wrote anything, or tells a hiker who else did. Nothing
+// calls this code. Add a lemma for each new export that takes `db` and isn't for stewards.
 import calls { Edit, Seen }
 import server/backend { Now, Tx, User }
 import ../share/water { Sighting }
@@ -61,7 +60,7 @@ pub fn reports_hide_authors(
   id: Text,
   page: Int,
 ) -> ProofOnly<Bool> fails nothing {
-  proved require db.looks_like(other, user, db.today(now))
+  proved require db.looks_like(other, user)
   claim result
 
   (ours, theirs) = (
@@ -74,7 +73,7 @@ pub fn reports_hide_authors(
 
 pub fn own_reports_hide_authors(db: State, other: State, user: User, now: Now) -> ProofOnly<Bool>
     fails nothing {
-  proved require db.looks_like(other, user, db.today(now))
+  proved require db.looks_like(other, user)
   claim result
 
   (ours, theirs) =
@@ -90,7 +89,7 @@ pub fn directions_hide_authors(
   now: Now,
   id: Text,
 ) -> ProofOnly<Bool> fails nothing {
-  proved require db.looks_like(other, user, db.today(now))
+  proved require db.looks_like(other, user)
   claim result
 
   (ours, theirs) = (
@@ -140,12 +139,12 @@ pub fn adding_a_report_hides_authors(
   source_id: Text,
   sighting: Sighting,
 ) -> ProofOnly<Bool> fails nothing {
-  proved require db.looks_like(other, user, db.today(tx.now))
+  proved require db.looks_like(other, user)
     and identical(tx, other_tx)
     and is_asked_by(tx, user)
   claim result
 
-  proof state.same_visit(db, other, user, db.today(tx.now), source_id, sighting.day)
+  proof state.same_visit(db, other, user, source_id, sighting.day)
   ours = outcome(() => reports.add(user, edit db, edit tx, source_id, sighting))
   theirs = outcome(() => reports.add(user, edit other, edit other_tx, source_id, sighting))
   proof_only(identical(ours, theirs))
@@ -160,7 +159,7 @@ pub fn editing_a_report_hides_authors(
   id: Text,
   change: Edit<Sighting>,
 ) -> ProofOnly<Bool> fails nothing {
-  proved require db.looks_like(other, user, db.today(tx.now))
+  proved require db.looks_like(other, user)
     and identical(tx, other_tx)
     and is_asked_by(tx, user)
   claim result
@@ -179,7 +178,7 @@ pub fn deleting_a_report_hides_authors(
   id: Text,
   seen: Seen<Sighting>,
 ) -> ProofOnly<Bool> fails nothing {
-  proved require db.looks_like(other, user, db.today(tx.now))
+  proved require db.looks_like(other, user)
     and identical(tx, other_tx)
     and is_asked_by(tx, user)
   claim result
@@ -198,7 +197,7 @@ pub fn adding_directions_hides_authors(
   source_id: Text,
   text: DirectionsText,
 ) -> ProofOnly<Bool> fails nothing {
-  proved require db.looks_like(other, user, db.today(tx.now))
+  proved require db.looks_like(other, user)
     and identical(tx, other_tx)
     and is_asked_by(tx, user)
   claim result
@@ -217,7 +216,7 @@ pub fn editing_directions_hides_authors(
   id: Text,
   change: Edit<DirectionsText>,
 ) -> ProofOnly<Bool> fails nothing {
-  proved require db.looks_like(other, user, db.today(tx.now))
+  proved require db.looks_like(other, user)
     and identical(tx, other_tx)
     and is_asked_by(tx, user)
   claim result
@@ -236,7 +235,7 @@ pub fn deleting_directions_hides_authors(
   id: Text,
   seen: Seen<DirectionsText>,
 ) -> ProofOnly<Bool> fails nothing {
-  proved require db.looks_like(other, user, db.today(tx.now))
+  proved require db.looks_like(other, user)
     and identical(tx, other_tx)
     and is_asked_by(tx, user)
   claim result

@@ -25,9 +25,7 @@ pub proof fn same_history(db: State, other: State, source_id: Str) {
 }
 
 proof fn same_shown_report(db: State, other: State, user: User?, viewer: Viewer, id: Text) {
-  require db.looks_like(other, user, viewer.today)
-    and viewer.is_of(user)
-    and db.reports.row(id) is not none
+  require db.looks_like(other, user) and viewer.is_of(user) and db.reports.row(id) is not none
 
   claim identical(db.shown_report(viewer, id), other.shown_report(viewer, id))
 }
@@ -40,7 +38,7 @@ pub proof fn same_reports(
   source_id: Str,
   page: Int,
 ) {
-  require db.looks_like(other, user, viewer.today) and viewer.is_of(user)
+  require db.looks_like(other, user) and viewer.is_of(user)
 
   require db.reports_on(viewer, source_id, page) returns _
     and other.reports_on(viewer, source_id, page) returns _
@@ -71,7 +69,7 @@ proof fn same_report_order(db: State, other: State, source_id: Str) {
 }
 
 pub proof fn same_own_reports(db: State, other: State, user: User, viewer: Viewer) {
-  require db.looks_like(other, user, viewer.today) and viewer.is_of(user)
+  require db.looks_like(other, user) and viewer.is_of(user)
 
   require db.own_reports(viewer) returns _ and other.own_reports(viewer) returns _
 
@@ -88,15 +86,8 @@ pub proof fn same_own_reports(db: State, other: State, user: User, viewer: Viewe
   map_same(ids, id => db.shown_report(viewer, id), id => other.shown_report(viewer, id))
 }
 
-pub proof fn same_visit(
-  db: State,
-  other: State,
-  user: User,
-  today: time.Date,
-  source_id: Str,
-  day: time.Date,
-) {
-  require db.looks_like(other, user, today)
+pub proof fn same_visit(db: State, other: State, user: User, source_id: Str, day: time.Date) {
+  require db.looks_like(other, user)
   claim db.report_of_visit(source_id, user.id, day)
     == other.report_of_visit(source_id, user.id, day)
 }
@@ -121,7 +112,7 @@ pub proof fn same_directions_texts(db: State, other: State, source_id: Str) {
 }
 
 pub proof fn same_directions(db: State, other: State, user: User?, viewer: Viewer, source_id: Str) {
-  require db.looks_like(other, user, viewer.today) and viewer.is_of(user)
+  require db.looks_like(other, user) and viewer.is_of(user)
 
   require db.directions_to(viewer, source_id) returns _
     and other.directions_to(viewer, source_id) returns _
