@@ -4,39 +4,29 @@ part of state
 
 // Whoever is reading the guide. Only this module can make one, so a query can't read as someone
 // else. A visitor has no id.
-pub check Viewer { id: Text?, is_steward: Bool, today: time.Date }
+pub check Viewer { id: Text?, is_steward: Bool }
 
-pub fn State.viewer(self, user: User?, now: Moment) -> Viewer {
+pub fn State.viewer(self, user: User?) -> Viewer {
   is_steward = user is some(known) and known.role >= Role.steward.rank()
-  Viewer { id: user?.id, is_steward, today: @today(now) }
+  Viewer { id: user?.id, is_steward }
 }
 
 // `name` is none if the viewer may not know it.
 pub data Byline { name: Text?, is_mine: Bool }
 
-fn State.byline(self, viewer: Viewer, author_id: Str, day: time.Date) -> Byline {
-  // Only a steward learns who else was at a source in the last week.
-  claim if result.name is not none and not viewer.is_steward and viewer.id != author_id {
-    viewer.id is not none and viewer.today.day_number() - day.day_number() > 7
-  }
-
-  // Whoever may know is shown the author's own name.
+fn State.byline(self, viewer: Viewer, author_id: Str) -> Byline {
   claim result.is_mine == (viewer.id == author_id)
-  claim result.name is none or result.name == @names.row(author_id)
-  claim if viewer.is_steward
-      or result.is_mine
-      or (viewer.id is not none and viewer.today.day_number() - day.day_number() > 7) {
+  claim if viewer.is_steward or result.is_mine {
     result.name == @names.row(author_id)
+  } else {
+    result.name is none
   }
 
   is_mine = viewer.id == author_id
-  has_moved_on = not water.is_recent(day, viewer.today)
-  may_know = is_mine or viewer.is_steward or (viewer.id is not none and has_moved_on)
-  Byline { name: if may_know { @names.get(author_id) } else { none }, is_mine }
+  Byline { name: if is_mine or viewer.is_steward { @names.get(author_id) } else { none }, is_mine }
 }
 
-// An id says when its row was made, which would tie a hiker's recent reports to any older one that
-// they sent at the same time. So it's only for those who can act on the row.
+// An id says what time its row was made, so it's only for those who can act on the row.
 fn Viewer.id_to_show(self, id: Str, author_id: Str) -> Text? {
   if @is_steward or @id == author_id { id } else { none }
 }
@@ -66,7 +56,7 @@ fn Report.reading(self) -> Reading { Reading { flow: @flow, day: @day } }
 
 fn State.shown_report(self, viewer: Viewer, id: Str) -> ShownReport {
   report = @listed_report(id)
-  byline = @byline(viewer, report.author_id, report.day)
+  byline = @byline(viewer, report.author_id)
   ShownReport {
     id: viewer.id_to_show(id, report.author_id),
     source_id: report.source_id,

@@ -45,7 +45,7 @@ pub fn State.directions_to(self, viewer: Viewer, source_id: Str) -> List<ShownDi
 
 fn State.shown_directions(self, viewer: Viewer, id: Str) -> ShownDirections {
   Directions { author_id, text, day, .. } = @listed_directions(id)
-  byline = @byline(viewer, author_id, day)
+  byline = @byline(viewer, author_id)
   ShownDirections { id: viewer.id_to_show(id, author_id), text, day, byline }
 }
 

@@ -1,15 +1,10 @@
 // Hikers' directions for finding a source.
 import calls { Edit, Seen }
-import server/backend { Now, Tx, User }
+import server/backend { Tx, User }
 import ./state { DirectionsText, ShownDirections, State }
 
-export query to_source(
-  user: User?,
-  now: Now,
-  db: State,
-  source_id: Text,
-) -> List<ShownDirections> by anyone {
-  db.directions_to(db.viewer(user, now), source_id)
+export query to_source(user: User?, db: State, source_id: Text) -> List<ShownDirections> by anyone {
+  db.directions_to(db.viewer(user), source_id)
 }
 
 export mutation add(

@@ -56,7 +56,6 @@ pub fn reports_hide_authors(
   db: State,
   other: State,
   user: User?,
-  now: Now,
   id: Text,
   page: Int,
 ) -> ProofOnly<Bool> fails nothing {
@@ -64,10 +63,10 @@ pub fn reports_hide_authors(
   claim result
 
   (ours, theirs) = (
-    outcome(() => reports.on_source(user, now, db, id, page)),
-    outcome(() => reports.on_source(user, now, other, id, page)),
+    outcome(() => reports.on_source(user, db, id, page)),
+    outcome(() => reports.on_source(user, other, id, page)),
   )
-  proof state.same_reports(db, other, user, db.viewer(user, now), id, page)
+  proof state.same_reports(db, other, user, db.viewer(user), id, page)
   proof_only(identical(ours, theirs))
 }
 
@@ -78,25 +77,20 @@ pub fn own_reports_hide_authors(db: State, other: State, user: User, now: Now) -
 
   (ours, theirs) =
     (outcome(() => reports.mine(user, now, db)), outcome(() => reports.mine(user, now, other)))
-  proof state.same_own_reports(db, other, user, db.viewer(user, now))
+  proof state.same_own_reports(db, other, user, db.viewer(user))
   proof_only(identical(ours, theirs))
 }
 
-pub fn directions_hide_authors(
-  db: State,
-  other: State,
-  user: User?,
-  now: Now,
-  id: Text,
-) -> ProofOnly<Bool> fails nothing {
+pub fn directions_hide_authors(db: State, other: State, user: User?, id: Text) -> ProofOnly<Bool>
+    fails nothing {
   proved require db.looks_like(other, user)
   claim result
 
   (ours, theirs) = (
-    outcome(() => directions.to_source(user, now, db, id)),
-    outcome(() => directions.to_source(user, now, other, id)),
+    outcome(() => directions.to_source(user, db, id)),
+    outcome(() => directions.to_source(user, other, id)),
   )
-  proof state.same_directions(db, other, user, db.viewer(user, now), id)
+  proof state.same_directions(db, other, user, db.viewer(user), id)
   proof_only(identical(ours, theirs))
 }
 
@@ -139,9 +133,7 @@ pub fn adding_a_report_hides_authors(
   source_id: Text,
   sighting: Sighting,
 ) -> ProofOnly<Bool> fails nothing {
-  proved require db.looks_like(other, user)
-    and identical(tx, other_tx)
-    and is_asked_by(tx, user)
+  proved require db.looks_like(other, user) and identical(tx, other_tx) and is_asked_by(tx, user)
   claim result
 
   proof state.same_visit(db, other, user, source_id, sighting.day)
@@ -159,9 +151,7 @@ pub fn editing_a_report_hides_authors(
   id: Text,
   change: Edit<Sighting>,
 ) -> ProofOnly<Bool> fails nothing {
-  proved require db.looks_like(other, user)
-    and identical(tx, other_tx)
-    and is_asked_by(tx, user)
+  proved require db.looks_like(other, user) and identical(tx, other_tx) and is_asked_by(tx, user)
   claim result
 
   ours = outcome(() => reports.update(user, edit db, edit tx, id, change))
@@ -178,9 +168,7 @@ pub fn deleting_a_report_hides_authors(
   id: Text,
   seen: Seen<Sighting>,
 ) -> ProofOnly<Bool> fails nothing {
-  proved require db.looks_like(other, user)
-    and identical(tx, other_tx)
-    and is_asked_by(tx, user)
+  proved require db.looks_like(other, user) and identical(tx, other_tx) and is_asked_by(tx, user)
   claim result
 
   ours = outcome(() => reports.delete(user, edit db, edit tx, id, seen))
@@ -197,9 +185,7 @@ pub fn adding_directions_hides_authors(
   source_id: Text,
   text: DirectionsText,
 ) -> ProofOnly<Bool> fails nothing {
-  proved require db.looks_like(other, user)
-    and identical(tx, other_tx)
-    and is_asked_by(tx, user)
+  proved require db.looks_like(other, user) and identical(tx, other_tx) and is_asked_by(tx, user)
   claim result
 
   ours = outcome(() => directions.add(user, edit db, edit tx, source_id, text))
@@ -216,9 +202,7 @@ pub fn editing_directions_hides_authors(
   id: Text,
   change: Edit<DirectionsText>,
 ) -> ProofOnly<Bool> fails nothing {
-  proved require db.looks_like(other, user)
-    and identical(tx, other_tx)
-    and is_asked_by(tx, user)
+  proved require db.looks_like(other, user) and identical(tx, other_tx) and is_asked_by(tx, user)
   claim result
 
   ours = outcome(() => directions.update(user, edit db, edit tx, id, change))
@@ -235,9 +219,7 @@ pub fn deleting_directions_hides_authors(
   id: Text,
   seen: Seen<DirectionsText>,
 ) -> ProofOnly<Bool> fails nothing {
-  proved require db.looks_like(other, user)
-    and identical(tx, other_tx)
-    and is_asked_by(tx, user)
+  proved require db.looks_like(other, user) and identical(tx, other_tx) and is_asked_by(tx, user)
   claim result
 
   ours = outcome(() => directions.delete(user, edit db, edit tx, id, seen))

@@ -51,12 +51,11 @@ export mutation count_again(_: Staff, edit db: State, edit tx: Tx, id: Text, see
 
 export query on_source(
   user: User?,
-  now: Now,
   db: State,
   source_id: Text,
   page: Int = 1,
 ) -> ReportPage by anyone {
-  db.reports_on(db.viewer(user, now), source_id, page)
+  db.reports_on(db.viewer(user), source_id, page)
 }
 
 pub data OwnReport {
@@ -73,7 +72,7 @@ pub OwnReport is fields.Fields
 pub data OwnReports { reports: List<OwnReport>, unit: Unit, today: time.Date, zone: Text }
 
 export query mine(user: User, now: Now, db: State) -> OwnReports {
-  reports = db.own_reports(db.viewer(user, now)).map(report => with_source(db, report))
+  reports = db.own_reports(db.viewer(user)).map(report => with_source(db, report))
   OwnReports { reports, unit: db.trail?.unit else :miles, today: db.today(now), zone: db.zone() }
 }
 

@@ -196,14 +196,13 @@ test "only its author and stewards see who made a report, however old it is" {
   })
 }
 
-test "other hikers can't tell that a recent report was sent just after one that has a name" {
+test "other hikers can't tell that two reports were sent in the same minute" {
   play(() => {
     (oak, ann, bo) = (oak_spring(), joined("ann"), joined("bo"))
     elk = add_spring(signed_in("admin"), "Elk", 90.0)
     wait(1h)
     (older, recent) =
       (report(ann, oak, :flowing, "2027-02-20"), report(ann, elk, :flowing, "2027-03-01"))
-    expect reports_on(bo, oak)[0].byline.name == "ann"
 
     // An id begins with the time that it was made.
     minute = older[..7]
@@ -252,6 +251,23 @@ test "another hiker is never sent the name on an old report or old directions" w
       expect tab.texts(css(".list .age")) == ["Jan 1, 2027 · {author}", "Jan 1, 2027 · {author}"]
       expect tab.received_text().contains("annika") == (author != "a hiker")
     }
+  })
+}
+
+test "each form says who will see the author's name" with test_tabs {
+  play(() => {
+    (oak, ann) = (oak_spring(), joined("ann"))
+    _ = report(ann, oak, :dry, "2027-03-01")
+    button = each(
+      "Add a report",
+      "Edit your report of Mar 1, 2027",
+      "Add directions",
+      "Edit your directions",
+    )
+    if button == "Edit your directions" { _ = ann.send(Server.directions.add(oak, "North.")) }
+    tab = ann.open_tab("/sources/{oak}")
+    tab.click(button)
+    expect tab.has_text(css("form"), "only you and the stewards ever see your name on this.")
   })
 }
 
@@ -366,7 +382,7 @@ test "a hiker edits and deletes their own report, and is offered nobody else's" 
     tab = ann.open_tab("/sources/{oak}")
     expect tab.texts(css(".reports .note")) == ["Only mud."]
     expect tab.texts(css(".reports .latest"))
-      == ["Flowing Feb 27, 2027 · a hiker", "Dry Feb 26, 2027 · you", "Dry Sep 1, 2026 · bo"]
+      == ["Flowing Feb 27, 2027 · a hiker", "Dry Feb 26, 2027 · you", "Dry Sep 1, 2026 · a hiker"]
     expect tab.count(css(".reports button")) == 2
 
     tab.click("Edit your report of Feb 26, 2027")

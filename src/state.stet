@@ -158,7 +158,6 @@ pub State is saved_state.Stored {
     )
     proved require kept_directions
 
-    // Their day decides when their author's name is shown.
     freshly_dated = directions.all_changes(before.directions, (_, _, later) => {
       later is none or later?.day == after.today(tx.now)
     })

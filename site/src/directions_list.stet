@@ -5,8 +5,8 @@ import locale
 import widgets/dialog
 import ../../src/directions
 import ../../src/state { DirectionsText, ShownDirections }
+import ./bylines { WhoSeesYourName, author }
 import ./layout { ask_to_sign_in }
-import ./report_list { author }
 
 pub view DirectionsList(
   source_id: Text,
@@ -86,7 +86,7 @@ view NewDirections(source_id: Text, on.close) {
         autofocus
       ></textarea>
     </label>
-    <FormButtons on.cancel={on.close()}/>
+    <FormEnd on.cancel={on.close()}/>
   </form>
 }
 
@@ -102,11 +102,12 @@ view DirectionsEditor(id: Text, saved: DirectionsText, on.close) {
     }
   >
     <label>"Your directions" <textarea value={edit @draft} required autofocus></textarea></label>
-    <FormButtons on.cancel={on.close()}/>
+    <FormEnd on.cancel={on.close()}/>
   </form>
 }
 
-view FormButtons(on.cancel) {
+view FormEnd(on.cancel) {
+  <WhoSeesYourName/>
   <div class="row">
     <button class="primary">"Save directions"</button>
     <button type="button" on.click={on.cancel()}>"Cancel"</button>

@@ -6,6 +6,7 @@ import time
 import widgets/dialog
 import widgets/toasts
 import ../../share/water { Flow, Sighting }
+import ./bylines { WhoSeesYourName }
 import ./sightings { flow_icon }
 import ../../src/reports
 
@@ -100,7 +101,5 @@ view SightingFields(edit sighting: Draft<Sighting>, today: time.Date) {
     "Note (optional)"
     <textarea value={edit @sighting.note} placeholder="How strong was it? How clear?"></textarea>
   </label>
-  <small class="muted">
-    "So that nobody can follow you, other hikers see your name only once this is over {water.recent_days} days old."
-  </small>
+  <WhoSeesYourName/>
 }

@@ -1,7 +1,8 @@
 // A source's reports, with the latest first.
 import locale
 import time
-import ../../src/state { Byline, ReportPage, ShownReport }
+import ../../src/state { ReportPage, ShownReport }
+import ./bylines { author }
 import ./report_form { OwnReportButtons }
 import ./set_aside { SetAsideButton }
 import ./sightings { FlowBadge }
@@ -82,8 +83,4 @@ view ReportRow(report: ShownReport, today: time.Date, is_steward: Bool, ...li) {
       />
     }
   </li>
-}
-
-pub fn author(byline: Byline) -> Text {
-  if byline.is_mine { "you" } else { byline.name else "a hiker" }
 }
