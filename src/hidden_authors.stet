@@ -3,9 +3,14 @@
 part of state
 
 // The two are the same, apart from who wrote any reports and directions whose authors are hidden
-// from this user.
+// from this user, and how many reports anyone else has added.
 pub spec fn State.looks_like(self, other: State, user: User?) -> Bool {
   @differs_only_in_authors(other)
+    and (if user is some(known) {
+      every day: time.Date {
+        @reports_added.row((known.id, day)) == other.reports_added.row((known.id, day))
+      }
+    })
     and (every id: Text {
       if @reports.row(id) is some(ours) and other.reports.row(id) is some(theirs) {
         may_swap(ours.author_id, theirs.author_id, user)

@@ -85,6 +85,10 @@ pub type State {
   reports: store.Table<Text, Report, store.InMemory, ReportIndexes> = store.Table(),
   set_aside: store.Table<Text, Reason> = store.Table(),  // by the id of a report that doesn't count
   directions: store.Table<Text, Directions, store.InMemory, DirectionsIndexes> = store.Table(),
+
+  // How many reports each user added on each day, including any that they've since deleted. Past
+  // days are kept, since a change of time zone can bring one back.
+  reports_added: store.Table<(Text, time.Date), Int> = store.Table(),
 }
 
 pub State is store.Tables
@@ -110,7 +114,7 @@ pub State is saved_state.Stored {
   // nothing is saved. It's proved that no mutation breaks one, and state.tests breaks each on
   // purpose.
   fn rules(before: State, after: State, edit tx: Tx) {
-    State { names, trail, sources, reports, set_aside, directions } = after
+    State { names, trail, sources, reports, set_aside, directions, reports_added } = after
     is_steward = tx.role >= Role.steward.rank()
 
     own_name = names.all_changes(before.names, (member_id, _, _) => member_id == tx.user_id)
@@ -137,6 +141,27 @@ pub State is saved_state.Stored {
       reports.all_new_values(before.reports, it => it.day, day => day <= after.today(tx.now))
     kept_days = tx.keeps_rule("no report is dated after today", in_past)
     proved require kept_days
+
+    // If a change both added and deleted reports, the table's growth wouldn't say how many it
+    // added.
+    adds_none = reports.all_changes(before.reports, (_, earlier, _) => earlier is not none)
+    deletes_none = reports.all_changes(before.reports, (_, _, later) => later is not none)
+    are_counted = adds_none
+      or (deletes_none
+        and reports.total_change(before.reports, _ => 1)
+          <= reports_added.total_change(before.reports_added, count => count))
+    kept_count = tx.keeps_rule("each report that's added is counted", are_counted)
+    proved require kept_count
+
+    within_limit = reports_added.all_changes(before.reports_added, (key, earlier, later) => {
+      key == (tx.user_id, after.today(tx.now))
+        and later is some(count)
+        and count > (earlier else 0)
+        and (is_steward or count <= 300)
+    })
+
+    kept_limit = tx.keeps_rule("a hiker's count for today only rises, up to 300", within_limit)
+    proved require kept_limit
 
     // A reason is deleted along with its report.
     may_judge = set_aside.all_changes(before.set_aside, (id, _, reason) => {

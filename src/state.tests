@@ -26,17 +26,26 @@ fn sample_state() -> State {
   sample.reports.insert("anns", report_by("ann"))
   sample.directions.insert("anns", directions_by("ann"))
   sample.set_aside.insert("anns", "It's about another spring.")
+  sample.reports_added.insert(("cy", day("2027-03-01")), 299)
   sample
 }
 
 // Returns whether the rules let this user make this edit to the sample.
-fn is_allowed(user_id: Str, role: Role, make_edit: fn(edit State)) -> Bool {
+fn passes_rules(user_id: Str, role: Role, make_edit: fn(edit State)) -> Bool {
   before = sample_state()
   var after = copy before
   var tx = saved_state.fake_tx(user_id, day("2027-03-01").start_of_day(), role.rank())
   make_edit(edit after)
   saved_state.run_rules(before, after, edit tx)
   tx.broken_rule is none
+}
+
+// The same, but a report called "new" is counted, so that only another rule can refuse it.
+fn is_allowed(user_id: Str, role: Role, make_edit: fn(edit State)) -> Bool {
+  passes_rules(user_id, role, db => {
+    make_edit(edit db)
+    if db.reports.has("new") { db.reports_added.put((user_id, day("2027-03-01")), 1) }
+  })
 }
 
 test "only a steward can set someone else's name" {
@@ -84,6 +93,33 @@ test "no report is dated after today" {
   )
   expect is_allowed("ann", :hiker, db => db.reports.put("anns", todays))
   expect not is_allowed("ann", :hiker, db => db.reports.put(each("anns", "new"), tomorrows))
+}
+
+// Cy has added 299 reports today. This adds more, and then sets that count.
+fn add_as_cy(edit db: State, added: Int, count: Int) {
+  for i in 1..=added {
+    db.reports.put("{i}", Report { ..report_by("cy"), day: day("2027-02-0{i}") })
+  }
+
+  db.reports_added.put(("cy", day("2027-03-01")), count)
+}
+
+test "each report that's added is counted" {
+  expect passes_rules("cy", :steward, db => add_as_cy(edit db, 2, 301))
+  expect not passes_rules("cy", :steward, db => add_as_cy(edit db, 2, each(299, 300)))
+  expect not passes_rules("ann", :hiker, db => {
+    db.reports.remove("anns")
+    db.reports.put("new", report_by("ann"))
+  })
+}
+
+test "a hiker's count for today only rises, up to 300" {
+  expect passes_rules("cy", :hiker, db => add_as_cy(edit db, 1, 300))
+  expect not passes_rules("cy", :hiker, db => add_as_cy(edit db, 2, 301))
+  expect not passes_rules("cy", :hiker, db => add_as_cy(edit db, 0, 298))
+  expect not passes_rules("cy", :hiker, db => db.reports_added.remove(("cy", day("2027-03-01"))))
+  expect not passes_rules("cy", :hiker, db => db.reports_added.put(("cy", day("2027-02-28")), 1))
+  expect not passes_rules("bo", :hiker, db => add_as_cy(edit db, 0, 300))
 }
 
 test "reports and directions are about sources that exist" {
