@@ -190,7 +190,8 @@ pub fn State.own_report(self, tx: Tx, id: Str) -> Report {
 pub fn State.add_report(edit self, edit tx: Tx, source_id: Str, sighting: Sighting) -> Text {
   claim succeeds
     == ((old self).sources.row(source_id)?.is_retired == false
-      and (old self).may_date(old tx, none, source_id, sighting.day))
+      and (old self).may_date(old tx, none, source_id, sighting.day)
+      and (old self).has_room(old tx))
   claim if succeeds {
     @has_report(result, source_id, tx.user_id, sighting)
       and @reports.differs_only_at(old @reports, result)
@@ -198,8 +199,28 @@ pub fn State.add_report(edit self, edit tx: Tx, source_id: Str, sighting: Sighti
 
   @check_is_open(source_id)
   id = tx.new_id()
-  @reports.insert(id, @checked_report(tx, id, source_id, sighting))
+  report = @checked_report(tx, id, source_id, sighting)
+  @count_new_report(tx)
+  @reports.insert(id, report)
   id
+}
+
+const daily_reports = 300
+
+fn State.count_new_report(edit self, tx: Tx) {
+  key = (tx.user_id, @today(tx.now))
+  added = @reports_added.get(key) else 0
+  if added >= daily_reports and tx.role < Role.steward.rank() {
+    fail calls.invalid(
+      "You've added {daily_reports} reports today, which is the most for one day. Try again tomorrow."
+    )
+  }
+
+  @reports_added.put(key, added + 1)
+}
+
+spec fn State.has_room(self, tx: Tx) -> Bool {
+  tx.role >= Role.steward.rank() or (@reports_added.row((tx.user_id, @today(tx.now))) else 0) < 300
 }
 
 pub fn State.change_report(edit self, tx: Tx, id: Str, sighting: Sighting) {

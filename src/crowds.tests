@@ -1,5 +1,5 @@
-// Anyone can join, and nothing limits what they write. These check that what a visitor asks for
-// doesn't grow with it.
+// Anyone can join, with any number of accounts. These check that what a visitor asks for doesn't
+// grow with what they write.
 import server/scenarios { Reply, anonymous }
 import ../share/water { day }
 import ./account { joined }

@@ -1,14 +1,18 @@
 #!/usr/bin/env python3
-"""Has five strangers send all the reports that one source can take, and checks that it's still read."""
+"""Floods the built server with reports, and checks that it can still be read.
+
+A stranger is stopped at the daily limit. So five stewards, who have none, send all the reports that
+one source can take.
+"""
 import datetime
 import functools
 import json
 import tempfile
 from concurrent.futures import ProcessPoolExecutor
 
-from served import TODAY, Client, join, server
+from served import TODAY, Client, Refused, join, server
 
-STRANGERS = 5
+STEWARDS = 5
 DAYS = 28_000  # Nearly every one since 1950.
 SENDERS = 32
 LONGEST_NOTE = "💧" * 500
@@ -16,17 +20,23 @@ BYTES_ALLOWED = 500_000
 
 
 def send_reports(cookie, source_id, days_ago):
-    client = Client(cookie)
+    """Returns how many were saved."""
+    client, saved = Client(cookie), 0
     for count in days_ago:
         day = TODAY - datetime.timedelta(days=count)
         sighting = {"flow": "flowing", "day": str(day), "note": LONGEST_NOTE}
-        client.call("reports/add", source_id=source_id, sighting=sighting)
+        try:
+            client.call("reports/add", source_id=source_id, sighting=sighting)
+            saved += 1
+        except Refused as refusal:
+            assert "Try again tomorrow" in str(refusal), refusal
+    return saved
 
 
-def flood(stranger, source_id):
+def flood(sender, source_id, days):
     with ProcessPoolExecutor(SENDERS) as pool:
-        shares = [range(first, DAYS, SENDERS) for first in range(SENDERS)]
-        list(pool.map(functools.partial(send_reports, stranger.cookie, source_id), shares))
+        shares = [range(first, days, SENDERS) for first in range(SENDERS)]
+        return sum(pool.map(functools.partial(send_reports, sender.cookie, source_id), shares))
 
 
 def read(export, **arguments):
@@ -43,14 +53,21 @@ def main():
         admin.call("trail/describe", change={"was": None, "now": trail})
         admin.call("sources/add_pasted", text="10, Oak, spring\n20, Elk, spring")
         oak, elk = [source["id"] for source in admin.call("sources/list")]
-        for stranger in [join("Stranger", f"{i}@example.com", log) for i in range(STRANGERS)]:
-            flood(stranger, oak)
+        senders = [join("Stranger", f"{i}@example.com", log) for i in range(STEWARDS)]
+        assert flood(senders[0], elk, 2_000) == 300
+        assert read("reports/on_source", source_id=elk)["total"] == 300
+
+        accounts = [it["id"] for it in admin.call("people/list") if it["name"] == "Stranger"]
+        for account in accounts:
+            admin.call("people/set_role", id=account, role="steward")
+        for sender in senders:
+            assert flood(sender, oak, DAYS) == DAYS
 
         latest = read("guide/whole")["stops"][0]["latest"]
         assert latest == {"flow": "flowing", "day": str(TODAY), "note": LONGEST_NOTE}
         assert read("guide/source", id=elk)["stop"]["name"] == "Elk"
         assert len(read("seasons/chart", year=None)["rows"][0]["weeks"]) == 52
-        last_page = read("reports/on_source", source_id=oak, page=STRANGERS * DAYS // 100)
+        last_page = read("reports/on_source", source_id=oak, page=STEWARDS * DAYS // 100)
     assert last_page["is_last"] and len(last_page["reports"]) == 100
 
 

@@ -15,6 +15,10 @@ LOGIN = {"email": "admin@example.com", "password": "a-long-password"}
 TODAY = datetime.datetime.now(datetime.timezone.utc).date()
 
 
+class Refused(Exception):
+    pass
+
+
 class Client:
     def __init__(self, cookie=""):
         self.connection = http.client.HTTPConnection("127.0.0.1", PORT, timeout=60)
@@ -30,7 +34,8 @@ class Client:
         self.connection.request("POST", f"/_calls/{export}", request, headers)
         reply = self.connection.getresponse()
         body = reply.read()
-        assert reply.status < 300, (export, reply.status, body)
+        if reply.status >= 300:
+            raise Refused(export, reply.status, body)
         self.cookie = (reply.getheader("set-cookie") or self.cookie).split(";")[0]
         return json.loads(body or "null")
 
