@@ -11,8 +11,8 @@ pub fn State.viewer(self, user: User?) -> Viewer {
   Viewer { id: user?.id, is_steward }
 }
 
-// `name` is none if the viewer may not know it.
-pub data Byline { name: Text?, is_mine: Bool }
+// `name` is none if the viewer may not know it. Names may repeat, so a steward also gets the account.
+pub data Byline { name: Text?, is_mine: Bool, account_id: Text? }
 
 fn State.byline(self, viewer: Viewer, author_id: Str) -> Byline {
   claim result.is_mine == (viewer.id == author_id)
@@ -22,8 +22,14 @@ fn State.byline(self, viewer: Viewer, author_id: Str) -> Byline {
     result.name is none
   }
 
+  claim if viewer.is_steward { result.account_id == author_id } else { result.account_id is none }
+
   is_mine = viewer.id == author_id
-  Byline { name: if is_mine or viewer.is_steward { @names.get(author_id) } else { none }, is_mine }
+  Byline {
+    name: if is_mine or viewer.is_steward { @names.get(author_id) } else { none },
+    is_mine,
+    account_id: if viewer.is_steward { author_id } else { none },
+  }
 }
 
 // An id says what time its row was made, so it's only for those who can act on the row.

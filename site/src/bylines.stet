@@ -5,6 +5,14 @@ pub fn author(byline: Byline) -> Text {
   if byline.is_mine { "you" } else { byline.name else "a hiker" }
 }
 
+pub view Author(byline: Byline) {
+  if byline.account_id is some(id) {
+    <a href="/people?account_id={id}">{author(byline)}</a>
+  } else {
+    {author(byline)}
+  }
+}
+
 // For each form in which a hiker writes something.
 pub view WhoSeesYourName() {
   <small class="muted">

@@ -5,7 +5,7 @@ import locale
 import widgets/dialog
 import ../../src/directions
 import ../../src/state { DirectionsText, ShownDirections }
-import ./bylines { WhoSeesYourName, author }
+import ./bylines { Author, WhoSeesYourName, author }
 import ./layout { ask_to_sign_in }
 
 pub view DirectionsList(
@@ -41,7 +41,7 @@ view DirectionsRow(shown: ShownDirections) {
     } else {
       <div class="entry">
         <p class="note">{shown.text}</p>
-        <span class="age">"{locale.date(shown.day)} · {author(shown.byline)}"</span>
+        <span class="age">"{locale.date(shown.day)} · " <Author byline={shown.byline}/></span>
       </div>
       if shown.byline.is_mine {
         <button class="ghost small" aria-label="Edit your directions" on.click={@is_editing = true}>

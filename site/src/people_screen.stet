@@ -4,15 +4,26 @@ import ../../src/people { Person }
 import ../../src/roles { Role }
 import ./layout { Field, Layout }
 
-view PeopleScreen() at "/people" in Layout {
+// The name on a report or on directions leads here, with the one account to show.
+view PeopleScreen(account_id: Text? = none) at "/people" in Layout {
   live everyone = await Server.people.list()
   live is_admin = await Server.account.is_admin()
 
   <title>"People"</title>
   <h1>"People"</h1>
   <ul class="list">
-    for person in @everyone { <PersonRow person={person} is_admin={@is_admin}/> }
+    for person in @everyone if account_id is none or person.id == account_id {
+      <PersonRow person={person} is_admin={@is_admin}/>
+    }
   </ul>
+  if account_id is none {
+    <InviteForm is_admin={@is_admin}/>
+  } else {
+    <p><a href="/people">"Show everyone"</a></p>
+  }
+}
+
+view InviteForm(is_admin: Bool) {
   <h2>"Invite someone"</h2>
   <form
     class="card short-form"
@@ -26,12 +37,12 @@ view PeopleScreen() at "/people" in Layout {
     <label>
       "Their role"
       <select name="role">
-        for role in Role.all.filter(it => @is_admin or it is :hiker) key role {
+        for role in Role.all.filter(it => is_admin or it is :hiker) key role {
           <option value={role}>{role.name}</option>
         }
       </select>
     </label>
-    if @is_admin {
+    if is_admin {
       <p class="muted">"An admin can demote or disable any other admin, including you."</p>
     }
     <button class="primary">"Invite"</button>

@@ -2,7 +2,7 @@
 import locale
 import time
 import ../../src/state { ReportPage, ShownReport }
-import ./bylines { author }
+import ./bylines { Author, author }
 import ./report_form { OwnReportButtons }
 import ./set_aside { SetAsideButton }
 import ./sightings { FlowBadge }
@@ -65,7 +65,7 @@ view ReportRow(report: ShownReport, today: time.Date, is_steward: Bool, ...li) {
     <div class="entry">
       <p class="latest">
         <FlowBadge flow={@sighting.flow}/>
-        <span class="age">"{@date} · {author(report.byline)}"</span>
+        <span class="age">"{@date} · " <Author byline={report.byline}/></span>
       </p>
       if not @sighting.note.is_blank() { <p class="note">{@sighting.note}</p> }
       if report.set_aside is some(reason) {
