@@ -53,5 +53,6 @@ Who may do what:
 - A hiker may delete a report that's set aside and send a new one for that day, which counts.
 - Two accounts may have the same name. For a steward, the name on a report or on directions leads to the one account that wrote it, on the People screen.
 - Disabling an account changes none of its reports. A steward can then clear up after it in one step, with one reason, after a confirmation that gives both numbers. That sets aside all of its reports that still count, and deletes its directions.
+- A steward can clear up after a disabled account of any rank. It's stopped if either number has changed since it was shown.
 - Clearing up leaves the reasons of reports that were already set aside. Each report can be counted again, and enabling the account brings nothing back.
 - On the Seasons chart, a week belongs to the year that most of its days are in, and "First dry" is the Monday of the period's first week with a dry report.

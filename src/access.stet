@@ -11,7 +11,8 @@ pub fn State.viewer(self, user: User?) -> Viewer {
   Viewer { id: user?.id, is_steward }
 }
 
-// `name` is none if the viewer may not know it. Names may repeat, so a steward also gets the account.
+// `name` is none if the viewer may not know it. Names may repeat, so a steward also gets the
+// account.
 pub data Byline { name: Text?, is_mine: Bool, account_id: Text? }
 
 fn State.byline(self, viewer: Viewer, author_id: Str) -> Byline {

@@ -5,6 +5,7 @@ import server/scenarios { wait }
 import ./account { joined }
 import ./directions
 import ./main { play }
+import ./people { invited }
 import ./reports { report, report_weeks, reports_on }
 import ./sources { add_spring }
 import ./trail { trail_steward }
@@ -38,6 +39,7 @@ fn forms(source_id: Str) -> List<(Text, Text, Text)> {
     (source, "Set aside the report of Dec 1, 2026 from you", "Reason"),
     (source, "Edit your directions", "Your directions"),
     ("/my-reports", "Edit your report on Oak of Dec 1, 2026", "Note (optional)"),
+    ("/people", "Clear up after dee@example.com", "Reason"),
     ("/steward", "Edit Oak", "Description"),
     ("/steward", "Paste a list", "Sources to add"),
   ]
@@ -51,6 +53,7 @@ test "every form stays open with its text while others add reports, directions a
     report_weeks(bo, oak, "FFFFF")
     _ = report(steward, oak, :dry, "2026-12-01")
     _ = steward.send(Server.directions.add(oak, "North."))
+    steward.send(Server.people.set_disabled(invited("dee").1, true))
 
     (screen, button, box) = each(forms(oak))
     tab = steward.open_tab(screen)

@@ -1,6 +1,7 @@
 // What the server saves, and the rules that it follows. Rows are held in memory, and each change is
 // synced to a log on disk before the reply is sent. access.stet says who may see and do what.
 part access
+part access_clearing_up
 part access_directions
 part hidden_authors
 part proofs/same_rows
@@ -8,7 +9,7 @@ part proofs/same_rows
 import calls { Edit, Seen }
 import time
 import tzdata
-import server/backend { Tx, User }
+import server/backend { Staff, Tx, User }
 import server/members
 import server/saved_state
 import server/store
@@ -68,11 +69,16 @@ pub data Directions {
   revision: Text = "",  // Sorts after that of every earlier save. Early releases saved none.
 }
 
-pub data DirectionsIndexes { source: store.Index<Text>, writer: store.Index<(Text, Text)> }
+pub data DirectionsIndexes {
+  source: store.Index<Text>,
+  author: store.Index<Text>,
+  writer: store.Index<(Text, Text)>,
+}
 
 pub DirectionsIndexes is store.Indexes<Text, Directions> {
   fn add_keys(edit self, _id: Text, directions: Directions) {
     @source.add(directions.source_id)
+    @author.add(directions.author_id)
     @writer.add_unique((directions.source_id, directions.author_id))
   }
 }

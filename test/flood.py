@@ -1,5 +1,5 @@
 #!/usr/bin/env python3
-"""Floods the built server with reports, and checks that it can still be read.
+"""Floods the built server with reports, and checks that it can still be read and cleared up.
 
 A stranger is stopped at the daily limit. So five stewards, who have none, send all the reports that
 one source can take.
@@ -16,6 +16,7 @@ STEWARDS = 5
 DAYS = 28_000  # Nearly every one since 1950.
 SENDERS = 32
 LONGEST_NOTE = "💧" * 500
+LONGEST_REASON = "💧" * 200
 BYTES_ALLOWED = 500_000
 
 
@@ -68,7 +69,13 @@ def main():
         assert read("guide/source", id=elk)["stop"]["name"] == "Elk"
         assert len(read("seasons/chart", year=None)["rows"][0]["weeks"]) == 52
         last_page = read("reports/on_source", source_id=oak, page=STEWARDS * DAYS // 100)
-    assert last_page["is_last"] and len(last_page["reports"]) == 100
+        assert last_page["is_last"] and len(last_page["reports"]) == 100
+
+        for account in accounts:
+            admin.call("people/set_disabled", id=account, is_disabled=True)
+            left = admin.call("people/left_by", id=account)
+            admin.call("people/clear_up", id=account, seen=left, reason=LONGEST_REASON)
+        assert not any(stop.get("latest") for stop in read("guide/whole")["stops"])
 
 
 if __name__ == "__main__":

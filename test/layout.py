@@ -56,6 +56,13 @@ def fill(steward, hiker):
     return f"/sources/{hinted}", f"/sources/{flowing[0]}"
 
 
+def disable(steward, email):
+    """Returns the address of that account."""
+    (account,) = [it["id"] for it in steward.call("people/list") if it["email"] == email]
+    steward.call("people/set_disabled", id=account, is_disabled=True)
+    return f"/people?account_id={account}"
+
+
 def press(tab, label):
     """Presses the first button whose name begins with `label`."""
     is_it = f"it => (it.ariaLabel ?? it.textContent).trim().startsWith({json.dumps(label)})"
@@ -87,7 +94,7 @@ def set_aside(tab, steward, source):
     tab.wait_for("document.querySelector('.set-aside')")
 
 
-def scenes(source, crowded):
+def scenes(source, crowded, disabled):
     """Each is who looks, an address, the buttons that they press, and what then has to be there."""
     for who in ["visitor", "hiker", "steward"]:
         yield who, "/", [], ".hint"
@@ -114,6 +121,8 @@ def scenes(source, crowded):
     yield "steward", source, ["Add directions"], "textarea"
     yield "steward", source, ["Set aside"], "dialog form"
     yield "steward", "/people", [], ".list button"
+    yield "steward", disabled, [], ".list button"
+    yield "steward", disabled, ["Clear up"], "dialog form"
     yield "steward", "/steward", [], ".row-buttons"
     for button in ["Edit the trail", "Paste a list", "Add a source"]:
         yield "steward", "/steward", [button], "dialog form"
@@ -145,7 +154,9 @@ def main():
         people = {"visitor": Client(), "hiker": hiker, "steward": steward}
         source, crowded = fill(steward, hiker)
         set_aside(tab, steward, source)
-        for who, address, buttons, awaited in scenes(source, crowded):
+        join("Maximiliana Featherstonehaugh", "featherstonehaugh@example.com", log)
+        disabled = disable(steward, "featherstonehaugh@example.com")
+        for who, address, buttons, awaited in scenes(source, crowded, disabled):
             visit(tab, people[who], address)
             for label in buttons:
                 press(tab, label)

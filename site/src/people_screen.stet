@@ -2,6 +2,7 @@
 import ../../src/account
 import ../../src/people { Person }
 import ../../src/roles { Role }
+import ./clear_up { ClearUpDialog }
 import ./layout { Field, Layout }
 
 // The name on a report or on directions leads here, with the one account to show.
@@ -19,6 +20,7 @@ view PeopleScreen(account_id: Text? = none) at "/people" in Layout {
   if account_id is none {
     <InviteForm is_admin={@is_admin}/>
   } else {
+    <p class="muted">"Once an account is disabled, you can clear up all that it wrote in one step."</p>
     <p><a href="/people">"Show everyone"</a></p>
   }
 }
@@ -50,6 +52,8 @@ view InviteForm(is_admin: Bool) {
 }
 
 view PersonRow(person: Person, is_admin: Bool) {
+  var is_clearing_up = false
+
   <li tabindex="-1">
     <div>
       "{person.name} ({person.email})"
@@ -83,5 +87,11 @@ view PersonRow(person: Person, is_admin: Bool) {
         </button>
       }
     }
+    if person.is_disabled {
+      <button aria-label="Clear up after {person.email}" on.click={@is_clearing_up = true}>
+        "Clear up"
+      </button>
+    }
+    if @is_clearing_up { <ClearUpDialog person={person} on.close={@is_clearing_up = false}/> }
   </li>
 }
