@@ -1,8 +1,10 @@
 import test_tabs { css }
-import server/scenarios { TestClient }
+import server/scenarios { TestClient, move_clock }
+import ../share/water { seen }
 import ./account { joined, signed_in }
+import ./directions
 import ./main { play }
-import ./reports { report, reports_on }
+import ./reports { report, reports_on, standing }
 import ./sources { add_spring }
 import ./seasons
 import ./guide
@@ -100,5 +102,63 @@ test "a report that a new time zone leaves a day ahead still counts, and its aut
     move_to_hawaii(steward)
     page = bo.send(Server.guide.source(oak))
     expect page.stop.status(page.today) is :dry and reports_on(bo, oak)[0].byline.name is none
+  })
+}
+
+// It's then 20:00 on March 1 in UTC, and March 2 on the trail. This returns Oak's id.
+fn evening_in_kiritimati(steward: TestClient) -> Text {
+  describe_trail(steward, TrailDetails { ..ridge_trail(), zone: "Pacific/Kiritimati" })
+  move_clock(11h)
+  add_spring(steward, "Oak", 60.0)
+}
+
+const too_soon =
+  "A report or directions are dated 2 March 2027. That day has to come in Pacific/Honolulu first."
+
+test "the zone can't move west of a report until its day has come there" with scenarios, test_tabs {
+  play(() => {
+    steward = signed_in("admin")
+    _ = report(joined("ann"), evening_in_kiritimati(steward), :flowing, "2027-03-02")
+    tab = steward.open_tab("/steward")
+    tab.click("Edit the trail")
+    tab.type("Trail's name", "Rim Trail")
+    tab.type("Time zone", "honolulu")
+    tab.click(css("[role=option]", text: "Pacific/Honolulu"))
+    for delay in [0s, 13h + 59m] {
+      move_clock(delay)
+      tab.click("Save the trail")
+      expect steward.send(Server.trail.details())
+        == TrailDetails { ..ridge_trail(), zone: "Pacific/Kiritimati" }
+      expect tab.has_text(css("dialog"), too_soon)
+    }
+
+    move_clock(1m)
+    tab.click("Save the trail")
+    expect tab.is_visible("Rim Trail · 100.0 mi · Pacific/Honolulu")
+  })
+}
+
+test "directions, or a report that's set aside, hold the zone back too" with scenarios {
+  play(() => {
+    (steward, ann) = (signed_in("admin"), joined("ann"))
+    oak = evening_in_kiritimati(steward)
+    if each(true, false) {
+      _ = ann.send(Server.directions.add(oak, "North."))
+    } else {
+      id = report(ann, oak, :flowing, "2027-03-02")
+      steward.send(Server.reports.set_aside(id, standing(seen(:flowing, "2027-03-02")), "No."))
+    }
+
+    _ = report(ann, oak, :dry, "2027-02-01")
+    expect move_to_hawaii(steward) fails e and e.message == too_soon
+  })
+}
+
+test "the zone moves west at once if nothing is dated after its today" with scenarios {
+  play(() => {
+    steward = signed_in("admin")
+    _ = report(joined("ann"), evening_in_kiritimati(steward), :flowing, "2027-03-01")
+    move_to_hawaii(steward)
+    expect "{steward.send(Server.trail.today())}" == "2027-03-01"
   })
 }
