@@ -20,7 +20,9 @@ view PeopleScreen(account_id: Text? = none) at "/people" in Layout {
   if account_id is none {
     <InviteForm is_admin={@is_admin}/>
   } else {
-    <p class="muted">"Once an account is disabled, you can clear up all that it wrote in one step."</p>
+    <p class="muted">
+      "Once an account is disabled, you can clear up all that it wrote in one step."
+    </p>
     <p><a href="/people">"Show everyone"</a></p>
   }
 }
@@ -92,6 +94,8 @@ view PersonRow(person: Person, is_admin: Bool) {
         "Clear up"
       </button>
     }
-    if @is_clearing_up { <ClearUpDialog person={person} on.close={@is_clearing_up = false}/> }
+    if @is_clearing_up {
+      <ClearUpDialog person={person} on.close={@is_clearing_up = false}/>
+    }
   </li>
 }
