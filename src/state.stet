@@ -148,6 +148,12 @@ pub State is saved_state.Stored {
     kept_days = tx.keeps_rule("no report is dated after today", in_past)
     proved require kept_days
 
+    // Another zone can put the date back.
+    still_in_past = after.zone() == before.zone()
+      or not (after.last_day() is some(last) and last > after.today(tx.now))
+    kept_zone = tx.keeps_rule("a new zone leaves nothing dated after today", still_in_past)
+    proved require kept_zone
+
     // If a change both added and deleted reports, the table's growth wouldn't say how many it
     // added.
     adds_none = reports.all_changes(before.reports, (_, earlier, _) => earlier is not none)
@@ -239,6 +245,23 @@ fn is_own_change(user_id: Str, author_before: Text?, author_after: Text?) -> Boo
 fn State.is_retired(self, source_id: Str) -> Bool { @sources.get(source_id)?.is_retired == true }
 
 fn State.reaches(self, marker: Marker) -> Bool { @trail is some(trail) and marker <= trail.length }
+
+// The latest day of any report, set aside or not, or any directions.
+pub fn State.last_day(self) -> time.Date? {
+  claim every day: time.Date {
+    @has_nothing_after(day) == not (result is some(last) and last > day)
+  }
+
+  report_days = @reports.all().keys().map(id => @listed_report(id).reading().day)
+  (report_days + @directions.all().keys().map(id => @listed_directions(id).day)).max()
+}
+
+spec fn State.has_nothing_after(self, day: time.Date) -> Bool {
+  every id: Text {
+    not (@reports.row(id) is some(report) and report.day > day)
+      and not (@directions.row(id) is some(directions) and directions.day > day)
+  }
+}
 
 pub fn State.zone(self) -> Text { @trail?.zone else "UTC" }
 

@@ -95,6 +95,18 @@ test "no report is dated after today" {
   expect not is_allowed("ann", :hiker, db => db.reports.put(each("anns", "new"), tomorrows))
 }
 
+test "a new zone leaves nothing dated after today" {
+  // The change is made as March 1 begins in UTC. The directions are from that day.
+  (east, west) =
+    (Trail { ..ridge(), zone: "Asia/Tokyo" }, Trail { ..ridge(), zone: "America/Denver" })
+  expect is_allowed("sam", :steward, db => db.trail = east)
+  expect not is_allowed("sam", :steward, db => db.trail = west)
+  expect is_allowed("sam", :steward, db => {
+    db.trail = west
+    db.directions.remove("anns")
+  })
+}
+
 // Cy has added 299 reports today. This adds more, and then sets that count.
 fn add_as_cy(edit db: State, added: Int, count: Int) {
   for i in 1..=added {
