@@ -74,6 +74,7 @@ test "a report can't be dated after today, by the trail's own calendar" {
     expect ann.send(Server.reports.update(id, postdating)) fails e and e.kind is :invalid
 
     // It's still Sunday night in Hawaii.
+    ann.send(Server.reports.delete(id, Seen.of(seen(:dry, "2027-03-01"))))
     var hawaiian = ridge_trail()
     hawaiian.zone = "Pacific/Honolulu"
     describe_trail(signed_in("admin"), hawaiian)

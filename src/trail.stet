@@ -3,7 +3,7 @@ import calls { Edit }
 import text_search
 import time
 import tzdata
-import server/backend { Now, Staff }
+import server/backend { Now, Staff, Tx }
 import ../share/markers { Unit }
 import ./state { PlaceName, State, TrailLength }
 
@@ -20,7 +20,12 @@ pub fn details_of(db: State) -> TrailDetails? {
   TrailDetails { name, length, unit, zone }
 }
 
-export mutation describe(_: Staff, edit db: State, change: Edit<TrailDetails?>) -> TrailDetails? {
+export mutation describe(
+  _: Staff,
+  edit db: State,
+  edit tx: Tx,
+  change: Edit<TrailDetails?>,
+) -> TrailDetails? {
   TrailDetails { name, length, unit, zone } =
     change.over(details_of(db)) else fail calls.invalid("Describe the trail first.")
   zone_name = zone else ""
@@ -32,7 +37,16 @@ export mutation describe(_: Staff, edit db: State, change: Edit<TrailDetails?>) 
     fail calls.invalid("The trail has to reach {beyond.name}, at {beyond.marker}.", field: "length")
   }
 
+  is_new_zone = zone_name != db.zone()
   db.trail = state.Trail { name, length, unit, zone: zone_name }
+  if is_new_zone and db.last_day() is some(last) and last > db.today(tx.now) {
+    date = "{last.day} {time.month_names[last.month - 1]} {last.year}"
+    fail calls.invalid(
+      "A report or directions are dated {date}. That day has to come in {zone_name} first.",
+      field: "zone",
+    )
+  }
+
   details_of(db)
 }
 

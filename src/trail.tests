@@ -1,9 +1,10 @@
+import tasks
 import test_tabs { css }
 import server/scenarios { TestClient, move_clock }
 import ../share/water { seen }
 import ./account { joined, signed_in }
 import ./directions
-import ./main { play }
+import ./main { play, play_without_page }
 import ./reports { report, reports_on, standing }
 import ./sources { add_spring }
 import ./seasons
@@ -93,13 +94,15 @@ test "every screen goes by the date on the trail" with scenarios, test_tabs {
   })
 }
 
-test "a report that a new time zone leaves a day ahead still counts, and its author stays hidden"
+// An earlier release could leave one, and so can a correction to the server's clock.
+test "a report that's already a day ahead counts, and doesn't stop the trail from being renamed"
     with scenarios {
   play(() => {
     (steward, bo) = (trail_steward(), joined("bo"))
     oak = add_spring(steward, "Oak", 10.0)
     _ = report(joined("ann"), oak, :dry, "2027-03-01")
-    move_to_hawaii(steward)
+    move_clock(-24h)
+    describe_trail(steward, TrailDetails { ..ridge_trail(), name: "Rim Trail" })
     page = bo.send(Server.guide.source(oak))
     expect page.stop.status(page.today) is :dry and reports_on(bo, oak)[0].byline.name is none
   })
@@ -160,5 +163,20 @@ test "the zone moves west at once if nothing is dated after its today" with scen
     _ = report(joined("ann"), evening_in_kiritimati(steward), :flowing, "2027-03-01")
     move_to_hawaii(steward)
     expect "{steward.send(Server.trail.today())}" == "2027-03-01"
+  })
+}
+
+test "of a report and a change of zone that would leave it ahead, just one is saved"
+    with scenarios {
+  play_without_page(() => {
+    (steward, ann) = (signed_in("admin"), joined("ann"))
+    oak = evening_in_kiritimati(steward)
+    hawaiian = TrailDetails { ..ridge_trail(), zone: "Pacific/Honolulu" }
+    moving = Server.trail.describe(Edit.of(steward.send(Server.trail.details()), some(hawaiian)))
+    adding = Server.reports.add(oak, seen(:flowing, "2027-03-02"))
+    simulate(only: [], () => {
+      _ = tasks.all(() => ann.post_call(adding), () => steward.post_call(moving))
+      expect reports_on(ann, oak).is_empty() == (ann.send(Server.trail.details()) == hawaiian)
+    })
   })
 }

@@ -71,6 +71,9 @@ def main():
         last_page = read("reports/on_source", source_id=oak, page=STEWARDS * DAYS // 100)
         assert last_page["is_last"] and len(last_page["reports"]) == 100
 
+        # This has to look at every report's day.
+        admin.call("trail/describe", change={"was": trail, "now": {**trail, "zone": "Asia/Tokyo"}})
+
         for account in accounts:
             admin.call("people/set_disabled", id=account, is_disabled=True)
             left = admin.call("people/left_by", id=account)
