@@ -10,8 +10,7 @@ pub view ClearUpDialog(person: Person, on.close) {
   live left = Server.people.left_by(person.id)
 
   <dialog.Dialog aria-label="Clear up after this account" on.close={on.close()}>
-    <h2>"Clear up after {person.name}?"</h2>
-    <p class="note muted">{person.email}</p>
+    <hgroup><h2>"Clear up after {person.name}?"</h2><p class="note">{person.email}</p></hgroup>
     if @left is some(leftovers) {
       <ClearUpForm account_id={person.id} left={leftovers} on.close={on.close()}/>
     } else {
