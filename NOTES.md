@@ -30,7 +30,7 @@ Who may do what:
 
 ## Other rules
 - With a signal, a page goes by the server's date alone. While it can't reach the server, its today is the later of the server's last date and the trail's date by the phone's clock. Ages, counts, carries, the drawing, the dry distance and the report forms follow that day.
-- A page takes a few seconds to find that it has no signal, and about ten if its requests just go unanswered. If the browser doesn't know the trail's time zone, the phone's own is used.
+- When the phone's date moves on, a page gives the server half a second to answer before it goes by the phone. At other times it waits up to 8 seconds. If the browser doesn't know the trail's time zone, the phone's own is used.
 - With no signal, a hint goes when the report that it rests on turns old, and no new one is made. "Water as of" keeps the date when the reports were fetched.
 - A change of time zone is refused, and nothing that's sent with it is saved, if any report, set aside or not, or any directions would then be dated after today. The refusal gives the date that has to come first in the new zone.
 - A week runs from Monday to Sunday, and a past week is one that has ended.

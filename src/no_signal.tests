@@ -80,6 +80,20 @@ test "a report that's begun with no signal is for that day, and is sent once the
   })
 }
 
+test "with no signal, an open form moves on to the next day, and can't be sent for a later one" {
+  play(() => {
+    _ = add_three_springs()
+    tab = signed_in("ann").open_tab("/")
+    tab.click("Report on Oak")
+    walk_on(tab, 8)
+    expect tab.value("Day you were there") == "2027-03-09"
+    tab.click(css("[value=dry]"))
+    tab.type("Day you were there", "2027-03-10")
+    tab.click("Send report")
+    expect tab.count(css("dialog .field-error")) == 1 and tab.count(css("form[aria-busy]")) == 0
+  })
+}
+
 test "with no signal, a hint goes when the report that it rests on turns old" {
   play(() => {
     (_, pine) = add_three_springs()
@@ -177,6 +191,19 @@ test "a browser that doesn't know the trail's zone goes by its own" {
     describe_trail(signed_in("admin"), TrailDetails { ..ridge_trail(), zone: "Factory" })
     tab = open_tab("/")
     walk_on(tab, 1)
+    expect dry_distance(tab) == "70.0 mi"
+  })
+}
+
+test "a phone that's taken out the next day is right within a second" {
+  play(() => {
+    _ = add_three_springs()
+    tab = open_tab("/")
+    tab.hide()
+    tab.set_network(:offline)
+    move_clock(24h)
+    tab.show()
+    wait(1s)
     expect dry_distance(tab) == "70.0 mi"
   })
 }

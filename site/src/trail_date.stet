@@ -5,13 +5,18 @@ import time
 import ../../src/trail
 
 const check_every = 2s
-const longest_silence = 8s
+
+// How long the server has to answer. On a new day a hiker may only glance at the screen, and a
+// report that has turned old mustn't still be water.
+const usual_patience = 8s
+const new_day_patience = 500ms
 
 // `fetched_on` is the date that came with the screen's data. The server is only asked again once
 // the phone's clock is past that. The notice that a page is out of date can't stand in for asking,
 // since it can be dismissed, and isn't shown while a save is waiting.
 pub helper trail_date(fetched_on: time.Date, zone: Text) {
   var checked = fetched_on
+  var phones_last_date = date_by_phone(zone)
   pub live today = max(fetched_on, @checked)
 
   task keep_up {
@@ -21,7 +26,9 @@ pub helper trail_date(fetched_on: time.Date, zone: Text) {
     var last_heard = fetched_on
     loop {
       by_phone = date_by_phone(zone)
-      answer = if by_phone > last_heard { await ask_server() } else { some(last_heard) }
+      patience = if by_phone > @phones_last_date { new_day_patience } else { usual_patience }
+      @phones_last_date = by_phone
+      answer = if by_phone > last_heard { await ask_server(patience) } else { some(last_heard) }
       last_heard = answer else last_heard
       @checked = answer else by_phone
       await sleep(check_every)
@@ -36,11 +43,11 @@ fn date_by_phone(zone: Str) -> time.Date {
 }
 
 // Gives none if the server can't be reached.
-fn ask_server() -> time.Date? {
+fn ask_server(patience: Duration) -> time.Date? {
   await race(
     () => some(await Server.trail.today() catch _ { return none }),
     () => {
-      await sleep(longest_silence)
+      await sleep(patience)
       none
     },
   )
