@@ -150,8 +150,8 @@ test site/src/comparison_list.stet Any neighbor that isn't ruled out is said to 
 + verdict() is :dries_sooner | :never_dry_first {
 
 test src/comparisons.stet A neighbor is shown with this source's status
-- status: other.stop.status(today),
-+ status: this.stop.status(today),
+- latest: other.stop.latest?.reading(),
++ latest: this.stop.latest?.reading(),
 
 test src/comparisons.stet The present week is among a hint's weeks
 - if monday >= today.monday() {
@@ -170,8 +170,8 @@ test src/seasons.stet A week's year is that of its Monday
 + years.add(monday.year)
 
 test src/reports.stet My reports goes by the date in UTC
-- today: db.today(now) }
-+ today: time.date(now) }
+- today: db.today(now),
++ today: time.date(now),
 
 test src/access.stet A day's flowing report is listed above its dry one
 - (@listed_report(id).reading().rank(), id)
@@ -180,14 +180,6 @@ test src/access.stet A day's flowing report is listed above its dry one
 test src/access.stet A report that's counted again stays set aside
 - else { @set_aside.remove(id) }
 + else { @set_aside.remove("") }
-
-test src/access.stet An author is named by the date in UTC
-- is_steward, today: @today(now) }
-+ is_steward, today: time.date(now) }
-
-test src/access_directions.stet Nobody else is ever shown who wrote directions
-- byline = @byline(viewer, author_id, day)
-+ byline = @byline(viewer, author_id, viewer.today)
 
 test src/sources.stet Pasting a list again adds its retired sources afresh
 - Set.of(db.sources.all().values().map(
@@ -201,9 +193,9 @@ test share/water.stet A report can be from before 1950
 - it.year >= 1950
 + it.year >= 0
 
-prove src/access.stet A steward isn't shown a recent author
-- is_mine or viewer.is_steward or (
-+ is_mine or (
+prove src/access.stet A steward isn't shown an author
+- if is_mine or viewer.is_steward {
++ if is_mine {
 
 prove src/access.stet An edit changes the reason that a report was set aside
 -   @reports.put(id, @checked_report(tx, id, @own_report(tx, id).source_id, sighting))
@@ -296,3 +288,63 @@ test src/access.stet A day's first report is taken for its latest
 test src/access_directions.stet The guide doesn't say that a source has more directions
 - total: ids.size
 + total: shown.size
+
+prove src/access.stet Every hiker is sent an author's account
+- account_id: if viewer.is_steward {
++ account_id: if viewer.id is not none {
+
+prove share/stops.stet With no signal, a hint outlives its report
+- not water.is_recent(hint.flowing_on, today)
++ not water.is_recent(hint.flowing_on, hint.flowing_on)
+
+prove site/src/plan.stet With no signal, the dry distance stays as it was fetched
+- longest_dry(stops, today,
++ longest_dry(stops, guide.today,
+
+test site/src/trail_date.stet With no signal, the page goes by the phone's own zone
+- locale.local_date(now, zone) else
++ locale.local_date(now, zone[..0]) else
+
+test site/src/source_screen.stet With no signal, a source's own page keeps its hint
+- @page.stop.aged_to(@date.today)
++ @page.stop.aged_to(@page.today)
+
+test site/src/comparison_list.stet A neighbor's report never turns old
+- status_of(other.latest, today)
++ status_of(other.latest, other.latest?.day else today)
+
+test site/src/my_reports_screen.stet With no signal, a report can't be moved to today
+- today={@date.today}
++ today={min(mine.today, @date.today)}
+
+test site/src/guide_screen.stet With no signal, the water is said to be as of today
+- fetched_on={guide.today}
++ fetched_on={@date.today}
+
+prove src/access.stet The daily limit is one too high
+- if added >= daily_reports and
++ if added > daily_reports and
+
+prove src/access.stet The daily limit goes by the date in UTC
+- key = (tx.user_id, @today(tx.now))
++ key = (tx.user_id, time.date(tx.now))
+
+prove src/access_clearing_up.stet Clearing up replaces earlier reasons
+- for id in @counted_ids_by(author_id) {
++ for id in @report_ids_by(author_id) {
+
+prove src/access_clearing_up.stet Clearing up is allowed for an account that isn't disabled
+- if not member.disabled {
++ if not member.disabled and member.invited {
+
+test src/access_clearing_up.stet Clearing up is said to take reports that are already set aside
+- reports: @counted_ids_by(author_id).size,
++ reports: @report_ids_by(author_id).size,
+
+prove src/trail.stet A new zone may leave a report ahead if it's in a later month
+- and last > db.today(tx.now) {
++ and last.day > db.today(tx.now).day {
+
+test src/trail.stet A new zone is refused on the day of the latest report
+- and last > db.today(tx.now) {
++ and last >= db.today(tx.now) {
