@@ -50,6 +50,7 @@ Who may do what:
 - A source lies between the start of the trail and its end. Changing the trail's unit relabels its markers, and doesn't convert them.
 - A pasted list of sources is added whole or not at all. A line with the same marker and name as a listed source is skipped. Its markers have a decimal point and no commas, so "1.200", "1,200" and "8,3" are refused. In a typed description, a comma between digits stays in its number.
 - A report that's set aside stays that way if its author edits it. A steward's decision is stopped if the report, or another steward's decision on it, has changed since it was shown.
+- A day's count of reports stays with that day, even if a change of zone brings it back. It includes any that were added as a steward.
 - A hiker may delete a report that's set aside and send a new one for that day, which counts.
 - Two accounts may have the same name. For a steward, the name on a report or on directions leads to the one account that wrote it, on the People screen.
 - Disabling an account changes none of its reports. A steward can then clear up after it in one step, with one reason, after a confirmation that gives both numbers. That sets aside all of its reports that still count, and deletes its directions.
