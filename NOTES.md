@@ -5,7 +5,7 @@ Who may do what:
 
 | | Visitor | Hiker | Steward | Admin |
 |-|-|-|-|-|
-| Read the guide, and plan a stretch | yes | yes | yes | yes |
+| Read the guide, and plan a stretch or a trip | yes | yes | yes | yes |
 | Add reports and directions, and change or delete their own | | yes | yes | yes |
 | Describe the trail, and add, change or retire its sources | | | yes | yes |
 | Set a report aside, or delete someone's directions | | | yes | yes |
@@ -22,7 +22,12 @@ Who may do what:
 - A hint is only offered for a source whose latest report is old, and only from a source whose latest report is recent and says flowing.
 - A hint needs at least three past weeks when the other source flowed and both were reported, with this one flowing every time. It also needs a past week when the other was dry and this one flowed.
 - A source that was last seen dry can get a hint once that report is old. The dry report stays beside it, and the hint repeats the warning.
-- The dry distance is the longest walk in my stretch without a source that was recently seen flowing. A hint never shortens it.
+- The dry distance is the longest walk in my stretch without a source that's water. With no trip, that's one that was recently seen flowing. A hint never shortens it.
+- On a trip, a source is water only if its latest report says flowing, and is recent both today and when I arrive. So a trip never counts a source that today's guide wouldn't.
+- The liters shown always cover the whole carry and its dry camps, at my rates. They're never cut down to what I can hold.
+- Hints never change a carry, a dry camp or a liter. On a trip, a hint stays only if the report that it rests on is still recent when I reach the hinted source, and a trip makes no new one.
+- A trip is counted whole or not at all. If a needed value is missing, any can't be read, or it would take over 366 days, what I gave stays, with what's wanted beside it. The guide is then as with no trip, and says on screen and in print that my trip isn't counted.
+- The server saves nothing of a trip. It's in the link, and the page warns that anyone with the link can tell where I'll be.
 - A dry distance is only ever shown for the stretch that I asked for. While either end, typed or from a link, can't be read as a marker, no stretch is shown, on screen or in print. What I gave stays in its box, with what's wanted beside it.
 - On a phone, I can read every report and every direction, and reach every button. From 320 pixels up, on every screen and for everyone, no text or button covers another, and no ordinary word or number is split.
 - Only the stewards and I are ever told who wrote my reports and directions, however old those are. The forms say so. Nor can anyone else look up what time I wrote something.
@@ -41,7 +46,16 @@ Who may do what:
 - A typed marker may have any script's digits, and a comma as the device's language uses it: "80,5" in German, or "1,000" in English. A link has a decimal point and no commas.
 - While an end can't be read, the slider is hidden and the stretch can't be turned round.
 - The walks from the start of a stretch to its first water, and from its last water to its end, count toward the dry distance.
-- The list shows a carry under each flowing source. If several share a marker, it's under the last that's passed.
+- The list shows a carry under each source that's water. If several share a marker, it's under the last that's passed.
+- A trip needs a start date from 1950 to 2099, a distance for each day, and the liters for a day. Extra liters for a dry camp (empty means 0) and the liters that I can hold (empty means no limit) are optional. Its numbers are read as markers are, and only the dry camp's may be 0.
+- I set off on the start date, and walk the full distance each day. A source exactly at a day's end is reached that day, and there's no night at the stretch's end. A stretch with no length takes one day, and has no carry.
+- A trip may start in the past. A report that's dated after my arrival is then recent on arrival, so only its age today matters.
+- On a trip, each source shows its date of arrival. One that's water today but will be old says how old, and is drawn as unsure. The counts of flowing, dry and unsure stay today's, and today's dry distance is given too if it's shorter.
+- A night has the date of the day that it ends, and is listed after any sources at its marker. It's a dry camp unless it's exactly at a source that's water for the trip.
+- On a trip, the list begins with the start and its carry. If there's water right at the start, that carry is under the source instead.
+- A carry's liters are its length times the liters for a day, divided by the distance for a day, plus the extra for each dry camp in it, rounded up to a tenth. They have no margin.
+- The heaviest carry goes by those rounded liters, and is the first that I walk if several tie. A carry that needs more than I can hold says how much more, and the summary counts those.
+- A trip follows new reports and the passing days, and can be changed with no signal. It prints with its five values. A change of unit relabels its day's distance, and doesn't convert it.
 - On a phone, a source's latest report, directions and reports each take the page's full width, in that order, and a row's buttons are under its text. The drawing leaves out the lengths of carries that are too short to hold them.
 - A hiker makes at most one report on a source for each day. It can be for any past day since 1950.
 - A source's page shows its six latest reports at first, and then a hundred at a time.
