@@ -36,6 +36,7 @@ spec fn is_as_asked(place: Marker, given: End, own_end: Marker, trail_length: Ma
 
 pub fn Stretch.is_backward(self) -> Bool { @end < @start }
 pub fn Stretch.span(self) -> Span { Span { low: min(@start, @end), high: max(@start, @end) } }
+pub fn Stretch.walked_to(self, place: Marker) -> Distance { (place - @start).abs() }
 
 // The stops that a hiker passes, in that order.
 pub fn Stretch.stops_passed(self, stops: [Stop]) -> List<Stop> {
