@@ -1,4 +1,5 @@
-// What a hiker gives as one end of their stretch, in a box or in a link.
+// What a hiker gives as one end of their stretch, in a box or in a link. A trip's numbers are given
+// in the same way.
 import unicode
 import ./markers { Marker, read_marker }
 

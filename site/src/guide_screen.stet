@@ -5,6 +5,7 @@ import locale
 import time
 import ../../share/ends { End }
 import ../../share/stretches { Stretch }
+import ../../share/trips { GivenNumber, GivenTrip }
 import ../../src/account
 import ../../src/guide { Guide }
 import ./how_it_works { HowItWorks }
@@ -15,34 +16,76 @@ import ./stop_list { StopList }
 import ./stretch_drawing { StretchDrawing }
 import ./stretch_picker { StretchPicker }
 import ./trail_date { trail_date }
+import ./trip_picker { TripPicker }
+import ./trip_summary { TripSummary }
 
-// The stretch is kept in the address, so that it can be bookmarked or sent to someone at home.
-view GuideScreen(edit from: End = :empty, edit to: End = :empty) at "/" in Layout {
+// The stretch and the trip are kept in the address, so that they can be bookmarked or sent to
+// someone at home. No query takes them, so they can be changed with no signal.
+view GuideScreen(
+  edit from: End = :empty,
+  edit to: End = :empty,
+  edit start: Text = "",
+  edit daily: GivenNumber = :empty,
+  edit liters: GivenNumber = :empty,
+  edit camp: GivenNumber = :empty,
+  edit room: GivenNumber = :empty,
+) at "/" in Layout {
   live whole = await Server.guide.whole()
   live me = await Server.account.me()
+  live given = GivenTrip {
+    start_date: @start,
+    days_walk: @daily,
+    per_day: @liters,
+    per_dry_camp: @camp,
+    room: @room,
+  }
 
   if @whole is some(guide) {
-    <WaterGuide guide={guide} from={edit @from} to={edit @to} is_signed_in={@me is not none}/>
+    stretch = Stretch.between(@from, @to, guide.trail.length)
+    <WaterGuide guide={guide} stretch={stretch} given={@given} is_signed_in={@me is not none}>
+      <StretchPicker from={edit @from} to={edit @to} trail={guide.trail}/>
+      <TripPicker
+        start_date={edit @start}
+        days_walk={edit @daily}
+        per_day={edit @liters}
+        per_dry_camp={edit @camp}
+        room={edit @room}
+        faults={@given.faults(stretch)}
+        unit={guide.trail.unit}
+      />
+    </WaterGuide>
   } else {
     <EmptyGuide is_steward={@me?.is_steward == true}/>
   }
 }
 
-view WaterGuide(guide: Guide, edit from: End, edit to: End, is_signed_in: Bool) {
+// Its children are the boxes in which the stretch and the trip are given.
+view WaterGuide(
+  guide: Guide,
+  stretch: Stretch?,
+  given: GivenTrip,
+  is_signed_in: Bool,
+  children: view(),
+) {
   live date = trail_date(guide.today, guide.trail.zone else panic("a saved trail has a zone"))
-  live planned = Stretch.between(@from, @to, guide.trail.length)
-    .map(stretch => Plan(guide, stretch, @date.today))
+  live planned = stretch.map(walked => Plan(guide, walked, @date.today, given.along(walked)))
 
   <title>"{guide.trail.name} water guide"</title>
   <GuideHeader name={guide.trail.name} planned={@planned} fetched_on={guide.today}/>
   <div class="card stack">
+    if not given.faults(stretch).is_empty() {
+      <p class="alert warning" role="status">
+        "Your trip isn't counted until its boxes are put right. This is the guide for today."
+      </p>
+    }
     if @planned is some(plan) {
       <PlanSummary plan={plan}/>
+      if plan.trip is some(trip) { <TripSummary trip={trip} plan={plan}/> }
       <StretchDrawing plan={plan}/>
     } else {
       <p class="muted" role="status">"No stretch is shown until both of its ends can be read."</p>
     }
-    <StretchPicker from={edit @from} to={edit @to} trail={guide.trail}/>
+    children()
   </div>
   if @planned is some(plan) { <StopList plan={plan} is_signed_in={is_signed_in}/> }
   <HowItWorks/>

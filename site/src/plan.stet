@@ -3,6 +3,7 @@ import time
 import ../../share/markers { Marker, Unit }
 import ../../share/stops { Status, Stop }
 import ../../share/stretches { Span, Stretch, ends_a_carry, is_carry, is_water, no_dry_walk_beats }
+import ../../share/trips { Trip }
 import ../../src/guide { Guide }
 
 // `stops` is in the order that the hiker will pass them.
@@ -12,7 +13,9 @@ pub type Plan {
   pub readonly driest: Span,
   pub readonly unit: Unit,
   pub readonly today: time.Date,
+  pub readonly trip: Trip?,
 }
+  claim if @trip is some(trip) { trip.stretch == @stretch }
   claim @stretch.passes_in_order(@stops)
   claim is_carry(@driest, @stops, @today, @stretch.span())
   claim no_dry_walk_beats(@driest, @stops, @today, @stretch.span())
@@ -22,7 +25,9 @@ pub type Plan {
   }
 
 // With no signal, `today` may be later than the guide's own.
-pub fn Plan.new(guide: Guide, stretch: Stretch, today: time.Date) -> Plan {
+pub fn Plan.new(guide: Guide, stretch: Stretch, today: time.Date, trip: Trip?) -> Plan {
+  require trip is none or trip?.stretch == stretch
+  claim result.trip == trip
   claim result.stretch == stretch and result.today == today and result.unit == guide.trail.unit
   claim every stop in result.stops {
     any fetched in guide.stops { stop == fetched.aged_to(today) }
@@ -34,7 +39,7 @@ pub fn Plan.new(guide: Guide, stretch: Stretch, today: time.Date) -> Plan {
 
   stops = stretch.stops_passed(guide.stops.map(stop => stop.aged_to(today)))
   driest = stretches.longest_dry(stops, today, stretch.span())
-  Plan { stretch, stops, driest, unit: guide.trail.unit, today }
+  Plan { stretch, stops, driest, unit: guide.trail.unit, today, trip }
 }
 
 pub fn Plan.count(self, status: Status) -> Int {

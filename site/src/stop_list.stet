@@ -6,7 +6,7 @@ import ./hint_box { HintBox }
 import ./layout { ask_to_sign_in }
 import ./plan { Carry, Plan }
 import ./report_form { NewReportDialog }
-import ./sightings { LatestReport }
+import ./sightings { LatestReport, short_date }
 import ./stretch_drawing { Dot }
 
 pub view StopList(plan: Plan, is_signed_in: Bool) {
@@ -45,6 +45,9 @@ view StopRow(stop: Stop, carry: Carry?, plan: Plan, on.report) {
         <h3><a href="/sources/{stop.id}">{stop.name}</a></h3>
         <small>{stop.kind.label}</small>
       </div>
+      if plan.trip is some(trip) {
+        <p class="arrival">"Arrive {short_date(trip.date_at(stop.marker), plan.today)}"</p>
+      }
       <LatestReport latest={stop.latest} today={plan.today}/>
       <HintBox stop={stop} unit={plan.unit} today={plan.today}/>
       if carry is some(onward) { <CarryLine carry={onward} unit={plan.unit}/> }

@@ -1,12 +1,11 @@
 // Where a hiker says which part of the trail they'll walk.
-import browser
 import icons { Icon }
-import page
 import widgets/range_slider { Range }
 import ../../share/ends { End }
 import ../../share/markers { Distance, Marker }
 import ../../share/stretches { Stretch }
 import ../../src/trail { TrailDetails }
+import ./number_box { NumberBox, marker_wanted }
 
 pub view StretchPicker(edit from: End, edit to: End, trail: TrailDetails) {
   live stretch = Stretch.between(@from, @to, trail.length)
@@ -40,42 +39,9 @@ pub view StretchPicker(edit from: End, edit to: End, trail: TrailDetails) {
 }
 
 view EndBox(label: Text, edit end: End, if_empty: Marker) {
-  var id = page.uuid()
+  live wanted = if @end is :unreadable(_) { some(Text(marker_wanted)) } else { none }
 
-  // What was typed, such as "80.", stays until a link or another control changes the end.
-  var typed = ""
-  var read_as = End.empty
-  live shown = if @end == @read_as { @typed } else { "{@end}" }
-  live is_refused = @end is :unreadable(_)
-
-  fn enter(text: Text) {
-    @end = End.typed(text, has_decimal_comma())
-    (@typed, @read_as) = (text, @end)
-  }
-
-  <label>
-    {label}
-    <input
-      inputmode="decimal"
-      placeholder="{if_empty}"
-      value={@shown}
-      aria-invalid={@is_refused}
-      aria-describedby={if @is_refused { "wanted-{@id}" }}
-      on.input={enter(value)}
-    />
-  </label>
-  if @is_refused {
-    <small id="wanted-{@id}" class="field-error" role="alert">
-      "Enter a number from 0 to 99,999 with at most one decimal place."
-    </small>
-  }
-}
-
-// This goes by the device, whose keypad may have no point. `locale.decimal_mark` is the page's.
-fn has_decimal_comma() -> Bool {
-  // The browser throws if its own language isn't a valid tag.
-  numbers = NumberFormat(navigator.language) catch _ { return false }
-  numbers.format(0.5).has(',')
+  <NumberBox label={label} number={edit @end} wanted={@wanted} if_empty="{if_empty}"/>
 }
 
 // The slider counts in tenths, and keeps the direction that the stretch has.

@@ -1,0 +1,185 @@
+// Scenes in which a hiker plans a trip along their stretch.
+import test_tabs { BrowserTab, css, open_blank_tab, open_tab }
+import server/scenarios { becomes_true, move_clock, wait }
+import ./account { joined, signed_in }
+import ./main { play }
+import ./reports { report, report_weeks }
+import ./sources { add_spring }
+import ./trail { TrailDetails, describe_trail, ridge_trail, trail_steward }
+
+with scenarios, test_tabs
+
+// Elk, Oak and Fir are flowing, with reports that are 1, 5 and 0 days old. Ash is dry, and Pine has
+// a hint from Oak. This returns Fir's id.
+fn add_five_springs() -> Text {
+  (steward, ann) = (trail_steward(), joined("ann"))
+  _ = report(ann, add_spring(steward, "Elk", 15.0), :flowing, "2027-02-28")
+  (oak, fir) = (add_spring(steward, "Oak", 40.0), add_spring(steward, "Fir", 60.0))
+  report_weeks(ann, oak, "FFFDF.")
+  _ = report(ann, oak, :flowing, "2027-02-24")
+  _ = report(ann, fir, :flowing, "2027-03-01")
+  _ = report(ann, add_spring(steward, "Ash", 70.0), :dry, "2027-03-01")
+  report_weeks(ann, add_spring(steward, "Pine", 80.0), "FFFF..")
+  fir
+}
+
+fn link(start: Str = "2027-03-01", daily: Str = "20.0", liters: Str = "4.0") -> Text {
+  "/?start={start}&daily={daily}&liters={liters}&camp=2.0&room=8.0"
+}
+
+const boxes: List<Text> = [
+  "Start date",
+  "Distance a day (mi)",
+  "Liters a day",
+  "Extra liters per dry camp",
+  "Liters you can hold",
+]
+
+const not_counted =
+  "Your trip isn't counted until its boxes are put right. This is the guide for today."
+
+const number_wanted = "Enter a number from 0.1 to 99,999 with at most one decimal place."
+
+// Each box that's marked as invalid, with the message that it points a screen reader to.
+fn refusals(tab: BrowserTab) -> List<(Text, Text)> {
+  boxes.filter(box => tab.attribute(box, "aria-invalid") == "true").map(box => {
+    id = tab.attribute(box, "aria-describedby") else never
+    (box, tab.texts(css("[id='{id}']")).join(" "))
+  })
+}
+
+// All that the guide says of the water, which leaves out the boxes and the notice.
+fn guide_shown(tab: BrowserTab) -> List<Text> {
+  tab.texts(css("hgroup, .figures, .trip-summary, .drawing, .stops"))
+}
+
+test "a hiker types a trip, sees when they reach each source, and sends the link to a visitor" {
+  play(() => {
+    _ = add_five_springs()
+    tab = signed_in("ann").open_tab("/")
+    expect refusals(tab) == [] and not tab.is_visible(not_counted)
+    expect tab.has_text(css("form.trip"), "anyone with the link can tell where you'll be")
+    for i, typed in ["2027-03-01", "20", "4", "2", "8"] { tab.type(boxes[i], typed) }
+    expect tab.address() == link() and refusals(tab) == [] and not tab.is_visible(not_counted)
+    expect tab.texts(css(".arrival"))
+      == ["Arrive Mar 1", "Arrive Mar 2", "Arrive Mar 3", "Arrive Mar 4", "Arrive Mar 4"]
+    expect tab.texts(css(".last-day dd")) == ["Mar 5, 2027", "of a trip of 5 days"]
+    expect tab.texts(css(".given")) == [
+      "Starting on Mar 1, 2027, at 20.0 mi and 4.0 liters a day, with 2.0 liters for a dry camp, and room for 8.0 liters.",
+    ]
+
+    visitor = open_tab(tab.address(), browser: "home")
+    expect guide_shown(visitor) == guide_shown(tab)
+    expect boxes.map(box => visitor.value(box)) == ["2027-03-01", "20.0", "4.0", "2.0", "8.0"]
+  })
+}
+
+test "a trip may be past, and needs neither of its last two values" {
+  play(() => {
+    _ = add_five_springs()
+    tab = open_tab("/?from=60&to=15&start=1999-12-31&daily=30&liters=3")
+    expect tab.texts(css(".arrival"))
+      == ["Arrive Dec 31, 1999", "Arrive Dec 31, 1999", "Arrive Jan 1, 2000"]
+    expect tab.has_text(
+      css(".given"),
+      "0.0 liters for a dry camp, and no limit on what you can hold.",
+    )
+  })
+}
+
+test "a trip with a value that's refused isn't counted, and the value stays in its box" {
+  set_time_limit(120s)
+  play(() => {
+    _ = add_five_springs()
+    tab = open_tab("/")
+    todays = guide_shown(tab)
+    expect tab.texts(css(".driest .figure")) == ["40.0 mi"]
+    for (at, typed, wanted) in [
+      (0, "2100-01-01", "Enter a date from 1950 to 2099."),
+      (0, "", "Enter a date from 1950 to 2099."),
+      (1, "0", number_wanted),
+      (1, "12.25", number_wanted),
+      (1, "abc", number_wanted),
+      (
+        1,
+        "0.2",
+        "Enter a longer distance, or shorten the stretch. A trip can take up to 366 days.",
+      ),
+      (2, "", number_wanted),
+      (3, "-1", "Enter a number from 0 to 99,999 with at most one decimal place."),
+      (4, "0", number_wanted),
+    ] {
+      tab.visit(link(start: "2027-03-03"))
+      tab.type(boxes[at], typed)
+      expect tab.value(boxes[at]) == typed and refusals(tab) == [(boxes[at], Text(wanted))]
+      expect guide_shown(tab) == todays and tab.is_visible(not_counted)
+    }
+
+    tab.visit("/?room=8")
+    expect refusals(tab).map(it => it.0) == boxes[..3]
+    expect guide_shown(tab) == todays and tab.is_visible(not_counted)
+  })
+}
+
+test "a link's 30 February stays in its box until it's corrected, and the print says so" {
+  play(() => {
+    _ = add_five_springs()
+    tab = open_tab(link(start: "2027-02-30"))
+    expect tab.value("Start date") == "2027-02-30"
+    expect refusals(tab) == [("Start date", "Enter a date from 1950 to 2099, such as 2027-03-31.")]
+    expect guide_shown(tab) == guide_shown(open_tab("/"))
+
+    tab.set_printing(true)
+    expect tab.is_visible(not_counted)
+    tab.set_printing(false)
+
+    tab.type("Start date", "2027-02-28")
+    expect tab.is_focused("Start date") and not tab.is_visible(not_counted)
+    expect tab.texts(css(".last-day .answer")) == ["Mar 4, 2027"]
+  })
+}
+
+test "a good trip shows nothing while an end of the stretch can't be read" {
+  play(() => {
+    _ = add_five_springs()
+    tab = open_tab("{link()}&to=80.25")
+    expect guide_shown(tab) == ["Ridge Trail"] and refusals(tab) == []
+    expect tab.is_visible("No stretch is shown until both of its ends can be read.")
+  })
+}
+
+test "a trip's numbers are read in the hiker's language, and old typing never overrides a link" {
+  play(() => {
+    _ = add_five_springs()
+    tab = open_blank_tab()
+    tab.set_language("de")
+    tab.visit(link())
+    tab.type("Liters a day", "3,5")
+    tab.type("Start date", "2027-03-02")
+    changed = tab.address()
+    expect changed.contains("liters=3.5") and changed.contains("start=2027-03-02")
+
+    screens: List<Text> = each(["Guide"], ["Seasons", "Guide"])
+    for screen in screens { tab.click(screen) }
+    expect boxes.all(box => tab.value(box) == "") and tab.address() == "/"
+    for _ in screens { tab.back() }
+    tab.reload()
+    expect tab.address() == changed and tab.value("Start date") == "2027-03-02"
+  })
+}
+
+test "a date that's typed a key at a time isn't counted until it's a real one" {
+  play(() => {
+    _ = add_five_springs()
+    tab = open_tab("/")
+    tab.focus("Start date")
+    for key in "02302027".chars { tab.press("{key}") }
+    tab.focus("Liters you can hold")
+    expect tab.is_visible(not_counted) and refusals(tab).map(it => it.0) == boxes[..3]
+
+    // Only the month is typed again, so the rest has stayed.
+    tab.focus("Start date")
+    tab.press("3")
+    expect tab.address() == "/?start=2027-03-30"
+  })
+}
