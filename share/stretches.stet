@@ -1,7 +1,7 @@
 // The part of the trail that someone plans to walk, and how far they'd have to carry water in it.
-import time
 import ./ends { End }
 import ./markers { Distance, Marker }
+import ./outlooks { Outlook, is_water }
 import ./stops { Stop }
 
 // Both ends are part of a span.
@@ -67,14 +67,13 @@ pub spec fn Stretch.passes_in_order(self, stops: [Stop]) -> Bool {
   }
 }
 
-// The longest part of `span` in which no source was recently seen flowing.
-pub fn longest_dry(stops: [Stop], today: time.Date, span: Span) -> Span {
-  claim is_carry(result, stops, today, span)
-  claim no_dry_walk_beats(result, stops, today, span)
+// The longest part of `span` in which no source can be counted on.
+pub fn longest_dry(stops: [Stop], outlook: Outlook, span: Span) -> Span {
+  claim is_carry(result, stops, outlook, span)
+  claim no_dry_walk_beats(result, stops, outlook, span)
 
-  water = stops
-    .filter(stop => stop.status(today) is :flowing and span.has(stop.marker))
-    .map(stop => stop.marker)
+  water =
+    stops.filter(stop => outlook.counts_on(stop) and span.has(stop.marker)).map(stop => stop.marker)
   longest_gap(span, water.sorted())
 }
 
@@ -121,22 +120,15 @@ spec fn no_gap_beats(longest: Span, markers: [Marker], low: Marker, high: Marker
   }
 }
 
-// This goes by the report alone, so nothing else about a stop, such as a hint, can count as water.
-pub spec fn is_water(stop: Stop, today: time.Date) -> Bool {
-  stop.latest is some(report)
-    and report.flow == :flowing
-    and today.day_number() - report.day.day_number() <= 7
-}
-
-pub spec fn has_no_water(stops: [Stop], today: time.Date, from: Marker, to: Marker) -> Bool {
-  every stop in stops { not (from < stop.marker < to and is_water(stop, today)) }
+pub spec fn has_no_water(stops: [Stop], outlook: Outlook, from: Marker, to: Marker) -> Bool {
+  every stop in stops { not (from < stop.marker < to and is_water(stop, outlook)) }
 }
 
 // Nobody meets a longer dry walk in `span` than the one that they were shown.
-pub spec fn no_dry_walk_beats(shown: Span, stops: [Stop], today: time.Date, span: Span) -> Bool {
+pub spec fn no_dry_walk_beats(shown: Span, stops: [Stop], outlook: Outlook, span: Span) -> Bool {
   every from: Marker {
     every to: Marker {
-      if span.low <= from <= to <= span.high and has_no_water(stops, today, from, to) {
+      if span.low <= from <= to <= span.high and has_no_water(stops, outlook, from, to) {
         to - from <= shown.high - shown.low
       }
     }
@@ -144,26 +136,26 @@ pub spec fn no_dry_walk_beats(shown: Span, stops: [Stop], today: time.Date, span
 }
 
 // A carry has no water on the way, and at each end it has water or an end of `span`.
-pub spec fn is_carry(walk: Span, stops: [Stop], today: time.Date, span: Span) -> Bool {
+pub spec fn is_carry(walk: Span, stops: [Stop], outlook: Outlook, span: Span) -> Bool {
   span.low <= walk.low
     and walk.high <= span.high
-    and has_no_water(stops, today, walk.low, walk.high)
-    and ends_a_carry(walk.low, stops, today, span)
-    and ends_a_carry(walk.high, stops, today, span)
+    and has_no_water(stops, outlook, walk.low, walk.high)
+    and ends_a_carry(walk.low, stops, outlook, span)
+    and ends_a_carry(walk.high, stops, outlook, span)
 }
 
-pub spec fn ends_a_carry(place: Marker, stops: [Stop], today: time.Date, span: Span) -> Bool {
+pub spec fn ends_a_carry(place: Marker, stops: [Stop], outlook: Outlook, span: Span) -> Bool {
   place == span.low
     or place == span.high
-    or any stop in stops { stop.marker == place and is_water(stop, today) }
+    or any stop in stops { stop.marker == place and is_water(stop, outlook) }
 }
 
 // A hiker is shown the same dry distance whatever hints there are.
-pub proof fn hints_change_nothing(stops: [Stop], hinted: [Stop], today: time.Date, span: Span) {
+pub proof fn hints_change_nothing(stops: [Stop], hinted: [Stop], outlook: Outlook, span: Span) {
   require hinted.size == stops.size
   require every i in 0..stops.size {
     hinted[i].marker == stops[i].marker and hinted[i].latest == stops[i].latest
   }
 
-  claim longest_dry(hinted, today, span).length() == longest_dry(stops, today, span).length()
+  claim longest_dry(hinted, outlook, span).length() == longest_dry(stops, outlook, span).length()
 }

@@ -7,7 +7,7 @@ fn stop(marker: Marker, latest: Sighting?) -> Stop {
 fn flowing_at(marker: Marker) -> Stop { stop(marker, seen(:flowing, "2027-02-22")) }
 
 fn driest(stops: [Stop], low: Marker, high: Marker) -> (Distance, Distance) {
-  found = longest_dry(stops, day("2027-03-01"), Span { low, high })
+  found = longest_dry(stops, Outlook { today: day("2027-03-01") }, Span { low, high })
   (found.low, found.high)
 }
 

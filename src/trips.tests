@@ -183,3 +183,54 @@ test "a date that's typed a key at a time isn't counted until it's a real one" {
     expect tab.address() == "/?start=2027-03-30"
   })
 }
+
+test "a source is water on a trip until its report would be 8 days old on arrival" {
+  play(() => {
+    _ = add_five_springs()
+    tab = open_tab(link(start: "2027-03-02"))
+    expect tab.texts(css(".figure")) == ["40.0 mi", "3", "1", "1"]
+    expect tab.count(css(".too-old, .todays")) == 0
+    expect tab.texts(css(".arch span")) == ["15.0", "25.0", "20.0", "40.0"]
+
+    tab.type("Start date", "2027-03-03")
+    expect tab.texts(css(".stop:has(.too-old) :is(h3, .too-old)"))
+      == ["Oak", "This report will be 8 days old when you arrive, so it isn't counted as water."]
+    expect tab.texts(css(".figure")) == ["45.0 mi", "3", "1", "1"]
+    expect tab.texts(css(".todays")) == ["That's on your trip. Today it's 40.0 mi."]
+    expect tab.is_visible("From Elk (mile 15.0) to Fir (mile 60.0)")
+    expect tab.texts(css(".arch span")) == ["15.0", "45.0", "40.0"]
+    expect tab.texts(css(".stop:has(.dot.is-flowing) h3")) == ["Elk", "Fir"]
+    expect tab.count(css(".pin .is-flowing")) == 2
+
+    // Ash's report will be old too, but it's still the last that anyone knows.
+    tab.type("Start date", "2027-03-09")
+    expect tab.texts(css(".figure")) == ["100.0 mi", "3", "1", "1"]
+    expect tab.texts(css(".stop:has(.too-old) h3")) == ["Elk", "Oak", "Fir"]
+    expect tab.texts(css(".stop:has(.dot.is-dry) h3")) == ["Ash"]
+
+    tab.type("To mile", "60")
+    expect tab.is_visible("From mile 0.0 to mile 60.0")
+  })
+}
+
+test "a trip in the past doesn't bring back a report that's old today" {
+  play(() => {
+    _ = add_five_springs()
+    tab = open_tab(link(start: "2027-02-08"))
+    expect tab.texts(css(".stop:has(.dot.is-flowing) h3")) == ["Elk", "Oak", "Fir"]
+    expect tab.texts(css(".figure")) == ["40.0 mi", "3", "1", "1"]
+  })
+}
+
+test "a hint stays only if its report is still recent when the hinted source is reached" {
+  play(() => {
+    _ = add_five_springs()
+    tab = open_tab(link())
+    expect tab.count(css(".hint, .is-hinted")) == 0 and not tab.screen().contains("with a hint")
+
+    // Pine is then reached on 3 March, when Oak's report is 7 days old.
+    tab.type("From mile", "20")
+    expect tab.texts(css(".stop:has(.hint) h3")) == ["Pine"]
+      and tab.texts(css(".hint a")) == ["Oak"]
+  })
+}

@@ -4,6 +4,7 @@ import icons { Icon }
 import locale
 import time
 import ../../share/ends { End }
+import ../../share/outlooks { Outlook }
 import ../../share/stretches { Stretch }
 import ../../share/trips { GivenNumber, GivenTrip }
 import ../../src/account
@@ -68,7 +69,10 @@ view WaterGuide(
   children: view(),
 ) {
   live date = trail_date(guide.today, guide.trail.zone else panic("a saved trail has a zone"))
-  live planned = stretch.map(walked => Plan(guide, walked, @date.today, given.along(walked)))
+  live planned = stretch.map(walked => Plan(guide, walked, Outlook {
+    today: @date.today,
+    trip: given.along(walked),
+  }))
 
   <title>"{guide.trail.name} water guide"</title>
   <GuideHeader name={guide.trail.name} planned={@planned} fetched_on={guide.today}/>
@@ -80,7 +84,7 @@ view WaterGuide(
     }
     if @planned is some(plan) {
       <PlanSummary plan={plan}/>
-      if plan.trip is some(trip) { <TripSummary trip={trip} plan={plan}/> }
+      if plan.outlook.trip is some(trip) { <TripSummary trip={trip} plan={plan}/> }
       <StretchDrawing plan={plan}/>
     } else {
       <p class="muted" role="status">"No stretch is shown until both of its ends can be read."</p>

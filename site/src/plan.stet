@@ -1,9 +1,8 @@
 // A stretch of the guide, with all that the screen works out about it.
-import time
 import ../../share/markers { Marker, Unit }
+import ../../share/outlooks { Outlook, is_water }
 import ../../share/stops { Status, Stop }
-import ../../share/stretches { Span, Stretch, ends_a_carry, is_carry, is_water, no_dry_walk_beats }
-import ../../share/trips { Trip }
+import ../../share/stretches { Span, Stretch, ends_a_carry, is_carry, no_dry_walk_beats }
 import ../../src/guide { Guide }
 
 // `stops` is in the order that the hiker will pass them.
@@ -12,38 +11,49 @@ pub type Plan {
   pub readonly stops: List<Stop>,
   pub readonly driest: Span,
   pub readonly unit: Unit,
-  pub readonly today: time.Date,
-  pub readonly trip: Trip?,
+  pub readonly outlook: Outlook,
 }
-  claim if @trip is some(trip) { trip.stretch == @stretch }
+  claim if @outlook.trip is some(trip) { trip.stretch == @stretch }
   claim @stretch.passes_in_order(@stops)
-  claim is_carry(@driest, @stops, @today, @stretch.span())
-  claim no_dry_walk_beats(@driest, @stops, @today, @stretch.span())
-  // No hint rests on a report that's over seven days old.
+  claim is_carry(@driest, @stops, @outlook, @stretch.span())
+  claim no_dry_walk_beats(@driest, @stops, @outlook, @stretch.span())
+  // No hint rests on a report that's over seven days old, or will be when the hiker gets there.
   claim every stop in @stops {
-    if stop.hint is some(hint) { @today.day_number() - hint.flowing_on.day_number() <= 7 }
+    if stop.hint is some(hint) { @outlook.trusts(hint.flowing_on, stop.marker) }
   }
 
-// With no signal, `today` may be later than the guide's own.
-pub fn Plan.new(guide: Guide, stretch: Stretch, today: time.Date, trip: Trip?) -> Plan {
-  require trip is none or trip?.stretch == stretch
-  claim result.trip == trip
-  claim result.stretch == stretch and result.today == today and result.unit == guide.trail.unit
+// With no signal, the outlook's today may be later than the guide's own.
+pub fn Plan.new(guide: Guide, stretch: Stretch, outlook: Outlook) -> Plan {
+  require outlook.trip is none or outlook.trip?.stretch == stretch
+  claim result.stretch == stretch and result.outlook == outlook and result.unit == guide.trail.unit
   claim every stop in result.stops {
-    any fetched in guide.stops { stop == fetched.aged_to(today) }
+    any fetched in guide.stops { stop == outlook.aged(fetched) }
   }
 
   claim every stop in guide.stops {
-    if stretch.passes(stop.marker) { result.stops.has(stop.aged_to(today)) }
+    if stretch.passes(stop.marker) { result.stops.has(outlook.aged(stop)) }
   }
 
-  stops = stretch.stops_passed(guide.stops.map(stop => stop.aged_to(today)))
-  driest = stretches.longest_dry(stops, today, stretch.span())
-  Plan { stretch, stops, driest, unit: guide.trail.unit, today, trip }
+  stops = stretch.stops_passed(guide.stops.map(stop => outlook.aged(stop)))
+  driest = stretches.longest_dry(stops, outlook, stretch.span())
+  Plan { stretch, stops, driest, unit: guide.trail.unit, outlook }
 }
 
+// The dry distance that the guide would give with no trip.
+pub fn Plan.driest_today(self) -> Span {
+  spec no_trip = Outlook { today: @outlook.today }
+  claim is_carry(result, @stops, no_trip, @stretch.span())
+  claim no_dry_walk_beats(result, @stops, no_trip, @stretch.span())
+
+  // A trip never makes the trail look wetter than it is today.
+  claim result.length() <= @driest.length()
+
+  stretches.longest_dry(@stops, Outlook { today: @outlook.today }, @stretch.span())
+}
+
+// These are today's, even on a trip.
 pub fn Plan.count(self, status: Status) -> Int {
-  @stops.count(stop => stop.status(@today) == status)
+  @stops.count(stop => stop.status(@outlook.today) == status)
 }
 
 // How far the water from a stop has to last. `goal` names the next water, if the stretch has any.
@@ -54,14 +64,14 @@ pub fn Plan.carry_from(self, position: Int) -> Carry? {
   require 0 <= position < @stops.size
   spec here = @stops[position]
   claim if result is some(carry) {
-    is_water(here, @today) and @has_carry(carry.span) and carry.span.length() <= @driest.length()
+    is_water(here, @outlook) and @has_carry(carry.span) and carry.span.length() <= @driest.length()
   }
 
   claim if result is some(carry) { @ends_of(carry.span).0 == here.marker }
   claim if result is some(carry) {
     if carry.goal is some(name) {
       any stop in @stops {
-        stop.name == name and stop.marker == @ends_of(carry.span).1 and is_water(stop, @today)
+        stop.name == name and stop.marker == @ends_of(carry.span).1 and is_water(stop, @outlook)
       }
     } else {
       @ends_of(carry.span).1 == @stretch.end
@@ -69,15 +79,15 @@ pub fn Plan.carry_from(self, position: Int) -> Carry? {
   }
 
   // Of several that are flowing at one marker, the last shows the carry.
-  claim if result is none and is_water(here, @today) {
+  claim if result is none and is_water(here, @outlook) {
     here.marker == @stretch.end or any i in position + 1..@stops.size {
-      @stops[i].marker == here.marker and is_water(@stops[i], @today)
+      @stops[i].marker == here.marker and is_water(@stops[i], @outlook)
     }
   }
 
   from = @stops[position]
-  if from.status(@today) is not :flowing { return none }
-  next: read Stop? = @stops[position + 1..].first_where(stop => stop.status(@today) is :flowing)
+  if not @outlook.counts_on(from) { return none }
+  next: read Stop? = @stops[position + 1..].first_where(stop => @outlook.counts_on(stop))
   span = Stretch { start: from.marker, end: next?.marker else @stretch.end }.span()
   if span.length() > 0 { Carry { span, goal: next?.name } } else { none }
 }
@@ -94,9 +104,9 @@ pub fn Plan.carries(self) -> List<Span> {
 
   var carries = List<Span>(), start = @stretch.start
   for at, stop in @stops {
-    invariant @stretch.passes(start) and ends_a_carry(start, @stops, @today, @stretch.span())
+    invariant @stretch.passes(start) and ends_a_carry(start, @stops, @outlook, @stretch.span())
     invariant every i in 0..at {
-      if is_water(@stops[i], @today) { @comes_by(@stops[i].marker, start) }
+      if is_water(@stops[i], @outlook) { @comes_by(@stops[i].marker, start) }
     }
 
     invariant every i in at..@stops.size { @comes_by(start, @stops[i].marker) }
@@ -111,7 +121,7 @@ pub fn Plan.carries(self) -> List<Span> {
 
     invariant every carry in carries { @comes_by(@ends_of(carry).1, start) }
 
-    if stop.status(@today) is not :flowing or stop.marker == start { continue }
+    if not @outlook.counts_on(stop) or stop.marker == start { continue }
     carries.push(Stretch { start, end: stop.marker }.span())
     start = stop.marker
   }
@@ -121,7 +131,7 @@ pub fn Plan.carries(self) -> List<Span> {
 }
 
 spec fn Plan.has_carry(self, walk: Span) -> Bool {
-  walk.low < walk.high and is_carry(walk, @stops, @today, @stretch.span())
+  walk.low < walk.high and is_carry(walk, @stops, @outlook, @stretch.span())
 }
 
 // Whether the hiker reaches `place` no later than `other`.
@@ -144,7 +154,7 @@ pub fn Plan.driest_ends(self) -> (Marker, Marker) { @ends_of(@driest) }
 pub fn Plan.water_at(self, marker: Marker) -> Text {
   place = @unit.place(marker).lower_ascii()
   for stop in @stops {
-    if stop.marker == marker and stop.status(@today) is :flowing { return "{stop.name} ({place})" }
+    if stop.marker == marker and @outlook.counts_on(stop) { return "{stop.name} ({place})" }
   }
 
   place

@@ -4,6 +4,7 @@ import ./plan { Plan }
 
 pub view PlanSummary(plan: Plan) {
   live ends = plan.driest_ends()
+  live todays = plan.driest_today().length()
   live hinted = plan.stops.count(stop => stop.hint is not none)
 
   <dl class="figures">
@@ -11,6 +12,9 @@ pub view PlanSummary(plan: Plan) {
       <dt>"Longest dry distance"</dt>
       <dd class="figure">{plan.unit.length(plan.driest.length())}</dd>
       <dd>"From {plan.water_at(@ends.0)} to {plan.water_at(@ends.1)}"</dd>
+      if @todays < plan.driest.length() {
+        <dd class="todays">"That's on your trip. Today it's {plan.unit.length(@todays)}."</dd>
+      }
       if @hinted > 0 { <dd>"Hints never shorten this."</dd> }
     </div>
     <div>

@@ -9,6 +9,8 @@
 .stop > button { align-self: start; margin: 0.7rem 0 0 0.5rem }
 .title small { color: var(--muted-foreground) }
 .arrival { margin: 0; font-weight: 600; font-size: 0.92em }
+.too-old { margin: 0; color: var(--dry); font-size: 0.92em }
+.about:has(.too-old) :global(.badge) { --tone: var(--muted-foreground) }
 .carry { display: flex; align-items: center; gap: 0.25rem; margin: 0; color: var(--muted-foreground); font-size: 0.9em; overflow-wrap: anywhere }
 .driest .carry { color: var(--dry); font-weight: 600 }
 

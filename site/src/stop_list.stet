@@ -26,7 +26,7 @@ pub view StopList(plan: Plan, is_signed_in: Bool) {
     <NewReportDialog
       source_id={stop.id}
       name={stop.name}
-      today={plan.today}
+      today={plan.outlook.today}
       on.close={@reporting_on = none}
     />
   }
@@ -36,6 +36,7 @@ view StopRow(stop: Stop, carry: Carry?, plan: Plan, on.report) {
   // The line below a stop is the trail after it.
   live ends = plan.driest_ends()
   live leads_into_driest = plan.driest.has(stop.marker) and stop.marker != @ends.1
+  live too_old_at = plan.outlook.too_old_at(stop)
 
   <li class="stop" class.driest={@leads_into_driest}>
     <span class="marker number">{stop.marker}</span>
@@ -45,11 +46,16 @@ view StopRow(stop: Stop, carry: Carry?, plan: Plan, on.report) {
         <h3><a href="/sources/{stop.id}">{stop.name}</a></h3>
         <small>{stop.kind.label}</small>
       </div>
-      if plan.trip is some(trip) {
-        <p class="arrival">"Arrive {short_date(trip.date_at(stop.marker), plan.today)}"</p>
+      if plan.outlook.trip is some(trip) {
+        <p class="arrival">"Arrive {short_date(trip.date_at(stop.marker), plan.outlook.today)}"</p>
       }
-      <LatestReport latest={stop.latest} today={plan.today}/>
-      <HintBox stop={stop} unit={plan.unit} today={plan.today}/>
+      <LatestReport latest={stop.latest} today={plan.outlook.today}/>
+      if @too_old_at is some(days) {
+        <p class="too-old">
+          "This report will be {days.with_commas()} days old when you arrive, so it isn't counted as water."
+        </p>
+      }
+      <HintBox stop={stop} unit={plan.unit} today={plan.outlook.today}/>
       if carry is some(onward) { <CarryLine carry={onward} unit={plan.unit}/> }
     </div>
     <Finding stop={stop}/>

@@ -61,7 +61,7 @@ view Arch(carry: Span, plan: Plan) {
 
 pub view Dot(stop: Stop, plan: Plan) {
   <span
-    class="dot is-{stop.status(plan.today).name}"
+    class="dot is-{plan.outlook.drawn_as(stop).name}"
     class.is-hinted={stop.hint is not none}
   ></span>
 }
