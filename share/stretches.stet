@@ -38,6 +38,10 @@ pub fn Stretch.is_backward(self) -> Bool { @end < @start }
 pub fn Stretch.span(self) -> Span { Span { low: min(@start, @end), high: max(@start, @end) } }
 pub fn Stretch.walked_to(self, place: Marker) -> Distance { (place - @start).abs() }
 
+pub fn Stretch.place_after(self, walked: Distance) -> Marker {
+  if @is_backward() { @start - walked } else { @start + walked }
+}
+
 // The stops that a hiker passes, in that order.
 pub fn Stretch.stops_passed(self, stops: [Stop]) -> List<Stop> {
   claim every stop in result { stops.has(stop) }

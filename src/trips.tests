@@ -234,3 +234,45 @@ test "a hint stays only if its report is still recent when the hinted source is 
       and tab.texts(css(".hint a")) == ["Oak"]
   })
 }
+
+// Each row of the list, as its marker and then its name or what it says of a night.
+fn rows(tab: BrowserTab) -> List<Text> {
+  tab.texts(css(".stops :is(.marker, h3, .night p)")).chunks(2).map(row => row.join(" "))
+}
+
+test "the nights are listed in walking order, and are dry unless they're right at water" {
+  play(() => {
+    _ = add_five_springs()
+    tab = open_tab(link())
+    expect rows(tab) == [
+      "15.0 Elk",
+      "20.0 Night of Mar 1 Dry camp",
+      "40.0 Oak",
+      "40.0 Night of Mar 2",
+      "60.0 Fir",
+      "60.0 Night of Mar 3",
+      "70.0 Ash",
+      "80.0 Pine",
+      "80.0 Night of Mar 4 Dry camp",
+    ]
+    expect tab.texts(css(".night.driest .marker")) == ["60.0", "80.0"]
+
+    // Oak's report will be old by then.
+    tab.type("Start date", "2027-03-03")
+    expect rows(tab)[3] == "40.0 Night of Mar 4 Dry camp"
+
+    // A hint isn't water to camp at.
+    tab.type("Start date", "2027-03-01")
+    tab.click("Walk it the other way")
+    expect tab.texts(css(".stop:has(.hint) :is(h3, .arrival)")) == ["Pine", "Arrive Mar 1"]
+    expect rows(tab)[..3] == ["80.0 Pine", "80.0 Night of Mar 1 Dry camp", "70.0 Ash"]
+  })
+}
+
+test "a stretch with no source still has its nights, and there's none at its end" {
+  play(() => {
+    _ = add_five_springs()
+    tab = open_tab("{link(daily: "4")}&from=0&to=12")
+    expect rows(tab) == ["4.0 Night of Mar 1 Dry camp", "8.0 Night of Mar 2 Dry camp"]
+  })
+}

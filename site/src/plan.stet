@@ -1,5 +1,6 @@
 // A stretch of the guide, with all that the screen works out about it.
 import ../../share/markers { Marker, Unit }
+import ../../share/nights { Night, are_the_nights }
 import ../../share/outlooks { Outlook, is_water }
 import ../../share/stops { Status, Stop }
 import ../../share/stretches { Span, Stretch, ends_a_carry, is_carry, no_dry_walk_beats }
@@ -9,12 +10,14 @@ import ../../src/guide { Guide }
 pub type Plan {
   pub readonly stretch: Stretch,
   pub readonly stops: List<Stop>,
+  pub readonly nights: List<Night>,
   pub readonly driest: Span,
   pub readonly unit: Unit,
   pub readonly outlook: Outlook,
 }
   claim if @outlook.trip is some(trip) { trip.stretch == @stretch }
   claim @stretch.passes_in_order(@stops)
+  claim are_the_nights(@nights, @stops, @outlook)
   claim is_carry(@driest, @stops, @outlook, @stretch.span())
   claim no_dry_walk_beats(@driest, @stops, @outlook, @stretch.span())
   // No hint rests on a report that's over seven days old, or will be when the hiker gets there.
@@ -36,7 +39,14 @@ pub fn Plan.new(guide: Guide, stretch: Stretch, outlook: Outlook) -> Plan {
 
   stops = stretch.stops_passed(guide.stops.map(stop => outlook.aged(stop)))
   driest = stretches.longest_dry(stops, outlook, stretch.span())
-  Plan { stretch, stops, driest, unit: guide.trail.unit, outlook }
+  Plan {
+    stretch,
+    stops,
+    nights: nights.of_trip(stops, outlook),
+    driest,
+    unit: guide.trail.unit,
+    outlook,
+  }
 }
 
 // The dry distance that the guide would give with no trip.
@@ -54,6 +64,17 @@ pub fn Plan.driest_today(self) -> Span {
 // These are today's, even on a trip.
 pub fn Plan.count(self, status: Status) -> Int {
   @stops.count(stop => stop.status(@outlook.today) == status)
+}
+
+// The nights that the list shows just above this position, which may be one past the last stop. A
+// night at a source comes after it.
+pub fn Plan.nights_before(self, position: Int) -> List<Night> {
+  require 0 <= position <= @stops.size
+
+  previous = if position == 0 { @stretch.start } else { @stops[position - 1].marker }
+  next = if position == @stops.size { @stretch.end } else { @stops[position].marker }
+  between = Stretch { start: previous, end: next }.span()
+  @nights.filter(night => between.has(night.marker) and night.marker != next)
 }
 
 // How far the water from a stop has to last. `goal` names the next water, if the stretch has any.
@@ -149,6 +170,11 @@ fn Plan.ends_of(self, span: Span) -> (Marker, Marker) {
 
 // The ends of the longest dry distance, in the order that they're reached.
 pub fn Plan.driest_ends(self) -> (Marker, Marker) { @ends_of(@driest) }
+
+// Whether the trail just after `place` is part of the longest dry distance.
+pub fn Plan.is_driest_after(self, place: Marker) -> Bool {
+  @driest.has(place) and place != @driest_ends().1
+}
 
 // As in "Oak Spring (mile 12.5)", or just "mile 12.5" for an end of the stretch that has no water.
 pub fn Plan.water_at(self, marker: Marker) -> Text {

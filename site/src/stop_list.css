@@ -21,8 +21,10 @@
 .rail { position: relative; display: grid; justify-content: center; align-content: start }
 .rail::before { content: ""; position: absolute; inset: 1.5rem calc(50% - 1px) -1.5rem; border-left: 2px solid var(--border) }
 .driest .rail::before { border-left: 2px dashed var(--dry) }
-.stop:last-child .rail::before { bottom: 0.75rem }
+li:last-child > .rail::before { bottom: 0.75rem }
 .rail :global(.dot) { position: relative; margin-top: 1.05rem; outline: 3px solid var(--background) }
+.rail > :global(svg) { position: relative; margin-top: 1rem; color: var(--muted-foreground); background: var(--background); outline: 3px solid var(--background) }
+.night .marker { color: var(--muted-foreground); font-weight: inherit }
 
 @media screen and (max-width: 48rem) {
   .stops > li { grid-template-columns: 3rem 1.75rem minmax(0, 1fr) }

@@ -1,6 +1,7 @@
 // The guide's list of sources, drawn along a line that stands for the trail.
 import icons { Icon }
 import ../../share/markers { Unit }
+import ../../share/nights { Night }
 import ../../share/stops { Stop }
 import ./hint_box { HintBox }
 import ./layout { ask_to_sign_in }
@@ -19,8 +20,10 @@ pub view StopList(plan: Plan, is_signed_in: Bool) {
   if plan.stops.is_empty() { <p class="empty">"No source is listed in this stretch."</p> }
   <ol class="stops" aria-label="Water sources">
     for i, stop in plan.stops {
+      <NightRows nights={plan.nights_before(i)} plan={plan}/>
       <StopRow stop={stop} carry={plan.carry_from(i)} plan={plan} on.report={start_report(stop)}/>
     }
+    <NightRows nights={plan.nights_before(plan.stops.size)} plan={plan}/>
   </ol>
   if @reporting_on is some(stop) {
     <NewReportDialog
@@ -32,13 +35,11 @@ pub view StopList(plan: Plan, is_signed_in: Bool) {
   }
 }
 
+// The line below a row is the trail after it.
 view StopRow(stop: Stop, carry: Carry?, plan: Plan, on.report) {
-  // The line below a stop is the trail after it.
-  live ends = plan.driest_ends()
-  live leads_into_driest = plan.driest.has(stop.marker) and stop.marker != @ends.1
   live too_old_at = plan.outlook.too_old_at(stop)
 
-  <li class="stop" class.driest={@leads_into_driest}>
+  <li class="stop" class.driest={plan.is_driest_after(stop.marker)}>
     <span class="marker number">{stop.marker}</span>
     <span class="rail"><Dot stop={stop} plan={plan}/></span>
     <div class="about">
@@ -63,6 +64,21 @@ view StopRow(stop: Stop, carry: Carry?, plan: Plan, on.report) {
       "Report"
     </button>
   </li>
+}
+
+view NightRows(nights: List<Night>, plan: Plan) {
+  for night in nights key night.marker {
+    <li class="night" class.driest={plan.is_driest_after(night.marker)}>
+      <span class="marker number">{night.marker}</span>
+      <span class="rail"><Icon name={icons.tent}/></span>
+      <div class="about">
+        <p class="latest">
+          "Night of {short_date(night.date, plan.outlook.today)}"
+          if night.is_dry { <span class="badge is-dry">"Dry camp"</span> }
+        </p>
+      </div>
+    </li>
+  }
 }
 
 // How to find the source. It's here, and not only on the source's own page, so that it's printed.
