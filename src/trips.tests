@@ -235,9 +235,11 @@ test "a hint stays only if its report is still recent when the hinted source is 
   })
 }
 
-// Each row of the list, as its marker and then its name or what it says of a night.
+// Each row of the list, as its marker and then its name or what happens there.
 fn rows(tab: BrowserTab) -> List<Text> {
-  tab.texts(css(".stops :is(.marker, h3, .night p)")).chunks(2).map(row => row.join(" "))
+  tab.texts(css(".stops :is(.marker, h3, .night p, .start .latest)"))
+    .chunks(2)
+    .map(row => row.join(" "))
 }
 
 test "the nights are listed in walking order, and are dry unless they're right at water" {
@@ -245,6 +247,7 @@ test "the nights are listed in walking order, and are dry unless they're right a
     _ = add_five_springs()
     tab = open_tab(link())
     expect rows(tab) == [
+      "0.0 Set off on Mar 1",
       "15.0 Elk",
       "20.0 Night of Mar 1 Dry camp",
       "40.0 Oak",
@@ -259,13 +262,13 @@ test "the nights are listed in walking order, and are dry unless they're right a
 
     // Oak's report will be old by then.
     tab.type("Start date", "2027-03-03")
-    expect rows(tab)[3] == "40.0 Night of Mar 4 Dry camp"
+    expect rows(tab)[4] == "40.0 Night of Mar 4 Dry camp"
 
     // A hint isn't water to camp at.
     tab.type("Start date", "2027-03-01")
     tab.click("Walk it the other way")
     expect tab.texts(css(".stop:has(.hint) :is(h3, .arrival)")) == ["Pine", "Arrive Mar 1"]
-    expect rows(tab)[..3] == ["80.0 Pine", "80.0 Night of Mar 1 Dry camp", "70.0 Ash"]
+    expect rows(tab)[1..4] == ["80.0 Pine", "80.0 Night of Mar 1 Dry camp", "70.0 Ash"]
   })
 }
 
@@ -273,6 +276,112 @@ test "a stretch with no source still has its nights, and there's none at its end
   play(() => {
     _ = add_five_springs()
     tab = open_tab("{link(daily: "4")}&from=0&to=12")
-    expect rows(tab) == ["4.0 Night of Mar 1 Dry camp", "8.0 Night of Mar 2 Dry camp"]
+    expect rows(tab)[1..] == ["4.0 Night of Mar 1 Dry camp", "8.0 Night of Mar 2 Dry camp"]
+  })
+}
+
+fn liters(tab: BrowserTab) -> List<Text> {
+  tab.texts(css(".load > :first-child"))
+    .map(it => it.replace("Leave with ", "").replace(" liters", ""))
+}
+
+fn too_heavy(tab: BrowserTab) -> List<Text> { tab.texts(css(".overloads .answer")) }
+
+const from_the_first: List<Text> = [
+  "Carry 15.0 mi to Elk (mile 15.0), arriving Mar 1",
+  "Leave with 3.0 liters.",
+  "Carry 25.0 mi to Oak (mile 40.0), arriving Mar 2",
+  "Leave with 7.0 liters, allowing for 1 dry camp.",
+  "Carry 20.0 mi to Fir (mile 60.0), arriving Mar 3",
+  "Leave with 4.0 liters.",
+  "Carry 40.0 mi to the end of your stretch (mile 100.0), arriving Mar 5",
+  "Leave with 10.0 liters, allowing for 1 dry camp. Too heavy: that's 2.0 liters more than you can hold.",
+]
+
+test "each carry gives its liters and its end, and says if it's too heavy" {
+  play(() => {
+    _ = add_five_springs()
+    tab = open_tab(link())
+    expect tab.texts(css(".carry, .load")) == from_the_first and tab.count(css(".too-heavy")) == 1
+    expect tab.texts(css(".heaviest dd")) == ["10.0 liters", "From Fir (mile 60.0) to mile 100.0"]
+    expect too_heavy(tab) == ["1 carry"] and tab.texts(css(".driest .figure")) == ["40.0 mi"]
+
+    tab.type("Liters you can hold", "10")
+    expect too_heavy(tab) == ["0 carries"] and tab.count(css(".too-heavy")) == 0
+    tab.type("Liters you can hold", "")
+    expect too_heavy(tab) == [] and liters(tab) == ["3.0", "7.0", "4.0", "10.0"]
+  })
+}
+
+test "a later start joins the carries on each side of a report that will be old" {
+  play(() => {
+    _ = add_five_springs()
+    tab = open_tab(link(start: "2027-03-02"))
+    expect liters(tab) == ["3.0", "7.0", "4.0", "10.0"]
+
+    tab.type("Start date", "2027-03-03")
+    expect tab.texts(css(".carry"))[1] == "Carry 45.0 mi to Fir (mile 60.0), arriving Mar 5"
+    expect liters(tab) == ["3.0", "13.0", "10.0"] and too_heavy(tab) == ["2 carries"]
+
+    tab.type("Start date", "2027-03-09")
+    expect tab.texts(css(".carry"))
+      == ["Carry 100.0 mi to the end of your stretch (mile 100.0), arriving Mar 13"]
+    expect liters(tab) == ["28.0"]
+  })
+}
+
+test "turned round, a tenth of a mile a day decides whether Oak is water" {
+  play(() => {
+    _ = add_five_springs()
+    tab = open_tab(link())
+    tab.click("Walk it the other way")
+    expect liters(tab) == ["10.0", "4.0", "7.0", "3.0"]
+    expect tab.texts(css(".heaviest dd"))[1] == "From mile 100.0 to Fir (mile 60.0)"
+
+    tab.type("Distance a day (mi)", "19.9")
+    expect tab.texts(css(".stop:has(.too-old) :is(h3, .arrival)")) == ["Oak", "Arrive Mar 4"]
+    expect tab.count(css(".night .badge", text: "Dry camp")) == 5
+    expect liters(tab) == ["12.1", "13.1", "5.1"]
+  })
+}
+
+test "the heaviest carry needn't be the longest" {
+  play(() => {
+    _ = add_five_springs()
+    tab = open_tab("{link(daily: "32")}&from=10&to=60")
+    expect tab.texts(css(".night .marker")) == ["42.0"] and liters(tab) == ["0.7", "3.2", "4.5"]
+    expect tab.texts(css(".arch span")) == ["5.0", "25.0", "20.0"]
+    expect tab.texts(css(".driest .figure")) == ["25.0 mi"]
+    expect tab.texts(css(".heaviest dd"))
+      == ["4.5 liters", "From Oak (mile 40.0) to Fir (mile 60.0)"]
+
+    tab.type("Extra liters per dry camp", "")
+    expect liters(tab) == ["0.7", "3.2", "2.5"]
+  })
+}
+
+test "of carries that tie once they're rounded, the heaviest is the first that's walked" {
+  play(() => {
+    _ = add_five_springs()
+    tab = open_tab("{link(daily: "100")}&from=21&to=60")
+    expect liters(tab) == ["0.8", "0.8"]
+    expect tab.texts(css(".heaviest dd"))[1] == "From mile 21.0 to Oak (mile 40.0)"
+    tab.click("Walk it the other way")
+    expect tab.texts(css(".heaviest dd"))[1] == "From Fir (mile 60.0) to Oak (mile 40.0)"
+  })
+}
+
+test "the first carry is shown once, under any water that's right at the start" {
+  play(() => {
+    _ = add_five_springs()
+    tab = open_tab("{link()}&from=40&to=60")
+    expect tab.texts(css("li:has(.carry) h3")) == ["Oak"] and liters(tab) == ["4.0"]
+
+    tab.type("Start date", "2027-03-04")
+    expect tab.count(css(".start .carry")) == 1 and liters(tab) == ["4.0"]
+
+    tab.type("To mile", "40")
+    expect tab.count(css(".carry, .night, .heaviest")) == 0
+    expect tab.texts(css(".last-day dd")) == ["Mar 4, 2027", "of a trip of 1 day"]
   })
 }

@@ -1,4 +1,5 @@
 // A stretch of the guide, with all that the screen works out about it.
+import ../../share/loads { Load, is_just_enough }
 import ../../share/markers { Marker, Unit }
 import ../../share/nights { Night, are_the_nights }
 import ../../share/outlooks { Outlook, is_water }
@@ -85,18 +86,7 @@ pub fn Plan.carry_from(self, position: Int) -> Carry? {
   require 0 <= position < @stops.size
   spec here = @stops[position]
   claim if result is some(carry) {
-    is_water(here, @outlook) and @has_carry(carry.span) and carry.span.length() <= @driest.length()
-  }
-
-  claim if result is some(carry) { @ends_of(carry.span).0 == here.marker }
-  claim if result is some(carry) {
-    if carry.goal is some(name) {
-      any stop in @stops {
-        stop.name == name and stop.marker == @ends_of(carry.span).1 and is_water(stop, @outlook)
-      }
-    } else {
-      @ends_of(carry.span).1 == @stretch.end
-    }
+    is_water(here, @outlook) and @is_carry_from(here.marker, carry)
   }
 
   // Of several that are flowing at one marker, the last shows the carry.
@@ -107,10 +97,38 @@ pub fn Plan.carry_from(self, position: Int) -> Carry? {
   }
 
   from = @stops[position]
-  if not @outlook.counts_on(from) { return none }
-  next: read Stop? = @stops[position + 1..].first_where(stop => @outlook.counts_on(stop))
-  span = Stretch { start: from.marker, end: next?.marker else @stretch.end }.span()
+  if @outlook.counts_on(from) { @carry_toward(@stops[position + 1..], from.marker) } else { none }
+}
+
+// The carry that the list shows first on a trip. If there's water right at the start, that source
+// shows it instead.
+pub fn Plan.carry_from_start(self) -> Carry? {
+  claim if result is some(carry) { @is_carry_from(@stretch.start, carry) }
+  claim (result is none)
+    == (@stretch.start == @stretch.end
+      or any stop in @stops { stop.marker == @stretch.start and is_water(stop, @outlook) })
+
+  @carry_toward(@stops, @stretch.start)
+}
+
+fn Plan.carry_toward(self, ahead: [Stop], from: Marker) -> Carry? {
+  next: read Stop? = ahead.first_where(stop => @outlook.counts_on(stop))
+  span = Stretch { start: from, end: next?.marker else @stretch.end }.span()
   if span.length() > 0 { Carry { span, goal: next?.name } } else { none }
+}
+
+spec fn Plan.is_carry_from(self, place: Marker, carry: Carry) -> Bool {
+  (from, to) = @ends_of(carry.span)
+  @has_carry(carry.span)
+    and carry.span.length() <= @driest.length()
+    and from == place
+    and if carry.goal is some(name) {
+      any stop in @stops {
+        stop.name == name and stop.marker == to and is_water(stop, @outlook)
+      }
+    } else {
+      to == @stretch.end
+    }
 }
 
 // The carries that the drawing shows, in the order that they're walked.
@@ -151,6 +169,32 @@ pub fn Plan.carries(self) -> List<Span> {
   carries
 }
 
+// What to leave with for a carry. This is none if there's no trip.
+pub fn Plan.load(self, carry: Span) -> Load? {
+  claim (result is none) == (@outlook.trip is none)
+  claim if result is some(load) and @outlook.trip is some(trip) {
+    load.carry == carry and is_just_enough(load, trip)
+  }
+
+  // No night that's spent on the way is left out, and none that's at water is paid for.
+  claim if result is some(load) and @has_carry(carry) {
+    load.dry_camps == @nights.count(night => carry.low < night.marker < carry.high)
+  }
+
+  dry_camps = @nights.count(night => night.is_dry and carry.has(night.marker))
+  Load(carry, dry_camps, try @outlook.trip)
+}
+
+// The load of each carry, in the order that they're walked.
+pub fn Plan.loads(self) -> List<Load> {
+  claim if @outlook.trip is not none {
+    result.size == @carries().size
+      and every i in 0..result.size { @load(@carries()[i]) == result[i] }
+  }
+
+  @carries().filter_map(carry => @load(carry))
+}
+
 spec fn Plan.has_carry(self, walk: Span) -> Bool {
   walk.low < walk.high and is_carry(walk, @stops, @outlook, @stretch.span())
 }
@@ -161,7 +205,7 @@ spec fn Plan.comes_by(self, place: Marker, other: Marker) -> Bool {
 }
 
 // In the order that they're reached.
-fn Plan.ends_of(self, span: Span) -> (Marker, Marker) {
+pub fn Plan.ends_of(self, span: Span) -> (Marker, Marker) {
   claim result == (span.low, span.high) or result == (span.high, span.low)
   claim @comes_by(result.0, result.1)
 

@@ -13,6 +13,8 @@
 .about:has(.too-old) :global(.badge) { --tone: var(--muted-foreground) }
 .carry { display: flex; align-items: center; gap: 0.25rem; margin: 0; color: var(--muted-foreground); font-size: 0.9em; overflow-wrap: anywhere }
 .driest .carry { color: var(--dry); font-weight: 600 }
+.load { margin: 0; font-size: 0.92em; overflow-wrap: anywhere }
+.load.too-heavy { justify-self: start; padding: 0.35rem 0.6rem; border: 1px solid var(--dry); border-radius: var(--radius); color: var(--dry) }
 
 .finding { display: grid; align-content: start; gap: 0.35rem; padding: 0.95rem 0.5rem 0.75rem 1.5rem; color: var(--muted-foreground); font-size: 0.92em }
 .finding p { margin: 0; white-space: pre-line; overflow-wrap: anywhere }
@@ -24,7 +26,7 @@
 li:last-child > .rail::before { bottom: 0.75rem }
 .rail :global(.dot) { position: relative; margin-top: 1.05rem; outline: 3px solid var(--background) }
 .rail > :global(svg) { position: relative; margin-top: 1rem; color: var(--muted-foreground); background: var(--background); outline: 3px solid var(--background) }
-.night .marker { color: var(--muted-foreground); font-weight: inherit }
+.night .marker, .start .marker { color: var(--muted-foreground); font-weight: inherit }
 
 @media screen and (max-width: 48rem) {
   .stops > li { grid-template-columns: 3rem 1.75rem minmax(0, 1fr) }

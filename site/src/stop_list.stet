@@ -1,6 +1,6 @@
 // The guide's list of sources, drawn along a line that stands for the trail.
 import icons { Icon }
-import ../../share/markers { Unit }
+import time
 import ../../share/nights { Night }
 import ../../share/stops { Stop }
 import ./hint_box { HintBox }
@@ -19,6 +19,7 @@ pub view StopList(plan: Plan, is_signed_in: Bool) {
 
   if plan.stops.is_empty() { <p class="empty">"No source is listed in this stretch."</p> }
   <ol class="stops" aria-label="Water sources">
+    if plan.outlook.trip is some(trip) { <StartRow date={trip.start_date} plan={plan}/> }
     for i, stop in plan.stops {
       <NightRows nights={plan.nights_before(i)} plan={plan}/>
       <StopRow stop={stop} carry={plan.carry_from(i)} plan={plan} on.report={start_report(stop)}/>
@@ -57,12 +58,23 @@ view StopRow(stop: Stop, carry: Carry?, plan: Plan, on.report) {
         </p>
       }
       <HintBox stop={stop} unit={plan.unit} today={plan.outlook.today}/>
-      if carry is some(onward) { <CarryLine carry={onward} unit={plan.unit}/> }
+      if carry is some(onward) { <CarryLine carry={onward} plan={plan}/> }
     </div>
     <Finding stop={stop}/>
     <button class="small screen-only" aria-label="Report on {stop.name}" on.click={on.report()}>
       "Report"
     </button>
+  </li>
+}
+
+view StartRow(date: time.Date, plan: Plan) {
+  <li class="start" class.driest={plan.is_driest_after(plan.stretch.start)}>
+    <span class="marker number">{plan.stretch.start}</span>
+    <span class="rail"><Icon name={icons.footprints}/></span>
+    <div class="about">
+      <p class="latest">"Set off on {short_date(date, plan.outlook.today)}"</p>
+      if plan.carry_from_start() is some(first) { <CarryLine carry={first} plan={plan}/> }
+    </div>
   </li>
 }
 
@@ -94,10 +106,27 @@ view Finding(stop: Stop) {
   </div>
 }
 
-view CarryLine(carry: Carry, unit: Unit) {
+view CarryLine(carry: Carry, plan: Plan) {
   live goal = carry.goal else "the end of your stretch"
+  live end = plan.ends_of(carry.span).1
 
   <p class="carry">
-    <Icon name={icons.arrow_down}/>"Carry {unit.length(carry.span.length())} to {@goal}"
+    <Icon name={icons.arrow_down}/>"Carry {plan.unit.length(carry.span.length())} to {@goal}"
+    if plan.outlook.trip is some(trip) {
+      " ({plan.unit.place(@end).lower_ascii()}), "
+      "arriving {short_date(trip.date_at(@end), plan.outlook.today)}"
+    }
   </p>
+  if plan.load(carry.span) is some(load) {
+    <p class="load" class.too-heavy={load.is_too_heavy()}>
+      <strong>"Leave with {load.liters} liters"</strong>
+      if load.dry_camps > 0 {
+        ", allowing for {load.dry_camps.with_noun("dry camp", "dry camps")}"
+      }
+      "."
+      if load.is_too_heavy() {
+        <strong>" Too heavy: that's {load.excess} liters more than you can hold."</strong>
+      }
+    </p>
+  }
 }

@@ -4,3 +4,4 @@ dl > div { display: grid; align-content: start; gap: 0.1rem }
 dt { font-weight: 600; color: inherit }
 dd, p { margin: 0; color: var(--muted-foreground); font-size: 0.9em; overflow-wrap: anywhere }
 .answer { color: inherit; font: 600 1.5rem/1.2 var(--font-heading) }
+.has-some .answer { color: var(--dry) }
