@@ -36,7 +36,7 @@ const boxes: List<Text> = [
 ]
 
 const not_counted =
-  "Your trip isn't counted until its boxes are put right. This is the guide for today."
+  "Your trip isn't counted, since a value is missing or can't be used. This is the guide for today."
 
 const number_wanted = "Enter a number from 0.1 to 99,999 with at most one decimal place."
 
@@ -383,5 +383,74 @@ test "the first carry is shown once, under any water that's right at the start" 
     tab.type("To mile", "40")
     expect tab.count(css(".carry, .night, .heaviest")) == 0
     expect tab.texts(css(".last-day dd")) == ["Mar 4, 2027", "of a trip of 1 day"]
+  })
+}
+
+test "with no signal, a trip follows the passing days, and can still be changed" {
+  play(() => {
+    _ = add_five_springs()
+    tab = open_tab(link())
+    tab.set_network(:offline)
+    move_clock(3 * 24h)
+    wait(6s)
+    expect tab.texts(css(".stop:nth-child(4) :is(h3, .arrival, .badge)"))
+      == ["Oak", "Arrive Mar 2", "Was flowing"]
+    expect liters(tab) == ["3.0", "13.0", "10.0"] and tab.count(css(".too-old, .todays")) == 0
+
+    tab.type("Liters a day", "5")
+    expect liters(tab) == ["3.8", "15.3", "12.0"] and tab.address().contains("liters=5.0")
+  })
+}
+
+test "a visitor's trip follows a new report, and a change of unit" {
+  play(() => {
+    fir = add_five_springs()
+    tab = open_tab(link())
+    _ = report(joined("bo"), fir, :dry, "2027-03-01")
+    expect becomes_true(5s, () => liters(tab) == ["3.0", "7.0", "16.0"])
+    expect tab.texts(css(".stop:has(.too-heavy) :is(h3, .carry, .load)")) == [
+      "Oak",
+      "Carry 60.0 mi to the end of your stretch (mile 100.0), arriving Mar 5",
+      "Leave with 16.0 liters, allowing for 2 dry camps. Too heavy: that's 8.0 liters more than you can hold.",
+    ]
+
+    describe_trail(signed_in("admin"), TrailDetails { ..ridge_trail(), unit: :kilometers })
+    expect becomes_true(5s, () => tab.is_visible("Distance a day (km)"))
+    expect tab.value("Distance a day (km)") == "20.0" and liters(tab) == ["3.0", "7.0", "16.0"]
+    shown = tab.screen().lower_ascii()
+    expect not shown.contains("mile") and not shown.words().list().has("mi")
+  })
+}
+
+test "the whole trip shows on a narrow phone, and in print" {
+  play(() => {
+    _ = add_five_springs()
+    tab = open_tab(link(start: "2027-03-03"))
+    if each(false, true) { tab.set_printing(true) } else { tab.resize(320, 800) }
+    expect not tab.overflows_horizontally(css("html"))
+    expect tab.texts(css(".answer, .given, .start .latest, .arrival, .carry, .load, .night p")) == [
+      "Mar 7, 2027",
+      "13.0 liters",
+      "2 carries",
+      "Starting on Mar 3, 2027, at 20.0 mi and 4.0 liters a day, with 2.0 liters for a dry camp, and room for 8.0 liters.",
+      "Set off on Mar 3",
+      "Carry 15.0 mi to Elk (mile 15.0), arriving Mar 3",
+      "Leave with 3.0 liters.",
+      "Arrive Mar 3",
+      "Carry 45.0 mi to Fir (mile 60.0), arriving Mar 5",
+      "Leave with 13.0 liters, allowing for 2 dry camps. Too heavy: that's 5.0 liters more than you can hold.",
+      "Night of Mar 3 Dry camp",
+      "Arrive Mar 4",
+      "Night of Mar 4 Dry camp",
+      "Arrive Mar 5",
+      "Carry 40.0 mi to the end of your stretch (mile 100.0), arriving Mar 7",
+      "Leave with 10.0 liters, allowing for 1 dry camp. Too heavy: that's 2.0 liters more than you can hold.",
+      "Night of Mar 5",
+      "Arrive Mar 6",
+      "Arrive Mar 6",
+      "Night of Mar 6 Dry camp",
+    ]
+
+    expect tab.has_text(css("main > section"), "They have no margin")
   })
 }

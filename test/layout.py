@@ -105,6 +105,10 @@ def scenes(source, crowded, disabled):
     yield "visitor", "/?from=80.25&to=abc", [], ".field-error"
     yield "visitor", "/?from=27300&to=99999", [], ".arch"
     yield "visitor", "/?from=27299&to=0", [], ".arch"
+    yield "visitor", f"/?start={TODAY}&daily=3000&liters=4&camp=2&room=8", [], ".too-old"
+    yield "visitor", f"/?from=99999&to=0&start={TODAY}&daily=20000&liters=4", [], ".hint"
+    yield "visitor", "/?start=2099-12-31&daily=5000&liters=99999&camp=99999&room=0.1", [], ".too-heavy"
+    yield "visitor", "/?start=2027-02-30&daily=0.2&liters=0&camp=abc&room=0", [], ".field-error"
     yield "visitor", "/", ["Sign in or join"], "dialog form"
     yield "visitor", "/", ["Sign in or join", "Create an account"], "dialog [name=name]"
     yield "visitor", "/my-reports", [], ".sign-in"

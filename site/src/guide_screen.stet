@@ -79,7 +79,7 @@ view WaterGuide(
   <div class="card stack">
     if not given.faults(stretch).is_empty() {
       <p class="alert warning" role="status">
-        "Your trip isn't counted until its boxes are put right. This is the guide for today."
+        "Your trip isn't counted, since a value is missing or can't be used. This is the guide for today."
       </p>
     }
     if @planned is some(plan) {

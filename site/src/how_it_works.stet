@@ -21,6 +21,16 @@ pub view HowItWorks() {
         "is only evidence. It comes from a flowing source that has dried up sooner before. That one "
         "flowed in at least {weeks_needed} past weeks when both were reported, and so did this, every time."
       </p>
+      <p>
+        <strong>"A trip "</strong>
+        "walks your full distance each day. A source is water only if its report is recent both today "
+        "and when you arrive. A night is a dry camp unless it's exactly at such a source."
+      </p>
+      <p>
+        <strong>"The liters "</strong>
+        "cover a carry's walk at your rate, and your extra for each dry camp in it. They have no "
+        "margin for heat, a slow day or a source that has failed, so add your own."
+      </p>
     </div>
   </section>
 }

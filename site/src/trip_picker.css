@@ -1,5 +1,5 @@
-.trip { display: grid; grid-template-columns: minmax(10rem, 1fr) repeat(4, 1fr); gap: 0 0.5rem; padding-top: 1rem; border-top: 1px solid var(--border) }
-.trip > p { grid-column: 1 / -1; margin: 0; color: var(--muted-foreground); font-size: 0.9em }
+.trip { display: grid; grid-template-columns: minmax(10rem, 1fr) repeat(4, 1fr); gap: 0 0.75rem; padding-top: 1rem; border-top: 1px solid var(--border) }
+.trip > p { grid-column: 1 / -1; max-width: none; margin: 0; color: var(--muted-foreground); font-size: 0.9em }
 strong { color: var(--foreground) }
 
 /* The boxes stay in line, whichever has a label that wraps or a message under it. */
