@@ -1,10 +1,13 @@
 #!/usr/bin/env python3
 """Fills the built server with a very long trail, and checks that its guide is right and prompt."""
 import datetime
+import tempfile
 import time
 from concurrent.futures import ThreadPoolExecutor
+from pathlib import Path
 
-from served import TODAY, Client, server
+import chromium
+from served import PORT, TODAY, Client, server
 
 SOURCES = 600
 WEEKS = 50
@@ -51,5 +54,25 @@ def check(ids):
     assert len(timed("seasons/chart", year=None)["rows"]) == SOURCES
 
 
-with server() as admin:
+def check_longest_trip(tab):
+    """It's in the past, so every flowing source is water. It ends 3 miles after the last of those."""
+    trip = "to=2379&start=1999-07-04&daily=6.5&liters=1.3&camp=2"
+    start = time.monotonic()
+    tab.send("Page.navigate", url=f"http://127.0.0.1:{PORT}/?{trip}")
+    tab.wait_for("document.querySelectorAll('.night').length == 365")
+    seconds = time.monotonic() - start
+    print(f"a trip of 366 days: {seconds:.3f} s")
+    assert seconds < 4 * SECONDS_ALLOWED
+
+    # A mile takes 0.2 liters, and every 16th night is at water.
+    loads = tab.run("[...document.querySelectorAll('.load strong')].map(it => it.textContent)")
+    tenths = [int(load.split()[2].replace(".", "")) for load in loads]
+    assert len(tenths) == 298 and sum(tenths) == 2 * 2379 + 20 * (365 - 22)
+
+
+with tempfile.NamedTemporaryFile() as log, server(log) as admin:
     check(fill(admin))
+    if program := chromium.find():
+        with chromium.open_tab(program) as tab:
+            check_longest_trip(tab)
+        assert "1999-07-04" not in Path(log.name).read_text(), "the server logged a trip"
