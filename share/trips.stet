@@ -36,8 +36,9 @@ pub fn Trip.days(self) -> Int { days_to_walk(@stretch.span().length(), @days_wal
 // A place that's exactly at a day's end is reached that day.
 pub fn Trip.date_at(self, place: Marker) -> time.Date {
   spec days_before = result.day_number() - @start_date.day_number()
-  claim days_before >= 0 and @stretch.walked_to(place) <= @days_walk * (days_before + 1)
-  claim days_before == 0 or @days_walk * days_before < @stretch.walked_to(place)
+  spec walked = (place - @stretch.start).abs()
+  claim days_before >= 0 and walked <= @days_walk * (days_before + 1)
+  claim days_before == 0 or @days_walk * days_before < walked
 
   @date_of_day(days_to_walk(@stretch.walked_to(place), @days_walk))
 }

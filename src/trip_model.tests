@@ -1,6 +1,5 @@
 // Compares a trip on the screen with a plain model, which walks it a tenth of a mile at a time. The
 // model is written from the ticket, and shares no code with the guide. It counts days from today.
-import locale
 import random { Rng }
 import test_tabs { BrowserTab, css, open_tab }
 import server/scenarios

@@ -195,6 +195,18 @@ pub fn Plan.loads(self) -> List<Load> {
   @carries().filter_map(carry => @load(carry))
 }
 
+// Two plans that differ only in their hints have the same carries, nights and liters.
+pub proof fn hints_change_no_liters(plan: Plan, hinted: Plan, carry: Span) {
+  require hinted.stretch == plan.stretch and hinted.outlook == plan.outlook
+  require hinted.stops.size == plan.stops.size and every i in 0..plan.stops.size {
+    hinted.stops[i] == Stop { ..plan.stops[i], hint: hinted.stops[i].hint }
+  }
+
+  claim hinted.carries().has(carry) == plan.carries().has(carry)
+  claim hinted.nights == plan.nights
+  claim hinted.load(carry) == plan.load(carry)
+}
+
 spec fn Plan.has_carry(self, walk: Span) -> Bool {
   walk.low < walk.high and is_carry(walk, @stops, @outlook, @stretch.span())
 }
