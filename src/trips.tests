@@ -124,8 +124,9 @@ test "a trip with a value that's refused isn't counted, and the value stays in i
 test "a link's 30 February stays in its box until it's corrected, and the print says so" {
   play(() => {
     _ = add_five_springs()
-    tab = open_tab(link(start: "2027-02-30"))
-    expect tab.value("Start date") == "2027-02-30"
+    start = each("2027-02-30", "0000-01-01")
+    tab = open_tab(link(start: start))
+    expect tab.value("Start date") == start
     expect refusals(tab) == [("Start date", "Enter a date from 1950 to 2099, such as 2027-03-31.")]
     expect guide_shown(tab) == guide_shown(open_tab("/"))
 
@@ -452,5 +453,22 @@ test "the whole trip shows on a narrow phone, and in print" {
     ]
 
     expect tab.has_text(css("main > section"), "They have no margin")
+  })
+}
+
+test "a trip can be begun with no signal, and stays when its hiker sends a report" {
+  play(() => {
+    _ = add_five_springs()
+    tab = joined("bo").open_tab("/")
+    tab.set_network(:offline)
+    for i, typed in ["2027-03-01", "20", "4", "2", "8"] { tab.type(boxes[i], typed) }
+    tab.press_in("Liters a day", "enter")
+    expect tab.texts(css(".carry, .load")) == from_the_first
+
+    tab.set_network(:ok)
+    tab.click("Report on Pine")
+    tab.click(css("[value=flowing]"))
+    tab.click("Send report")
+    expect liters(tab) == ["3.0", "7.0", "4.0", "4.0", "4.0"] and tab.address() == link()
   })
 }

@@ -80,8 +80,7 @@ view DateBox(edit date: Text, is_refused: Bool) {
   // Nor can a link put 30 February there. That goes in a plain box, which stays while it's
   // corrected.
   var corrected: Text? = none
-  live is_plain =
-    @corrected == @date or not (@shown.is_empty() or time.Date.parse(@shown) is not none)
+  live is_plain = @corrected == @date or not fits_date_box(@shown)
 
   fn enter(change: Event?) {
     box = change?.target?.as<HTMLInputElement>() else panic("only the box has this handler")
@@ -107,4 +106,9 @@ view DateBox(edit date: Text, is_refused: Bool) {
       "Enter a date from 1950 to 2099" if @is_plain { ", such as 2027-03-31" } "."
     </small>
   }
+}
+
+// A browser's calendar has no year 0.
+fn fits_date_box(text: Str) -> Bool {
+  text.is_empty() or (time.Date.parse(text) is some(date) and date.year > 0)
 }
