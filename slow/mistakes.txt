@@ -42,12 +42,12 @@ prove src/state.stet The trail's date is that in UTC
 + zone.to_local(now).date.plus_days(0).map(_ => time.date(now)) else time.date(now)
 
 prove site/src/plan.stet The list ends a carry at a hint
-- .first_where(stop => stop.status(@today) is :flowing)
-+ .first_where(stop => stop.status(@today) is :flowing or stop.hint is not none)
+- .first_where(stop => @outlook.counts_on(stop))
++ .first_where(stop => @outlook.counts_on(stop) or stop.hint is not none)
 
 prove site/src/plan.stet The drawing ends a carry at a hint
-- if stop.status(@today) is not :flowing or stop.marker == start
-+ if (stop.status(@today) is not :flowing and stop.hint is none) or stop.marker == start
+- if not @outlook.counts_on(stop) or stop.marker == start
++ if (not @outlook.counts_on(stop) and stop.hint is none) or stop.marker == start
 
 prove site/src/plan.stet The drawing leaves out a last carry that runs backward
 - if start != @stretch.end {
@@ -97,24 +97,24 @@ test site/src/stop_list.stet A stop links to nowhere
 - <h3><a href="/sources/{stop.id}">
 + <h3><a href="/sources/{stop.name}">
 
-test site/src/stop_list.stet The list marks the trail after the longest dry distance
-- plan.driest.has(stop.marker) and stop.marker != @ends.1
-+ plan.driest.has(stop.marker) and @ends.1 >= 0
+test site/src/plan.stet The list marks the trail after the longest dry distance
+- @driest.has(place) and place != @driest_ends().1
++ @driest.has(place)
 
 test site/src/stop_list.stet A report from the guide goes to the stretch's first source
 - source_id={stop.id}
 + source_id={plan.stops[0].id}
 
 test site/src/stop_list.stet A carry is always in miles
-- <CarryLine carry={onward} unit={plan.unit}/>
-+ <CarryLine carry={onward} unit={:miles}/>
+- "Carry {plan.unit.length(carry.span.length())} to
++ "Carry {carry.span.length()} mi to
 
 test site/src/stop_list.stet The guide leaves out the steward's description
 - if not stop.description.is_blank() {
 + if stop.description.size > 500 {
 
 test site/src/plan.stet The dry distance is said to end at a source that isn't flowing
-- if stop.marker == marker and stop.status(@today) is :flowing {
+- if stop.marker == marker and @outlook.counts_on(stop) {
 + if stop.marker == marker {
 
 test site/src/plan_summary.stet The counts of dry and unsure sources are swapped
@@ -122,8 +122,8 @@ test site/src/plan_summary.stet The counts of dry and unsure sources are swapped
 + {plan.count(:unsure)}
 
 test site/src/stretch_drawing.stet A hinted source is drawn as flowing
-- is-{stop.status(plan.today).name}"
-+ is-{(if stop.hint is none { stop.status(plan.today) } else { :flowing }).name}"
+- is-{plan.outlook.drawn_as(stop).name}"
++ is-{(if stop.hint is none { plan.outlook.drawn_as(stop) } else { :flowing }).name}"
 
 test site/src/sightings.stet An old report looks recent
 - if water.is_recent(sighting.day, today) {
@@ -298,8 +298,8 @@ prove share/stops.stet With no signal, a hint outlives its report
 + not water.is_recent(hint.flowing_on, hint.flowing_on)
 
 prove site/src/plan.stet With no signal, the dry distance stays as it was fetched
-- longest_dry(stops, today,
-+ longest_dry(stops, guide.today,
+- longest_dry(stops, outlook,
++ longest_dry(stops, Outlook { ..outlook, today: guide.today },
 
 test site/src/trail_date.stet With no signal, the page goes by the phone's own zone
 - locale.local_date(now, zone) else
@@ -348,3 +348,59 @@ prove src/trail.stet A new zone may leave a report ahead if it's in a later mont
 test src/trail.stet A new zone is refused on the day of the latest report
 - and last > db.today(tx.now) {
 + and last >= db.today(tx.now) {
+
+prove share/trips.stet A trip reaches a day's end the next day
+- max(1, distance.units.ceil_div(days_walk.units))
++ distance.units / days_walk.units + 1
+
+prove share/trips.stet A trip may take 367 days
+- most_days = 366
++ most_days = 367
+
+prove share/trips.stet A trip takes unreadable room for no limit
+- room: if @room is :empty {
++ room: if @room is not :at(_) {
+
+prove share/outlooks.stet A trip in the past brings back an old report
+- max(@today, trip.date_at(place))
++ trip.date_at(place)
+
+prove share/outlooks.stet A trip keeps a hint that will be old
+- stop.aged_to(@day_at(stop.marker))
++ stop.aged_to(@today)
+
+prove share/nights.stet A trip camps at a hint as if it were water
+- and outlook.counts_on(stop))
++ and (outlook.counts_on(stop) or stop.hint is not none))
+
+prove share/loads.stet A trip rounds its liters down
+- .ceil_div(trip.days_walk.units)
++ .floor_div(trip.days_walk.units)
+
+prove share/loads.stet A trip allows for only one dry camp
+- trip.per_dry_camp * dry_camps
++ trip.per_dry_camp * min(dry_camps, 1)
+
+prove share/loads.stet A trip calls its longest carry the heaviest
+- max_by(load => load.liters)
++ max_by(load => load.carry.length())
+
+prove site/src/plan.stet A trip pays for a night at water
+- night.is_dry and carry.has(night.marker)
++ carry.has(night.marker)
+
+test site/src/plan.stet A trip lists a night at a source twice
+- between.has(night.marker) and night.marker != next
++ between.has(night.marker)
+
+test site/src/stop_list.stet A trip dates a carry by its higher end
+- plan.ends_of(carry.span).1
++ carry.span.high
+
+test site/src/guide_screen.stet A trip that is not counted says so only on screen
+- <p class="alert warning" role="status">
++ <p class="alert warning screen-only" role="status">
+
+test site/src/plan_summary.stet A trip repeats a dry distance that is the same today
+- @todays < plan.driest.length()
++ @todays <= plan.driest.length()
