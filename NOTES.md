@@ -48,6 +48,7 @@ Who may do what:
 - The walks from the start of a stretch to its first water, and from its last water to its end, count toward the dry distance.
 - The list shows a carry under each source that's water. If several share a marker, it's under the last that's passed.
 - A trip needs a start date from 1950 to 2099, a distance for each day, and the liters for a day. Extra liters for a dry camp (empty means 0) and the liters that I can hold (empty means no limit) are optional. Its numbers are read as markers are, and only the dry camp's may be 0.
+- A date that's unfinished or impossible stays in the browser's date box until a reload, and the link says only that it's unfinished. One from a link is shown as it was written, in a plain box.
 - I set off on the start date, and walk the full distance each day. A source exactly at a day's end is reached that day, and there's no night at the stretch's end. A stretch with no length takes one day, and has no carry.
 - A trip may start in the past. A report that's dated after my arrival is then recent on arrival, so only its age today matters.
 - On a trip, each source shows its date of arrival. One that's water today but will be old says how old, and is drawn as unsure. The counts of flowing, dry and unsure stay today's, and today's dry distance is given too if it's shorter.
