@@ -1,16 +1,20 @@
 # Notes
 
+## Open questions
+1. **Should "What's new" tell everyone who sent a report, and at what time?** Its ticket asks for both in each row, but an older rule below keeps them for the author and stewards, so that nobody can follow a lone hiker. The rule is kept. Anyone else gets "a hiker", and just the day that it came in, as they do for directions.
+2. **Does the order of "What's new" still tell too much?** Reports that I send together are listed together, so a reader may guess that they're one person's walk. A hiker whose own reports are just above and below mine knows that mine came between those two times. Until now, that mostly took watching the guide. The order is as the ticket asks.
+
 ## Rules that always hold
 Who may do what:
 
 | | Visitor | Hiker | Steward | Admin |
 |-|-|-|-|-|
-| Read the guide, and plan a stretch or a trip | yes | yes | yes | yes |
+| Read the guide and what's new, and plan a stretch or a trip | yes | yes | yes | yes |
 | Add reports and directions, and change or delete their own | | yes | yes | yes |
 | Describe the trail, and add, change or retire its sources | | | yes | yes |
 | Set a report aside, or delete someone's directions | | | yes | yes |
 | Invite and disable hikers, and see email addresses | | | yes | yes |
-| See who wrote something, and clear up after a disabled account | | | yes | yes |
+| See who wrote something and at what time, and clear up after a disabled account | | | yes | yes |
 | Make someone a steward or an admin | | | | yes |
 
 - Nobody can change or delete my report, or make one as my account. That includes stewards.
@@ -32,6 +36,8 @@ Who may do what:
 - On a phone, I can read every report and every direction, and reach every button. From 320 pixels up, on every screen and for everyone, no text or button covers another, and no ordinary word or number is split.
 - Only the stewards and I are ever told who wrote my reports and directions, however old those are. The forms say so. Nor can anyone else look up what time I wrote something.
 - A hiker adds at most 300 reports in each day on the trail, whatever days they're for. Edits and refused reports don't count, and deleting gives none back. Stewards and admins have no limit.
+- Each row of "What's new" says what its report says now, and one that's set aside never looks as if it counts.
+- "What's new" never has more than 50 rows, and opens quickly however many reports there are.
 
 ## Other rules
 - With a signal, a page goes by the server's date alone. While it can't reach the server, its today is the later of the server's last date and the trail's date by the phone's clock. Ages, counts, carries, the drawing, the dry distance and the report forms follow that day.
@@ -72,3 +78,5 @@ Who may do what:
 - A steward can clear up after a disabled account of any rank. It's stopped if either number has changed since it was shown.
 - Clearing up leaves the reasons of reports that were already set aside. Each report can be counted again, and enabling the account brings nothing back.
 - On the Seasons chart, a week belongs to the year that most of its days are in, and "First dry" is the Monday of the period's first week with a dry report.
+- "What's new" is linked from the guide, and follows changes. It lists the 50 reports that came in last, newest first, leaving out those on retired sources. An edit keeps a report's time and place, and one that's set aside stays, with its reason.
+- A row of "What's new" gives the day that its report came in, and to its author and stewards the minute too. Both are in the trail's present time zone, by the server's clock. If that clock is set back, new reports still come first, and show the latest time that it had reached until it catches up.
