@@ -22,6 +22,7 @@ test "each route keeps users apart" with scenarios {
     :shared("/_calls/guide/*"),
     :shared("/_calls/seasons/chart"),
     :shared("/_calls/reports/on_source"),
+    :shared("/_calls/reports/newest"),
     :shared_input("/_calls/reports/add", "source_id"),
     :shared("/_calls/directions/to_source"),
     :shared_input("/_calls/directions/add", "source_id"),
@@ -99,10 +100,15 @@ fn make_remaining_calls(outsider: TestClient) {
   _ = outsider.post_call(Server.trail.describe(Edit.of(none, some(ridge_trail()))))
 }
 
+// Neither kind of test guesses the old password. The change gives the user a new session.
+fn after_changing_password(user: TestClient) -> TestClient {
+  user.with_login(user.post_call(Server.account.change_password("a-password", "a-password")))
+}
+
 test "only a steward can tell what a hiker's email address is" with scenarios {
   set_time_limit(5m)
   two_worlds.run(play, worlds => {
-    (admin, (bo, _)) = (signed_in("admin"), invited("bo"))
+    (admin, bo) = (signed_in("admin"), after_changing_password(invited("bo").0))
     _ = worlds.secretly_either(
       owner: admin,
       outsiders: [bo, anonymous()],
@@ -122,7 +128,8 @@ const only_for_admins = """
 // This is called for each of two users, on one server. If the test can't make an export work, it
 // prints a line to add here, and a release waits for that.
 fn set_up_users(name: Str) -> Customer {
-  (user, signed_out, admin) = (joined(name), joined("old-{name}"), signed_in("admin"))
+  user = after_changing_password(joined(name))
+  (signed_out, admin) = (joined("old-{name}"), signed_in("admin"))
   expect signed_out.post("/_calls/sign_out", "").status() == 204
   ((clerk, _), (leaver, leaver_id)) =
     (invited("clerk-{name}", :steward), invited("left-{name}", :steward))

@@ -21,6 +21,7 @@ fn visitors_replies(source_id: Text) -> List<Reply> {
     anonymous().post_call(Server.guide.source(source_id)),
     anonymous().post_call(Server.seasons.chart(none)),
     anonymous().post_call(Server.reports.on_source(source_id)),
+    anonymous().post_call(Server.reports.newest()),
   ]
 }
 

@@ -19,7 +19,12 @@ import ./routes
 import ./state { database }
 
 // A name is shown through a Viewer, and privacy.stet has a proof for each query that makes one.
-claim never uses state.State.viewer except [reports.on_source, reports.mine, directions.to_source]
+claim never uses state.State.viewer except [
+  reports.on_source,
+  reports.newest,
+  reports.mine,
+  directions.to_source,
+]
 
 fn main() {
   system.private_file_modes()  // so that this machine's other users can't read what it saves

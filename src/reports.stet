@@ -5,7 +5,7 @@ import time
 import server/backend { Now, Staff, Tx, User }
 import ../share/markers { Distance, Unit }
 import ../share/water { Sighting }
-import ./state { Reason, ReportPage, ShownReport, Standing, State }
+import ./state { NewReport, Reason, ReportPage, ShownReport, Standing, State }
 
 export mutation add(
   _: User,
@@ -56,6 +56,12 @@ export query on_source(
   page: Int = 1,
 ) -> ReportPage by anyone {
   db.reports_on(db.viewer(user), source_id, page)
+}
+
+pub data WhatsNew { rows: List<NewReport>, unit: Unit }
+
+export query newest(user: User?, db: State) -> WhatsNew by anyone {
+  WhatsNew { rows: db.newest_reports(db.viewer(user)), unit: db.trail?.unit else :miles }
 }
 
 pub data OwnReport {

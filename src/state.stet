@@ -3,6 +3,7 @@
 part access
 part access_clearing_up
 part access_directions
+part access_whats_new
 part hidden_authors
 part proofs/same_rows
 
