@@ -38,8 +38,8 @@ prove src/guide.stet The guide goes by the date in UTC
 + (time.date(now), watch_all(db))
 
 prove src/state.stet The trail's date is that in UTC
-- zone.to_local(now).date
-+ zone.to_local(now).date.plus_days(0).map(_ => time.date(now)) else time.date(now)
+- @on_trail(now).date
++ @on_trail(now).date.plus_days(0).map(_ => time.date(now)) else time.date(now)
 
 prove site/src/plan.stet The list ends a carry at a hint
 - .first_where(stop => @outlook.counts_on(stop))

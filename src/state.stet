@@ -10,6 +10,7 @@ part proofs/same_rows
 import calls { Edit, Seen }
 import time
 import tzdata
+import zone { LocalTime }
 import server/backend { Staff, Tx, User }
 import server/members
 import server/saved_state
@@ -270,6 +271,11 @@ pub fn State.zone(self) -> Text { @trail?.zone else "UTC" }
 pub fn State.today(self, now: Moment) -> time.Date {
   claim if @trail is some(trail) { result == tzdata.load(trail.zone)?.to_local(now).date }
 
+  @on_trail(now).date
+}
+
+// What the calendar and a clock on the trail show at this moment.
+fn State.on_trail(self, moment: Moment) -> LocalTime {
   zone = tzdata.load(@zone()) else panic("a trail's zone is checked as it's saved")
-  zone.to_local(now).date
+  zone.to_local(moment)
 }
