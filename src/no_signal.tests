@@ -207,3 +207,19 @@ test "a phone that's taken out the next day is right within a second" {
     expect dry_distance(tab) == "70.0 mi"
   })
 }
+
+test "with no signal, what's new keeps its rows, which say nothing that a new day makes false" {
+  play(() => {
+    (oak, _) = add_three_springs()
+    tab = open_tab("/whats-new")
+    walk_on(tab, 8)
+    fresh = open_tab("/whats-new", browser: "laptop")
+    expect tab.count(css(".newest li")) == 11
+    expect tab.texts(css(".newest li")) == fresh.texts(css(".newest li"))
+
+    _ = report(signed_in("ann"), oak, :dry, "2027-03-09")
+    tab.set_network(:ok)
+    wait(1m)
+    expect tab.texts(css(".newest .latest"))[0] == "Dry Seen on Mar 9, 2027"
+  })
+}

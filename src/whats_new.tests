@@ -1,15 +1,18 @@
 // The list of the reports that came in last.
-import calls { Seen }
+import calls { Edit, Seen }
+import test_tabs { BrowserTab, css, open_tab }
 import time
-import server/scenarios { TestClient, anonymous, kill, move_clock, start }
-import ../share/water { day }
+import server/scenarios { TestClient, anonymous, kill, move_clock, start, wait }
+import ../share/water { day, seen }
 import ./account { joined, signed_in }
 import ./main { play }
-import ./reports { report }
-import ./sources { add_spring, listed, retire }
+import ./people { invited }
+import ./reports { report, standing }
+import ./sources { add_spring, listed, retire, spring }
 import ./trail { TrailDetails, describe_trail, ridge_trail }
+import ./directions
 
-with scenarios
+with scenarios, test_tabs
 
 // Describes a trail in California, and returns the ids of Elk, Oak and Fir.
 fn add_three_springs() -> (Text, Text, Text) {
@@ -117,5 +120,142 @@ test "a report that comes in after the server's clock is set back is still first
     _ = report(ann, elk, :dry, "2027-03-01")
     expect names_sent_to(ann) == ["Elk", "Oak"]
     expect times_sent_to(ann) == ["2027-03-01 10:30", "2027-03-01 10:30"]
+  })
+}
+
+// ## The screen
+
+// The lines of a row, which counts from 1.
+fn row(tab: BrowserTab, number: Int) -> List<Text> {
+  tab.texts(css(".newest li:nth-child({number}) .entry > *"))
+}
+
+fn names(tab: BrowserTab) -> List<Text> { tab.texts(css(".newest h2 a")) }
+
+// Gives an open page time to hear of a change.
+fn let_pages_follow() { wait(5s) }
+
+test "a visitor follows the link from the guide, and is told that there are no reports yet" {
+  play(() => {
+    _ = add_three_springs()
+    tab = open_tab("/")
+    tab.click("What's new")
+    expect tab.texts(css("h1")) == ["What's new"] and names(tab) == []
+    expect tab.is_visible("There are no reports yet.")
+  })
+}
+
+test "a hiker sees her report, which leads to its source, and nobody sees her directions there" {
+  play(() => {
+    ((_, oak, _), ann) = (add_three_springs(), joined("Ann"))
+    set_clock("2027-03-01T17:05:50Z")
+    _ = report(ann, oak, :flowing, "2027-03-01", note: "A liter a minute")
+    _ = ann.send(Server.directions.add(oak, "North."))
+    tab = ann.open_tab("/whats-new")
+    expect names(tab) == ["Oak"] and not tab.is_visible("There are no reports yet.")
+    expect row(tab, 1) == [
+      "Oak Mile 40.0",
+      "Flowing Seen on Mar 1, 2027",
+      "A liter a minute",
+      "Came in from you on Mar 1, 2027 at 9:05 AM",
+    ]
+
+    tab.click("Oak")
+    expect tab.address() == "/sources/{oak}"
+  })
+}
+
+test "a visitor or another hiker is shown neither who sent a report nor at what time" {
+  play(() => {
+    (_, oak, _) = add_three_springs()
+    set_clock("2027-03-02T01:10:00Z")
+    _ = report(joined("Ann"), oak, :dry, "2027-02-27")
+    tab = if each(true, false) {
+      joined("Bob").open_tab("/whats-new")
+    } else {
+      open_tab("/whats-new")
+    }
+
+    expect row(tab, 1)
+      == ["Oak Mile 40.0", "Dry Seen on Feb 27, 2027", "Came in from a hiker on Mar 1, 2027"]
+  })
+}
+
+test "a steward's open list follows reports that are added, edited, set aside and deleted" {
+  set_time_limit(120s)
+  play(() => {
+    (elk, oak, fir) = add_three_springs()
+    (ann, bob, sam) = (joined("Ann"), joined("Bob"), invited("sam", :steward).0)
+    set_clock("2027-03-01T17:05:00Z")
+    on_oak = report(ann, oak, :flowing, "2027-03-01", note: "A liter a minute")
+    tab = sam.open_tab("/whats-new")
+    set_clock("2027-03-01T18:30:00Z")
+    on_fir = report(bob, fir, :dry, "2027-02-20")
+    set_clock("2027-03-02T01:10:00Z")
+    _ = report(bob, elk, :flowing, "2027-02-27")
+    let_pages_follow()
+    expect names(tab) == ["Elk", "Fir", "Oak"]
+    expect row(tab, 1) == [
+      "Elk Mile 15.0",
+      "Flowing Seen on Feb 27, 2027",
+      "Came in from Bob on Mar 1, 2027 at 5:10 PM",
+    ]
+
+    as_sent = seen(:flowing, "2027-03-01", note: "A liter a minute")
+    _ = ann.send(Server.reports.update(on_oak, Edit.of(as_sent, seen(:dry, "2027-03-01"))))
+    sam.send(Server.reports.set_aside(on_fir, standing(seen(:dry, "2027-02-20")), "Wrong spring"))
+    let_pages_follow()
+    expect row(tab, 3)
+      == ["Oak Mile 40.0", "Dry Seen on Mar 1, 2027", "Came in from Ann on Mar 1, 2027 at 9:05 AM"]
+    expect row(tab, 2) == [
+      "Fir Mile 60.0",
+      "Dry Seen on Feb 20, 2027",
+      "Set aside by a steward: Wrong spring",
+      "Came in from Bob on Mar 1, 2027 at 10:30 AM",
+    ]
+    expect tab.texts(css(".set-aside h2 a")) == ["Fir"]
+
+    more = report_earlier_days(bob, elk, 49)
+    let_pages_follow()
+    expect names(tab) == List.filled(50, "Elk")
+      and row(tab, 50)[1] == "Flowing Seen on Feb 27, 2027"
+
+    bob.send(Server.reports.delete(more[0], Seen.of(seen(:flowing, "2027-02-26"))))
+    let_pages_follow()
+    refilled = List<Text>.filled(49, "Elk") + ["Fir"]
+    expect names(tab) == refilled and tab.texts(css(".set-aside h2 a")) == ["Fir"]
+
+    retire(sam, elk)
+    let_pages_follow()
+    expect names(tab) == ["Fir", "Oak"]
+    bring_back(sam, elk)
+    let_pages_follow()
+    expect names(tab) == refilled
+  })
+}
+
+test "a visitor's open list marks the right row as set aside, as rows move and it's counted again" {
+  play(() => {
+    ((elk, oak, _), admin) = (add_three_springs(), signed_in("admin"))
+    (id, sighting) = (report(admin, oak, :flowing, "2027-02-20"), seen(:flowing, "2027-02-20"))
+    admin.send(Server.reports.set_aside(id, standing(sighting), "Wrong spring"))
+    tab = open_tab("/whats-new")
+    _ = report(admin, elk, :flowing, "2027-02-21")
+    let_pages_follow()
+    expect names(tab) == ["Elk", "Oak"] and tab.texts(css(".set-aside h2 a")) == ["Oak"]
+
+    admin.send(Server.reports.count_again(id, standing(sighting, set_aside: "Wrong spring")))
+    let_pages_follow()
+    expect names(tab) == ["Elk", "Oak"] and tab.count(css(".set-aside, .newest .warning")) == 0
+  })
+}
+
+test "a row has its source's present name and marker, in the trail's unit" {
+  play(() => {
+    ((_, oak, _), admin) = (add_three_springs(), signed_in("admin"))
+    _ = report(admin, oak, :dry, "2027-02-20")
+    _ = admin.send(Server.sources.update(oak, Edit.of(spring("Oak", 40.0), spring("Ash", 64.4))))
+    describe_trail(admin, TrailDetails { ..ridge_trail(), unit: :kilometers })
+    expect row(open_tab("/whats-new"), 1)[0] == "Ash Km 64.4"
   })
 }

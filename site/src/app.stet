@@ -10,6 +10,7 @@ import ./steward_screen
 import ./source_screen
 import ./my_reports_screen
 import ./seasons_screen
+import ./whats_new_screen
 import ./sign_in { SignInForm }
 
 // This takes a screen's place if there's no such address, or if a query that the screen awaits is

@@ -107,9 +107,12 @@ view GuideHeader(name: Text, planned: Plan?, fetched_on: time.Date) {
         </p>
       }
     </hgroup>
-    <button class="screen-only wide-only" on.click={window.print()}>
-      <Icon name={icons.printer}/>"Print"
-    </button>
+    <div class="row screen-only">
+      <a class="button" href="/whats-new"><Icon name={icons.history}/>"What's new"</a>
+      <button class="wide-only" on.click={window.print()}>
+        <Icon name={icons.printer}/>"Print"
+      </button>
+    </div>
   </header>
 }
 

@@ -67,10 +67,7 @@ view ReportRow(report: ShownReport, today: time.Date, is_steward: Bool, ...li) {
         <FlowBadge flow={@sighting.flow}/>
         <span class="age">"{@date} · " <Author byline={report.byline}/></span>
       </p>
-      if not @sighting.note.is_blank() { <p class="note">{@sighting.note}</p> }
-      if report.set_aside is some(reason) {
-        <p class="note warning">"Set aside by a steward: {reason}"</p>
-      }
+      <ReportNotes report={report}/>
     </div>
     if report.byline.is_mine and report.id is some(id) {
       <OwnReportButtons id={id} sighting={@sighting} what="your report of {@date}" today={today}/>
@@ -83,4 +80,12 @@ view ReportRow(report: ShownReport, today: time.Date, is_steward: Bool, ...li) {
       />
     }
   </li>
+}
+
+// What its author wrote, and why it's set aside if it is.
+pub view ReportNotes(report: ShownReport) {
+  if not report.sighting.note.is_blank() { <p class="note">{report.sighting.note}</p> }
+  if report.set_aside is some(reason) {
+    <p class="note warning">"Set aside by a steward: {reason}"</p>
+  }
 }
