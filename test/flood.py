@@ -10,7 +10,7 @@ import json
 import tempfile
 from concurrent.futures import ProcessPoolExecutor
 
-from served import TODAY, Client, Refused, join, server
+from served import TODAY, Client, Refused, best_time, join, server
 
 STEWARDS = 5
 DAYS = 28_000  # Nearly every one since 1950.
@@ -48,6 +48,16 @@ def read(export, **arguments):
     return result
 
 
+def check_whats_new(steward):
+    """The flood is on Oak. While that's retired, the list has to get past it to Elk's reports."""
+    guides_time = best_time(steward, "guide/whole")
+    for is_retired, name in [(True, "Elk"), (False, "Oak")]:
+        oak = steward.call("sources/list")[0]
+        steward.call("sources/set_retired", seen=oak, is_retired=is_retired)
+        assert [row["source_name"] for row in read("reports/newest")["rows"]] == [name] * 50
+        assert best_time(steward, "reports/newest") < guides_time / 4
+
+
 def main():
     with tempfile.NamedTemporaryFile() as log, server(log) as admin:
         trail = {"name": "Ridge Trail", "length": 100, "unit": "miles", "zone": "UTC"}
@@ -70,6 +80,7 @@ def main():
         assert len(read("seasons/chart", year=None)["rows"][0]["weeks"]) == 52
         last_page = read("reports/on_source", source_id=oak, page=STEWARDS * DAYS // 100)
         assert last_page["is_last"] and len(last_page["reports"]) == 100
+        check_whats_new(admin)
 
         # This has to look at every report's day.
         admin.call("trail/describe", change={"was": trail, "now": {**trail, "zone": "Asia/Tokyo"}})

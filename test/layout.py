@@ -56,6 +56,16 @@ def fill(steward, hiker):
     return f"/sources/{hinted}", f"/sources/{flowing[0]}"
 
 
+def add_longest_report(steward, log):
+    """Its author's name, its source's, its note and its reason are as long as they can be."""
+    hiker = join("Wandering" * 11 + "W", "wandering@example.com", log)
+    source_id = steward.call("sources/list")[2]["id"]
+    report(hiker, source_id, 20, note=(f"{PHOTO} " + "Approximately 0.5 liters. " * 20)[:500])
+    newest = steward.call("reports/newest")["rows"][0]["report"]
+    seen = {"sighting": newest["sighting"], "set_aside": None}
+    steward.call("reports/set_aside", id=newest["id"], seen=seen, reason="W" * 200)
+
+
 def disable(steward, email):
     """Returns the address of that account."""
     (account,) = [it["id"] for it in steward.call("people/list") if it["email"] == email]
@@ -100,6 +110,7 @@ def scenes(source, crowded, disabled):
         yield who, "/", [], ".hint"
         yield who, source, [], ".hint"
         yield who, "/seasons", [], ".cell"
+        yield who, "/whats-new", [], ".newest .set-aside"
     yield "visitor", crowded, [], ".reports + button"
     yield "visitor", f"{crowded}?reports_page=2", [], ".reports + .row"
     yield "visitor", "/?from=80.25&to=abc", [], ".field-error"
@@ -158,6 +169,7 @@ def main():
         people = {"visitor": Client(), "hiker": hiker, "steward": steward}
         source, crowded = fill(steward, hiker)
         set_aside(tab, steward, source)
+        add_longest_report(steward, log)
         join("Maximiliana Featherstonehaugh", "featherstonehaugh@example.com", log)
         disabled = disable(steward, "featherstonehaugh@example.com")
         for who, address, buttons, awaited in scenes(source, crowded, disabled):

@@ -7,7 +7,7 @@ from concurrent.futures import ThreadPoolExecutor
 from pathlib import Path
 
 import chromium
-from served import PORT, TODAY, Client, server
+from served import PORT, TODAY, Client, best_time, server
 
 SOURCES = 600
 WEEKS = 50
@@ -52,6 +52,8 @@ def check(ids):
     assert not any(stop.get("hint") for stop in stops[0::2])
     assert len(timed("guide/source", id=ids[1])["comparisons"]) == 6
     assert len(timed("seasons/chart", year=None)["rows"]) == SOURCES
+    assert len(timed("reports/newest")["rows"]) == 50
+    assert best_time(Client(), "reports/newest") < best_time(Client(), "guide/whole")
 
 
 def check_longest_trip(tab):

@@ -8,6 +8,7 @@ import re
 import subprocess
 import tempfile
 import time
+import timeit
 from pathlib import Path
 
 PORT = int(os.environ["PORT"])
@@ -38,6 +39,13 @@ class Client:
             raise Refused(export, reply.status, body)
         self.cookie = (reply.getheader("set-cookie") or self.cookie).split(";")[0]
         return json.loads(body or "null")
+
+
+def best_time(client, export):
+    """Gives the seconds that the fastest of five calls took, since the machine may be busy."""
+    seconds = min(timeit.repeat(lambda: client.call(export), number=1, repeat=5))
+    print(f"{export}: {seconds:.4f} s at best")
+    return seconds
 
 
 def sign_in():
