@@ -16,16 +16,100 @@ pub fn State.newest_reports(self, viewer: Viewer) -> List<NewReport> {
   @newest_ids().map(id => @new_report(viewer, id))
 }
 
+// There's a row for each of the newest reports, and it says what's saved now.
+pub spec fn State.has_as_newest(self, user: User?, rows: [NewReport]) -> Bool {
+  ids = @newest_ids()
+  rows.size == ids.size and every i, row in rows { @is_row_for(user, row, ids[i]) }
+}
+
+spec fn State.is_row_for(self, user: User?, row: NewReport, id: Str) -> Bool {
+  report = @reports.row(id) else return false
+  source = @sources.row(report.source_id) else return false
+  may_know =
+    user is some(known) and (known.id == report.author_id or known.role >= Role.steward.rank())
+  row.report.source_id == report.source_id
+    and row.source_name == source.name
+    and row.marker == source.marker
+    and says(report, row.report.sighting)
+    and row.report.set_aside == @set_aside.row(id)
+    and (row.report.id is not none) == may_know
+    and (row.came_in_at is not none) == may_know
+}
+
+spec fn State.may_be_listed(self, id: Str) -> Bool {
+  @reports.row(id) is some(report) and @sources.row(report.source_id)?.is_retired == false
+}
+
 // Ids sort in the order that their reports came in. Going back through the whole table could mean
 // passing any number on retired sources, so this takes the last few from each of the others.
 fn State.newest_ids(self) -> List<Text> {
-  open = @sources.all().keys().filter(id => not @is_retired(id))
-  var ids = open.flat_map(id => @newest_ids_on(id)).sorted().reversed()
-  ids.truncate(most_listed)
-  ids
+  claim result.size <= 50 and result.strictly_sorted((a, b) => a > b)
+  claim every id in result { @may_be_listed(id) }
+
+  // A report is only left out for 50 that came in later.
+  claim every id: Text {
+    if @may_be_listed(id) and not result.has(id) { result.size == 50 and id < result[49] }
+  }
+
+  found = @newest_ids_on_each()
+  ids = newest_first(found)
+  prove every id: Text {
+    if @may_be_listed(id) and not ids.has(id) { ids.size >= 50 and id < ids[49] }
+  } by {
+    if @may_be_listed(id) and not ids.has(id) and @reports.row(id) is some(report) {
+      is_no_older(ids, @newest_ids_on(report.source_id), 49)
+    }
+  }
+
+  ids[..min(ids.size, most_listed)]
+}
+
+fn newest_first(ids: [Text]) -> List<Text> {
+  proved require ids.all_distinct(id => id)
+  claim result.strictly_sorted((a, b) => a > b)
+  claim every id: Text { result.has(id) == ids.has(id) }
+
+  ids.sorted().reversed()
+}
+
+fn State.newest_ids_on_each(self) -> List<Text> {
+  claim result.all_distinct(id => id)
+  claim every id in result { @may_be_listed(id) }
+  claim every source_id: Text {
+    if @sources.row(source_id)?.is_retired == false { @are_newest_among(source_id, result) }
+  }
+
+  source_ids = @sources.all().keys()
+  var found = List<Text>()
+  for done, source_id in source_ids {
+    invariant found.all_distinct(id => id)
+    invariant every id in found {
+      @may_be_listed(id) and any i in 0..done { @reports.row(id)?.source_id == source_ids[i] }
+    }
+
+    invariant every i in 0..done {
+      @is_retired(source_ids[i]) or @are_newest_among(source_ids[i], found)
+    }
+
+    if not @is_retired(source_id) { found.append(@newest_ids_on(source_id)) }
+  }
+
+  found
+}
+
+spec fn State.are_newest_among(self, source_id: Str, ids: [Text]) -> Bool {
+  @newest_ids_on(source_id) returns _ and every id in @newest_ids_on(source_id) { ids.has(id) }
 }
 
 fn State.newest_ids_on(self, source_id: Str) -> List<Text> {
+  claim result.size <= 50 and result.strictly_sorted((a, b) => a > b)
+  claim every id in result { @reports.row(id)?.source_id == source_id }
+  claim every id: Text {
+    if @reports.row(id)?.source_id == source_id and not result.has(id) {
+      result.size == 50 and id < result[49]
+    }
+  }
+
   @reports.all_with_key(it => it.source, source_id).reversed().limit(most_listed).keys()
 }
 
@@ -47,4 +131,13 @@ fn State.new_report(self, viewer: Viewer, id: Str) -> NewReport {
 fn made_at(id: Str) -> Moment {
   micros = id.first_bytes(14).parse_digits(16) else panic("an id begins with its time")
   Moment.from_ms(micros / 1_000)
+}
+
+// In a list that has all of another's ids, each place holds one that's at least as new.
+proof fn is_no_older(all: [Text], part: [Text], at: Int) {
+  require all.strictly_sorted((a, b) => a > b) and part.strictly_sorted((a, b) => a > b)
+  require 0 <= at < part.size and every id in part { all.has(id) }
+  claim at < all.size and all[at] >= part[at]
+
+  if at > 0 { is_no_older(all, part, at - 1) }
 }

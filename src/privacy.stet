@@ -70,6 +70,17 @@ pub fn reports_hide_authors(
   proof_only(identical(ours, theirs))
 }
 
+pub fn newest_reports_hide_authors(db: State, other: State, user: User?) -> ProofOnly<Bool>
+    fails nothing {
+  proved require db.looks_like(other, user)
+  claim result
+
+  (ours, theirs) =
+    (outcome(() => reports.newest(user, db)), outcome(() => reports.newest(user, other)))
+  proof state.same_newest_reports(db, other, user, db.viewer(user))
+  proof_only(identical(ours, theirs))
+}
+
 pub fn own_reports_hide_authors(db: State, other: State, user: User, now: Now) -> ProofOnly<Bool>
     fails nothing {
   proved require db.looks_like(other, user)

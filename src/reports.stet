@@ -61,6 +61,8 @@ export query on_source(
 pub data WhatsNew { rows: List<NewReport>, unit: Unit }
 
 export query newest(user: User?, db: State) -> WhatsNew by anyone {
+  claim succeeds and result.rows.size <= 50 and db.has_as_newest(user, result.rows)
+
   WhatsNew { rows: db.newest_reports(db.viewer(user)), unit: db.trail?.unit else :miles }
 }
 

@@ -68,6 +68,44 @@ proof fn same_report_order(db: State, other: State, source_id: Str) {
   )
 }
 
+pub proof fn same_newest_reports(db: State, other: State, user: User?, viewer: Viewer) {
+  require db.looks_like(other, user) and viewer.is_of(user)
+  require db.newest_reports(viewer) returns _ and other.newest_reports(viewer) returns _
+  claim identical(db.newest_reports(viewer), other.newest_reports(viewer))
+
+  same_newest_ids(db, other)
+  spec ids = db.newest_ids()
+  spec (ours, theirs) = (db.newest_reports(viewer), other.newest_reports(viewer))
+  prove ours.size == ids.size and theirs.size == ids.size
+  prove every i in 0..ids.size { identical(ours[i], theirs[i]) } by {
+    same_shown_report(db, other, user, viewer, ids[i])
+  }
+}
+
+proof fn same_newest_ids(db: State, other: State) {
+  require db.differs_only_in_authors(other)
+  claim identical(db.newest_ids(), other.newest_ids())
+
+  spec (ours, theirs) = (db.newest_ids(), other.newest_ids())
+  prove every id in ours { theirs.has(id) } by { is_new_in_both(db, other, id) }
+  prove every id in theirs { ours.has(id) } by { is_new_in_both(other, db, id) }
+  same_members_sorted(ours, theirs, (a, b) => a > b)
+}
+
+// If it weren't, the other's 50 would all be newer, and would have pushed it off this list too.
+proof fn is_new_in_both(db: State, other: State, id: Text) {
+  require db.differs_only_in_authors(other) and db.newest_ids().has(id)
+  claim other.newest_ids().has(id)
+
+  spec (ours, theirs) = (db.newest_ids(), other.newest_ids())
+  prove every it: Text { db.may_be_listed(it) == other.may_be_listed(it) }
+  if not theirs.has(id) {
+    prove theirs.size == 50 and id < theirs[49]
+    prove every it in theirs { ours.has(it) }
+    is_no_older(ours, theirs, 49)
+  }
+}
+
 pub proof fn same_own_reports(db: State, other: State, user: User, viewer: Viewer) {
   require db.looks_like(other, user) and viewer.is_of(user)
 
