@@ -250,8 +250,8 @@ test site/src/source_screen.stet A source's page leaves out its description
 + if @stop.description.size > 500 {
 
 test site/src/report_list.stet A source's reports leave out their notes
-- if not @sighting.note.is_blank() {
-+ if @sighting.note.size > 500 {
+- if not report.sighting.note.is_blank() {
++ if report.sighting.note.size > 500 {
 
 test site/src/seasons_screen.stet A week that was both flowing and dry isn't the first dry one
 - first_where(week => week.flow is not :flowing)
@@ -404,3 +404,43 @@ test site/src/guide_screen.stet A trip that is not counted says so only on scree
 test site/src/plan_summary.stet A trip repeats a dry distance that is the same today
 - @todays < plan.driest.length()
 + @todays <= plan.driest.length()
+
+prove src/access_whats_new.stet What's new has 51 rows
+- const most_listed = 50
++ const most_listed = 51
+
+prove src/access_whats_new.stet What's new takes each source's oldest reports
+- source_id).reversed().limit(most_listed).keys()
++ source_id).limit(most_listed).keys().reversed()
+
+prove src/access_whats_new.stet What's new begins with the oldest
+- ids.sorted().reversed()
++ ids.sorted()
+
+prove src/access_whats_new.stet What's new lists a retired source's reports
+- if not @is_retired(source_id) { found
++ if @sources.has(source_id) { found
+
+prove src/access_whats_new.stet What's new tells everyone the time
+- if report.id is not none { came_in.time }
++ if not id.is_empty() { came_in.time }
+
+prove src/access_whats_new.stet What's new doesn't tell a steward the time
+- if report.id is not none {
++ if report.byline.is_mine {
+
+test src/access_whats_new.stet What's new has the day in UTC
+- came_in_on: came_in.date,
++ came_in_on: time.date(made_at(id)),
+
+test src/access_whats_new.stet What's new rounds a time up to the next minute
+- Moment.from_ms(micros / 1_000)
++ Moment.from_ms(micros / 1_000 + 30_000)
+
+test site/src/whats_new_screen.stet What's new shows a report that's set aside as if it counts
+- class.set-aside={@report.set_aside is not none}
++ class.set-aside={@report.set_aside is not none and @report.id is not none}
+
+test site/src/whats_new_screen.stet What's new says that a report was seen on the day that it came in
+- "Seen on {locale.date(@report.sighting.day)}"
++ "Seen on {locale.date(row.came_in_on)}"
