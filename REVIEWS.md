@@ -29,3 +29,32 @@ I saw each of these.
 5. **A phone whose clock is behind keeps reports recent with no signal,** as README.md warns. The page says only that it couldn't be brought up to date.
 6. **A pasted description can't have an ordinary quotation mark.** `A 2" pipe` and `Follow the sign marked "Water"` each have the whole list refused, with "check its quotation marks".
 7. **A very long word in a heading runs off a phone's screen,** and the page then scrolls sideways. A source called "Trinkwasserversorgungsbrunnen" does that on its own page at 320 pixels. So do longer words in the trail's name, and in a hiker's name on their account screen.
+
+## 9 January 2027, of 0d547f9
+This looks where the review above didn't. The code is the same, so its findings stand. I read the server and the page, and tried the built server in Chromium and in scenes:
+- Weak signals: a slow link that's cut while the page loads, a proxy's errors, reports that can't be sent, and a session that ends on the trail.
+- Races: 26 callers adding, editing, deleting, retiring and setting aside, for about 30,000 rounds with three kills. No report was lost, doubled or brought back, and no call got a 5xx.
+- Limits: two million reports on one source, and clearing up 84,000.
+- Accounts: inviting a member, joining while invited, restarts with a disabled admin's or a hiker's ADMIN_EMAIL, and Back after signing out.
+- Forms and screens: a steward's markers in English and German, edits from two devices, Back with a form open, My reports on a phone that's turned, and printing Seasons and a dark page.
+
+I didn't try a backup, an upgrade of old data, or a deploy with a page open.
+
+### Bugs
+**1. If the signal goes just after the guide appears, its reports never turn old.**
+- Input: on a trail of 100 miles, list Elk at 30 and Oak at 60, both flowing today. Open the guide in a new browser over a link of 100 kbit/s, and cut the link five seconds after the guide appears. Move the phone's clock on nine days.
+- Right answer: a dry distance of 100.0 mi, with both sources "Was flowing, 9 days ago". NOTES.md says "Signal or none, an old report never counts as water". That's what it showed when the link was cut after nine seconds instead.
+- What it did: it went on showing 40.0 mi, two flowing "in the last 7 days", and "Flowing today · Jan 9" for each. Typing 20 in "To mile" left the whole trail's 40.0 mi, though NOTES.md says that a dry distance is only shown for the stretch that was asked for. A cut after one second didn't age them either. There is a notice, "This page did not load fully. Reload", but the guide looks whole and nothing says that its figures are frozen. A reload with no signal loses it. I saw this in Chromium.
+
+**2. A session that ends hides the guide, and with no signal it can't be got back.**
+- Input: Ann signs in on 1 March. On 30 March she opens the guide, types 5 in "From mile", and walks out of signal. On 1 April she has a signal for five seconds, and loses it again.
+- Right answer: the guide stays readable. NOTES.md lets a visitor read it and plan a stretch, and it's her only copy. Every session ends 30 days after its sign-in, so a long walk will meet this. If she hasn't typed anything, the guide does stay.
+- What it did: the whole guide gave way to "Your session has ended" and a sign-in form, and was still hidden an hour later. Signing in needs a signal. I saw that in a scene, and in Chromium by changing her password on another device. There, Escape did nothing, and "Continue as a visitor" led to the browser's own "no internet" page, which Back didn't undo. She taps no link, so this isn't the first review's bug 1.
+
+### For the owner to decide
+I saw each of these.
+1. **A report that can't be sent is easily lost.** With no signal, Ann sent "Dry, pipe is broken", and after 30 seconds was told to try again. Its dialog covers the guide, and a tap outside it or Escape threw the report away with no question. It was neither sent nor in the form when the signal returned. So she can't both keep a report and read the guide.
+2. **A pasted line that lacks the comma after its marker can land far away.** `1200 Bathtub Spring, spring` is refused, but `1,200 Bathtub Spring, spring` adds "200 Bathtub Spring" at mile 1.0. `8,3 Bathtub, spring` goes to mile 8.0. NOTES.md says that such markers are refused.
+3. **Of two pasted lines with one marker and name, the second is dropped,** even if they differ, as `6, Unnamed, creek, north fork` and `6, Unnamed, spring, piped` do. Only the count of new sources shows it.
+4. **A vandal can choose a name that looks blank,** such as U+3164 or U+2800. A steward's link from their report to their account is then invisible, and under 10 pixels wide. A note of 250 short lines also made one row of the guide over 5,000 pixels tall.
+5. **The limits are much as README.md says.** A source's reports were listed with 1,008,000, and refused with 1,344,000. The guide still came in 0.8 s with two million. Clearing up 84,000 with the longest reason saved nothing, and worked with a short one. But its refusal begins "a change can write at most 67108864 bytes (max_change_bytes)", and doesn't tell the steward to shorten the reason.
