@@ -79,3 +79,23 @@ test "a source is put at the marker that was meant, or its line is refused" (
     expect (source.marker.units, Text(source.name)) == (units, Text(name))
   }
 }
+
+fn four_lines(second: Str, third: Str, gap: Str) -> Text {
+  lines = [
+    "10→Ash→spring→Pipe below the trail",
+    "35→Bay→spring→{second}",
+    "50→Fir→spring→{third}",
+    "70→Yew→spring→Trough",
+  ]
+  lines.join("\n").replace("→", gap)
+}
+
+test "a quotation that isn't closed on its own line has the list refused for that line" {
+  (second, third) = each((`"`, `"`), (`"Best water`, `Pipe is 2"`))
+  expect refusal(four_lines(second, third, each("\t", ","))) == "Line 2: check its quotation marks."
+}
+
+test "a quotation that's closed on its line may hold commas and quotation marks" {
+  expect summary(`10,"Ash, upper",spring,"A 2"" pipe, left"`)
+    == [`10.0|Ash, upper|spring|A 2" pipe, left`]
+}
