@@ -99,3 +99,38 @@ test "a quotation that's closed on its line may hold commas and quotation marks"
   expect summary(`10,"Ash, upper",spring,"A 2"" pipe, left"`)
     == [`10.0|Ash, upper|spring|A 2" pipe, left`]
 }
+
+table Scrap | text: Str {
+  word      | "Pipe"
+  quote     | `"`
+  comma     | ","
+  line_end  | "\n"
+}
+
+// Each line has the same answer as it would by itself, so no line can change another.
+test "a list has one source for each line, or is refused for its first bad line" (
+  descriptions: [(Scrap, Scrap?); 4],
+) {
+  (gap, ending) = (each(",", "\t"), each("\n", "\r\n"))
+  var text = ""
+  for i, (first, second) in descriptions {
+    text.add("{i}{gap}Elk{gap}tap{gap}{first.text}{second?.text else ""}\n")
+  }
+
+  pasted = text.replace("\n", ending)
+  var expected = List<Text>()
+  for i, line in text.lines() {
+    if line.replace(gap, "").is_blank() { continue }
+
+    // The blank line keeps the separator the same.
+    alone = "{"\n".repeat(i)}{line}\n{gap}"
+    if refusal(alone) != "accepted" {
+      expect refusal(pasted) == refusal(alone)
+      return
+    }
+
+    expected.append(summary(alone))
+  }
+
+  expect summary(pasted) == expected
+}
