@@ -69,7 +69,7 @@ Who may do what:
 - A hiker gives one set of directions to a source, which are dated the day that they were last saved. The guide shows the two most recently written, and the source's own page has them all.
 - A source is never deleted, since its reports would go with it. A retired one is left out of the guide, gives no hints and takes no new reports or directions, until it's brought back.
 - A source lies between the start of the trail and its end. Changing the trail's unit relabels its markers, and doesn't convert them.
-- A pasted list of sources is added whole or not at all. A line with the same marker and name as a listed source is skipped. Its markers have a decimal point and no commas, so "1.200", "1,200" and "8,3" are refused. In a typed description, a comma between digits stays in its number.
+- A pasted list of sources is added whole or not at all, and each line is one source. A line with the same marker and name as a listed source is skipped. Its markers have a decimal point and no commas, so "1.200", "1,200" and "8,3" are refused. In a typed description, a comma between digits stays in its number.
 - A report that's set aside stays that way if its author edits it. A steward's decision is stopped if the report, or another steward's decision on it, has changed since it was shown.
 - A day's count of reports stays with that day, even if a change of zone brings it back. It includes any that were added as a steward.
 - A hiker may delete a report that's set aside and send a new one for that day, which counts.

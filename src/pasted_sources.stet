@@ -10,17 +10,17 @@ import ./state { PlaceName }
 // Refuses the whole list at its first mistake, and says which line that's on.
 pub fn parse(text: Str, trail_length: Distance) -> List<SourceDetails> {
   is_typed = not text.has('\t')
-  var reader = csv.reader(text, if is_typed { ',' } else { '\t' })
   var parsed = List<SourceDetails>()
-  while (reader.next() catch e { fail mistake(e.line, "check its quotation marks.") }) {
-    cells = reader.row.map(cell => Text(cell.trim()))
+  for i, written in text.lines() {
+    line = i + 1
+    as_given = cells_in(written, is_typed) else fail mistake(line, "check its quotation marks.")
+    cells = as_given.map(cell => Text(cell.trim()))
     if cells.all(cell => cell.is_empty()) { continue }
-    as_given = reader.row.map(cell => Text(cell))
     if is_typed and has_split_marker(as_given) {
-      fail mistake(reader.line, "write its marker without a comma, such as 1200.5.")
+      fail mistake(line, "write its marker without a comma, such as 1200.5.")
     }
 
-    parsed.push(parse_row(cells, description_in(as_given, is_typed), reader.line, trail_length))
+    parsed.push(parse_row(cells, description_in(as_given, is_typed), line, trail_length))
   }
 
   if parsed.is_empty() {
@@ -28,6 +28,15 @@ pub fn parse(text: Str, trail_length: Distance) -> List<SourceDetails> {
   }
 
   parsed
+}
+
+// In CSV, a quotation may run on into the next line, and take that source with it. So each line is
+// read by itself, and nor may a cell have the lone CR with which some programs end one.
+fn cells_in(line: Str, is_typed: Bool) -> List<Text>? {
+  var reader = csv.reader("{line}\n", if is_typed { ',' } else { '\t' })
+  has_row = reader.next() catch _ { return none }
+  if not has_row { return [] }
+  if reader.row.any(cell => cell.has('\r')) { none } else { copy reader.row }
 }
 
 // Whether the first comma is inside a number, as in "1,200.5" or "8,3".

@@ -95,6 +95,10 @@ test "a quotation that isn't closed on its own line has the list refused for tha
   expect refusal(four_lines(second, third, each("\t", ","))) == "Line 2: check its quotation marks."
 }
 
+test "a quotation can't run past a line that ends in CR alone" {
+  expect refusal("35,Bay,spring,\"\r50,Fir,spring,\"") == "Line 1: check its quotation marks."
+}
+
 test "a quotation that's closed on its line may hold commas and quotation marks" {
   expect summary(`10,"Ash, upper",spring,"A 2"" pipe, left"`)
     == [`10.0|Ash, upper|spring|A 2" pipe, left`]
@@ -111,7 +115,7 @@ table Scrap | text: Str {
 test "a list has one source for each line, or is refused for its first bad line" (
   descriptions: [(Scrap, Scrap?); 4],
 ) {
-  (gap, ending) = (each(",", "\t"), each("\n", "\r\n"))
+  (gap, ending) = (each(",", "\t"), each("\n", "\r\n", "\r\r\n"))
   var text = ""
   for i, (first, second) in descriptions {
     text.add("{i}{gap}Elk{gap}tap{gap}{first.text}{second?.text else ""}\n")
