@@ -9,7 +9,7 @@ import ./main { play }
 import ./people { invited }
 import ./reports { report, standing }
 import ./sources { add_spring, listed, retire, spring }
-import ./trail { TrailDetails, describe_trail, ridge_trail }
+import ./trail { TrailDetails, describe_trail, ridge_trail, trail_steward }
 import ./directions
 
 with scenarios, test_tabs
@@ -120,6 +120,61 @@ test "a report that comes in after the server's clock is set back is still first
     _ = report(ann, elk, :dry, "2027-03-01")
     expect names_sent_to(ann) == ["Elk", "Oak"]
     expect times_sent_to(ann) == ["2027-03-01 10:30", "2027-03-01 10:30"]
+  })
+}
+
+// ## The order of a day's rows
+
+// Each row's source and the day that it was seen.
+fn order_sent_to(reader: TestClient) -> Text {
+  rows = reader.send(Server.reports.newest()).rows
+  rows
+    .map(it => "{it.source_name} {it.report.sighting.day.month}/{it.report.sighting.day.day}")
+    .join(", ")
+}
+
+test "only a steward's list has a day's reports in the order that they came in" {
+  play(() => {
+    (admin, sam) = (trail_steward(), invited("sam", :steward).0)
+    (ann, bob, cy) = (joined("ann"), joined("bob"), joined("cy"))
+    (elk, oak) = (add_spring(admin, "Elk", 30.0), add_spring(admin, "Oak", 60.0))
+    fir = add_spring(admin, "Fir", 80.0)
+    _ = report(cy, elk, :flowing, "2027-03-01")
+    _ = report(cy, oak, :flowing, "2027-03-01")
+    set_clock("2027-03-02T10:00:00Z")
+    _ = report(bob, elk, :dry, "2027-02-01")
+    set_clock("2027-03-02T10:02:00Z")
+    _ = report(ann, fir, :flowing, "2027-02-26")
+    _ = report(ann, oak, :flowing, "2027-02-27")
+    _ = report(ann, elk, :flowing, "2027-02-28")
+    set_clock("2027-03-02T10:04:00Z")
+    _ = report(bob, fir, :dry, "2027-02-02")
+
+    for reader in [bob, ann, anonymous()] {
+      expect order_sent_to(reader)
+        == "Elk 2/28, Elk 2/1, Oak 2/27, Fir 2/26, Fir 2/2, Elk 3/1, Oak 3/1"
+    }
+
+    expect times_sent_to(bob)[..5]
+      == ["2027-03-02", "2027-03-02 10:00", "2027-03-02", "2027-03-02", "2027-03-02 10:04"]
+    for reader in [sam, admin] {
+      expect order_sent_to(reader)
+        == "Fir 2/2, Elk 2/28, Oak 2/27, Fir 2/26, Elk 2/1, Oak 3/1, Elk 3/1"
+    }
+  })
+}
+
+test "two reports on one source for one day are listed alike, whoever wrote which and when" {
+  play(() => {
+    (_, oak, _) = add_three_springs()
+    (authors, notes) =
+      (each(["ann", "bob"], ["bob", "ann"]), each(["Strong", "Weak"], ["Weak", "Strong"]))
+    for i in 0..2 {
+      _ = report(joined(authors[i]), oak, :flowing, "2027-03-01", note: notes[i])
+    }
+
+    rows = anonymous().send(Server.reports.newest()).rows
+    expect rows.map(it => Text(it.report.sighting.note)) == ["Strong", "Weak"]
   })
 }
 
