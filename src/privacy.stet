@@ -7,6 +7,7 @@ import ./account
 import ./directions
 import ./guide
 import ./reports
+import ./roles { Role }
 import ./seasons { Year }
 import ./state { DirectionsText, State }
 import ./trail
@@ -79,6 +80,18 @@ pub fn newest_reports_hide_authors(db: State, other: State, user: User?) -> Proo
     (outcome(() => reports.newest(user, db)), outcome(() => reports.newest(user, other)))
   proof state.same_newest_reports(db, other, user, db.viewer(user))
   proof_only(identical(ours, theirs))
+}
+
+// If two lists have the same rows, they have them in the same order. So that order says nothing of
+// when their reports came in, or from whom, that the rows themselves don't.
+pub fn newest_reports_hide_arrivals(db: State, other: State, user: User?) -> ProofOnly<Bool>
+    fails nothing {
+  proved require not (user is some(known) and known.role >= Role.steward.rank())
+  claim result
+
+  ours = reports.newest(user, db).rows catch _ { return proof_only(false) }
+  theirs = reports.newest(user, other).rows catch _ { return proof_only(false) }
+  proof_only(not is_permutation(ours, theirs) or identical(ours, theirs))
 }
 
 pub fn own_reports_hide_authors(db: State, other: State, user: User, now: Now) -> ProofOnly<Bool>
