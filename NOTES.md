@@ -1,8 +1,7 @@
 # Notes
 
 ## Open questions
-1. **Should "What's new" tell everyone who sent a report, and at what time?** Its ticket asks for both in each row, but an older rule below keeps them for the author and stewards, so that nobody can follow a lone hiker. The rule is kept. Anyone else gets "a hiker", and just the day that it came in, as they do for directions.
-2. **Does the order of "What's new" still tell too much?** Reports that I send together are listed together, so a reader may guess that they're one person's walk. A hiker whose own reports are just above and below mine knows that mine came between those two times. Until now, that mostly took watching the guide. The order is as the ticket asks.
+1. **Should a source's own page hide the order of arrival too?** Its reports that were seen on one day and say the same flow are listed with the last to come in first, and the guide shows that one's note. That tells which came first, though not who sent it, or on what day. The rule about a day's rows is taken to be for "What's new", so this is as it was.
 
 ## Rules that always hold
 Who may do what:
@@ -37,6 +36,7 @@ Who may do what:
 - Only the stewards and I are ever told who wrote my reports and directions, however old those are. The forms say so. Nor can anyone else look up what time I wrote something.
 - A hiker adds at most 300 reports in each day on the trail, whatever days they're for. Edits and refused reports don't count, and deleting gives none back. Stewards and admins have no limit.
 - Each row of "What's new" says what its report says now, and one that's set aside never looks as if it counts.
+- In "What's new", the order of a day's rows tells a hiker or a visitor nothing of when they came in, or from whom.
 - "What's new" never has more than 50 rows, and opens quickly however many reports there are.
 
 ## Other rules
@@ -78,5 +78,7 @@ Who may do what:
 - A steward can clear up after a disabled account of any rank. It's stopped if either number has changed since it was shown.
 - Clearing up leaves the reasons of reports that were already set aside. Each report can be counted again, and enabling the account brings nothing back.
 - On the Seasons chart, a week belongs to the year that most of its days are in, and "First dry" is the Monday of the period's first week with a dry report.
-- "What's new" is linked from the guide, and follows changes. It lists the 50 reports that came in last, newest first, leaving out those on retired sources. An edit keeps a report's time and place, and one that's set aside stays, with its reason.
-- A row of "What's new" gives the day that its report came in, and to its author and stewards the minute too. Both are in the trail's present time zone, by the server's clock. If that clock is set back, new reports still come first, and show the latest time that it had reached until it catches up.
+- "What's new" is linked from the guide, and follows changes. It lists the 50 reports that came in last, leaving out those on retired sources. An edit keeps a report's time, and one that's set aside stays, with its reason.
+- Stewards and admins get "What's new" newest first. Anyone else gets it by the day that each came in, newest day first, then in the guide's walking order, and then with the latest day seen first. My own rows follow that too, and an edit may move a row within its day.
+- Rows that still tie go dry before flowing, then by their notes, and then those that count before those that are set aside, by their reasons. Of rows that say just the same, mine is first.
+- A row of "What's new" gives the day that its report came in, and to its author and stewards the minute too. Both are in the trail's present time zone, by the server's clock. If that clock is set back, new reports still count as the newest, and show the latest time that it had reached until it catches up.

@@ -444,3 +444,19 @@ test site/src/whats_new_screen.stet What's new shows a report that's set aside a
 test site/src/whats_new_screen.stet What's new says that a report was seen on the day that it came in
 - "Seen on {locale.date(@report.sighting.day)}"
 + "Seen on {locale.date(row.came_in_on)}"
+
+prove src/access_whats_new.stet What's new gives a hiker the order of arrival
+- if viewer.is_steward { rows }
++ if viewer.id is not none { rows }
+
+prove src/access_whats_new.stet What's new leaves rows that differ only in their notes as they came in
+- Text(sighting.note), set_aside is not none
++ Text(""), set_aside is not none
+
+prove src/access_whats_new.stet What's new shows whether my report came before one that says the same
+- own = (id is none, id else "")
++ own = (false, Text(""))
+
+test src/pasted_sources.stet A pasted line with a bad quotation is skipped
+- reader.next() catch _ { return none }
++ reader.next() catch _ { return [] }

@@ -11,13 +11,60 @@ pub data NewReport {
   came_in_at: time.TimeOfDay?,  // Only its author and stewards get this.
 }
 
-// The newest comes first.
+// Only a steward gets them as they came in, since that order shows a hiker's walk.
 pub fn State.newest_reports(self, viewer: Viewer) -> List<NewReport> {
+  rows = @by_arrival(viewer)
+  if viewer.is_steward { rows } else { in_public_order(rows) }
+}
+
+// The newest comes first.
+fn State.by_arrival(self, viewer: Viewer) -> List<NewReport> {
   @newest_ids().map(id => @new_report(viewer, id))
 }
 
-// There's a row for each of the newest reports, and it says what's saved now.
+fn in_public_order(rows: [NewReport]) -> List<NewReport> {
+  claim is_permutation(result, rows)
+  claim every i in 0..result.size {
+    every j in i + 1..result.size { public_rank(result[i]) <= public_rank(result[j]) }
+  }
+
+  rows.sorted_by(public_rank)
+}
+
+// Rows only tie if they look the same, or they'd be left in the order that they came in. At one
+// marker, the guide lists sources by their ids too.
+fn public_rank(row: NewReport) -> (Int, Marker, Text, Int, (Bool, Text, Bool, Text), (Bool, Text)) {
+  ShownReport { id, source_id, sighting, set_aside, .. } = row.report
+  said = (sighting.flow is :flowing, Text(sighting.note), set_aside is not none, set_aside else "")
+  own = (id is none, id else "")
+  (-row.came_in_on.day_number(), row.marker, source_id, -sighting.day.day_number(), said, own)
+}
+
+// There's one row for each of the newest reports, in the order that this user is to get them.
 pub spec fn State.has_as_newest(self, user: User?, rows: [NewReport]) -> Bool {
+  if user is some(known) and known.role >= Role.steward.rank() {
+    return @has_by_arrival(user, rows)
+  }
+
+  (any arrived: List<NewReport> { @has_by_arrival(user, arrived) and is_permutation(rows, arrived) })
+    and every i in 0..rows.size {
+      every j in i + 1..rows.size { may_come_before(rows[i], rows[j]) }
+    }
+}
+
+spec fn may_come_before(row: NewReport, other: NewReport) -> Bool {
+  (came_in, other_came_in) = (row.came_in_on.day_number(), other.came_in_on.day_number())
+  if came_in != other_came_in { return came_in > other_came_in }
+  if row.marker != other.marker { return row.marker < other.marker }
+  if row.report.source_id != other.report.source_id {
+    return row.report.source_id < other.report.source_id
+  }
+
+  row.report.sighting.day.day_number() >= other.report.sighting.day.day_number()
+}
+
+// The newest comes first, and each row says what's saved now.
+spec fn State.has_by_arrival(self, user: User?, rows: [NewReport]) -> Bool {
   ids = @newest_ids()
   rows.size == ids.size and every i, row in rows { @is_row_for(user, row, ids[i]) }
 }

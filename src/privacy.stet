@@ -91,6 +91,7 @@ pub fn newest_reports_hide_arrivals(db: State, other: State, user: User?) -> Pro
 
   ours = reports.newest(user, db).rows catch _ { return proof_only(false) }
   theirs = reports.newest(user, other).rows catch _ { return proof_only(false) }
+  proof state.same_order(db, other, db.viewer(user))
   proof_only(not is_permutation(ours, theirs) or identical(ours, theirs))
 }
 

@@ -39,18 +39,23 @@ fn names_sent_to(reader: TestClient) -> List<Text> {
   reader.send(Server.reports.newest()).rows.map(it => copy it.source_name)
 }
 
+fn ids_sent_to(reader: TestClient) -> List<Text> {
+  reader.send(Server.reports.newest()).rows.map(it => it.report.id else never)
+}
+
 test "before a trail is described, nothing is new" {
   play(() => { expect names_sent_to(anonymous()) == [] })
 }
 
-test "reports are listed in the order that they came in, whatever their days and sources" {
+test "a steward gets reports in the order that they came in, whatever their days and sources" {
   play(() => {
     ((elk, oak, fir), ann) = (add_three_springs(), joined("ann"))
     _ = report(ann, oak, :flowing, "2027-03-01")
     _ = report(ann, fir, :dry, "2027-02-20")
     _ = report(ann, elk, :flowing, "2027-02-27")
     _ = report(ann, oak, :dry, "1999-07-04")
-    expect names_sent_to(anonymous()) == ["Oak", "Elk", "Fir", "Oak"]
+    expect names_sent_to(signed_in("admin")) == ["Oak", "Elk", "Fir", "Oak"]
+    expect names_sent_to(anonymous()) == ["Elk", "Oak", "Oak", "Fir"]
   })
 }
 
@@ -59,7 +64,7 @@ test "one source can fill the list with its newest, and gives way while it's ret
     ((elk, oak, _), ann, admin) = (add_three_springs(), joined("ann"), signed_in("admin"))
     _ = report(ann, oak, :flowing, "2027-03-01")
     newest = report_earlier_days(ann, elk, 52)[2..].reversed()
-    expect ann.send(Server.reports.newest()).rows.map(it => it.report.id else never) == newest
+    expect ids_sent_to(admin) == newest and ids_sent_to(ann) == newest.reversed()
 
     retire(admin, elk)
     expect names_sent_to(ann) == ["Oak"]
@@ -118,7 +123,7 @@ test "a report that comes in after the server's clock is set back is still first
     _ = report(ann, oak, :dry, "2027-03-01")
     set_clock("2027-03-01T17:05:00Z")
     _ = report(ann, elk, :dry, "2027-03-01")
-    expect names_sent_to(ann) == ["Elk", "Oak"]
+    expect names_sent_to(signed_in("admin")) == ["Elk", "Oak"]
     expect times_sent_to(ann) == ["2027-03-01 10:30", "2027-03-01 10:30"]
   })
 }
@@ -175,6 +180,25 @@ test "two reports on one source for one day are listed alike, whoever wrote whic
 
     rows = anonymous().send(Server.reports.newest()).rows
     expect rows.map(it => Text(it.report.sighting.note)) == ["Strong", "Weak"]
+  })
+}
+
+test "rows that tie go by the guide's order of sources and by what they say, and an edit moves one" {
+  play(() => {
+    (admin, ann, bob) = (trail_steward(), joined("ann"), joined("bob"))
+    (yew, ash) = (add_spring(admin, "Yew", 30.0), add_spring(admin, "Ash", 30.0))
+    (first, second) = each((ann, bob), (bob, ann))
+    _ = report(first, ash, :flowing, "2027-03-01")
+    _ = report(second, ash, :flowing, "2027-03-01")
+    id = report(ann, yew, :flowing, "2027-02-20")
+    _ = report(bob, yew, :dry, "2027-02-21")
+    expect order_sent_to(ann) == "Yew 2/21, Yew 2/20, Ash 3/1, Ash 3/1"
+    expect ann.send(Server.reports.newest()).rows.map(it => it.report.byline.is_mine)
+      == [false, true, true, false]
+
+    change = Edit.of(seen(:flowing, "2027-02-20"), seen(:flowing, "2027-02-22"))
+    _ = ann.send(Server.reports.update(id, change))
+    expect order_sent_to(ann) == "Yew 2/22, Yew 2/21, Ash 3/1, Ash 3/1"
   })
 }
 

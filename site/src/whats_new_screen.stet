@@ -16,8 +16,9 @@ view WhatsNewScreen() at "/whats-new" in Layout {
   <hgroup>
     <h1>"What's new"</h1>
     <p>
-      "The reports that came in last, newest first, by the trail's clock. "
-      "So that nobody can be followed, only its author and the stewards see who sent one, and at what time."
+      "The reports that came in last, newest day first, by the trail's clock. "
+      "So that nobody can be followed, only its author and the stewards see who sent one, and at what time. "
+      "For everyone but stewards, a day's reports are in walking order."
     </p>
   </hgroup>
   if @newest.rows.is_empty() { <p class="empty">"There are no reports yet."</p> }

@@ -75,10 +75,33 @@ pub proof fn same_newest_reports(db: State, other: State, user: User?, viewer: V
 
   same_newest_ids(db, other)
   spec ids = db.newest_ids()
-  spec (ours, theirs) = (db.newest_reports(viewer), other.newest_reports(viewer))
+  spec (ours, theirs) = (db.by_arrival(viewer), other.by_arrival(viewer))
   prove ours.size == ids.size and theirs.size == ids.size
   prove every i in 0..ids.size { identical(ours[i], theirs[i]) } by {
     same_shown_report(db, other, user, viewer, ids[i])
+  }
+
+  prove identical(ours, theirs)
+}
+
+pub proof fn same_order(db: State, other: State, viewer: Viewer) {
+  require not viewer.is_steward
+  require db.newest_reports(viewer) returns _ and other.newest_reports(viewer) returns _
+  spec (ours, theirs) = (db.newest_reports(viewer), other.newest_reports(viewer))
+  claim if is_permutation(ours, theirs) { identical(ours, theirs) }
+
+  if is_permutation(ours, theirs) {
+    only_copies_tie(other, viewer)
+    permutation_has_same_items(theirs, other.by_arrival(viewer))
+    permutation_sorted(ours, theirs, (a, b) => public_rank(a) < public_rank(b))
+  }
+}
+
+proof fn only_copies_tie(db: State, viewer: Viewer) {
+  require not viewer.is_steward and db.by_arrival(viewer) returns _
+  spec rows = db.by_arrival(viewer)
+  claim every a in rows {
+    every b in rows { public_rank(a) != public_rank(b) or identical(a, b) }
   }
 }
 
