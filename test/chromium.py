@@ -8,6 +8,11 @@ import tempfile
 import time
 
 NAMES = ["chromium", "chromium-browser", "google-chrome", "chrome-headless-shell"]
+SHIFTED_CLOCK = """
+window.daysAhead = %d
+const trueNow = Date.now
+Date.now = () => trueNow() + window.daysAhead * 86400000
+"""
 
 
 def find():
@@ -54,6 +59,11 @@ class Tab:
     def resize(self, width):
         size = {"width": width, "height": 800, "deviceScaleFactor": 1, "mobile": False}
         self.send("Emulation.setDeviceMetricsOverride", **size)
+
+    def shift_clock(self, days):
+        """Puts the clock of each later page ahead, by whatever its `window.daysAhead` then says."""
+        self.send("Page.enable")
+        self.send("Page.addScriptToEvaluateOnNewDocument", source=SHIFTED_CLOCK % days)
 
 
 @contextlib.contextmanager

@@ -9,11 +9,6 @@ import chromium
 from served import PORT, TODAY, server
 
 SECONDS_TO_NOTICE = 12
-SHIFTED_CLOCK = """
-window.daysAhead = %d
-const trueNow = Date.now
-Date.now = () => trueNow() + window.daysAhead * 86400000
-"""
 DRY_DISTANCE = "document.querySelector('.figure')?.textContent"
 
 
@@ -54,9 +49,8 @@ def main():
 
     with server() as steward, chromium.open_tab(program) as tab:
         fill(steward)
-        tab.send("Page.enable")
         tab.send("Network.enable")
-        tab.send("Page.addScriptToEvaluateOnNewDocument", source=SHIFTED_CLOCK % 8)
+        tab.shift_clock(8)
         tab.send("Page.navigate", url=f"http://127.0.0.1:{PORT}/")
 
         # A clock that's ahead counts only while there's no signal.
