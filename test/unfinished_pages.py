@@ -1,0 +1,85 @@
+#!/usr/bin/env python3
+"""Checks the screens as the server draws them, which is how they stay if their script never comes.
+
+Such a screen can't tell that days have passed, or that something is typed. So it has to look the
+same however old its reports are, and whatever stretch or trip was asked for.
+"""
+import datetime
+import difflib
+import html.parser
+import re
+import urllib.request
+
+from served import PORT, TODAY, server
+
+DATE = r"[A-Z][a-z]{2} \d+(, \d{4})?"
+
+
+class Looks(html.parser.HTMLParser):
+    """Lists the words, classes and labels in a document's main element, with any dates left out."""
+
+    def __init__(self, document):
+        super().__init__()
+        self.parts = []
+        self.feed(document[document.index("<main") : document.index("</main>")])
+
+    def handle_starttag(self, tag, attributes):
+        for name, value in attributes:
+            if name in ["class", "aria-label", "data-tip"]:
+                self.handle_data(value)
+
+    def handle_data(self, text):
+        self.parts.append(re.sub(DATE, "a date", text))
+
+
+def fill(steward, days_ago):
+    """Returns each source's id. While Elk's last report is recent, Oak has a hint from it."""
+    trail = {"name": "Ridge Trail", "length": 100, "unit": "miles", "zone": "UTC"}
+    steward.call("trail/describe", change={"was": None, "now": trail})
+    sources = "30, Elk, spring, A pipe\n60, Oak, spring\n70, Fir, tank\n80, Yew, tap"
+    steward.call("sources/add_pasted", text=sources)
+    ids = [source["id"] for source in steward.call("sources/list")]
+    steward.call("directions/add", source_id=ids[0], text="Follow the cairns.")
+    for source_id, weeks in zip(ids, ["F.FFFD", "..FFFF", "D"]):
+        for weeks_ago, letter in enumerate(weeks):
+            if flow := {"F": "flowing", "D": "dry"}.get(letter):
+                day = TODAY - datetime.timedelta(days=days_ago, weeks=weeks_ago)
+                sighting = {"flow": flow, "day": str(day), "note": "Seen by me"}
+                steward.call("reports/add", source_id=source_id, sighting=sighting)
+    return ids
+
+
+def drawn(address):
+    # A busy server sends a screen undrawn.
+    for _ in range(20):
+        with urllib.request.urlopen(f"http://127.0.0.1:{PORT}{address}") as reply:
+            document = reply.read().decode()
+        if "</h1>" in document:
+            return Looks(document).parts
+    raise SystemExit(f"{address} was never drawn")
+
+
+def expect_alike(one, other):
+    assert one == other, "\n".join(difflib.unified_diff(one, other, lineterm="", n=0))
+
+
+def screens(days_ago):
+    with server() as steward:
+        ids = fill(steward, days_ago)
+        guide, *sources = [drawn(it) for it in ["/", *(f"/sources/{it}" for it in ids)]]
+        for asked in ["from=20&to=90", f"start={TODAY}&daily=20&liters=4&room=5"]:
+            expect_alike(guide, drawn(f"/?{asked}"))
+        for screen in [guide, *sources]:
+            assert any("hasn't finished loading" in it for it in screen), screen
+        for screen in [guide, sources[0]]:
+            assert {"Elk", "A pipe", "Follow the cairns.", "Seen by me"} <= set(screen), screen
+        return [guide, *sources, drawn("/whats-new")]
+
+
+def main():
+    for recent, old in zip(screens(days_ago=0), screens(days_ago=14)):
+        expect_alike(recent, old)
+
+
+if __name__ == "__main__":
+    main()
