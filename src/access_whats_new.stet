@@ -46,7 +46,9 @@ pub spec fn State.has_as_newest(self, user: User?, rows: [NewReport]) -> Bool {
     return @has_by_arrival(user, rows)
   }
 
-  (any arrived: List<NewReport> { @has_by_arrival(user, arrived) and is_permutation(rows, arrived) })
+  (any arrived: List<NewReport> {
+    @has_by_arrival(user, arrived) and is_permutation(rows, arrived)
+  })
     and every i in 0..rows.size {
       every j in i + 1..rows.size { may_come_before(rows[i], rows[j]) }
     }

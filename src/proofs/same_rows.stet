@@ -87,6 +87,7 @@ pub proof fn same_newest_reports(db: State, other: State, user: User?, viewer: V
 pub proof fn same_order(db: State, other: State, viewer: Viewer) {
   require not viewer.is_steward
   require db.newest_reports(viewer) returns _ and other.newest_reports(viewer) returns _
+
   spec (ours, theirs) = (db.newest_reports(viewer), other.newest_reports(viewer))
   claim if is_permutation(ours, theirs) { identical(ours, theirs) }
 
@@ -99,6 +100,7 @@ pub proof fn same_order(db: State, other: State, viewer: Viewer) {
 
 proof fn only_copies_tie(db: State, viewer: Viewer) {
   require not viewer.is_steward and db.by_arrival(viewer) returns _
+
   spec rows = db.by_arrival(viewer)
   claim every a in rows {
     every b in rows { public_rank(a) != public_rank(b) or identical(a, b) }
