@@ -22,6 +22,7 @@ Who may do what:
 - No report is dated after today, as the calendar has it on the trail, whatever a steward changes.
 - The sources are listed in walking order, each with its latest report.
 - A report is recent through its seventh day, when it's 7 days old, and is old from the next day. Signal or none, an old report never counts as water or supports a hint.
+- A guide or a source's page that can't yet age its reports and follow its boxes says that it hasn't finished loading, on screen and in print. It lists sources, directions and dated reports, but calls nothing recent or water, and gives no age, hint, dry distance, carry or liters, nor any count of sources.
 - A hint is only offered for a source whose latest report is old, and only from a source whose latest report is recent and says flowing.
 - A hint needs at least three past weeks when the other source flowed and both were reported, with this one flowing every time. It also needs a past week when the other was dry and this one flowed.
 - A source that was last seen dry can get a hint once that report is old. The dry report stays beside it, and the hint repeats the warning.
@@ -41,7 +42,7 @@ Who may do what:
 
 ## Other rules
 - With a signal, a page goes by the server's date alone. While it can't reach the server, its today is the later of the server's last date and the trail's date by the phone's clock. Ages, counts, carries, the drawing, the dry distance and the report forms follow that day.
-- When the phone's date moves on, a page gives the server half a second to answer before it goes by the phone. At other times it waits up to 8 seconds. If the browser doesn't know the trail's time zone, the phone's own is used.
+- When the phone's date moves on, or is already past the date of a screen that's opened, a page gives the server half a second to answer before it goes by the phone. A screen that's opened says meanwhile that it hasn't finished loading. At other times it waits up to 8 seconds. If the browser doesn't know the trail's time zone, the phone's own is used.
 - With no signal, a hint goes when the report that it rests on turns old, and no new one is made. "Water as of" keeps the date when the reports were fetched.
 - A change of time zone is refused, and nothing that's sent with it is saved, if any report, set aside or not, or any directions would then be dated after today. The refusal gives the date that has to come first in the new zone.
 - A week runs from Monday to Sunday, and a past week is one that has ended.

@@ -126,8 +126,8 @@ test site/src/stretch_drawing.stet A hinted source is drawn as flowing
 + is-{(if stop.hint is none { plan.outlook.drawn_as(stop) } else { :flowing }).name}"
 
 test site/src/sightings.stet An old report looks recent
-- if water.is_recent(sighting.day, today) {
-+ if sighting.flow is :dry or water.is_recent(sighting.day, today) {
+- if water.is_recent(sighting.day, date) {
++ if sighting.flow is :dry or water.is_recent(sighting.day, date) {
 
 test site/src/sightings.stet A report from another year doesn't say so
 - if day.year == today.year {
@@ -306,7 +306,7 @@ test site/src/trail_date.stet With no signal, the page goes by the phone's own z
 + locale.local_date(now, zone[..0]) else
 
 test site/src/source_screen.stet With no signal, a source's own page keeps its hint
-- @page.stop.aged_to(@date.today)
+- @page.stop.aged_to(today)
 + @page.stop.aged_to(@page.today)
 
 test site/src/comparison_list.stet A neighbor's report never turns old

@@ -156,6 +156,13 @@ def faults_in(tab):
     return found
 
 
+def report_faults(tab, place):
+    faults = faults_in(tab)
+    for fault, widths in faults.items():
+        print(f"{place}: {fault}, at {widths}")
+    return len(faults)
+
+
 def main():
     program = chromium.find()
     if not program:
@@ -177,9 +184,14 @@ def main():
             for label in buttons:
                 press(tab, label)
             tab.wait_for(f"document.querySelector({json.dumps(awaited)})")
-            for fault, widths in faults_in(tab).items():
-                print(f"{who} at {address[:24]} {' > '.join(buttons)}: {fault}, at {widths}")
-                count += 1
+            count += report_faults(tab, f"{who} at {address[:24]} {' > '.join(buttons)}")
+
+        tab.send("Network.enable")
+        tab.send("Network.setBlockedURLs", urls=["*.js*"])
+        for address in ["/", source]:
+            visit(tab, hiker, address)
+            tab.wait_for("document.querySelector('main > .alert')")
+            count += report_faults(tab, f"{address[:24]} with no script")
 
     print(f"{count} faults")
     return 1 if count else 0

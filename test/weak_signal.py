@@ -14,7 +14,7 @@ from slow_link import SlowLink
 UNFINISHED = "hasn't finished loading"
 SAYS_UNFINISHED = f'document.body.innerText.includes("{UNFINISHED}")'
 DRY_DISTANCE = "document.querySelector('.figure')?.textContent"
-TO_MILE = "[...document.querySelectorAll('label')].find(it => /To mile/.test(it.innerText)).control"
+TO_MILE = "document.querySelectorAll('.picker input[inputmode]')[1]"
 
 
 def fill(steward):
@@ -51,6 +51,12 @@ def expect_nothing_stale(tab, old_reports, dry_distance):
             assert tab.run(DRY_DISTANCE) == dry_distance, shown
 
 
+def type_to_mile(tab):
+    """A document that was cut short may not have the box."""
+    tab.run(f"{TO_MILE}?.focus()")
+    tab.send("Input.insertText", text="20")
+
+
 def lose_signal(program, address, seconds):
     with open_slowly(program, address) as (tab, link):
         time.sleep(seconds)
@@ -61,8 +67,7 @@ def lose_signal(program, address, seconds):
             return expect_nothing_stale(tab, 1, None)
 
         expect_nothing_stale(tab, 2, "100.0 mi")
-        tab.run(f"{TO_MILE}.focus()")
-        tab.send("Input.insertText", text="20")
+        type_to_mile(tab)
         tab.wait_for(f"{SAYS_UNFINISHED} || {DRY_DISTANCE} == '20.0 mi'")
         expect_nothing_stale(tab, 0, "20.0 mi")
 
@@ -70,6 +75,13 @@ def lose_signal(program, address, seconds):
 def keep_signal(program):
     with open_slowly(program, "/") as (tab, _):
         tab.wait_for(f"{DRY_DISTANCE} == '40.0 mi' && !{SAYS_UNFINISHED}")
+
+
+def type_early(program):
+    with open_slowly(program, "/") as (tab, _):
+        tab.wait_for(TO_MILE)
+        type_to_mile(tab)
+        tab.wait_for(f"{DRY_DISTANCE} == '20.0 mi' && {TO_MILE}.value == '20'")
 
 
 def main():
@@ -80,7 +92,7 @@ def main():
 
     with server() as steward, ThreadPoolExecutor(4) as browsers:
         addresses = ["/", fill(steward)]
-        tries = [browsers.submit(keep_signal, program)]
+        tries = [browsers.submit(it, program) for it in [keep_signal, type_early]]
         for seconds in [20, 5, 1, 0]:
             tries += [browsers.submit(lose_signal, program, it, seconds) for it in addresses]
         for it in tries:

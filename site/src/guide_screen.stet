@@ -13,10 +13,10 @@ import ./how_it_works { HowItWorks }
 import ./layout { Layout }
 import ./plan { Plan }
 import ./plan_summary { PlanSummary }
-import ./stop_list { StopList }
+import ./stop_list { StopList, UnagedStopList }
 import ./stretch_drawing { StretchDrawing }
 import ./stretch_picker { StretchPicker }
-import ./trail_date { trail_date }
+import ./trail_date { NotYetLoaded, trail_date }
 import ./trip_picker { TripPicker }
 import ./trip_summary { TripSummary }
 
@@ -69,15 +69,17 @@ view WaterGuide(
   children: view(),
 ) {
   live date = trail_date(guide.today, guide.trail.zone else panic("a saved trail has a zone"))
-  live planned = stretch.map(walked => Plan(guide, walked, Outlook {
-    today: @date.today,
-    trip: given.along(walked),
-  }))
+  live planned = if stretch is some(walked) and @date.today is some(today) {
+    some(Plan(guide, walked, Outlook { today, trip: given.along(walked) }))
+  } else {
+    none
+  }
 
   <title>"{guide.trail.name} water guide"</title>
+  if @date.today is none { <NotYetLoaded/> }
   <GuideHeader name={guide.trail.name} planned={@planned} fetched_on={guide.today}/>
   <div class="card stack">
-    if not given.faults(stretch).is_empty() {
+    if @date.today is not none and not given.faults(stretch).is_empty() {
       <p class="alert warning" role="status">
         "Your trip isn't counted, since a value is missing or can't be used. This is the guide for today."
       </p>
@@ -86,13 +88,17 @@ view WaterGuide(
       <PlanSummary plan={plan}/>
       if plan.outlook.trip is some(trip) { <TripSummary trip={trip} plan={plan}/> }
       <StretchDrawing plan={plan}/>
-    } else {
+    } else if stretch is none {
       <p class="muted" role="status">"No stretch is shown until both of its ends can be read."</p>
     }
     children()
   </div>
-  if @planned is some(plan) { <StopList plan={plan} is_signed_in={is_signed_in}/> }
-  <HowItWorks/>
+  if @planned is some(plan) {
+    <StopList plan={plan} is_signed_in={is_signed_in}/>
+  } else if stretch is some(walked) {
+    <UnagedStopList stops={walked.stops_passed(guide.stops)}/>
+  }
+  if @date.today is not none { <HowItWorks/> }
 }
 
 view GuideHeader(name: Text, planned: Plan?, fetched_on: time.Date) {

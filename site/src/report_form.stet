@@ -36,7 +36,7 @@ pub view NewReportDialog(source_id: Text, name: Text, today: time.Date, on.close
 
 // Edit and Delete, for one of the hiker's own reports. `what` tells it from the others on the
 // screen.
-pub view OwnReportButtons(id: Text, sighting: Sighting, what: Text, today: time.Date) {
+pub view OwnReportButtons(id: Text, sighting: Sighting, what: Text, today: time.Date?) {
   live decision = calls.deciding_on(sighting)
   var is_editing = false
 
@@ -56,8 +56,8 @@ pub view OwnReportButtons(id: Text, sighting: Sighting, what: Text, today: time.
       "Delete"
     </button>
   </div>
-  if @is_editing {
-    <EditReportDialog id={id} saved={sighting} today={today} on.close={@is_editing = false}/>
+  if @is_editing and today is some(date) {
+    <EditReportDialog id={id} saved={sighting} today={date} on.close={@is_editing = false}/>
   }
 }
 

@@ -10,7 +10,7 @@ import ./sightings { FlowBadge }
 const first_few = 6
 
 // `on.turn` is given the number of the page to turn to.
-pub view ReportList(listed: ReportPage, today: time.Date, is_steward: Bool, on.turn: Int) {
+pub view ReportList(listed: ReportPage, today: time.Date?, is_steward: Bool, on.turn: Int) {
   var shows_more = false
   live is_cut_short = listed.number == 1 and listed.total > first_few and not @shows_more
 
@@ -57,7 +57,7 @@ pub view ReportList(listed: ReportPage, today: time.Date, is_steward: Bool, on.t
   }
 }
 
-view ReportRow(report: ShownReport, today: time.Date, is_steward: Bool, ...li) {
+view ReportRow(report: ShownReport, today: time.Date?, is_steward: Bool, ...li) {
   live sighting = report.sighting
   live date = locale.date(@sighting.day)
 

@@ -4,15 +4,18 @@ import locale
 import time
 import ../../share/water { Flow, Sighting }
 
-pub view LatestReport(latest: Sighting?, today: time.Date) {
+pub view LatestReport(latest: Sighting?, today: time.Date?) {
   <p class="latest">
-    if latest is some(sighting) {
-      if water.is_recent(sighting.day, today) {
+    if latest is some(sighting) and today is some(date) {
+      if water.is_recent(sighting.day, date) {
         <FlowBadge flow={sighting.flow}/>
       } else {
         <span class="badge">"Was {sighting.flow.name}"</span>
       }
-      <span class="age">"{age(sighting.day, today)} · {short_date(sighting.day, today)}"</span>
+      <span class="age">"{age(sighting.day, date)} · {short_date(sighting.day, date)}"</span>
+    } else if latest is some(sighting) {
+      <span class="badge">"Seen {sighting.flow.name}"</span>
+      <span class="age">"on {locale.date(sighting.day)}"</span>
     } else {
       <span class="badge">"No reports"</span>
     }

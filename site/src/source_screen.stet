@@ -12,7 +12,7 @@ import ./layout { Layout, ask_to_sign_in }
 import ./report_form { NewReportDialog }
 import ./report_list { ReportList }
 import ./sightings { LatestReport }
-import ./trail_date { trail_date }
+import ./trail_date { NotYetLoaded, trail_date }
 
 view SourceScreen(id: Text, edit reports_page: Int = 1) at "/sources/{id}" in Layout {
   live page = await Server.guide.source(id)
@@ -22,6 +22,7 @@ view SourceScreen(id: Text, edit reports_page: Int = 1) at "/sources/{id}" in La
   live date = trail_date(@page.today, @page.zone)
 
   <title>{@page.stop.name}</title>
+  if @date.today is none { <NotYetLoaded/> }
   <SourceHeader page={@page} today={@date.today} is_signed_in={@me is not none}/>
   if @page.is_retired {
     <p class="alert warning">"A steward has retired this source, so it isn't in the guide."</p>
@@ -31,7 +32,9 @@ view SourceScreen(id: Text, edit reports_page: Int = 1) at "/sources/{id}" in La
       <div class="card entry summary">
         <h2>"Latest report"</h2>
         <LatestReport latest={@page.stop.latest} today={@date.today}/>
-        <HintBox stop={@page.stop.aged_to(@date.today)} unit={@page.unit} today={@date.today}/>
+        if @date.today is some(today) {
+          <HintBox stop={@page.stop.aged_to(today)} unit={@page.unit} today={today}/>
+        }
       </div>
       <div class="card entry">
         <h2>"Directions"</h2>
@@ -53,7 +56,7 @@ view SourceScreen(id: Text, edit reports_page: Int = 1) at "/sources/{id}" in La
       />
     </div>
   </div>
-  if not @page.is_retired {
+  if not @page.is_retired and @date.today is some(today) {
     <section>
       <hgroup>
         <h2>"Springs that run with it"</h2>
@@ -63,13 +66,13 @@ view SourceScreen(id: Text, edit reports_page: Int = 1) at "/sources/{id}" in La
         name={@page.stop.name}
         comparisons={@page.comparisons}
         unit={@page.unit}
-        today={@date.today}
+        today={today}
       />
     </section>
   }
 }
 
-view SourceHeader(page: SourcePage, today: time.Date, is_signed_in: Bool) {
+view SourceHeader(page: SourcePage, today: time.Date?, is_signed_in: Bool) {
   var is_reporting = false
   live stop = page.stop
 
@@ -89,11 +92,11 @@ view SourceHeader(page: SourcePage, today: time.Date, is_signed_in: Bool) {
       </button>
     }
   </header>
-  if @is_reporting {
+  if @is_reporting and today is some(date) {
     <NewReportDialog
       source_id={@stop.id}
       name={@stop.name}
-      today={today}
+      today={date}
       on.close={@is_reporting = false}
     />
   }

@@ -44,10 +44,7 @@ view StopRow(stop: Stop, carry: Carry?, plan: Plan, on.report) {
     <span class="marker number">{stop.marker}</span>
     <span class="rail"><Dot stop={stop} plan={plan}/></span>
     <div class="about">
-      <div class="title">
-        <h3><a href="/sources/{stop.id}">{stop.name}</a></h3>
-        <small>{stop.kind.label}</small>
-      </div>
+      <StopTitle stop={stop}/>
       if plan.outlook.trip is some(trip) {
         <p class="arrival">"Arrive {short_date(trip.date_at(stop.marker), plan.outlook.today)}"</p>
       }
@@ -65,6 +62,30 @@ view StopRow(stop: Stop, carry: Carry?, plan: Plan, on.report) {
       "Report"
     </button>
   </li>
+}
+
+// All that can be said of these stops without knowing which day it is.
+pub view UnagedStopList(stops: List<Stop>) {
+  <ol class="stops" aria-label="Sources">
+    for stop in stops {
+      <li class="stop">
+        <span class="marker number">{stop.marker}</span>
+        <span class="rail"></span>
+        <div class="about">
+          <StopTitle stop={stop}/>
+          <LatestReport latest={stop.latest} today={none}/>
+        </div>
+        <Finding stop={stop}/>
+      </li>
+    }
+  </ol>
+}
+
+view StopTitle(stop: Stop) {
+  <div class="title">
+    <h3><a href="/sources/{stop.id}">{stop.name}</a></h3>
+    <small>{stop.kind.label}</small>
+  </div>
 }
 
 view StartRow(date: time.Date, plan: Plan) {

@@ -6,18 +6,21 @@ import ../../src/trail
 
 const check_every = 2s
 
-// How long the server has to answer. On a new day a hiker may only glance at the screen, and a
-// report that has turned old mustn't still be water.
+// How long the server has to answer. On a new day or a new screen a hiker may only glance at it,
+// and a report that has turned old mustn't still be water.
 const usual_patience = 8s
-const new_day_patience = 500ms
+const short_patience = 500ms
 
 // `fetched_on` is the date that came with the screen's data. The server is only asked again once
 // the phone's clock is past that. The notice that a page is out of date can't stand in for asking,
 // since it can be dismissed, and isn't shown while a save is waiting.
 pub helper trail_date(fetched_on: time.Date, zone: Text) {
-  var checked = fetched_on
-  var phones_last_date = date_by_phone(zone)
-  pub live today = max(fetched_on, @checked)
+  var checked: time.Date? = none
+  var phones_last_date: time.Date? = none
+
+  // This is none until the task below has looked at the clock. The server runs no tasks, so what it
+  // draws has no today, and stays true if the page's script never comes.
+  pub live today = @checked.map(date => max(fetched_on, date))
 
   task keep_up {
     run while tab.visible
@@ -26,7 +29,7 @@ pub helper trail_date(fetched_on: time.Date, zone: Text) {
     var last_heard = fetched_on
     loop {
       by_phone = date_by_phone(zone)
-      patience = if by_phone > @phones_last_date { new_day_patience } else { usual_patience }
+      patience = if by_phone == @phones_last_date { usual_patience } else { short_patience }
       @phones_last_date = by_phone
       answer = if by_phone > last_heard { await ask_server(patience) } else { some(last_heard) }
       last_heard = answer else last_heard
@@ -34,6 +37,13 @@ pub helper trail_date(fetched_on: time.Date, zone: Text) {
       await sleep(check_every)
     }
   }
+}
+
+// For a screen that has no today yet. It goes first, since the rest of a document may never come.
+pub view NotYetLoaded() {
+  <p class="alert warning" role="status">
+    "This page hasn't finished loading, so it can't say where to find water. Check the date of each report."
+  </p>
 }
 
 // A browser may not know the trail's zone, and a hiker's own is then the nearest thing.
