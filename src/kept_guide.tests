@@ -1,7 +1,8 @@
 // Once the guide has loaded in a tab, it may be a hiker's only copy.
+import random
 import test_tabs { BrowserTab, css, open_tab }
 import server/scenarios { move_clock, wait }
-import ./account { joined }
+import ./account { joined, signed_in }
 import ./main { play }
 import ./reports { report }
 import ./sources { add_spring }
@@ -75,5 +76,69 @@ test "a guide that's brought back days later is aged, and follows changes once t
     tab.set_network(:ok)
     wait(30s)
     expect dry_distance(tab) == ["60.0 mi"]
+  })
+}
+
+// ## Any walk through the app
+
+type Step = tap | tap_again | go_back | lose_signal | find_signal | sleep | type_stretch
+
+// Selectors for the links that show, whichever those are.
+fn links_in(tab: BrowserTab) -> List<Text> {
+  var links = List<Text>()
+  for part in ["header", "main"] {
+    for name in tab.texts(css(".shell > {part} a:not(.pin)")) {
+      target = css(".shell > {part} a:not(.pin)", text: name)
+      if tab.count(target) == 1 { links.push(target) }
+    }
+  }
+
+  links
+}
+
+fn is_at_guide(tab: BrowserTab) -> Bool { tab.address().cut('?').0 == "/" }
+
+fn due_distance(tab: BrowserTab, days_passed: Int) -> Text {
+  is_whole_trail = not tab.address().contains("to=50")
+  if days_passed <= 7 {
+    return if is_whole_trail { "40.0 mi" } else { "30.0 mi" }
+  }
+
+  if is_whole_trail { "100.0 mi" } else { "50.0 mi" }
+}
+
+test "whatever is tapped and whenever the signal goes, the guide's address shows the guide" {
+  set_time_limit(5m)
+  play(() => {
+    _ = add_two_springs()
+    var dice = random.new(u64(each(0..8)))
+    tab = signed_in("admin").open_tab("/")
+    var screens_back = 0, days_passed = 0
+    for _ in 0..60 {
+      match Step.all[dice.below(Step.all.size)] {
+        :tap | :tap_again => {
+          (links, before) = (links_in(tab), tab.address())
+          tab.click(links[dice.below(links.size)])
+          if tab.address() != before { screens_back += 1 }
+        }
+        :go_back => if screens_back > 0 {
+          tab.back()
+          screens_back -= 1
+        }
+        :lose_signal => tab.set_network(:offline)
+        :find_signal => tab.set_network(:ok)
+        :sleep => {
+          tab.hide()
+          move_clock(24h)
+          days_passed += 1
+          tab.show()
+        }
+        :type_stretch => if is_at_guide(tab) { tab.type("To mile", "50") }
+      }
+
+      wait(1s)
+      if is_at_guide(tab) { expect dry_distance(tab) == [due_distance(tab, days_passed)] }
+      wait(dice.below(3) * 2s)
+    }
   })
 }
