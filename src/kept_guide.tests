@@ -79,6 +79,66 @@ test "a guide that's brought back days later is aged, and follows changes once t
   })
 }
 
+test "Back brings the guide as it was last fetched, and not as it first was" {
+  play(() => {
+    oak = add_two_springs()
+    tab = open_tab("/")
+    tab.click("Seasons")
+    _ = report(joined("bob"), oak, :dry, "2027-03-01")
+    tab.click("Guide")
+    tab.set_network(:offline)
+    tab.back()
+    tab.back()
+    expect dry_distance(tab) == ["70.0 mi"]
+  })
+}
+
+test "a guide that's brought back is aged to the last date that any screen heard from the server" {
+  play(() => {
+    _ = add_two_springs()
+    tab = open_tab("/")
+    tab.click(link("Elk"))
+    move_clock(9 * 24h)
+    wait(10s)
+    tab.set_network(:offline)
+
+    // Only the phone is left to see this.
+    move_clock(-9 * 24h)
+    tab.back()
+    wait(1s)
+    expect dry_distance(tab) == ["100.0 mi"]
+  })
+}
+
+test "the guide comes back at once while a save is waiting for a signal" {
+  play(() => {
+    _ = add_two_springs()
+    tab = joined("ann").open_tab("/")
+    tab.click(link("Elk"))
+    tab.click("Add directions")
+    tab.type("Your directions", "North.")
+    tab.set_network(:offline)
+    tab.click("Save directions")
+    if each(true, false) { tab.back() } else { tab.click("Guide") }
+    expect dry_distance(tab) == ["40.0 mi"]
+  })
+}
+
+test "a guide that has never loaded says so, and comes with the signal" {
+  play(() => {
+    _ = add_two_springs()
+    tab = open_tab("/seasons")
+    tab.set_network(:offline)
+    tab.click("Guide")
+    expect tab.is_visible("The guide hasn't finished loading.")
+    wait(1m)
+    expect tab.texts(css("h1")) == ["The server can't be reached. Please try again."]
+    tab.set_network(:ok)
+    wait(30s)
+    expect dry_distance(tab) == ["40.0 mi"]
+  })
+}
+
 // ## Any walk through the app
 
 type Step = tap | tap_again | go_back | lose_signal | find_signal | sleep | type_stretch

@@ -20,8 +20,12 @@ import ./trail_date { NotYetLoaded, trail_date }
 import ./trip_picker { TripPicker }
 import ./trip_summary { TripSummary }
 
+// This outlasts the screen, so that the guide can be brought back with no signal.
+var last_fetched: Guide?? = none
+
 // The stretch and the trip are kept in the address, so that they can be bookmarked or sent to
-// someone at home. No query takes them, so they can be changed with no signal.
+// someone at home. No query takes them, so they can be changed with no signal. Nor is a query
+// awaited, since the screen couldn't then be opened without one.
 view GuideScreen(
   edit from: End = :empty,
   edit to: End = :empty,
@@ -31,8 +35,10 @@ view GuideScreen(
   edit camp: GivenNumber = :empty,
   edit room: GivenNumber = :empty,
 ) at "/" in Layout {
-  live whole = await Server.guide.whole()
-  live me = await Server.account.me()
+  live fetched = Server.guide.whole()
+  live whole = if @fetched is none { @last_fetched } else { @fetched }
+  live asked = Server.account.me()
+  live me = @asked else none
   live given = GivenTrip {
     start_date: @start,
     days_walk: @daily,
@@ -41,7 +47,13 @@ view GuideScreen(
     room: @room,
   }
 
-  if @whole is some(guide) {
+  task keep_guide {
+    restart on @whole
+
+    @last_fetched = @whole
+  }
+
+  if @whole is some(some(guide)) {
     stretch = Stretch.between(@from, @to, guide.trail.length)
     <WaterGuide guide={guide} stretch={stretch} given={@given} is_signed_in={@me is not none}>
       <StretchPicker from={edit @from} to={edit @to} trail={guide.trail}/>
@@ -55,8 +67,12 @@ view GuideScreen(
         unit={guide.trail.unit}
       />
     </WaterGuide>
-  } else {
+  } else if @whole is some(none) {
     <EmptyGuide is_steward={@me?.is_steward == true}/>
+  } else if @fetched.failure is some(error) {
+    <h1>{error.message}</h1>
+  } else {
+    <p class="muted" role="status">"The guide hasn't finished loading."</p>
   }
 }
 

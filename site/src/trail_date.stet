@@ -11,12 +11,16 @@ const check_every = 2s
 const usual_patience = 8s
 const short_patience = 500ms
 
+// A screen that's brought back may be older than the last that was fetched, by more than a slow
+// clock knows.
+var heard_by_any_screen: time.Date? = none
+
 // `fetched_on` is the date that came with the screen's data. The server is only asked again once
-// the phone's clock is past that. The notice that a page is out of date can't stand in for asking,
+// the page knows of a later one. The notice that a page is out of date can't stand in for asking,
 // since it can be dismissed, and isn't shown while a save is waiting.
 pub helper trail_date(fetched_on: time.Date, zone: Text) {
   var checked: time.Date? = none
-  var phones_last_date: time.Date? = none
+  var last_guess: time.Date? = none
 
   // This is none until the task below has looked at the clock. The server runs no tasks, so what it
   // draws has no today, and stays true if the page's script never comes.
@@ -28,12 +32,12 @@ pub helper trail_date(fetched_on: time.Date, zone: Text) {
 
     var last_heard = fetched_on
     loop {
-      by_phone = date_by_phone(zone)
-      patience = if by_phone == @phones_last_date { usual_patience } else { short_patience }
-      @phones_last_date = by_phone
-      answer = if by_phone > last_heard { await ask_server(patience) } else { some(last_heard) }
-      last_heard = answer else last_heard
-      @checked = answer else by_phone
+      guess = max(date_by_phone(zone), @heard_by_any_screen else last_heard)
+      patience = if guess == @last_guess { usual_patience } else { short_patience }
+      @last_guess = guess
+      answer = if guess > last_heard { await ask_server(patience) } else { some(last_heard) }
+      if answer is some(date) { (last_heard, @heard_by_any_screen) = (date, date) }
+      @checked = answer else guess
       await sleep(check_every)
     }
   }
