@@ -1,10 +1,11 @@
 // Once the guide has loaded in a tab, it may be a hiker's only copy.
 import random
 import test_tabs { BrowserTab, css, open_tab }
-import server/scenarios { move_clock, wait }
-import ./account { joined, signed_in }
+import server/scenarios { anonymous, move_clock, wait }
+import ./account { joined, sign_in_by_form, signed_in }
 import ./main { play }
-import ./reports { report }
+import ./people { invited }
+import ./reports { report, reports_on }
 import ./sources { add_spring }
 import ./trail { trail_steward }
 
@@ -136,6 +137,150 @@ test "a guide that has never loaded says so, and comes with the signal" {
     tab.set_network(:ok)
     wait(30s)
     expect dry_distance(tab) == ["40.0 mi"]
+  })
+}
+
+// ## The end of a session
+
+// They change their password on another device.
+fn end_session(name: Str) {
+  signed_in(name).send(Server.account.change_password("a-password", "another-password"))
+}
+
+fn end_session_on_the_trail(tab: BrowserTab, name: Str) {
+  tab.set_network(:offline)
+  end_session(name)
+  tab.set_network(:ok)
+  wait(5s)
+  tab.set_network(:offline)
+}
+
+fn is_told(tab: BrowserTab) -> Bool { tab.screen().contains("Your session has ended.") }
+
+fn expect_no_secrets(tab: BrowserTab) {
+  for secret in ["Cy", "from you", "· you", "@example.com", "9:00"] {
+    expect not tab.screen().contains(secret)
+  }
+}
+
+test "a hiker whose session ends is told, goes on with the guide, and signs in with a signal" {
+  set_time_limit(120s)
+  play(() => {
+    oak = add_two_springs()
+    tab = joined("ann").open_tab("/")
+    has_typed = each(true, false)
+    if has_typed { tab.type("From mile", "5") }
+    end_session_on_the_trail(tab, "ann")
+    expect is_told(tab) and dry_distance(tab) == ["40.0 mi"]
+    if not has_typed { tab.type("From mile", "5") }
+    tab.type("To mile", "50")
+    expect dry_distance(tab) == ["25.0 mi"]
+
+    tab.click("Sign in again")
+    sign_in_by_form(tab, "ann", "another-password")
+    wait(1m)
+    tab.press("escape")
+    expect dry_distance(tab) == ["25.0 mi"]
+    tab.click("Sign in again")
+    tab.click("Forgot your password?")
+    tab.click("Back")
+    expect dry_distance(tab) == ["25.0 mi"]
+
+    tab.set_network(:ok)
+    tab.type("To mile", "")
+    tab.click("Sign in again")
+    sign_in_by_form(tab, "ann", "another-password")
+    wait(5s)
+    expect not is_told(tab) and tab.count(css("dialog")) == 0
+    expect tab.has_text(css("hgroup p"), "Mile 5.0 to 100.0")
+    tab.click("Report on Oak")
+    tab.click(css("[value=dry]"))
+    tab.click("Send report")
+    expect dry_distance(tab) == ["70.0 mi"] and reports_on(anonymous(), oak).size == 2
+  })
+}
+
+test "a steward whose session ends on People gets back to the guide, and to nothing hidden" {
+  set_time_limit(120s)
+  play(() => {
+    _ = add_two_springs()
+    tab = invited("sam", :steward).0.open_tab("/")
+    plan_a_trip(tab)
+    tab.click("What's new")
+    expect tab.has_text(css("main"), "Came in from Cy on Mar 1, 2027 at 9:00")
+    tab.click("People")
+    expect tab.has_text(css("main"), "@example.com")
+    if each(false, true) { tab.type("Their email", "dee@example.com") }
+    end_session_on_the_trail(tab, "sam")
+    expect is_told(tab) and not tab.is_visible(css("main"))
+    expect_no_secrets(tab)
+
+    for step in each(["back", "back"], ["Go to the guide"]) {
+      if step == "back" { tab.back() } else { tab.click(step) }
+      expect_no_secrets(tab)
+      wait(10s)
+      expect_no_secrets(tab)
+    }
+
+    expect_the_trip(tab)
+    tab.click("What's new")
+    wait(10s)
+    expect_no_secrets(tab)
+    tab.click("Guide")
+    expect dry_distance(tab) == ["40.0 mi"]
+  })
+}
+
+test "Back doesn't show what a steward saw before their session ended on the guide" {
+  set_time_limit(120s)
+  play(() => {
+    _ = add_two_springs()
+    tab = invited("sam", :steward).0.open_tab("/")
+    tab.click(link(each("What's new", "People", "Elk")))
+    expect tab.has_text(css("main"), "Cy")
+    tab.click("Guide")
+    end_session_on_the_trail(tab, "sam")
+    tab.back()
+    expect_no_secrets(tab)
+    tab.forward()
+    expect dry_distance(tab) == ["40.0 mi"]
+  })
+}
+
+test "with a signal, someone whose session has ended reads the other screens as a visitor" {
+  play(() => {
+    _ = add_two_springs()
+    tab = invited("sam", :steward).0.open_tab("/")
+    if each(true, false) { tab.type("From mile", "5") }
+    end_session("sam")
+    wait(5s)
+    for screen in ["What's new", "Elk", "Seasons"] {
+      tab.click(link(screen))
+      expect tab.texts(css("h1")) == [screen]
+      expect_no_secrets(tab)
+    }
+  })
+}
+
+test "signing in again keeps a half-written report" {
+  set_time_limit(120s)
+  play(() => {
+    (oak, ann) = (add_two_springs(), joined("ann"))
+    if each(true, false) { _ = report(ann, oak, :flowing, "2027-02-01") }
+    (screen, button) = each(("/", "Report on Oak"), ("/sources/{oak}", "Add a report"))
+    tab = ann.open_tab(screen)
+    tab.click(button)
+    tab.click(css("[value=dry]"))
+    tab.type("Note (optional)", "Only mud")
+    end_session_on_the_trail(tab, "ann")
+    expect is_told(tab)
+
+    tab.set_network(:ok)
+    if not tab.is_visible("Email") { tab.click(css("dialog button", text: "Sign in again")) }
+    sign_in_by_form(tab, "ann", "another-password")
+    wait(5s)
+    tab.click("Send report")
+    expect reports_on(anonymous(), oak)[0].sighting.note == "Only mud"
   })
 }
 
