@@ -291,9 +291,9 @@ type Step = tap | tap_again | go_back | lose_signal | find_signal | sleep | type
 // Selectors for the links that show, whichever those are.
 fn links_in(tab: BrowserTab) -> List<Text> {
   var links = List<Text>()
-  for part in ["header", "main"] {
-    for name in tab.texts(css(".shell > {part} a:not(.pin)")) {
-      target = css(".shell > {part} a:not(.pin)", text: name)
+  for part in [".shell > header", "main", "dialog"] {
+    for name in tab.texts(css("{part} a:not(.pin)")) {
+      target = css("{part} a:not(.pin)", text: name)
       if tab.count(target) == 1 { links.push(target) }
     }
   }
@@ -312,14 +312,16 @@ fn due_distance(tab: BrowserTab, days_passed: Int) -> Text {
   if is_whole_trail { "100.0 mi" } else { "50.0 mi" }
 }
 
-test "whatever is tapped and whenever the signal goes, the guide's address shows the guide" {
+test "whatever is tapped, and whenever the signal or the session goes, the guide can be read" {
   set_time_limit(5m)
   play(() => {
     _ = add_two_springs()
     var dice = random.new(u64(each(0..8)))
     tab = signed_in("admin").open_tab("/")
     var screens_back = 0, days_passed = 0
-    for _ in 0..60 {
+    ends_at = 20 + dice.below(20)
+    for number in 0..60 {
+      if number == ends_at { end_session_on_the_trail(tab, "admin") }
       match Step.all[dice.below(Step.all.size)] {
         :tap | :tap_again => {
           (links, before) = (links_in(tab), tab.address())
@@ -341,7 +343,14 @@ test "whatever is tapped and whenever the signal goes, the guide's address shows
         :type_stretch => if is_at_guide(tab) { tab.type("To mile", "50") }
       }
 
+      if number >= ends_at { expect_no_secrets(tab) }
       wait(1s)
+      if number >= ends_at {
+        expect is_told(tab)
+        expect_no_secrets(tab)
+      }
+
+      expect tab.is_visible("Guide") or tab.is_visible("Go to the guide")
       if is_at_guide(tab) { expect dry_distance(tab) == [due_distance(tab, days_passed)] }
       wait(dice.below(3) * 2s)
     }
