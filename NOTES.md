@@ -23,7 +23,8 @@ Who may do what:
 - The sources are listed in walking order, each with its latest report.
 - A report is recent through its seventh day, when it's 7 days old, and is old from the next day. Signal or none, an old report never counts as water or supports a hint.
 - A guide or a source's page that can't yet age its reports and follow its boxes says that it hasn't finished loading, on screen and in print. It lists sources, directions and dated reports, but calls nothing recent or water, and gives no age, hint, dry distance, carry or liters, nor any count of sources.
-- Once the guide has loaded in a tab, no link within the app takes it from me for lack of a signal. Back and every link to the guide bring it back, as last fetched and aged to today, and Back keeps my stretch and trip.
+- Once the guide has loaded in a tab, no link within the app and no end of a session takes it from me for lack of a signal. Back and every link to the guide bring it back, as last fetched and aged to today, and Back keeps my stretch and trip.
+- When the page learns that my session has ended, it tells me, and hides whatever a visitor may not see, even after Back. The guide stays usable, with my stretch and trip. Signing in again keeps a half-written report.
 - A hint is only offered for a source whose latest report is old, and only from a source whose latest report is recent and says flowing.
 - A hint needs at least three past weeks when the other source flowed and both were reported, with this one flowing every time. It also needs a past week when the other was dry and this one flowed.
 - A source that was last seen dry can get a hint once that report is old. The dry report stays beside it, and the hint repeats the warning.
@@ -45,6 +46,7 @@ Who may do what:
 - With a signal, a page goes by the server's date alone. While it can't reach the server, its today is the later of the server's last date and the trail's date by the phone's clock. Ages, counts, carries, the drawing, the dry distance and the report forms follow that day.
 - When the phone's date moves on, or is already past the date of a screen that's opened, a page gives the server half a second to answer before it goes by the phone. A screen that's opened says meanwhile that it hasn't finished loading. At other times it waits up to 8 seconds. If the browser doesn't know the trail's time zone, the phone's own is used.
 - The guide is only fetched while it's on the screen. So one that's brought back lacks what has come in since, even my own reports, until the server answers.
+- After a session has ended, a screen that has only what a visitor may see stays, under a notice. Any other is hidden whole, behind a sign-in form and a link to the guide with its last stretch and trip. Leaving by a link then drops what I've typed on that screen.
 - With no signal, a hint goes when the report that it rests on turns old, and no new one is made. "Water as of" keeps the date when the reports were fetched.
 - A change of time zone is refused, and nothing that's sent with it is saved, if any report, set aside or not, or any directions would then be dated after today. The refusal gives the date that has to come first in the new zone.
 - A week runs from Monday to Sunday, and a past week is one that has ended.

@@ -21,6 +21,8 @@ label input[role=combobox] { width: 100% }
 .account-link { display: flex; align-items: center; gap: 0.5rem; color: inherit; text-decoration: none }
 
 .sign-in { width: min(100%, 100vw - 2rem); max-width: 24rem; margin-inline: auto }
+.session-notice { align-items: center }
+.session-notice p { margin: 0 }
 .signed-out { visibility: hidden }
 .sign-in-again { width: 26rem; border: 0; background: none; box-shadow: none }
 .sign-in-again[open] { display: grid; gap: 1rem }

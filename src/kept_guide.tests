@@ -270,9 +270,11 @@ test "signing in again keeps a half-written report" {
     (screen, button) = each(("/", "Report on Oak"), ("/sources/{oak}", "Add a report"))
     tab = ann.open_tab(screen)
     tab.click(button)
+    has_begun = each(true, false)
+    if not has_begun { end_session_on_the_trail(tab, "ann") }
     tab.click(css("[value=dry]"))
     tab.type("Note (optional)", "Only mud")
-    end_session_on_the_trail(tab, "ann")
+    if has_begun { end_session_on_the_trail(tab, "ann") }
     expect is_told(tab)
 
     tab.set_network(:ok)

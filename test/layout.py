@@ -8,7 +8,7 @@ import tempfile
 from pathlib import Path
 
 import chromium
-from served import PORT, TODAY, Client, join, server
+from served import LOGIN, PORT, TODAY, Client, join, server
 
 # Phones, tablets, and each side of the widths at which a style sheet changes the layout.
 WIDTHS = [320, 368, 369, 390, 430, 540, 640, 641, 710, 768, 769, 860, 1024, 1280]
@@ -71,6 +71,11 @@ def disable(steward, email):
     (account,) = [it["id"] for it in steward.call("people/list") if it["email"] == email]
     steward.call("people/set_disabled", id=account, is_disabled=True)
     return f"/people?account_id={account}"
+
+
+def end_other_sessions(person):
+    password = LOGIN["password"]
+    person.call("account/change_password", old_password=password, new_password=password)
 
 
 def press(tab, label):
@@ -185,6 +190,12 @@ def main():
                 press(tab, label)
             tab.wait_for(f"document.querySelector({json.dumps(awaited)})")
             count += report_faults(tab, f"{who} at {address[:24]} {' > '.join(buttons)}")
+
+        for address, awaited in [("/", ".session-notice"), ("/my-reports", ".sign-in-again")]:
+            visit(tab, hiker, address)
+            end_other_sessions(hiker)
+            tab.wait_for(f"document.querySelector('{awaited}')")
+            count += report_faults(tab, f"{address} once the session has ended")
 
         tab.send("Network.enable")
         tab.send("Network.setBlockedURLs", urls=["*.js*"])

@@ -2,6 +2,7 @@
 import browser { window }
 import icons { Icon }
 import locale
+import router
 import time
 import ../../share/ends { End }
 import ../../share/outlooks { Outlook }
@@ -13,6 +14,7 @@ import ./how_it_works { HowItWorks }
 import ./layout { Layout }
 import ./plan { Plan }
 import ./plan_summary { PlanSummary }
+import ./session { OpenToAnyone }
 import ./stop_list { StopList, UnagedStopList }
 import ./stretch_drawing { StretchDrawing }
 import ./stretch_picker { StretchPicker }
@@ -20,8 +22,9 @@ import ./trail_date { NotYetLoaded, trail_date }
 import ./trip_picker { TripPicker }
 import ./trip_summary { TripSummary }
 
-// This outlasts the screen, so that the guide can be brought back with no signal.
+// These outlast the screen, so that the guide can be brought back with no signal.
 var last_fetched: Guide?? = none
+pub var last_address: Href = "/"
 
 // The stretch and the trip are kept in the address, so that they can be bookmarked or sent to
 // someone at home. No query takes them, so they can be changed with no signal. Nor is a query
@@ -38,7 +41,7 @@ view GuideScreen(
   live fetched = Server.guide.whole()
   live whole = if @fetched is none { @last_fetched } else { @fetched }
   live asked = Server.account.me()
-  live me = @asked else none
+  live me = if session.has_ended { none } else { @asked else none }
   live given = GivenTrip {
     start_date: @start,
     days_walk: @daily,
@@ -53,6 +56,13 @@ view GuideScreen(
     @last_fetched = @whole
   }
 
+  task keep_address {
+    restart on router.shown_url()
+
+    @last_address = router.with_current_query("/")
+  }
+
+  <OpenToAnyone/>
   if @whole is some(some(guide)) {
     stretch = Stretch.between(@from, @to, guide.trail.length)
     <WaterGuide guide={guide} stretch={stretch} given={@given} is_signed_in={@me is not none}>

@@ -6,6 +6,7 @@ import widgets/dialog
 import widgets/toasts
 import widgets/tooltips
 import ../../src/account { Profile }
+import ./session
 import ./sign_in { SignInAgain, SignInForm }
 
 var is_signing_in = false
@@ -13,22 +14,37 @@ var is_signing_in = false
 // Signing in loads the same address afresh, so a visitor keeps their place.
 pub fn ask_to_sign_in() { @is_signing_in = true }
 
+pub fn stop_signing_in() { @is_signing_in = false }
+
 // Goes around every screen.
 pub view Layout(children: view()) {
   live me = await Server.account.me()
 
   task live { await Server.follow_changes() }
 
+  task watch_session {
+    restart on @me is none
+
+    session.note(@me is not none)
+  }
+
+  // Signing in again may need no reload.
+  task close_sign_in {
+    restart on session.has_ended, session.hides_screen
+
+    stop_signing_in()
+  }
+
   <title>"Springs That Run Together"</title>
-  if Server.session_ended { <SignInAgain/> }
+  if session.hides_screen { <SignInAgain/> }
 
   // An invisible screen keeps its typing and its scroll position.
-  <div class="shell" class.signed-out={Server.session_ended}>
-    <TopBar me={@me}/>
-    <main class="flow">children()</main>
+  <div class="shell" class.signed-out={session.hides_screen}>
+    <TopBar me={if session.has_ended { none } else { @me }}/>
+    <main class="flow"><SessionNotice/> children()</main>
   </div>
   if @is_signing_in {
-    <dialog.Dialog aria-label="Sign in or join" class="sign-in" on.close={@is_signing_in = false}>
+    <dialog.Dialog aria-label="Sign in or join" class="sign-in" on.close={stop_signing_in()}>
       <SignInForm/>
     </dialog.Dialog>
   }
@@ -37,7 +53,16 @@ pub view Layout(children: view()) {
   <tooltips.Tooltips/>
 
   // The last title wins, and the screen's may be private.
-  if Server.session_ended { <title>"Sign in again"</title> }
+  if session.hides_screen { <title>"Sign in again"</title> }
+}
+
+pub view SessionNotice() {
+  if session.has_ended {
+    <div class="alert row screen-only session-notice">
+      <p role="status">"Your session has ended. You can still read the guide."</p>
+      <button type="button" class="small end" on.click={ask_to_sign_in()}>"Sign in again"</button>
+    </div>
+  }
 }
 
 view TopBar(me: Profile?) {

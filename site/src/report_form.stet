@@ -7,6 +7,7 @@ import widgets/dialog
 import widgets/toasts
 import ../../share/water { Flow, Sighting }
 import ./bylines { WhoSeesYourName }
+import ./layout { SessionNotice }
 import ./sightings { flow_icon }
 import ../../src/reports
 
@@ -15,6 +16,7 @@ pub view NewReportDialog(source_id: Text, name: Text, today: time.Date, on.close
 
   <dialog.Dialog aria-label="Report on {name}" on.close={on.close()}>
     <h2>"How was {name}?"</h2>
+    <SessionNotice/>
     <form
       edits={edit @draft}
       key={source_id}

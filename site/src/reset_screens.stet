@@ -1,11 +1,14 @@
 // A form that asks for a link by email, and the form that a reset link or an invitation opens.
 import router
 import ../../src/reset
+import ./guide_screen
 import ./layout { Field, Layout }
+import ./session { OpenToAnyone }
 
 view ForgotPassword() at "/forgot-password" in Layout {
   var is_sent = false
 
+  <OpenToAnyone/>
   <title>"Forgot your password?"</title>
   <h1>"Forgot your password?"</h1>
   <form
@@ -23,7 +26,7 @@ view ForgotPassword() at "/forgot-password" in Layout {
         "If that address has an account, a link is on its way. We send at most one every ten minutes. If your invitation has expired, ask to be invited again."
       }
     </p>
-    <a href="/">"Back"</a>
+    <a href={guide_screen.last_address}>"Back"</a>
   </form>
 }
 
@@ -31,6 +34,7 @@ view ForgotPassword() at "/forgot-password" in Layout {
 view ChoosePassword() at "/reset" in Layout {
   var is_set = false
 
+  <OpenToAnyone/>
   <title>"Choose a password"</title>
   <h1>"Choose a password"</h1>
   if @is_set and router.fragment().is_empty() {

@@ -4,6 +4,7 @@ import time
 import ../../src/seasons { Season, SeasonRow, Year }
 import ./comparison_list { WeekLegend }
 import ./layout { Layout }
+import ./session { OpenToAnyone }
 
 table Order | label: Str {
   walking   | "Walking order"
@@ -13,6 +14,7 @@ table Order | label: Str {
 view SeasonsScreen(edit year: Year? = none, edit order: Order = :walking) at "/seasons" in Layout {
   live season = await Server.seasons.chart(@year)
 
+  <OpenToAnyone/>
   <title>"Seasons"</title>
   <hgroup>
     <h1>"Seasons"</h1>

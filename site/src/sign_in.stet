@@ -2,7 +2,8 @@
 import calls
 import ../../share/joining { anyone_may_join }
 import ../../src/account
-import ./layout { Field }
+import ./guide_screen
+import ./layout { Field, stop_signing_in }
 
 pub view SignInForm() {
   var is_joining = false
@@ -22,8 +23,7 @@ pub view SignInForm() {
           autocomplete="current-password"
         />
         <button class="primary">"Sign in"</button>
-        // This loads a new page, so that SignInAgain doesn't stay over it.
-        <a href="/forgot-password" rel="external">"Forgot your password?"</a>
+        <a href="/forgot-password" on.click={stop_signing_in()}>"Forgot your password?"</a>
       </form>
     }
     if anyone_may_join {
@@ -74,7 +74,7 @@ view JoinForm() {
   </form>
 }
 
-// For a session that ends while a screen is open. The same member signs in with no reload.
+// Takes the place of a screen that's hidden since its session has ended.
 pub view SignInAgain() {
   // Escape does nothing, since there's no screen to go back to.
   <dialog aria-label="Sign in again" class="sign-in-again" on.cancel={}>
@@ -83,7 +83,7 @@ pub view SignInAgain() {
     // This follows the form so that it doesn't get the focus, where a typed space would press it.
     <div class="row">
       <p>"Your session has ended."</p>
-      <button class="end" on.click={Nav.reload()}>"Continue as a visitor"</button>
+      <a class="button end" href={guide_screen.last_address}>"Go to the guide"</a>
     </div>
   </dialog>
 }

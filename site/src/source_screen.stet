@@ -11,6 +11,7 @@ import ./hint_box { HintBox }
 import ./layout { Layout, ask_to_sign_in }
 import ./report_form { NewReportDialog }
 import ./report_list { ReportList }
+import ./session { OpenToAnyone }
 import ./sightings { LatestReport }
 import ./trail_date { NotYetLoaded, trail_date }
 
@@ -21,6 +22,8 @@ view SourceScreen(id: Text, edit reports_page: Int = 1) at "/sources/{id}" in La
   live me = await Server.account.me()
   live date = trail_date(@page.today, @page.zone)
 
+  // Only a row with an id has a name.
+  if @listed.reports.all(it => it.id is none) and @written.all(it => it.id is none) { <OpenToAnyone/> }
   <title>{@page.stop.name}</title>
   if @date.today is none { <NotYetLoaded/> }
   <SourceHeader page={@page} today={@date.today} is_signed_in={@me is not none}/>

@@ -6,12 +6,15 @@ import ../../src/state { NewReport }
 import ./bylines { Author }
 import ./layout { Layout }
 import ./report_list { ReportNotes }
+import ./session { OpenToAnyone }
 import ./sightings { FlowBadge }
 
 // Its dates are written in full, so they stay true with no signal.
 view WhatsNewScreen() at "/whats-new" in Layout {
   live newest = await Server.reports.newest()
 
+  // Only a row with an id has a name or a time, and each of a steward's has one.
+  if @newest.rows.all(it => it.report.id is none) { <OpenToAnyone/> }
   <title>"What's new"</title>
   <hgroup>
     <h1>"What's new"</h1>
