@@ -1,5 +1,8 @@
 #!/usr/bin/env python3
-"""Opens the guide and a source's page in Chromium at 100 kbit/s, and cuts the signal as they load."""
+"""Opens the guide and a source's page in Chromium at 100 kbit/s, and cuts the signal as they load.
+
+It also taps a link with no signal after a deploy, which a scene can't have.
+"""
 import contextlib
 import os
 import re
@@ -15,6 +18,16 @@ UNFINISHED = "hasn't finished loading"
 SAYS_UNFINISHED = f'document.body.innerText.includes("{UNFINISHED}")'
 DRY_DISTANCE = "document.querySelector('.figure')?.textContent"
 TO_MILE = "document.querySelectorAll('.picker input[inputmode]')[1]"
+
+# The server then refuses the page's calls as it would after a deploy that had removed their export.
+OLD_RELEASE = """
+const send = window.fetch
+const renamed = text => window.removed ? String(text).replace(window.removed, "gone") : text
+window.fetch = (address, options) => {
+  const headers = Object.entries(options?.headers ?? {}).map(([name, it]) => [name, renamed(it)])
+  return send(renamed(address), { ...options, headers })
+}
+"""
 
 
 def fill(steward):
@@ -84,6 +97,35 @@ def type_early(program):
         tab.wait_for(f"{DRY_DISTANCE} == '20.0 mi' && {TO_MILE}.value == '20'")
 
 
+def press(tab, name):
+    is_it = f'it => it.innerText.trim() == "{name}"'
+    tab.run(f"[...document.querySelectorAll('a, button')].find({is_it}).click()")
+
+
+def tap_after_deploy(program, screen, export):
+    """`export` is refused as `screen` opens, or with no screen, while the guide is showing."""
+    with SlowLink(bits_a_second=10**7) as link, chromium.open_tab(program) as tab:
+        tab.send("Page.enable")
+        tab.send("Page.addScriptToEvaluateOnNewDocument", source=OLD_RELEASE)
+        tab.send("Page.navigate", url=link.url)
+        tab.wait_for(DRY_DISTANCE)
+        if screen == "Guide":
+            press(tab, "What's new")
+            tab.wait_for("document.querySelector('.newest')")
+        tab.run(f"window.removed = '{export}'")
+        if screen:
+            press(tab, screen)
+        else:
+            tab.run("window.dispatchEvent(new Event('online'))")
+        tab.wait_for("/reload/i.test(document.body.innerText)")
+        link.cut()
+        press(tab, "What's new" if tab.run(DRY_DISTANCE) else "Guide")
+        time.sleep(1)
+        assert tab.run("window.removed"), "the link loaded a new document"
+        press(tab, "Guide")
+        tab.wait_for(f"{DRY_DISTANCE} == '40.0 mi'")
+
+
 def main():
     program = chromium.find()
     if not program:
@@ -95,6 +137,8 @@ def main():
         tries = [browsers.submit(it, program) for it in [keep_signal, type_early]]
         for seconds in [20, 5, 1, 0]:
             tries += [browsers.submit(lose_signal, program, it, seconds) for it in addresses]
+        for screen, export in [(None, "whole"), ("Seasons", "chart"), ("Guide", "whole")]:
+            tries.append(browsers.submit(tap_after_deploy, program, screen, export))
         for it in tries:
             it.result()
 
