@@ -47,6 +47,7 @@ Who may do what:
 - When the phone's date moves on, or is already past the date of a screen that's opened, a page gives the server half a second to answer before it goes by the phone. A screen that's opened says meanwhile that it hasn't finished loading. At other times it waits up to 8 seconds. If the browser doesn't know the trail's time zone, the phone's own is used.
 - The guide is only fetched while it's on the screen. So one that's brought back lacks what has come in since, even my own reports, until the server answers.
 - After a session has ended, a screen that has only what a visitor may see stays, under a notice. Any other is hidden whole, behind a sign-in form and a link to the guide with its last stretch and trip. Leaving by a link then drops what I've typed on that screen.
+- A page that's out of date after a deploy asks for a reload, and never makes one itself at a link.
 - With no signal, a hint goes when the report that it rests on turns old, and no new one is made. "Water as of" keeps the date when the reports were fetched.
 - A change of time zone is refused, and nothing that's sent with it is saved, if any report, set aside or not, or any directions would then be dated after today. The refusal gives the date that has to come first in the new zone.
 - A week runs from Monday to Sunday, and a past week is one that has ended.

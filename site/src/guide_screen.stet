@@ -12,6 +12,7 @@ import ../../src/account
 import ../../src/guide { Guide }
 import ./how_it_works { HowItWorks }
 import ./layout { Layout }
+import ./links { Refusal }
 import ./plan { Plan }
 import ./plan_summary { PlanSummary }
 import ./session { OpenToAnyone }
@@ -63,6 +64,13 @@ view GuideScreen(
   }
 
   <OpenToAnyone/>
+
+  // Stet says so itself if there's no signal.
+  if @whole is not none and @fetched.failure is some(error) and error.kind is not :unreachable {
+    <p class="alert warning" role="status">
+      "This guide couldn't be brought up to date. " <Refusal error={error}/>
+    </p>
+  }
   if @whole is some(some(guide)) {
     stretch = Stretch.between(@from, @to, guide.trail.length)
     <WaterGuide guide={guide} stretch={stretch} given={@given} is_signed_in={@me is not none}>
@@ -80,7 +88,7 @@ view GuideScreen(
   } else if @whole is some(none) {
     <EmptyGuide is_steward={@me?.is_steward == true}/>
   } else if @fetched.failure is some(error) {
-    <h1>{error.message}</h1>
+    <h1><Refusal error={error}/></h1>
   } else {
     <p class="muted" role="status">"The guide hasn't finished loading."</p>
   }

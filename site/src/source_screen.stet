@@ -23,7 +23,9 @@ view SourceScreen(id: Text, edit reports_page: Int = 1) at "/sources/{id}" in La
   live date = trail_date(@page.today, @page.zone)
 
   // Only a row with an id has a name.
-  if @listed.reports.all(it => it.id is none) and @written.all(it => it.id is none) { <OpenToAnyone/> }
+  if @listed.reports.all(it => it.id is none) and @written.all(it => it.id is none) {
+    <OpenToAnyone/>
+  }
   <title>{@page.stop.name}</title>
   if @date.today is none { <NotYetLoaded/> }
   <SourceHeader page={@page} today={@date.today} is_signed_in={@me is not none}/>
