@@ -262,6 +262,24 @@ test "with a signal, someone whose session has ended reads the other screens as 
   })
 }
 
+test "after a session has ended, the guide goes on aging and following changes" {
+  play(() => {
+    oak = add_two_springs()
+    tab = joined("ann").open_tab("/")
+    if each(true, false) { tab.type("From mile", "0") }
+    end_session_on_the_trail(tab, "ann")
+    move_clock(9 * 24h)
+    wait(5s)
+    expect dry_distance(tab) == ["100.0 mi"]
+
+    tab.set_network(:ok)
+    wait(1m)
+    _ = report(joined("bob"), oak, :flowing, "2027-03-10")
+    wait(30s)
+    expect dry_distance(tab) == ["60.0 mi"]
+  })
+}
+
 test "signing in again keeps a half-written report" {
   set_time_limit(120s)
   play(() => {
