@@ -304,6 +304,35 @@ test "signing in again keeps a half-written report" {
   })
 }
 
+test "signing out asks first if it would lose the guide for lack of a signal" {
+  play(() => {
+    _ = add_two_springs()
+    tab = joined("ann").open_tab("/")
+    tab.click("Your account")
+    tab.set_network(:offline)
+    tab.click("Sign out")
+    wait(3s)
+    expect tab.is_visible("Sign out with no signal?")
+    if each(true, false) {
+      tab.click("Sign out anyway")
+      expect not tab.screen().contains("ann")
+      tab.set_network(:ok)
+    } else {
+      tab.click("Cancel")
+      tab.back()
+      expect dry_distance(tab) == ["40.0 mi"]
+      tab.set_network(:ok)
+      tab.click("Your account")
+      tab.click("Sign out")
+    }
+
+    wait(30s)
+    expect tab.is_visible("Sign in or join")
+      and not is_told(tab)
+      and dry_distance(tab) == ["40.0 mi"]
+  })
+}
+
 // ## Any walk through the app
 
 type Step = tap | tap_again | go_back | lose_signal | find_signal | sleep | type_stretch
