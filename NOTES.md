@@ -2,6 +2,7 @@
 
 ## Open questions
 1. **Should a source's own page hide the order of arrival too?** Its reports that were seen on one day and say the same flow are listed with the last to come in first, and the guide shows that one's note. That tells which came first, though not who sent it, or on what day. The rule about a day's rows is taken to be for "What's new", so this is as it was.
+2. **Should signing out be possible with no signal?** It blanks the page, so the guide is gone until there's a signal, and a rule below says that no end of a session does that. Refusing would leave a shared phone signed in. So if the guide has loaded in that tab and the server doesn't answer in two seconds, the page asks first, and then does as it's told.
 
 ## Rules that always hold
 Who may do what:

@@ -1,6 +1,9 @@
 // A user's own account.
+import widgets/dialog
 import ../../src/account
+import ./guide_screen
 import ./layout { Field, Layout }
+import ./trail_date { ask_server }
 
 view AccountScreen() at "/account" in Layout {
   live name = await Server.account.my_name()
@@ -9,8 +12,7 @@ view AccountScreen() at "/account" in Layout {
   <title>"Your account"</title>
   <header>
     <hgroup><h1>"Your account"</h1><p>"Signed in as {@name}"</p></hgroup>
-    // This waits for unfinished saves itself, and holds even if the tab is closed meanwhile.
-    <button on.click={Server.sign_out("/")}>"Sign out"</button>
+    <button on.click={await sign_out()}>"Sign out"</button>
   </header>
   <form
     class="card short-form"
@@ -40,4 +42,20 @@ view AccountScreen() at "/account" in Layout {
       if @is_changed { "Your password has been changed." }
     </p>
   </form>
+}
+
+// Signing out blanks the page, and only the server can fill it again.
+fn sign_out() {
+  if guide_screen.has_loaded and await ask_server(2s) is none {
+    is_sure = await dialog.confirm(
+      "Sign out with no signal?",
+      detail: "The guide will be gone until you have one again.",
+      accept: "Sign out anyway",
+      is_destructive: true,
+    )
+    if not is_sure { return }
+  }
+
+  // This waits for unfinished saves itself, and holds even if the tab is closed meanwhile.
+  Server.sign_out("/")
 }

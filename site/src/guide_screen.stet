@@ -26,6 +26,7 @@ import ./trip_summary { TripSummary }
 // These outlast the screen, so that the guide can be brought back with no signal.
 var last_fetched: Guide?? = none
 pub var last_address: Href = "/"
+pub live has_loaded = @last_fetched is some(some(_))
 
 // The stretch and the trip are kept in the address, so that they can be bookmarked or sent to
 // someone at home. No query takes them, so they can be changed with no signal. Nor is a query

@@ -57,7 +57,7 @@ fn date_by_phone(zone: Str) -> time.Date {
 }
 
 // Gives none if the server can't be reached.
-fn ask_server(patience: Duration) -> time.Date? {
+pub fn ask_server(patience: Duration) -> time.Date? {
   await race(
     () => some(await Server.trail.today() catch _ { return none }),
     () => {
