@@ -460,3 +460,39 @@ prove src/access_whats_new.stet What's new shows whether my report came before o
 test src/pasted_sources.stet A pasted line with a bad quotation is skipped
 - reader.next() catch _ { return none }
 + reader.next() catch _ { return [] }
+
+test site/src/trail_date.stet A guide that's brought back first goes by the day that it was fetched
+- var checked: time.Date? = none
++ var checked: time.Date? = fetched_on
+
+test site/src/trail_date.stet A guide that's brought back waits eight seconds for the server
+- { usual_patience } else { short_patience }
++ { usual_patience } else { if @checked is none { usual_patience } else { short_patience } }
+
+test site/src/guide_screen.stet A guide that's brought back is the first that was fetched
+- @last_fetched = @whole
++ if @last_fetched is none { @last_fetched = @whole }
+
+test site/src/sign_in.stet After a session, the link to the guide drops the trip
+- href={guide_screen.last_address}
++ href={if guide_screen.has_loaded { "/" } else { guide_screen.last_address }}
+
+test site/src/links.stet After a session, a link loads a new document
+- run while Server.session_ended or @is_out_of_date
++ run while @is_out_of_date
+
+test site/src/session.stet After a session with no refusal, the page doesn't notice
+- @has_been_signed_in and not @is_signed_in
++ @is_signed_in and not @has_been_signed_in
+
+test site/src/whats_new_screen.stet After a session, a steward's What's new stays
+- it.report.id is none
++ it.report.id != ""
+
+test site/src/source_screen.stet After a session, the names on a source's reports stay
+- @listed.reports.all(it => it.id is none) and @written
++ @written
+
+test site/src/source_screen.stet After a session, the names on a source's directions stay
+- and @written.all(it => it.id is none)
++ and true

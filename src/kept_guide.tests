@@ -3,6 +3,7 @@ import random
 import test_tabs { BrowserTab, css, open_tab }
 import server/scenarios { anonymous, move_clock, wait }
 import ./account { joined, sign_in_by_form, signed_in }
+import ./directions
 import ./main { play }
 import ./people { invited }
 import ./reports { report, reports_on }
@@ -244,6 +245,21 @@ test "Back doesn't show what a steward saw before their session ended on the gui
     expect_no_secrets(tab)
     tab.forward()
     expect dry_distance(tab) == ["40.0 mi"]
+  })
+}
+
+test "a source's page that names someone only by their directions is hidden too" {
+  play(() => {
+    _ = add_two_springs()
+    fir = add_spring(signed_in("admin"), "Fir", 80.0)
+    _ = signed_in("Cy").send(Server.directions.add(fir, "North."))
+    tab = invited("sam", :steward).0.open_tab("/")
+    tab.click(link("Fir"))
+    expect tab.has_text(css("main"), "Cy")
+    tab.click("Guide")
+    end_session_on_the_trail(tab, "sam")
+    tab.back()
+    expect_no_secrets(tab)
   })
 }
 
