@@ -248,17 +248,19 @@ test "Back doesn't show what a steward saw before their session ended on the gui
   })
 }
 
-test "a source's page that names someone only by their directions is hidden too" {
+// Stet keeps a screen's results while something is typed there.
+test "a source's page that names a hiker is hidden, even while a steward is typing on it" {
   play(() => {
     _ = add_two_springs()
     fir = add_spring(signed_in("admin"), "Fir", 80.0)
     _ = signed_in("Cy").send(Server.directions.add(fir, "North."))
     tab = invited("sam", :steward).0.open_tab("/")
-    tab.click(link("Fir"))
+    tab.click(link(each("Elk", "Fir")))
+    tab.click("Add directions")
+    tab.type("Your directions", "South")
     expect tab.has_text(css("main"), "Cy")
-    tab.click("Guide")
     end_session_on_the_trail(tab, "sam")
-    tab.back()
+    expect is_told(tab)
     expect_no_secrets(tab)
   })
 }

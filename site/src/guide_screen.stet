@@ -68,7 +68,7 @@ view GuideScreen(
 
   // Stet says so itself if there's no signal.
   if @whole is not none and @fetched.failure is some(error) and error.kind is not :unreachable {
-    <p class="alert warning" role="status">
+    <p class="alert warning" role="alert">
       "This guide couldn't be brought up to date. " <Refusal error={error}/>
     </p>
   }
