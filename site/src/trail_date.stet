@@ -11,8 +11,7 @@ const check_every = 2s
 const usual_patience = 8s
 const short_patience = 500ms
 
-// A screen that's brought back may be older than the last that was fetched, by more than a slow
-// clock knows.
+// The server's last date. It may be later than both a guide that's brought back and a slow clock.
 var heard_by_any_screen: time.Date? = none
 
 // `fetched_on` is the date that came with the screen's data. The server is only asked again once
