@@ -79,10 +79,10 @@ def end_other_sessions(person):
 
 
 def press(tab, label):
-    """Presses the first button whose name begins with `label`."""
+    """Presses the first button whose name begins with `label`, once the page's script has enabled it."""
     is_it = f"it => (it.ariaLabel ?? it.textContent).trim().startsWith({json.dumps(label)})"
     button = f"[...document.querySelectorAll('button')].find({is_it})"
-    tab.wait_for(button)
+    tab.wait_for(f"{button}?.disabled === false")
     tab.run(f"{button}.click()")
 
 
