@@ -191,11 +191,16 @@ def main():
             tab.wait_for(f"document.querySelector({json.dumps(awaited)})")
             count += report_faults(tab, f"{who} at {address[:24]} {' > '.join(buttons)}")
 
-        for address, awaited in [("/", ".session-notice"), ("/my-reports", ".sign-in-again")]:
-            visit(tab, hiker, address)
-            end_other_sessions(hiker)
-            tab.wait_for(f"document.querySelector('{awaited}')")
-            count += report_faults(tab, f"{address} once the session has ended")
+        visit(tab, hiker, "/")
+        tab.wait_for("document.querySelector('.figure')")
+        tab.run("""document.querySelector('nav [href="/my-reports"]').click()""")
+        tab.wait_for("document.querySelector('table')")
+        end_other_sessions(hiker)
+        tab.wait_for("document.querySelector('.sign-in-again')")
+        count += report_faults(tab, "a screen that's hidden once the session has ended")
+        tab.run("document.querySelector('.sign-in-again .button').click()")
+        tab.wait_for("document.querySelector('.session-notice ~ .card .figure')")
+        count += report_faults(tab, "the guide once the session has ended")
 
         tab.send("Network.enable")
         tab.send("Network.setBlockedURLs", urls=["*.js*"])
