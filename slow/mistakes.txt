@@ -315,11 +315,11 @@ test site/src/comparison_list.stet A neighbor's report never turns old
 
 test site/src/my_reports_screen.stet With no signal, a report can't be moved to today
 - today={@date.today}
-+ today={min(mine.today, @date.today)}
++ today={@date.today.map(it => min(mine.today, it))}
 
 test site/src/guide_screen.stet With no signal, the water is said to be as of today
 - fetched_on={guide.today}
-+ fetched_on={@date.today}
++ fetched_on={@date.today else guide.today}
 
 prove src/access.stet The daily limit is one too high
 - if added >= daily_reports and
