@@ -6,6 +6,7 @@ import server/scenarios { TestClient, anonymous, wait }
 import ../share/water { seen }
 import ./account { signed_in }
 import ./directions
+import ./helpers { dry_distance }
 import ./main { play, play_without_page }
 import ./people { invited }
 import ./reports { report, reports_on, standing }
@@ -76,14 +77,14 @@ test "a steward disables a vandal, and clears up after them in one step" with te
     expect not tab.is_visible("Clear up after vandal@example.com")
     tab.click("Disable vandal@example.com")
     wait(5s)
-    expect guide.texts(css(".figure"))[0] == "40.0 mi" and directions_to(oak).size == 1
+    expect dry_distance(guide) == "40.0 mi" and directions_to(oak).size == 1
 
     tab.click("Clear up after vandal@example.com")
     expect tab.is_visible("This sets aside 2 reports, and deletes 1 set of directions.")
     tab.type("Reason", "Made up")
     tab.click(css("dialog .primary"))
     wait(5s)
-    expect guide.texts(css(".figure"))[0] == "70.0 mi" and tab.count(css("dialog")) == 0
+    expect dry_distance(guide) == "70.0 mi" and tab.count(css("dialog")) == 0
     expect reasons_on(oak) == ["Made up", "Made up", "Wrong spring"] and directions_to(oak) == []
     expect reasons_on(elk) == ["counts"] and directions_to(elk) == ["By the cairn."]
 

@@ -2,17 +2,18 @@ import test_tabs { css, open_tab }
 import server/scenarios
 import ../share/markers { Marker }
 import ./account { joined, signed_in }
-import ./guide { add_oak_and_elk }
+import ./helpers { add_oak_hinted_by_elk }
 import ./main { play }
 import ./reports { report, report_weeks }
 import ./sources { add_spring }
 import ./trail { trail_steward }
+import ./guide
 
 with scenarios
 
 test "a source's page says why each neighbor can or can't give it a hint" with test_tabs {
   play(() => {
-    ((oak, _), steward, bo) = (add_oak_and_elk(), signed_in("admin"), joined("bo"))
+    ((oak, _), steward, bo) = (add_oak_hinted_by_elk(), signed_in("admin"), joined("bo"))
     report_weeks(bo, oak, "D.......")
     report_weeks(bo, add_spring(steward, "River", 61.0), "FFFFF.F")
     report_weeks(bo, add_spring(steward, "Lake", 57.0), "FFFFD...")
@@ -65,7 +66,7 @@ test "a neighbor that was dry for part of a week isn't said never to have been d
 
 test "only six are compared, and the one that gives the hint is always among them" {
   play(() => {
-    ((oak, _), steward, bo) = (add_oak_and_elk(), signed_in("admin"), joined("bo"))
+    ((oak, _), steward, bo) = (add_oak_hinted_by_elk(), signed_in("admin"), joined("bo"))
     for step in 1..=7 {
       report_weeks(bo, add_spring(steward, "{step}", Marker(60 + step)), "F..")
     }

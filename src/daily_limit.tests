@@ -13,7 +13,8 @@ import ./trail { TrailDetails, describe_trail, ridge_trail, trail_steward }
 
 with scenarios
 
-const refusal = "You've added 300 reports today, which is the most for one day. Try again tomorrow."
+const limit_reached =
+  "You've added 300 reports today, which is the most for one day. Try again tomorrow."
 
 // Each number gives a different day before 2027.
 fn past(number: Int) -> Sighting {
@@ -25,7 +26,7 @@ fn add_past(hiker: TestClient, source_id: Text, from: Int, count: Int) {
 }
 
 fn is_refused(hiker: TestClient, source_id: Text) -> Bool {
-  hiker.post_call(Server.reports.add(source_id, past(9_000))).contains(refusal)
+  hiker.post_call(Server.reports.add(source_id, past(9_000))).contains(limit_reached)
 }
 
 fn total_on(source_id: Text) -> Int { anonymous().send(Server.reports.on_source(source_id)).total }
@@ -42,7 +43,7 @@ test "a hiker's 301st report of the day is refused, and can be sent the next day
     tab.click(css("[value=flowing]"))
     tab.type("Note (optional)", "Cold and clear.")
     tab.click("Send report")
-    expect total_on(oak) == 150 and tab.has_text(css("dialog"), refusal)
+    expect total_on(oak) == 150 and tab.has_text(css("dialog"), limit_reached)
     expect tab.value("Note (optional)") == "Cold and clear."
 
     move_clock(15h)
@@ -107,6 +108,6 @@ test "of four reports that are sent at once with room for two, two are saved" {
       tasks.map_index(4, i => bo.post_call(Server.reports.add(oak, past(298 + i))))
     })
 
-    expect replies.count(reply => reply.contains(refusal)) == 2 and total_on(oak) == 300
+    expect replies.count(reply => reply.contains(limit_reached)) == 2 and total_on(oak) == 300
   })
 }

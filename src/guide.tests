@@ -2,6 +2,7 @@ import calls { Edit }
 import test_tabs { BrowserTab, css, open_tab }
 import server/scenarios { becomes_true, wait }
 import ./account { joined, signed_in }
+import ./helpers { add_oak_hinted_by_elk, dry_distance }
 import ./main { play }
 import ./reports { report, report_weeks, reports_on, standing }
 import ./sources { SourceDetails, add_spring, retire, spring }
@@ -67,7 +68,7 @@ test "the guide gives the steward's description, and the year of a report from a
 
 test "a report that's made from the guide is on the source beside its button" {
   play(() => {
-    add_five_springs()
+    add_mixed_springs()
     tab = joined("bo").open_tab("/")
     tab.click("Report on Ash")
     tab.click(css("[value=dry]"))
@@ -89,7 +90,7 @@ test "an open guide follows new reports, and shows when they've grown old" {
 }
 
 // Elk, Fir and Yew are flowing, Oak is dry, and Ash's report is old.
-fn add_five_springs() {
+fn add_mixed_springs() {
   (steward, ann) = (trail_steward(), joined("ann"))
   _ = report(ann, add_spring(steward, "Elk", 8.0), :flowing, "2027-02-28")
   _ = report(ann, add_spring(steward, "Oak", 20.0), :dry, "2027-02-28")
@@ -100,7 +101,7 @@ fn add_five_springs() {
 
 test "the guide shows the longest dry distance, and each carry" {
   play(() => {
-    add_five_springs()
+    add_mixed_springs()
     tab = open_tab("/")
     expect tab.texts(css(".figure")) == ["44.5 mi", "3", "1", "1"]
     expect tab.is_visible("From Elk (mile 8.0) to Fir (mile 52.5)")
@@ -115,14 +116,14 @@ test "the guide shows the longest dry distance, and each carry" {
 
 test "a dry distance isn't said to end at a source that's dry, or that nobody has seen lately" {
   play(() => {
-    add_five_springs()
+    add_mixed_springs()
     expect open_tab("/?from=20&to=35").is_visible("From mile 20.0 to mile 35.0")
   })
 }
 
 test "sources at one marker, or at an end of the stretch, add no carry of their own" {
   play(() => {
-    add_five_springs()
+    add_mixed_springs()
     _ = report(
       signed_in("ann"),
       add_spring(signed_in("admin"), "Pipe", 52.5),
@@ -144,7 +145,7 @@ test "sources at one marker, or at an end of the stretch, add no carry of their 
 
 test "a hiker picks a stretch, turns it round, and keeps it in the address" {
   play(() => {
-    add_five_springs()
+    add_mixed_springs()
     tab = open_tab("/")
     tab.type("From mile", "30")
     tab.type("To mile", "75")
@@ -160,7 +161,7 @@ test "a hiker picks a stretch, turns it round, and keeps it in the address" {
       == ["Carry 17.5 mi to Fir", "Carry 22.5 mi to the end of your stretch"]
 
     tab.type("Minimum", "710")
-    expect tab.value("To mile") == "71.0" and tab.texts(css(".figure"))[0] == "4.0 mi"
+    expect tab.value("To mile") == "71.0" and dry_distance(tab) == "4.0 mi"
     expect tab.is_visible("No source is listed in this stretch.")
   })
 }
@@ -174,7 +175,7 @@ fn styles(tab: BrowserTab, class: Str) -> List<Text> {
 
 test "the drawing is to scale, and runs the way the stretch is walked" {
   play(() => {
-    add_five_springs()
+    add_mixed_springs()
     tab = open_tab("/?from=80&to=30")
     expect styles(tab, ".pin") == ["left: 20%;", "left: 55%;", "left: 90%;"]
     expect styles(tab, ".arch") == [
@@ -191,23 +192,13 @@ test "the drawing is to scale, and runs the way the stretch is walked" {
 
     // A stretch with no length has nothing to draw.
     tab.type("To mile", "80")
-    expect tab.count(css(".drawing")) == 0 and tab.texts(css(".figure"))[0] == "0.0 mi"
+    expect tab.count(css(".drawing")) == 0 and dry_distance(tab) == "0.0 mi"
   })
-}
-
-// Nobody has seen Oak for weeks, and Elk, which dries up first, was flowing a week ago. This
-// returns their ids.
-pub fn add_oak_and_elk() -> (Text, Text) {
-  (steward, ann) = (trail_steward(), joined("ann"))
-  (oak, elk) = (add_spring(steward, "Oak", 60.0), add_spring(steward, "Elk", 12.5))
-  report_weeks(ann, oak, "FFFFF..")
-  report_weeks(ann, elk, "FFFDF.F")
-  (oak, elk)
 }
 
 test "an old report gets a hint, which doesn't shorten the dry distance" {
   play(() => {
-    (oak, _) = add_oak_and_elk()
+    (oak, _) = add_oak_hinted_by_elk()
     tab = open_tab("/")
     expect tab.texts(css(".stop:last-child .hint")) == [
       "Hint: may be flowing. Elk, 47.5 mi away, has dried up sooner in the past, and was flowing 7 days ago. This one flowed in all 4 past weeks when that one did and both were reported.",
@@ -222,18 +213,18 @@ test "an old report gets a hint, which doesn't shorten the dry distance" {
 
     // The hint is still offered when its source is outside the stretch.
     tab.type("From mile", "50")
-    expect tab.count(css(".hint")) == 1 and tab.texts(css(".figure"))[0] == "50.0 mi"
+    expect tab.count(css(".hint")) == 1 and dry_distance(tab) == "50.0 mi"
 
     // Only someone who has been there can shorten it.
     _ = report(signed_in("ann"), oak, :flowing, "2027-03-01")
-    expect becomes_true(5s, () => tab.texts(css(".figure"))[0] == "40.0 mi")
+    expect becomes_true(5s, () => dry_distance(tab) == "40.0 mi")
     expect tab.count(css(".hint")) == 0
   })
 }
 
 test "a stop and its hint each lead to their own source" {
   play(() => {
-    ((oak, elk), tab) = (add_oak_and_elk(), open_tab("/"))
+    ((oak, elk), tab) = (add_oak_hinted_by_elk(), open_tab("/"))
     tab.click(css(".stop:last-child h3 a"))
     expect tab.address() == "/sources/{oak}"
     tab.click(css(".hint a"))
@@ -243,7 +234,7 @@ test "a stop and its hint each lead to their own source" {
 
 test "every other link to a source leads to the one that it names" {
   play(() => {
-    (oak, elk) = add_oak_and_elk()
+    (oak, elk) = add_oak_hinted_by_elk()
     (screen, link, id) = each(
       ("/", ".pin:last-child", oak),
       ("/sources/{oak}", ".comparison a", elk),
@@ -258,7 +249,7 @@ type Setback = elk_dries | elk_grows_old | elk_is_retired | oak_was_once_dry | r
 
 test "a hint is withdrawn as soon as it has lost its grounds" {
   play(() => {
-    ((oak, elk), bo) = (add_oak_and_elk(), joined("bo"))
+    ((oak, elk), bo) = (add_oak_hinted_by_elk(), joined("bo"))
     expect bo.send(Server.guide.source(oak)).stop.hint?.name == "Elk"
     match each(Setback.all) {
       :elk_dries => _ = report(bo, elk, :dry, "2027-02-22")
@@ -281,7 +272,7 @@ test "a hint is withdrawn as soon as it has lost its grounds" {
 
 test "a hint for a source that was last seen dry says so" {
   play(() => {
-    (oak, _) = add_oak_and_elk()
+    (oak, _) = add_oak_hinted_by_elk()
     _ = report(joined("bo"), oak, :dry, "2027-02-16")
     tab = open_tab("/sources/{oak}")
     expect tab.texts(css(".summary .badge")) == ["Was dry"]
@@ -291,7 +282,7 @@ test "a hint for a source that was last seen dry says so" {
 
 test "a retired source keeps its page and its reports, but gets no hint, even once it's edited" {
   play(() => {
-    ((oak, _), steward) = (add_oak_and_elk(), signed_in("admin"))
+    ((oak, _), steward) = (add_oak_hinted_by_elk(), signed_in("admin"))
     retire(steward, oak)
     _ = steward.send(
       Server.sources.update(oak, Edit.of(spring("Oak", 60.0), spring("Old Oak", 60.0)))
@@ -305,19 +296,18 @@ test "a retired source keeps its page and its reports, but gets no hint, even on
 
 test "a trail that's measured in kilometers says so" {
   play(() => {
-    add_five_springs()
+    add_mixed_springs()
     describe_trail(signed_in("admin"), TrailDetails { ..ridge_trail(), unit: :kilometers })
     tab = open_tab("/")
     tab.type("To km", "60")
-    expect tab.texts(css(".figure"))[0] == "44.5 km"
-      and tab.is_visible("From Elk (km 8.0) to Fir (km 52.5)")
+    expect dry_distance(tab) == "44.5 km" and tab.is_visible("From Elk (km 8.0) to Fir (km 52.5)")
     expect tab.texts(css(".carry"))[0] == "Carry 44.5 km to Fir"
   })
 }
 
 test "no screen speaks of miles on a trail that's measured in kilometers" {
   play(() => {
-    (oak, _) = add_oak_and_elk()
+    (oak, _) = add_oak_hinted_by_elk()
     describe_trail(signed_in("admin"), TrailDetails { ..ridge_trail(), unit: :kilometers })
     tab = signed_in("ann").open_tab(each("/", "/sources/{oak}", "/my-reports"))
     shown = tab.screen().lower_ascii()

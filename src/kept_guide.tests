@@ -4,51 +4,42 @@ import test_tabs { BrowserTab, css, open_tab }
 import server/scenarios { anonymous, move_clock, wait }
 import ./account { joined, sign_in_by_form, signed_in }
 import ./directions
+import ./helpers { add_two_flowing_springs, dry_distance }
 import ./main { play }
 import ./people { invited }
 import ./reports { report, reports_on }
 import ./sources { add_spring }
-import ./trail { trail_steward }
 
 with scenarios, test_tabs
 
-// Cy has just seen Elk and Oak flowing. This returns Oak's id.
-fn add_two_springs() -> Text {
-  (steward, cy) = (trail_steward(), joined("Cy"))
-  (elk, oak) = (add_spring(steward, "Elk", 30.0), add_spring(steward, "Oak", 60.0))
-  for id in [elk, oak] { _ = report(cy, id, :flowing, "2027-03-01") }
-  oak
-}
+fn link_named(name: Str) -> Text { css("a:not(.pin)", text: name) }
 
-fn link(name: Str) -> Text { css("a:not(.pin)", text: name) }
-
-// This is empty if the guide isn't there to be read.
-fn dry_distance(tab: BrowserTab) -> List<Text> { tab.texts(css(".driest .figure")) }
-
-const boxes = ["From mile", "Start date", "Distance a day (mi)", "Liters a day"]
+const planned_boxes = ["From mile", "Start date", "Distance a day (mi)", "Liters a day"]
 
 fn plan_a_trip(tab: BrowserTab) {
-  for i, value in ["5", "2027-03-01", "20", "4"] { tab.type(boxes[i], value) }
+  for i, value in ["5", "2027-03-01", "20", "4"] { tab.type(planned_boxes[i], value) }
 }
 
 fn expect_the_trip(tab: BrowserTab) {
   expect tab.texts(css("hgroup p")) == ["Mile 5.0 to 100.0 · 95.0 mi · water as of Mar 1, 2027"]
-  expect dry_distance(tab) == ["40.0 mi"] and tab.texts(css(".heaviest .answer")) == ["8.0 liters"]
-  expect tab.value(boxes[0]).to_float() == 5.0 and tab.value(boxes[1]) == "2027-03-01"
-  expect tab.value(boxes[2]).to_float() == 20.0 and tab.value(boxes[3]).to_float() == 4.0
+  expect dry_distance(tab) == "40.0 mi" and tab.texts(css(".heaviest .answer")) == ["8.0 liters"]
+  expect tab.value(planned_boxes[0]).to_float() == 5.0
+    and tab.value(planned_boxes[1]) == "2027-03-01"
+  expect tab.value(planned_boxes[2]).to_float() == 20.0
+    and tab.value(planned_boxes[3]).to_float() == 4.0
 }
 
 test "with no signal, Back brings the guide back with its stretch and trip, and so does a link" {
   set_time_limit(120s)
   play(() => {
-    _ = add_two_springs()
+    _ = add_two_flowing_springs()
     tab = joined("ann").open_tab("/")
     plan_a_trip(tab)
     tab.set_network(:offline)
-    screen = link(each("Elk", "What's new", "Seasons"))
+    screen = link_named(each("Elk", "What's new", "Seasons"))
     tab.click(screen)
     wait(1m)
-    expect dry_distance(tab) == []
+    expect dry_distance(tab) is none
     tab.back()
     expect_the_trip(tab)
 
@@ -56,34 +47,34 @@ test "with no signal, Back brings the guide back with its stretch and trip, and 
       tab.click(screen)
       wait(1m)
       tab.click(way_back)
-      expect dry_distance(tab) == ["40.0 mi"]
+      expect dry_distance(tab) == "40.0 mi"
     }
   })
 }
 
 test "a guide that's brought back days later is aged, and follows changes once there's a signal" {
   play(() => {
-    oak = add_two_springs()
+    (_, oak) = add_two_flowing_springs()
     tab = open_tab("/")
-    tab.click(link("Elk"))
+    tab.click(link_named("Elk"))
     tab.set_network(:offline)
     move_clock(9 * 24h)
     tab.back()
-    expect dry_distance(tab) != ["40.0 mi"]
+    expect dry_distance(tab) != "40.0 mi"
     wait(1s)
-    expect dry_distance(tab) == ["100.0 mi"]
+    expect dry_distance(tab) == "100.0 mi"
     expect tab.has_text(css("hgroup p"), "water as of Mar 1, 2027")
 
     _ = report(joined("bob"), oak, :flowing, "2027-03-10")
     tab.set_network(:ok)
     wait(30s)
-    expect dry_distance(tab) == ["60.0 mi"]
+    expect dry_distance(tab) == "60.0 mi"
   })
 }
 
 test "Back brings the guide as it was last fetched, and not as it first was" {
   play(() => {
-    oak = add_two_springs()
+    (_, oak) = add_two_flowing_springs()
     tab = open_tab("/")
     tab.click("Seasons")
     _ = report(joined("bob"), oak, :dry, "2027-03-01")
@@ -91,15 +82,15 @@ test "Back brings the guide as it was last fetched, and not as it first was" {
     tab.set_network(:offline)
     tab.back()
     tab.back()
-    expect dry_distance(tab) == ["70.0 mi"]
+    expect dry_distance(tab) == "70.0 mi"
   })
 }
 
 test "a guide that's brought back is aged to the last date that any screen heard from the server" {
   play(() => {
-    _ = add_two_springs()
+    _ = add_two_flowing_springs()
     tab = open_tab("/")
-    tab.click(link("Elk"))
+    tab.click(link_named("Elk"))
     move_clock(9 * 24h)
     wait(10s)
     tab.set_network(:offline)
@@ -108,27 +99,27 @@ test "a guide that's brought back is aged to the last date that any screen heard
     move_clock(-9 * 24h)
     tab.back()
     wait(1s)
-    expect dry_distance(tab) == ["100.0 mi"]
+    expect dry_distance(tab) == "100.0 mi"
   })
 }
 
 test "the guide comes back at once while a save is waiting for a signal" {
   play(() => {
-    _ = add_two_springs()
+    _ = add_two_flowing_springs()
     tab = joined("ann").open_tab("/")
-    tab.click(link("Elk"))
+    tab.click(link_named("Elk"))
     tab.click("Add directions")
     tab.type("Your directions", "North.")
     tab.set_network(:offline)
     tab.click("Save directions")
     if each(true, false) { tab.back() } else { tab.click("Guide") }
-    expect dry_distance(tab) == ["40.0 mi"]
+    expect dry_distance(tab) == "40.0 mi"
   })
 }
 
 test "a guide that has never loaded says so, and comes with the signal" {
   play(() => {
-    _ = add_two_springs()
+    _ = add_two_flowing_springs()
     tab = open_tab("/seasons")
     tab.set_network(:offline)
     tab.click("Guide")
@@ -137,7 +128,7 @@ test "a guide that has never loaded says so, and comes with the signal" {
     expect tab.texts(css("h1")) == ["The server can't be reached. Please try again."]
     tab.set_network(:ok)
     wait(30s)
-    expect dry_distance(tab) == ["40.0 mi"]
+    expect dry_distance(tab) == "40.0 mi"
   })
 }
 
@@ -167,25 +158,25 @@ fn expect_no_secrets(tab: BrowserTab) {
 test "a hiker whose session ends is told, goes on with the guide, and signs in with a signal" {
   set_time_limit(120s)
   play(() => {
-    oak = add_two_springs()
+    (_, oak) = add_two_flowing_springs()
     tab = joined("ann").open_tab("/")
     has_typed = each(true, false)
     if has_typed { tab.type("From mile", "5") }
     end_session_on_the_trail(tab, "ann")
-    expect is_told(tab) and dry_distance(tab) == ["40.0 mi"]
+    expect is_told(tab) and dry_distance(tab) == "40.0 mi"
     if not has_typed { tab.type("From mile", "5") }
     tab.type("To mile", "50")
-    expect dry_distance(tab) == ["25.0 mi"]
+    expect dry_distance(tab) == "25.0 mi"
 
     tab.click("Sign in again")
     sign_in_by_form(tab, "ann", "another-password")
     wait(1m)
     tab.press("escape")
-    expect dry_distance(tab) == ["25.0 mi"]
+    expect dry_distance(tab) == "25.0 mi"
     tab.click("Sign in again")
     tab.click("Forgot your password?")
     tab.click("Back")
-    expect dry_distance(tab) == ["25.0 mi"]
+    expect dry_distance(tab) == "25.0 mi"
 
     tab.set_network(:ok)
     tab.type("To mile", "")
@@ -197,14 +188,14 @@ test "a hiker whose session ends is told, goes on with the guide, and signs in w
     tab.click("Report on Oak")
     tab.click(css("[value=dry]"))
     tab.click("Send report")
-    expect dry_distance(tab) == ["70.0 mi"] and reports_on(anonymous(), oak).size == 2
+    expect dry_distance(tab) == "70.0 mi" and reports_on(anonymous(), oak).size == 2
   })
 }
 
 test "a steward whose session ends on People gets back to the guide, and to nothing hidden" {
   set_time_limit(120s)
   play(() => {
-    _ = add_two_springs()
+    _ = add_two_flowing_springs()
     tab = invited("sam", :steward).0.open_tab("/")
     plan_a_trip(tab)
     tab.click("What's new")
@@ -228,34 +219,34 @@ test "a steward whose session ends on People gets back to the guide, and to noth
     wait(10s)
     expect_no_secrets(tab)
     tab.click("Guide")
-    expect dry_distance(tab) == ["40.0 mi"]
+    expect dry_distance(tab) == "40.0 mi"
   })
 }
 
 test "Back doesn't show what a steward saw before their session ended on the guide" {
   set_time_limit(120s)
   play(() => {
-    _ = add_two_springs()
+    _ = add_two_flowing_springs()
     tab = invited("sam", :steward).0.open_tab("/")
-    tab.click(link(each("What's new", "People", "Elk")))
+    tab.click(link_named(each("What's new", "People", "Elk")))
     expect tab.has_text(css("main"), "Cy")
     tab.click("Guide")
     end_session_on_the_trail(tab, "sam")
     tab.back()
     expect_no_secrets(tab)
     tab.forward()
-    expect dry_distance(tab) == ["40.0 mi"]
+    expect dry_distance(tab) == "40.0 mi"
   })
 }
 
 // Stet keeps a screen's results while something is typed there.
 test "a source's page that names a hiker is hidden, even while a steward is typing on it" {
   play(() => {
-    _ = add_two_springs()
+    _ = add_two_flowing_springs()
     fir = add_spring(signed_in("admin"), "Fir", 80.0)
     _ = signed_in("Cy").send(Server.directions.add(fir, "North."))
     tab = invited("sam", :steward).0.open_tab("/")
-    tab.click(link(each("Elk", "Fir")))
+    tab.click(link_named(each("Elk", "Fir")))
     tab.click("Add directions")
     tab.type("Your directions", "South")
     expect tab.has_text(css("main"), "Cy")
@@ -267,13 +258,13 @@ test "a source's page that names a hiker is hidden, even while a steward is typi
 
 test "with a signal, someone whose session has ended reads the other screens as a visitor" {
   play(() => {
-    _ = add_two_springs()
+    _ = add_two_flowing_springs()
     tab = invited("sam", :steward).0.open_tab("/")
     if each(true, false) { tab.type("From mile", "5") }
     end_session("sam")
     wait(5s)
     for screen in ["What's new", "Elk", "Seasons"] {
-      tab.click(link(screen))
+      tab.click(link_named(screen))
       expect tab.texts(css("h1")) == [screen]
       expect_no_secrets(tab)
     }
@@ -282,26 +273,26 @@ test "with a signal, someone whose session has ended reads the other screens as 
 
 test "after a session has ended, the guide goes on aging and following changes" {
   play(() => {
-    oak = add_two_springs()
+    (_, oak) = add_two_flowing_springs()
     tab = joined("ann").open_tab("/")
     if each(true, false) { tab.type("From mile", "0") }
     end_session_on_the_trail(tab, "ann")
     move_clock(9 * 24h)
     wait(5s)
-    expect dry_distance(tab) == ["100.0 mi"]
+    expect dry_distance(tab) == "100.0 mi"
 
     tab.set_network(:ok)
     wait(1m)
     _ = report(joined("bob"), oak, :flowing, "2027-03-10")
     wait(30s)
-    expect dry_distance(tab) == ["60.0 mi"]
+    expect dry_distance(tab) == "60.0 mi"
   })
 }
 
 test "signing in again keeps a half-written report" {
   set_time_limit(120s)
   play(() => {
-    (oak, ann) = (add_two_springs(), joined("ann"))
+    ((_, oak), ann) = (add_two_flowing_springs(), joined("ann"))
     if each(true, false) { _ = report(ann, oak, :flowing, "2027-02-01") }
     (screen, button) = each(("/", "Report on Oak"), ("/sources/{oak}", "Add a report"))
     tab = ann.open_tab(screen)
@@ -324,7 +315,7 @@ test "signing in again keeps a half-written report" {
 
 test "signing out asks first if it would lose the guide for lack of a signal" {
   play(() => {
-    _ = add_two_springs()
+    _ = add_two_flowing_springs()
     tab = joined("ann").open_tab("/")
     tab.click("Your account")
     tab.set_network(:offline)
@@ -338,16 +329,14 @@ test "signing out asks first if it would lose the guide for lack of a signal" {
     } else {
       tab.click("Cancel")
       tab.back()
-      expect dry_distance(tab) == ["40.0 mi"]
+      expect dry_distance(tab) == "40.0 mi"
       tab.set_network(:ok)
       tab.click("Your account")
       tab.click("Sign out")
     }
 
     wait(30s)
-    expect tab.is_visible("Sign in or join")
-      and not is_told(tab)
-      and dry_distance(tab) == ["40.0 mi"]
+    expect tab.is_visible("Sign in or join") and not is_told(tab) and dry_distance(tab) == "40.0 mi"
   })
 }
 
@@ -382,7 +371,7 @@ fn due_distance(tab: BrowserTab, days_passed: Int) -> Text {
 test "whatever is tapped, and whenever the signal or the session goes, the guide can be read" {
   set_time_limit(5m)
   play(() => {
-    _ = add_two_springs()
+    _ = add_two_flowing_springs()
     var dice = random.new(u64(each(0..8)))
     tab = signed_in("admin").open_tab("/")
     var screens_back = 0, days_passed = 0
@@ -418,7 +407,7 @@ test "whatever is tapped, and whenever the signal or the session goes, the guide
       }
 
       expect tab.is_visible("Guide") or tab.is_visible("Go to the guide")
-      if is_at_guide(tab) { expect dry_distance(tab) == [due_distance(tab, days_passed)] }
+      if is_at_guide(tab) { expect dry_distance(tab) == due_distance(tab, days_passed) }
       wait(dice.below(3) * 2s)
     }
   })

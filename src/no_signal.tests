@@ -5,6 +5,7 @@ import server/scenarios { anonymous, kill, move_clock, wait }
 import ../share/markers { Marker }
 import ../share/water { seen }
 import ./account { joined, signed_in }
+import ./helpers { dry_distance }
 import ./main { play }
 import ./reports { report, report_weeks, reports_on }
 import ./sources { add_spring }
@@ -14,7 +15,7 @@ with scenarios, test_tabs
 
 // Elk was flowing today, and Oak a week ago. Pine has a hint from Oak. This returns the ids of Oak
 // and Pine.
-fn add_three_springs() -> (Text, Text) {
+fn add_aging_springs() -> (Text, Text) {
   (steward, ann) = (trail_steward(), joined("ann"))
   _ = report(ann, add_spring(steward, "Elk", 30.0), :flowing, "2027-03-01")
   (oak, pine) = (add_spring(steward, "Oak", 60.0), add_spring(steward, "Pine", 80.0))
@@ -31,15 +32,13 @@ fn walk_on(tab: BrowserTab, days: Int) {
   wait(6s)
 }
 
-fn dry_distance(tab: BrowserTab) -> Text { copy tab.texts(css(".figure"))[0] }
-
 fn is_as_of(tab: BrowserTab, date: Str) -> Bool {
   tab.has_text(css("hgroup p"), "water as of {date}, 2027")
 }
 
 test "with no signal, an open guide stops counting each report as it turns old" {
   play(() => {
-    _ = add_three_springs()
+    _ = add_aging_springs()
     wait(14h + 58m)
     tab = signed_in("ann").open_tab("/")
     tab.set_network(:offline)
@@ -63,7 +62,7 @@ test "with no signal, an open guide stops counting each report as it turns old" 
 test "a report that's begun with no signal is for that day, and is sent once the signal is back" {
   set_time_limit(120s)
   play(() => {
-    (oak, _) = add_three_springs()
+    (oak, _) = add_aging_springs()
     (screen, button) = each(("/", "Report on Oak"), ("/sources/{oak}", "Add a report"))
     tab = signed_in("ann").open_tab(screen)
     wait(1m)
@@ -82,7 +81,7 @@ test "a report that's begun with no signal is for that day, and is sent once the
 
 test "with no signal, an open form moves on to the next day, and can't be sent for a later one" {
   play(() => {
-    _ = add_three_springs()
+    _ = add_aging_springs()
     tab = signed_in("ann").open_tab("/")
     tab.click("Report on Oak")
     walk_on(tab, 8)
@@ -96,7 +95,7 @@ test "with no signal, an open form moves on to the next day, and can't be sent f
 
 test "with no signal, a hint goes when the report that it rests on turns old" {
   play(() => {
-    (_, pine) = add_three_springs()
+    (_, pine) = add_aging_springs()
     tab = open_tab(each("/", "/sources/{pine}"))
     expect tab.texts(css(".hint a")) == ["Oak"]
     walk_on(tab, 1)
@@ -109,7 +108,7 @@ type Outage = no_network | phone_is_put_away | notice_is_dismissed | save_is_wai
 test "reports turn old however the server is lost" {
   set_time_limit(120s)
   play(() => {
-    _ = add_three_springs()
+    _ = add_aging_springs()
     wait(14h + 58m)
     tab = signed_in("ann").open_tab("/")
     match each(Outage.all) {
@@ -187,7 +186,7 @@ test "with no signal, each screen shows what it would with one, but for a new hi
 
 test "a browser that doesn't know the trail's zone goes by its own" {
   play(() => {
-    _ = add_three_springs()
+    _ = add_aging_springs()
     describe_trail(signed_in("admin"), TrailDetails { ..ridge_trail(), zone: "Factory" })
     tab = open_tab("/")
     walk_on(tab, 1)
@@ -197,7 +196,7 @@ test "a browser that doesn't know the trail's zone goes by its own" {
 
 test "a phone that's taken out the next day is right within a second" {
   play(() => {
-    _ = add_three_springs()
+    _ = add_aging_springs()
     tab = open_tab("/")
     tab.hide()
     tab.set_network(:offline)
@@ -210,7 +209,7 @@ test "a phone that's taken out the next day is right within a second" {
 
 test "with no signal, what's new keeps its rows, which say nothing that a new day makes false" {
   play(() => {
-    (oak, _) = add_three_springs()
+    (oak, _) = add_aging_springs()
     tab = open_tab("/whats-new")
     walk_on(tab, 8)
     fresh = open_tab("/whats-new", browser: "laptop")

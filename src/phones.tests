@@ -3,7 +3,7 @@ import calls { Seen }
 import test_tabs { BoundingBox, BrowserTab, css }
 import server/scenarios { TestClient }
 import ./account { signed_in }
-import ./guide { add_oak_and_elk }
+import ./helpers { add_oak_hinted_by_elk }
 import ./main { play }
 import ./reports { report, reports_on, standing }
 import ./directions
@@ -14,7 +14,7 @@ const cairns = "Follow the cairns 200 yards downhill."
 
 // Ann has five reports on Oak, which has a hint, and she wrote its directions. This returns its id.
 fn add_oak_with_directions() -> Text {
-  (oak, _) = add_oak_and_elk()
+  (oak, _) = add_oak_hinted_by_elk()
   _ = signed_in("ann").send(Server.directions.add(oak, cairns))
   oak
 }

@@ -2,6 +2,7 @@
 import test_tabs { BrowserTab, css, open_blank_tab, open_tab }
 import server/scenarios
 import ./account { joined }
+import ./helpers { dry_distance, message_for }
 import ./main { play }
 import ./reports { report }
 import ./sources { add_spring }
@@ -12,7 +13,7 @@ with scenarios, test_tabs
 const wanted = "Enter a number from 0 to 99,999 with at most one decimal place."
 
 // On a trail of 100 miles, all three were flowing yesterday.
-fn add_three_springs() {
+fn add_three_flowing_springs() {
   (steward, ann) = (trail_steward(), joined("ann"))
   _ = report(ann, add_spring(steward, "Elk", 8.0), :flowing, "2027-02-28")
   _ = report(ann, add_spring(steward, "Fir", 20.0), :flowing, "2027-02-28")
@@ -22,23 +23,16 @@ fn add_three_springs() {
 // `ends` is as in "Mile 0.0 to 30.0".
 fn expect_plan(tab: BrowserTab, ends: Str, dry: Str) {
   expect tab.texts(css("hgroup p")).map(line => Text(line.cut_text(" · ").0)) == [Text(ends)]
-  expect tab.texts(css(".driest .figure")) == [Text(dry)]
+  expect dry_distance(tab) == dry
   expect tab.count(css("input[type=range]")) == 2 and not tab.is_visible(wanted)
 }
 
 // This goes by the words on the screen too, so it notices a figure that's shown in a new place.
 fn expect_no_stretch(tab: BrowserTab) {
-  expect tab.texts(css(".driest .figure")) == []
+  expect dry_distance(tab) is none
   expect tab.count(css(".figures, .drawing, .stops, .carry, input[type=range]")) == 0
   shown = tab.texts(css("main")).join(" ")
   expect ["Elk", "Fir", "Yew", ".0", "No source"].filter(word => shown.contains(word)) == []
-}
-
-// The message that the box points a screen reader to, if it's marked as invalid.
-fn message_for(tab: BrowserTab, box: Str) -> Text? {
-  if tab.attribute(box, "aria-invalid") != "true" { return none }
-  id = try tab.attribute(box, "aria-describedby")
-  tab.texts(css("[id='{id}']")).join(" ")
 }
 
 fn expect_refused(tab: BrowserTab, box: Str, given: Str) {
@@ -49,7 +43,7 @@ fn expect_refused(tab: BrowserTab, box: Str, given: Str) {
 
 test "a mile with two decimal places plans nothing, until it's corrected" {
   play(() => {
-    add_three_springs()
+    add_three_flowing_springs()
     tab = open_tab("/")
     tab.type("To mile", "30")
     tab.type("From mile", "80.25")
@@ -67,7 +61,7 @@ test "a mile with two decimal places plans nothing, until it's corrected" {
 
 test "a link with a mile that can't be read plans nothing, on screen or on paper" {
   play(() => {
-    add_three_springs()
+    add_three_flowing_springs()
     tab = open_tab("/?from=80.25&to=30")
     expect_refused(tab, "From mile", "80.25")
 
@@ -83,7 +77,7 @@ test "a link with a mile that can't be read plans nothing, on screen or on paper
 
 test "the far end is refused too, and means the end of the trail once it's emptied" {
   play(() => {
-    add_three_springs()
+    add_three_flowing_springs()
     tab = open_tab("/")
     tab.type("From mile", "10")
     for given in ["abc", "-3"] {
@@ -99,7 +93,7 @@ test "the far end is refused too, and means the end of the trail once it's empti
 
 test "an end may be empty, beyond the trail or half typed" {
   play(() => {
-    add_three_springs()
+    add_three_flowing_springs()
     tab = open_tab("/")
     tab.type("To mile", "30")
     expect_plan(tab, "Mile 0.0 to 30.0", "12.0 mi")
@@ -116,7 +110,7 @@ test "an end may be empty, beyond the trail or half typed" {
 
 test "each box has its own message, just under it" {
   play(() => {
-    add_three_springs()
+    add_three_flowing_springs()
     tab = open_tab("/?from=80.25&to=abc")
     tab.resize(each(320, 1280), 800)
     expect tab.is_disabled("Walk it the other way")
@@ -130,7 +124,7 @@ test "each box has its own message, just under it" {
 
 test "what was typed before doesn't come back over the stretch that the address has" {
   play(() => {
-    add_three_springs()
+    add_three_flowing_springs()
     tab = open_tab("/?to=30")
     tab.type("From mile", "80.25")
     tab.click("Guide")
@@ -150,7 +144,7 @@ test "what was typed before doesn't come back over the stretch that the address 
 
 test "a marker is read as the hiker's own language writes it, and shared as everyone's does" {
   play(() => {
-    add_three_springs()
+    add_three_flowing_springs()
     (language, typed, shared) = each(
       ("de", "80,5", "80.5"),
       ("de", "80.5", "80.5"),
@@ -169,7 +163,7 @@ test "a marker is read as the hiker's own language writes it, and shared as ever
 
 test "a comma or a point that could mean two things isn't guessed at, even after a reload" {
   play(() => {
-    add_three_springs()
+    add_three_flowing_springs()
     (language, typed) =
       each(("de", "1.000"), ("de", "80,250"), ("en-US", "80,5"), ("en-US", "0,500"))
     tab = open_blank_tab()
@@ -251,7 +245,7 @@ test "the guide shows the stretch that was asked for or none, however its ends w
 ) {
   set_time_limit(120s)
   play(() => {
-    add_three_springs()
+    add_three_flowing_springs()
     tab = open_tab("/")
     var from = Entry.empty, to = Entry.empty
     for move in moves {

@@ -5,6 +5,7 @@ import ../share/evidence { history }
 import ../share/water { Flow, seen }
 import ./account { join_by_form, joined, signed_in }
 import ./directions
+import ./helpers { dry_distance }
 import ./main { play, play_without_page }
 import ./people { invited }
 import ./sources { add_spring, cells, listed, retire }
@@ -38,11 +39,11 @@ pub fn standing(sighting: Sighting, set_aside: Text? = none) -> Seen<Standing> {
   Seen.of(Standing { sighting, set_aside })
 }
 
-fn oak_spring() -> Text { add_spring(trail_steward(), "Oak", 10.0) }
+fn add_lone_oak() -> Text { add_spring(trail_steward(), "Oak", 10.0) }
 
 test "only its author can change or delete a report, and not even an admin" {
   play(() => {
-    (oak, ann) = (oak_spring(), joined("ann"))
+    (oak, ann) = (add_lone_oak(), joined("ann"))
     (id, as_made) = (report(ann, oak, :dry, "2027-02-27"), seen(:dry, "2027-02-27"))
     corrected = seen(:flowing, "2027-02-26", note: "I had the wrong spring.")
     for other in [joined("bo"), signed_in("admin")] {
@@ -66,7 +67,7 @@ test "only its author can change or delete a report, and not even an admin" {
 
 test "a report can't be dated after today, by the trail's own calendar" {
   play(() => {
-    (oak, ann) = (oak_spring(), joined("ann"))
+    (oak, ann) = (add_lone_oak(), joined("ann"))
     expect report(ann, oak, :dry, each("2027-03-02", "9999-12-31")) fails e
       and e.message == "That day hasn't come yet on the trail."
     id = report(ann, oak, :dry, "2027-03-01")
@@ -84,7 +85,7 @@ test "a report can't be dated after today, by the trail's own calendar" {
 
 test "a source's reports begin with the latest, which is the dry one if a day has both" {
   play(() => {
-    (oak, ann) = (oak_spring(), joined("ann"))
+    (oak, ann) = (add_lone_oak(), joined("ann"))
     _ = report(ann, oak, :dry, "2027-02-27")
     _ = report(joined("bo"), oak, :flowing, "2027-02-27")
     _ = report(ann, oak, :dry, "2027-02-26")
@@ -95,7 +96,7 @@ test "a source's reports begin with the latest, which is the dry one if a day ha
 
 test "a retired source, or one that never existed, takes no reports" {
   play(() => {
-    (oak, ann) = (oak_spring(), joined("ann"))
+    (oak, ann) = (add_lone_oak(), joined("ann"))
     retire(signed_in("admin"), oak)
     expect report(ann, oak, :dry, "2027-03-01") fails e
       and e.message == "A steward has retired Oak from the guide."
@@ -156,7 +157,7 @@ test "a report that races its source's retirement is saved just if its author is
 
 test "when a hiker moves a report to a day and reports on that day at once, just one is saved" {
   play_without_page(() => {
-    (oak, ann) = (oak_spring(), joined("ann"))
+    (oak, ann) = (add_lone_oak(), joined("ann"))
     id = report(ann, oak, :dry, "2027-02-27")
     (first, moved, fresh) =
       (seen(:dry, "2027-02-27"), seen(:dry, "2027-02-28"), seen(:flowing, "2027-02-28"))
@@ -178,7 +179,7 @@ test "when a hiker moves a report to a day and reports on that day at once, just
 
 test "a report is saved once, even if it's sent again after a crash" {
   play(() => {
-    (oak, ann) = (oak_spring(), joined("ann").with_header("idempotency-key", "first-report"))
+    (oak, ann) = (add_lone_oak(), joined("ann").with_header("idempotency-key", "first-report"))
     id = report(ann, oak, :dry, "2027-03-01")
     kill()
     start([])
@@ -188,7 +189,7 @@ test "a report is saved once, even if it's sent again after a crash" {
 
 test "only its author and stewards see who made a report, however old it is" {
   play(() => {
-    (oak, ann, bo) = (oak_spring(), joined("ann"), joined("bo"))
+    (oak, ann, bo) = (add_lone_oak(), joined("ann"), joined("bo"))
     _ = report(ann, oak, :dry, each("2027-03-01", "2027-02-21", "1950-01-01"))
     readers = [ann, signed_in("admin"), bo, anonymous()]
     expect readers.map(it => reports_on(it, oak)[0].byline.name else "?")
@@ -199,7 +200,7 @@ test "only its author and stewards see who made a report, however old it is" {
 
 test "other hikers can't tell that two reports were sent in the same minute" {
   play(() => {
-    (oak, ann, bo) = (oak_spring(), joined("ann"), joined("bo"))
+    (oak, ann, bo) = (add_lone_oak(), joined("ann"), joined("bo"))
     elk = add_spring(signed_in("admin"), "Elk", 90.0)
     wait(1h)
     (older, recent) =
@@ -214,7 +215,7 @@ test "other hikers can't tell that two reports were sent in the same minute" {
 
 test "a hiker can't set a report aside, or get their own counted again by editing it" {
   play(() => {
-    (oak, ann, steward) = (oak_spring(), joined("ann"), signed_in("admin"))
+    (oak, ann, steward) = (add_lone_oak(), joined("ann"), signed_in("admin"))
     id = report(ann, oak, :flowing, "2027-03-01")
     (first, second) = (seen(:flowing, "2027-03-01"), seen(:flowing, "2027-02-28"))
     expect joined("bo").send(Server.reports.set_aside(id, standing(first), "No.")) fails e
@@ -237,7 +238,7 @@ test "another hiker is never sent the name on an old report or old directions" w
   play(() => {
     // She writes on January 1, under a name that couldn't be in a reply by chance.
     move_clock(-59 * 24h)
-    (oak, ann) = (oak_spring(), joined("annika"))
+    (oak, ann) = (add_lone_oak(), joined("annika"))
     _ = report(ann, oak, :flowing, "2027-01-01")
     _ = ann.send(Server.directions.add(oak, "North."))
     move_clock(59 * 24h)
@@ -257,7 +258,7 @@ test "another hiker is never sent the name on an old report or old directions" w
 
 test "each form says who will see the author's name" with test_tabs {
   play(() => {
-    (oak, ann) = (oak_spring(), joined("ann"))
+    (oak, ann) = (add_lone_oak(), joined("ann"))
     _ = report(ann, oak, :dry, "2027-03-01")
     button = each(
       "Add a report",
@@ -274,7 +275,7 @@ test "each form says who will see the author's name" with test_tabs {
 
 test "a report that's set aside stays in sight, but doesn't count" with test_tabs {
   play(() => {
-    (oak, ann) = (oak_spring(), joined("ann"))
+    (oak, ann) = (add_lone_oak(), joined("ann"))
     _ = report(ann, oak, :dry, "2027-02-26")
     _ = report(joined("bo"), oak, :flowing, "2027-02-27")
     tab = signed_in("admin").open_tab("/sources/{oak}")
@@ -286,7 +287,7 @@ test "a report that's set aside stays in sight, but doesn't count" with test_tab
     expect visitor.texts(css(".summary .badge")) == ["Dry"]
     expect visitor.texts(css(".set-aside .note")) == ["Set aside by a steward: That was the tank."]
     visitor.click("Guide")
-    expect visitor.texts(css(".figure"))[0] == "100.0 mi"
+    expect dry_distance(visitor) == "100.0 mi"
 
     tab.click("Count the report of Feb 27, 2027 from bo again")
     expect tab.texts(css(".summary .badge")) == ["Flowing"]
@@ -296,7 +297,7 @@ test "a report that's set aside stays in sight, but doesn't count" with test_tab
 test "a steward is stopped before they replace a reason that another has just given"
     with test_tabs {
   play(() => {
-    (oak, ann, (sam, _)) = (oak_spring(), joined("ann"), invited("sam", :steward))
+    (oak, ann, (sam, _)) = (add_lone_oak(), joined("ann"), invited("sam", :steward))
     _ = report(ann, oak, :flowing, "2027-03-01")
     tabs = [signed_in("admin").open_tab("/sources/{oak}"), sam.open_tab("/sources/{oak}")]
     for tab in tabs { tab.click("Set aside the report of Mar 1, 2027 from ann") }
@@ -317,7 +318,7 @@ test "a steward's decision takes effect just if the report is still as their scr
     with test_tabs {
   set_time_limit(120s)
   play(() => {
-    (oak, ann, (sam, _)) = (oak_spring(), joined("ann"), invited("sam", :steward))
+    (oak, ann, (sam, _)) = (add_lone_oak(), joined("ann"), invited("sam", :steward))
     (id, as_made) = (report(ann, oak, :flowing, "2027-03-01"), seen(:flowing, "2027-03-01"))
     (decision, meanwhile) = (each(Decision.all), each(Meanwhile.all))
     if decision is :count_again { judge(sam, oak, "At first.") }
@@ -358,7 +359,7 @@ fn judge(steward: TestClient, source_id: Str, reason: Reason?) {
 test "a visitor who wants to report is asked to join, and then reports from the guide"
     with test_tabs {
   play(() => {
-    (oak, tab) = (oak_spring(), open_tab("/"))
+    (oak, tab) = (add_lone_oak(), open_tab("/"))
     tab.click("Report on Oak")
     join_by_form(tab, "ann")
     tab.click("Report on Oak")
@@ -376,7 +377,7 @@ test "a visitor who wants to report is asked to join, and then reports from the 
 
 test "a hiker edits and deletes their own report, and is offered nobody else's" with test_tabs {
   play(() => {
-    (oak, ann, bo) = (oak_spring(), joined("ann"), joined("bo"))
+    (oak, ann, bo) = (add_lone_oak(), joined("ann"), joined("bo"))
     _ = report(ann, oak, :dry, "2027-02-26")
     _ = report(bo, oak, :flowing, "2027-02-27")
     _ = report(bo, oak, :dry, "2026-09-01", note: "Only mud.")
@@ -399,7 +400,7 @@ test "a hiker edits and deletes their own report, and is offered nobody else's" 
 test "a report is made once on a bad signal, and a second for that day is explained"
     with test_tabs {
   play(() => {
-    oak = oak_spring()
+    oak = add_lone_oak()
     tab = joined("ann").open_tab("/sources/{oak}")
     tab.click("Add a report")
     tab.click(css("[value=dry]"))
@@ -417,7 +418,7 @@ test "a report is made once on a bad signal, and a second for that day is explai
 
 test "a hiker's own page lists just their reports, with the latest first" with test_tabs {
   play(() => {
-    (oak, ann, steward) = (oak_spring(), joined("ann"), signed_in("admin"))
+    (oak, ann, steward) = (add_lone_oak(), joined("ann"), signed_in("admin"))
     elk = add_spring(steward, "Elk", 2.5)
     tab = ann.open_tab("/")
     tab.click("My reports")
@@ -443,7 +444,7 @@ test "a hiker's own page lists just their reports, with the latest first" with t
 
 test "a long list of reports begins with the latest six" with test_tabs {
   play(() => {
-    oak = oak_spring()
+    oak = add_lone_oak()
     report_weeks(joined("ann"), oak, "DFFFFFF")
     tab = open_tab("/sources/{oak}")
     expect tab.texts(css(".reports .badge")) == List.filled(6, Text("Flowing"))
@@ -454,7 +455,7 @@ test "a long list of reports begins with the latest six" with test_tabs {
 
 test "every one of a source's reports can be reached, a hundred at a time" with test_tabs {
   play(() => {
-    oak = oak_spring()
+    oak = add_lone_oak()
     report_weeks(joined("ann"), oak, "D{"F".repeat(99)}D{"F".repeat(100)}")
     tab = open_tab("/sources/{oak}")
     expect tab.count(css(".reports li")) == 6 and not tab.is_visible("Older reports")
@@ -475,7 +476,7 @@ test "every one of a source's reports can be reached, a hundred at a time" with 
 
 test "a page that doesn't exist gives the nearest that does" {
   play(() => {
-    (oak, ann) = (oak_spring(), joined("ann"))
+    (oak, ann) = (add_lone_oak(), joined("ann"))
     count = each(0, 100)
     report_weeks(ann, oak, "F".repeat(count))
     page = ann.send(Server.reports.on_source(oak, each(Int.min_value(), 0, 2, Int.max_value())))

@@ -5,6 +5,7 @@ import test_tabs { BrowserTab, css, open_tab }
 import server/scenarios
 import ../share/markers { Distance }
 import ../share/water { day }
+import ./helpers { dry_distance }
 import ./main { play }
 import ./reports { report, report_weeks }
 import ./sources { add_spring }
@@ -115,8 +116,7 @@ fn expect_legs(tab: BrowserTab, legs: [Leg], walk: Walk) {
 
   too_heavy = legs.count(leg => needed(leg, walk) > walk.room)
   expect tab.texts(css(".overloads .answer"))[0].starts_with("{too_heavy} carr")
-  expect tab.texts(css(".driest .figure"))
-    == ["{tenths(legs.map(leg => leg.length).max() else 0)} mi"]
+  expect dry_distance(tab) == "{tenths(legs.map(leg => leg.length).max() else 0)} mi"
 
   most = legs.map(leg => needed(leg, walk)).max() else return
   heaviest = legs.first_where(leg => needed(leg, walk) == most) else never

@@ -2,6 +2,7 @@
 import test_tabs { BrowserTab, css, open_blank_tab, open_tab }
 import server/scenarios { becomes_true, move_clock, wait }
 import ./account { joined, signed_in }
+import ./helpers { dry_distance, message_for }
 import ./main { play }
 import ./reports { report, report_weeks }
 import ./sources { add_spring }
@@ -11,7 +12,7 @@ with scenarios, test_tabs
 
 // Elk, Oak and Fir are flowing, with reports that are 1, 5 and 0 days old. Ash is dry, and Pine has
 // a hint from Oak. This returns Fir's id.
-fn add_five_springs() -> Text {
+fn add_trip_springs() -> Text {
   (steward, ann) = (trail_steward(), joined("ann"))
   _ = report(ann, add_spring(steward, "Elk", 15.0), :flowing, "2027-02-28")
   (oak, fir) = (add_spring(steward, "Oak", 40.0), add_spring(steward, "Fir", 60.0))
@@ -23,7 +24,7 @@ fn add_five_springs() -> Text {
   fir
 }
 
-fn link(start: Str = "2027-03-01", daily: Str = "20.0", liters: Str = "4.0") -> Text {
+fn trip_address(start: Str = "2027-03-01", daily: Str = "20.0", liters: Str = "4.0") -> Text {
   "/?start={start}&daily={daily}&liters={liters}&camp=2.0&room=8.0"
 }
 
@@ -42,10 +43,7 @@ const number_wanted = "Enter a number from 0.1 to 99,999 with at most one decima
 
 // Each box that's marked as invalid, with the message that it points a screen reader to.
 fn refusals(tab: BrowserTab) -> List<(Text, Text)> {
-  boxes.filter(box => tab.attribute(box, "aria-invalid") == "true").map(box => {
-    id = tab.attribute(box, "aria-describedby") else never
-    (box, tab.texts(css("[id='{id}']")).join(" "))
-  })
+  boxes.filter_map(box => message_for(tab, box).map(message => (copy box, message)))
 }
 
 // All that the guide says of the water, which leaves out the boxes and the notice.
@@ -55,12 +53,14 @@ fn guide_shown(tab: BrowserTab) -> List<Text> {
 
 test "a hiker types a trip, sees when they reach each source, and sends the link to a visitor" {
   play(() => {
-    _ = add_five_springs()
+    _ = add_trip_springs()
     tab = signed_in("ann").open_tab("/")
     expect refusals(tab) == [] and not tab.is_visible(not_counted)
     expect tab.has_text(css("form.trip"), "anyone with the link can tell where you'll be")
     for i, typed in ["2027-03-01", "20", "4", "2", "8"] { tab.type(boxes[i], typed) }
-    expect tab.address() == link() and refusals(tab) == [] and not tab.is_visible(not_counted)
+    expect tab.address() == trip_address()
+      and refusals(tab) == []
+      and not tab.is_visible(not_counted)
     expect tab.texts(css(".arrival"))
       == ["Arrive Mar 1", "Arrive Mar 2", "Arrive Mar 3", "Arrive Mar 4", "Arrive Mar 4"]
     expect tab.texts(css(".last-day dd")) == ["Mar 5, 2027", "of a trip of 5 days"]
@@ -76,7 +76,7 @@ test "a hiker types a trip, sees when they reach each source, and sends the link
 
 test "a trip may be past, and needs neither of its last two values" {
   play(() => {
-    _ = add_five_springs()
+    _ = add_trip_springs()
     tab = open_tab("/?from=60&to=15&start=1999-12-31&daily=30&liters=3")
     expect tab.texts(css(".arrival"))
       == ["Arrive Dec 31, 1999", "Arrive Dec 31, 1999", "Arrive Jan 1, 2000"]
@@ -90,10 +90,10 @@ test "a trip may be past, and needs neither of its last two values" {
 test "a trip with a value that's refused isn't counted, and the value stays in its box" {
   set_time_limit(120s)
   play(() => {
-    _ = add_five_springs()
+    _ = add_trip_springs()
     tab = open_tab("/")
     todays = guide_shown(tab)
-    expect tab.texts(css(".driest .figure")) == ["40.0 mi"]
+    expect dry_distance(tab) == "40.0 mi"
     for (at, typed, wanted) in [
       (0, "2100-01-01", "Enter a date from 1950 to 2099."),
       (0, "", "Enter a date from 1950 to 2099."),
@@ -109,7 +109,7 @@ test "a trip with a value that's refused isn't counted, and the value stays in i
       (3, "-1", "Enter a number from 0 to 99,999 with at most one decimal place."),
       (4, "0", number_wanted),
     ] {
-      tab.visit(link(start: "2027-03-03"))
+      tab.visit(trip_address(start: "2027-03-03"))
       tab.type(boxes[at], typed)
       expect tab.value(boxes[at]) == typed and refusals(tab) == [(boxes[at], Text(wanted))]
       expect guide_shown(tab) == todays and tab.is_visible(not_counted)
@@ -123,9 +123,9 @@ test "a trip with a value that's refused isn't counted, and the value stays in i
 
 test "a link's 30 February stays in its box until it's corrected, and the print says so" {
   play(() => {
-    _ = add_five_springs()
+    _ = add_trip_springs()
     start = each("2027-02-30", "0000-01-01")
-    tab = open_tab(link(start: start))
+    tab = open_tab(trip_address(start: start))
     expect tab.value("Start date") == start
     expect refusals(tab) == [("Start date", "Enter a date from 1950 to 2099, such as 2027-03-31.")]
     expect guide_shown(tab) == guide_shown(open_tab("/"))
@@ -142,8 +142,8 @@ test "a link's 30 February stays in its box until it's corrected, and the print 
 
 test "a good trip shows nothing while an end of the stretch can't be read" {
   play(() => {
-    _ = add_five_springs()
-    tab = open_tab("{link()}&to=80.25")
+    _ = add_trip_springs()
+    tab = open_tab("{trip_address()}&to=80.25")
     expect guide_shown(tab) == ["Ridge Trail"] and refusals(tab) == []
     expect tab.is_visible("No stretch is shown until both of its ends can be read.")
   })
@@ -151,10 +151,10 @@ test "a good trip shows nothing while an end of the stretch can't be read" {
 
 test "a trip's numbers are read in the hiker's language, and old typing never overrides a link" {
   play(() => {
-    _ = add_five_springs()
+    _ = add_trip_springs()
     tab = open_blank_tab()
     tab.set_language("de")
-    tab.visit(link())
+    tab.visit(trip_address())
     tab.type("Liters a day", "3,5")
     tab.type("Start date", "2027-03-02")
     changed = tab.address()
@@ -171,7 +171,7 @@ test "a trip's numbers are read in the hiker's language, and old typing never ov
 
 test "a date that's typed a key at a time isn't counted until it's a real one" {
   play(() => {
-    _ = add_five_springs()
+    _ = add_trip_springs()
     tab = open_tab("/")
     tab.focus("Start date")
     for key in "02302027".chars { tab.press("{key}") }
@@ -187,8 +187,8 @@ test "a date that's typed a key at a time isn't counted until it's a real one" {
 
 test "a source is water on a trip until its report would be 8 days old on arrival" {
   play(() => {
-    _ = add_five_springs()
-    tab = open_tab(link(start: "2027-03-02"))
+    _ = add_trip_springs()
+    tab = open_tab(trip_address(start: "2027-03-02"))
     expect tab.texts(css(".figure")) == ["40.0 mi", "3", "1", "1"]
     expect tab.count(css(".too-old, .todays")) == 0
     expect tab.texts(css(".arch span")) == ["15.0", "25.0", "20.0", "40.0"]
@@ -216,8 +216,8 @@ test "a source is water on a trip until its report would be 8 days old on arriva
 
 test "a trip in the past doesn't bring back a report that's old today" {
   play(() => {
-    _ = add_five_springs()
-    tab = open_tab(link(start: "2027-02-08"))
+    _ = add_trip_springs()
+    tab = open_tab(trip_address(start: "2027-02-08"))
     expect tab.texts(css(".stop:has(.dot.is-flowing) h3")) == ["Elk", "Oak", "Fir"]
     expect tab.texts(css(".figure")) == ["40.0 mi", "3", "1", "1"]
   })
@@ -225,8 +225,8 @@ test "a trip in the past doesn't bring back a report that's old today" {
 
 test "a hint stays only if its report is still recent when the hinted source is reached" {
   play(() => {
-    _ = add_five_springs()
-    tab = open_tab(link())
+    _ = add_trip_springs()
+    tab = open_tab(trip_address())
     expect tab.count(css(".hint, .is-hinted")) == 0 and not tab.screen().contains("with a hint")
 
     // Pine is then reached on 3 March, when Oak's report is 7 days old.
@@ -245,8 +245,8 @@ fn rows(tab: BrowserTab) -> List<Text> {
 
 test "the nights are listed in walking order, and are dry unless they're right at water" {
   play(() => {
-    _ = add_five_springs()
-    tab = open_tab(link())
+    _ = add_trip_springs()
+    tab = open_tab(trip_address())
     expect rows(tab) == [
       "0.0 Set off on Mar 1",
       "15.0 Elk",
@@ -275,8 +275,8 @@ test "the nights are listed in walking order, and are dry unless they're right a
 
 test "a stretch with no source still has its nights, and there's none at its end" {
   play(() => {
-    _ = add_five_springs()
-    tab = open_tab("{link(daily: "4")}&from=0&to=12")
+    _ = add_trip_springs()
+    tab = open_tab("{trip_address(daily: "4")}&from=0&to=12")
     expect rows(tab)[1..] == ["4.0 Night of Mar 1 Dry camp", "8.0 Night of Mar 2 Dry camp"]
   })
 }
@@ -301,11 +301,11 @@ const from_the_first: List<Text> = [
 
 test "each carry gives its liters and its end, and says if it's too heavy" {
   play(() => {
-    _ = add_five_springs()
-    tab = open_tab(link())
+    _ = add_trip_springs()
+    tab = open_tab(trip_address())
     expect tab.texts(css(".carry, .load")) == from_the_first and tab.count(css(".too-heavy")) == 1
     expect tab.texts(css(".heaviest dd")) == ["10.0 liters", "From Fir (mile 60.0) to mile 100.0"]
-    expect too_heavy(tab) == ["1 carry"] and tab.texts(css(".driest .figure")) == ["40.0 mi"]
+    expect too_heavy(tab) == ["1 carry"] and dry_distance(tab) == "40.0 mi"
 
     tab.type("Liters you can hold", "10")
     expect too_heavy(tab) == ["0 carries"] and tab.count(css(".too-heavy")) == 0
@@ -316,8 +316,8 @@ test "each carry gives its liters and its end, and says if it's too heavy" {
 
 test "a later start joins the carries on each side of a report that will be old" {
   play(() => {
-    _ = add_five_springs()
-    tab = open_tab(link(start: "2027-03-02"))
+    _ = add_trip_springs()
+    tab = open_tab(trip_address(start: "2027-03-02"))
     expect liters(tab) == ["3.0", "7.0", "4.0", "10.0"]
 
     tab.type("Start date", "2027-03-03")
@@ -333,8 +333,8 @@ test "a later start joins the carries on each side of a report that will be old"
 
 test "turned round, a tenth of a mile a day decides whether Oak is water" {
   play(() => {
-    _ = add_five_springs()
-    tab = open_tab(link())
+    _ = add_trip_springs()
+    tab = open_tab(trip_address())
     tab.click("Walk it the other way")
     expect liters(tab) == ["10.0", "4.0", "7.0", "3.0"]
     expect tab.texts(css(".heaviest dd"))[1] == "From mile 100.0 to Fir (mile 60.0)"
@@ -348,11 +348,11 @@ test "turned round, a tenth of a mile a day decides whether Oak is water" {
 
 test "the heaviest carry needn't be the longest" {
   play(() => {
-    _ = add_five_springs()
-    tab = open_tab("{link(daily: "32")}&from=10&to=60")
+    _ = add_trip_springs()
+    tab = open_tab("{trip_address(daily: "32")}&from=10&to=60")
     expect tab.texts(css(".night .marker")) == ["42.0"] and liters(tab) == ["0.7", "3.2", "4.5"]
     expect tab.texts(css(".arch span")) == ["5.0", "25.0", "20.0"]
-    expect tab.texts(css(".driest .figure")) == ["25.0 mi"]
+    expect dry_distance(tab) == "25.0 mi"
     expect tab.texts(css(".heaviest dd"))
       == ["4.5 liters", "From Oak (mile 40.0) to Fir (mile 60.0)"]
 
@@ -363,8 +363,8 @@ test "the heaviest carry needn't be the longest" {
 
 test "of carries that tie once they're rounded, the heaviest is the first that's walked" {
   play(() => {
-    _ = add_five_springs()
-    tab = open_tab("{link(daily: "100")}&from=21&to=60")
+    _ = add_trip_springs()
+    tab = open_tab("{trip_address(daily: "100")}&from=21&to=60")
     expect liters(tab) == ["0.8", "0.8"]
     expect tab.texts(css(".heaviest dd"))[1] == "From mile 21.0 to Oak (mile 40.0)"
     tab.click("Walk it the other way")
@@ -374,8 +374,8 @@ test "of carries that tie once they're rounded, the heaviest is the first that's
 
 test "the first carry is shown once, under any water that's right at the start" {
   play(() => {
-    _ = add_five_springs()
-    tab = open_tab("{link()}&from=40&to=60")
+    _ = add_trip_springs()
+    tab = open_tab("{trip_address()}&from=40&to=60")
     expect tab.texts(css("li:has(.carry) h3")) == ["Oak"] and liters(tab) == ["4.0"]
 
     tab.type("Start date", "2027-03-04")
@@ -389,8 +389,8 @@ test "the first carry is shown once, under any water that's right at the start" 
 
 test "with no signal, a trip follows the passing days, and can still be changed" {
   play(() => {
-    _ = add_five_springs()
-    tab = open_tab(link())
+    _ = add_trip_springs()
+    tab = open_tab(trip_address())
     tab.set_network(:offline)
     move_clock(3 * 24h)
     wait(6s)
@@ -405,8 +405,8 @@ test "with no signal, a trip follows the passing days, and can still be changed"
 
 test "a visitor's trip follows a new report, and a change of unit" {
   play(() => {
-    fir = add_five_springs()
-    tab = open_tab(link())
+    fir = add_trip_springs()
+    tab = open_tab(trip_address())
     _ = report(joined("bo"), fir, :dry, "2027-03-01")
     expect becomes_true(5s, () => liters(tab) == ["3.0", "7.0", "16.0"])
     expect tab.texts(css(".stop:has(.too-heavy) :is(h3, .carry, .load)")) == [
@@ -425,8 +425,8 @@ test "a visitor's trip follows a new report, and a change of unit" {
 
 test "the whole trip shows on a narrow phone, and in print" {
   play(() => {
-    _ = add_five_springs()
-    tab = open_tab(link(start: "2027-03-03"))
+    _ = add_trip_springs()
+    tab = open_tab(trip_address(start: "2027-03-03"))
     if each(false, true) { tab.set_printing(true) } else { tab.resize(320, 800) }
     expect not tab.overflows_horizontally(css("html"))
     expect tab.texts(css(".answer, .given, .start .latest, .arrival, .carry, .load, .night p")) == [
@@ -458,7 +458,7 @@ test "the whole trip shows on a narrow phone, and in print" {
 
 test "a trip can be begun with no signal, and stays when its hiker sends a report" {
   play(() => {
-    _ = add_five_springs()
+    _ = add_trip_springs()
     tab = joined("bo").open_tab("/")
     tab.set_network(:offline)
     for i, typed in ["2027-03-01", "20", "4", "2", "8"] { tab.type(boxes[i], typed) }
@@ -469,6 +469,6 @@ test "a trip can be begun with no signal, and stays when its hiker sends a repor
     tab.click("Report on Pine")
     tab.click(css("[value=flowing]"))
     tab.click("Send report")
-    expect liters(tab) == ["3.0", "7.0", "4.0", "4.0", "4.0"] and tab.address() == link()
+    expect liters(tab) == ["3.0", "7.0", "4.0", "4.0", "4.0"] and tab.address() == trip_address()
   })
 }

@@ -15,7 +15,7 @@ import ./directions
 with scenarios, test_tabs
 
 // Describes a trail in California, and returns the ids of Elk, Oak and Fir.
-fn add_three_springs() -> (Text, Text, Text) {
+fn add_unreported_springs() -> (Text, Text, Text) {
   admin = signed_in("admin")
   describe_trail(admin, TrailDetails { ..ridge_trail(), zone: "America/Los_Angeles" })
   (add_spring(admin, "Elk", 15.0), add_spring(admin, "Oak", 40.0), add_spring(admin, "Fir", 60.0))
@@ -49,7 +49,7 @@ test "before a trail is described, nothing is new" {
 
 test "a steward gets reports in the order that they came in, whatever their days and sources" {
   play(() => {
-    ((elk, oak, fir), ann) = (add_three_springs(), joined("ann"))
+    ((elk, oak, fir), ann) = (add_unreported_springs(), joined("ann"))
     _ = report(ann, oak, :flowing, "2027-03-01")
     _ = report(ann, fir, :dry, "2027-02-20")
     _ = report(ann, elk, :flowing, "2027-02-27")
@@ -61,7 +61,7 @@ test "a steward gets reports in the order that they came in, whatever their days
 
 test "one source can fill the list with its newest, and gives way while it's retired" {
   play(() => {
-    ((elk, oak, _), ann, admin) = (add_three_springs(), joined("ann"), signed_in("admin"))
+    ((elk, oak, _), ann, admin) = (add_unreported_springs(), joined("ann"), signed_in("admin"))
     _ = report(ann, oak, :flowing, "2027-03-01")
     newest = report_earlier_days(ann, elk, 52)[2..].reversed()
     expect ids_sent_to(admin) == newest and ids_sent_to(ann) == newest.reversed()
@@ -85,7 +85,7 @@ fn times_sent_to(reader: TestClient) -> List<Text> {
 
 test "only its author and the stewards are sent the time that a report came in" {
   play(() => {
-    ((elk, oak, _), ann, bob) = (add_three_springs(), joined("ann"), joined("bob"))
+    ((elk, oak, _), ann, bob) = (add_unreported_springs(), joined("ann"), joined("bob"))
     set_clock("2027-03-01T17:05:00Z")
     _ = report(ann, oak, :flowing, "2027-03-01")
     set_clock("2027-03-02T01:10:00Z")
@@ -99,7 +99,7 @@ test "only its author and the stewards are sent the time that a report came in" 
 
 test "a report's time is the trail's, across midnight, summer time, a restart and a new zone" {
   play(() => {
-    ((elk, oak, fir), ann) = (add_three_springs(), joined("ann"))
+    ((elk, oak, fir), ann) = (add_unreported_springs(), joined("ann"))
     set_clock("2027-03-14T07:59:58Z")
     _ = report(ann, elk, :dry, "2027-03-01")
     set_clock("2027-03-14T08:00:00Z")
@@ -118,7 +118,7 @@ test "a report's time is the trail's, across midnight, summer time, a restart an
 
 test "a report that comes in after the server's clock is set back is still first" {
   play(() => {
-    ((elk, oak, _), ann) = (add_three_springs(), joined("ann"))
+    ((elk, oak, _), ann) = (add_unreported_springs(), joined("ann"))
     set_clock("2027-03-01T18:30:00Z")
     _ = report(ann, oak, :dry, "2027-03-01")
     set_clock("2027-03-01T17:05:00Z")
@@ -171,7 +171,7 @@ test "only a steward's list has a day's reports in the order that they came in" 
 
 test "two reports on one source for one day are listed alike, whoever wrote which and when" {
   play(() => {
-    (_, oak, _) = add_three_springs()
+    (_, oak, _) = add_unreported_springs()
     (authors, notes) =
       (each(["ann", "bob"], ["bob", "ann"]), each(["Strong", "Weak"], ["Weak", "Strong"]))
     for i in 0..2 {
@@ -216,7 +216,7 @@ fn let_pages_follow() { wait(5s) }
 
 test "a visitor follows the link from the guide, and is told that there are no reports yet" {
   play(() => {
-    _ = add_three_springs()
+    _ = add_unreported_springs()
     tab = open_tab("/")
     tab.click("What's new")
     expect tab.texts(css("h1")) == ["What's new"] and names(tab) == []
@@ -226,7 +226,7 @@ test "a visitor follows the link from the guide, and is told that there are no r
 
 test "a hiker sees her report, which leads to its source, and nobody sees her directions there" {
   play(() => {
-    ((_, oak, _), ann) = (add_three_springs(), joined("Ann"))
+    ((_, oak, _), ann) = (add_unreported_springs(), joined("Ann"))
     set_clock("2027-03-01T17:05:50Z")
     _ = report(ann, oak, :flowing, "2027-03-01", note: "A liter a minute")
     _ = ann.send(Server.directions.add(oak, "North."))
@@ -246,7 +246,7 @@ test "a hiker sees her report, which leads to its source, and nobody sees her di
 
 test "a visitor or another hiker is shown neither who sent a report nor at what time" {
   play(() => {
-    (_, oak, _) = add_three_springs()
+    (_, oak, _) = add_unreported_springs()
     set_clock("2027-03-02T01:10:00Z")
     _ = report(joined("Ann"), oak, :dry, "2027-02-27")
     tab = if each(true, false) {
@@ -263,7 +263,7 @@ test "a visitor or another hiker is shown neither who sent a report nor at what 
 test "a steward's open list follows reports that are added, edited, set aside and deleted" {
   set_time_limit(120s)
   play(() => {
-    (elk, oak, fir) = add_three_springs()
+    (elk, oak, fir) = add_unreported_springs()
     (ann, bob, sam) = (joined("Ann"), joined("Bob"), invited("sam", :steward).0)
     set_clock("2027-03-01T17:05:00Z")
     on_oak = report(ann, oak, :flowing, "2027-03-01", note: "A liter a minute")
@@ -315,7 +315,7 @@ test "a steward's open list follows reports that are added, edited, set aside an
 
 test "a visitor's open list marks the right row as set aside, as rows move and it's counted again" {
   play(() => {
-    ((elk, oak, _), admin) = (add_three_springs(), signed_in("admin"))
+    ((elk, oak, _), admin) = (add_unreported_springs(), signed_in("admin"))
     (id, sighting) = (report(admin, oak, :flowing, "2027-02-20"), seen(:flowing, "2027-02-20"))
     admin.send(Server.reports.set_aside(id, standing(sighting), "Wrong spring"))
     tab = open_tab("/whats-new")
@@ -331,7 +331,7 @@ test "a visitor's open list marks the right row as set aside, as rows move and i
 
 test "a row has its source's present name and marker, in the trail's unit" {
   play(() => {
-    ((_, oak, _), admin) = (add_three_springs(), signed_in("admin"))
+    ((_, oak, _), admin) = (add_unreported_springs(), signed_in("admin"))
     _ = report(admin, oak, :dry, "2027-02-20")
     _ = admin.send(Server.sources.update(oak, Edit.of(spring("Oak", 40.0), spring("Ash", 64.4))))
     describe_trail(admin, TrailDetails { ..ridge_trail(), unit: :kilometers })
