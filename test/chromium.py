@@ -6,8 +6,10 @@ import shutil
 import subprocess
 import tempfile
 import time
+from pathlib import Path
 
 NAMES = ["chromium", "chromium-browser", "google-chrome", "chrome-headless-shell"]
+DRY_DISTANCE = "document.querySelector('.driest .figure')?.textContent"
 SHIFTED_CLOCK = """
 window.daysAhead = %d
 const trueNow = Date.now
@@ -18,6 +20,14 @@ Date.now = () => trueNow() + window.daysAhead * 86400000
 def find():
     named = os.environ.get("CHROME") or os.environ.get("CHROME_PATH")
     return named or next(filter(None, map(shutil.which, NAMES)), None)
+
+
+def find_or_skip():
+    """Without Chromium, this ends the script, and has `stet test` count it as skipped."""
+    if program := find():
+        return program
+    Path(os.environ["SKIP_FILE"]).write_text("Chromium isn't installed")
+    raise SystemExit(0)
 
 
 class Tab:
@@ -55,6 +65,13 @@ class Tab:
         while not self.run(f"Boolean({script})"):
             assert time.monotonic() < deadline, f"it never came true that {script}"
             time.sleep(0.02)
+
+    def press(self, label):
+        """Presses the first button or link whose name begins with `label`, once it's enabled."""
+        is_it = f"it => (it.ariaLabel ?? it.textContent).trim().startsWith({json.dumps(label)})"
+        control = f"[...document.querySelectorAll('a, button')].find({is_it})"
+        self.wait_for(f"{control}?.matches(':not(:disabled)')")
+        self.run(f"{control}.click()")
 
     def resize(self, width):
         size = {"width": width, "height": 800, "deviceScaleFactor": 1, "mobile": False}

@@ -4,13 +4,12 @@
 A stranger is stopped at the daily limit. So five stewards, who have none, send all the reports that
 one source can take.
 """
-import datetime
 import functools
 import json
 import tempfile
 from concurrent.futures import ProcessPoolExecutor
 
-from served import TODAY, Client, Refused, best_time, join, server
+from served import RIDGE_TRAIL, TODAY, Client, Refused, best_time, join, report, server, start_trail
 
 STEWARDS = 5
 DAYS = 28_000  # Nearly every one since 1950.
@@ -24,10 +23,8 @@ def send_reports(cookie, source_id, days_ago):
     """Returns how many were saved."""
     client, saved = Client(cookie), 0
     for count in days_ago:
-        day = TODAY - datetime.timedelta(days=count)
-        sighting = {"flow": "flowing", "day": str(day), "note": LONGEST_NOTE}
         try:
-            client.call("reports/add", source_id=source_id, sighting=sighting)
+            report(client, source_id, days_ago=count, note=LONGEST_NOTE)
             saved += 1
         except Refused as refusal:
             assert "Try again tomorrow" in str(refusal), refusal
@@ -60,10 +57,7 @@ def check_whats_new(steward):
 
 def main():
     with tempfile.NamedTemporaryFile() as log, server(log) as admin:
-        trail = {"name": "Ridge Trail", "length": 100, "unit": "miles", "zone": "UTC"}
-        admin.call("trail/describe", change={"was": None, "now": trail})
-        admin.call("sources/add_pasted", text="10, Oak, spring\n20, Elk, spring")
-        oak, elk = [source["id"] for source in admin.call("sources/list")]
+        oak, elk = start_trail(admin, "10, Oak, spring\n20, Elk, spring")
         senders = [join("Stranger", f"{i}@example.com", log) for i in range(STEWARDS)]
         assert flood(senders[0], elk, 2_000) == 300
         assert read("reports/on_source", source_id=elk)["total"] == 300
@@ -83,7 +77,8 @@ def main():
         check_whats_new(admin)
 
         # This has to look at every report's day.
-        admin.call("trail/describe", change={"was": trail, "now": {**trail, "zone": "Asia/Tokyo"}})
+        moved = {**RIDGE_TRAIL, "zone": "Asia/Tokyo"}
+        admin.call("trail/describe", change={"was": RIDGE_TRAIL, "now": moved})
 
         for account in accounts:
             admin.call("people/set_disabled", id=account, is_disabled=True)

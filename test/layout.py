@@ -1,14 +1,13 @@
 #!/usr/bin/env python3
 """Opens the screens and dialogs in Chromium, from 320 pixels up, and checks that they can be read."""
-import datetime
 import json
-import os
 import sys
 import tempfile
 from pathlib import Path
 
 import chromium
-from served import LOGIN, PORT, TODAY, Client, join, server
+from chromium import DRY_DISTANCE
+from served import LOGIN, PORT, TODAY, Client, join, report, server, start_trail
 
 # Phones, tablets, and each side of the widths at which a style sheet changes the layout.
 WIDTHS = [320, 368, 369, 390, 430, 540, 640, 641, 710, 768, 769, 860, 1024, 1280]
@@ -26,30 +25,23 @@ SOURCES = f"""\
 """
 
 
-def report(hiker, source_id, weeks_ago, flow="flowing", note=""):
-    sighting = {"flow": flow, "day": str(TODAY - datetime.timedelta(weeks=weeks_ago)), "note": note}
-    hiker.call("reports/add", source_id=source_id, sighting=sighting)
-
-
 def fill(steward, hiker):
     """Returns the addresses of two sources.
 
     The first has a hint, directions, and reports by both of them. The second has pages of reports.
     """
-    trail = {"name": "Transcontinental Trail", "length": 99_999, "unit": "miles", "zone": "UTC"}
-    steward.call("trail/describe", change={"was": None, "now": trail})
-    steward.call("sources/add_pasted", text=SOURCES)
-    *flowing, hinted, dry = [source["id"] for source in steward.call("sources/list")]
+    ids = start_trail(steward, SOURCES, name="Transcontinental Trail", length=99_999)
+    *flowing, hinted, dry = ids
     for source_id in flowing:
-        report(hiker, source_id, 0)
-    report(hiker, dry, 0, "dry", PHOTO)
-    for weeks_ago in range(2, 9):
-        report(hiker, flowing[-1], weeks_ago, "dry" if weeks_ago == 5 else "flowing")
-        report(hiker, hinted, weeks_ago, note="Approximately 0.5 liters." * (weeks_ago % 2))
-        report(hiker, flowing[2], weeks_ago)
-    report(steward, hinted, 2, note=PHOTO)
-    for weeks_ago in range(1, 102):
-        report(steward, flowing[0], weeks_ago)
+        report(hiker, source_id)
+    report(hiker, dry, "dry", note=PHOTO)
+    for weeks in range(2, 9):
+        report(hiker, flowing[-1], "dry" if weeks == 5 else "flowing", weeks_ago=weeks)
+        report(hiker, hinted, weeks_ago=weeks, note="Approximately 0.5 liters." * (weeks % 2))
+        report(hiker, flowing[2], weeks_ago=weeks)
+    report(steward, hinted, weeks_ago=2, note=PHOTO)
+    for weeks in range(1, 102):
+        report(steward, flowing[0], weeks_ago=weeks)
     hiker.call("directions/add", source_id=hinted, text="Follow the cairns 200 yards downhill.")
     long_email = "bo.hetherington@trailconservancy.example.org"
     steward.call("people/invite", name="Bo", email=long_email, role="hiker")
@@ -60,7 +52,8 @@ def add_longest_report(steward, log):
     """Its author's name, its source's, its note and its reason are as long as they can be."""
     hiker = join("Wandering" * 11 + "W", "wandering@example.com", log)
     source_id = steward.call("sources/list")[2]["id"]
-    report(hiker, source_id, 20, note=(f"{PHOTO} " + "Approximately 0.5 liters. " * 20)[:500])
+    note = (f"{PHOTO} " + "Approximately 0.5 liters. " * 20)[:500]
+    report(hiker, source_id, weeks_ago=20, note=note)
     newest = steward.call("reports/newest")["rows"][0]["report"]
     seen = {"sighting": newest["sighting"], "set_aside": None}
     steward.call("reports/set_aside", id=newest["id"], seen=seen, reason="W" * 200)
@@ -78,14 +71,6 @@ def end_other_sessions(person):
     person.call("account/change_password", old_password=password, new_password=password)
 
 
-def press(tab, label):
-    """Presses the first button whose name begins with `label`, once the page's script has enabled it."""
-    is_it = f"it => (it.ariaLabel ?? it.textContent).trim().startsWith({json.dumps(label)})"
-    button = f"[...document.querySelectorAll('button')].find({is_it})"
-    tab.wait_for(f"{button}?.disabled === false")
-    tab.run(f"{button}.click()")
-
-
 def visit(tab, person, address):
     url = f"http://127.0.0.1:{PORT}{address}"
     tab.send("Network.clearBrowserCookies")
@@ -100,12 +85,12 @@ def visit(tab, person, address):
 
 def set_aside(tab, steward, source):
     visit(tab, steward, source)
-    press(tab, "Show all")
+    tab.press("Show all")
     tab.wait_for("document.querySelectorAll('.reports li').length == 8")
     tab.run("document.querySelector('.reports li:nth-child(3) button').click()")
     tab.wait_for("document.activeElement.name == 'reason'")
     tab.send("Input.insertText", text="This describes the neighboring spring, at mile 99990.5.")
-    press(tab, "Set it aside")
+    tab.press("Set it aside")
     tab.wait_for("document.querySelector('.set-aside')")
 
 
@@ -169,11 +154,7 @@ def report_faults(tab, place):
 
 
 def main():
-    program = chromium.find()
-    if not program:
-        Path(os.environ["SKIP_FILE"]).write_text("Chromium isn't installed")
-        return 0
-
+    program = chromium.find_or_skip()
     count = 0
     log = tempfile.NamedTemporaryFile()
     with log, server(log) as steward, chromium.open_tab(program) as tab:
@@ -187,18 +168,18 @@ def main():
         for who, address, buttons, awaited in scenes(source, crowded, disabled):
             visit(tab, people[who], address)
             for label in buttons:
-                press(tab, label)
+                tab.press(label)
             tab.wait_for(f"document.querySelector({json.dumps(awaited)})")
             count += report_faults(tab, f"{who} at {address[:24]} {' > '.join(buttons)}")
 
         visit(tab, hiker, "/")
-        tab.wait_for("document.querySelector('.figure')")
-        tab.run("""document.querySelector('nav [href="/my-reports"]').click()""")
+        tab.wait_for(DRY_DISTANCE)
+        tab.press("My reports")
         tab.wait_for("document.querySelector('table')")
         end_other_sessions(hiker)
         tab.wait_for("document.querySelector('.sign-in-again')")
         count += report_faults(tab, "a screen that's hidden once the session has ended")
-        tab.run("document.querySelector('.sign-in-again .button').click()")
+        tab.press("Go to the guide")
         tab.wait_for("document.querySelector('.session-notice ~ .card .figure')")
         count += report_faults(tab, "the guide once the session has ended")
 

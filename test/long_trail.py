@@ -1,13 +1,12 @@
 #!/usr/bin/env python3
 """Fills the built server with a very long trail, and checks that its guide is right and prompt."""
-import datetime
 import tempfile
 import time
 from concurrent.futures import ThreadPoolExecutor
 from pathlib import Path
 
 import chromium
-from served import PORT, TODAY, Client, best_time, server
+from served import PORT, Client, best_time, report, server, start_trail
 
 SOURCES = 600
 WEEKS = 50
@@ -18,18 +17,13 @@ def send_reports(cookie, position, source_id):
     """Every other source was dry once and is flowing now. The rest haven't been seen lately."""
     client, is_fresh = Client(cookie), position % 2 == 0
     for weeks_ago in range(0 if is_fresh else 2, WEEKS):
-        day = TODAY - datetime.timedelta(weeks=weeks_ago)
         flow = "dry" if is_fresh and weeks_ago == 10 else "flowing"
-        sighting = {"flow": flow, "day": str(day), "note": "A slow trickle from the pipe."}
-        client.call("reports/add", source_id=source_id, sighting=sighting)
+        report(client, source_id, flow, weeks_ago=weeks_ago, note="A slow trickle from the pipe.")
 
 
 def fill(admin):
-    trail = {"name": "Long Trail", "length": 4 * SOURCES, "unit": "miles", "zone": "UTC"}
-    admin.call("trail/describe", change={"was": None, "now": trail})
     lines = [f"{4 * i}, Spring {i}, spring" for i in range(SOURCES)]
-    admin.call("sources/add_pasted", text="\n".join(lines))
-    ids = [source["id"] for source in admin.call("sources/list")]
+    ids = start_trail(admin, "\n".join(lines), name="Long Trail", length=4 * SOURCES)
     with ThreadPoolExecutor(16) as pool:
         list(pool.map(lambda item: send_reports(admin.cookie, *item), enumerate(ids)))
     return ids

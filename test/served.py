@@ -14,6 +14,7 @@ from pathlib import Path
 PORT = int(os.environ["PORT"])
 LOGIN = {"email": "admin@example.com", "password": "a-long-password"}
 TODAY = datetime.datetime.now(datetime.timezone.utc).date()
+RIDGE_TRAIL = {"name": "Ridge Trail", "length": 100, "unit": "miles", "zone": "UTC"}
 
 
 class Refused(Exception):
@@ -71,6 +72,19 @@ def join(name, email, log):
             return hiker
         time.sleep(0.1)
     raise SystemExit("no code was mailed")
+
+
+def start_trail(steward, sources, **details):
+    """Describes a trail, pastes in its `sources`, and returns their ids in walking order."""
+    steward.call("trail/describe", change={"was": None, "now": {**RIDGE_TRAIL, **details}})
+    steward.call("sources/add_pasted", text=sources)
+    return [source["id"] for source in steward.call("sources/list")]
+
+
+def report(hiker, source_id, flow="flowing", *, days_ago=0, weeks_ago=0, note=""):
+    day = TODAY - datetime.timedelta(days=days_ago, weeks=weeks_ago)
+    sighting = {"flow": flow, "day": str(day), "note": note}
+    hiker.call("reports/add", source_id=source_id, sighting=sighting)
 
 
 @contextlib.contextmanager

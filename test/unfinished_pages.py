@@ -4,15 +4,15 @@
 Such a screen can't tell that days have passed, or that something is typed. So it has to look the
 same however old its reports are, and whatever stretch or trip was asked for.
 """
-import datetime
 import difflib
 import html.parser
 import re
 import urllib.request
 
-from served import PORT, TODAY, server
+from served import PORT, TODAY, report, server, start_trail
 
 DATE = r"[A-Z][a-z]{2} \d+(, \d{4})?"
+NOTE = "Seen by me"
 
 
 class Looks(html.parser.HTMLParser):
@@ -34,18 +34,13 @@ class Looks(html.parser.HTMLParser):
 
 def fill(steward, days_ago):
     """Returns each source's id. While Elk's last report is recent, Oak has a hint from it."""
-    trail = {"name": "Ridge Trail", "length": 100, "unit": "miles", "zone": "UTC"}
-    steward.call("trail/describe", change={"was": None, "now": trail})
     sources = "30, Elk, spring, A pipe\n60, Oak, spring\n70, Fir, tank\n80, Yew, tap"
-    steward.call("sources/add_pasted", text=sources)
-    ids = [source["id"] for source in steward.call("sources/list")]
+    ids = start_trail(steward, sources)
     steward.call("directions/add", source_id=ids[0], text="Follow the cairns.")
     for source_id, weeks in zip(ids, ["F.FFFD", "..FFFF", "D"]):
         for weeks_ago, letter in enumerate(weeks):
             if flow := {"F": "flowing", "D": "dry"}.get(letter):
-                day = TODAY - datetime.timedelta(days=days_ago, weeks=weeks_ago)
-                sighting = {"flow": flow, "day": str(day), "note": "Seen by me"}
-                steward.call("reports/add", source_id=source_id, sighting=sighting)
+                report(steward, source_id, flow, days_ago=days_ago + 7 * weeks_ago, note=NOTE)
     return ids
 
 
@@ -72,7 +67,7 @@ def screens(days_ago):
         for screen in [guide, *sources]:
             assert any("hasn't finished loading" in it for it in screen), screen
         for screen in [guide, sources[0]]:
-            assert {"Elk", "A pipe", "Follow the cairns.", "Seen by me"} <= set(screen), screen
+            assert {"Elk", "A pipe", "Follow the cairns.", NOTE} <= set(screen), screen
         return [guide, *sources, drawn("/whats-new")]
 
 

@@ -4,19 +4,17 @@
 It also taps a link with no signal after a deploy, which a scene can't have.
 """
 import contextlib
-import os
 import re
 import time
 from concurrent.futures import ThreadPoolExecutor
-from pathlib import Path
 
 import chromium
-from served import TODAY, server
+from chromium import DRY_DISTANCE
+from served import report, server, start_trail
 from slow_link import SlowLink
 
 UNFINISHED = "hasn't finished loading"
 SAYS_UNFINISHED = f'document.body.innerText.includes("{UNFINISHED}")'
-DRY_DISTANCE = "document.querySelector('.figure')?.textContent"
 TO_MILE = "document.querySelectorAll('.picker input[inputmode]')[1]"
 
 # The server then refuses the page's calls as it would after a deploy that had removed their export.
@@ -32,13 +30,9 @@ window.fetch = (address, options) => {
 
 def fill(steward):
     """Returns the address of Elk's page."""
-    trail = {"name": "Ridge Trail", "length": 100, "unit": "miles", "zone": "UTC"}
-    steward.call("trail/describe", change={"was": None, "now": trail})
-    steward.call("sources/add_pasted", text="30, Elk, spring\n60, Oak, spring")
-    elk, oak = [source["id"] for source in steward.call("sources/list")]
-    for source_id in [elk, oak]:
-        sighting = {"flow": "flowing", "day": str(TODAY), "note": ""}
-        steward.call("reports/add", source_id=source_id, sighting=sighting)
+    elk, oak = start_trail(steward, "30, Elk, spring\n60, Oak, spring")
+    report(steward, elk)
+    report(steward, oak)
     return f"/sources/{elk}"
 
 
@@ -97,11 +91,6 @@ def type_early(program):
         tab.wait_for(f"{DRY_DISTANCE} == '20.0 mi' && {TO_MILE}.value == '20'")
 
 
-def press(tab, name):
-    is_it = f'it => it.innerText.trim() == "{name}"'
-    tab.run(f"[...document.querySelectorAll('a, button')].find({is_it}).click()")
-
-
 def tap_after_deploy(program, screen, export):
     """`export` is refused as `screen` opens, or with no screen, while the guide is showing."""
     with SlowLink(bits_a_second=10**7) as link, chromium.open_tab(program) as tab:
@@ -110,28 +99,24 @@ def tap_after_deploy(program, screen, export):
         tab.send("Page.navigate", url=link.url)
         tab.wait_for(DRY_DISTANCE)
         if screen == "Guide":
-            press(tab, "What's new")
+            tab.press("What's new")
             tab.wait_for("document.querySelector('.newest')")
         tab.run(f"window.removed = '{export}'")
         if screen:
-            press(tab, screen)
+            tab.press(screen)
         else:
             tab.run("window.dispatchEvent(new Event('online'))")
         tab.wait_for("/reload/i.test(document.body.innerText)")
         link.cut()
-        press(tab, "What's new" if tab.run(DRY_DISTANCE) else "Guide")
+        tab.press("What's new" if tab.run(DRY_DISTANCE) else "Guide")
         time.sleep(1)
         assert tab.run("window.removed"), "the link loaded a new document"
-        press(tab, "Guide")
+        tab.press("Guide")
         tab.wait_for(f"{DRY_DISTANCE} == '40.0 mi'")
 
 
 def main():
-    program = chromium.find()
-    if not program:
-        Path(os.environ["SKIP_FILE"]).write_text("Chromium isn't installed")
-        return
-
+    program = chromium.find_or_skip()
     with server() as steward, ThreadPoolExecutor(4) as browsers:
         addresses = ["/", fill(steward)]
         tries = [browsers.submit(it, program) for it in [keep_signal, type_early]]

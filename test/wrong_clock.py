@@ -1,24 +1,18 @@
 #!/usr/bin/env python3
 """Opens the guide in Chromium with a wrong clock, and checks when the page goes by that clock."""
-import datetime
-import os
 import time
-from pathlib import Path
 
 import chromium
-from served import PORT, TODAY, server
+from chromium import DRY_DISTANCE
+from served import PORT, TODAY, report, server, start_trail
 
 SECONDS_TO_NOTICE = 12
-DRY_DISTANCE = "document.querySelector('.figure')?.textContent"
 
 
 def fill(steward):
-    trail = {"name": "Ridge Trail", "length": 100, "unit": "miles", "zone": "UTC"}
-    steward.call("trail/describe", change={"was": None, "now": trail})
-    steward.call("sources/add_pasted", text="30, Elk, spring\n60, Oak, spring")
-    for source, days_ago in zip(steward.call("sources/list"), [0, 7]):
-        sighting = {"flow": "flowing", "day": str(TODAY - datetime.timedelta(days_ago)), "note": ""}
-        steward.call("reports/add", source_id=source["id"], sighting=sighting)
+    elk, oak = start_trail(steward, "30, Elk, spring\n60, Oak, spring")
+    report(steward, elk)
+    report(steward, oak, days_ago=7)
 
 
 def set_signal(tab, has_signal):
@@ -42,11 +36,7 @@ def expect_today_to_stay(tab):
 
 
 def main():
-    program = chromium.find()
-    if not program:
-        Path(os.environ["SKIP_FILE"]).write_text("Chromium isn't installed")
-        return
-
+    program = chromium.find_or_skip()
     with server() as steward, chromium.open_tab(program) as tab:
         fill(steward)
         tab.send("Network.enable")
