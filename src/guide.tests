@@ -2,7 +2,7 @@ import calls { Edit }
 import test_tabs { BrowserTab, css, open_tab }
 import server/scenarios { becomes_true, wait }
 import ./account { joined, signed_in }
-import ./helpers { add_oak_hinted_by_elk, dry_distance }
+import ./helpers { add_oak_hinted_by_elk, add_two_flowing_springs, dry_distance }
 import ./main { play }
 import ./reports { report, report_weeks, reports_on, standing }
 import ./sources { SourceDetails, add_spring, retire, spring }
@@ -121,6 +121,16 @@ test "a dry distance isn't said to end at a source that's dry, or that nobody ha
   })
 }
 
+test "of two dry walks that tie, the guide gives the same one whichever way it's walked" {
+  play(() => {
+    _ = add_two_flowing_springs()
+    tab = open_tab("/?from=0&to=60")
+    expect dry_distance(tab) == "30.0 mi" and tab.is_visible("From mile 0.0 to Elk (mile 30.0)")
+    tab.click("Walk it the other way")
+    expect dry_distance(tab) == "30.0 mi" and tab.is_visible("From Elk (mile 30.0) to mile 0.0")
+  })
+}
+
 test "sources at one marker, or at an end of the stretch, add no carry of their own" {
   play(() => {
     add_mixed_springs()
@@ -219,6 +229,21 @@ test "an old report gets a hint, which doesn't shorten the dry distance" {
     _ = report(signed_in("ann"), oak, :flowing, "2027-03-01")
     expect becomes_true(5s, () => dry_distance(tab) == "40.0 mi")
     expect tab.count(css(".hint")) == 0
+  })
+}
+
+test "of two sources that are equally near, the same one gives the hint whichever way it's walked" {
+  play(() => {
+    ((elk, oak), ann) = (add_two_flowing_springs(), joined("ann"))
+    ash = add_spring(signed_in("admin"), "Ash", 45.0)
+    for (id, weeks) in [(ash, "FFFF"), (elk, "FFFD"), (oak, "FFFD")] {
+      report_weeks(ann, id, weeks, last_monday: "2027-02-08")
+    }
+
+    tab = open_tab("/")
+    if each(false, true) { tab.click("Walk it the other way") }
+    expect tab.texts(css(".stop:has(.hint) :is(h3, .hint a)")) == ["Ash", "Elk"]
+    expect tab.has_text(css(".hint"), "Elk, 15.0 mi away") and dry_distance(tab) == "40.0 mi"
   })
 }
 

@@ -1,4 +1,4 @@
-// The trails that several files of scenes start from, and how they read the guide.
+// The trails that several files of scenes start from, and how they read the page.
 import test_tabs { BrowserTab, css }
 import ./account { joined }
 import ./reports { report, report_weeks }
@@ -29,6 +29,8 @@ pub fn dry_distance(tab: BrowserTab) -> Text? {
   expect figures.size <= 1
   figures.pop()
 }
+
+pub fn menu(tab: BrowserTab) -> List<Text> { tab.texts(css("nav a")) }
 
 // The message that a box points a screen reader to, if it's marked as invalid.
 pub fn message_for(tab: BrowserTab, box: Str) -> Text? {

@@ -4,7 +4,7 @@ import test_tabs { BrowserTab, css, open_tab }
 import server/scenarios { anonymous, move_clock, wait }
 import ./account { joined, sign_in_by_form, signed_in }
 import ./directions
-import ./helpers { add_two_flowing_springs, dry_distance }
+import ./helpers { add_two_flowing_springs, dry_distance, menu }
 import ./main { play }
 import ./people { invited }
 import ./reports { report, reports_on }
@@ -189,6 +189,20 @@ test "a hiker whose session ends is told, goes on with the guide, and signs in w
     tab.click(css("[value=dry]"))
     tab.click("Send report")
     expect dry_distance(tab) == "70.0 mi" and reports_on(anonymous(), oak).size == 2
+  })
+}
+
+test "a hiker whose session ends on Seasons keeps the chart, and Back brings her stretch" {
+  play(() => {
+    _ = add_two_flowing_springs()
+    tab = joined("ann").open_tab("/?from=5&to=50")
+    tab.click("Seasons")
+    expect menu(tab) == ["Guide", "Seasons", "My reports"]
+    end_session_on_the_trail(tab, "ann")
+    expect is_told(tab) and tab.texts(css(".session-notice ~ .chart a")) == ["Elk", "Oak"]
+    expect menu(tab) == ["Guide", "Seasons"]
+    tab.back()
+    expect dry_distance(tab) == "25.0 mi"
   })
 }
 

@@ -1,6 +1,6 @@
-import test_tabs { open_tab }
+import test_tabs { css, open_tab }
 import server/scenarios { TestClient, anonymous, checkpoint }
-import ./account { mailed_code, signed_in }
+import ./account { joined, mailed_code, signed_in }
 import ./main { play }
 import ./people
 import ./reset
@@ -36,6 +36,26 @@ test "an admin invites someone as a steward, demotes them, and disables them"
     expect ann.send(Server.people.list()) fails e and e.kind is :forbidden
     office.click("Disable ann@example.com")
     expect ann.send(Server.people.list()) fails e and e.kind is :signed_out
+  })
+}
+
+test "an invitation that's deleted loses its link and its role, and frees its address"
+    with scenarios, test_tabs {
+  play(() => {
+    (admin, since) = (signed_in("admin"), checkpoint())
+    admin.send(Server.people.invite("dee", "dee@example.com", :steward))
+    (code, office) = (mailed_code("dee", since), admin.open_tab("/people"))
+    office.click("Delete dee@example.com")
+    expect office.texts(css(".list li > div")) == ["Admin (admin@example.com) admin"]
+
+    tab = open_tab("/reset#{code}", browser: "phone")
+    tab.type("Password", "a-password")
+    tab.click("Set password")
+    expect tab.is_visible("This link has been used or has expired.")
+
+    expect joined("dee").send(Server.account.me())?.is_steward == false
+    office.reload()
+    expect office.texts(css(".list li > div")).has("dee (dee@example.com) hiker")
   })
 }
 

@@ -2,7 +2,7 @@
 import test_tabs { BrowserTab, css, open_blank_tab, open_tab }
 import server/scenarios { becomes_true, move_clock, wait }
 import ./account { joined, signed_in }
-import ./helpers { dry_distance, message_for }
+import ./helpers { add_two_flowing_springs, dry_distance, message_for }
 import ./main { play }
 import ./reports { report, report_weeks }
 import ./sources { add_spring }
@@ -311,6 +311,20 @@ test "each carry gives its liters and its end, and says if it's too heavy" {
     expect too_heavy(tab) == ["0 carries"] and tab.count(css(".too-heavy")) == 0
     tab.type("Liters you can hold", "")
     expect too_heavy(tab) == [] and liters(tab) == ["3.0", "7.0", "4.0", "10.0"]
+  })
+}
+
+test "a trip's numbers aren't cut to the trail's length, as a stretch's ends are" {
+  play(() => {
+    _ = add_two_flowing_springs()
+    tab = open_tab("/?start=2027-03-01&daily=125&liters=500&room=150")
+    expect tab.texts(css(".last-day dd")) == ["Mar 1, 2027", "of a trip of 1 day"]
+    expect tab.count(css(".night")) == 0 and too_heavy(tab) == ["1 carry"]
+    expect tab.texts(css(".load")) == [
+      "Leave with 120.0 liters.",
+      "Leave with 120.0 liters.",
+      "Leave with 160.0 liters. Too heavy: that's 10.0 liters more than you can hold.",
+    ]
   })
 }
 

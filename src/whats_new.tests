@@ -5,6 +5,7 @@ import time
 import server/scenarios { TestClient, anonymous, kill, move_clock, start, wait }
 import ../share/water { day, seen }
 import ./account { joined, signed_in }
+import ./helpers { add_two_flowing_springs, menu }
 import ./main { play }
 import ./people { invited }
 import ./reports { report, standing }
@@ -326,6 +327,46 @@ test "a visitor's open list marks the right row as set aside, as rows move and i
     admin.send(Server.reports.count_again(id, standing(sighting, set_aside: "Wrong spring")))
     let_pages_follow()
     expect names(tab) == ["Elk", "Oak"] and tab.count(css(".set-aside, .newest .warning")) == 0
+  })
+}
+
+test "a day's reports go by what they say here, and by their arrival on their source's page" {
+  play(() => {
+    ((_, oak), sam) = (add_two_flowing_springs(), invited("sam", :steward).0)
+    _ = report(joined("Ann"), oak, :dry, "2027-02-20", note: "Mud")
+    bobs = report(joined("Bob"), oak, :flowing, "2027-02-20", note: "Good")
+    _ = report(signed_in("Cy"), oak, :flowing, "2027-02-20", note: "Good")
+    _ = report(sam, oak, :flowing, "2027-02-20", note: "Slow")
+    as_shown = standing(seen(:flowing, "2027-02-20", note: "Good"))
+    sam.send(Server.reports.set_aside(bobs, as_shown, "Wrong spring"))
+
+    // A reason follows the note of its own report.
+    reason: Text = "Set aside by a steward: Wrong spring"
+    tab = open_tab("/whats-new")
+    expect names(tab) == ["Elk", "Oak", "Oak", "Oak", "Oak", "Oak"]
+    expect tab.texts(css(".newest li:nth-child(n + 3) .note"))
+      == ["Mud", "Good", "Good", reason, "Slow"]
+
+    tab.visit("/sources/{oak}")
+    expect tab.texts(css(".reports li:nth-child(n + 2) .note"))
+      == ["Mud", "Slow", "Good", "Good", reason]
+  })
+}
+
+test "a steward who is made a hiker has their open list and menu changed, and stays signed in" {
+  play(() => {
+    (_, (sam, sams_id)) = (add_two_flowing_springs(), invited("sam", :steward))
+    tab = sam.open_tab("/whats-new")
+    expect names(tab) == ["Oak", "Elk"]
+    expect tab.texts(css(".came-in")) == List.filled(2, "Came in from Cy on Mar 1, 2027 at 9:00 AM")
+    expect menu(tab) == ["Guide", "Seasons", "My reports", "Sources", "People"]
+
+    signed_in("admin").send(Server.people.set_role(sams_id, :hiker))
+    let_pages_follow()
+    expect names(tab) == ["Elk", "Oak"]
+    expect tab.texts(css(".came-in")) == List.filled(2, "Came in from a hiker on Mar 1, 2027")
+    expect menu(tab) == ["Guide", "Seasons", "My reports"]
+    expect not tab.screen().contains("Your session has ended")
   })
 }
 
