@@ -469,13 +469,13 @@ test site/src/trail_date.stet A guide that's brought back waits eight seconds fo
 - { usual_patience } else { short_patience }
 + { usual_patience } else { if @checked is none { usual_patience } else { short_patience } }
 
-test site/src/guide_screen.stet A guide that's brought back is the first that was fetched
-- @last_fetched = @whole
-+ if @last_fetched is none { @last_fetched = @whole }
+test site/src/kept_guide.stet A guide that's brought back is the first that was fetched
+- @last_fetched = @latest
++ if @last_fetched is :not_yet { @last_fetched = @latest }
 
 test site/src/sign_in.stet After a session, the link to the guide drops the trip
-- href={guide_screen.last_address}
-+ href={if guide_screen.has_loaded { "/" } else { guide_screen.last_address }}
+- href={kept_guide.address}
++ href={if kept_guide.has_guide { "/" } else { kept_guide.address }}
 
 test site/src/links.stet After a session, a link loads a new document
 - run while Server.session_ended or @is_out_of_date

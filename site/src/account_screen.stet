@@ -1,7 +1,7 @@
 // A user's own account.
 import widgets/dialog
 import ../../src/account
-import ./guide_screen
+import ./kept_guide
 import ./layout { Field, Layout }
 import ./trail_date { ask_server }
 
@@ -46,7 +46,7 @@ view AccountScreen() at "/account" in Layout {
 
 // Signing out blanks the page, and only the server can fill it again.
 fn sign_out() {
-  if guide_screen.has_loaded and await ask_server(2s) is none {
+  if kept_guide.has_guide and await ask_server(2s) is none {
     is_sure = await dialog.confirm(
       "Sign out with no signal?",
       detail: "The guide will be gone until you have one again.",

@@ -2,7 +2,6 @@
 import browser { window }
 import icons { Icon }
 import locale
-import router
 import time
 import ../../share/ends { End }
 import ../../share/outlooks { Outlook }
@@ -11,6 +10,7 @@ import ../../share/trips { GivenNumber, GivenTrip }
 import ../../src/account
 import ../../src/guide { Guide }
 import ./how_it_works { HowItWorks }
+import ./kept_guide
 import ./layout { Layout }
 import ./links { Refusal }
 import ./plan { Plan }
@@ -23,14 +23,8 @@ import ./trail_date { NotYetLoaded, trail_date }
 import ./trip_picker { TripPicker }
 import ./trip_summary { TripSummary }
 
-// These outlast the screen, so that the guide can be brought back with no signal.
-var last_fetched: Guide?? = none
-pub var last_address: Href = "/"
-pub live has_loaded = @last_fetched is some(some(_))
-
 // The stretch and the trip are kept in the address, so that they can be bookmarked or sent to
-// someone at home. No query takes them, so they can be changed with no signal. Nor is a query
-// awaited, since the screen couldn't then be opened without one.
+// someone at home. No query takes them, so they can be changed with no signal.
 view GuideScreen(
   edit from: End = :empty,
   edit to: End = :empty,
@@ -40,10 +34,9 @@ view GuideScreen(
   edit camp: GivenNumber = :empty,
   edit room: GivenNumber = :empty,
 ) at "/" in Layout {
-  live fetched = Server.guide.whole()
-  live whole = if @fetched is none { @last_fetched } else { @fetched }
+  live kept = kept_guide.follow()
   live asked = Server.account.me()
-  live me = if session.has_ended { none } else { @asked else none }
+  live me = session.unless_ended(@asked else none)
   live given = GivenTrip {
     start_date: @start,
     days_walk: @daily,
@@ -52,46 +45,38 @@ view GuideScreen(
     room: @room,
   }
 
-  task keep_guide {
-    restart on @whole
-
-    @last_fetched = @whole
-  }
-
-  task keep_address {
-    restart on router.shown_url()
-
-    @last_address = router.with_current_query("/")
-  }
-
   <OpenToAnyone/>
 
   // Stet says so itself if there's no signal.
-  if @whole is not none and @fetched.failure is some(error) and error.kind is not :unreachable {
+  if @kept.latest is not :not_yet
+      and @kept.failure is some(error)
+      and error.kind is not :unreachable {
     <p class="alert warning" role="alert">
       "This guide couldn't be brought up to date. " <Refusal error={error}/>
     </p>
   }
-  if @whole is some(some(guide)) {
-    stretch = Stretch.between(@from, @to, guide.trail.length)
-    <WaterGuide guide={guide} stretch={stretch} given={@given} is_signed_in={@me is not none}>
-      <StretchPicker from={edit @from} to={edit @to} trail={guide.trail}/>
-      <TripPicker
-        start_date={edit @start}
-        days_walk={edit @daily}
-        per_day={edit @liters}
-        per_dry_camp={edit @camp}
-        room={edit @room}
-        faults={@given.faults(stretch)}
-        unit={guide.trail.unit}
-      />
-    </WaterGuide>
-  } else if @whole is some(none) {
-    <EmptyGuide is_steward={@me?.is_steward == true}/>
-  } else if @fetched.failure is some(error) {
-    <h1><Refusal error={error}/></h1>
-  } else {
-    <p class="muted" role="status">"The guide hasn't finished loading."</p>
+  match @kept.latest {
+    :listed(guide) => {
+      stretch = Stretch.between(@from, @to, guide.trail.length)
+      <WaterGuide guide={guide} stretch={stretch} given={@given} is_signed_in={@me is not none}>
+        <StretchPicker from={edit @from} to={edit @to} trail={guide.trail}/>
+        <TripPicker
+          start_date={edit @start}
+          days_walk={edit @daily}
+          per_day={edit @liters}
+          per_dry_camp={edit @camp}
+          room={edit @room}
+          faults={@given.faults(stretch)}
+          unit={guide.trail.unit}
+        />
+      </WaterGuide>
+    }
+    :no_sources => <EmptyGuide is_steward={@me?.is_steward == true}/>
+    :not_yet => if @kept.failure is some(error) {
+      <h1><Refusal error={error}/></h1>
+    } else {
+      <p class="muted" role="status">"The guide hasn't finished loading."</p>
+    }
   }
 }
 

@@ -40,7 +40,7 @@ pub view Layout(children: view()) {
 
   // An invisible screen keeps its typing and its scroll position.
   <div class="shell" class.signed-out={session.hides_screen}>
-    <TopBar me={if session.has_ended { none } else { @me }}/>
+    <TopBar me={session.unless_ended(@me)}/>
     <main class="flow"><SessionNotice/> children()</main>
   </div>
   if @is_signing_in {

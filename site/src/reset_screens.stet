@@ -1,7 +1,7 @@
 // A form that asks for a link by email, and the form that a reset link or an invitation opens.
 import router
 import ../../src/reset
-import ./guide_screen
+import ./kept_guide
 import ./layout { Field, Layout }
 import ./session { OpenToAnyone }
 
@@ -26,7 +26,7 @@ view ForgotPassword() at "/forgot-password" in Layout {
         "If that address has an account, a link is on its way. We send at most one every ten minutes. If your invitation has expired, ask to be invited again."
       }
     </p>
-    <a href={guide_screen.last_address}>"Back"</a>
+    <a href={kept_guide.address}>"Back"</a>
   </form>
 }
 

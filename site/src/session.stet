@@ -1,4 +1,5 @@
 // What the page does if its session ends. It mustn't reload, since there may be no signal for that.
+import ../../src/account { Profile }
 
 var has_been_signed_in = false
 var is_signed_in = false
@@ -10,6 +11,11 @@ pub live has_ended = Server.session_ended or (@has_been_signed_in and not @is_si
 pub fn note(is_signed_in: Bool) {
   @is_signed_in = is_signed_in
   if is_signed_in { @has_been_signed_in = true }
+}
+
+// A query's result can outlast the session, though whoever is there is then a visitor.
+pub fn unless_ended(me: Profile?) -> Profile? {
+  if @has_ended { none } else { me }
 }
 
 var open_screens = 0

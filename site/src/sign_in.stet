@@ -2,7 +2,7 @@
 import calls
 import ../../share/joining { anyone_may_join }
 import ../../src/account
-import ./guide_screen
+import ./kept_guide
 import ./layout { Field, stop_signing_in }
 
 pub view SignInForm() {
@@ -83,7 +83,7 @@ pub view SignInAgain() {
     // This follows the form so that it doesn't get the focus, where a typed space would press it.
     <div class="row">
       <p>"Your session has ended."</p>
-      <a class="button end" href={guide_screen.last_address}>"Go to the guide"</a>
+      <a class="button end" href={kept_guide.address}>"Go to the guide"</a>
     </div>
   </dialog>
 }
