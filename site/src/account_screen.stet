@@ -3,7 +3,7 @@ import widgets/dialog
 import ../../src/account
 import ./kept_guide
 import ./layout { Field, Layout }
-import ./trail_date { ask_server }
+import ./signal
 
 view AccountScreen() at "/account" in Layout {
   live name = await Server.account.my_name()
@@ -46,7 +46,7 @@ view AccountScreen() at "/account" in Layout {
 
 // Signing out blanks the page, and only the server can fill it again.
 fn sign_out() {
-  if kept_guide.has_guide and await ask_server(2s) is none {
+  if kept_guide.has_guide and not await signal.is_there() {
     is_sure = await dialog.confirm(
       "Sign out with no signal?",
       detail: "The guide will be gone until you have one again.",

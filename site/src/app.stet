@@ -4,7 +4,7 @@ import calls { CallError }
 import ./layout { Layout }
 import ./account_screen
 import ./guide_screen
-import ./links { Refusal }
+import ./links { FollowLinksIfOutOfDate }
 import ./people_screen
 import ./reset_screens
 import ./steward_screen
@@ -23,7 +23,8 @@ view ErrorPage(error: CallError) at else in Layout {
     if not session.has_ended { <SignInForm/> }
   } else {
     <OpenToAnyone/>
-    <h1><Refusal error={error}/></h1>
+    <FollowLinksIfOutOfDate refusal={error}/>
+    <h1>{error.message}</h1>
     <a href="/">"Go to the guide"</a>
   }
 }

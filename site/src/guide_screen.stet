@@ -12,7 +12,7 @@ import ../../src/guide { Guide }
 import ./how_it_works { HowItWorks }
 import ./kept_guide
 import ./layout { Layout }
-import ./links { Refusal }
+import ./links { FollowLinksIfOutOfDate }
 import ./plan { Plan }
 import ./plan_summary { PlanSummary }
 import ./session { OpenToAnyone }
@@ -46,13 +46,14 @@ view GuideScreen(
   }
 
   <OpenToAnyone/>
+  <FollowLinksIfOutOfDate refusal={@kept.failure}/>
 
   // Stet says so itself if there's no signal.
   if @kept.latest is not :not_yet
       and @kept.failure is some(error)
       and error.kind is not :unreachable {
     <p class="alert warning" role="alert">
-      "This guide couldn't be brought up to date. " <Refusal error={error}/>
+      "This guide couldn't be brought up to date. {error.message}"
     </p>
   }
   match @kept.latest {
@@ -73,7 +74,7 @@ view GuideScreen(
     }
     :no_sources => <EmptyGuide is_steward={@me?.is_steward == true}/>
     :not_yet => if @kept.failure is some(error) {
-      <h1><Refusal error={error}/></h1>
+      <h1>{error.message}</h1>
     } else {
       <p class="muted" role="status">"The guide hasn't finished loading."</p>
     }

@@ -15,15 +15,14 @@ task watch_notices {
   @is_out_of_date = true
 }
 
-// For a refusal that the page shows itself, so that Stet has no notice of it.
-pub view Refusal(error: CallError) {
+// Stet has no notice of a refusal that the page shows itself, so whatever shows one draws this too.
+// It shows nothing.
+pub view FollowLinksIfOutOfDate(refusal: read CallError?) {
   task watch_refusal {
-    run while error.fault is some(:page_out_of_date)
+    run while refusal?.fault is some(:page_out_of_date)
 
     @is_out_of_date = true
   }
-
-  {error.message}
 }
 
 task follow_links {

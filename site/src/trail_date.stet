@@ -3,6 +3,7 @@ import locale
 import tab
 import time
 import ../../src/trail
+import ./signal
 
 const check_every = 2s
 
@@ -34,7 +35,7 @@ pub helper trail_date(fetched_on: time.Date, zone: Text) {
       guess = max(date_by_phone(zone), @heard_by_any_screen else last_heard)
       patience = if guess == @last_guess { usual_patience } else { short_patience }
       @last_guess = guess
-      answer = if guess > last_heard { await ask_server(patience) } else { some(last_heard) }
+      answer = if guess > last_heard { await date_by_server(patience) } else { some(last_heard) }
       if answer is some(date) { (last_heard, @heard_by_any_screen) = (date, date) }
       @checked = answer else guess
       await sleep(check_every)
@@ -55,13 +56,6 @@ fn date_by_phone(zone: Str) -> time.Date {
   locale.local_date(now, zone) else locale.local_date(now) else time.date(now)
 }
 
-// Gives none if the server can't be reached.
-pub fn ask_server(patience: Duration) -> time.Date? {
-  await race(
-    () => some(await Server.trail.today() catch _ { return none }),
-    () => {
-      await sleep(patience)
-      none
-    },
-  )
+fn date_by_server(patience: Duration) -> time.Date? {
+  await signal.reply_within(patience, () => await Server.trail.today())
 }
