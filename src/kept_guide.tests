@@ -72,6 +72,22 @@ test "a guide that's brought back days later is aged, and follows changes once t
   })
 }
 
+test "a box keeps its focus and its typing when the guide finds out which day it is" {
+  play(() => {
+    _ = add_two_flowing_springs()
+    tab = open_tab("/")
+    tab.click("Seasons")
+    tab.set_network(:offline)
+    move_clock(24h)
+    tab.back()
+    tab.type("To mile", "50.")
+    expect tab.has_text(css("main"), "hasn't finished loading") and dry_distance(tab) is none
+    wait(1s)
+    expect dry_distance(tab) == "30.0 mi"
+    expect tab.is_focused("To mile") and tab.value("To mile") == "50."
+  })
+}
+
 test "Back brings the guide as it was last fetched, and not as it first was" {
   play(() => {
     (_, oak) = add_two_flowing_springs()

@@ -5,6 +5,7 @@ import locale
 import time
 import ../../share/ends { End }
 import ../../share/outlooks { Outlook }
+import ../../share/stops { Stop }
 import ../../share/stretches { Stretch }
 import ../../share/trips { GivenNumber, GivenTrip }
 import ../../src/account
@@ -81,7 +82,32 @@ view GuideScreen(
   }
 }
 
-// Its children are the boxes in which the stretch and the trip are given.
+// What the screen says of the water. With no stretch, it has neither a plan nor unaged stops.
+data Contents {
+  is_unfinished: Bool = false,
+  is_trip_uncounted: Bool = false,
+  plan: Plan? = none,
+  unaged_stops: List<Stop>? = none,
+}
+
+// With no today, it has only what no new day could make false.
+fn Contents.new(guide: Guide, stretch: Stretch?, given: GivenTrip, today: time.Date?) -> Contents {
+  day = today else return Contents {
+    is_unfinished: true,
+    unaged_stops: stretch.map(walked => walked.stops_passed(guide.stops)),
+  }
+
+  Contents {
+    is_trip_uncounted: not given.faults(stretch).is_empty(),
+    plan: stretch.map(walked => Plan(guide, walked, Outlook {
+      today: day,
+      trip: given.along(walked),
+    })),
+  }
+}
+
+// Its children are the boxes in which the stretch and the trip are given. They're outside every
+// branch, so that they keep their focus and their typing when the rest changes.
 view WaterGuide(
   guide: Guide,
   stretch: Stretch?,
@@ -90,22 +116,18 @@ view WaterGuide(
   children: view(),
 ) {
   live date = trail_date(guide.today, guide.trail.zone else panic("a saved trail has a zone"))
-  live planned = if stretch is some(walked) and @date.today is some(today) {
-    some(Plan(guide, walked, Outlook { today, trip: given.along(walked) }))
-  } else {
-    none
-  }
+  live shown = Contents(guide, stretch, given, @date.today)
 
   <title>"{guide.trail.name} water guide"</title>
-  if @date.today is none { <NotYetLoaded/> }
-  <GuideHeader name={guide.trail.name} planned={@planned} fetched_on={guide.today}/>
+  if @shown.is_unfinished { <NotYetLoaded/> }
+  <GuideHeader name={guide.trail.name} planned={@shown.plan} fetched_on={guide.today}/>
   <div class="card stack">
-    if @date.today is not none and not given.faults(stretch).is_empty() {
+    if @shown.is_trip_uncounted {
       <p class="alert warning" role="status">
         "Your trip isn't counted, since a value is missing or can't be used. This is the guide for today."
       </p>
     }
-    if @planned is some(plan) {
+    if @shown.plan is some(plan) {
       <PlanSummary plan={plan}/>
       if plan.outlook.trip is some(trip) { <TripSummary trip={trip} plan={plan}/> }
       <StretchDrawing plan={plan}/>
@@ -114,12 +136,9 @@ view WaterGuide(
     }
     children()
   </div>
-  if @planned is some(plan) {
-    <StopList plan={plan} is_signed_in={is_signed_in}/>
-  } else if stretch is some(walked) {
-    <UnagedStopList stops={walked.stops_passed(guide.stops)}/>
-  }
-  if @date.today is not none { <HowItWorks/> }
+  if @shown.plan is some(plan) { <StopList plan={plan} is_signed_in={is_signed_in}/> }
+  if @shown.unaged_stops is some(stops) { <UnagedStopList stops={stops}/> }
+  if not @shown.is_unfinished { <HowItWorks/> }
 }
 
 view GuideHeader(name: Text, planned: Plan?, fetched_on: time.Date) {
