@@ -1,4 +1,5 @@
 // Places along the trail.
+import ./given_numbers { PlainNumber }
 
 // A length of trail, in the trail's own unit.
 pub type Distance = Decimal(1)
@@ -6,11 +7,8 @@ pub type Distance = Decimal(1)
 // How far a place is from the start of the trail.
 pub type Marker = Distance where 0 <= it <= 99_999, "Enter a number from 0 to 99,999, such as 12.5."
 
-// Distance.read alone would take "1.000", which is a thousand to many people, for 1.
-pub fn read_marker(number: Str) -> Marker? {
-  if number.cut('.').1 is some(decimals) and decimals.size > 1 { return none }
-  Marker.of(try Distance.read(number))
-}
+pub fn as_marker(number: PlainNumber) -> Marker { Distance.units(number.units) }
+pub fn read_marker(text: Str) -> Marker? { as_marker(try given_numbers.read_plain(text)) }
 
 pub table Unit | short: Str | marker_word: Str {
   miles        | "mi"       | "Mile"

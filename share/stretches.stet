@@ -1,6 +1,6 @@
 // The part of the trail that someone plans to walk, and how far they'd have to carry water in it.
-import ./ends { End }
-import ./markers { Distance, Marker }
+import ./given_numbers { GivenNumber }
+import ./markers { Distance, Marker, as_marker }
 import ./outlooks { Outlook, is_water }
 import ./stops { Stop }
 
@@ -15,7 +15,7 @@ pub data Stretch { start: Marker, end: Marker }
 
 // An end that's left out, or is beyond the trail, is taken to be the trail's own. If either can't
 // be read, there's no stretch.
-pub fn Stretch.between(from: End, to: End, trail_length: Marker) -> Stretch? {
+pub fn Stretch.between(from: GivenNumber, to: GivenNumber, trail_length: Marker) -> Stretch? {
   claim (result is none) == (from is :unreadable(_) or to is :unreadable(_))
   claim if result is some(stretch) {
     is_as_asked(stretch.start, from, 0.0, trail_length)
@@ -23,15 +23,28 @@ pub fn Stretch.between(from: End, to: End, trail_length: Marker) -> Stretch? {
   }
 
   Stretch {
-    start: min(try from.marker_or(0.0), trail_length),
-    end: min(try to.marker_or(trail_length), trail_length),
+    start: min(try end_at(from, 0.0), trail_length),
+    end: min(try end_at(to, trail_length), trail_length),
   }
 }
 
-spec fn is_as_asked(place: Marker, given: End, own_end: Marker, trail_length: Marker) -> Bool {
-  given == :at(place)
+fn end_at(given: GivenNumber, if_empty: Marker) -> Marker? {
+  match given {
+    :empty => if_empty
+    :number(number) => as_marker(number)
+    :unreadable(_) => none
+  }
+}
+
+spec fn is_as_asked(
+  place: Marker,
+  given: GivenNumber,
+  own_end: Marker,
+  trail_length: Marker,
+) -> Bool {
+  (given is :number(number) and number.units == place.units)
     or (given == :empty and place == own_end)
-    or (given is :at(marker) and marker > trail_length and place == trail_length)
+    or (given is :number(beyond) and beyond.units > trail_length.units and place == trail_length)
 }
 
 pub fn Stretch.is_backward(self) -> Bool { @end < @start }

@@ -38,7 +38,7 @@ test "stops are passed in walking order, however they were listed" {
 
 test "a stretch is kept within the trail, and may be walked backward" {
   expect Stretch.between(:empty, :empty, 50.0) == Stretch { start: 0.0, end: 50.0 }
-  backward = Stretch.between(:at(70.0), :at(2.0), 50.0) else never
+  backward = Stretch.between(:number(70.0), :number(2.0), 50.0) else never
   expect backward == Stretch { start: 50.0, end: 2.0 }
   stops = [flowing_at(1.9), flowing_at(2.0), flowing_at(50.0)]
   expect backward.stops_passed(stops).map(it => it.id) == ["50.0", "2.0"]

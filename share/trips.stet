@@ -1,8 +1,8 @@
 // A walk along a stretch, at so much a day: what a hiker gives for one, and the dates that follow.
 import time
 import unicode
-import ./ends { End }
-import ./markers { Distance, Marker }
+import ./given_numbers { GivenNumber, PlainNumber }
+import ./markers { Distance, Marker, as_marker }
 import ./stretches { Stretch }
 
 pub const most_days = 366
@@ -48,9 +48,6 @@ pub fn Trip.date_of_day(self, day: Int) -> time.Date {
   time.Date.from_day_number(@start_date.day_number() + day - 1)
 }
 
-// A trip's numbers are read just as the ends of a stretch are.
-pub type GivenNumber = End
-
 // What's in the five boxes, or in the link.
 pub data GivenTrip {
   start_date: Text = "",
@@ -72,7 +69,7 @@ pub fn GivenTrip.faults(self, stretch: Stretch?) -> List<Fault> {
   var faults = List<Fault>()
   if @is_empty() { return faults }
   if read_date(@start_date) is none { faults.push(:start_date) }
-  if above_zero(@days_walk) is some(days_walk) {
+  if read_walk(@days_walk) is some(days_walk) {
     if stretch is some(walked) and days_to_walk(walked.span().length(), days_walk) > most_days {
       faults.push(:too_many_days)
     }
@@ -93,13 +90,13 @@ pub fn GivenTrip.along(self, stretch: Stretch) -> Trip? {
     trip.stretch == stretch
       and stretch.span().length() <= trip.days_walk * 366
       and time.Date.parse(unicode.trim(@start_date)) == trip.start_date
-      and @days_walk == :at(trip.days_walk)
-      and is_given_as(trip.per_day, @per_day)
+      and is_given_as(trip.days_walk.units, @days_walk)
+      and is_given_as(trip.per_day.units, @per_day)
       and trip.per_day > 0
-      and (is_given_as(trip.per_dry_camp, @per_dry_camp)
+      and (is_given_as(trip.per_dry_camp.units, @per_dry_camp)
         or (@per_dry_camp == :empty and trip.per_dry_camp == 0))
       and if trip.room is some(room) {
-        is_given_as(room, @room) and room > 0
+        is_given_as(room.units, @room) and room > 0
       } else {
         @room == :empty
       }
@@ -108,19 +105,31 @@ pub fn GivenTrip.along(self, stretch: Stretch) -> Trip? {
   trip = Trip {
     stretch,
     start_date: try read_date(@start_date),
-    days_walk: try above_zero(@days_walk),
-    per_day: in_liters(try above_zero(@per_day)),
-    per_dry_camp: in_liters(try @per_dry_camp.marker_or(0.0)),
-    room: if @room is :empty { none } else { in_liters(try above_zero(@room)) },
+    days_walk: try read_walk(@days_walk),
+    per_day: as_liters(try above_zero(@per_day)),
+    per_dry_camp: as_liters(try zero_or_more(@per_dry_camp)),
+    room: if @room is :empty { none } else { as_liters(try above_zero(@room)) },
   }
 
   if trip.days() <= most_days { trip } else { none }
 }
 
-spec fn is_given_as(amount: Amount, given: GivenNumber) -> Bool {
-  given is :at(number) and number.units == amount.units
+spec fn is_given_as(tenths: Int, given: GivenNumber) -> Bool {
+  given is :number(number) and number.units == tenths
 }
 
 fn read_date(given: Str) -> StartDate? { StartDate.of(try time.Date.parse(unicode.trim(given))) }
-fn above_zero(given: GivenNumber) -> DaysWalk? { DaysWalk.of(try given.marker_or(0.0)) }
-fn in_liters(number: Marker) -> Amount { Liters.units(number.units) }
+fn read_walk(given: GivenNumber) -> DaysWalk? { DaysWalk.of(as_marker(try above_zero(given))) }
+fn as_liters(number: PlainNumber) -> Amount { Liters.units(number.units) }
+
+fn above_zero(given: GivenNumber) -> PlainNumber? {
+  if given is :number(number) and number > 0 { number } else { none }
+}
+
+fn zero_or_more(given: GivenNumber) -> PlainNumber? {
+  match given {
+    :empty => 0.0
+    :number(number) => number
+    :unreadable(_) => none
+  }
+}

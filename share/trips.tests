@@ -3,11 +3,11 @@ import ./water { day }
 const whole_trail = Stretch { start: 0.0, end: 100.0 }
 
 fn usual() -> GivenTrip {
-  GivenTrip { start_date: "2027-03-01", days_walk: :at(20.0), per_day: :at(4.0) }
+  GivenTrip { start_date: "2027-03-01", days_walk: :number(20.0), per_day: :number(4.0) }
 }
 
-fn trip_along(start: Marker, end: Marker, days_walk: Marker) -> Trip {
-  GivenTrip { ..usual(), days_walk: :at(days_walk) }.along(Stretch { start, end }) else never
+fn trip_along(start: Marker, end: Marker, days_walk: PlainNumber) -> Trip {
+  GivenTrip { ..usual(), days_walk: :number(days_walk) }.along(Stretch { start, end }) else never
 }
 
 fn expect_only(fault: Fault, given: GivenTrip) {
@@ -35,12 +35,13 @@ test "five empty boxes are no trip, and nothing is wrong with them" {
 }
 
 test "an empty dry camp is 0, and empty room is no limit" {
-  trip = GivenTrip { ..usual(), per_dry_camp: each(:empty, :at(0.0)) }.along(whole_trail) else never
+  trip =
+    GivenTrip { ..usual(), per_dry_camp: each(:empty, :number(0.0)) }.along(whole_trail) else never
   expect trip.per_day == 4.0 and trip.per_dry_camp == 0.0 and trip.room is none
 }
 
 test "any one box asks for the needed ones that are missing" {
-  given = each(GivenTrip { room: :at(8.0) }, GivenTrip { per_dry_camp: :at(0.0) })
+  given = each(GivenTrip { room: :number(8.0) }, GivenTrip { per_dry_camp: :number(0.0) })
   expect given.faults(each(none, some(whole_trail))) == [:start_date, :days_walk, :per_day]
 }
 
@@ -55,7 +56,7 @@ test "a trip starts on a real date from 1950 to 2099" {
 }
 
 test "only the dry camp's number may be 0, and none may be unreadable" {
-  bad: GivenNumber = each(:at(0.0), :unreadable("abc"))
+  bad: GivenNumber = each(:number(0.0), :unreadable("abc"))
   expect_only(:days_walk, GivenTrip { ..usual(), days_walk: bad })
   expect_only(:per_day, GivenTrip { ..usual(), per_day: bad })
   expect_only(:room, GivenTrip { ..usual(), room: bad })
@@ -65,6 +66,6 @@ test "only the dry camp's number may be 0, and none may be unreadable" {
 test "a trip may take 366 days, and no more" {
   expect trip_along(0.0, 36.6, 0.1).date_at(36.6) == day("2028-02-29")
   (given, longer) =
-    (GivenTrip { ..usual(), days_walk: :at(0.1) }, Stretch { start: 36.7, end: 0.0 })
+    (GivenTrip { ..usual(), days_walk: :number(0.1) }, Stretch { start: 36.7, end: 0.0 })
   expect given.faults(longer) == [:too_many_days] and given.along(longer) is none
 }

@@ -359,7 +359,7 @@ prove share/trips.stet A trip may take 367 days
 
 prove share/trips.stet A trip takes unreadable room for no limit
 - room: if @room is :empty {
-+ room: if @room is not :at(_) {
++ room: if @room is not :number(_) {
 
 prove share/outlooks.stet A trip in the past brings back an old report
 - max(@today, trip.date_at(place))

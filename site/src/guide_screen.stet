@@ -3,11 +3,11 @@ import browser { window }
 import icons { Icon }
 import locale
 import time
-import ../../share/ends { End }
+import ../../share/given_numbers { GivenNumber }
 import ../../share/outlooks { Outlook }
 import ../../share/stops { Stop }
 import ../../share/stretches { Stretch }
-import ../../share/trips { GivenNumber, GivenTrip }
+import ../../share/trips { GivenTrip }
 import ../../src/account
 import ../../src/guide { Guide }
 import ./how_it_works { HowItWorks }
@@ -27,8 +27,8 @@ import ./trip_summary { TripSummary }
 // The stretch and the trip are kept in the address, so that they can be bookmarked or sent to
 // someone at home. No query takes them, so they can be changed with no signal.
 view GuideScreen(
-  edit from: End = :empty,
-  edit to: End = :empty,
+  edit from: GivenNumber = :empty,
+  edit to: GivenNumber = :empty,
   edit start: Text = "",
   edit daily: GivenNumber = :empty,
   edit liters: GivenNumber = :empty,

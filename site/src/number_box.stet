@@ -1,19 +1,19 @@
-// A box for a marker, or for a number that's read as one.
+// A box for one of a stretch's or a trip's numbers.
 import browser
 import page
-import ../../share/ends { End }
+import ../../share/given_numbers { GivenNumber }
 
 // `wanted` says what to enter instead, if what's there is refused.
-pub view NumberBox(label: Text, edit number: End, wanted: Text?, if_empty: Text = "") {
+pub view NumberBox(label: Text, edit number: GivenNumber, wanted: Text?, if_empty: Text = "") {
   var id = page.uuid()
 
   // What was typed, such as "80.", stays until a link or another control changes the number.
   var typed = ""
-  var read_as = End.empty
+  var read_as = GivenNumber.empty
   live shown = if @number == @read_as { @typed } else { "{@number}" }
 
   fn enter(text: Text) {
-    @number = End.typed(text, has_decimal_comma())
+    @number = GivenNumber.typed(text, has_decimal_comma())
     (@typed, @read_as) = (text, @number)
   }
 
@@ -33,7 +33,7 @@ pub view NumberBox(label: Text, edit number: End, wanted: Text?, if_empty: Text 
   }
 }
 
-pub const marker_wanted = "Enter a number from 0 to 99,999 with at most one decimal place."
+pub const number_wanted = "Enter a number from 0 to 99,999 with at most one decimal place."
 
 // This goes by the device, whose keypad may have no point. `locale.decimal_mark` is the page's.
 fn has_decimal_comma() -> Bool {

@@ -1,17 +1,19 @@
 // Where a hiker says which part of the trail they'll walk.
 import icons { Icon }
 import widgets/range_slider { Range }
-import ../../share/ends { End }
+import ../../share/given_numbers { GivenNumber, Unitless }
 import ../../share/markers { Distance, Marker }
 import ../../share/stretches { Stretch }
 import ../../src/trail { TrailDetails }
-import ./number_box { NumberBox, marker_wanted }
+import ./number_box { NumberBox, number_wanted }
 
-pub view StretchPicker(edit from: End, edit to: End, trail: TrailDetails) {
+pub view StretchPicker(edit from: GivenNumber, edit to: GivenNumber, trail: TrailDetails) {
   live stretch = Stretch.between(@from, @to, trail.length)
   live word = trail.unit.marker_word.lower_ascii()
 
-  fn choose(chosen: Stretch) { (@from, @to) = (:at(chosen.start), :at(chosen.end)) }
+  fn choose(chosen: Stretch) {
+    (@from, @to) = (as_given(chosen.start), as_given(chosen.end))
+  }
 
   fn turn_round() {
     Stretch { start, end } = @stretch else return
@@ -38,8 +40,10 @@ pub view StretchPicker(edit from: End, edit to: End, trail: TrailDetails) {
   </div>
 }
 
-view EndBox(label: Text, edit end: End, if_empty: Marker) {
-  live wanted = if @end is :unreadable(_) { some(Text(marker_wanted)) } else { none }
+fn as_given(end: Marker) -> GivenNumber { :number(Unitless.units(end.units)) }
+
+view EndBox(label: Text, edit end: GivenNumber, if_empty: Marker) {
+  live wanted = if @end is :unreadable(_) { some(Text(number_wanted)) } else { none }
 
   <NumberBox label={label} number={edit @end} wanted={@wanted} if_empty="{if_empty}"/>
 }

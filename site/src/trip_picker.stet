@@ -2,9 +2,10 @@
 import browser
 import page
 import time
+import ../../share/given_numbers { GivenNumber }
 import ../../share/markers { Unit }
-import ../../share/trips { Fault, GivenNumber, most_days }
-import ./number_box { NumberBox, marker_wanted }
+import ../../share/trips { Fault, most_days }
+import ./number_box { NumberBox, number_wanted }
 
 const above_zero_wanted = "Enter a number from 0.1 to 99,999 with at most one decimal place."
 
@@ -51,7 +52,7 @@ pub view TripPicker(
       <NumberBox
         label="Extra liters per dry camp"
         number={edit @per_dry_camp}
-        wanted={wanted_for(:per_dry_camp, faults, marker_wanted)}
+        wanted={wanted_for(:per_dry_camp, faults, number_wanted)}
         if_empty="0"
       />
     </div>

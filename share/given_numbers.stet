@@ -1,45 +1,44 @@
-// What a hiker gives as one end of their stretch, in a box or in a link. A trip's numbers are given
-// in the same way.
+// A number that a hiker gives in a box or in a link, for their stretch or their trip.
 import unicode
-import ./markers { Marker, read_marker }
 
-// This isn't an optional Marker, so that what can't be read is never taken for an empty box.
-pub type End = empty | at(Marker) | unreadable(Text)
+// It has to be converted before it can be used as a place, a distance or liters.
+pub type Unitless = Decimal(1)
+pub type PlainNumber = Unitless where 0 <= it <= 99_999
 
-// Every text is some End, so an address never falls back on its default.
-pub End is Shown, FromText {
+// Unitless.read alone would take "1.000", which is a thousand to many people, for 1.
+pub fn read_plain(text: Str) -> PlainNumber? {
+  if text.cut('.').1 is some(decimals) and decimals.size > 1 { return none }
+  PlainNumber.of(try Unitless.read(text))
+}
+
+// This isn't an optional, so that what can't be read is never taken for an empty box.
+pub type GivenNumber = empty | number(PlainNumber) | unreadable(Text)
+
+// Every text is some GivenNumber, so an address never falls back on its default.
+pub GivenNumber is Shown, FromText {
   fn text(self) -> Text {
     match self {
       :empty => ""
-      :at(marker) => "{marker}"
+      :number(number) => "{number}"
       :unreadable(given) => given
     }
   }
 
-  fn read(text: Str) -> End? { End.linked(text) }
-}
-
-// This is none if the end can't be read.
-pub fn End.marker_or(self, if_empty: Marker) -> Marker? {
-  match self {
-    :empty => if_empty
-    :at(marker) => marker
-    :unreadable(_) => none
-  }
+  fn read(text: Str) -> GivenNumber? { GivenNumber.linked(text) }
 }
 
 // A link means the same in every language, so it has a decimal point and no commas.
-fn End.linked(given: Str) -> End {
+fn GivenNumber.linked(given: Str) -> GivenNumber {
   number = unicode.trim(given)
   if number.is_empty() { return :empty }
-  :at(read_marker(number) else return :unreadable(given))
+  :number(read_plain(number) else return :unreadable(given))
 }
 
 // What's typed may also have any script's digits, and commas as the hiker's language uses them.
-pub fn End.typed(given: Str, has_decimal_comma: Bool) -> End {
+pub fn GivenNumber.typed(given: Str, has_decimal_comma: Bool) -> GivenNumber {
   number = in_ascii(unicode.trim(given))
   plain = if has_decimal_comma { number.replace(",", ".") } else { ungrouped(number) }
-  :at(read_marker(plain) else return End.linked(given))
+  :number(read_plain(plain) else return GivenNumber.linked(given))
 }
 
 fn in_ascii(number: Str) -> Text {
