@@ -21,7 +21,7 @@ prove share/evidence.stet The present week counts against a hint
 - flow is not :flowing and week < this_week
 + flow is not :flowing and week <= this_week
 
-prove src/access.stet A report that's set aside still counts
+prove src/access_reports.stet A report that's set aside still counts
 - .filter(id => not @set_aside.has(id))
 + .filter(id => not @set_aside.has(source_id))
 
@@ -53,7 +53,7 @@ prove site/src/plan.stet The drawing leaves out a last carry that runs backward
 - if start != @stretch.end {
 + if start < @stretch.end {
 
-prove src/access.stet A report is sent with its author's id
+prove src/access_reports.stet A report is sent with its author's id
 -     source_id: report.source_id,
 +     source_id: "{report.source_id} {report.author_id}",
 
@@ -65,7 +65,7 @@ prove src/access_directions.stet The guide signs directions
 - Text(@listed_directions(id).text)
 + "{@listed_directions(id).text} {@names.get(@listed_directions(id).author_id) else ""}"
 
-prove src/access.stet A refusal names a report's author
+prove src/access_reports.stet A refusal names a report's author
 - calls.forbidden("You can only change your own reports.")
 + calls.forbidden("That report is by {@names.get(report.author_id) else "a hiker"}.")
 
@@ -77,7 +77,7 @@ prove src/access_directions.stet Edited directions keep their old day
 - ..saved, text, day: @today(tx.now),
 + ..saved, text,
 
-prove src/access.stet Today's report is refused
+prove src/access_reports.stet Today's report is refused
 - if day > @today(tx.now) {
 + if day >= @today(tx.now) {
 
@@ -173,11 +173,11 @@ test src/reports.stet My reports goes by the date in UTC
 - today: db.today(now),
 + today: time.date(now),
 
-test src/access.stet A day's flowing report is listed above its dry one
+test src/access_reports.stet A day's flowing report is listed above its dry one
 - (@listed_report(id).reading().rank(), id)
 + (@listed_report(id).day, id)
 
-test src/access.stet A report that's counted again stays set aside
+test src/access_reports.stet A report that's counted again stays set aside
 - else { @set_aside.remove(id) }
 + else { @set_aside.remove("") }
 
@@ -197,7 +197,7 @@ prove src/access.stet A steward isn't shown an author
 - if is_mine or viewer.is_steward {
 + if is_mine {
 
-prove src/access.stet An edit changes the reason that a report was set aside
+prove src/access_reports.stet An edit changes the reason that a report was set aside
 -   @reports.put(id, @checked_report(tx, id, @own_report(tx, id).source_id, sighting))
 +   @reports.put(id, @checked_report(tx, id, @own_report(tx, id).source_id, sighting)); @set_aside.put(id, "Edited.")
 
@@ -277,11 +277,11 @@ test src/access.stet Every hiker is sent the time of each report
 - if @is_steward or @id == author_id {
 + if @is_steward or @id == author_id or @id is not none {
 
-test src/access.stet Each page of reports leaves out its last
+test src/access_reports.stet Each page of reports leaves out its last
 - min(number * page_size, ids.size)
 + min(number * page_size - 1, ids.size)
 
-test src/access.stet A day's first report is taken for its latest
+test src/access_reports.stet A day's first report is taken for its latest
 - .filter(id => not @set_aside.has(id))
 + .filter(id => not @set_aside.has(id)).reversed()
 
@@ -321,11 +321,11 @@ test site/src/guide_screen.stet With no signal, the water is said to be as of to
 - fetched_on={guide.today}
 + fetched_on={@date.today else guide.today}
 
-prove src/access.stet The daily limit is one too high
+prove src/access_reports.stet The daily limit is one too high
 - if added >= daily_reports and
 + if added > daily_reports and
 
-prove src/access.stet The daily limit goes by the date in UTC
+prove src/access_reports.stet The daily limit goes by the date in UTC
 - key = (tx.user_id, @today(tx.now))
 + key = (tx.user_id, time.date(tx.now))
 

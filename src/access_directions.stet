@@ -1,4 +1,4 @@
-// Who may see and change directions. Their table is private for the same reason as the reports'.
+// Who may see and change directions.
 part of state
 
 // Only their author and stewards get the id, and may delete them.

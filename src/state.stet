@@ -1,8 +1,9 @@
 // What the server saves, and the rules that it follows. Rows are held in memory, and each change is
-// synced to a log on disk before the reply is sent. access.stet says who may see and do what.
+// synced to a log on disk before the reply is sent. The access files say who may see and do what.
 part access
 part access_clearing_up
 part access_directions
+part access_reports
 part access_whats_new
 part hidden_authors
 part proofs/same_rows
