@@ -450,12 +450,12 @@ prove src/access_whats_new.stet What's new gives a hiker the order of arrival
 + if viewer.id is not none { rows }
 
 prove src/access_whats_new.stet What's new leaves rows that differ only in their notes as they came in
-- Text(sighting.note), set_aside is not none
-+ Text(""), set_aside is not none
+- note: sighting.note,
++ note: "",
 
 prove src/access_whats_new.stet What's new shows whether my report came before one that says the same
-- own = (id is none, id else "")
-+ own = (false, Text(""))
+- .. } = row.report
++ .. } = ShownReport { ..row.report, id: none }
 
 test src/pasted_sources.stet A pasted line with a bad quotation is skipped
 - reader.next() catch _ { return none }

@@ -39,8 +39,8 @@ fn Viewer.id_to_show(self, id: Str, author_id: Str) -> Text? {
   if @is_steward or @id == author_id { id } else { none }
 }
 
-// Gives just the ids, from the highest rank. Of two that rank the same, the later comes first.
-fn from_latest<Rank: Ordered + Copy>(ranked: [(Rank, Text)]) -> List<Text> {
+// The highest rank comes first. Of two that rank the same, the later does.
+fn ids_from_latest<Rank: Ordered + Copy>(ranked: [(Rank, Text)]) -> List<Text> {
   claim every id in result {
     any it in ranked { it.1 == id }
   }

@@ -18,9 +18,9 @@ fn State.listed_directions(self, id: Str) -> Directions {
   @directions.get(id) else panic("an index lists only saved rows")
 }
 
-// Their ids, with the most recently written first.
-fn State.newest_directions(self, source_id: Str) -> List<Text> {
-  from_latest(@directions_ids(source_id).map(id => (@last_written(id), id)))
+// The most recently written comes first.
+fn State.directions_ids_from_latest(self, source_id: Str) -> List<Text> {
+  ids_from_latest(@directions_ids(source_id).map(id => (@last_written(id), id)))
 }
 
 fn State.last_written(self, id: Str) -> (Text, time.Date) {
@@ -34,13 +34,13 @@ const directions_in_guide = 2
 pub fn State.directions_texts(self, source_id: Str) -> NewestDirections {
   claim result.texts.size <= 2
 
-  ids = @newest_directions(source_id)
+  ids = @directions_ids_from_latest(source_id)
   shown = ids[..min(ids.size, directions_in_guide)]
   NewestDirections { texts: shown.map(id => Text(@listed_directions(id).text)), total: ids.size }
 }
 
 pub fn State.directions_to(self, viewer: Viewer, source_id: Str) -> List<ShownDirections> {
-  @newest_directions(source_id).map(id => @shown_directions(viewer, id))
+  @directions_ids_from_latest(source_id).map(id => @shown_directions(viewer, id))
 }
 
 fn State.shown_directions(self, viewer: Viewer, id: Str) -> ShownDirections {

@@ -108,7 +108,7 @@ pub data ReportPage { reports: List<ShownReport>, number: Int, is_last: Bool, to
 pub fn State.reports_on(self, viewer: Viewer, source_id: Str, wanted_page: Int) -> ReportPage {
   claim result.reports.size <= 100
 
-  ids = @latest_reports(source_id)
+  ids = @report_ids_from_latest(source_id)
   last = max(ids.size.ceil_div(page_size), 1)
   number = wanted_page.clamp(1, last)
   on_page = ids[(number - 1) * page_size..min(number * page_size, ids.size)]
@@ -120,8 +120,8 @@ pub fn State.reports_on(self, viewer: Viewer, source_id: Str, wanted_page: Int) 
   }
 }
 
-fn State.latest_reports(self, source_id: Str) -> List<Text> {
-  from_latest(@report_ids_on(source_id).map(id => (@listed_report(id).reading().rank(), id)))
+fn State.report_ids_from_latest(self, source_id: Str) -> List<Text> {
+  ids_from_latest(@report_ids_on(source_id).map(id => (@listed_report(id).reading().rank(), id)))
 }
 
 pub fn State.own_reports(self, viewer: Viewer) -> List<ShownReport> {

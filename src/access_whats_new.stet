@@ -3,7 +3,7 @@ part of state
 
 const most_listed = 50
 
-pub data NewReport {
+pub data WhatsNewRow {
   report: ShownReport,
   source_name: Text,
   marker: Marker,
@@ -12,17 +12,17 @@ pub data NewReport {
 }
 
 // Only a steward gets them as they came in, since that order shows a hiker's walk.
-pub fn State.newest_reports(self, viewer: Viewer) -> List<NewReport> {
+pub fn State.whats_new_rows(self, viewer: Viewer) -> List<WhatsNewRow> {
   rows = @by_arrival(viewer)
   if viewer.is_steward { rows } else { in_public_order(rows) }
 }
 
 // The newest comes first.
-fn State.by_arrival(self, viewer: Viewer) -> List<NewReport> {
-  @newest_ids().map(id => @new_report(viewer, id))
+fn State.by_arrival(self, viewer: Viewer) -> List<WhatsNewRow> {
+  @newest_ids().map(id => @whats_new_row(viewer, id))
 }
 
-fn in_public_order(rows: [NewReport]) -> List<NewReport> {
+fn in_public_order(rows: [WhatsNewRow]) -> List<WhatsNewRow> {
   claim is_permutation(result, rows)
   claim every i in 0..result.size {
     every j in i + 1..result.size { public_rank(result[i]) <= public_rank(result[j]) }
@@ -31,22 +31,46 @@ fn in_public_order(rows: [NewReport]) -> List<NewReport> {
   rows.sorted_by(public_rank)
 }
 
-// Rows only tie if they look the same, or they'd be left in the order that they came in. At one
-// marker, the guide lists sources by their ids too.
-fn public_rank(row: NewReport) -> (Int, Marker, Text, Int, (Bool, Text, Bool, Text), (Bool, Text)) {
+// Ranks compare field by field, and the lowest is listed first. Rows only tie if they look the
+// same, or they'd be left in the order that they came in.
+data PublicRank {
+  minus_day_came_in: Int,  // Each day's number is negated, so that later days come first.
+  marker: Marker,
+  source_id: Text,  // At one marker, the guide lists sources by their ids too.
+  minus_day_seen: Int,
+  is_flowing: Bool,
+  note: Text,
+  is_set_aside: Bool,
+  reason: Text,
+  is_someone_elses: Bool,
+  own_id: Text,
+}
+
+PublicRank is Ordered
+
+fn public_rank(row: WhatsNewRow) -> PublicRank {
   ShownReport { id, source_id, sighting, set_aside, .. } = row.report
-  said = (sighting.flow is :flowing, Text(sighting.note), set_aside is not none, set_aside else "")
-  own = (id is none, id else "")
-  (-row.came_in_on.day_number(), row.marker, source_id, -sighting.day.day_number(), said, own)
+  PublicRank {
+    minus_day_came_in: -row.came_in_on.day_number(),
+    marker: row.marker,
+    source_id,
+    minus_day_seen: -sighting.day.day_number(),
+    is_flowing: sighting.flow is :flowing,
+    note: sighting.note,
+    is_set_aside: set_aside is not none,
+    reason: set_aside else "",
+    is_someone_elses: id is none,
+    own_id: id else "",
+  }
 }
 
 // There's one row for each of the newest reports, in the order that this user is to get them.
-pub spec fn State.has_as_newest(self, user: User?, rows: [NewReport]) -> Bool {
+pub spec fn State.has_as_newest(self, user: User?, rows: [WhatsNewRow]) -> Bool {
   if user is some(known) and known.role >= Role.steward.rank() {
     return @has_by_arrival(user, rows)
   }
 
-  (any arrived: List<NewReport> {
+  (any arrived: List<WhatsNewRow> {
     @has_by_arrival(user, arrived) and is_permutation(rows, arrived)
   })
     and every i in 0..rows.size {
@@ -54,7 +78,7 @@ pub spec fn State.has_as_newest(self, user: User?, rows: [NewReport]) -> Bool {
     }
 }
 
-spec fn may_come_before(row: NewReport, other: NewReport) -> Bool {
+spec fn may_come_before(row: WhatsNewRow, other: WhatsNewRow) -> Bool {
   (came_in, other_came_in) = (row.came_in_on.day_number(), other.came_in_on.day_number())
   if came_in != other_came_in { return came_in > other_came_in }
   if row.marker != other.marker { return row.marker < other.marker }
@@ -66,12 +90,12 @@ spec fn may_come_before(row: NewReport, other: NewReport) -> Bool {
 }
 
 // The newest comes first, and each row says what's saved now.
-spec fn State.has_by_arrival(self, user: User?, rows: [NewReport]) -> Bool {
+spec fn State.has_by_arrival(self, user: User?, rows: [WhatsNewRow]) -> Bool {
   ids = @newest_ids()
   rows.size == ids.size and every i, row in rows { @is_row_for(user, row, ids[i]) }
 }
 
-spec fn State.is_row_for(self, user: User?, row: NewReport, id: Str) -> Bool {
+spec fn State.is_row_for(self, user: User?, row: WhatsNewRow, id: Str) -> Bool {
   report = @reports.row(id) else return false
   source = @sources.row(report.source_id) else return false
   may_know =
@@ -162,11 +186,11 @@ fn State.newest_ids_on(self, source_id: Str) -> List<Text> {
   @reports.all_with_key(it => it.source, source_id).reversed().limit(most_listed).keys()
 }
 
-fn State.new_report(self, viewer: Viewer, id: Str) -> NewReport {
+fn State.whats_new_row(self, viewer: Viewer, id: Str) -> WhatsNewRow {
   report = @shown_report(viewer, id)
   source = @sources.get(report.source_id) else panic("a source is never deleted")
   came_in = @on_trail(made_at(id))
-  NewReport {
+  WhatsNewRow {
     report,
     source_name: source.name,
     marker: source.marker,

@@ -78,7 +78,7 @@ pub fn newest_reports_hide_authors(db: State, other: State, user: User?) -> Proo
 
   (ours, theirs) =
     (outcome(() => reports.newest(user, db)), outcome(() => reports.newest(user, other)))
-  proof state.same_newest_reports(db, other, user, db.viewer(user))
+  proof state.same_whats_new_rows(db, other, user, db.viewer(user))
   proof_only(identical(ours, theirs))
 }
 

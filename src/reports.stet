@@ -5,7 +5,7 @@ import time
 import server/backend { Now, Staff, Tx, User }
 import ../share/markers { Distance, Unit }
 import ../share/water { Sighting }
-import ./state { NewReport, Reason, ReportPage, ShownReport, Standing, State }
+import ./state { WhatsNewRow, Reason, ReportPage, ShownReport, Standing, State }
 
 export mutation add(
   _: User,
@@ -58,12 +58,12 @@ export query on_source(
   db.reports_on(db.viewer(user), source_id, page)
 }
 
-pub data WhatsNew { rows: List<NewReport>, unit: Unit }
+pub data WhatsNew { rows: List<WhatsNewRow>, unit: Unit }
 
 export query newest(user: User?, db: State) -> WhatsNew by anyone {
   claim succeeds and result.rows.size <= 50 and db.has_as_newest(user, result.rows)
 
-  WhatsNew { rows: db.newest_reports(db.viewer(user)), unit: db.trail?.unit else :miles }
+  WhatsNew { rows: db.whats_new_rows(db.viewer(user)), unit: db.trail?.unit else :miles }
 }
 
 pub data OwnReport {

@@ -188,5 +188,5 @@ test "directions that were saved with no revision go by their day, behind any th
   var db = sample_state()
   db.directions.put("bos", Directions { ..directions_by("bo"), day: day("2027-02-01") })
   db.directions.put("abes", Directions { ..directions_by("abe"), revision: "0" })
-  expect db.newest_directions("oak") == ["abes", "anns", "bos"]
+  expect db.directions_ids_from_latest("oak") == ["abes", "anns", "bos"]
 }

@@ -2,7 +2,7 @@
 import locale
 import ../../share/markers { Unit }
 import ../../src/reports
-import ../../src/state { NewReport }
+import ../../src/state { WhatsNewRow }
 import ./bylines { Author }
 import ./layout { Layout }
 import ./report_list { ReportNotes }
@@ -27,12 +27,12 @@ view WhatsNewScreen() at "/whats-new" in Layout {
   if @newest.rows.is_empty() { <p class="empty">"There are no reports yet."</p> }
   <ol class="list newest">
     for i, row in @newest.rows key (row.report.id else "{i}") {
-      <NewReportRow row={row} unit={@newest.unit}/>
+      <Row row={row} unit={@newest.unit}/>
     }
   </ol>
 }
 
-view NewReportRow(row: NewReport, unit: Unit) {
+view Row(row: WhatsNewRow, unit: Unit) {
   live report = row.report
 
   <li class.set-aside={@report.set_aside is not none}>

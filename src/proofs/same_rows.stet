@@ -46,7 +46,7 @@ pub proof fn same_reports(
   claim identical(db.reports_on(viewer, source_id, page), other.reports_on(viewer, source_id, page))
 
   same_report_order(db, other, source_id)
-  spec ids = db.latest_reports(source_id)
+  spec ids = db.report_ids_from_latest(source_id)
   prove every id in ids {
     identical(db.shown_report(viewer, id), other.shown_report(viewer, id))
   } by {
@@ -56,9 +56,10 @@ pub proof fn same_reports(
 
 proof fn same_report_order(db: State, other: State, source_id: Str) {
   require db.differs_only_in_authors(other)
-  require db.latest_reports(source_id) returns _ and other.latest_reports(source_id) returns _
-  claim identical(db.latest_reports(source_id), other.latest_reports(source_id))
-  claim every id in db.latest_reports(source_id) { db.reports.row(id) is not none }
+  require db.report_ids_from_latest(source_id) returns _
+    and other.report_ids_from_latest(source_id) returns _
+  claim identical(db.report_ids_from_latest(source_id), other.report_ids_from_latest(source_id))
+  claim every id in db.report_ids_from_latest(source_id) { db.reports.row(id) is not none }
 
   same_report_ids(db, other, source_id)
   map_same(
@@ -68,10 +69,10 @@ proof fn same_report_order(db: State, other: State, source_id: Str) {
   )
 }
 
-pub proof fn same_newest_reports(db: State, other: State, user: User?, viewer: Viewer) {
+pub proof fn same_whats_new_rows(db: State, other: State, user: User?, viewer: Viewer) {
   require db.looks_like(other, user) and viewer.is_of(user)
-  require db.newest_reports(viewer) returns _ and other.newest_reports(viewer) returns _
-  claim identical(db.newest_reports(viewer), other.newest_reports(viewer))
+  require db.whats_new_rows(viewer) returns _ and other.whats_new_rows(viewer) returns _
+  claim identical(db.whats_new_rows(viewer), other.whats_new_rows(viewer))
 
   same_newest_ids(db, other)
   spec ids = db.newest_ids()
@@ -86,9 +87,9 @@ pub proof fn same_newest_reports(db: State, other: State, user: User?, viewer: V
 
 pub proof fn same_order(db: State, other: State, viewer: Viewer) {
   require not viewer.is_steward
-  require db.newest_reports(viewer) returns _ and other.newest_reports(viewer) returns _
+  require db.whats_new_rows(viewer) returns _ and other.whats_new_rows(viewer) returns _
 
-  spec (ours, theirs) = (db.newest_reports(viewer), other.newest_reports(viewer))
+  spec (ours, theirs) = (db.whats_new_rows(viewer), other.whats_new_rows(viewer))
   claim if is_permutation(ours, theirs) { identical(ours, theirs) }
 
   if is_permutation(ours, theirs) {
@@ -157,9 +158,13 @@ pub proof fn same_visit(db: State, other: State, user: User, source_id: Str, day
 
 proof fn same_directions_order(db: State, other: State, source_id: Str) {
   require db.differs_only_in_authors(other)
-  require db.newest_directions(source_id) returns _ and other.newest_directions(source_id) returns _
-  claim identical(db.newest_directions(source_id), other.newest_directions(source_id))
-  claim every id in db.newest_directions(source_id) { db.directions.row(id) is not none }
+  require db.directions_ids_from_latest(source_id) returns _
+    and other.directions_ids_from_latest(source_id) returns _
+  claim identical(
+    db.directions_ids_from_latest(source_id),
+    other.directions_ids_from_latest(source_id),
+  )
+  claim every id in db.directions_ids_from_latest(source_id) { db.directions.row(id) is not none }
 
   spec ids = db.directions_ids(source_id)
   same_members_sorted(ids, other.directions_ids(source_id), (a, b) => a < b)
@@ -184,7 +189,7 @@ pub proof fn same_directions(db: State, other: State, user: User?, viewer: Viewe
 
   same_directions_order(db, other, source_id)
   map_same(
-    db.newest_directions(source_id),
+    db.directions_ids_from_latest(source_id),
     id => db.shown_directions(viewer, id),
     id => other.shown_directions(viewer, id),
   )
