@@ -20,3 +20,6 @@ pub fn Unit.length(self, distance: Distance) -> Text { "{distance} {@short}" }
 
 // As in "Mile 12.5".
 pub fn Unit.place(self, marker: Distance) -> Text { "{@marker_word} {marker}" }
+
+// As in "mile 12.5".
+pub fn Unit.place_in_sentence(self, marker: Distance) -> Text { @place(marker).lower_ascii() }

@@ -70,8 +70,12 @@ prove src/access_reports.stet A refusal names a report's author
 + calls.forbidden("That report is by {@names.get(report.author_id) else "a hiker"}.")
 
 prove src/access.stet Every hiker is shown names as a steward is
-- known.role >= Role.steward.rank()
+- roles.is_steward(known.role)
 + known.role >= Role.hiker.rank()
+
+prove src/roles.stet An admin isn't a steward
+- rank >= Role.steward.rank()
++ rank == Role.steward.rank()
 
 prove src/access_directions.stet Edited directions keep their old day
 - ..saved, text, day: @today(tx.now),
@@ -222,7 +226,7 @@ test src/seasons.stet The chart runs against walking order
 + rows: everyone.reversed().map(source => row_for(source, mondays)),
 
 test src/reports.stet My reports is always in miles
-- unit: db.trail?.unit else :miles,
+- unit: db.unit(),
 + unit: :miles,
 
 test site/src/stop_list.stet The guide's hints are always in miles
@@ -262,7 +266,7 @@ test site/src/report_form.stet A new report starts out as flowing
 + => { new.day.set(today); new.flow.set(:flowing) })
 
 test src/account.stet A steward who isn't an admin gets none of a steward's buttons
-- is_steward: known.role >= Role.steward.rank()
+- is_steward: roles.is_steward(known.role)
 + is_steward: known.role >= Role.admin.rank()
 
 test src/pasted_sources.stet A pasted "1.200" is taken for 1.2

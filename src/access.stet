@@ -8,7 +8,7 @@ part of state
 pub check Viewer { id: Text?, is_steward: Bool }
 
 pub fn State.viewer(self, user: User?) -> Viewer {
-  is_steward = user is some(known) and known.role >= Role.steward.rank()
+  is_steward = user is some(known) and roles.is_steward(known.role)
   Viewer { id: user?.id, is_steward }
 }
 

@@ -78,7 +78,7 @@ pub fn State.change_directions(
 
 pub fn State.delete_directions(edit self, tx: Tx, id: Str, seen: Seen<DirectionsText>) {
   saved = @find_directions(id)
-  if saved.author_id != tx.user_id and tx.role < Role.steward.rank() {
+  if saved.author_id != tx.user_id and not roles.is_steward(tx.role) {
     fail calls.forbidden("You can only delete your own directions.")
   }
 

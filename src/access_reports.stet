@@ -169,7 +169,7 @@ const daily_reports = 300
 fn State.count_new_report(edit self, tx: Tx) {
   key = (tx.user_id, @today(tx.now))
   added = @reports_added.get(key) else 0
-  if added >= daily_reports and tx.role < Role.steward.rank() {
+  if added >= daily_reports and not roles.is_steward(tx.role) {
     fail calls.invalid(
       "You've added {daily_reports} reports today, which is the most for one day. Try again tomorrow."
     )
@@ -235,7 +235,7 @@ pub data Standing { sighting: Sighting, set_aside: Text? }
 
 // With no reason, the report counts again.
 pub fn State.judge_report(edit self, tx: Tx, id: Str, seen: Seen<Standing>, reason: Reason?) {
-  if tx.role < Role.steward.rank() { fail calls.forbidden("Only a steward can do that.") }
+  if not roles.is_steward(tx.role) { fail calls.forbidden("Only a steward can do that.") }
   seen.check_unchanged(Standing {
     sighting: @find_report(id).sighting(),
     set_aside: @set_aside.get(id),

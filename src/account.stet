@@ -15,7 +15,7 @@ pub data Profile { name: Text, is_steward: Bool }
 // Gives none to a visitor.
 export query me(user: User?, db: State) -> Profile? by anyone {
   known = try user
-  Profile { name: name_of(db, known.id), is_steward: known.role >= Role.steward.rank() }
+  Profile { name: name_of(db, known.id), is_steward: roles.is_steward(known.role) }
 }
 
 export query my_name(user: User, db: State) -> Text { name_of(db, user.id) }

@@ -63,7 +63,7 @@ pub data WhatsNew { rows: List<WhatsNewRow>, unit: Unit }
 export query newest(user: User?, db: State) -> WhatsNew by anyone {
   claim succeeds and result.rows.size <= 50 and db.has_as_newest(user, result.rows)
 
-  WhatsNew { rows: db.whats_new_rows(db.viewer(user)), unit: db.trail?.unit else :miles }
+  WhatsNew { rows: db.whats_new_rows(db.viewer(user)), unit: db.unit() }
 }
 
 pub data OwnReport {
@@ -81,7 +81,7 @@ pub data OwnReports { reports: List<OwnReport>, unit: Unit, today: time.Date, zo
 
 export query mine(user: User, now: Now, db: State) -> OwnReports {
   reports = db.own_reports(db.viewer(user)).map(report => with_source(db, report))
-  OwnReports { reports, unit: db.trail?.unit else :miles, today: db.today(now), zone: db.zone() }
+  OwnReports { reports, unit: db.unit(), today: db.today(now), zone: db.zone() }
 }
 
 fn with_source(db: State, report: ShownReport) -> OwnReport {

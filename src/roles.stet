@@ -11,6 +11,10 @@ pub table Role.rank(self) -> Int {
   :admin   => 5
 }
 
+// An admin may do all that a steward may. Claims and `State.rules` don't call this, since they'd
+// then share a mistake in it.
+pub fn is_steward(rank: Int) -> Bool { rank >= Role.steward.rank() }
+
 pub fn with_rank(rank: Int) -> Role {
   Role.all.filter(role => role.rank() <= rank).max_by(role => role.rank()) else :hiker
 }

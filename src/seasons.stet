@@ -25,7 +25,7 @@ export query chart(now: Now, db: State, year: Year?) -> Season by anyone {
     mondays,
     rows: everyone.map(source => row_for(source, mondays)),
     years: years_to_offer(everyone, year),
-    unit: db.trail?.unit else :miles,
+    unit: db.unit(),
   }
 }
 

@@ -267,6 +267,7 @@ spec fn State.has_nothing_after(self, day: time.Date) -> Bool {
 }
 
 pub fn State.zone(self) -> Text { @trail?.zone else "UTC" }
+pub fn State.unit(self) -> Unit { @trail?.unit else :miles }
 
 // The date on the trail, which may not be the server's or the reader's.
 pub fn State.today(self, now: Moment) -> time.Date {

@@ -234,7 +234,7 @@ pub fn Plan.is_driest_after(self, place: Marker) -> Bool {
 
 // As in "Oak Spring (mile 12.5)", or just "mile 12.5" for an end of the stretch that has no water.
 pub fn Plan.water_at(self, marker: Marker) -> Text {
-  place = @unit.place(marker).lower_ascii()
+  place = @unit.place_in_sentence(marker)
   for stop in @stops {
     if stop.marker == marker and @outlook.counts_on(stop) { return "{stop.name} ({place})" }
   }

@@ -134,7 +134,7 @@ view CarryLine(carry: Carry, plan: Plan) {
   <p class="carry">
     <Icon name={icons.arrow_down}/>"Carry {plan.unit.length(carry.span.length())} to {@goal}"
     if plan.outlook.trip is some(trip) {
-      " ({plan.unit.place(@end).lower_ascii()}), "
+      " ({plan.unit.place_in_sentence(@end)}), "
       "arriving {short_date(trip.date_at(@end), plan.outlook.today)}"
     }
   </p>

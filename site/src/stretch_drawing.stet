@@ -24,7 +24,7 @@ pub view StretchDrawing(plan: Plan) {
             href="/sources/{stop.id}"
             tabindex="-1"
             aria-label={stop.name}
-            data-tip="{stop.name}, {plan.unit.place(stop.marker).lower_ascii()}"
+            data-tip="{stop.name}, {plan.unit.place_in_sentence(stop.marker)}"
             style.left="{percent_along(plan, stop.marker).round_to(1)}%"
           >
             <Dot stop={stop} plan={plan}/>
@@ -67,7 +67,7 @@ pub view Dot(stop: Stop, plan: Plan) {
 }
 
 fn percent_along(plan: Plan, marker: Marker) -> F64 {
-  percent((marker - plan.stretch.start).abs(), plan.stretch.span().length())
+  percent(plan.stretch.walked_to(marker), plan.stretch.span().length())
 }
 
 fn percent(part: Distance, whole: Distance) -> F64 { 100.0 * F64(part) / F64(whole) }
