@@ -168,7 +168,12 @@ pub spec fn ends_a_carry(place: Marker, stops: [Stop], outlook: Outlook, span: S
 }
 
 // A hiker is shown the same dry distance whatever hints there are.
-pub proof fn hints_change_nothing(stops: [Stop], hinted: [Stop], outlook: Outlook, span: Span) {
+pub proof fn hints_change_no_dry_distance(
+  stops: [Stop],
+  hinted: [Stop],
+  outlook: Outlook,
+  span: Span,
+) {
   require hinted.size == stops.size
   require every i in 0..stops.size {
     hinted[i].marker == stops[i].marker and hinted[i].latest == stops[i].latest

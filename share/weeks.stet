@@ -25,7 +25,7 @@ pub fn by_week(readings: [Reading]) -> Weeks {
   weeks
 }
 
-pub spec fn was_seen(readings: [Reading], flow: Flow, week: time.Date) -> Bool {
+spec fn was_seen(readings: [Reading], flow: Flow, week: time.Date) -> Bool {
   readings.any(it => it.flow == flow and it.day.monday() == week)
 }
 

@@ -21,6 +21,10 @@ prove share/evidence.stet The present week counts against a hint
 - flow is not :flowing and week < this_week
 + flow is not :flowing and week <= this_week
 
+prove share/evidence.stet The weeks against a hint are overstated, which changes no hint
+- against: this.count(
++ against: 2 * this.count(
+
 prove src/access_reports.stet A report that's set aside still counts
 - .filter(id => not @set_aside.has(id))
 + .filter(id => not @set_aside.has(source_id))

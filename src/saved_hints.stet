@@ -180,7 +180,8 @@ proof fn tally_decides(
   count_finds_weeks(weeks, week => failed_first(db, other, this, week, today))
 }
 
-proof fn counts_are_as_saved(other: Watched, this: Watched, db: State, today: time.Date) {
+// This holds of any two sources, so it also covers the counts that explain why there's no hint.
+pub proof fn counts_are_as_saved(other: Watched, this: Watched, db: State, today: time.Date) {
   require has_saved_weeks(this, db) and has_saved_weeks(other, db)
 
   spec (theirs, ours) = (other.stop.id, this.stop.id)
