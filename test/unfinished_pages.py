@@ -2,7 +2,8 @@
 """Checks the screens as the server draws them, which is how they stay if their script never comes.
 
 Such a screen can't tell that days have passed, or that something is typed. So it has to look the
-same however old its reports are, and whatever trip was asked for. A stretch only chooses its sources.
+same however old its reports are, and whatever trip was asked for. A stretch only decides which
+sources it lists.
 """
 import difflib
 import html.parser
